@@ -1,0 +1,99 @@
+// The rules that class lists have to keep. The search and the trades only propose a class for each
+// child. A proposal becomes a Placement here, or not at all, and only a Placement can be printed.
+import ./grade { Grade, Request }
+
+pub type Placement { pub readonly grade: Grade, pub readonly class_of: List<Size> }
+  claim keeps_rules(@grade, @class_of)
+
+spec fn keeps_rules(grade: Grade, class_of: [Size]) -> Bool {
+  class_of.size == grade.children.size
+    and (every class in class_of { class < grade.classes.size })
+    and (every class in 0..grade.classes.size {
+      class_of.count(placed => placed == class) <= grade.classes[class].limit
+    })
+    and (every request in grade.requests {
+      (class_of[request.first] == class_of[request.second]) == (request.need == :together)
+    })
+}
+
+// Accepts exactly the proposals that keep every rule.
+pub fn Placement.checked(grade: Grade, class_of: [Size]) -> Placement? {
+  claim (result is not none) == keeps_rules(grade, class_of)
+  claim if result is some(placement) { placement.grade == grade and placement.class_of == class_of }
+
+  if class_of.size != grade.children.size { return none }
+  if class_of.any(class => class >= grade.classes.size) { return none }
+  for class in 0..grade.classes.size {
+    if class_of.count(placed => placed == class) > grade.classes[class].limit { return none }
+  }
+
+  if not grade.requests.all(request => is_met(request, class_of)) { return none }
+  Placement { grade, class_of: copy class_of }
+}
+
+fn is_met(request: Request, class_of: [Size]) -> Bool {
+  match request.need {
+    :together => class_of[request.first] == class_of[request.second]
+    :apart => class_of[request.first] != class_of[request.second]
+  }
+}
+
+// A class's list, in the order of the file.
+pub fn Placement.members(self, class: Size) -> List<Size> {
+  require class < @grade.classes.size
+  claim every child in 0..@class_of.size { result.has(child) == (@class_of[child] == class) }
+  claim every child in result { child < @grade.children.size }
+  claim every at in 1..result.size { result[at - 1] < result[at] }
+  claim result.size <= @grade.classes[class].limit
+
+  var members = List<Size>()
+  for child, placed in @class_of {
+    invariant members.size == @class_of[..child].count(other => other == class)
+
+    if placed == class { members.push(child) }
+  }
+
+  members
+}
+
+// The children who chose friends, and have none of them in their class.
+pub fn Placement.without_friend(self) -> List<Size> {
+  claim every child in 0..@class_of.size { result.has(child) == is_without_friend(self, child) }
+  claim every child in result { child < @grade.children.size }
+
+  var lonely = List<Size>()
+  for at, child in @grade.children {
+    has_friend = child.friends.any(friend => @class_of[friend] == @class_of[at])
+    if not child.friends.is_empty() and not has_friend { lonely.push(at) }
+  }
+
+  lonely
+}
+
+pub spec fn is_without_friend(placement: Placement, child: Int) -> Bool {
+  friends = placement.grade.children[child].friends
+  friends.size > 0
+    and every friend in friends { placement.class_of[friend] != placement.class_of[child] }
+}
+
+// The rules again, as a teacher would check them on the lists themselves.
+
+pub proof fn each_child_is_on_one_list(placement: Placement, child: Size, other_class: Size) {
+  require child < placement.grade.children.size, other_class < placement.grade.classes.size
+  claim placement.members(placement.class_of[child]).has(child)
+  claim if other_class != placement.class_of[child] {
+    not placement.members(other_class).has(child)
+  }
+}
+
+pub proof fn no_list_breaks_a_request(placement: Placement, request: Request, class: Size) {
+  require placement.grade.requests.has(request), class < placement.grade.classes.size
+  claim if request.need == :apart {
+    not (placement.members(class).has(request.first)
+      and placement.members(class).has(request.second))
+  }
+
+  claim if request.need == :together {
+    placement.members(class).has(request.first) == placement.members(class).has(request.second)
+  }
+}
