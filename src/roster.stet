@@ -1,0 +1,200 @@
+// Reads the teachers' spreadsheet, which has a row for each child. Anything that might hide a
+// request is a mistake, since lists that silently ignored one would look just as good.
+import csv
+import unicode
+import ./grade { Child, Need, Request }
+
+pub data Roster { children: List<Child>, requests: List<Request> }
+
+// A row is numbered as a spreadsheet shows it.
+pub data Mistake { row: Int, message: Text }
+pub data Mistakes { all: List<Mistake> }
+
+type Column = name | friends | together | apart | notes
+
+type Row { number: Int, cells: Map<Column, Text> }
+
+fn Row.cell(self, column: Column) -> Str { @cells.get(column) else "" }
+
+// Fails with as many mistakes as it can find, so that they can be mended in one go.
+pub fn read(text: Str) -> Roster {
+  var mistakes = List<Mistake>()
+  rows = read_rows(text, edit mistakes)
+  stop_at(mistakes)
+
+  position_of = index_names(rows, edit mistakes)
+  var children = List<Child>(), requests = List<Request>(), seen = Set<Request>()
+  for at, row in rows {
+    friends = children_named(row, :friends, at, position_of, edit mistakes)
+    children.push(Child { name: tidy(row.cell(:name)), friends })
+    for (column, need) in [(Column.together, Need.together), (:apart, :apart)] {
+      for other in children_named(row, column, at, position_of, edit mistakes) {
+        // A pair is often written on both children's rows.
+        request = Request { need, first: min(at, other), second: max(at, other) }
+        if seen.add(request) { requests.push(request) }
+      }
+    }
+  }
+
+  stop_at(mistakes)
+  Roster { children, requests }
+}
+
+fn stop_at(mistakes: [Mistake]) {
+  if not mistakes.is_empty() {
+    fail Mistakes { all: mistakes.sorted_by(mistake => mistake.row) }
+  }
+}
+
+// The rows below the headings, without the blank ones.
+fn read_rows(text: Str, edit mistakes: List<Mistake>) -> List<Row> {
+  separator = separator_of(text)
+  repaired =
+    csv.repair(text, separator, csv.Leniency { trim_around_quotes: true, allow_lone_cr: true })
+  var reader = csv.reader(repaired, separator), rows = List<Row>()
+  if not next_filled_row(edit reader) { fail one_mistake(1, "the file is empty") }
+
+  heading_row = reader.row_number
+  columns = read_headings(reader.row, heading_row, edit mistakes)
+  stop_at(mistakes)
+
+  while next_filled_row(edit reader) {
+    number = reader.row_number
+    if reader.row.size != columns.size {
+      count = reader.row.size.with_noun("cell", "cells")
+      message = "it has {count}, but the row of headings has {columns.size}"
+      mistakes.push(Mistake { row: number, message })
+      continue
+    }
+
+    var cells = Map<Column, Text>()
+    for at, cell in reader.row {
+      if columns[at] is some(column) {
+        cells[column] = cell
+      } else if not tidy(cell).is_empty() {
+        mistakes.push(Mistake { row: number, message: "\"{tidy(cell)}\" has no heading above it" })
+      }
+    }
+
+    rows.push(Row { number, cells })
+  }
+
+  if rows.is_empty() and mistakes.is_empty() {
+    fail one_mistake(heading_row, "there are no children below the headings")
+  }
+
+  rows
+}
+
+fn one_mistake(row: Int, message: Str) -> Mistakes { Mistakes { all: [Mistake { row, message }] } }
+
+// Only the headings are looked at, since the cells below may be full of semicolons.
+fn separator_of(text: Str) -> csv.Separator {
+  headings = text.split_in(line_ends).first_where(line => not line.is_blank()) else return ','
+  if headings.has(',') { return ',' }
+  if headings.has('\t') { '\t' } else if headings.has(';') { ';' } else { ',' }
+}
+
+const line_ends = ascii_set("\r\n")
+
+fn next_filled_row(edit reader: csv.Reader) -> Bool {
+  loop {
+    has_row = reader.next() catch e { fail one_mistake(e.line, "{e.kind.message()}") }
+    if not has_row { return false }
+    if reader.row.any(cell => not unicode.trim(cell).is_empty()) { return true }
+  }
+}
+
+// Gives none for a column with a blank heading, which spreadsheets often leave at the right.
+fn read_headings(headings: [Text], row: Int, edit mistakes: List<Mistake>) -> List<Column?> {
+  var columns = List<Column?>()
+  for heading in headings {
+    column = Column.from_name(key_of(heading))
+    if column is none and not tidy(heading).is_empty() {
+      known = Column.all.map(each => each.name).join(", ")
+      message = "\"{tidy(heading)}\" isn't one of the headings: {known}"
+      mistakes.push(Mistake { row, message })
+    } else if column is some(known) and columns.has(column) {
+      mistakes.push(Mistake { row, message: "there are two \"{known.name}\" columns" })
+    }
+
+    columns.push(column)
+  }
+
+  if not columns.has(:name) {
+    mistakes.push(Mistake { row, message: "there's no \"name\" column" })
+  }
+
+  columns
+}
+
+// Maps the key of each name to the child's position.
+fn index_names(rows: [Row], edit mistakes: List<Mistake>) -> Map<Text, Size> {
+  var position_of = Map<Text, Size>()
+  for at, row in rows {
+    name = tidy(row.cell(:name))
+    key = key_of(name)
+    problem: Text = if name.is_empty() {
+      "the name is blank"
+    } else if name.has(';') or name.char_list().any(char => char.is_unsafe_to_print()) {
+      "\"{name}\" has a semicolon or a control character in it"
+    } else if position_of.get(key) is some(earlier) {
+      "\"{name}\" is also in row {rows[earlier].number}; add a surname to tell them apart"
+    } else {
+      position_of[key] = at
+      continue
+    }
+
+    mistakes.push(Mistake { row: row.number, message: problem })
+  }
+
+  position_of
+}
+
+// The other children whom a cell in the row of `child` names.
+fn children_named(
+  row: Row,
+  column: Column,
+  child: Size,
+  position_of: Map<Text, Size>,
+  edit mistakes: List<Mistake>,
+) -> List<Size> {
+  var named = List<Size>()
+  for name in items_in(row.cell(column), name_separators) {
+    problem: Str = match position_of.get(key_of(name)) {
+      none if name.has(',') => "isn't in the name column; put semicolons between names"
+      none => "isn't in the name column"
+      some(other) if other == child => "is this row's own child"
+      some(other) => {
+        named.push_unique(other)
+        continue
+      }
+    }
+
+    mistakes.push(Mistake {
+      row: row.number,
+      message: "\"{name}\", under {column.name}, {problem}",
+    })
+  }
+
+  named
+}
+
+const name_separators = ascii_set(";\n")
+
+fn items_in(cell: Str, separators: AsciiSet) -> List<Text> {
+  cell.split_in(separators).map(item => tidy(item)).filter(item => not item.is_empty())
+}
+
+// Trims the text, and makes each run of whitespace inside it one space.
+pub fn tidy(text: Str) -> Text {
+  var spaced = ""
+  for char in text.chars {
+    spaced.push_char(if char.is_space() { ' ' } else { char })
+  }
+
+  spaced.words().list().join(" ")
+}
+
+// Texts that differ only in case, spacing or how an accent was typed have the same key.
+pub fn key_of(text: Str) -> Text { unicode.name_key(tidy(text)) }

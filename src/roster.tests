@@ -1,0 +1,87 @@
+import ./samples { apart, together }
+
+fn mistakes_in(text: Str) -> List<Text> {
+  _ = read(text) catch e {
+    return e.all.map(mistake => "{mistake.row}: {mistake.message}")
+  }
+
+  []
+}
+
+test "reads children, their friends and their requests" {
+  roster = read("name,friends,together,apart,notes\nAnn,Bo; Cy,,Cy,shy\nBo,,Cy,,\nCy,Ann,,,\n")
+  expect roster.children.map(child => child.name) == ["Ann", "Bo", "Cy"]
+  expect roster.children.map(child => child.friends) == [[1, 2], [], [0]]
+  expect roster.requests == [apart(0, 2), together(1, 2)]
+}
+
+test "a pair or a friend that's written twice counts once" {
+  roster = read("name,friends,apart\nAnn,Bo;bo,Bo\nBo,,Ann\n")
+  expect roster.children[0].friends == [1]
+  expect roster.requests == [apart(0, 1)]
+}
+
+test "names match whatever their case, spacing or way of typing an accent" {
+  roster = read(" Apart , NAME\nzoe\u{308}\u{a0}lee,Ann\n,  Zoë   Lee \n")
+  expect roster.children[1].name == "Zoë Lee"
+  expect roster.requests == [apart(0, 1)]
+}
+
+test "reads what spreadsheets save" {
+  text = each(
+    "\u{feff}name,apart,\r\nAnn,\"Lee, Bo;Cy\",\r\n,,\r\n\"Lee, Bo\",,\r\nCy,,\r\n",
+    "name;apart\nAnn;\"Lee, Bo;Cy\"\nLee, Bo;\nCy;\n",
+    "name\tapart\nAnn\t\"Lee, Bo\nCy\"\nLee, Bo\t\nCy\t",
+    "name;apart\rAnn;\"Lee, Bo;Cy\"\rLee, Bo;\rCy;\r",
+  )
+  expect read(text).requests == [apart(0, 1), apart(0, 2)]
+}
+
+test mistakes_in {
+  ""                            => ["1: the file is empty"]
+  "name,apart\n"                => ["1: there are no children below the headings"]
+  "apart\nBo\n"                 => ["1: there's no \"name\" column"]
+  "name,apart,Apart\nAnn,,\n"   => ["1: there are two \"apart\" columns"]
+  "name,apart\nAnn,Bo,Cy\nBo\n" => ["2: it has 3 cells, but the row of headings has 2", "3: it has 1 cell, but the row of headings has 2"]
+  "name,apart,\nAnn,Bo,Cy\n"    => ["2: \"Cy\" has no heading above it"]
+  "name,apart\n,Ann\nAnn,\n"    => ["2: the name is blank"]
+  "name\nAnn\n\nann\n"          => ["4: \"ann\" is also in row 2; add a surname to tell them apart"]
+  "name\nAnn;Bo\n"              => ["2: \"Ann;Bo\" has a semicolon or a control character in it"]
+  "name,apart\nAnn,Ann\n"       => ["2: \"Ann\", under apart, is this row's own child"]
+}
+
+test "a misspelled heading is refused, since its requests would be lost" {
+  expect mistakes_in("name,appart\nAnn,Bo\nBo,\n")[0]
+    .starts_with("1: \"appart\" isn't one of the headings: name, ")
+}
+
+test "every misspelled name is reported at once" {
+  expect mistakes_in("name,friends,apart\nAnn,Bob,\"Bo, Cy\"\nBo,,Anne\nCy,,\n") == [
+    "2: \"Bob\", under friends, isn't in the name column",
+    "2: \"Bo, Cy\", under apart, isn't in the name column; put semicolons between names",
+    "3: \"Anne\", under apart, isn't in the name column",
+  ]
+}
+
+test "a quote that's never closed doesn't swallow the rows below it" {
+  expect mistakes_in("name,notes\nAnn,\"shy\nBo,\n").size == 1
+}
+
+type Pupil = Int where 0 <= it < 5
+
+test "every pair that's written is read, and no other" (pairs: List<(Need, Pupil, Pupil)>) {
+  written = pairs.filter(((_, first, second)) => first != second)
+  var text = "name,together,apart\n"
+  for child in 0..5 {
+    text += "c{child}"
+    for need in [Need.together, :apart] {
+      on_row = written.filter(pair => pair.0 == need and pair.1 == child)
+      text += "," + on_row.map(pair => "C{pair.2}").join("; ")
+    }
+
+    text += "\n"
+  }
+
+  expected = written.map(((need, a, b)) => Request { need, first: min(a, b), second: max(a, b) })
+  expect Set.of(read(text).requests) == Set.of(expected)
+}
