@@ -21,3 +21,5 @@ pub data Grade { children: List<Child>, requests: List<Request>, classes: List<C
     every child in children {
       every friend in child.friends { friend < children.size }
     }
+
+pub fn Grade.limits(self) -> List<Limit> { @classes.map(class => class.limit) }
