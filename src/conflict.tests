@@ -1,0 +1,44 @@
+import ./samples { all_apart, apart, every_placement, plain_grade, small_grade, together }
+
+fn conflict_in(grade: Grade, left: Int = 10_000_000) -> Conflict {
+  var patience = Patience { left }
+  find_conflict(grade, edit patience)
+}
+
+fn is_possible(grade: Grade, requests: [Request]) -> Bool {
+  not every_placement(Grade { ..grade, requests: copy requests }).is_empty()
+}
+
+test "the requests really conflict, and each of them is needed" (seed: u32) {
+  for offset in 0..10 {
+    grade = small_grade(Int(seed) * 10 + offset)
+    if is_possible(grade, grade.requests) { continue }
+    conflict = conflict_in(grade)
+    expect conflict.is_minimal
+    expect conflict.requests.all(request => grade.requests.has(request))
+    expect not is_possible(grade, conflict.requests)
+    for dropped in conflict.requests {
+      expect is_possible(grade, conflict.requests.filter(request => request != dropped))
+    }
+  }
+}
+
+test "a group that's too large for any class" {
+  chain = [together(0, 1), together(1, 2), together(2, 3)]
+  grade = plain_grade(9, [3, 3, 3], [apart(4, 5)] + chain + [together(6, 7)])
+  expect conflict_in(grade) == Conflict { requests: chain, is_minimal: true }
+}
+
+test "three children are shown in place of a ring of nine, in either order" {
+  ring = List.filled_by(9, child => apart(child, (child + 1) % 9))
+  triangle = all_apart(9, 12)
+  requests = each(ring + triangle, triangle + ring)
+  expect conflict_in(plain_grade(12, [12, 12], requests)).requests == triangle
+}
+
+test "with no patience the conflict is still real, but isn't called minimal" {
+  grade = plain_grade(7, [2, 3, 4, 5], all_apart(0, 5) + [apart(5, 6)])
+  conflict = conflict_in(grade, left: 0)
+  expect not conflict.is_minimal
+  expect not is_possible(grade, conflict.requests)
+}
