@@ -1,0 +1,30 @@
+// Takes a grade to its class lists, or to the reason that it has none.
+import ./conflict { Conflict }
+import ./grade { Grade }
+import ./placement { Placement }
+import ./search { Patience }
+
+pub type Plan = placed(Placement) | too_few_seats(Int) | conflicting(Conflict) | undecided
+
+// How long to work for. The default patience is a few seconds' worth.
+pub data Budget { patience: Int = 20_000_000 }
+
+pub fn Budget.times(self, effort: Int) -> Budget { Budget { patience: @patience * effort } }
+
+pub fn plan(grade: Grade, budget: Budget) -> Plan {
+  claim if result is :placed(placement) { placement.grade == grade }
+
+  seats = grade.classes.sum(class => i128(class.limit))
+  if seats < grade.children.size { return :too_few_seats(Int(seats)) }
+
+  var patience = Patience { left: budget.patience }
+  match search.find_classes(grade.children.size, grade.requests, grade.limits(), edit patience) {
+    :found(class_of) =>
+      :placed(Placement.checked(grade, class_of) else panic("the search keeps every rule"))
+    :impossible => {
+      patience = Patience { left: budget.patience }
+      :conflicting(conflict.find_conflict(grade, edit patience))
+    }
+    :undecided => :undecided
+  }
+}

@@ -1,0 +1,113 @@
+// What the teachers read, as lines of text.
+import unicode
+import ./conflict { Conflict }
+import ./grade { Grade, Request }
+import ./placement { Placement, is_without_friend }
+
+pub fn of_placement(placement: Placement) -> List<Text> {
+  claim names_everyone_without_friend(result, placement)
+
+  var lines = List<Text>()
+  for class in 0..placement.grade.classes.size { lines += class_list(placement, class) + [""] }
+  lines + friends_section(placement)
+}
+
+spec fn names_everyone_without_friend(lines: [Text], placement: Placement) -> Bool {
+  every child in 0..placement.grade.children.size {
+    if is_without_friend(placement, child) { lines.has(without_friend_line(placement, child)) }
+  }
+}
+
+fn class_list(placement: Placement, class: Size) -> List<Text> {
+  grade = placement.grade
+  members = placement.members(class)
+  heading =
+    "{grade.classes[class].name}: {child_count(members.size)}, limit {grade.classes[class].limit}"
+  if members.is_empty() { return [heading] }
+
+  var rows: List<List<Text>> = [["Name", "Chosen friends here"]]
+  for member in members {
+    child = grade.children[member]
+    friends = child.friends.filter(friend => placement.class_of[friend] == class)
+    rows.push([child.name, names(grade, friends)])
+  }
+
+  [heading] + indented_table(rows, [])
+}
+
+fn friends_section(placement: Placement) -> List<Text> {
+  claim names_everyone_without_friend(result, placement)
+
+  children = placement.grade.children
+  lonely = placement.without_friend()
+  choosers = children.count(child => not child.friends.is_empty())
+  var lines: List<Text> = [
+    "Placed without a chosen friend: {lonely.size} of the {choosers} who chose",
+  ]
+  for child in lonely { lines.push(without_friend_line(placement, child)) }
+
+  if choosers < children.size {
+    lines += ["", "Chose no friends: {children.size - choosers}"]
+  }
+
+  for child in children {
+    if child.friends.is_empty() { lines.push("  {child.name}") }
+  }
+
+  lines
+}
+
+fn without_friend_line(placement: Placement, child: Size) -> Text {
+  claim result.starts_with("  {placement.grade.children[child].name}")
+
+  grade = placement.grade
+  chosen = grade.children[child].friends.map(friend => {
+    "{grade.children[friend].name} ({class_name(placement, friend)})"
+  })
+
+  "  {grade.children[child].name}" + " ({class_name(placement, child)}) chose {chosen.join("; ")}"
+}
+
+fn class_name(placement: Placement, child: Size) -> Str {
+  placement.grade.classes[placement.class_of[child]].name
+}
+
+pub fn of_too_few_seats(grade: Grade, seats: Int) -> List<Text> {
+  [
+    "No lists are possible. There are {grade.children.size} children, but the classes can only hold {seats}.",
+    "Raise a limit or add a class.",
+  ]
+}
+
+pub fn of_conflict(grade: Grade, conflict: Conflict) -> List<Text> {
+  classes = grade.classes.size.with_noun("class", "classes")
+  limits = grade.classes.map(class => "{class.limit}").join(", ")
+  var lines: List<Text> = [
+    "No lists are possible. With {classes} of at most {limits}, these requests conflict:",
+  ]
+  for request in conflict.requests { lines.push(request_line(grade, request)) }
+  if conflict.is_minimal {
+    lines.push("Dropping any one of them ends this conflict, though there may be others.")
+  } else {
+    lines.push(
+      "Some of them may not be needed for the conflict. A higher --effort may narrow it down."
+    )
+  }
+
+  lines
+}
+
+fn request_line(grade: Grade, request: Request) -> Text {
+  (first, second) = (grade.children[request.first], grade.children[request.second])
+  "  {first.name} and {second.name} must be {request.need.name}"
+}
+
+fn names(grade: Grade, children: [Size]) -> Text {
+  children.map(child => grade.children[child].name).join("; ")
+}
+
+fn child_count(count: Int) -> Text { count.with_noun("child", "children") }
+
+fn indented_table(rows: [List<Text>], alignments: [unicode.Align]) -> List<Text> {
+  unicode.format_table(rows, alignments).lines().map(line => "  {line.trim_end()}")
+}
