@@ -1,8 +1,11 @@
 // What the school tells us: the children, the requests about them, and next year's classes.
 // A child is known by their position in `children`, and a class by its position in `classes`.
+import ./reading { Level }
 
 pub data Child {
   name: Text,
+  reading: Level? = none,
+  support: List<Text> = [],  // A need is spelled the same way for every child who has it.
   friends: List<Size> = [],  // The children whom this one chose.
 }
 

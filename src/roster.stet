@@ -3,6 +3,7 @@
 import csv
 import unicode
 import ./grade { Child, Need, Request }
+import ./reading { Level }
 
 pub data Roster { children: List<Child>, requests: List<Request> }
 
@@ -10,7 +11,7 @@ pub data Roster { children: List<Child>, requests: List<Request> }
 pub data Mistake { row: Int, message: Text }
 pub data Mistakes { all: List<Mistake> }
 
-type Column = name | friends | together | apart | notes
+type Column = name | reading | support | friends | together | apart | notes
 
 type Row { number: Int, cells: Map<Column, Text> }
 
@@ -23,10 +24,18 @@ pub fn read(text: Str) -> Roster {
   stop_at(mistakes)
 
   position_of = index_names(rows, edit mistakes)
+  levels = read_levels(rows, edit mistakes)
+  needs = read_support(rows)
   var children = List<Child>(), requests = List<Request>(), seen = Set<Request>()
   for at, row in rows {
     friends = children_named(row, :friends, at, position_of, edit mistakes)
-    children.push(Child { name: tidy(row.cell(:name)), friends })
+    children.push(Child {
+      name: tidy(row.cell(:name)),
+      reading: levels[at],
+      support: needs[at],
+      friends,
+    })
+
     for (column, need) in [(Column.together, Need.together), (:apart, :apart)] {
       for other in children_named(row, column, at, position_of, edit mistakes) {
         // A pair is often written on both children's rows.
@@ -151,6 +160,41 @@ fn index_names(rows: [Row], edit mistakes: List<Mistake>) -> Map<Text, Size> {
   position_of
 }
 
+// Each row's reading level. They all have to be on the same scale as the first.
+fn read_levels(rows: [Row], edit mistakes: List<Mistake>) -> List<Level?> {
+  levels = rows.map(row => reading.parse(tidy(row.cell(:reading))))
+  first = levels.filter_map(level => level).first()
+  for at, row in rows {
+    cell = tidy(row.cell(:reading))
+    problem: Text = match (levels[at], first) {
+      (none, _) if not means_nothing(cell) => "isn't a number, a letter, low, middle or high"
+      (some(level), some(model)) if level.scale != model.scale =>
+        "is {level.scale.noun}, but the first one is {model.scale.noun}"
+      else => continue
+    }
+
+    mistakes.push(Mistake { row: row.number, message: "the reading level \"{cell}\" {problem}" })
+  }
+
+  levels
+}
+
+// Each row's support needs, spelled as they first appear in the file.
+fn read_support(rows: [Row]) -> List<List<Text>> {
+  var spellings = Map<Text, Text>(), needs = List.filled(rows.size, List<Text>())
+  for at, row in rows {
+    for need in items_in(row.cell(:support), need_separators) {
+      if not means_nothing(need) {
+        needs[at].push_unique(spellings.get_or_insert(key_of(need), need))
+      }
+    }
+  }
+
+  needs
+}
+
+fn means_nothing(cell: Str) -> Bool { key_of(cell) is "" | "-" | "no" | "none" | "n/a" }
+
 // The other children whom a cell in the row of `child` names.
 fn children_named(
   row: Row,
@@ -180,7 +224,8 @@ fn children_named(
   named
 }
 
-const name_separators = ascii_set(";\n")
+const name_separators = ascii_set(";\n")  // A name may have a comma in it, as in "Lee, Bo".
+const need_separators = ascii_set(";,\n")
 
 fn items_in(cell: Str, separators: AsciiSet) -> List<Text> {
   cell.split_in(separators).map(item => tidy(item)).filter(item => not item.is_empty())

@@ -15,6 +15,20 @@ test "reads children, their friends and their requests" {
   expect roster.requests == [apart(0, 2), together(1, 2)]
 }
 
+test "reads reading levels and support needs" {
+  children =
+    read("name,reading,support\nAnn, m ,IEP; ell\nBo,,None\nCy,n/a,\"ELL, iep, IEP\"\n").children
+  expect children.map(child => child.reading?.label else "?") == ["M", "?", "?"]
+  expect children.map(child => child.support) == [["IEP", "ell"], [], ["ell", "IEP"]]
+}
+
+test "reading levels have to be on one known scale" {
+  expect mistakes_in("name,reading\nAnn,3\nBo,good\nCy,K\n") == [
+    "3: the reading level \"good\" isn't a number, a letter, low, middle or high",
+    "4: the reading level \"K\" is a letter, but the first one is a number",
+  ]
+}
+
 test "a pair or a friend that's written twice counts once" {
   roster = read("name,friends,apart\nAnn,Bo;bo,Bo\nBo,,Ann\n")
   expect roster.children[0].friends == [1]

@@ -1,0 +1,24 @@
+fn levels_in(text: Str) -> List<Level> {
+  text.words().map(word => parse(word) else panic("{word} is a level"))
+}
+
+fn band_labels(text: Str) -> Text { bands(levels_in(text)).map(band => band.label()).join(", ") }
+
+test band_labels {
+  ""                      => ""
+  "10 9 2.50 2.5"         => "2.5, 9, 10"
+  "m C c"                 => "C, M"
+  "High low on middle"    => "low, on, high"
+  "1 1 1 1 1 1 1 2 3 4 5" => "1, 2, 3, 4, 5"
+  "a b c d e f g h i j"   => "A to B, C to D, E to F, G to H, I to J"
+  "1 2 3 4 4 4 4 5 6 7"   => "1 to 2, 3, 4, 5, 6 to 7"
+}
+
+expect parse(each("good", "3?", "AB", "é")) is none
+
+test "each child is in exactly one of at most five bands" (scores: List<u8>) {
+  levels = levels_in(scores.map(score => "{score}").join(" "))
+  all = bands(levels)
+  expect all.size <= 5
+  expect levels.all(level => all.count(band => band.has(level)) == 1)
+}
