@@ -9,26 +9,36 @@ fn refusal(message: Str) -> CommandResult { CommandResult { exit_code: 2, stderr
 
 // With limits of 3 and 2, the requests leave only one way to place these children.
 const five = """
-  name,friends,together,apart
-  Ann,Bo; Eve,Bo,Di
-  Bo,Cy; Ann,Cy,
-  Cy,Di; Eve,,
-  Di,,,
-  Eve,Di,,
+  name,reading,support,friends,together,apart
+  Ann,high,,Bo; Eve,Bo,Di
+  Bo,low,IEP; ELL,Cy; Ann,Cy,
+  Cy,high,,Di; Eve,,
+  Di,low,ELL,,,
+  Eve,,,Di,,
   """
 
-test "prints the lists, and names the child who has no friend" with scenarios {
+test "prints the lists and their balance, and names the child who has no friend" with scenarios {
   expected = """
     Ms Ito: 3 children, limit 3
-      Name  Chosen friends here
-      Ann   Bo
-      Bo    Cy; Ann
-      Cy
+      Name  Reading  Support   Chosen friends here
+      Ann   high               Bo
+      Bo    low      IEP, ELL  Cy; Ann
+      Cy    high
 
     Class 2: 2 children, limit 2
-      Name  Chosen friends here
-      Di
-      Eve   Di
+      Name  Reading  Support  Chosen friends here
+      Di    low      ELL
+      Eve                     Di
+
+    Balance
+                         Ms Ito  Class 2  Total
+      Children                3        2      5
+      Reading low             1        1      2
+      Reading high            2        0      2
+      Reading not given       0        1      1
+      Support: ELL            1        1      2
+      Support: IEP            1        0      1
+      Any support             1        1      2
 
     Placed without a chosen friend: 1 of the 4 who chose
       Cy (Ms Ito) chose Di (Class 2); Eve (Class 2)

@@ -2,6 +2,7 @@
 import unicode
 import ./conflict { Conflict }
 import ./grade { Grade, Request }
+import ./mix
 import ./placement { Placement, is_without_friend }
 
 pub fn of_placement(placement: Placement) -> List<Text> {
@@ -9,7 +10,7 @@ pub fn of_placement(placement: Placement) -> List<Text> {
 
   var lines = List<Text>()
   for class in 0..placement.grade.classes.size { lines += class_list(placement, class) + [""] }
-  lines + friends_section(placement)
+  lines + balance_table(placement) + [""] + friends_section(placement)
 }
 
 spec fn names_everyone_without_friend(lines: [Text], placement: Placement) -> Bool {
@@ -25,14 +26,42 @@ fn class_list(placement: Placement, class: Size) -> List<Text> {
     "{grade.classes[class].name}: {child_count(members.size)}, limit {grade.classes[class].limit}"
   if members.is_empty() { return [heading] }
 
-  var rows: List<List<Text>> = [["Name", "Chosen friends here"]]
+  var rows: List<List<Text>> = [["Name", "Reading", "Support", "Chosen friends here"]]
   for member in members {
     child = grade.children[member]
     friends = child.friends.filter(friend => placement.class_of[friend] == class)
-    rows.push([child.name, names(grade, friends)])
+    rows.push([
+      child.name,
+      child.reading?.label else "",
+      child.support.join(", "),
+      names(grade, friends),
+    ])
   }
 
   [heading] + indented_table(rows, [])
+}
+
+fn balance_table(placement: Placement) -> List<Text> {
+  grade = placement.grade
+  everyone = List.filled_by(grade.children.size, child => Size(child))
+  var rows: List<List<Text>> = [[""] + grade.classes.map(class => class.name) + ["Total"]]
+  rows.push(counts_row(placement, "Children", everyone))
+  for category in mix.categories(grade.children) {
+    rows.push(counts_row(placement, category.label, category.children))
+  }
+
+  alignments = [unicode.Align.left] + List.filled(grade.classes.size + 1, unicode.Align.right)
+  ["Balance"] + indented_table(rows, alignments)
+}
+
+// How many of these children are in each class, and in all.
+fn counts_row(placement: Placement, label: Str, children: [Size]) -> List<Text> {
+  var row: List<Text> = [label]
+  for class in 0..placement.grade.classes.size {
+    row.push("{children.count(child => placement.class_of[child] == class)}")
+  }
+
+  row + ["{children.size}"]
 }
 
 fn friends_section(placement: Placement) -> List<Text> {
