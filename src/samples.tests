@@ -1,6 +1,7 @@
 // Grades for the tests to work on.
 import random
 import ./grade { Child, Class, Grade, Request }
+import ./reading
 
 pub fn together(first: Size, second: Size) -> Request { Request { need: :together, first, second } }
 pub fn apart(first: Size, second: Size) -> Request { Request { need: :apart, first, second } }
@@ -49,6 +50,20 @@ pub fn small_grade(seed: Int) -> Grade {
   }
 
   with_choices(plain_grade(child_count, limits, requests), choices)
+}
+
+// The same grade, with a word from each text as each child's reading level and need. "-" is none.
+pub fn with_mix(grade: Grade, levels: Str, needs: Str) -> Grade {
+  var children = copy grade.children
+  for at, level in levels.words().list().first_items(children.size) {
+    children[at].reading = reading.parse(level)
+  }
+
+  for at, need in needs.words().list().first_items(children.size) {
+    if need != "-" { children[at].support.push(need) }
+  }
+
+  Grade { ..grade, children }
 }
 
 pub fn two_children(child_count: Size, edit rng: random.Rng) -> (Size, Size) {

@@ -1,0 +1,32 @@
+import random
+import ./placement { Placement }
+import ./samples { every_placement, plain_grade, small_grade, with_mix }
+
+test "a perfect split scores nothing, and a worse one scores each child that's out" {
+  grade = with_mix(plain_grade(4, [4, 4]), "1 1 2 2", "")
+  expect Board(grade, [0, 1, 0, 1]).score == Score {}
+  expect Board(grade, [0, 0, 1, 1]).score == Score { imbalance: 4 * one_child_out }
+}
+
+test "sizes are lopsided once they're more than a child from even" {
+  grade = plain_grade(6, [6, 6])
+  expect Board(grade, [0, 0, 0, 0, 1, 1]).score.lopsided == 0
+  expect Board(grade, [0, 0, 0, 0, 0, 1]).score.lopsided == 2
+}
+
+test "after any moves, the running counts match a fresh look" (seed: u32) {
+  grade = with_mix(small_grade(seed), "1 2 2 - 3 1 1", "IEP - ELL IEP - - -")
+  start = every_placement(grade).first() else return
+  var board = Board(grade, start), rng = random.new(seed)
+  for _ in 0..30 {
+    board.move(rng.below(board.groups.count()), rng.below(grade.classes.size))
+    class_of = board.class_of_each()
+    expect board.score == Board(grade, class_of).score
+
+    placement = Placement.checked(grade, class_of)
+    expect board.keeps_rules() == (placement is not none)
+    if placement is some(valid) {
+      expect board.score.without_friend == valid.without_friend().size
+    }
+  }
+}
