@@ -13,6 +13,7 @@ import ./roster
 data Options {
   file: cli.File,
   classes: ClassWords,
+  seed: Int = 1,       // give another number for other lists
   effort: Effort = 1,  // work N times as long
 }
 
@@ -46,7 +47,7 @@ fn main() -> u8 {
     return Exit.bad_input.code
   }
 
-  exit = plan_and_print(grade, Budget {}.times(options.effort)) catch e {
+  exit = plan_and_print(grade, Budget {}.times(options.effort), options.seed) catch e {
     complain("the report is incomplete: {e.unquoted()}")
     return Exit.output_lost.code
   }
@@ -60,8 +61,8 @@ fn read_grade(options: Options) -> Grade {
   Grade { children: sheet.children, requests: sheet.requests, classes: next_year }
 }
 
-fn plan_and_print(grade: Grade, budget: Budget) -> Exit {
-  (lines, exit) = match planner.plan(grade, budget) {
+fn plan_and_print(grade: Grade, budget: Budget, seed: Int) -> Exit {
+  (lines, exit) = match planner.plan(grade, budget, seed) {
     :placed(placement) => (report.of_placement(placement), Exit.placed)
     :too_few_seats(seats) => (report.of_too_few_seats(grade, seats), Exit.impossible)
     :conflicting(conflict) => (report.of_conflict(grade, conflict), Exit.impossible)

@@ -3,15 +3,18 @@ import ./conflict { Conflict }
 import ./grade { Grade }
 import ./placement { Placement }
 import ./search { Patience }
+import ./trades
 
 pub type Plan = placed(Placement) | too_few_seats(Int) | conflicting(Conflict) | undecided
 
 // How long to work for. The default patience is a few seconds' worth.
-pub data Budget { patience: Int = 20_000_000 }
+pub data Budget { patience: Int = 20_000_000, trades_per_child: Int = 5000 }
 
-pub fn Budget.times(self, effort: Int) -> Budget { Budget { patience: @patience * effort } }
+pub fn Budget.times(self, effort: Int) -> Budget {
+  Budget { patience: @patience * effort, trades_per_child: @trades_per_child * effort }
+}
 
-pub fn plan(grade: Grade, budget: Budget) -> Plan {
+pub fn plan(grade: Grade, budget: Budget, seed: Int) -> Plan {
   claim if result is :placed(placement) { placement.grade == grade }
 
   seats = grade.classes.sum(class => i128(class.limit))
@@ -19,8 +22,10 @@ pub fn plan(grade: Grade, budget: Budget) -> Plan {
 
   var patience = Patience { left: budget.patience }
   match search.find_classes(grade.children.size, grade.requests, grade.limits(), edit patience) {
-    :found(class_of) =>
-      :placed(Placement.checked(grade, class_of) else panic("the search keeps every rule"))
+    :found(class_of) => {
+      start = Placement.checked(grade, class_of) else panic("the search keeps every rule")
+      :placed(trades.improve(start, budget.trades_per_child * grade.children.size, seed))
+    }
     :impossible => {
       patience = Patience { left: budget.patience }
       :conflicting(conflict.find_conflict(grade, edit patience))

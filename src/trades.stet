@@ -1,0 +1,104 @@
+// Improves class lists by trading children between two classes at a time. Early on it accepts some
+// trades that make things worse, to get out of a rut, and later only good ones (simulated
+// annealing). A trade that breaks a limit or a request is always taken back.
+import random
+import ./board { Board, Score, one_child_out }
+import ./placement { Placement }
+
+// While trading, a child without a friend counts as much as this many counts that are one child
+// out, and a lopsided class as more. The best lists are chosen by the Score's strict order.
+const friend_weight = 40.0
+const lopsided_weight = 4.0 * friend_weight
+
+// The temperature is about how much worse a trade can be and still be accepted.
+const first_temperature = 0.5 * friend_weight
+const last_temperature = 0.3
+
+pub fn improve(start: Placement, trade_count: Int, seed: Int) -> Placement {
+  claim result.grade == start.grade
+
+  if start.grade.classes.size < 2 or start.class_of.is_empty() { return start }
+  var trader = Trader { board: Board(start.grade, start.class_of), rng: random.new(seed) }
+  var best = copy start.class_of, best_score = trader.board.score, temperature = first_temperature
+  cooling = (last_temperature / first_temperature).pow(1.0 / F64(trade_count))
+  for _ in 0..trade_count {
+    trader.try_trade(temperature)
+    if trader.board.score < best_score {
+      (best, best_score) = (trader.board.class_of_each(), trader.board.score)
+    }
+
+    temperature *= cooling
+  }
+
+  Placement.checked(start.grade, best) else panic("a trade that breaks a rule is taken back")
+}
+
+fn cost(score: Score) -> F64 {
+  lopsided_weight * F64(score.lopsided)
+    + friend_weight * F64(score.without_friend)
+    + F64(score.imbalance) / F64(one_child_out)
+}
+
+type Trader {
+  board: Board,
+  rng: random.Rng,
+  // The trade that's being tried: its two classes, the groups that have changed sides, and how many
+  // children the second class has gained.
+  sides: (Size, Size) = (0, 0),
+  moved: List<Size> = [],
+  gain: Int = 0,
+}
+
+fn Trader.try_trade(edit self, temperature: F64) {
+  before = cost(@board.score)
+  @make_trade()
+  worsening = cost(@board.score) - before
+  if @board.keeps_rules() and (worsening <= 0.0 or @rng.chance((-worsening / temperature).exp())) {
+    return
+  }
+
+  while @moved.pop() is some(group) { @switch_side(group) }
+}
+
+// Sends a group to another class, and usually sends others back until the sizes are as they were.
+fn Trader.make_trade(edit self) {
+  group = @rng.below(@board.groups.count())
+  home = @board.class_of_group(group)
+  class_count = @board.groups_in.size
+  @sides = (home, (home + 1 + @rng.below(class_count - 1)) % class_count)
+  @moved.clear()
+  @gain = 0
+
+  @send(group)
+  while @gain != 0 and @rng.chance(0.8) {
+    fuller = if @gain > 0 { @sides.1 } else { @sides.0 }
+    @send(@rng.choice(@board.groups_in[fuller]) else panic("a class that has gained isn't empty"))
+  }
+}
+
+// Moves a group to the other side. Its rivals there have to cross too, and then theirs, and so on.
+fn Trader.send(edit self, first: Size) {
+  var next = @moved.size
+  @cross(first)
+  while next < @moved.size {
+    group = @moved[next]
+    next += 1
+    for at in 0..@board.groups.rivals[group].size {
+      rival = @board.groups.rivals[group][at]
+      if @board.class_of_group(rival) == @board.class_of_group(group) { @cross(rival) }
+    }
+  }
+}
+
+// A group crosses at most once in a trade.
+fn Trader.cross(edit self, group: Size) {
+  if @moved.has(group) { return }
+  @moved.push(group)
+  @switch_side(group)
+}
+
+fn Trader.switch_side(edit self, group: Size) {
+  is_leaving_first = @board.class_of_group(group) == @sides.0
+  @board.move(group, if is_leaving_first { @sides.1 } else { @sides.0 })
+  @gain += @board.groups.size_of(group) * if is_leaving_first { 1 } else { -1 }
+}

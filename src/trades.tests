@@ -1,0 +1,54 @@
+import ./grade { Grade }
+import ./samples { apart, every_placement, plain_grade, small_grade, with_choices, with_mix }
+
+fn improved(grade: Grade, start: [Size], trade_count: Int = 1000) -> Placement {
+  improve(Placement.checked(grade, start) else panic("the start keeps the rules"), trade_count, 1)
+}
+
+fn score_of(grade: Grade, class_of: [Size]) -> Score { Board(grade, class_of).score }
+
+test "readers and needs are spread evenly" {
+  grade = with_mix(plain_grade(12, [4, 4, 4]), "1 1 1 2 2 2 3 3 3 4 4 4", "A A A B B B")
+  lists = improved(grade, [0, 0, 0, 0, 1, 1, 1, 1, 2, 2, 2, 2])
+  for class in 0..3 {
+    expect lists.members(class).map(child => child / 3) == [0, 1, 2, 3]
+  }
+}
+
+test "a separation is kept even though giving it up would balance the classes" {
+  grade = with_mix(plain_grade(4, [2, 2], [apart(0, 2), apart(0, 3)]), "1 1 2 2", "")
+  lists = improved(grade, [0, 0, 1, 1])
+  expect lists.class_of[0] == lists.class_of[1]
+}
+
+test "a separation is kept even between children who chose each other" {
+  grade = with_choices(plain_grade(2, [2, 2], [apart(0, 1)]), [(0, 1), (1, 0)])
+  expect improved(grade, [0, 1]).without_friend() == [0, 1]
+}
+
+test "friends come before the mix" {
+  grade = with_choices(with_mix(plain_grade(4, [2, 2]), "1 1 2 2", ""), [(0, 1)])
+  expect improved(grade, [0, 1, 0, 1]).without_friend().is_empty()
+}
+
+test "a child whom everyone chose doesn't empty a class" {
+  grade =
+    with_choices(plain_grade(8, [8, 8]), List.filled_by(7, child => (Size(child + 1), Size(0))))
+  lists = improved(grade, [0; 8])
+  expect lists.members(lists.class_of[0]).size == 5
+}
+
+test "trading keeps the rules, and never ends worse than it began" (seed: u32, trade_count: u8) {
+  grade = with_mix(small_grade(seed), "1 2 2 - 3 1 1", "IEP - ELL IEP")
+  start = every_placement(grade).last() else return
+  expect score_of(grade, improved(grade, start, trade_count).class_of) <= score_of(grade, start)
+}
+
+test "small grades get the best lists that there are" {
+  for seed in 0..100 {
+    grade = with_mix(small_grade(seed), "1 2 2 - 3 1 1", "IEP - ELL IEP")
+    all = every_placement(grade)
+    best = all.map(class_of => score_of(grade, class_of)).min() else continue
+    expect score_of(grade, improved(grade, all[0]).class_of) == best
+  }
+}
