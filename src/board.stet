@@ -106,6 +106,13 @@ pub fn Board.class_of_each(self) -> List<Size> {
   List.filled_by(@cards.size, child => @class_of_child(child))
 }
 
+pub fn Board.friends_of(self, child: Size) -> [Size] { @cards[child].friends }
+pub fn Board.admirers_of(self, child: Size) -> [Size] { @cards[child].admirers }
+
+pub fn Board.lacks_friend(self, child: Size) -> Bool {
+  @cards[child].friends_here == 0 and not @cards[child].friends.is_empty()
+}
+
 pub fn Board.move(edit self, group: Size, class: Size) {
   @pick_up(group)
   @put_down(group, class)

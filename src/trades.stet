@@ -14,6 +14,9 @@ const lopsided_weight = 4.0 * friend_weight
 const first_temperature = 0.5 * friend_weight
 const last_temperature = 0.3
 
+// A trade stops growing at this many groups, since larger ones are slow and seldom good.
+const max_trade = 20
+
 pub fn improve(start: Placement, trade_count: Int, seed: Int) -> Placement {
   claim result.grade == start.grade
 
@@ -62,32 +65,69 @@ fn Trader.try_trade(edit self, temperature: F64) {
 
 // Sends a group to another class, and usually sends others back until the sizes are as they were.
 fn Trader.make_trade(edit self) {
-  group = @rng.below(@board.groups.count())
-  home = @board.class_of_group(group)
-  class_count = @board.groups_in.size
-  @sides = (home, (home + 1 + @rng.below(class_count - 1)) % class_count)
+  child = @rng.below(@board.groups.group_of.size)
+  @sides = (@board.class_of_child(child), @destination(child))
   @moved.clear()
   @gain = 0
+  takes_friends = @rng.chance(0.5)
 
-  @send(group)
+  @send(@board.groups.group_of[child], takes_friends)
   while @gain != 0 and @rng.chance(0.8) {
     fuller = if @gain > 0 { @sides.1 } else { @sides.0 }
-    @send(@rng.choice(@board.groups_in[fuller]) else panic("a class that has gained isn't empty"))
+    group = @rng.choice(@board.groups_in[fuller]) else panic("a class that has gained isn't empty")
+    @send(group, takes_friends)
   }
 }
 
+// Another class for the child, which is often one with a friend in it.
+fn Trader.destination(edit self, child: Size) -> Size {
+  home = @board.class_of_child(child)
+  if @rng.chance(0.5)
+      and @rng.choice(@board.friends_of(child)) is some(friend)
+      and @board.class_of_child(friend) != home {
+    return @board.class_of_child(friend)
+  }
+
+  class_count = @board.groups_in.size
+  (home + 1 + @rng.below(class_count - 1)) % class_count
+}
+
 // Moves a group to the other side. Its rivals there have to cross too, and then theirs, and so on.
-fn Trader.send(edit self, first: Size) {
+// With `takes_friends`, so does its friendship cluster.
+fn Trader.send(edit self, first: Size, takes_friends: Bool) {
   var next = @moved.size
   @cross(first)
-  while next < @moved.size {
+  while next < @moved.size < max_trade {
     group = @moved[next]
     next += 1
-    for at in 0..@board.groups.rivals[group].size {
-      rival = @board.groups.rivals[group][at]
-      if @board.class_of_group(rival) == @board.class_of_group(group) { @cross(rival) }
+    @push_out_rivals(group)
+    if not takes_friends { continue }
+    for at in 0..@board.groups.size_of(group) { @bring_friends(@board.groups.members[group][at]) }
+  }
+}
+
+fn Trader.push_out_rivals(edit self, group: Size) {
+  for at in 0..@board.groups.rivals[group].size {
+    rival = @board.groups.rivals[group][at]
+    if @board.class_of_group(rival) == @board.class_of_group(group) { @cross(rival) }
+  }
+}
+
+// Mends the friendships that a child broke by crossing. Whoever is left with no friend follows, and
+// if the child has none in the new class, one comes along.
+fn Trader.bring_friends(edit self, child: Size) {
+  old_class = if @board.class_of_child(child) == @sides.0 { @sides.1 } else { @sides.0 }
+  for at in 0..@board.admirers_of(child).size {
+    admirer = @board.admirers_of(child)[at]
+    if @board.class_of_child(admirer) == old_class and @board.lacks_friend(admirer) {
+      @cross(@board.groups.group_of[admirer])
     }
   }
+
+  if not @board.lacks_friend(child) { return }
+  left_behind =
+    @board.friends_of(child).filter(friend => @board.class_of_child(friend) == old_class)
+  if @rng.choice(left_behind) is some(friend) { @cross(@board.groups.group_of[friend]) }
 }
 
 // A group crosses at most once in a trade.

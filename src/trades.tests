@@ -52,3 +52,17 @@ test "small grades get the best lists that there are" {
     expect score_of(grade, improved(grade, all[0]).class_of) == best
   }
 }
+
+// Each child chose the next one round a ring, so trading single children always costs a friend.
+fn rings(ring_count: Size, ring_size: Size) -> List<(Size, Size)> {
+  List.filled_by(ring_count * ring_size, child => {
+    (Size(child), Size(child / ring_size * ring_size + (child + 1) % ring_size))
+  })
+}
+
+test "whole friendship clusters are traded to even out the mix" {
+  levels = "1 ".repeat(16) + "2 ".repeat(16) + "3 ".repeat(16) + "4 ".repeat(16)
+  grade = with_choices(with_mix(plain_grade(64, [16, 16, 16, 16]), levels, ""), rings(16, 4))
+  lists = improved(grade, List.filled_by(64, child => Size(child / 16)), trade_count: 5000)
+  expect score_of(grade, lists.class_of) == Score {}
+}
