@@ -8,7 +8,7 @@ import ./trades
 pub type Plan = placed(Placement) | too_few_seats(Int) | conflicting(Conflict) | undecided
 
 // How long to work for. The default patience is a few seconds' worth.
-pub data Budget { patience: Int = 20_000_000, trades_per_child: Int = 5000 }
+pub data Budget { patience: Int = 20_000_000, trades_per_child: Int = 4000 }
 
 pub fn Budget.times(self, effort: Int) -> Budget {
   Budget { patience: @patience * effort, trades_per_child: @trades_per_child * effort }

@@ -5,7 +5,7 @@ import random
 import ./board { Board, Score, one_child_out }
 import ./placement { Placement }
 
-// While trading, a child without a friend counts as much as this many counts that are one child
+// While annealing, a child without a friend counts as much as this many counts that are one child
 // out, and a lopsided class as more. The best lists are chosen by the Score's strict order.
 const friend_weight = 40.0
 const lopsided_weight = 4.0 * friend_weight
@@ -21,11 +21,21 @@ pub fn improve(start: Placement, trade_count: Int, seed: Int) -> Placement {
   claim result.grade == start.grade
 
   if start.grade.classes.size < 2 or start.class_of.is_empty() { return start }
-  var trader = Trader { board: Board(start.grade, start.class_of), rng: random.new(seed) }
-  var best = copy start.class_of, best_score = trader.board.score, temperature = first_temperature
+  var rng = random.new(seed)
+  annealed = anneal(Board(start.grade, start.class_of), trade_count, rng.next())
+  polished = polish(Board(start.grade, annealed), trade_count / 5, rng.next())
+  Placement.checked(start.grade, polished) else panic("a trade that breaks a rule is taken back")
+}
+
+// Returns the best lists that it passed through.
+fn anneal(take board: Board, trade_count: Int, seed: u64) -> List<Size> {
+  var best = board.class_of_each(), best_score = board.score
+  var trader = Trader { board, rng: random.new(seed) }, temperature = first_temperature
   cooling = (last_temperature / first_temperature).pow(1.0 / F64(trade_count))
   for _ in 0..trade_count {
-    trader.try_trade(temperature)
+    // How much worse this trade may be is left to chance, and shrinks as the temperature falls.
+    highest_cost = cost(trader.board.score) - temperature * (1.0 - trader.rng.float()).ln()
+    trader.try_trade(score => cost(score) <= highest_cost)
     if trader.board.score < best_score {
       (best, best_score) = (trader.board.class_of_each(), trader.board.score)
     }
@@ -33,7 +43,19 @@ pub fn improve(start: Placement, trade_count: Int, seed: Int) -> Placement {
     temperature *= cooling
   }
 
-  Placement.checked(start.grade, best) else panic("a trade that breaks a rule is taken back")
+  best
+}
+
+// Annealing will give up a friend for a large enough gain in balance, so the best lists that it saw
+// may be ones that it never finished evening out. This only makes trades that are no worse.
+fn polish(take board: Board, trade_count: Int, seed: u64) -> List<Size> {
+  var trader = Trader { board, rng: random.new(seed) }
+  for _ in 0..trade_count {
+    before = trader.board.score
+    trader.try_trade(score => score <= before)
+  }
+
+  trader.board.class_of_each()
 }
 
 fn cost(score: Score) -> F64 {
@@ -52,14 +74,9 @@ type Trader {
   gain: Int = 0,
 }
 
-fn Trader.try_trade(edit self, temperature: F64) {
-  before = cost(@board.score)
+fn Trader.try_trade(edit self, is_good_enough: fn(Score) -> Bool) {
   @make_trade()
-  worsening = cost(@board.score) - before
-  if @board.keeps_rules() and (worsening <= 0.0 or @rng.chance((-worsening / temperature).exp())) {
-    return
-  }
-
+  if @board.keeps_rules() and is_good_enough(@board.score) { return }
   while @moved.pop() is some(group) { @switch_side(group) }
 }
 

@@ -66,3 +66,15 @@ test "whole friendship clusters are traded to even out the mix" {
   lists = improved(grade, List.filled_by(64, child => Size(child / 16)), trade_count: 5000)
   expect score_of(grade, lists.class_of) == Score {}
 }
+
+test "the rest are evened out around a cluster that can't be" {
+  // The weakest readers form one ring, so spreading them would cost some of them their friend.
+  levels = "1 ".repeat(24) + "2 ".repeat(24) + "3 ".repeat(24)
+  grade = with_choices(with_mix(plain_grade(72, [24, 24, 24]), levels, ""), rings(1, 24))
+  lists = improved(grade, List.filled_by(72, child => Size(child / 24)), trade_count: 5000)
+  expect lists.without_friend().is_empty()
+  for class in 0..3 {
+    if class == lists.class_of[0] { continue }
+    expect lists.members(class).count(child => child / 24 == 1) == 12
+  }
+}
