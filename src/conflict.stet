@@ -10,13 +10,14 @@ pub data Conflict {
 
 // The grade has to be impossible. A request is only dropped once the search has shown that those
 // that remain are impossible too, so running out of patience makes the answer longer, never wrong.
-pub fn find_conflict(grade: Grade, edit patience: Patience) -> Conflict {
-  anywhere = shrink(grade, grade.requests, edit patience)
+pub fn find_conflict(grade: Grade, patience: Patience) -> Conflict {
+  anywhere = shrink(grade, grade.requests, patience)
 
   // That may be a long chain, while three children elsewhere make a conflict that's easier to see.
+  var for_circles = copy patience
   for circle in circles(grade) {
-    if trial(grade, circle, edit patience) is :impossible {
-      nearby = shrink(grade, circle, edit patience)
+    if trial(grade, circle, edit for_circles) is :impossible {
+      nearby = shrink(grade, circle, patience)
       return if nearby.requests.size < anywhere.requests.size { nearby } else { anywhere }
     }
   }
@@ -25,8 +26,8 @@ pub fn find_conflict(grade: Grade, edit patience: Patience) -> Conflict {
 }
 
 // Drops long runs of requests first, and then shorter ones, down to one at a time.
-fn shrink(grade: Grade, impossible: [Request], edit patience: Patience) -> Conflict {
-  var requests = copy impossible, run = max(impossible.size, 1)
+fn shrink(grade: Grade, impossible: [Request], in_all: Patience) -> Conflict {
+  var requests = copy impossible, run = max(impossible.size, 1), patience = copy in_all
   loop {
     var at = 0, is_decided = true
     while at < requests.size {

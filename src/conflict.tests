@@ -1,8 +1,10 @@
-import ./samples { all_apart, apart, every_placement, plain_grade, small_grade, together }
+import random
+import ./samples {
+  all_apart, apart, every_placement, plain_grade, small_grade, together, two_children,
+}
 
 fn conflict_in(grade: Grade, left: Int = 10_000_000) -> Conflict {
-  var patience = Patience { left }
-  find_conflict(grade, edit patience)
+  find_conflict(grade, Patience { left })
 }
 
 fn is_possible(grade: Grade, requests: [Request]) -> Bool {
@@ -34,6 +36,17 @@ test "three children are shown in place of a ring of nine, in either order" {
   triangle = all_apart(9, 12)
   requests = each(ring + triangle, triangle + ring)
   expect conflict_in(plain_grade(12, [12, 12], requests)).requests == triangle
+}
+
+test "a knot of five is narrowed down even if the whole grade used up the patience" {
+  var rng = random.new(1), requests = all_apart(30, 35)
+  for _ in 0..150 {
+    (first, second) = two_children(30, edit rng)
+    requests.push_unique(apart(first, second))
+  }
+
+  conflict = conflict_in(plain_grade(35, [35, 35, 35, 35], requests), left: 2000)
+  expect conflict == Conflict { requests: all_apart(30, 35), is_minimal: true }
 }
 
 test "with no patience the conflict is still real, but isn't called minimal" {

@@ -8,7 +8,7 @@ import ./trades
 pub type Plan = placed(Placement) | too_few_seats(Int) | conflicting(Conflict) | undecided
 
 // How long to work for. The default patience is a few seconds' worth.
-pub data Budget { patience: Int = 20_000_000, trades_per_child: Int = 4000 }
+pub data Budget { patience: Int = 100_000_000, trades_per_child: Int = 4000 }
 
 pub fn Budget.times(self, effort: Int) -> Budget {
   Budget { patience: @patience * effort, trades_per_child: @trades_per_child * effort }
@@ -26,10 +26,7 @@ pub fn plan(grade: Grade, budget: Budget, seed: Int) -> Plan {
       start = Placement.checked(grade, class_of) else panic("the search keeps every rule")
       :placed(trades.improve(start, budget.trades_per_child * grade.children.size, seed))
     }
-    :impossible => {
-      patience = Patience { left: budget.patience }
-      :conflicting(conflict.find_conflict(grade, edit patience))
-    }
+    :impossible => :conflicting(conflict.find_conflict(grade, Patience { left: budget.patience }))
     :undecided => :undecided
   }
 }
