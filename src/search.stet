@@ -83,10 +83,10 @@ fn Search.attempt(edit self, allowance: Int, edit patience: Patience) -> Outcome
     var step = @next_step(position)
     while step.untried.is_empty() {
       step = steps.pop() else return :impossible
-      @dead_ends.add(@position())
+      @remember_dead_end()
       @remove(step.group)
       setbacks += 1
-      patience.left -= @bound.size * @room.size
+      patience.left -= @position_size()
     }
 
     if setbacks > allowance or (setbacks > 0 and patience.left <= 0) {
@@ -98,6 +98,18 @@ fn Search.attempt(edit self, allowance: Int, edit patience: Patience) -> Outcome
     steps.push(step)
   }
 }
+
+// The most that the dead ends' sizes may add up to, which comes to about 100 MB.
+const max_remembered = 20_000_000
+
+// Forgetting a dead end only costs the time to find it again.
+fn Search.remember_dead_end(edit self) {
+  if @dead_ends.size * @position_size() > max_remembered { @dead_ends.clear() }
+  @dead_ends.add(@position())
+}
+
+// A rough measure of both the memory that a position takes and the work of looking at one.
+fn Search.position_size(self) -> Int { @bound.size * @room.size }
 
 // Chooses the group to place next, and the classes that are worth trying for it, roomiest first.
 fn Search.next_step(edit self, position: Position) -> Step {
