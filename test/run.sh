@@ -30,3 +30,8 @@ expect_text err 'no such file or folder'
 
 expect_exit 0 "$PROGRAM" --help
 expect_text out usage
+
+if [ -w /dev/full ]; then
+  expect_exit 4 sh -c '"$PROGRAM" grade.csv 2 2 > /dev/full'
+  expect_text err 'the report is incomplete'
+fi
