@@ -17,3 +17,25 @@
 5. Every child who has none of their chosen friends in their class is named in the report.
 6. Requests are only called impossible if they are, and the ones that are shown really conflict.
 7. No request is dropped because of a slip in the file, such as a misspelled name or heading.
+
+## Other rules
+- Within the limits and requests, lists are ranked by near-even sizes, then by the fewest children
+  without a friend, and then by the evenest mix.
+- An even size is the same for every class, except one whose limit is lower. Near-even is within one
+  child of that, rounded either way. A smaller class gets a smaller share of each level and need.
+- More than five different reading levels are cut into at most five bands of about equal size, and
+  it's the bands that are balanced and shown.
+- A is the weakest letter. "below" means low, "on" and "medium" mean middle, and "above" means high.
+  A number may have up to three decimal places.
+- A blank, "-", "no", "none" or "n/a" means no reading level, or no need. Children with no reading
+  level are spread like a level of their own.
+- Names, needs and headings match whatever their case and spacing.
+- Semicolons or line breaks separate the names in a cell. Commas also separate needs.
+- The file may be separated by commas, semicolons or tabs. Blank rows are skipped, and every other
+  row needs as many cells as the headings.
+- It's a mistake in the file for a row to name its own child, or for there to be no children.
+- A child may choose a friend whom they must be apart from. The separation wins.
+- Children who chose no friends are listed separately, and don't count as placed without one.
+- Each list is in the order of the file. An unnamed class is "Class N", by its position.
+- If there are too few seats, the report says that in place of a conflict.
+- If narrowing a conflict takes too long, it's shown as it stands, with a line that says so.
