@@ -108,7 +108,7 @@ const line_ends = ascii_set("\r\n")
 
 fn next_filled_row(edit reader: csv.Reader) -> Bool {
   loop {
-    has_row = reader.next() catch e { fail one_mistake(e.line, "{e.kind.message()}") }
+    has_row = reader.next() catch e { fail one_mistake(reader.row_number, "{e.kind.message()}") }
     if not has_row { return false }
     if reader.row.any(cell => not unicode.trim(cell).is_empty()) { return true }
   }

@@ -81,6 +81,10 @@ test "a quote that's never closed doesn't swallow the rows below it" {
   expect mistakes_in("name,notes\nAnn,\"shy\nBo,\n").size == 1
 }
 
+test "a stray quote is reported by its row, even below a cell of several lines" {
+  expect mistakes_in("name,notes\nAnn,\"a\nb\nc\"\n\nBo,4\" tall\n")[0].starts_with("4: ")
+}
+
 type Pupil = Int where 0 <= it < 5
 
 test "every pair that's written is read, and no other" (pairs: List<(Need, Pupil, Pupil)>) {
