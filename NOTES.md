@@ -33,6 +33,10 @@
 - Semicolons or line breaks separate the names in a cell. Commas also separate needs.
 - The file may be separated by commas, semicolons or tabs. Blank rows are skipped, and every other
   row needs as many cells as the headings.
+- A cell may have several lines, but one that looks like rows between two stray quotes or ditto
+  marks is a mistake, even if it was meant. That's one which begins or ends with the file's
+  separator, or has just the separators that those rows would. Friends, together and apart are
+  exempt, since each name in them is looked up.
 - It's a mistake in the file for a row to name its own child, or for there to be no children.
 - A child may choose a friend whom they must be apart from. The separation wins.
 - Children who chose no friends are listed separately, and don't count as placed without one.

@@ -13,6 +13,9 @@ pub data Mistakes { all: List<Mistake> }
 
 type Column = name | reading | support | friends | together | apart | notes
 
+// A row that's swallowed by one of these cells shows up as a name that isn't in the name column.
+fn Column.holds_names(self) -> Bool { self is :friends | :together | :apart }
+
 type Row { number: Int, cells: Map<Column, Text> }
 
 fn Row.cell(self, column: Column) -> Str { @cells.get(column) else "" }
@@ -80,6 +83,11 @@ fn read_rows(text: Str, edit mistakes: List<Mistake>) -> List<Row> {
     for at, cell in reader.row {
       if columns[at] is some(column) {
         cells[column] = cell
+        if not column.holds_names() and may_hide_rows(cell, separator, at, columns.size) {
+          message = "the cell under {column.name} seems to run on into the rows below"
+            + "; remove any stray \" or ditto mark, or put the cell's text on one line"
+          mistakes.push(Mistake { row: number, message })
+        }
       } else if not tidy(cell).is_empty() {
         mistakes.push(Mistake { row: number, message: "\"{tidy(cell)}\" has no heading above it" })
       }
@@ -93,6 +101,22 @@ fn read_rows(text: Str, edit mistakes: List<Mistake>) -> List<Row> {
   }
 
   rows
+}
+
+// Two stray quotes in one column, such as ditto marks, are valid CSV for one cell that holds all
+// that's between them. So a cell of several lines is only trusted if it doesn't look like rows.
+fn may_hide_rows(cell: Str, separator: csv.Separator, column: Size, column_count: Size) -> Bool {
+  lines = cell.trim_chars(" ").split_in(line_ends)
+  if lines.size == 1 { return false }
+
+  counts = lines.map(line => line.bytes.count(byte => byte == separator))
+  last = lines.size - 1
+  joins_two_rows = counts[0] == column_count - 1 - column and counts[last] == column
+
+  // These two still show when a row with a stray quote also has too few cells, or too many.
+  holds_a_row = counts[1..last].has(column_count - 1)
+  has_ditto_mark = lines[0].bytes.first() == separator or lines[last].bytes.last() == separator
+  joins_two_rows or holds_a_row or has_ditto_mark
 }
 
 fn one_mistake(row: Int, message: Str) -> Mistakes { Mistakes { all: [Mistake { row, message }] } }

@@ -85,6 +85,65 @@ test "a stray quote is reported by its row, even below a cell of several lines" 
   expect mistakes_in("name,notes\nAnn,\"a\nb\nc\"\n\nBo,4\" tall\n")[0].starts_with("4: ")
 }
 
+test "ditto marks on two rows don't swallow a child and a separation" {
+  expect mistakes_in("name,notes,apart\nAva,front seat,\nBen,\",Cy\nCy,\",\nDi,,\n") == [
+    "3: the cell under notes seems to run on into the rows below; remove any stray \" or ditto mark, or put the cell's text on one line",
+  ]
+}
+
+test "nor do stray quotes in rows that also have the wrong number of cells" {
+  text = each(
+    "name,notes,apart\nBen,\"\nCy,\",Di\nDi,,\n",
+    "name,notes,apart\nBen,\",Cy,\nCy,,4\",\nDi,,\n",
+    "name,notes,apart\nBen,\"shy\nCy,,Di\nEve,4\",\nDi,,\n",
+  )
+  expect mistakes_in(text)[0].starts_with("2: the cell under notes seems to run on")
+}
+
+test "two stray quotes are refused in any column, on any two rows" {
+  separator = each(",", ";", "\t")
+  (opening, closing) = each(("\"", "\""), (" \" ", " \" "), ("\"shy", "4\""), ("\"", "4\""))
+  order = each([0, 1, 2, 3, 4], [3, 4, 2, 1, 0], [2, 1, 0, 4, 3], [0, 3], [0])
+  sheet = [
+    ["name", "apart", "support", "notes", "reading"],
+    ["Ann", "", "IEP", "", "1"],
+    ["Bo", "Cy", "", "shy", ""],
+    ["Cy", "", "", "", "2"],
+  ].map(row => order.map(column => "{row[column]}"))
+  expect read(sheet.map(row => row.join(separator)).join("\n")).children.size == 3
+
+  for column in 0..order.size {
+    for (first, second) in [(0, 1), (1, 2), (1, 3), (2, 3)] {
+      var rows = copy sheet
+      rows[first][column] = opening
+      rows[second][column] = closing
+      text = rows.map(row => row.join(separator)).join("\n")
+
+      // Two quotes with nothing at all between them or beside them are just a blank row.
+      is_blank = first > 0
+        and rows[first..second + 1].all(row => row.join("").trim() == "\"")
+        and order.size == 1
+      if is_blank {
+        expect read(text).children.size == 1
+      } else {
+        expect read(text) fails Mistakes { .. }
+      }
+    }
+  }
+}
+
+test "a cell of several lines is still read if it doesn't look like rows" {
+  roster = read("""
+    name,apart,notes
+    Ann,"Lee, Bo
+    Wu, Cy","Shy, but kind.
+    Sits in front, please."
+    "Lee, Bo",,
+    "Wu, Cy",,
+    """)
+  expect roster.requests == [apart(0, 1), apart(0, 2)]
+}
+
 type Pupil = Int where 0 <= it < 5
 
 test "every pair that's written is read, and no other" (pairs: List<(Need, Pupil, Pupil)>) {
