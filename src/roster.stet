@@ -60,9 +60,9 @@ fn stop_at(mistakes: [Mistake]) {
 
 // The rows below the headings, without the blank ones.
 fn read_rows(text: Str, edit mistakes: List<Mistake>) -> List<Row> {
-  separator = separator_of(text)
-  repaired =
-    csv.repair(text, separator, csv.Leniency { trim_around_quotes: true, allow_lone_cr: true })
+  lines = with_plain_line_endings(text)
+  separator = separator_of(lines)
+  repaired = csv.repair(lines, separator, csv.Leniency { trim_around_quotes: true })
   var reader = csv.reader(repaired, separator), rows = List<Row>()
   if not next_filled_row(edit reader) { fail one_mistake(1, "the file is empty") }
 
@@ -106,7 +106,7 @@ fn read_rows(text: Str, edit mistakes: List<Mistake>) -> List<Row> {
 // Two stray quotes in one column, such as ditto marks, are valid CSV for one cell that holds all
 // that's between them. So a cell of several lines is only trusted if it doesn't look like rows.
 fn may_hide_rows(cell: Str, separator: csv.Separator, column: Size, column_count: Size) -> Bool {
-  lines = cell.trim_chars(" ").split_in(line_ends)
+  lines = cell.trim_chars(" ").split('\n').list()
   if lines.size == 1 { return false }
 
   counts = lines.map(line => line.bytes.count(byte => byte == separator))
@@ -123,12 +123,15 @@ fn one_mistake(row: Int, message: Str) -> Mistakes { Mistakes { all: [Mistake { 
 
 // Only the headings are looked at, since the cells below may be full of semicolons.
 fn separator_of(text: Str) -> csv.Separator {
-  headings = text.split_in(line_ends).first_where(line => not line.is_blank()) else return ','
+  headings = text.split('\n').first_where(line => not line.is_blank()) else return ','
   if headings.has(',') { return ',' }
   if headings.has('\t') { '\t' } else if headings.has(';') { ';' } else { ',' }
 }
 
-const line_ends = ascii_set("\r\n")
+// Every kind of line ending becomes LF, so that a stray CR can't join two rows or two names.
+fn with_plain_line_endings(text: Str) -> Text {
+  text.replace("\r\r\n", "\n").replace("\r\n", "\n").replace("\r", "\n")
+}
 
 fn next_filled_row(edit reader: csv.Reader) -> Bool {
   loop {

@@ -51,6 +51,16 @@ test "reads what spreadsheets save" {
   expect read(text).requests == [apart(0, 1), apart(0, 2)]
 }
 
+test "any line ending ends a row or a name, even if the file mixes them" {
+  ending = each("\n", "\r\n", "\r", "\r\r\n")
+  expect read("name\nAnn{ending}Bo\n").children.size == 2
+
+  roster = read("name,apart,support\nAnn,\"Bo{ending}Cy\",\"IEP{ending}ELL\"\nBo,,\nCy,,\n")
+  expect roster.requests == [apart(0, 1), apart(0, 2)]
+  expect roster.children[0].support == ["IEP", "ELL"]
+  expect mistakes_in("name{ending}Ann{ending}Ann{ending}")[0].starts_with("3: ")
+}
+
 test mistakes_in {
   ""                            => ["1: the file is empty"]
   "name,apart\n"                => ["1: there are no children below the headings"]
