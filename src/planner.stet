@@ -1,5 +1,6 @@
 // Takes a grade to its class lists, or to the reason that it has none.
 import ./conflict { Conflict }
+import ./exhaustive
 import ./grade { Grade }
 import ./placement { Placement }
 import ./search { Patience }
@@ -8,10 +9,18 @@ import ./trades
 pub type Plan = placed(Placement) | too_few_seats(Int) | conflicting(Conflict) | undecided
 
 // How long to work for. The default patience is a few seconds' worth.
-pub data Budget { patience: Int = 100_000_000, trades_per_child: Int = 4000 }
+pub data Budget {
+  patience: Int = 100_000_000,
+  trades_per_child: Int = 4000,
+  placements: Int = 1_000_000,  // A grade with no more placements than this has them all tried.
+}
 
 pub fn Budget.times(self, effort: Int) -> Budget {
-  Budget { patience: @patience * effort, trades_per_child: @trades_per_child * effort }
+  Budget {
+    patience: @patience * effort,
+    trades_per_child: @trades_per_child * effort,
+    placements: @placements * effort,
+  }
 }
 
 pub fn plan(grade: Grade, budget: Budget, seed: Int) -> Plan {
@@ -24,7 +33,8 @@ pub fn plan(grade: Grade, budget: Budget, seed: Int) -> Plan {
   match search.find_classes(grade.children.size, grade.requests, grade.limits(), edit patience) {
     :found(class_of) => {
       start = Placement.checked(grade, class_of) else panic("the search keeps every rule")
-      :placed(trades.improve(start, budget.trades_per_child * grade.children.size, seed))
+      traded = trades.improve(start, budget.trades_per_child * grade.children.size, seed)
+      :placed(exhaustive.improve(traded, budget.placements))
     }
     :impossible => :conflicting(conflict.find_conflict(grade, Patience { left: budget.patience }))
     :undecided => :undecided

@@ -44,7 +44,7 @@ test "trading keeps the rules, and never ends worse than it began" (seed: u32, t
   expect score_of(grade, improved(grade, start, trade_count).class_of) <= score_of(grade, start)
 }
 
-test "small grades get the best lists that there are" {
+test "the trades alone find the best lists for these hundred small grades" {
   for seed in 0..100 {
     grade = with_mix(small_grade(seed), "1 2 2 - 3 1 1", "IEP - ELL IEP")
     all = every_placement(grade)

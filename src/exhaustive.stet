@@ -1,0 +1,35 @@
+// Gives a small grade the best lists that there are, by trying every placement. The trades can miss
+// those, when the only way to them is through lists that are much worse or that break a rule.
+import ./board { Board }
+import ./placement { Placement }
+
+// Returns `start` if nothing is better, or if there are more than `max_placements` ways to deal the
+// groups into the classes.
+pub fn improve(start: Placement, max_placements: Int) -> Placement {
+  claim result.grade == start.grade
+
+  var board = Board(start.grade, start.class_of)
+  placements = start.grade.classes.size.checked_pow(board.groups.count()) else return start
+  if placements > max_placements { return start }
+
+  var best = copy start.class_of, best_score = board.score
+  while next_placement(edit board, start.class_of) {
+    if board.keeps_rules() and board.score < best_score {
+      (best, best_score) = (board.class_of_each(), board.score)
+    }
+  }
+
+  Placement.checked(start.grade, best) else panic("the board knows when it keeps the rules")
+}
+
+// Turns the groups like the wheels of an odometer, and returns false once they're all back at the
+// start.
+fn next_placement(edit board: Board, start: [Size]) -> Bool {
+  for group in 0..board.groups.count() {
+    class = (board.class_of_group(group) + 1) % board.groups_in.size
+    board.move(group, class)
+    if class != start[board.groups.members[group][0]] { return true }
+  }
+
+  false
+}

@@ -1,0 +1,58 @@
+import ./mix
+import ./samples {
+  apart, every_placement, plain_grade, small_grade, together, with_choices, with_mix,
+}
+
+// No trades are made, so that they can't hide a placement that's never tried.
+fn lists_for(grade: Grade, budget: Budget = Budget { trades_per_child: 0 }) -> Placement {
+  :placed(placement) = plan(grade, budget, 1) else panic("the grade is possible")
+  placement
+}
+
+fn sizes_of(placement: Placement) -> List<Int> {
+  List.filled_by(placement.grade.classes.size, class => placement.members(class).size)
+}
+
+test "the best lists are found even if every trade toward them is a bad one" {
+  requests = [together(0, 1), together(2, 4), apart(3, 0), apart(3, 4)]
+  choices: List<(Size, Size)> = [(2, 1), (2, 3), (2, 4), (3, 0), (3, 1), (3, 4)]
+  lists = lists_for(with_choices(plain_grade(5, [4, 2, 1], requests), choices), Budget {})
+  expect sizes_of(lists) == [2, 2, 1]
+  expect lists.without_friend() == [3]
+}
+
+// The ranking in NOTES.md, worked out afresh and not by the Board. Lower is better.
+fn rank(grade: Grade, class_of: [Size]) -> (Int, Int, Int) {
+  var lopsided = 0, without_friend = 0, imbalance = 0
+  for class, even in mix.even_sizes(grade) {
+    size = class_of.count(placed => placed == class)
+    lopsided += max(whole(even.floor()) - 1 - size, 0) + max(size - whole(even.ceil()) - 1, 0)
+    imbalance += 3 * (100 * size - whole(100.0 * even)).pow(2)
+    for category in mix.categories(grade.children) {
+      share = whole(100.0 * even * F64(category.children.size) / F64(class_of.size))
+      imbalance += (100 * category.children.count(child => class_of[child] == class) - share).pow(2)
+    }
+  }
+
+  for at, child in grade.children {
+    is_alone = child.friends.all(friend => class_of[friend] != class_of[at])
+    without_friend += Int(is_alone and not child.friends.is_empty())
+  }
+
+  (lopsided, without_friend, imbalance)
+}
+
+fn whole(number: F64) -> Int { number.round().to_int() else panic("it's small") }
+
+test "any small grade gets the best lists that there are" (seed: u32) {
+  grade = with_mix(small_grade(seed), "1 2 2 - 3 1 1", "IEP - ELL IEP")
+  best = every_placement(grade).map(class_of => rank(grade, class_of)).min() else return
+  expect rank(grade, lists_for(grade).class_of) == best
+}
+
+test "every placement is tried up to the budget, and none past it" {
+  grade = with_choices(plain_grade(4, [2, 2]), [(0, 1), (2, 3)])
+  start = Placement.checked(grade, [0, 1, 0, 1]) else panic("it keeps the rules")
+  expect exhaustive.improve(start, 16).without_friend().is_empty()
+  expect exhaustive.improve(start, 15).class_of == start.class_of
+}
