@@ -63,7 +63,7 @@ fn read_grade(options: Options) -> Grade {
 
 fn plan_and_print(grade: Grade, budget: Budget, seed: Int) -> Exit {
   (lines, exit) = match planner.plan(grade, budget, seed) {
-    :placed(placement) => (report.of_placement(placement), Exit.placed)
+    :placed(placement) => (report.of_placement(placement).lines(), Exit.placed)
     :too_few_seats(seats) => (report.of_too_few_seats(grade, seats), Exit.impossible)
     :conflicting(conflict) => (report.of_conflict(grade, conflict), Exit.impossible)
     :undecided => {

@@ -41,6 +41,7 @@ fn is_met(request: Request, class_of: [Size]) -> Bool {
 // A class's list, in the order of the file.
 pub fn Placement.members(self, class: Size) -> List<Size> {
   require class < @grade.classes.size
+  claim result == children_in(self, class)
   claim every child in 0..@class_of.size { result.has(child) == (@class_of[child] == class) }
   claim every child in result { child < @grade.children.size }
   claim every at in 1..result.size { result[at - 1] < result[at] }
@@ -54,6 +55,10 @@ pub fn Placement.members(self, class: Size) -> List<Size> {
   }
 
   members
+}
+
+pub spec fn children_in(placement: Placement, class: Int) -> [Int] {
+  range_list(0, placement.class_of.size).filter(child => placement.class_of[child] == class)
 }
 
 // The children who chose friends, and have none of them in their class.

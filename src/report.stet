@@ -3,14 +3,59 @@ import unicode
 import ./conflict { Conflict }
 import ./grade { Grade, Request }
 import ./mix
-import ./placement { Placement, is_without_friend }
+import ./placement { Placement, children_in, is_without_friend }
 
-pub fn of_placement(placement: Placement) -> List<Text> {
-  claim names_everyone_without_friend(result, placement)
+// The sections of a report on class lists, each as its lines.
+pub data Report { lists: List<List<Text>>, balance: List<Text>, friends: List<Text> }
+
+pub fn of_placement(placement: Placement) -> Report {
+  claim shows(result, placement)
+
+  Report {
+    lists: List.filled_by(placement.grade.classes.size, class => class_list(placement, class)),
+    balance: balance_table(placement),
+    friends: friends_section(placement),
+  }
+}
+
+pub fn Report.lines(self) -> List<Text> {
+  claim result == lines_of(self)
 
   var lines = List<Text>()
-  for class in 0..placement.grade.classes.size { lines += class_list(placement, class) + [""] }
-  lines + balance_table(placement) + [""] + friends_section(placement)
+  for list in @lists { lines += list + [""] }
+  lines + @balance + [""] + @friends
+}
+
+// The sections come in order, with a blank line between them.
+pub spec fn lines_of(report: Report) -> [Text] {
+  report.lists.flat_map(list => list + [""]) + report.balance + [""] + report.friends
+}
+
+pub spec fn shows(report: Report, placement: Placement) -> Bool {
+  report.lists.size == placement.grade.classes.size
+    and (every class, list in report.lists { is_list_of(list, placement, class) })
+    and report.balance.size > 0
+    and report.balance[0] == "Balance"
+    and names_everyone_without_friend(report.friends, placement)
+}
+
+// The class's name and size, the columns' headings, and a row for each of its children and no more.
+spec fn is_list_of(lines: [Text], placement: Placement, class: Size) -> Bool {
+  require class < placement.grade.classes.size
+
+  members = children_in(placement, class)
+  title = "{placement.grade.classes[class].name}: ".bytes + decimal_with_commas(members.size) + " "
+  lines.size == (if members.size == 0 { 1 } else { 2 + members.size })
+    and lines[0].starts_with(title)
+    and (members.size == 0 or is_row_of(lines[1], "Name"))
+    and every at, child in members {
+      is_row_of(lines[2 + at], placement.grade.children[child].name)
+    }
+}
+
+// The name is the whole of the first column, which ends at two spaces.
+spec fn is_row_of(line: [u8], name: [u8]) -> Bool {
+  line == "  " + name or line.starts_with("  " + name + "  ")
 }
 
 spec fn names_everyone_without_friend(lines: [Text], placement: Placement) -> Bool {
@@ -20,28 +65,46 @@ spec fn names_everyone_without_friend(lines: [Text], placement: Placement) -> Bo
 }
 
 fn class_list(placement: Placement, class: Size) -> List<Text> {
+  require class < placement.grade.classes.size
+  claim is_list_of(result, placement, class)
+
   grade = placement.grade
   members = placement.members(class)
   heading =
     "{grade.classes[class].name}: {child_count(members.size)}, limit {grade.classes[class].limit}"
   if members.is_empty() { return [heading] }
 
-  var rows: List<List<Text>> = [["Name", "Reading", "Support", "Chosen friends here"]]
+  var details: List<List<Text>> = [["Reading", "Support", "Chosen friends here"]]
   for member in members {
     child = grade.children[member]
     friends = child.friends.filter(friend => placement.class_of[friend] == class)
-    rows.push([
-      child.name,
-      child.reading?.label else "",
-      child.support.join(", "),
-      names(grade, friends),
-    ])
+    details.push([child.reading?.label else "", child.support.join(", "), names(grade, friends)])
   }
 
-  [heading] + indented_table(rows, [])
+  [heading] + named_rows(["Name"] + members.map(member => grade.children[member].name), details)
+}
+
+// A table whose first column is laid out here, so that the names are known to come out whole.
+fn named_rows(labels: [Text], details: [List<Text>]) -> List<Text> {
+  require labels.size == details.size
+  claim result.size == labels.size and every at, line in result { is_row_of(line, labels[at]) }
+
+  width = labels.map(label => unicode.display_width(label)).max() else 0
+  table = unicode.format_table(details, [])
+  rests = table.lines()
+  List.filled_by(labels.size, at => named_row(labels[at], width, rests[at].trim_end()))
+}
+
+fn named_row(label: Str, width: Int, rest: Str) -> Text {
+  claim is_row_of(result, label)
+
+  if rest.is_empty() { return "  {label}" }
+  "  {label}  " + " ".repeat(width - unicode.display_width(label)) + rest
 }
 
 fn balance_table(placement: Placement) -> List<Text> {
+  claim result.size > 0 and result[0] == "Balance"
+
   grade = placement.grade
   everyone = List.filled_by(grade.children.size, child => Size(child))
   var rows: List<List<Text>> = [[""] + grade.classes.map(class => class.name) + ["Total"]]
