@@ -63,6 +63,7 @@ pub spec fn children_in(placement: Placement, class: Int) -> [Int] {
 
 // The children who chose friends, and have none of them in their class.
 pub fn Placement.without_friend(self) -> List<Size> {
+  claim result == children_without_friend(self)
   claim every child in 0..@class_of.size { result.has(child) == is_without_friend(self, child) }
   claim every child in result { child < @grade.children.size }
 
@@ -75,7 +76,11 @@ pub fn Placement.without_friend(self) -> List<Size> {
   lonely
 }
 
-pub spec fn is_without_friend(placement: Placement, child: Int) -> Bool {
+pub spec fn children_without_friend(placement: Placement) -> [Int] {
+  range_list(0, placement.class_of.size).filter(child => is_without_friend(placement, child))
+}
+
+spec fn is_without_friend(placement: Placement, child: Int) -> Bool {
   friends = placement.grade.children[child].friends
   friends.size > 0
     and every friend in friends { placement.class_of[friend] != placement.class_of[child] }

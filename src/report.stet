@@ -1,9 +1,9 @@
 // What the teachers read, as lines of text.
 import unicode
 import ./conflict { Conflict }
-import ./grade { Grade, Request }
+import ./grade { Child, Grade, Request }
 import ./mix
-import ./placement { Placement, children_in, is_without_friend }
+import ./placement { Placement, children_in, children_without_friend }
 
 // The sections of a report on class lists, each as its lines.
 pub data Report { lists: List<List<Text>>, balance: List<Text>, friends: List<Text> }
@@ -36,7 +36,7 @@ pub spec fn shows(report: Report, placement: Placement) -> Bool {
     and (every class, list in report.lists { is_list_of(list, placement, class) })
     and report.balance.size > 0
     and report.balance[0] == "Balance"
-    and names_everyone_without_friend(report.friends, placement)
+    and is_friends_section(report.friends, placement)
 }
 
 // The class's name and size, the columns' headings, and a row for each of its children and no more.
@@ -58,10 +58,28 @@ spec fn is_row_of(line: [u8], name: [u8]) -> Bool {
   line == "  " + name or line.starts_with("  " + name + "  ")
 }
 
-spec fn names_everyone_without_friend(lines: [Text], placement: Placement) -> Bool {
-  every child in 0..placement.grade.children.size {
-    if is_without_friend(placement, child) { lines.has(without_friend_line(placement, child)) }
-  }
+// A heading with the right counts, and below it a line for each child without a friend, which has
+// their name and class. Nobody else is named, except under the heading for those who chose none.
+spec fn is_friends_section(lines: [Text], placement: Placement) -> Bool {
+  (children, classes) = (placement.grade.children, placement.grade.classes)
+  lonely = children_without_friend(placement)
+  choosers = children.count(child => child.friends.size > 0)
+  lines.size > lonely.size
+    and lines[0] == "Placed without a chosen friend: {lonely.size} of the {choosers} who chose"
+    and (every at, child in lonely {
+      class = classes[placement.class_of[child]]
+      lines[1 + at].starts_with("  {children[child].name} ({class.name}) chose ")
+    })
+    and lists_who_chose_none(lines[1 + lonely.size..], children)
+}
+
+spec fn lists_who_chose_none(lines: [Text], children: [Child]) -> Bool {
+  others = children.filter(child => child.friends.size == 0)
+  if others.size == 0 { return lines.size == 0 }
+  lines.size == 2 + others.size
+    and lines[0] == ""
+    and lines[1] == "Chose no friends: {others.size}"
+    and every at, child in others { lines[2 + at] == "  {child.name}" }
 }
 
 fn class_list(placement: Placement, class: Size) -> List<Text> {
@@ -128,36 +146,35 @@ fn counts_row(placement: Placement, label: Str, children: [Size]) -> List<Text> 
 }
 
 fn friends_section(placement: Placement) -> List<Text> {
-  claim names_everyone_without_friend(result, placement)
+  claim is_friends_section(result, placement)
 
-  children = placement.grade.children
   lonely = placement.without_friend()
-  choosers = children.count(child => not child.friends.is_empty())
-  var lines: List<Text> = [
-    "Placed without a chosen friend: {lonely.size} of the {choosers} who chose",
-  ]
-  for child in lonely { lines.push(without_friend_line(placement, child)) }
+  choosers = placement.grade.children.count(child => not child.friends.is_empty())
+  heading = "Placed without a chosen friend: {lonely.size} of the {choosers} who chose"
+  [heading]
+    + lonely.map(child => without_friend_line(placement, child))
+    + who_chose_none(placement.grade.children)
+}
 
-  if choosers < children.size {
-    lines += ["", "Chose no friends: {children.size - choosers}"]
-  }
+fn who_chose_none(children: [Child]) -> List<Text> {
+  claim lists_who_chose_none(result, children)
 
-  for child in children {
-    if child.friends.is_empty() { lines.push("  {child.name}") }
-  }
-
-  lines
+  others = children.filter(child => child.friends.is_empty())
+  if others.is_empty() { return [] }
+  ["", "Chose no friends: {others.size}"] + others.map(child => "  {child.name}")
 }
 
 fn without_friend_line(placement: Placement, child: Size) -> Text {
-  claim result.starts_with("  {placement.grade.children[child].name}")
+  claim result.starts_with(
+    "  {placement.grade.children[child].name} ({class_name(placement, child)}) chose "
+  )
 
   grade = placement.grade
   chosen = grade.children[child].friends.map(friend => {
     "{grade.children[friend].name} ({class_name(placement, friend)})"
   })
 
-  "  {grade.children[child].name}" + " ({class_name(placement, child)}) chose {chosen.join("; ")}"
+  "  {grade.children[child].name} ({class_name(placement, child)}) chose " + chosen.join("; ")
 }
 
 fn class_name(placement: Placement, child: Size) -> Str {
