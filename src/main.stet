@@ -31,6 +31,15 @@ table Exit    | code: u8 {
 }
 
 fn main() -> u8 {
+  // Only the report and --help go to standard output, and the report is on the grade that was read.
+  claim never uses Stdout except [plan_and_print, cli.read, cli.report]
+  claim plan_and_print.calls.size <= 1
+  claim before plan_and_print(planned, _, _) { last read_grade returned read and read == planned }
+  claim if not cli.report called {
+    (result == 0) == (plan_and_print returned :placed)
+      and (result == 1) == (plan_and_print returned :impossible)
+  }
+
   options = cli.read<Options>("classlists") catch e { return cli.report(e) }
   grade = read_grade(options) catch e {
     match e {
@@ -62,6 +71,15 @@ fn read_grade(options: Options) -> Grade {
 }
 
 fn plan_and_print(grade: Grade, budget: Budget, seed: Int) -> Exit {
+  // What's printed is exactly a report that shows a placement of this grade.
+  claim if succeeds and result == :placed {
+    any report.of_placement(placement) returned sections {
+      placement.grade == grade
+        and report.shows(sections, placement)
+        and io.printed() == as_printed(report.lines_of(sections))
+    }
+  }
+
   (lines, exit) = match planner.plan(grade, budget, seed) {
     :placed(placement) => (report.of_placement(placement).lines(), Exit.placed)
     :too_few_seats(seats) => (report.of_too_few_seats(grade, seats), Exit.impossible)
@@ -72,8 +90,16 @@ fn plan_and_print(grade: Grade, budget: Budget, seed: Int) -> Exit {
     }
   }
 
-  io.with_stdout(add => for line in lines { add("{line}\n") })
+  print_lines(lines)
   exit
 }
+
+fn print_lines(lines: [Text]) {
+  claim if succeeds { io.printed() == as_printed(lines) }
+
+  io.with_stdout(add => for line in lines { add("{line}\n") })
+}
+
+spec fn as_printed(lines: [Text]) -> [u8] { lines.flat_map(line => "{line}\n".bytes) }
 
 fn complain(message: Str) { Log.line("classlists: {system.unquoted_line(message)}") }
