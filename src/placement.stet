@@ -6,14 +6,53 @@ pub type Placement { pub readonly grade: Grade, pub readonly class_of: List<Size
   claim keeps_rules(@grade, @class_of)
 
 spec fn keeps_rules(grade: Grade, class_of: [Size]) -> Bool {
+  seats_everyone(grade, class_of) and meets(grade.requests, class_of)
+}
+
+pub spec fn seats_everyone(grade: Grade, class_of: [Size]) -> Bool {
   class_of.size == grade.children.size
     and (every class in class_of { class < grade.classes.size })
     and (every class in 0..grade.classes.size {
       class_of.count(placed => placed == class) <= grade.classes[class].limit
     })
-    and (every request in grade.requests {
-      (class_of[request.first] == class_of[request.second]) == (request.need == :together)
-    })
+}
+
+pub spec fn meets(requests: [Request], class_of: [Size]) -> Bool {
+  every request in requests {
+    request.first < class_of.size
+      and request.second < class_of.size
+      and (class_of[request.first] == class_of[request.second]) == (request.need == :together)
+  }
+}
+
+// Whether there's any way to place this grade's children that meets these requests.
+pub spec fn is_possible(grade: Grade, requests: [Request]) -> Bool {
+  any class_of: List<Size> {
+    seats_everyone(grade, class_of) and meets(requests, class_of)
+  }
+}
+
+// Nothing is possible with fewer seats than children. No class can use more seats than that.
+pub proof fn needs_a_seat_each(grade: Grade, requests: [Request], seats: [Int]) {
+  require seats.size == grade.classes.size, seats.sum() < grade.children.size
+  require every at, count in seats { count >= min(grade.classes[at].limit, grade.children.size) }
+  claim not is_possible(grade, requests)
+
+  prove every class_of: List<Size> { not seats_everyone(grade, class_of) } by {
+    if seats_everyone(grade, class_of) { first_classes_fit(class_of, seats, seats.size) }
+  }
+}
+
+proof fn first_classes_fit(class_of: [Size], seats: [Int], end: Int) {
+  require 0 <= end <= seats.size
+  require every class in 0..end { class_of.count(placed => placed == class) <= seats[class] }
+  claim class_of.count(placed => placed < end) <= seats[..end].sum()
+
+  if end > 0 {
+    first_classes_fit(class_of, seats, end - 1)
+    prove class_of.count(placed => placed < end)
+      == class_of.count(placed => placed < end - 1) + class_of.count(placed => placed == end - 1)
+  }
 }
 
 // Accepts exactly the proposals that keep every rule.

@@ -2,7 +2,7 @@
 import ./conflict { Conflict }
 import ./exhaustive
 import ./grade { Grade }
-import ./placement { Placement }
+import ./placement { Placement, is_possible, needs_a_seat_each }
 import ./search { Patience }
 import ./trades
 
@@ -25,9 +25,15 @@ pub fn Budget.times(self, effort: Int) -> Budget {
 
 pub fn plan(grade: Grade, budget: Budget, seed: Int) -> Plan {
   claim if result is :placed(placement) { placement.grade == grade }
+  claim if result is :too_few_seats(count) {
+    count == grade.classes.sum(class => class.limit) and not is_possible(grade, grade.requests)
+  }
 
   seats = grade.classes.sum(class => i128(class.limit))
-  if seats < grade.children.size { return :too_few_seats(Int(seats)) }
+  if seats < grade.children.size {
+    proof needs_a_seat_each(grade, grade.requests, grade.classes.map(class => class.limit))
+    return :too_few_seats(Int(seats))
+  }
 
   var patience = Patience { left: budget.patience }
   match search.find_classes(grade.children.size, grade.requests, grade.limits(), edit patience) {
