@@ -47,7 +47,7 @@ fn shrink(grade: Grade, impossible: [Request], in_all: Patience) -> Conflict {
 fn trial(grade: Grade, requests: [Request], edit patience: Patience) -> Outcome {
   share = patience.left / 8
   var own = Patience { left: share }
-  outcome = search.find_classes(grade.children.size, requests, grade.limits(), edit own)
+  outcome = search.find_classes(grade, requests, edit own)
   patience.left -= share - own.left
   outcome
 }

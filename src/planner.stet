@@ -36,7 +36,7 @@ pub fn plan(grade: Grade, budget: Budget, seed: Int) -> Plan {
   }
 
   var patience = Patience { left: budget.patience }
-  match search.find_classes(grade.children.size, grade.requests, grade.limits(), edit patience) {
+  match search.find_classes(grade, grade.requests, edit patience) {
     :found(class_of) => {
       start = Placement.checked(grade, class_of) else panic("the search keeps every rule")
       traded = trades.improve(start, budget.trades_per_child * grade.children.size, seed)

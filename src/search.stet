@@ -4,8 +4,12 @@
 // This is graph coloring and bin packing at once, so it can take exponential time. It's a
 // backtracking search that places the group with the fewest choices first, and remembers its dead
 // ends. From time to time it starts again, from the groups that have given it the most trouble.
-import ./grade { Limit, Request }
+import ./grade { Grade, Request }
 import ./groups { Groups }
+import ./placement { is_possible, meets, needs_a_seat_each, seats_everyone }
+import ./seating { Offer, Seating, can_seat, group_size, is_ascending_below, is_seating }
+
+part search_proof
 
 pub type Outcome = found(class_of: List<Size>) | impossible | undecided
 
@@ -13,18 +17,30 @@ pub type Outcome = found(class_of: List<Size>) | impossible | undecided
 // the same answer. Going forward is free, so a grade is never given up on just for being large.
 pub data Patience { left: Int }
 
-pub fn find_classes(
-  child_count: Size,
-  requests: [Request],
-  limits: [Limit],
-  edit patience: Patience,
-) -> Outcome {
+pub fn find_classes(grade: Grade, requests: [Request], edit patience: Patience) -> Outcome {
+  claim if result is :impossible { not is_possible(grade, requests) }
+
+  child_count = grade.children.size
   groups = Groups(child_count, requests)
-  seats = limits.map(limit => min(limit, child_count))
-  if seats.sum() < child_count or groups.has_contradiction() { return :impossible }
+  seats = grade.classes.map(class => min(class.limit, child_count))
+  if seats.sum() < child_count {
+    proof needs_a_seat_each(grade, requests, seats)
+    return :impossible
+  }
+
+  if groups.has_contradiction() { return :impossible }
 
   var search = Search(groups, seats), allowance = 100
+  spec start = search.state()
+  prove every class_of: List<Size> {
+    if seats_everyone(grade, class_of) and meets(requests, class_of) { start.is_open() }
+  } by {
+    placement_opens_start(grade, start, class_of)
+  }
+
   loop {
+    invariant identical(search.state(), start)
+
     match search.attempt(allowance, edit patience) {
       :undecided if patience.left > 0 => allowance *= 2
       outcome => return outcome
@@ -42,6 +58,8 @@ type Search {
   trouble: List<Int>,          // This grows whenever a group fits nowhere.
   dead_ends: Set<Position> = Set(),
 }
+  claim sizes_agree(@groups, @bound, @class_of, @room, @rivals_in)
+  claim every position in @dead_ends { not position.is_open(@groups) }
 
 // All that matters about a class to the groups that are waiting. Two classes with the same outlook
 // are interchangeable, so only one of them needs trying.
@@ -55,6 +73,8 @@ data Position { waiting: List<Size>, outlooks: List<Outlook> }
 data Step { group: Size, untried: List<Size> }
 
 fn Search.new(groups: Groups, seats: [Int]) -> Search {
+  claim identical(result.groups, groups) and result.room == seats and result.state().is_start()
+
   var bound = List<Size>()
   for group, rivals in groups.rivals {
     if groups.size_of(group) > 1 or not rivals.is_empty() { bound.push(group) }
@@ -75,13 +95,21 @@ fn Search.new(groups: Groups, seats: [Int]) -> Search {
 
 // Searches from the start, and is undecided once it has gone back more than `allowance` times.
 fn Search.attempt(edit self, allowance: Int, edit patience: Patience) -> Outcome {
+  claim if result is :impossible { not (old self).state().is_open() }
+  claim if result is :undecided { identical(@state(), (old self).state()) }
+
+  spec start = @state()
   var steps = List<Step>(), setbacks = 0
   loop {
+    invariant is_path(start, steps, @state())
+
     position = @position()
     if position.waiting.is_empty() { return :found(@seat_everyone()) }
 
     var step = @next_step(position)
     while step.untried.is_empty() {
+      invariant is_path(start, steps, @state()) and @state().is_covered_by(step)
+
       step = steps.pop() else return :impossible
       @remember_dead_end()
       @remove(step.group)
@@ -90,10 +118,16 @@ fn Search.attempt(edit self, allowance: Int, edit patience: Patience) -> Outcome
     }
 
     if setbacks > allowance or (setbacks > 0 and patience.left <= 0) {
-      for taken in steps { @remove(taken.group) }
+      while steps.pop() is some(taken) {
+        invariant is_path(start, steps, @state())
+
+        @remove(taken.group)
+      }
+
       return :undecided
     }
 
+    proof step_extends_path(start, steps, @state(), step)
     @place(step.group, step.untried.remove(0))
     steps.push(step)
   }
@@ -104,6 +138,9 @@ const max_remembered = 20_000_000
 
 // Forgetting a dead end only costs the time to find it again.
 fn Search.remember_dead_end(edit self) {
+  proved require not @state().is_open()
+  claim identical(@state(), (old self).state())
+
   if @dead_ends.size * @position_size() > max_remembered { @dead_ends.clear() }
   @dead_ends.add(@position())
 }
@@ -113,24 +150,47 @@ fn Search.position_size(self) -> Int { @bound.size * @room.size }
 
 // Chooses the group to place next, and the classes that are worth trying for it, roomiest first.
 fn Search.next_step(edit self, position: Position) -> Step {
+  proved require position.describes(@state())
+  claim @state().is_covered_by(result) and identical(@state(), (old self).state())
+
   group = position.waiting.min_by(waiting => F64(@choice_count(waiting)) / F64(@trouble[waiting]))
     else panic("some group is waiting")
-  var untried = List<Size>(), outlooks = Set<Outlook>()
-  if not @dead_ends.has(position) and @may_seat(position.waiting) {
-    for class in 0..@room.size {
-      if @fits(group, class) and outlooks.add(@outlook(class, position.waiting)) {
-        untried.push(class)
-      }
-    }
-  }
-
+  is_hopeless = @dead_ends.has(position) or not @may_seat(position.waiting)
+  untried = if is_hopeless { List<Size>() } else { @unlike_classes(group, position.waiting) }
   if @choice_count(group) == 0 { @trouble[group] += 1 }
   Step { group, untried: untried.sorted_by(class => -@room[class]) }
 }
 
-fn Search.fits(self, group: Size, class: Size) -> Bool {
-  @rivals_in[group][class] == 0 and @groups.size_of(group) <= @room[class]
+// The classes that the group fits in, leaving out any that has an earlier one's outlook.
+fn Search.unlike_classes(self, group: Size, waiting: [Size]) -> List<Size> {
+  proved require waiting == @state().waiting() and waiting.has(group)
+  claim @state().is_covered_by(Step { group, untried: result })
+
+  var classes = List<Size>(), outlooks = Set<Outlook>()
+  for class in 0..@room.size {
+    invariant every kept in classes { kept < @room.size }
+    invariant every outlook in outlooks {
+      any kept in classes { outlook.offer() == @state().offer(kept) }
+    }
+
+    invariant every earlier in 0..class {
+      if @state().fits(group, earlier) { @state().has_class_like(classes, earlier) }
+    }
+
+    if @fits(group, class) and outlooks.add(@outlook(class, waiting)) { classes.push(class) }
+  }
+
+  proof like_classes_cover(@state(), Step { group, untried: classes })
+  classes
 }
+
+fn Search.fits(self, group: Size, class: Size) -> Bool {
+  claim result == @state().fits(group, class)
+
+  not @has_rival_in(group, class) and @groups.size_of(group) <= @room[class]
+}
+
+fn Search.has_rival_in(self, group: Size, class: Size) -> Bool { @rivals_in[group][class] != 0 }
 
 fn Search.choice_count(self, group: Size) -> Int {
   var count = 0
@@ -141,39 +201,80 @@ fn Search.choice_count(self, group: Size) -> Int {
 // A quick count, which is false only if there's no way to seat the waiting groups. For each size,
 // the groups that are at least that large need as many places as there are of them.
 fn Search.may_seat(self, waiting: [Size]) -> Bool {
+  proved require waiting == @state().waiting()
+  claim result or not @state().is_open()
+
   for size in Set.of(waiting.map(group => @groups.size_of(group))) {
     large = waiting.filter(group => @groups.size_of(group) >= size)
-    var places = 0
-    for class, room in @room {
-      places += min(room / size, large.count(group => @fits(group, class)))
+    if @places_for(large, size) < large.size {
+      proof too_few_places(@state(), large, size)
+      return false
     }
-
-    if places < large.size { return false }
   }
 
   true
 }
 
+// The most of these groups that the classes could take, if none is smaller than `size`.
+fn Search.places_for(self, large: [Size], size: Size) -> Int {
+  require size > 0
+  claim result == @state().places_before(@room.size, large, size)
+
+  var places = 0
+  for class, room in @room {
+    invariant places == @state().places_before(class, large, size)
+
+    places += min(room / size, large.count(group => @fits(group, class)))
+  }
+
+  places
+}
+
 fn Search.outlook(self, class: Size, waiting: [Size]) -> Outlook {
-  Outlook { room: @room[class], barred: waiting.filter(group => @rivals_in[group][class] > 0) }
+  proved require waiting == @state().waiting() and class < @room.size
+  claim result.offer() == @state().offer(class)
+
+  Outlook { room: @room[class], barred: waiting.filter(group => @has_rival_in(group, class)) }
 }
 
 fn Search.position(self) -> Position {
+  claim result.describes(@state())
+
   waiting = @bound.filter(group => @class_of[group] is none)
-  outlooks = List.filled_by(@room.size, class => @outlook(class, waiting)).sorted()
+  by_class = List.filled_by(@room.size, class => @outlook(class, waiting))
+  spec unsorted = by_class
+  outlooks = by_class.sorted()
+  proof sorted_outlooks_describe(@state(), unsorted, Position { waiting, outlooks })
   Position { waiting, outlooks }
 }
 
 fn Search.place(edit self, group: Size, class: Size) {
+  claim identical(@state(), (old self).state().placed(group, class))
+
   @class_of[group] = class
   @room[class] -= @groups.size_of(group)
-  for rival in @groups.rivals[group] { @rivals_in[rival][class] += 1 }
+  count_rivals(edit @rivals_in, @groups.rivals[group], class, 1)
 }
 
 fn Search.remove(edit self, group: Size) {
+  claim identical(@state(), (old self).state().removed(group))
+
   class = @class_of[group].take() else panic("the group was placed")
   @room[class] += @groups.size_of(group)
-  for rival in @groups.rivals[group] { @rivals_in[rival][class] -= 1 }
+  count_rivals(edit @rivals_in, @groups.rivals[group], class, -1)
+}
+
+fn count_rivals(edit rivals_in: List<List<Int>>, rivals: [Size], class: Size, change: Int) {
+  claim rivals_in == recounted(old rivals_in, rivals, class, change)
+
+  for at, rival in rivals {
+    invariant rivals_in.size == old rivals_in.size
+    invariant every group, row in rivals_in {
+      row == added((old rivals_in)[group], class, change * rivals[..at].count_of(group))
+    }
+
+    rivals_in[rival][class] += change
+  }
 }
 
 // Places the children whom no request names, and returns every child's class.

@@ -10,7 +10,7 @@ type Verdict = possible | impossible | undecided
 // A placement that's found also has to keep the rules.
 fn verdict(grade: Grade, left: Int = 1_000_000) -> Verdict {
   var patience = Patience { left }
-  match find_classes(grade.children.size, grade.requests, grade.limits(), edit patience) {
+  match find_classes(grade, grade.requests, edit patience) {
     :found(class_of) => {
       _ = Placement.checked(grade, class_of) else panic("{class_of} breaks a rule")
       :possible

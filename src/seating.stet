@@ -129,8 +129,9 @@ pub proof fn large_groups_need_room(
   size: Int,
 ) {
   require size > 0
-  claim size
-      * waiting.count(group => group_size(groups, group) >= size and seating.class(group) == class)
+
+  spec large = waiting.filter(group => group_size(groups, group) >= size)
+  claim size * large.count(group => seating.class(group) == class)
     <= load(groups, waiting, seating, class)
 
   if waiting.size > 0 {

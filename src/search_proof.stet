@@ -1,0 +1,299 @@
+// Why the search only says "impossible" when it is. None of this runs.
+part of search
+
+// The part of a Search that says where the groups are.
+spec data State {
+  groups: Groups,
+  bound: List<Size>,
+  class_of: List<Size?>,
+  room: List<Int>,
+  rivals_in: List<List<Int>>,
+} where sizes_agree(groups, bound, class_of, room, rivals_in)
+
+spec fn sizes_agree(
+  groups: Groups,
+  bound: [Size],
+  class_of: [Size?],
+  room: [Int],
+  rivals_in: [List<Int>],
+) -> Bool {
+  class_of.size == groups.members.size
+    and rivals_in.size == class_of.size
+    and (every group in bound { group < class_of.size })
+    and every row in rivals_in { row.size == room.size }
+}
+
+spec fn Search.state(self) -> State {
+  State { groups: @groups, bound: @bound, class_of: @class_of, room: @room, rivals_in: @rivals_in }
+}
+
+spec fn State.waiting(self) -> [Size] { @bound.filter(group => @class_of[group] is none) }
+
+spec fn State.bars(self, group: Int, class: Int) -> Bool {
+  0 <= group < @rivals_in.size and 0 <= class < @room.size and @rivals_in[group][class] != 0
+}
+
+spec fn State.fits(self, group: Int, class: Int) -> Bool {
+  not @bars(group, class) and group_size(@groups, group) <= (@room.get(class) else 0)
+}
+
+spec fn State.offer(self, class: Int) -> Offer {
+  Offer { room: @room.get(class) else 0, barred: @waiting().filter(group => @bars(group, class)) }
+}
+
+spec fn State.offers(self) -> [Offer] { range_list(0, @room.size).map(class => @offer(class)) }
+
+spec fn State.is_seating(self, seating: Seating) -> Bool {
+  is_seating(@groups, @waiting(), @offers(), seating)
+}
+
+// Whether the groups that are waiting can still be seated.
+spec fn State.is_open(self) -> Bool { can_seat(@groups, @waiting(), @offers()) }
+
+// The start
+
+spec fn State.is_start(self) -> Bool {
+  is_ascending_below(@bound, @groups.members.size)
+    and (every class in @class_of { class is none })
+    and every row in @rivals_in {
+      every count in row { count == 0 }
+    }
+}
+
+proof fn placement_opens_start(grade: Grade, start: State, class_of: [Size]) {
+  require start.is_start(), seats_everyone(grade, class_of), start.groups.are_respected_by(class_of)
+  require start.room == grade.classes.map(class => min(class.limit, grade.children.size))
+  claim start.is_open()
+
+  prove start.waiting() == start.bound
+
+  seating.placement_gives_seating(grade, start.groups, start.bound, start.offers(), class_of)
+}
+
+// Dead ends
+
+spec fn Outlook.offer(self) -> Offer { Offer { room: @room, barred: @barred } }
+
+spec fn Position.is_open(self, groups: Groups) -> Bool {
+  can_seat(groups, @waiting, @outlooks.map(outlook => outlook.offer()))
+}
+
+spec fn Position.describes(self, state: State) -> Bool {
+  @waiting == state.waiting() and @is_open(state.groups) == state.is_open()
+}
+
+proof fn sorted_outlooks_describe(state: State, by_class: [Outlook], position: Position) {
+  require position.waiting == state.waiting(), is_permutation(position.outlooks, by_class)
+  require by_class.size == state.room.size
+  require every class, outlook in by_class { outlook.offer() == state.offer(class) }
+  claim position.describes(state)
+
+  sorted = position.outlooks.map(outlook => outlook.offer())
+  prove by_class.map(outlook => outlook.offer()) == state.offers()
+  permutation_map(position.outlooks, by_class, outlook => outlook.offer())
+  permutation_size(position.outlooks, by_class)
+  if state.is_open() {
+    seating.order_is_irrelevant(state.groups, state.waiting(), state.offers(), sorted, 0)
+  } else if position.is_open(state.groups) {
+    seating.order_is_irrelevant(state.groups, state.waiting(), sorted, state.offers(), 0)
+  }
+}
+
+// The quick count
+
+spec fn State.places_before(self, end: Int, large: [Size], size: Int) -> Int {
+  require size > 0, end <= @room.size
+
+  if end <= 0 { return 0 }
+  @places_before(end - 1, large, size)
+    + min(@room[end - 1] / size, large.count(group => @fits(group, end - 1)))
+}
+
+proof fn too_few_places(state: State, large: [Size], size: Int) {
+  require size > 0,
+    large == state.waiting().filter(group => group_size(state.groups, group) >= size)
+  require state.places_before(state.room.size, large, size) < large.size
+  claim not state.is_open()
+
+  prove every chosen: Seating { not state.is_seating(chosen) } by {
+    if state.is_seating(chosen) {
+      places_are_limited(state, chosen, large, size, state.room.size)
+      prove every group in large { chosen.class(group) < state.room.size }
+    }
+  }
+}
+
+proof fn seated_group_fits(state: State, chosen: Seating, group: Size) {
+  require state.is_seating(chosen), state.waiting().has(group)
+  claim 0 <= chosen.class(group) < state.room.size and state.fits(group, chosen.class(group))
+
+  prove group_size(state.groups, group)
+    <= seating.load(state.groups, state.waiting(), chosen, chosen.class(group))
+}
+
+proof fn places_are_limited(state: State, chosen: Seating, large: [Size], size: Int, end: Int) {
+  require state.is_seating(chosen), size > 0, 0 <= end <= state.room.size
+  require large == state.waiting().filter(group => group_size(state.groups, group) >= size)
+  claim large.count(group => chosen.class(group) < end) <= state.places_before(end, large, size)
+
+  if end == 0 {
+    prove every group in large { chosen.class(group) >= 0 }
+  } else {
+    class = end - 1
+    here = large.count(group => chosen.class(group) == class)
+    places_are_limited(state, chosen, large, size, class)
+    prove large.count(group => chosen.class(group) < end)
+      == large.count(group => chosen.class(group) < class) + here
+
+    seating.large_groups_need_room(state.groups, state.waiting(), chosen, class, size)
+    prove seating.load(state.groups, state.waiting(), chosen, class) <= state.offers()[class].room
+    prove size * here <= state.room[class]
+    prove here <= state.room[class] / size
+    prove every group in large {
+      if chosen.class(group) == class { state.fits(group, class) }
+    } by {
+      seated_group_fits(state, chosen, group)
+    }
+
+    prove here <= large.count(group => state.fits(group, class))
+  }
+}
+
+// Placing and removing a group
+
+spec fn added(counts: [Int], at: Int, change: Int) -> [Int] {
+  claim result.size == counts.size
+
+  if 0 <= at < counts.size { counts.with_item_at(at, counts[at] + change) } else { counts }
+}
+
+spec fn recounted(rivals_in: [List<Int>], rivals: [Size], class: Int, change: Int) -> [List<Int>] {
+  range_list(0, rivals_in.size)
+    .map(group => added(rivals_in[group], class, change * rivals.count_of(group)))
+}
+
+// `change` is 1 for a group that joins the class, and -1 for one that leaves it.
+spec fn State.moved(self, group: Size, class: Size, change: Int) -> State {
+  if group >= @class_of.size { return self }
+  State {
+    ..self,
+    class_of: @class_of.with_item_at(group, if change > 0 { some(class) } else { none }),
+    room: added(@room, class, -change * group_size(@groups, group)),
+    rivals_in: recounted(@rivals_in, @groups.rivals[group], class, change),
+  }
+}
+
+spec fn State.placed(self, group: Size, class: Size) -> State { @moved(group, class, 1) }
+
+spec fn State.removed(self, group: Size) -> State {
+  if @class_of.get(group) is some(some(class)) { @moved(group, class, -1) } else { self }
+}
+
+proof fn removing_undoes_placing(state: State, group: Size, class: Size) {
+  require state.waiting().has(group)
+  claim identical(state.placed(group, class).removed(group), state)
+
+  after = state.placed(group, class).removed(group)
+  prove after.class_of == state.class_of
+  prove after.room == state.room
+  prove every other, row in after.rivals_in { row == state.rivals_in[other] }
+  prove after.rivals_in == state.rivals_in
+}
+
+proof fn seating_survives_placing(state: State, chosen: Seating, group: Size, class: Size) {
+  require state.is_seating(chosen), state.waiting().has(group), chosen.class(group) == class
+  claim state.placed(group, class).is_open()
+
+  after = state.placed(group, class)
+  waiting_without(state.bound, state.class_of, group, class)
+  prove after.waiting() == state.waiting().filter(other => other != group)
+  prove every other in after.waiting() { not after.bars(other, chosen.class(other)) } by {
+    seated_group_fits(state, chosen, other)
+  }
+
+  prove every other in 0..state.room.size {
+    seating.load(state.groups, after.waiting(), chosen, other) <= after.room[other]
+  } by {
+    load_without(state.groups, state.waiting(), chosen, group, other)
+  }
+
+  prove after.is_seating(chosen)
+}
+
+proof fn waiting_without(bound: [Size], class_of: [Size?], group: Size, class: Size) {
+  require group < class_of.size, every other in bound { other < class_of.size }
+  claim bound.filter(other => class_of.with_item_at(group, some(class))[other] is none)
+    == bound.filter(other => class_of[other] is none).filter(other => other != group)
+
+  if bound.size > 0 {
+    waiting_without(bound[..bound.size - 1], class_of, group, class)
+  }
+}
+
+proof fn load_without(groups: Groups, waiting: [Size], chosen: Seating, group: Size, class: Int) {
+  claim seating.load(groups, waiting.filter(other => other != group), chosen, class)
+      + (if waiting.has(group) and chosen.class(group) == class {
+        group_size(groups, group)
+      } else {
+        0
+      })
+    <= seating.load(groups, waiting, chosen, class)
+}
+
+// Steps
+
+// If the waiting groups can be seated at all, they can be with this one in an untried class.
+spec fn State.is_covered_by(self, step: Step) -> Bool {
+  @waiting().has(step.group)
+    and if @is_open() {
+      any class in step.untried { @placed(step.group, class).is_open() }
+    }
+}
+
+spec fn State.has_class_like(self, classes: [Size], class: Int) -> Bool {
+  any other in classes { @offer(other) == @offer(class) }
+}
+
+proof fn like_classes_cover(state: State, step: Step) {
+  require state.waiting().has(step.group), every class in step.untried { class < state.room.size }
+  require every class in 0..state.room.size {
+    if state.fits(step.group, class) { state.has_class_like(step.untried, class) }
+  }
+
+  claim state.is_covered_by(step)
+
+  prove every chosen: Seating {
+    if state.is_seating(chosen) {
+      any class in step.untried { state.placed(step.group, class).is_open() }
+    }
+  } by {
+    seated_group_fits(state, chosen, step.group)
+    class = chosen.class(step.group)
+    if step.untried.first_where(other => state.offer(other) == state.offer(class)) is some(like) {
+      seating.classes_can_swap(state.groups, state.waiting(), state.offers(), chosen, class, like)
+      prove state.offers().swapped(class, like) == state.offers()
+      seating_survives_placing(state, chosen.swapped(class, like), step.group, like)
+    }
+  }
+}
+
+// The steps lead from `start` to `state`, and at each one, any way on is either the one that was
+// taken or still untried.
+spec fn is_path(start: State, steps: [Step], state: State) -> Bool {
+  step = steps.last() else return identical(state, start)
+  before = state.removed(step.group)
+  is_path(start, steps[..steps.size - 1], before)
+    and before.waiting().has(step.group)
+    and (state.is_open() or before.is_covered_by(step))
+}
+
+proof fn step_extends_path(start: State, steps: [Step], state: State, step: Step) {
+  require is_path(start, steps, state), state.is_covered_by(step), step.untried.size > 0
+  claim is_path(
+    start,
+    steps + [Step { group: step.group, untried: step.untried[1..] }],
+    state.placed(step.group, step.untried[0]),
+  )
+
+  removing_undoes_placing(state, step.group, step.untried[0])
+}
