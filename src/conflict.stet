@@ -1,5 +1,6 @@
 // Narrows an impossible grade's requests down to a few that conflict by themselves.
 import ./grade { Grade, Request }
+import ./placement { is_possible, is_solution }
 import ./search { Outcome, Patience }
 
 pub data Conflict {
@@ -8,9 +9,25 @@ pub data Conflict {
   is_minimal: Bool,
 }
 
-// The grade has to be impossible. A request is only dropped once the search has shown that those
+// These requests are some of the grade's own, and can't all be met. If the conflict is called
+// minimal, all but any one of them can.
+pub spec fn is_conflict_in(grade: Grade, conflict: Conflict) -> Bool {
+  requests = conflict.requests
+  (every request in requests { grade.requests.has(request) })
+    and not is_possible(grade, requests)
+    and if conflict.is_minimal { are_needed(grade, requests, requests.size) }
+}
+
+spec fn are_needed(grade: Grade, requests: [Request], end: Int) -> Bool {
+  every at in 0..min(end, requests.size) { is_possible(grade, requests.without(at)) }
+}
+
+// A request is only dropped once the search has shown that those
 // that remain are impossible too, so running out of patience makes the answer longer, never wrong.
 pub fn find_conflict(grade: Grade, patience: Patience) -> Conflict {
+  proved require not is_possible(grade, grade.requests)
+  claim is_conflict_in(grade, result)
+
   anywhere = shrink(grade, grade.requests, patience)
 
   // That may be a long chain, while three children elsewhere make a conflict that's easier to see.
@@ -27,13 +44,28 @@ pub fn find_conflict(grade: Grade, patience: Patience) -> Conflict {
 
 // Drops long runs of requests first, and then shorter ones, down to one at a time.
 fn shrink(grade: Grade, impossible: [Request], in_all: Patience) -> Conflict {
+  proved require not is_possible(grade, impossible)
+  proved require every request in impossible { grade.requests.has(request) }
+  claim is_conflict_in(grade, result)
+
   var requests = copy impossible, run = max(impossible.size, 1), patience = copy in_all
   loop {
+    invariant not is_possible(grade, requests)
+      and every request in requests { impossible.has(request) }
+
     var at = 0, is_decided = true
     while at < requests.size {
+      invariant not is_possible(grade, requests)
+        and every request in requests { impossible.has(request) }
+      invariant if run == 1 and is_decided { are_needed(grade, requests, at) }
+
       end = min(at + run, requests.size)
       others = requests[..at] + requests[end..]
       outcome = trial(grade, others, edit patience)
+      prove if run == 1 and is_decided { are_needed(grade, others, at) } by {
+        still_needed(grade, requests, at)
+      }
+
       if outcome is :impossible { requests = others } else { at = end }
       if outcome is :undecided { is_decided = false }
     }
@@ -43,17 +75,40 @@ fn shrink(grade: Grade, impossible: [Request], in_all: Patience) -> Conflict {
   }
 }
 
+// Dropping a request doesn't make an earlier one needless.
+proof fn still_needed(grade: Grade, requests: [Request], at: Int) {
+  require 0 <= at < requests.size, are_needed(grade, requests, at)
+  claim are_needed(grade, requests.without(at), at)
+
+  prove every earlier in 0..at { is_possible(grade, requests.without(at).without(earlier)) } by {
+    prove is_possible(grade, requests.without(earlier))
+    prove requests.without(at).without(earlier) == requests.without(earlier).without(at - 1)
+    placement.fewer_requests_are_possible(grade, requests.without(earlier), at - 1)
+  }
+}
+
 // One hard trial may only use a part of the patience, so that there's some left for the others.
 fn trial(grade: Grade, requests: [Request], edit patience: Patience) -> Outcome {
+  claim if result is :impossible { not is_possible(grade, requests) }
+  claim if result is :found(_) { is_possible(grade, requests) }
+
   share = patience.left / 8
   var own = Patience { left: share }
   outcome = search.find_classes(grade, requests, edit own)
   patience.left -= share - own.left
+  if outcome is :found(class_of) and not is_solution(grade, requests, class_of) {
+    panic("the search keeps every rule")
+  }
+
   outcome
 }
 
 // For each child, the requests among them and those they have a request with, smallest first.
 fn circles(grade: Grade) -> List<List<Request>> {
+  claim every circle in result {
+    every request in circle { grade.requests.has(request) }
+  }
+
   var neighbors = Map<Size, Set<Size>>()
   for request in grade.requests {
     neighbors.get_or_insert(request.first, Set.of([request.first])).add(request.second)

@@ -7,20 +7,20 @@ fn conflict_in(grade: Grade, left: Int = 10_000_000) -> Conflict {
   find_conflict(grade, Patience { left })
 }
 
-fn is_possible(grade: Grade, requests: [Request]) -> Bool {
+fn has_placement(grade: Grade, requests: [Request]) -> Bool {
   not every_placement(Grade { ..grade, requests: copy requests }).is_empty()
 }
 
 test "the requests really conflict, and each of them is needed" (seed: u32) {
   for offset in 0..10 {
     grade = small_grade(Int(seed) * 10 + offset)
-    if is_possible(grade, grade.requests) { continue }
+    if has_placement(grade, grade.requests) { continue }
     conflict = conflict_in(grade)
     expect conflict.is_minimal
     expect conflict.requests.all(request => grade.requests.has(request))
-    expect not is_possible(grade, conflict.requests)
+    expect not has_placement(grade, conflict.requests)
     for dropped in conflict.requests {
-      expect is_possible(grade, conflict.requests.filter(request => request != dropped))
+      expect has_placement(grade, conflict.requests.filter(request => request != dropped))
     }
   }
 }
@@ -53,5 +53,5 @@ test "with no patience the conflict is still real, but isn't called minimal" {
   grade = plain_grade(7, [2, 3, 4, 5], all_apart(0, 5) + [apart(5, 6)])
   conflict = conflict_in(grade, left: 0)
   expect not conflict.is_minimal
-  expect not is_possible(grade, conflict.requests)
+  expect not has_placement(grade, conflict.requests)
 }

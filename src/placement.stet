@@ -32,6 +32,15 @@ pub spec fn is_possible(grade: Grade, requests: [Request]) -> Bool {
   }
 }
 
+pub proof fn fewer_requests_are_possible(grade: Grade, requests: [Request], dropped: Int) {
+  require is_possible(grade, requests), 0 <= dropped < requests.size
+  claim is_possible(grade, requests.without(dropped))
+
+  prove every class_of: List<Size> {
+    if meets(requests, class_of) { meets(requests.without(dropped), class_of) }
+  }
+}
+
 // Nothing is possible with fewer seats than children. No class can use more seats than that.
 pub proof fn needs_a_seat_each(grade: Grade, requests: [Request], seats: [Int]) {
   require seats.size == grade.classes.size, seats.sum() < grade.children.size
@@ -60,14 +69,21 @@ pub fn Placement.checked(grade: Grade, class_of: [Size]) -> Placement? {
   claim (result is not none) == keeps_rules(grade, class_of)
   claim if result is some(placement) { placement.grade == grade and placement.class_of == class_of }
 
-  if class_of.size != grade.children.size { return none }
-  if class_of.any(class => class >= grade.classes.size) { return none }
+  if not is_solution(grade, grade.requests, class_of) { return none }
+  Placement { grade, class_of: copy class_of }
+}
+
+// The same check, for any list of requests about the grade's children.
+pub fn is_solution(grade: Grade, requests: [Request], class_of: [Size]) -> Bool {
+  claim result == (seats_everyone(grade, class_of) and meets(requests, class_of))
+
+  if class_of.size != grade.children.size { return false }
+  if class_of.any(class => class >= grade.classes.size) { return false }
   for class in 0..grade.classes.size {
-    if class_of.count(placed => placed == class) > grade.classes[class].limit { return none }
+    if class_of.count(placed => placed == class) > grade.classes[class].limit { return false }
   }
 
-  if not grade.requests.all(request => is_met(request, class_of)) { return none }
-  Placement { grade, class_of: copy class_of }
+  requests.all(request => is_met(request, class_of))
 }
 
 fn is_met(request: Request, class_of: [Size]) -> Bool {

@@ -29,6 +29,10 @@ pub fn plan(grade: Grade, budget: Budget, seed: Int) -> Plan {
     count == grade.classes.sum(class => class.limit) and not is_possible(grade, grade.requests)
   }
 
+  claim if result is :conflicting(found) {
+    not is_possible(grade, grade.requests) and conflict.is_conflict_in(grade, found)
+  }
+
   seats = grade.classes.sum(class => i128(class.limit))
   if seats < grade.children.size {
     proof needs_a_seat_each(grade, grade.requests, grade.classes.map(class => class.limit))
