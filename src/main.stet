@@ -3,7 +3,9 @@ import cli
 import io
 import system
 import ./classes
+import ./conflict { is_conflict_in }
 import ./grade { Grade }
+import ./placement { is_possible }
 import ./planner { Budget }
 import ./report
 import ./roster
@@ -79,6 +81,22 @@ fn plan_and_print(grade: Grade, budget: Budget, seed: Int) -> Exit {
         and io.printed() == as_printed(report.lines_of(sections))
     }
   }
+
+  // The verdict "impossible" is true, and what's printed is a count of the seats or a real
+  // conflict.
+  claim if succeeds and result == :impossible {
+    not is_possible(grade, grade.requests)
+      and ((any report.of_too_few_seats(_, seats) returned said {
+        seats == grade.classes.sum(class => class.limit) and io.printed() == as_printed(said)
+      })
+        or any report.of_conflict(_, found) returned said {
+          is_conflict_in(grade, found)
+            and report.shows_conflict(said, grade, found)
+            and io.printed() == as_printed(said)
+        })
+  }
+
+  claim if succeeds and result != :placed and result != :impossible { print_lines never called }
 
   (lines, exit) = match planner.plan(grade, budget, seed) {
     :placed(placement) => (report.of_placement(placement).lines(), Exit.placed)

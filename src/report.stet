@@ -189,6 +189,8 @@ pub fn of_too_few_seats(grade: Grade, seats: Int) -> List<Text> {
 }
 
 pub fn of_conflict(grade: Grade, conflict: Conflict) -> List<Text> {
+  claim shows_conflict(result, grade, conflict)
+
   classes = grade.classes.size.with_noun("class", "classes")
   limits = grade.classes.map(class => "{class.limit}").join(", ")
   var lines: List<Text> = [
@@ -204,6 +206,21 @@ pub fn of_conflict(grade: Grade, conflict: Conflict) -> List<Text> {
   }
 
   lines
+}
+
+// A line for each request and for no other, and a promise about dropping one only if it's known.
+pub spec fn shows_conflict(lines: [Text], grade: Grade, conflict: Conflict) -> Bool {
+  children = grade.children
+  lines.size == conflict.requests.size + 2
+    and lines[0].starts_with("No lists are possible.")
+    and (every at, request in conflict.requests {
+      need = if request.need == :apart { "apart" } else { "together" }
+      request.first < children.size
+        and request.second < children.size
+        and lines[1 + at]
+          == "  {children[request.first].name} and {children[request.second].name} must be {need}"
+    })
+    and lines[lines.size - 1].starts_with("Dropping any one") == conflict.is_minimal
 }
 
 fn request_line(grade: Grade, request: Request) -> Text {
