@@ -20,12 +20,15 @@ type Row { number: Int, cells: Map<Column, Text> }
 
 fn Row.cell(self, column: Column) -> Str { @cells.get(column) else "" }
 
-// Fails with as many mistakes as it can find, so that they can be mended in one go.
-pub fn read(text: Str) -> Roster {
-  var mistakes = List<Mistake>()
-  rows = read_rows(text, edit mistakes)
-  stop_at(mistakes)
+// The file's cells, without its blank rows.
+data Sheet { separator: csv.Separator, headings: Record, records: List<Record> }
+data Record { number: Int, cells: List<Text> }
 
+// Fails with as many mistakes as it can find, so that they can be mended in one go.
+pub fn read(text: Str) -> Roster { from_rows(read_rows(split_into_cells(text))) }
+
+fn from_rows(rows: [Row]) -> Roster {
+  var mistakes = List<Mistake>()
   position_of = index_names(rows, edit mistakes)
   levels = read_levels(rows, edit mistakes)
   needs = read_support(rows)
@@ -58,49 +61,67 @@ fn stop_at(mistakes: [Mistake]) {
   }
 }
 
-// The rows below the headings, without the blank ones.
-fn read_rows(text: Str, edit mistakes: List<Mistake>) -> List<Row> {
+fn split_into_cells(text: Str) -> Sheet {
   lines = with_plain_line_endings(text)
   separator = separator_of(lines)
   repaired = csv.repair(lines, separator, csv.Leniency { trim_around_quotes: true })
-  var reader = csv.reader(repaired, separator), rows = List<Row>()
-  if not next_filled_row(edit reader) { fail one_mistake(1, "the file is empty") }
-
-  heading_row = reader.row_number
-  columns = read_headings(reader.row, heading_row, edit mistakes)
-  stop_at(mistakes)
-
+  var reader = csv.reader(repaired, separator), records = List<Record>()
   while next_filled_row(edit reader) {
-    number = reader.row_number
-    if reader.row.size != columns.size {
-      count = reader.row.size.with_noun("cell", "cells")
-      message = "it has {count}, but the row of headings has {columns.size}"
-      mistakes.push(Mistake { row: number, message })
-      continue
-    }
-
-    var cells = Map<Column, Text>()
-    for at, cell in reader.row {
-      if columns[at] is some(column) {
-        cells[column] = cell
-        if not column.holds_names() and may_hide_rows(cell, separator, at, columns.size) {
-          message = "the cell under {column.name} seems to run on into the rows below"
-            + "; remove any stray \" or ditto mark, or put the cell's text on one line"
-          mistakes.push(Mistake { row: number, message })
-        }
-      } else if not tidy(cell).is_empty() {
-        mistakes.push(Mistake { row: number, message: "\"{tidy(cell)}\" has no heading above it" })
-      }
-    }
-
-    rows.push(Row { number, cells })
+    records.push(Record { number: reader.row_number, cells: reader.row })
   }
 
-  if rows.is_empty() and mistakes.is_empty() {
-    fail one_mistake(heading_row, "there are no children below the headings")
+  if records.is_empty() { fail one_mistake(1, "the file is empty") }
+  headings = records.remove(0)
+  Sheet { separator, headings, records }
+}
+
+// Files each cell under its heading.
+fn read_rows(sheet: Sheet) -> List<Row> {
+  columns = read_headings(sheet.headings)
+  if sheet.records.is_empty() {
+    fail one_mistake(sheet.headings.number, "there are no children below the headings")
   }
 
+  var rows = List<Row>(), mistakes = List<Mistake>()
+  for record in sheet.records {
+    rows.push(read_row(record, columns, sheet.separator, edit mistakes))
+  }
+
+  stop_at(mistakes)
   rows
+}
+
+fn read_row(
+  record: Record,
+  columns: [Column?],
+  separator: csv.Separator,
+  edit mistakes: List<Mistake>,
+) -> Row {
+  var row = Row { number: record.number, cells: Map() }
+  if record.cells.size != columns.size {
+    count = record.cells.size.with_noun("cell", "cells")
+    message = "it has {count}, but the row of headings has {columns.size}"
+    mistakes.push(Mistake { row: row.number, message })
+    return row
+  }
+
+  for at, cell in record.cells {
+    if columns[at] is some(column) {
+      row.cells[column] = cell
+      if not column.holds_names() and may_hide_rows(cell, separator, at, columns.size) {
+        message = "the cell under {column.name} seems to run on into the rows below"
+          + "; remove any stray \" or ditto mark, or put the cell's text on one line"
+        mistakes.push(Mistake { row: row.number, message })
+      }
+    } else if not tidy(cell).is_empty() {
+      mistakes.push(Mistake {
+        row: row.number,
+        message: "\"{tidy(cell)}\" has no heading above it",
+      })
+    }
+  }
+
+  row
 }
 
 // Two stray quotes in one column, such as ditto marks, are valid CSV for one cell that holds all
@@ -142,9 +163,10 @@ fn next_filled_row(edit reader: csv.Reader) -> Bool {
 }
 
 // Gives none for a column with a blank heading, which spreadsheets often leave at the right.
-fn read_headings(headings: [Text], row: Int, edit mistakes: List<Mistake>) -> List<Column?> {
-  var columns = List<Column?>()
-  for heading in headings {
+fn read_headings(headings: Record) -> List<Column?> {
+  row = headings.number
+  var columns = List<Column?>(), mistakes = List<Mistake>()
+  for heading in headings.cells {
     column = Column.from_name(key_of(heading))
     if column is none and not tidy(heading).is_empty() {
       known = Column.all.map(each => each.name).join(", ")
@@ -161,6 +183,7 @@ fn read_headings(headings: [Text], row: Int, edit mistakes: List<Mistake>) -> Li
     mistakes.push(Mistake { row, message: "there's no \"name\" column" })
   }
 
+  stop_at(mistakes)
   columns
 }
 
