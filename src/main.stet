@@ -67,6 +67,18 @@ fn main() -> u8 {
 }
 
 fn read_grade(options: Options) -> Grade {
+  claim if succeeds {
+    any io.read_text(_, _) returned text {
+      any roster.read(given) returned sheet {
+        given == text and result.children == sheet.children and result.requests == sheet.requests
+      }
+    }
+  }
+
+  claim if succeeds {
+    any classes.read(words) returned given { words == options.classes and result.classes == given }
+  }
+
   next_year = classes.read(options.classes)
   sheet = roster.read(io.read_text(options.file.path()))
   Grade { children: sheet.children, requests: sheet.requests, classes: next_year }

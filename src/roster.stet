@@ -5,6 +5,8 @@ import unicode
 import ./grade { Child, Need, Request }
 import ./reading { Level }
 
+part roster_proof
+
 pub data Roster { children: List<Child>, requests: List<Request> }
 
 // A row is numbered as a spreadsheet shows it.
@@ -25,15 +27,60 @@ data Sheet { separator: csv.Separator, headings: Record, records: List<Record> }
 data Record { number: Int, cells: List<Text> }
 
 // Fails with as many mistakes as it can find, so that they can be mended in one go.
-pub fn read(text: Str) -> Roster { from_rows(read_rows(split_into_cells(text))) }
+pub fn read(text: Str) -> Roster {
+  claim if succeeds {
+    split_into_cells(text) returns sheet and accounts_for(result, sheet)
+  }
+
+  from_rows(read_rows(split_into_cells(text)))
+}
 
 fn from_rows(rows: [Row]) -> Roster {
+  claim if succeeds {
+    result.children.size == rows.size and every child, row in rows {
+      every column: Column { has_read(result, child, column, row.cell(column)) }
+    }
+  }
+
+  claim if succeeds { have_distinct_names(result.children) }
+
   var mistakes = List<Mistake>()
   position_of = index_names(rows, edit mistakes)
+  children = read_children(rows, position_of, edit mistakes)
+  requests = read_requests(rows, position_of, edit mistakes)
+  stop_at(mistakes)
+
+  roster = Roster { children, requests: requests.keys() }
+  prove every key, at in position_of { has_key(roster.children, at, key) }
+  prove every at, child in roster.children { position_of.get(key_of(child.name)) == at }
+  prove every child, row in rows {
+    every column: Column { has_read(roster, child, column, row.cell(column)) }
+  } by {
+    row_is_read(roster, row, child, position_of, requests)
+  }
+
+  roster
+}
+
+fn read_children(
+  rows: [Row],
+  position_of: Map<Text, Size>,
+  edit mistakes: List<Mistake>,
+) -> List<Child> {
+  claim result.size == rows.size and mistakes.size >= old mistakes.size
+  claim if mistakes.is_empty() {
+    every at, child in result { is_child_of(rows[at], position_of, child) }
+  }
+
   levels = read_levels(rows, edit mistakes)
   needs = read_support(rows)
-  var children = List<Child>(), requests = List<Request>(), seen = Set<Request>()
+  var children = List<Child>()
   for at, row in rows {
+    invariant children.size == at and mistakes.size >= old mistakes.size
+    invariant if mistakes.is_empty() {
+      every done, child in children { is_child_of(rows[done], position_of, child) }
+    }
+
     friends = children_named(row, :friends, at, position_of, edit mistakes)
     children.push(Child {
       name: tidy(row.cell(:name)),
@@ -41,18 +88,56 @@ fn from_rows(rows: [Row]) -> Roster {
       support: needs[at],
       friends,
     })
+  }
 
-    for (column, need) in [(Column.together, Need.together), (:apart, :apart)] {
-      for other in children_named(row, column, at, position_of, edit mistakes) {
-        // A pair is often written on both children's rows.
-        request = Request { need, first: min(at, other), second: max(at, other) }
-        if seen.add(request) { requests.push(request) }
-      }
+  children
+}
+
+// It's a set, since a pair is often written on both children's rows.
+fn read_requests(
+  rows: [Row],
+  position_of: Map<Text, Size>,
+  edit mistakes: List<Mistake>,
+) -> Set<Request> {
+  claim mistakes.size >= old mistakes.size
+  claim if mistakes.is_empty() {
+    every at, row in rows { has_pairs_of(row, at, position_of, result) }
+  }
+
+  var requests = Set<Request>()
+  for at, row in rows {
+    invariant mistakes.size >= old mistakes.size
+    invariant if mistakes.is_empty() {
+      every done in 0..at { has_pairs_of(rows[done], done, position_of, requests) }
+    }
+
+    together = children_named(row, :together, at, position_of, edit mistakes)
+    apart = children_named(row, :apart, at, position_of, edit mistakes)
+    spec earlier = requests
+    add_pairs(edit requests, :together, at, together)
+    add_pairs(edit requests, :apart, at, apart)
+    prove every request in earlier { requests.has(request) }
+    prove every other in together { requests.has(pair(:together, at, other)) }
+    prove if mistakes.is_empty() { has_pairs_of(row, at, position_of, requests) }
+    prove every done in 0..at {
+      if mistakes.is_empty() { has_pairs_of(rows[done], done, position_of, requests) }
+    } by {
+      pairs_are_kept(rows[done], done, position_of, earlier, requests)
     }
   }
 
-  stop_at(mistakes)
-  Roster { children, requests }
+  requests
+}
+
+fn add_pairs(edit requests: Set<Request>, need: Need, child: Size, others: [Size]) {
+  claim every request in old requests { requests.has(request) }
+  claim every other in others { requests.has(pair(need, child, other)) }
+
+  for other in others { requests.add(pair(need, child, other)) }
+}
+
+fn pair(need: Need, child: Size, other: Size) -> Request {
+  Request { need, first: min(child, other), second: max(child, other) }
 }
 
 fn stop_at(mistakes: [Mistake]) {
@@ -77,6 +162,12 @@ fn split_into_cells(text: Str) -> Sheet {
 
 // Files each cell under its heading.
 fn read_rows(sheet: Sheet) -> List<Row> {
+  claim if succeeds {
+    result.size == sheet.records.size and every at, row in result {
+      is_filed(sheet.records[at], sheet.headings.cells.map(heading => column_for(heading)), row)
+    }
+  }
+
   columns = read_headings(sheet.headings)
   if sheet.records.is_empty() {
     fail one_mistake(sheet.headings.number, "there are no children below the headings")
@@ -97,6 +188,11 @@ fn read_row(
   separator: csv.Separator,
   edit mistakes: List<Mistake>,
 ) -> Row {
+  proved require are_distinct(columns)
+  claim if mistakes.is_empty() {
+    (old mistakes).is_empty() and is_filed(record, columns, result)
+  }
+
   var row = Row { number: record.number, cells: Map() }
   if record.cells.size != columns.size {
     count = record.cells.size.with_noun("cell", "cells")
@@ -162,12 +258,21 @@ fn next_filled_row(edit reader: csv.Reader) -> Bool {
   }
 }
 
+fn column_for(heading: Str) -> Column? { Column.from_name(key_of(heading)) }
+
 // Gives none for a column with a blank heading, which spreadsheets often leave at the right.
 fn read_headings(headings: Record) -> List<Column?> {
+  claim if succeeds {
+    result == headings.cells.map(heading => column_for(heading)) and are_distinct(result)
+  }
+
   row = headings.number
   var columns = List<Column?>(), mistakes = List<Mistake>()
-  for heading in headings.cells {
-    column = Column.from_name(key_of(heading))
+  for at, heading in headings.cells {
+    invariant columns == headings.cells[..at].map(each => column_for(each))
+    invariant if mistakes.is_empty() { are_distinct(columns) }
+
+    column = column_for(heading)
     if column is none and not tidy(heading).is_empty() {
       known = Column.all.map(each => each.name).join(", ")
       message = "\"{tidy(heading)}\" isn't one of the headings: {known}"
@@ -189,8 +294,12 @@ fn read_headings(headings: Record) -> List<Column?> {
 
 // Maps the key of each name to the child's position.
 fn index_names(rows: [Row], edit mistakes: List<Mistake>) -> Map<Text, Size> {
+  claim if mistakes.is_empty() { is_index_of(rows, result) }
+
   var position_of = Map<Text, Size>()
   for at, row in rows {
+    invariant if mistakes.is_empty() { is_index_of(rows[..at], position_of) }
+
     name = tidy(row.cell(:name))
     key = key_of(name)
     problem: Text = if name.is_empty() {
@@ -212,6 +321,8 @@ fn index_names(rows: [Row], edit mistakes: List<Mistake>) -> Map<Text, Size> {
 
 // Each row's reading level. They all have to be on the same scale as the first.
 fn read_levels(rows: [Row], edit mistakes: List<Mistake>) -> List<Level?> {
+  claim mistakes.size >= old mistakes.size
+
   levels = rows.map(row => reading.parse(tidy(row.cell(:reading))))
   first = levels.filter_map(level => level).first()
   for at, row in rows {
@@ -253,8 +364,11 @@ fn children_named(
   position_of: Map<Text, Size>,
   edit mistakes: List<Mistake>,
 ) -> List<Size> {
+  claim mistakes.size >= old mistakes.size
+  claim if mistakes.is_empty() { has_everyone(result, row.cell(column), position_of) }
+
   var named = List<Size>()
-  for name in items_in(row.cell(column), name_separators) {
+  for name in names_in(row.cell(column)) {
     problem: Str = match position_of.get(key_of(name)) {
       none if name.has(',') => "isn't in the name column; put semicolons between names"
       none => "isn't in the name column"
@@ -276,6 +390,8 @@ fn children_named(
 
 const name_separators = ascii_set(";\n")  // A name may have a comma in it, as in "Lee, Bo".
 const need_separators = ascii_set(";,\n")
+
+fn names_in(cell: Str) -> List<Text> { items_in(cell, name_separators) }
 
 fn items_in(cell: Str, separators: AsciiSet) -> List<Text> {
   cell.split_in(separators).map(item => tidy(item)).filter(item => not item.is_empty())

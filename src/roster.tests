@@ -154,6 +154,39 @@ test "a cell of several lines is still read if it doesn't look like rows" {
   expect roster.requests == [apart(0, 1), apart(0, 2)]
 }
 
+// Nobody names Eve or Flo, so nothing else would notice if their rows were lost.
+const typed = """
+  name,notes,apart,support
+  Ava,front,Di,
+  Eve,,Ava;Di,IEP
+  Flo,shy,Di,
+  Di,,,
+  """
+
+fn is_refused_or_whole(text: Str) -> Bool {
+  roster = read(text) catch _ { return true }
+  roster.children.size == 4
+    and roster.requests == [apart(0, 3), apart(0, 1), apart(1, 3), apart(2, 3)]
+}
+
+test "no character that's left out or put in loses a child or a request" {
+  expect read(typed) succeeds
+  for at in 0..typed.size {
+    expect is_refused_or_whole(typed[..at] + typed[at + 1..])
+    for stray in ["\"", ",", ";", "\t", "\n", "\r", " ", "x"] {
+      expect is_refused_or_whole(typed[..at] + stray + typed[at..])
+    }
+  }
+}
+
+test "nor do two quotes, wherever they are" {
+  for second in 0..=typed.size {
+    for first in 0..=second {
+      expect is_refused_or_whole("{typed[..first]}\"{typed[first..second]}\"{typed[second..]}")
+    }
+  }
+}
+
 type Pupil = Int where 0 <= it < 5
 
 test "every pair that's written is read, and no other" (pairs: List<(Need, Pupil, Pupil)>) {
