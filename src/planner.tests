@@ -1,6 +1,6 @@
 import ./mix
 import ./samples {
-  apart, every_placement, plain_grade, small_grade, together, with_choices, with_mix,
+  all_apart, apart, every_placement, plain_grade, small_grade, together, with_choices, with_mix,
 }
 
 // No trades are made, so that they can't hide a placement that's never tried.
@@ -55,4 +55,13 @@ test "every placement is tried up to the budget, and none past it" {
   start = Placement.checked(grade, [0, 1, 0, 1]) else panic("it keeps the rules")
   expect exhaustive.improve(start, 16).without_friend().is_empty()
   expect exhaustive.improve(start, 15).class_of == start.class_of
+}
+
+test "running out of patience gives neither lists nor a conflict" {
+  grade = plain_grade(5, [2, 3, 4, 5], all_apart(0, 5))
+  expect plan(grade, Budget { patience: 1 }, 1) is :undecided
+}
+
+test "a grade with more placements than an Int can count is still placed" {
+  expect sizes_of(lists_for(plain_grade(64, [32, 32]))) == [32, 32]
 }

@@ -89,3 +89,53 @@ pub fn every_placement(grade: Grade) -> List<List<Size>> {
     (class_of[request.first] == class_of[request.second]) == (request.need == :together)
   }))
 }
+
+// A grade of up to 14 children in up to five classes, with few seats to spare. It has enough
+// requests that about half of them are impossible, and often only after some backtracking.
+pub fn tight_grade(seed: Int) -> Grade {
+  var rng = random.new(seed), requests = List<Request>()
+  child_count = rng.between(8, 14)
+  var limits = List.filled(rng.between(2, 5), 1)
+  for _ in limits.size..child_count + rng.below(3) { limits[rng.below(limits.size)] += 1 }
+  for _ in 0..rng.below(child_count / 2) {
+    (first, second) = two_children(child_count, edit rng)
+    requests.push_unique(together(first, second))
+  }
+
+  for _ in 0..rng.below(limits.size * child_count * 2 / 3) {
+    (first, second) = two_children(child_count, edit rng)
+    requests.push_unique(apart(first, second))
+  }
+
+  plain_grade(child_count, limits, requests)
+}
+
+// A slow model for grades that have too many placements to list. It fills one class after
+// another, and keeps each set of children, as bits, that the classes so far can hold.
+pub fn can_be_placed(grade: Grade) -> Bool {
+  everyone = (1 << grade.children.size) - 1
+  var lists = List<(Int, Int)>()
+  for list in 0..=everyone {
+    is_allowed = grade.requests.all(request => {
+      (first, second) = (list >> request.first & 1, list >> request.second & 1)
+      if request.need == :together { first == second } else { first + second < 2 }
+    })
+
+    if is_allowed { lists.push((list, Int(u64(list).count_ones()))) }
+  }
+
+  var placed = Set.of([0])
+  for class in grade.classes {
+    fitting = lists.filter(((_, size)) => size <= class.limit)
+    var more = Set<Int>()
+    for earlier in placed {
+      for (list, _) in fitting {
+        if earlier & list == 0 { more.add(earlier | list) }
+      }
+    }
+
+    placed = more
+  }
+
+  placed.has(everyone)
+}

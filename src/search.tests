@@ -2,7 +2,8 @@ import random
 import ./grade { Grade }
 import ./placement { Placement }
 import ./samples {
-  all_apart, apart, every_placement, plain_grade, small_grade, together, two_children,
+  all_apart, apart, can_be_placed, every_placement, plain_grade, small_grade, tight_grade, together,
+  two_children,
 }
 
 type Verdict = possible | impossible | undecided
@@ -25,6 +26,18 @@ test "agrees with trying every placement" (seed: u32) {
     grade = small_grade(Int(seed) * 20 + offset)
     expect verdict(grade) == if every_placement(grade).is_empty() { :impossible } else { :possible }
   }
+}
+
+test "agrees with a plain model on larger grades that are nearly full" (seed: u32) {
+  set_time_limit(120s)
+  grade = tight_grade(seed)
+  expect verdict(grade) == if can_be_placed(grade) { :possible } else { :impossible }
+}
+
+test "about half of those grades are possible" {
+  expect 60
+    < List.filled_by(200, seed => verdict(tight_grade(seed))).count(found => found == :possible)
+    < 140
 }
 
 // Every seat is needed, and the requests are drawn to fit a placement that the search isn't told.
