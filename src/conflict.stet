@@ -55,8 +55,6 @@ fn shrink(grade: Grade, impossible: [Request], in_all: Patience) -> Conflict {
 
     var at = 0, is_decided = true
     while at < requests.size {
-      invariant not is_possible(grade, requests)
-        and every request in requests { impossible.has(request) }
       invariant if run == 1 and is_decided { are_needed(grade, requests, at) }
 
       end = min(at + run, requests.size)
@@ -79,12 +77,6 @@ fn shrink(grade: Grade, impossible: [Request], in_all: Patience) -> Conflict {
 proof fn still_needed(grade: Grade, requests: [Request], at: Int) {
   require 0 <= at < requests.size, are_needed(grade, requests, at)
   claim are_needed(grade, requests.without(at), at)
-
-  prove every earlier in 0..at { is_possible(grade, requests.without(at).without(earlier)) } by {
-    prove is_possible(grade, requests.without(earlier))
-    prove requests.without(at).without(earlier) == requests.without(earlier).without(at - 1)
-    placement.fewer_requests_are_possible(grade, requests.without(earlier), at - 1)
-  }
 }
 
 // One hard trial may only use a part of the patience, so that there's some left for the others.

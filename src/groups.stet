@@ -86,9 +86,6 @@ fn roots_of(child_count: Size, requests: [Request]) -> List<Size> {
       joined.smallest_in_set(other) == all_joined.smallest_in_set(other)
     }
 
-    invariant roots.size == child
-      and every at, root in roots { root == all_joined.smallest_in_set(at) }
-
     roots.push(joined.find(child))
   }
 

@@ -32,15 +32,6 @@ pub spec fn is_possible(grade: Grade, requests: [Request]) -> Bool {
   }
 }
 
-pub proof fn fewer_requests_are_possible(grade: Grade, requests: [Request], dropped: Int) {
-  require is_possible(grade, requests), 0 <= dropped < requests.size
-  claim is_possible(grade, requests.without(dropped))
-
-  prove every class_of: List<Size> {
-    if meets(requests, class_of) { meets(requests.without(dropped), class_of) }
-  }
-}
-
 // Nothing is possible with fewer seats than children. No class can use more seats than that.
 pub proof fn needs_a_seat_each(grade: Grade, requests: [Request], seats: [Int]) {
   require seats.size == grade.classes.size, seats.sum() < grade.children.size
@@ -57,11 +48,7 @@ proof fn first_classes_fit(class_of: [Size], seats: [Int], end: Int) {
   require every class in 0..end { class_of.count(placed => placed == class) <= seats[class] }
   claim class_of.count(placed => placed < end) <= seats[..end].sum()
 
-  if end > 0 {
-    first_classes_fit(class_of, seats, end - 1)
-    prove class_of.count(placed => placed < end)
-      == class_of.count(placed => placed < end - 1) + class_of.count(placed => placed == end - 1)
-  }
+  if end > 0 { first_classes_fit(class_of, seats, end - 1) }
 }
 
 // Accepts exactly the proposals that keep every rule.

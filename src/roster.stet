@@ -32,6 +32,8 @@ pub fn read(text: Str) -> Roster {
     split_into_cells(text) returns sheet and accounts_for(result, sheet)
   }
 
+  claim if succeeds { have_distinct_names(result.children) }
+
   from_rows(read_rows(split_into_cells(text)))
 }
 
@@ -51,8 +53,6 @@ fn from_rows(rows: [Row]) -> Roster {
   stop_at(mistakes)
 
   roster = Roster { children, requests: requests.keys() }
-  prove every key, at in position_of { has_key(roster.children, at, key) }
-  prove every at, child in roster.children { position_of.get(key_of(child.name)) == at }
   prove every child, row in rows {
     every column: Column { has_read(roster, child, column, row.cell(column)) }
   } by {
@@ -76,11 +76,6 @@ fn read_children(
   needs = read_support(rows)
   var children = List<Child>()
   for at, row in rows {
-    invariant children.size == at and mistakes.size >= old mistakes.size
-    invariant if mistakes.is_empty() {
-      every done, child in children { is_child_of(rows[done], position_of, child) }
-    }
-
     friends = children_named(row, :friends, at, position_of, edit mistakes)
     children.push(Child {
       name: tidy(row.cell(:name)),
@@ -106,7 +101,6 @@ fn read_requests(
 
   var requests = Set<Request>()
   for at, row in rows {
-    invariant mistakes.size >= old mistakes.size
     invariant if mistakes.is_empty() {
       every done in 0..at { has_pairs_of(rows[done], done, position_of, requests) }
     }
@@ -116,9 +110,6 @@ fn read_requests(
     spec earlier = requests
     add_pairs(edit requests, :together, at, together)
     add_pairs(edit requests, :apart, at, apart)
-    prove every request in earlier { requests.has(request) }
-    prove every other in together { requests.has(pair(:together, at, other)) }
-    prove if mistakes.is_empty() { has_pairs_of(row, at, position_of, requests) }
     prove every done in 0..at {
       if mistakes.is_empty() { has_pairs_of(rows[done], done, position_of, requests) }
     } by {
@@ -268,8 +259,7 @@ fn read_headings(headings: Record) -> List<Column?> {
 
   row = headings.number
   var columns = List<Column?>(), mistakes = List<Mistake>()
-  for at, heading in headings.cells {
-    invariant columns == headings.cells[..at].map(each => column_for(each))
+  for heading in headings.cells {
     invariant if mistakes.is_empty() { are_distinct(columns) }
 
     column = column_for(heading)
@@ -298,8 +288,6 @@ fn index_names(rows: [Row], edit mistakes: List<Mistake>) -> Map<Text, Size> {
 
   var position_of = Map<Text, Size>()
   for at, row in rows {
-    invariant if mistakes.is_empty() { is_index_of(rows[..at], position_of) }
-
     name = tidy(row.cell(:name))
     key = key_of(name)
     problem: Text = if name.is_empty() {

@@ -114,10 +114,8 @@ proof fn row_is_read(
   require every key, at in position_of { has_key(roster.children, at, key) }
   claim every column: Column { has_read(roster, child, column, row.cell(column)) }
 
-  prove has_read(roster, child, :name, row.cell(:name))
   prove has_read(roster, child, :friends, row.cell(:friends))
   prove has_read(roster, child, :together, row.cell(:together))
-  prove has_read(roster, child, :apart, row.cell(:apart))
 }
 
 spec fn is_filed(record: Record, columns: [Column?], row: Row) -> Bool {

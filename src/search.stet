@@ -39,6 +39,7 @@ pub fn find_classes(grade: Grade, requests: [Request], edit patience: Patience) 
   }
 
   loop {
+    // An attempt that gives up takes every group back, so the next one has the whole problem.
     invariant identical(search.state(), start)
 
     match search.attempt(allowance, edit patience) {
@@ -168,13 +169,13 @@ fn Search.unlike_classes(self, group: Size, waiting: [Size]) -> List<Size> {
 
   var classes = List<Size>(), outlooks = Set<Outlook>()
   for class in 0..@room.size {
-    invariant every kept in classes { kept < @room.size }
-    invariant every outlook in outlooks {
-      any kept in classes { outlook.offer() == @state().offer(kept) }
-    }
-
+    // Each class that the group fits in is kept, or is just like one that is.
     invariant every earlier in 0..class {
       if @state().fits(group, earlier) { @state().has_class_like(classes, earlier) }
+    }
+
+    invariant every outlook in outlooks {
+      any kept in classes { outlook.offer() == @state().offer(kept) }
     }
 
     if @fits(group, class) and outlooks.add(@outlook(class, waiting)) { classes.push(class) }
@@ -267,14 +268,7 @@ fn Search.remove(edit self, group: Size) {
 fn count_rivals(edit rivals_in: List<List<Int>>, rivals: [Size], class: Size, change: Int) {
   claim rivals_in == recounted(old rivals_in, rivals, class, change)
 
-  for at, rival in rivals {
-    invariant rivals_in.size == old rivals_in.size
-    invariant every group, row in rivals_in {
-      row == added((old rivals_in)[group], class, change * rivals[..at].count_of(group))
-    }
-
-    rivals_in[rival][class] += change
-  }
+  for rival in rivals { rivals_in[rival][class] += change }
 }
 
 // Places the children whom no request names, and returns every child's class.

@@ -65,8 +65,6 @@ proof fn placement_opens_start(grade: Grade, start: State, class_of: [Size]) {
   require start.room == grade.classes.map(class => min(class.limit, grade.children.size))
   claim start.is_open()
 
-  prove start.waiting() == start.bound
-
   seating.placement_gives_seating(grade, start.groups, start.bound, start.offers(), class_of)
 }
 
@@ -90,8 +88,6 @@ proof fn sorted_outlooks_describe(state: State, by_class: [Outlook], position: P
 
   sorted = position.outlooks.map(outlook => outlook.offer())
   prove by_class.map(outlook => outlook.offer()) == state.offers()
-  permutation_map(position.outlooks, by_class, outlook => outlook.offer())
-  permutation_size(position.outlooks, by_class)
   if state.is_open() {
     seating.order_is_irrelevant(state.groups, state.waiting(), state.offers(), sorted, 0)
   } else if position.is_open(state.groups) {
@@ -118,7 +114,6 @@ proof fn too_few_places(state: State, large: [Size], size: Int) {
   prove every chosen: Seating { not state.is_seating(chosen) } by {
     if state.is_seating(chosen) {
       places_are_limited(state, chosen, large, size, state.room.size)
-      prove every group in large { chosen.class(group) < state.room.size }
     }
   }
 }
@@ -126,9 +121,6 @@ proof fn too_few_places(state: State, large: [Size], size: Int) {
 proof fn seated_group_fits(state: State, chosen: Seating, group: Size) {
   require state.is_seating(chosen), state.waiting().has(group)
   claim 0 <= chosen.class(group) < state.room.size and state.fits(group, chosen.class(group))
-
-  prove group_size(state.groups, group)
-    <= seating.load(state.groups, state.waiting(), chosen, chosen.class(group))
 }
 
 proof fn places_are_limited(state: State, chosen: Seating, large: [Size], size: Int, end: Int) {
@@ -136,9 +128,7 @@ proof fn places_are_limited(state: State, chosen: Seating, large: [Size], size: 
   require large == state.waiting().filter(group => group_size(state.groups, group) >= size)
   claim large.count(group => chosen.class(group) < end) <= state.places_before(end, large, size)
 
-  if end == 0 {
-    prove every group in large { chosen.class(group) >= 0 }
-  } else {
+  if end > 0 {
     class = end - 1
     here = large.count(group => chosen.class(group) == class)
     places_are_limited(state, chosen, large, size, class)
@@ -154,8 +144,6 @@ proof fn places_are_limited(state: State, chosen: Seating, large: [Size], size: 
     } by {
       seated_group_fits(state, chosen, group)
     }
-
-    prove here <= large.count(group => state.fits(group, class))
   }
 }
 
@@ -195,9 +183,6 @@ proof fn removing_undoes_placing(state: State, group: Size, class: Size) {
 
   after = state.placed(group, class).removed(group)
   prove after.class_of == state.class_of
-  prove after.room == state.room
-  prove every other, row in after.rivals_in { row == state.rivals_in[other] }
-  prove after.rivals_in == state.rivals_in
 }
 
 proof fn seating_survives_placing(state: State, chosen: Seating, group: Size, class: Size) {

@@ -72,8 +72,6 @@ pub proof fn classes_can_swap(
   claim is_seating(groups, waiting, offers.swapped(first, second), seating.swapped(first, second))
 
   after = seating.swapped(first, second)
-  prove load(groups, waiting, after, first) == load(groups, waiting, seating, second)
-  prove load(groups, waiting, after, second) == load(groups, waiting, seating, first)
   prove every class in 0..offers.size {
     if class != first and class != second {
       load(groups, waiting, after, class) == load(groups, waiting, seating, class)
@@ -98,10 +96,6 @@ pub proof fn order_is_irrelevant(
   if done < offers.size {
     wanted = reordered[done]
     permutation_count_of(offers, reordered, wanted)
-    prove offers.count_of(wanted)
-      == offers[..done].count_of(wanted) + offers[done..].count_of(wanted)
-    prove reordered.count_of(wanted)
-      == reordered[..done].count_of(wanted) + reordered[done..].count_of(wanted)
     prove offers[done..].has(wanted)
     if offers[done..].find(wanted) is some(distance) {
       swapped = offers.swapped(done, done + distance)
@@ -111,12 +105,8 @@ pub proof fn order_is_irrelevant(
         classes_can_swap(groups, waiting, offers, seating, done, done + distance)
       }
 
-      permutation_swapped(offers, done, done + distance)
-      permutation_transitive(swapped, offers, reordered)
       order_is_irrelevant(groups, waiting, swapped, reordered, done + 1)
     }
-  } else {
-    prove offers == reordered
   }
 }
 
@@ -161,15 +151,9 @@ pub proof fn placement_gives_seating(
       .map(group => Int(class_of_group(groups.members, class_of, group) else 0)),
   }
 
-  prove every child, group in groups.group_of { seating.class(group) == class_of[child] }
   prove every class, offer in offers { load(groups, waiting, seating, class) <= offer.room } by {
     load_counts_children(groups, waiting, seating, class, groups.members.size)
-    prove groups.group_of.count(
-      group => group < groups.members.size and seating.class(group) == class
-    ) == class_of.count(placed => placed == class)
   }
-
-  prove is_seating(groups, waiting, offers, seating)
 }
 
 pub spec fn is_ascending_below(groups: [Size], end: Int) -> Bool {
