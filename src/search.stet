@@ -191,7 +191,7 @@ fn Search.fits(self, group: Size, class: Size) -> Bool {
   not @has_rival_in(group, class) and @groups.size_of(group) <= @room[class]
 }
 
-fn Search.has_rival_in(self, group: Size, class: Size) -> Bool { @rivals_in[group][class] != 0 }
+fn Search.has_rival_in(self, group: Size, class: Size) -> Bool { @rivals_in[group][class] > 0 }
 
 fn Search.choice_count(self, group: Size) -> Int {
   var count = 0

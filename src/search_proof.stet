@@ -30,7 +30,7 @@ spec fn Search.state(self) -> State {
 spec fn State.waiting(self) -> [Size] { @bound.filter(group => @class_of[group] is none) }
 
 spec fn State.bars(self, group: Int, class: Int) -> Bool {
-  0 <= group < @rivals_in.size and 0 <= class < @room.size and @rivals_in[group][class] != 0
+  0 <= group < @rivals_in.size and 0 <= class < @room.size and @rivals_in[group][class] > 0
 }
 
 spec fn State.fits(self, group: Int, class: Int) -> Bool {
