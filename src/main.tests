@@ -88,6 +88,29 @@ test "bad input exits with 2, and prints no lists" with scenarios {
   })
 }
 
+test "ditto marks stop the run, and don't cost a child" with scenarios {
+  with_file("name,notes,apart\nAva,front seat,\nBen,\",Cy\nCy,\",\nDi,,\n", () => {
+    ended = run_command("grade.csv 2 2")
+    expect ended.exit_code == 2 and ended.stdout == ""
+    expect ended.stderr.starts_with("classlists: row 3: the cell under notes seems to run on")
+  })
+}
+
+test "a name can't add a line to the report, or a column to its row" with scenarios {
+  with_file("name\n\"Ann \t Lee\"\n", () => {
+    expect run_command("grade.csv 2").stdout.lines()[2] == "  Ann Lee"
+
+    write_file("wrapped.csv", "name,notes\n\"Ann\nLee\",\n")
+    expect run_command("wrapped.csv 'Ms\nIto=2'").stdout
+        .lines()[..3]
+        .map(line => line.words().list()[..2].join(" "))
+      == ["Ms Ito:", "Name Reading", "Ann Lee"]
+
+    write_file("escape.csv", "name\nAnn\u{1b}[2K\n")
+    expect run_command("escape.csv 2").exit_code == 2
+  })
+}
+
 test "a reader that goes away ends the tool with 141" with scenarios {
   with_file(five, () => {
     process = start_command("grade.csv 3 2")
