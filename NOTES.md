@@ -8,6 +8,8 @@
 - **Which comes first, friends or balance?** Friends come before the mix of reading levels and
   support needs. But they can only take a class one child past an even size, since otherwise one
   popular child could fill a class and leave another empty.
+- **Should a note of several lines ever be refused?** Two ditto marks can't be told from a note that
+  has its commas in just the same places. Losing a child is worse than retyping a note, so it is.
 
 ## Rules that must always hold
 1. Every child is in exactly one class.
@@ -34,7 +36,7 @@
 - Names, needs and headings match whatever their case and spacing.
 - Semicolons or line breaks separate the names in a cell. Commas also separate needs.
 - The file may be separated by commas, semicolons or tabs. Blank rows are skipped, and every other
-  row needs as many cells as the headings.
+  row needs as many cells as the headings. A line may end in LF, CR LF or CR, even in one file.
 - A cell may have several lines, but one that looks like rows between two stray quotes or ditto
   marks is a mistake, even if it was meant. That's one which begins or ends with the file's
   separator, or has just the separators that those rows would. Friends, together and apart are

@@ -38,22 +38,46 @@ Save a spreadsheet as CSV in UTF-8, with a row for each child. Only `name` is re
 | apart | Children who must not be. It's enough to write a pair on one of their rows |
 | notes | Anything. It's ignored |
 
-Any other heading, or a name that isn't in the name column, stops the run with its row's number.
+Any other heading, or a name that isn't in the name column, stops the run with its row's number. So
+do ditto marks (`"`), which CSV would read as one long cell that hides the rows between them.
 
 ## What's proved, and what isn't
-**Checked on every run,** by a check that's proved to accept exactly the placements that keep these
-rules. No lists can be made without passing it.
-- Every child is on exactly one class's list.
-- No class is over its limit.
-- Children who must be apart share no list, and children who must be together share one.
+The proofs cover runs that finish. They don't rule out a crash, or say how long a run takes.
 
-**Proved:** the report has a line, beginning with the child's name, for every child who chose
-friends and has none of them in their class.
+**Checked on every run,** by a check that's proved to accept exactly the placements that keep these
+rules. No lists can be printed without passing it.
+- Every child is in exactly one class.
+- No class is over its limit.
+- Children who must be apart share no class, and children who must be together share one.
+
+**Proved:**
+- **The printed lists show that placement.** Each class has a heading with its name and size, and
+  then one row for each of its children, which begins with their name, and no other rows. The proof
+  runs from the grade that was read to the bytes that are printed.
+- **The children without a friend are named, and nobody else is named as one.** Each has one line
+  under that heading, with their name and class, and the heading's two counts are right.
+- **"No lists are possible" is true.** If a run exits with 1 after saying so, no placement keeps the
+  limits and requests, whatever the size of the grade. That covers all of the search's shortcuts.
+- **A conflict is real.** The requests that are printed are among those that were read, and can't
+  all be met within the limits. If the report says that dropping any one of them ends the conflict,
+  it does. For that, a placement without each one is found and checked on the run.
+- **Nothing that's in the file's cells is dropped.** If a file is accepted, each row that isn't blank
+  is a child with a name of their own, and each name under friends, together or apart is that choice
+  or request. Every cell that isn't blank is under a known heading. This proof starts once the text
+  has been split into cells, and it relies on the code that splits a cell into names and ignores
+  their case and spacing.
 
 **Only tested:**
-- Reading the file and the limits, laying out the lists and the balance table, and printing them.
-- That lists are found when there are any, and that the requests shown as a conflict are impossible
-  and each needed. These are compared with trying every placement of small grades. A conflict isn't
-  always the smallest one.
-- How good the lists are. The small grades in the tests get the best there are, but in a real one,
-  a child may be left without a friend whom a longer search would have found.
+- Splitting the file into rows, cells and names, and noticing stray quotes. A sample file is tried
+  with each character left out, with stray ones put in, and with two quotes at every two places.
+- That a sound file is accepted, and that no request is read which wasn't written. Reading the
+  limits, the reading levels and the support needs.
+- The rest of the report: the balance table, the limits, what follows the name and class on a
+  child's line, and the words about too few seats. That no name holds a line break.
+- That lists are found when there are any. This is compared with plain, slow methods on grades of up
+  to 14 children. On a very hard grade the search gives up, and says so. A conflict isn't always the
+  smallest one.
+- How good the lists are. A small grade has every placement tried, and gets the best lists there
+  are: that's up to 19 children in two classes, 12 in three or 9 in four. A larger one depends on
+  the trades, so it may be less even than it could be, or leave a child without a friend whom a
+  longer search would have found.
