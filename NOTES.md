@@ -24,7 +24,7 @@
 - Within the limits and requests, lists are ranked by near-even sizes, then by the fewest children
   without a friend, and then by the evenest mix.
 - A small grade gets the best lists by that ranking. It's small if there are at most a million
-  ways, times the effort, to deal it into the classes, counting children who must be together as one.
+  ways, times the effort, to deal it into the classes. Children who must be together count as one.
 - An even size is the same for every class, except one whose limit is lower. Near-even is within one
   child of that, rounded either way. A smaller class gets a smaller share of each level and need.
 - More than five different reading levels are cut into at most five bands of about equal size, and

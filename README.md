@@ -61,11 +61,11 @@ rules. No lists can be printed without passing it.
 - **A conflict is real.** The requests that are printed are among those that were read, and can't
   all be met within the limits. If the report says that dropping any one of them ends the conflict,
   it does. For that, a placement without each one is found and checked on the run.
-- **Nothing that's in the file's cells is dropped.** If a file is accepted, each row that isn't blank
-  is a child with a name of their own, and each name under friends, together or apart is that choice
-  or request. Every cell that isn't blank is under a known heading. This proof starts once the text
-  has been split into cells, and it relies on the code that splits a cell into names and ignores
-  their case and spacing.
+- **No child or request in the file's cells is dropped.** If a file is accepted, each row is a child
+  with a name of their own, and each name under friends, together or apart is read as that choice or
+  request. Every cell that isn't blank is under a known heading. This proof starts once the text has
+  been split into cells and the blank rows skipped. It relies on the code that splits a cell into
+  names, and that matches names and headings whatever their case and spacing.
 
 **Only tested:**
 - Splitting the file into rows, cells and names, and noticing stray quotes. A sample file is tried
