@@ -1,3 +1,4 @@
+import random
 import ./grade { Grade }
 import ./samples { apart, every_placement, plain_grade, small_grade, with_choices, with_mix }
 
@@ -77,4 +78,22 @@ test "the rest are evened out around a cluster that can't be" {
     if class == lists.class_of[0] { continue }
     expect lists.members(class).count(child => child / 24 == 1) == 12
   }
+}
+
+// Three classes' worth of children at three reading levels, who each chose one friend at their own
+// level. So everyone can have a friend, though not with an even mix.
+fn like_chooses_like(seed: Int, class_size: Size) -> Grade {
+  var rng = random.new(seed)
+  choices = List.filled_by(3 * class_size, child => {
+    friend = (child + 3 * rng.between(1, class_size - 1)) % (3 * class_size)
+    (Size(child), Size(friend))
+  })
+
+  grade = plain_grade(3 * class_size, List.filled(3, class_size + 3))
+  with_choices(with_mix(grade, "1 2 3 ".repeat(class_size), ""), choices)
+}
+
+test "friends come before the mix in a grade of real size too" {
+  start = List.filled_by(75, child => Size(child / 25))
+  expect improved(like_chooses_like(6, 25), start, trade_count: 30_000).without_friend() == []
 }
