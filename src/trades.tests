@@ -97,3 +97,14 @@ test "friends come before the mix in a grade of real size too" {
   start = List.filled_by(75, child => Size(child / 25))
   expect improved(like_chooses_like(6, 25), start, trade_count: 30_000).without_friend() == []
 }
+
+test "no reading level or need costs a friend, or makes a class lopsided" (seed: u32) {
+  class_size = 6 + Int(seed) % 10
+  start = List.filled_by(3 * class_size, child => Size(child / class_size))
+  mixed = with_mix(like_chooses_like(seed, class_size), "", "IEP - ELL ".repeat(class_size))
+  unmixed = with_mix(like_chooses_like(seed, class_size), "- ".repeat(3 * class_size), "")
+
+  score = score_of(mixed, improved(mixed, start).class_of)
+  to_match = score_of(unmixed, improved(unmixed, start).class_of)
+  expect (score.lopsided, score.without_friend) <= (to_match.lopsided, to_match.without_friend)
+}
