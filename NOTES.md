@@ -7,7 +7,10 @@
   chosen friend in the class is enough, and the choice needn't be returned.
 - **Which comes first, friends or balance?** Friends come before the mix of reading levels and
   support needs. But they can only take a class one child past an even size, since otherwise one
-  popular child could fill a class and leave another empty.
+  popular child could fill a class and leave another empty. The mix has no such floor: if children
+  choose one friend each, at their own level, a class can get nearly all the weakest readers so that
+  two more children have a friend. The alternative is to cap how uneven the mix may be, and name
+  more children as without a friend.
 - **Should a note of several lines ever be refused?** Two ditto marks can't be told from a note that
   has its commas in just the same places. Losing a child is worse than retyping a note, so it is.
 

@@ -3,6 +3,7 @@
 // annealing). A trade that breaks a limit or a request is always taken back.
 import random
 import ./board { Board, Score, one_child_out }
+import ./grade { Child, Grade }
 import ./placement { Placement }
 
 // While annealing, a child without a friend counts as much as this many counts that are one child
@@ -21,10 +22,30 @@ pub fn improve(start: Placement, trade_count: Int, seed: Int) -> Placement {
   claim result.grade == start.grade
 
   if start.grade.classes.size < 2 or start.class_of.is_empty() { return start }
+  grade = start.grade
+  var best = trade(grade, start.class_of, trade_count, seed)
+
+  // Annealing gives up friends for a large enough gain in the mix, and may never win them back. So
+  // if anything that outranks the mix is amiss, it runs again with no mix to tempt it.
+  score = Board(grade, best).score
+  if (score.lopsided > 0 or score.without_friend > 0) and without_mix(grade) != grade {
+    friendly = trade(without_mix(grade), start.class_of, trade_count, seed)
+    evened = polish(Board(grade, friendly), trade_count / 5, u64.wrap(seed))
+    if Board(grade, evened).score < score { best = evened }
+  }
+
+  Placement.checked(grade, best) else panic("a trade that breaks a rule is taken back")
+}
+
+fn trade(grade: Grade, start: [Size], trade_count: Int, seed: Int) -> List<Size> {
   var rng = random.new(seed)
-  annealed = anneal(Board(start.grade, start.class_of), trade_count, rng.next())
-  polished = polish(Board(start.grade, annealed), trade_count / 5, rng.next())
-  Placement.checked(start.grade, polished) else panic("a trade that breaks a rule is taken back")
+  annealed = anneal(Board(grade, start), trade_count, rng.next())
+  polish(Board(grade, annealed), trade_count / 5, rng.next())
+}
+
+fn without_mix(grade: Grade) -> Grade {
+  children = grade.children.map(child => Child { name: child.name, friends: child.friends })
+  Grade { ..grade, children }
 }
 
 // Returns the best lists that it passed through.
