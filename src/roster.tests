@@ -142,6 +142,11 @@ test "two stray quotes are refused in any column, on any two rows" {
   }
 }
 
+test "ditto marks under apart don't swallow a child who shares a name with another" {
+  expect mistakes_in("name;apart\nAva;Di\nBo;\"\nAva;\"\nDi;\n")
+    .any(mistake => mistake.starts_with("3: the cell under apart seems to run on"))
+}
+
 test "a cell of several lines is still read if it doesn't look like rows" {
   roster = read("""
     name,apart,notes
