@@ -147,6 +147,36 @@ test "ditto marks under apart don't swallow a child who shares a name with anoth
     .any(mistake => mistake.starts_with("3: the cell under apart seems to run on"))
 }
 
+// With so few names, two rows often have the same one, and a swallowed row looks like a request.
+type Typed = Int where 0 <= it < 3
+type TypedRows = List<(Typed, Typed?)> where 2 <= it.size <= 4
+
+test "two stray quotes never cost a row, whatever the rows hold" (rows: TypedRows) {
+  separator = each(",", ";", "\t")
+  heading = each(Column.all.filter(column => column != :name)).name
+  names = ["Ava", "Bo", "Cy"]
+  for name_column in 0..2 {
+    var sheet: List<List<Text>> = [["name", heading]]
+    for (child, other) in rows {
+      sheet.push([names[child], other.map(at => names[at]) else ""])
+    }
+
+    for edit row in sheet { row.swap(0, name_column) }
+
+    for column in 0..2 {
+      for second in 2..sheet.size {
+        for first in 1..second {
+          var slipped = copy sheet
+          slipped[first][column] = "\"" + sheet[first][column]
+          slipped[second][column] += "\""
+          roster = read(slipped.map(row => row.join(separator)).join("\n")) catch _ { continue }
+          expect roster.children.size == rows.size
+        }
+      }
+    }
+  }
+}
+
 test "a cell of several lines is still read if it doesn't look like rows" {
   roster = read("""
     name,apart,notes
