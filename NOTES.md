@@ -42,8 +42,8 @@
   row needs as many cells as the headings. A line may end in LF, CR LF or CR, even in one file.
 - A cell may have several lines, but one that looks like rows between two stray quotes or ditto
   marks is a mistake, even if it was meant. That's one which begins or ends with the file's
-  separator, or has just the separators that those rows would. Friends, together and apart are
-  exempt, since each name in them is looked up.
+  separator, or has just the separators that those rows would. In a file separated by commas,
+  friends, together and apart are exempt, since a swallowed row there isn't anyone's name.
 - It's a mistake in the file for a row to name its own child, or for there to be no children.
 - A child may choose a friend whom they must be apart from. The separation wins.
 - Children who chose no friends are listed separately, and don't count as placed without one.

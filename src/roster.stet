@@ -15,8 +15,12 @@ pub data Mistakes { all: List<Mistake> }
 
 type Column = name | reading | support | friends | together | apart | notes
 
-// A row that's swallowed by one of these cells shows up as a name that isn't in the name column.
-fn Column.holds_names(self) -> Bool { self is :friends | :together | :apart }
+// A row that's swallowed by a cell of names keeps its commas, so it shows up as a name that isn't
+// in the name column. Semicolons and tabs don't stay in a name, so there it could pass for a
+// request.
+fn Column.exposes_swallowed_rows(self, separator: csv.Separator) -> Bool {
+  separator == ',' and self is :friends | :together | :apart
+}
 
 type Row { number: Int, cells: Map<Column, Text> }
 
@@ -195,7 +199,8 @@ fn read_row(
   for at, cell in record.cells {
     if columns[at] is some(column) {
       row.cells[column] = cell
-      if not column.holds_names() and may_hide_rows(cell, separator, at, columns.size) {
+      if not column.exposes_swallowed_rows(separator)
+          and may_hide_rows(cell, separator, at, columns.size) {
         message = "the cell under {column.name} seems to run on into the rows below"
           + "; remove any stray \" or ditto mark, or put the cell's text on one line"
         mistakes.push(Mistake { row: row.number, message })

@@ -147,6 +147,11 @@ test "ditto marks under apart don't swallow a child who shares a name with anoth
     .any(mistake => mistake.starts_with("3: the cell under apart seems to run on"))
 }
 
+fn is_refused_or_has(text: Str, child_count: Size) -> Bool {
+  roster = read(text) catch _ { return true }
+  roster.children.size == child_count
+}
+
 // With so few names, two rows often have the same one, and a swallowed row looks like a request.
 type Typed = Int where 0 <= it < 3
 type TypedRows = List<(Typed, Typed?)> where 2 <= it.size <= 4
@@ -169,8 +174,7 @@ test "two stray quotes never cost a row, whatever the rows hold" (rows: TypedRow
           var slipped = copy sheet
           slipped[first][column] = "\"" + sheet[first][column]
           slipped[second][column] += "\""
-          roster = read(slipped.map(row => row.join(separator)).join("\n")) catch _ { continue }
-          expect roster.children.size == rows.size
+          expect is_refused_or_has(slipped.map(row => row.join(separator)).join("\n"), rows.size)
         }
       }
     }
