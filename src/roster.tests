@@ -181,6 +181,11 @@ test "two stray quotes never cost a row, whatever the rows hold" (rows: TypedRow
   }
 }
 
+test "a ditto mark that a spreadsheet saved isn't read as a need" {
+  expect mistakes_in("name,support\nAnn,IEP\nBo,\"\"\"\"\n")
+    == ["3: the cell under support has a ditto mark; write out what it stands for"]
+}
+
 test "a cell of several lines is still read if it doesn't look like rows" {
   roster = read("""
     name,apart,notes
