@@ -186,6 +186,29 @@ test "a ditto mark that a spreadsheet saved isn't read as a need" {
     == ["3: the cell under support has a ditto mark; write out what it stands for"]
 }
 
+test "a ditto mark is refused by its row, in any column that's read, however it's typed" {
+  separator = each(",", ";", "\t")
+  mark =
+    each("\"", " \" ", "\"\"", "''", "“", "”", "„", "’’", "\u{3003}", "\u{2033}", "-\"-", "\"; ELL")
+  column = each(0..6)
+  var sheet: List<List<Text>> = [
+    ["name", "reading", "support", "friends", "together", "apart"],
+    ["Ann", "1", "IEP", "Cy", "Cy", "Di"],
+    ["Bo", "1", "IEP", "Cy", "Cy", "Di"],
+    ["Cy", "", "", "", "", ""],
+    ["Di", "", "", "", "", ""],
+  ]
+  sheet[2][column] = "\"" + mark.replace("\"", "\"\"") + "\""
+  mistakes = mistakes_in(sheet.map(row => row.join(separator)).join("\n"))
+  expect not mistakes.is_empty() and mistakes.all(mistake => mistake.starts_with("3: "))
+}
+
+test "quotes in a name or a need, other marks, and ditto marks under notes are let be" {
+  children = read(`name,support,notes` + "\n" + `"Al ""Bud"" O'Neil","""504""; *; ✓",""""`).children
+  expect children[0].name == `Al "Bud" O'Neil`
+  expect children[0].support == [`"504"`, "*", "✓"]
+}
+
 test "a cell of several lines is still read if it doesn't look like rows" {
   roster = read("""
     name,apart,notes
