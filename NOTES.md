@@ -44,6 +44,7 @@
   marks is a mistake, even if it was meant. That's one which begins or ends with the file's
   separator, or has just the separators that those rows would. In a file separated by commas,
   friends, together and apart are exempt, since a swallowed row there isn't anyone's name.
+- A ditto mark is any name, need or level that has a quote mark of some kind, and no letter or digit.
 - It's a mistake in the file for a row to name its own child, or for there to be no children.
 - A child may choose a friend whom they must be apart from. The separation wins.
 - Children who chose no friends are listed separately, and don't count as placed without one.

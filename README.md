@@ -40,7 +40,8 @@ Save a spreadsheet as CSV in UTF-8, with a row for each child. Only `name` is re
 | notes | Anything. It's ignored |
 
 Any other heading, or a name that isn't in the name column, stops the run with its row's number. So
-do ditto marks (`"`), which CSV would read as one long cell that hides the rows between them.
+do ditto marks (`"`), so write out what they stand for. Under notes, they only do if CSV would read
+them as one long cell that hides the rows between them.
 
 ## What's proved, and what isn't
 The proofs cover runs that finish. They don't rule out a crash, or say how long a run takes.

@@ -204,6 +204,9 @@ fn read_row(
         message = "the cell under {column.name} seems to run on into the rows below"
           + "; remove any stray \" or ditto mark, or put the cell's text on one line"
         mistakes.push(Mistake { row: row.number, message })
+      } else if column != :notes and items_in(cell, need_separators).any(item => is_ditto(item)) {
+        message = "the cell under {column.name} has a ditto mark; write out what it stands for"
+        mistakes.push(Mistake { row: row.number, message })
       }
     } else if not tidy(cell).is_empty() {
       mistakes.push(Mistake {
@@ -230,6 +233,17 @@ fn may_hide_rows(cell: Str, separator: csv.Separator, column: Size, column_count
   holds_a_row = counts[1..last].has(column_count - 1)
   has_ditto_mark = lines[0].bytes.first() == separator or lines[last].bytes.last() == separator
   joins_two_rows or holds_a_row or has_ditto_mark
+}
+
+// The last two are the double prime and Unicode's own ditto mark.
+const quote_marks = "\"'‘’“”„\u{2033}\u{3003}"
+
+// A spreadsheet saves a ditto mark as sound CSV, so it swallows nothing, but it isn't a name or a
+// need.
+fn is_ditto(item: Str) -> Bool {
+  chars = item.char_list()
+  chars.any(char => quote_marks.char_list().has(char))
+    and not chars.any(char => unicode.is_letter(char) or unicode.is_digit(char))
 }
 
 fn one_mistake(row: Int, message: Str) -> Mistakes { Mistakes { all: [Mistake { row, message }] } }
