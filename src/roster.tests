@@ -41,6 +41,12 @@ test "names match whatever their case, spacing or way of typing an accent" {
   expect roster.requests == [apart(0, 1)]
 }
 
+test "a character that can't be seen doesn't tell two children apart, or make a child" {
+  expect mistakes_in("name,apart\nAnn,\nAnn\u{200b},\nBo,Ann\n")
+    == ["3: \"Ann\u{200b}\" is also in row 2; add a surname to tell them apart"]
+  expect read("name\nAnn\n\u{200b}\n").children.size == 1
+}
+
 test "reads what spreadsheets save" {
   text = each(
     "\u{feff}name,apart,\r\nAnn,\"Lee, Bo;Cy\",\r\n,,\r\n\"Lee, Bo\",,\r\nCy,,\r\n",
