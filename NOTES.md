@@ -36,7 +36,8 @@
   A number may have up to three decimal places.
 - A blank, "-", "no", "none" or "n/a" means no reading level, or no need. Children with no reading
   level are spread like a level of their own.
-- Names, needs and headings match whatever their case and spacing.
+- Names, needs and headings match whatever their case, spacing, invisible characters, and kind of
+  apostrophe or hyphen. A cell with nothing visible in it is blank.
 - Semicolons or line breaks separate the names in a cell. Commas also separate needs.
 - The file may be separated by commas, semicolons or tabs. Blank rows are skipped, and every other
   row needs as many cells as the headings. A line may end in LF, CR LF or CR, even in one file.

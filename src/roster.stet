@@ -250,7 +250,7 @@ fn one_mistake(row: Int, message: Str) -> Mistakes { Mistakes { all: [Mistake { 
 
 // Only the headings are looked at, since the cells below may be full of semicolons.
 fn separator_of(text: Str) -> csv.Separator {
-  headings = text.split('\n').first_where(line => not line.is_blank()) else return ','
+  headings = text.split('\n').first_where(line => not looks_blank(line)) else return ','
   if headings.has(',') { return ',' }
   if headings.has('\t') { '\t' } else if headings.has(';') { ';' } else { ',' }
 }
@@ -264,7 +264,7 @@ fn next_filled_row(edit reader: csv.Reader) -> Bool {
   loop {
     has_row = reader.next() catch e { fail one_mistake(reader.row_number, "{e.kind.message()}") }
     if not has_row { return false }
-    if reader.row.any(cell => not unicode.trim(cell).is_empty()) { return true }
+    if reader.row.any(cell => not looks_blank(cell)) { return true }
   }
 }
 
@@ -404,8 +404,14 @@ fn items_in(cell: Str, separators: AsciiSet) -> List<Text> {
   cell.split_in(separators).map(item => tidy(item)).filter(item => not item.is_empty())
 }
 
+// Whether there's nothing to see. Pasted text often has zero-width spaces and the like.
+fn looks_blank(text: Str) -> Bool {
+  text.chars.all(char => char.is_space() or unicode.is_default_ignorable(char))
+}
+
 // Trims the text, and makes each run of whitespace inside it one space.
 pub fn tidy(text: Str) -> Text {
+  if looks_blank(text) { return "" }
   var spaced = ""
   for char in text.chars {
     spaced.push_char(if char.is_space() { ' ' } else { char })
@@ -414,5 +420,21 @@ pub fn tidy(text: Str) -> Text {
   spaced.words().list().join(" ")
 }
 
-// Texts that differ only in case, spacing or how an accent was typed have the same key.
-pub fn key_of(text: Str) -> Text { unicode.name_key(tidy(text)) }
+// Texts have the same key if they differ only in case, spacing, invisible characters, or how an
+// accent, an apostrophe or a hyphen was typed.
+pub fn key_of(text: Str) -> Text {
+  var plain = ""
+  for char in text.chars {
+    if not unicode.is_default_ignorable(char) { plain.push_char(plain_form(char)) }
+  }
+
+  unicode.name_key(tidy(plain))
+}
+
+fn plain_form(char: Char) -> Char {
+  match char {
+    '‘' | '’' | '\u{2bc}' => '\''
+    '\u{2010}'..='\u{2014}' => '-'
+    else => char
+  }
+}
