@@ -88,6 +88,18 @@ assert result.returncode == 1, result
 pairs = [f"  {a} and {b} must be apart" for at, b in enumerate(knot) for a in knot[:at]]
 assert result.stdout.splitlines()[1:-1] == pairs, result.stdout
 
+# So are eleven, in ten classes whose limits differ, which are too many ways for the search to try.
+children, limits = made_up_grade(250, 10), [25 + at % 4 for at in range(10)]
+knot = [f"kid{at}" for at in range(10, 230, 20)]
+for at in range(240):
+    children[f"kid{at}"]["apart"].append(f"kid{at + 5}")
+for at, name in enumerate(knot):
+    children[name]["apart"] += knot[:at]
+result = run(children, limits)
+assert result.returncode == 1, result
+pairs = [f"  {a} and {b} must be apart" for at, b in enumerate(knot) for a in knot[:at]]
+assert sorted(result.stdout.splitlines()[1:-1]) == sorted(pairs), result.stdout
+
 # Mycielski's graphs are impossible for no local reason, so the search has to give up and say so.
 size, edges = 2, [(0, 1)]
 for _ in range(5):
