@@ -1,6 +1,8 @@
+import random
 import ./mix
 import ./samples {
-  all_apart, apart, every_placement, plain_grade, small_grade, together, with_choices, with_mix,
+  all_apart, apart, every_placement, plain_grade, small_grade, together, two_children, with_choices,
+  with_mix,
 }
 
 // No trades are made, so that they can't hide a placement that's never tried.
@@ -60,6 +62,23 @@ test "every placement is tried up to the budget, and none past it" {
 test "running out of patience gives neither lists nor a conflict" {
   grade = plain_grade(5, [2, 3, 4, 5], all_apart(0, 5))
   expect plan(grade, Budget { patience: 1 }, 1) is :undecided
+}
+
+test "a knot that's found by itself isn't hidden by the rest of the grade" (seed: u32) {
+  var rng = random.new(seed)
+  class_count = rng.between(4, 6)
+  limits = List.filled_by(class_count, class => 12 + class)
+  knot = all_apart(0, class_count + 1)
+  budget = Budget { patience: 200_000 }
+  expect plan(plain_grade(48, limits, knot), budget, 1) is :conflicting(_)
+
+  var requests = copy knot
+  for _ in 0..rng.below(60) {
+    (first, second) = two_children(48, edit rng)
+    requests.push_unique(apart(min(first, second), max(first, second)))
+  }
+
+  expect plan(plain_grade(48, limits, requests), budget, 1) is :conflicting(_)
 }
 
 test "a grade with more placements than an Int can count is still placed" {
