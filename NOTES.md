@@ -51,4 +51,6 @@
 - Children who chose no friends are listed separately, and don't count as placed without one.
 - Each list is in the order of the file. An unnamed class is "Class N", by its position.
 - If there are too few seats, the report says that in place of a conflict.
+- If the whole grade is too hard to decide, a conflict among one child and those they have requests
+  with is still looked for before giving up.
 - If narrowing a conflict takes too long, it's shown as it stands, with a line that says so.

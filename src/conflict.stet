@@ -31,15 +31,24 @@ pub fn find_conflict(grade: Grade, patience: Patience) -> Conflict {
   anywhere = shrink(grade, grade.requests, patience)
 
   // That may be a long chain, while three children elsewhere make a conflict that's easier to see.
+  nearby = find_around_one_child(grade, patience) else return anywhere
+  if nearby.requests.size < anywhere.requests.size { nearby } else { anywhere }
+}
+
+// Such a conflict can often be found even if the whole grade is too hard to decide.
+pub fn find_around_one_child(grade: Grade, patience: Patience) -> Conflict? {
+  claim if result is some(found) {
+    is_conflict_in(grade, found) and not is_possible(grade, grade.requests)
+  }
+
   var for_circles = copy patience
   for circle in circles(grade) {
     if trial(grade, circle, edit for_circles) is :impossible {
-      nearby = shrink(grade, circle, patience)
-      return if nearby.requests.size < anywhere.requests.size { nearby } else { anywhere }
+      return shrink(grade, circle, patience)
     }
   }
 
-  anywhere
+  none
 }
 
 // Drops long runs of requests first, and then shorter ones, down to one at a time.
@@ -95,7 +104,8 @@ fn trial(grade: Grade, requests: [Request], edit patience: Patience) -> Outcome 
   outcome
 }
 
-// For each child, the requests among them and those they have a request with, smallest first.
+// For each child, the requests among them and those they have a request with, and the core of
+// those. The smallest come first.
 fn circles(grade: Grade) -> List<List<Request>> {
   claim every circle in result {
     every request in circle { grade.requests.has(request) }
@@ -107,11 +117,29 @@ fn circles(grade: Grade) -> List<List<Request>> {
     neighbors.get_or_insert(request.second, Set.of([request.second])).add(request.first)
   }
 
-  neighbors
-    .map(
-      (_, circle) => grade.requests.filter(
-        pair => circle.has(pair.first) and circle.has(pair.second)
-      )
-    )
-    .sorted_by(requests => requests.size)
+  whole = neighbors.map((_, circle) => {
+    grade.requests.filter(pair => circle.has(pair.first) and circle.has(pair.second))
+  })
+
+  cores = whole.map(circle => core_of(circle, grade.classes.size)).filter(core => core.size > 0)
+  (whole + cores).sorted_by(requests => requests.size)
+}
+
+// Leaves out each child who has fewer requests than there are classes. Such a child seldom adds to
+// a knot of separations, but multiplies the work of showing that it's impossible.
+fn core_of(circle: [Request], class_count: Size) -> List<Request> {
+  claim every request in result { circle.has(request) }
+
+  var core = copy circle
+  loop {
+    var counts = Map<Size, Int>()
+    for pair in core {
+      counts.increment(pair.first)
+      counts.increment(pair.second)
+    }
+
+    kept = core.filter(pair => min(counts[pair.first], counts[pair.second]) >= class_count)
+    if kept.size == core.size { return core }
+    core = kept
+  }
 }

@@ -47,6 +47,9 @@ pub fn plan(grade: Grade, budget: Budget, seed: Int) -> Plan {
       :placed(exhaustive.improve(traded, budget.placements))
     }
     :impossible => :conflicting(conflict.find_conflict(grade, Patience { left: budget.patience }))
-    :undecided => :undecided
+    :undecided => match conflict.find_around_one_child(grade, Patience { left: budget.patience }) {
+      some(found) => :conflicting(found)
+      none => :undecided
+    }
   }
 }

@@ -64,7 +64,7 @@ test "running out of patience gives neither lists nor a conflict" {
   expect plan(grade, Budget { patience: 1 }, 1) is :undecided
 }
 
-test "a knot that's found by itself isn't hidden by the rest of the grade" (seed: u32) {
+fn expect_knot_is_found(seed: Int) {
   var rng = random.new(seed)
   class_count = rng.between(4, 6)
   limits = List.filled_by(class_count, class => 12 + class)
@@ -80,6 +80,12 @@ test "a knot that's found by itself isn't hidden by the rest of the grade" (seed
 
   expect plan(plain_grade(48, limits, requests), budget, 1) is :conflicting(_)
 }
+
+test "a knot that's found by itself isn't hidden by the rest of the grade" (seed: u32) {
+  expect_knot_is_found(seed)
+}
+
+test "nor by other requests about the knot's own children" { expect_knot_is_found(2112866779) }
 
 test "a grade with more placements than an Int can count is still placed" {
   expect sizes_of(lists_for(plain_grade(64, [32, 32]))) == [32, 32]
