@@ -63,17 +63,18 @@ rules. No lists can be printed without passing it.
 - **A conflict is real.** The requests that are printed are among those that were read, and can't
   all be met within the limits. If the report says that dropping any one of them ends the conflict,
   it does. For that, a placement without each one is found and checked on the run.
-- **No child or request in the file's cells is dropped.** If a file is accepted, each row is a child
-  with a name of their own, and each name under friends, together or apart is read as that choice or
-  request. Every cell that isn't blank is under a known heading. This proof starts once the text has
-  been split into cells and the blank rows skipped. It relies on the code that splits a cell into
-  names, and that matches names and headings whatever their case and spacing.
+- **No child or request in the file's cells is dropped, and none is made up.** If a file is accepted,
+  each row is a child with a name of their own, and each name under friends, together or apart is
+  read as that choice or request. There are no other children, choices or requests. Every cell that
+  isn't blank is under a known heading. This proof starts once the text has been split into cells
+  and the blank rows skipped. It relies on the code that splits a cell into names, and that decides
+  which names and headings look the same and which cells look blank.
 
 **Only tested:**
 - Splitting the file into rows, cells and names, and noticing stray quotes. A sample file is tried
   with each character left out, with stray ones put in, and with two quotes at every two places.
-- That a sound file is accepted, and that no request is read which wasn't written. Reading the
-  limits, the reading levels and the support needs.
+- That a sound file is accepted, that ditto marks are noticed, and that names which look the same
+  match. Reading the limits, the reading levels and the support needs.
 - The rest of the report: the balance table, the limits, what follows the name and class on a
   child's line, and the words about too few seats. That no name holds a line break.
 - That lists are found when there are any. This is compared with plain, slow methods on grades of up

@@ -36,6 +36,13 @@ pub fn read(text: Str) -> Roster {
     split_into_cells(text) returns sheet and accounts_for(result, sheet)
   }
 
+  claim if succeeds {
+    split_into_cells(text) returns sheet
+      and read_rows(sheet) returns rows
+      and are_rows_of(sheet, rows)
+      and adds_nothing(result, rows)
+  }
+
   claim if succeeds { have_distinct_names(result.children) }
 
   from_rows(read_rows(split_into_cells(text)))
@@ -48,6 +55,7 @@ fn from_rows(rows: [Row]) -> Roster {
     }
   }
 
+  claim if succeeds { adds_nothing(result, rows) }
   claim if succeeds { have_distinct_names(result.children) }
 
   var mistakes = List<Mistake>()
@@ -74,6 +82,10 @@ fn read_children(
   claim result.size == rows.size and mistakes.size >= old mistakes.size
   claim if mistakes.is_empty() {
     every at, child in result { is_child_of(rows[at], position_of, child) }
+  }
+
+  claim every at, child in result {
+    every friend in child.friends { points_to(rows[at].cell(:friends), position_of, friend) }
   }
 
   levels = read_levels(rows, edit mistakes)
@@ -103,11 +115,15 @@ fn read_requests(
     every at, row in rows { has_pairs_of(row, at, position_of, result) }
   }
 
+  claim every request in result { is_pair_in(rows, position_of, request) }
+
   var requests = Set<Request>()
   for at, row in rows {
     invariant if mistakes.is_empty() {
       every done in 0..at { has_pairs_of(rows[done], done, position_of, requests) }
     }
+
+    invariant every request in requests { is_pair_in(rows, position_of, request) }
 
     together = children_named(row, :together, at, position_of, edit mistakes)
     apart = children_named(row, :apart, at, position_of, edit mistakes)
@@ -127,6 +143,9 @@ fn read_requests(
 fn add_pairs(edit requests: Set<Request>, need: Need, child: Size, others: [Size]) {
   claim every request in old requests { requests.has(request) }
   claim every other in others { requests.has(pair(need, child, other)) }
+  claim every request in requests {
+    (old requests).has(request) or any other in others { request == pair(need, child, other) }
+  }
 
   for other in others { requests.add(pair(need, child, other)) }
 }
@@ -157,11 +176,7 @@ fn split_into_cells(text: Str) -> Sheet {
 
 // Files each cell under its heading.
 fn read_rows(sheet: Sheet) -> List<Row> {
-  claim if succeeds {
-    result.size == sheet.records.size and every at, row in result {
-      is_filed(sheet.records[at], sheet.headings.cells.map(heading => column_for(heading)), row)
-    }
-  }
+  claim if succeeds { are_rows_of(sheet, result) }
 
   columns = read_headings(sheet.headings)
   if sheet.records.is_empty() {
@@ -373,6 +388,7 @@ fn children_named(
 ) -> List<Size> {
   claim mistakes.size >= old mistakes.size
   claim if mistakes.is_empty() { has_everyone(result, row.cell(column), position_of) }
+  claim every other in result { points_to(row.cell(column), position_of, other) }
 
   var named = List<Size>()
   for name in names_in(row.cell(column)) {

@@ -1,4 +1,5 @@
-// What it means for no child or request in the file to be dropped. None of this runs.
+// What it means for no child or request in the file to be dropped, and none made up. None of this
+// runs.
 part of roster
 
 // Nothing in the sheet is passed over. Each row is a child, and each cell is under a known heading
@@ -52,6 +53,51 @@ spec fn is_request_for(
   request.need == need
     and ((request.first == child and has_key(children, request.second, key))
       or (request.second == child and has_key(children, request.first, key)))
+}
+
+// The rows hold the sheet's cells, each under its own heading, and nothing else.
+spec fn are_rows_of(sheet: Sheet, rows: [Row]) -> Bool {
+  rows.size == sheet.records.size and every at, row in rows {
+    is_filed(sheet.records[at], sheet.headings.cells.map(heading => column_for(heading)), row)
+  }
+}
+
+// Each friend is named on that child's row, and each request on the row of one of its pair.
+spec fn adds_nothing(roster: Roster, rows: [Row]) -> Bool {
+  (every at, child in roster.children {
+    every friend in child.friends { is_on_row(roster.children, rows, at, :friends, friend) }
+  })
+    and every request in roster.requests {
+      is_on_row(roster.children, rows, request.first, column_of(request.need), request.second)
+        or is_on_row(roster.children, rows, request.second, column_of(request.need), request.first)
+    }
+}
+
+spec fn column_of(need: Need) -> Column {
+  if need == :apart { :apart } else { :together }
+}
+
+spec fn is_on_row(
+  children: [Child],
+  rows: [Row],
+  child: Size,
+  column: Column,
+  other: Size,
+) -> Bool {
+  child < rows.size
+    and any name in names_in(rows[child].cell(column)) { has_key(children, other, key_of(name)) }
+}
+
+spec fn points_to(cell: Str, position_of: Map<Text, Size>, other: Size) -> Bool {
+  any name in names_in(cell) { position_of.get(key_of(name)) == other }
+}
+
+spec fn is_pair_in(rows: [Row], position_of: Map<Text, Size>, request: Request) -> Bool {
+  column = column_of(request.need)
+  (request.first < rows.size
+      and points_to(rows[request.first].cell(column), position_of, request.second))
+    or (request.second < rows.size
+      and points_to(rows[request.second].cell(column), position_of, request.first))
 }
 
 spec fn have_distinct_names(children: [Child]) -> Bool {
@@ -119,9 +165,11 @@ proof fn row_is_read(
 }
 
 spec fn is_filed(record: Record, columns: [Column?], row: Row) -> Bool {
-  record.cells.size == columns.size and every at, cell in record.cells {
-    if columns[at] is some(column) { row.cell(column) == cell } else { tidy(cell) == "" }
-  }
+  record.cells.size == columns.size
+    and (every at, cell in record.cells {
+      if columns[at] is some(column) { row.cell(column) == cell } else { tidy(cell) == "" }
+    })
+    and every column: Column { columns.has(column) or row.cell(column) == "" }
 }
 
 spec fn are_distinct(columns: [Column?]) -> Bool {
