@@ -68,9 +68,12 @@ fn main() -> u8 {
 
 fn read_grade(options: Options) -> Grade {
   claim if succeeds {
-    any io.read_text(_, _) returned text {
+    any io.read_text(path, _) returned text {
       any roster.read(given) returned sheet {
-        given == text and result.children == sheet.children and result.requests == sheet.requests
+        identical(path, options.file.path())
+          and given == text
+          and result.children == sheet.children
+          and result.requests == sheet.requests
       }
     }
   }
@@ -108,7 +111,7 @@ fn plan_and_print(grade: Grade, budget: Budget, seed: Int) -> Exit {
         })
   }
 
-  claim if succeeds and result != :placed and result != :impossible { print_lines never called }
+  claim if succeeds and result != :placed and result != :impossible { io.printed() == [] }
 
   (lines, exit) = match planner.plan(grade, budget, seed) {
     :placed(placement) => (report.of_placement(placement).lines(), Exit.placed)
