@@ -69,14 +69,16 @@ rules. No lists can be printed without passing it.
   isn't blank is under a known heading. This proof starts once the text has been split into cells
   and the blank rows skipped. It relies on the code that splits a cell into names, and that decides
   which names and headings look the same and which cells look blank.
+- **The limits are the ones that were typed.** There's a class for each CLASS on the command line,
+  in order, and its limit is the number that it ends in.
 
 **Only tested:**
 - Splitting the file into rows, cells and names, and noticing stray quotes. A sample file is tried
   with each character left out, with stray ones put in, and with two quotes at every two places.
 - That a sound file is accepted, that ditto marks are noticed, and that names which look the same
-  match. Reading the limits, the reading levels and the support needs.
-- The rest of the report: the balance table, the limits, what follows the name and class on a
-  child's line, and the words about too few seats. That no name holds a line break.
+  match. Reading the classes' names, the reading levels and the support needs.
+- The rest of the report: the balance table, the limits that it shows, what follows the name and
+  class on a child's line, and the words about too few seats. That no name holds a line break.
 - That lists are found when there are any. This is compared with plain, slow methods on grades of up
   to 14 children. On a very hard grade the search gives up, and says so. A conflict isn't always the
   smallest one.

@@ -5,6 +5,10 @@ import ./roster { key_of, tidy }
 pub data BadClass { message: Text }
 
 pub fn read(words: [Text]) -> List<Class> {
+  claim if succeeds {
+    result.size == words.size and every at, word in words { ends_in_limit(word, result[at].limit) }
+  }
+
   var classes = List<Class>(), keys = Set<Text>()
   for at, word in words {
     (name, limit_text) = match word.cut_last('=') {
@@ -28,6 +32,12 @@ pub fn read(words: [Text]) -> List<Class> {
   }
 
   classes
+}
+
+// The limit is the number after the last =, or the whole word if it has none.
+spec fn ends_in_limit(word: Str, limit: Int) -> Bool {
+  (before, after) = word.cut_last('=')
+  parsed_int((after else before).trim()) == limit
 }
 
 fn read_limit(text: Str) -> Limit? { Limit.of(try text.trim().to_int()) }
