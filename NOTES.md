@@ -13,6 +13,11 @@
   more children as without a friend.
 - **Should a note of several lines ever be refused?** Two ditto marks can't be told from a note that
   has its commas in just the same places. Losing a child is worse than retyping a note, so it is.
+- **Is support ever a yes-or-no column?** Needs are in the teachers' own words, so "N", "0" and
+  "FALSE" are needs like any other, and count toward "Any support". They could mean no need instead.
+- **Should a second row of headings be skipped?** Sheets that are pasted together may have one. It's
+  refused if there's a column for reading, friends, together or apart. Otherwise it's a child called
+  "name".
 
 ## Rules that must always hold
 1. Every child is in exactly one class.

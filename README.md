@@ -24,7 +24,8 @@ times as long. A grade of 100 takes about 3 seconds, and one of 2,000 about a mi
 if some child is left without a friend.
 
 It exits with 0 for lists, 1 if none are possible, 2 for a mistake in the input, 3 if it gave up
-before finding either lists or a conflict, and 4 if the report couldn't be written.
+before finding either lists or a conflict, and 4 if the report couldn't be written, or 141 if that's
+because a pipe was closed.
 
 ## The file
 Save a spreadsheet as CSV in UTF-8, with a row for each child. Only `name` is required.
@@ -85,5 +86,5 @@ rules. No lists can be printed without passing it.
 - How good the lists are. A small grade has every placement tried, and gets the best lists there
   are: that's up to 19 children in two classes, 12 in three or 9 in four. A larger one depends on
   the trades, so it may be less even than it could be, or leave a child without a friend whom a
-  longer search would have found. But it never leaves more children without one for the sake of
-  reading levels or needs.
+  longer search would have found. But its lists never rank lower for sizes and friends than they
+  would with no reading levels or needs.
