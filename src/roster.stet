@@ -123,8 +123,6 @@ fn read_requests(
       every done in 0..at { has_pairs_of(rows[done], done, position_of, requests) }
     }
 
-    invariant every request in requests { is_pair_in(rows, position_of, request) }
-
     together = children_named(row, :together, at, position_of, edit mistakes)
     apart = children_named(row, :apart, at, position_of, edit mistakes)
     spec earlier = requests

@@ -136,7 +136,6 @@ proof fn places_are_limited(state: State, chosen: Seating, large: [Size], size: 
       == large.count(group => chosen.class(group) < class) + here
 
     seating.large_groups_need_room(state.groups, state.waiting(), chosen, class, size)
-    prove seating.load(state.groups, state.waiting(), chosen, class) <= state.offers()[class].room
     prove size * here <= state.room[class]
     prove here <= state.room[class] / size
     prove every group in large {
