@@ -96,6 +96,18 @@ test "ditto marks stop the run, and don't cost a child" with scenarios {
   })
 }
 
+test "a second row of headings stops the run, and isn't a child" with scenarios {
+  (text, row) = each(
+    ("name,support\nAva,IEP\nBen,\nName,Support\nCal,\nDee,IEP\n", 4),
+    ("name,notes\nAva,new\nBen,twin\n\nnotes,name\nquiet,Cal\nmoving,Dee\n", 5),
+  )
+  advice = "keep one row of them, with every child's cells in its order"
+  with_file(text, () => {
+    expect run_command("grade.csv 3 3")
+      == refusal("classlists: row {row}: it seems to repeat the headings; {advice}")
+  })
+}
+
 test "a name can't add a line to the report, or a column to its row" with scenarios {
   with_file("name\n\"Ann \t Lee\"\n", () => {
     expect run_command("grade.csv 2").stdout.lines()[2] == "  Ann Lee"
