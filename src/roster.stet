@@ -44,6 +44,9 @@ pub fn read(text: Str) -> Roster {
   }
 
   claim if succeeds { have_distinct_names(result.children) }
+  claim if succeeds {
+    every child in result.children { not is_heading(child.name) }
+  }
 
   from_rows(read_rows(split_into_cells(text)))
 }

@@ -131,6 +131,48 @@ test "a misspelled heading is refused, since its requests would be lost" {
     .starts_with("1: \"appart\" isn't one of the headings: name, ")
 }
 
+// Some of the headings in any order, with name among them, and perhaps a blank one.
+fn some_headings(edit rng: random.Rng) -> List<Text> {
+  var headings: List<Text> = ["name"]
+  for other in ["reading", "support", "friends", "together", "apart", "notes", ""] {
+    if rng.chance(0.4) { headings.push(other) }
+  }
+
+  rng.shuffle(edit headings)
+  headings
+}
+
+// A row of headings, typed in any way, and one child below it.
+fn drawn_sheet(child: Str, edit rng: random.Rng) -> Text {
+  separator = [",", ";", "\t"][rng.below(3)]
+  headings = some_headings(edit rng)
+  seed = rng.below(1000)
+  top = headings.map(heading => retyped(heading, seed))
+  cells = headings.map(heading => if heading == "name" { child } else { "" })
+  "{top.join(separator)}\n{cells.join(separator)}\n"
+}
+
+test "a pasted sheet is refused at its headings, whatever columns the two have" (seed: u32) {
+  var rng = random.new(seed)
+  first = drawn_sheet("Ann", edit rng)
+  expect read(first) succeeds
+
+  mistake = mistakes_in(first + drawn_sheet("Bo", edit rng)).first() else "none"
+  expect mistake.starts_with("3: it seems to repeat the headings")
+}
+
+test "any heading is refused as a name, whatever else is on its row" (seed: u32) {
+  name = retyped(each(Column.all).name, seed)
+  rest = each("", ",", ",IEP", ",\"\"\"\"", ",IEP,more")
+  expect mistakes_in("name,support\nAnn,\n{name}{rest}\n").map(mistake => "{mistake.cut(';').0}")
+    == ["3: it seems to repeat the headings"]
+}
+
+test "a heading's word may be part of a name, or be a need or a note" {
+  children = read("name,support,notes\nAnn Reading,reading,name\nNames,support,notes\n").children
+  expect children.map(child => child.name) == ["Ann Reading", "Names"]
+}
+
 test "every misspelled name is reported at once" {
   expect mistakes_in("name,friends,apart\nAnn,Bob,\"Bo, Cy\"\nBo,,Anne\nCy,,\n") == [
     "2: \"Bob\", under friends, isn't in the name column",
