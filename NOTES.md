@@ -15,9 +15,9 @@
   has its commas in just the same places. Losing a child is worse than retyping a note, so it is.
 - **Is support ever a yes-or-no column?** Needs are in the teachers' own words, so "N", "0" and
   "FALSE" are needs like any other, and count toward "Any support". They could mean no need instead.
-- **Should a second row of headings be skipped?** Sheets that are pasted together may have one. It's
-  refused if there's a column for reading, friends, together or apart. Otherwise it's a child called
-  "name".
+- **Is a row with only some known headings a row of headings?** Under `name,notes`, the row
+  `comments,name` can't be told from a child called "comments" whose note is "name", and is read as
+  that. It could be refused, but then a note could no longer be anything.
 
 ## Rules that must always hold
 1. Every child is in exactly one class.
@@ -27,6 +27,7 @@
 5. Every child who has none of their chosen friends in their class is named in the report.
 6. Requests are only called impossible if they are, and the ones that are shown really conflict.
 7. No request is dropped because of a slip in the file, such as a misspelled name or heading.
+8. A row of headings is never taken for a child.
 
 ## Other rules
 - Within the limits and requests, lists are ranked by near-even sizes, then by the fewest children
@@ -50,6 +51,8 @@
   marks is a mistake, even if it was meant. That's one which begins or ends with the file's
   separator, or has just the separators that those rows would. In a file separated by commas,
   friends, together and apart are exempt, since a swallowed row there isn't anyone's name.
+- A row repeats the headings, and is a mistake, if its name is a known heading. So does one that has
+  nothing but known headings, with "name" among them, in any order and with any separator.
 - A ditto mark is any name, need or level that has a quote mark of some kind, and no letter or digit.
 - It's a mistake in the file for a row to name its own child, or for there to be no children.
 - A child may choose a friend whom they must be apart from. The separation wins.

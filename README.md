@@ -41,8 +41,9 @@ Save a spreadsheet as CSV in UTF-8, with a row for each child. Only `name` is re
 | notes | Anything. It's ignored |
 
 Any other heading, or a name that isn't in the name column, stops the run with its row's number. So
-do ditto marks (`"`), so write out what they stand for. Under notes, they only do if CSV would read
-them as one long cell that hides the rows between them.
+does a second row of headings, so take those out when you paste sheets together. So do ditto marks
+(`"`), so write out what they stand for. Under notes, they only do if CSV would read them as one long
+cell that hides the rows between them.
 
 ## What's proved, and what isn't
 The proofs cover runs that finish. They don't rule out a crash, or say how long a run takes.
@@ -70,6 +71,8 @@ rules. No lists can be printed without passing it.
   isn't blank is under a known heading. This proof starts once the text has been split into cells
   and the blank rows skipped. It relies on the code that splits a cell into names, and that decides
   which names and headings look the same and which cells look blank.
+- **No child is called by a heading.** If a file is accepted, no child's name is one of the seven
+  headings. This too relies on the code that decides which headings look the same.
 - **The limits are the ones that were typed.** There's a class for each CLASS on the command line,
   in order, and its limit is the number that it ends in.
 
@@ -77,7 +80,8 @@ rules. No lists can be printed without passing it.
 - Splitting the file into rows, cells and names, and noticing stray quotes. A sample file is tried
   with each character left out, with stray ones put in, and with two quotes at every two places.
 - That a sound file is accepted, that ditto marks are noticed, and that names which look the same
-  match. Reading the classes' names, the reading levels and the support needs.
+  match. That a second row of headings is reported as one, whatever its columns. Reading the
+  classes' names, the reading levels and the support needs.
 - The rest of the report: the balance table, the limits that it shows, what follows the name and
   class on a child's line, and the words about too few seats. That no name holds a line break.
 - That lists are found when there are any. This is compared with plain, slow methods on grades of up

@@ -178,6 +178,9 @@ fn split_into_cells(text: Str) -> Sheet {
 // Files each cell under its heading.
 fn read_rows(sheet: Sheet) -> List<Row> {
   claim if succeeds { are_rows_of(sheet, result) }
+  claim if succeeds {
+    every row in result { not is_heading(tidy(row.cell(:name))) }
+  }
 
   columns = read_headings(sheet.headings)
   if sheet.records.is_empty() {
@@ -185,8 +188,20 @@ fn read_rows(sheet: Sheet) -> List<Row> {
   }
 
   var rows = List<Row>(), mistakes = List<Mistake>()
-  for record in sheet.records {
-    rows.push(read_row(record, columns, sheet.separator, edit mistakes))
+  for at, record in sheet.records {
+    invariant if mistakes.is_empty() {
+      rows.size == at and every done, row in rows {
+        is_filed(sheet.records[done], columns, row) and not is_heading(tidy(row.cell(:name)))
+      }
+    }
+
+    if repeats_headings(record, columns) {
+      message = "it seems to repeat the headings"
+        + "; keep one row of them, with every child's cells in its order"
+      mistakes.push(Mistake { row: record.number, message })
+    } else {
+      rows.push(read_row(record, columns, sheet.separator, edit mistakes))
+    }
   }
 
   stop_at(mistakes)
@@ -234,6 +249,22 @@ fn read_row(
 
   row
 }
+
+// A sheet that's pasted below another may have other columns, or another separator. So a row of
+// nothing but headings counts too, even if none of them falls in the name column by itself.
+fn repeats_headings(record: Record, columns: [Column?]) -> Bool {
+  claim every row: Row {
+    if is_filed(record, columns, row) and is_heading(tidy(row.cell(:name))) { result }
+  }
+
+  name = record.cells.get(columns.find(:name) else panic("there's a name column"))
+  if name is some(cell) and is_heading(tidy(cell)) { return true }
+
+  items = record.cells.flat_map(cell => items_in(cell, cell_separators))
+  items.all(item => is_heading(item)) and items.any(item => column_for(item) == :name)
+}
+
+const cell_separators = ascii_set(",;\t")
 
 // Two stray quotes in one column, such as ditto marks, are valid CSV for one cell that holds all
 // that's between them. So a cell of several lines is only trusted if it doesn't look like rows.
@@ -285,6 +316,7 @@ fn next_filled_row(edit reader: csv.Reader) -> Bool {
 }
 
 fn column_for(heading: Str) -> Column? { Column.from_name(key_of(heading)) }
+fn is_heading(text: Str) -> Bool { column_for(text) is not none }
 
 // Gives none for a column with a blank heading, which spreadsheets often leave at the right.
 fn read_headings(headings: Record) -> List<Column?> {

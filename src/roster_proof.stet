@@ -106,8 +106,6 @@ spec fn have_distinct_names(children: [Child]) -> Bool {
   }
 }
 
-spec fn is_heading(name: Str) -> Bool { column_for(name) is not none }
-
 spec fn has_key(children: [Child], child: Size, key: Str) -> Bool {
   child < children.size and key_of(children[child].name) == key
 }
