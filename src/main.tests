@@ -51,6 +51,78 @@ test "prints the lists and their balance, and names the child who has no friend"
   })
 }
 
+test "a box that isn't ticked isn't a need" with scenarios {
+  text = """
+    name,reading,support,friends
+    Ava,0,TRUE,Ben
+    Ben,1,FALSE,Ava
+    Cal,1,FALSE,Ava
+    Dee,0,False,Eve
+    Eve,1,TRUE,Dee
+    """
+  expected = """
+    Class 1: 3 children, limit 3
+      Name  Reading  Support  Chosen friends here
+      Ava   0        TRUE     Ben
+      Ben   1                 Ava
+      Cal   1                 Ava
+
+    Class 2: 2 children, limit 2
+      Name  Reading  Support  Chosen friends here
+      Dee   0                 Eve
+      Eve   1        TRUE     Dee
+
+    Balance
+                     Class 1  Class 2  Total
+      Children             3        2      5
+      Reading 0            1        1      2
+      Reading 1            2        1      3
+      Support: TRUE        1        1      2
+
+    Placed without a chosen friend: 0 of the 5 who chose
+    """
+  with_file(text, () => {
+    expect run_command("grade.csv 3 2") == CommandResult { stdout: expected + "\n" }
+  })
+}
+
+test "N and 0 are no need under support, though N is a level under reading" with scenarios {
+  text = """
+    name,reading,support,friends
+    Ava,N,IEP,Ben
+    Ben,M,N,Ava
+    Cal,N,0,Ava
+    Dee,M,ELL; n,Eve
+    Eve,N,FALSE,Dee
+    """
+  expected = """
+    Class 1: 3 children, limit 3
+      Name  Reading  Support  Chosen friends here
+      Ava   N        IEP      Ben
+      Ben   M                 Ava
+      Cal   N                 Ava
+
+    Class 2: 2 children, limit 2
+      Name  Reading  Support  Chosen friends here
+      Dee   M        ELL      Eve
+      Eve   N                 Dee
+
+    Balance
+                    Class 1  Class 2  Total
+      Children            3        2      5
+      Reading M           1        1      2
+      Reading N           2        1      3
+      Support: ELL        0        1      1
+      Support: IEP        1        0      1
+      Any support         1        1      2
+
+    Placed without a chosen friend: 0 of the 5 who chose
+    """
+  with_file(text, () => {
+    expect run_command("grade.csv 3 2") == CommandResult { stdout: expected + "\n" }
+  })
+}
+
 test "prints the requests that conflict, and no lists" with scenarios {
   expected = """
     No lists are possible. With 3 classes of at most 2, 2, 2, these requests conflict:
