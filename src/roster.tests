@@ -86,6 +86,39 @@ test "whatever looks the same is the same name, need or heading" (seed: u32) {
   expect read("name\nx{alike}\n").children[0].name.char_count() == 1 + alike.char_count()
 }
 
+table Answer     | word: Str | is_need: Bool {
+  no             | "no"      | false
+  nothing        | "none"    | false
+  not_applicable | "n/a"     | false
+  dash           | "-"       | false
+  n              | "n"       | false
+  zero           | "0"       | false
+  unticked       | "false"   | false
+  yes            | "yes"     | true
+  y              | "y"       | true
+  one            | "1"       | true
+  ticked         | "true"    | true
+  plan           | "504"     | true
+  phrase         | "no nuts" | true
+}
+
+test "a child has just the needs in their list that don't say no" (
+  answers: List<Answer>,
+  seed: u32,
+) {
+  cell = answers.map(answer => retyped(answer.word, seed)).join(each(";", ", "))
+  needs = read("name,support\nAnn,\"{cell}\"\n").children[0].support
+  expected = Set.of(answers.filter(answer => answer.is_need)).keys()
+  expect needs == expected.map(answer => tidy(retyped(answer.word, seed)))
+}
+
+test "under reading, N and 0 are levels, and FALSE is a mistake" {
+  level = each("N", "0")
+  expect read("name,reading\nAnn,{level}\n").children[0].reading?.label == level
+  expect mistakes_in("name,reading\nAnn,FALSE\n")
+    == ["2: the reading level \"FALSE\" isn't a number, a letter, low, middle or high"]
+}
+
 test "whatever looks blank is blank" {
   blank = each(invisible.char_list())
   expect mistakes_in("name,support\n {blank},IEP\n") == ["2: the name is blank"]
