@@ -13,8 +13,6 @@
   more children as without a friend.
 - **Should a note of several lines ever be refused?** Two ditto marks can't be told from a note that
   has its commas in just the same places. Losing a child is worse than retyping a note, so it is.
-- **Is support ever a yes-or-no column?** Needs are in the teachers' own words, so "N", "0" and
-  "FALSE" are needs like any other, and count toward "Any support". They could mean no need instead.
 - **Is a row with only some known headings a row of headings?** Under `name,notes`, the row
   `comments,name` can't be told from a child called "comments" whose note is "name", and is read as
   that. It could be refused, but then a note could no longer be anything.
@@ -42,6 +40,8 @@
   A number may have up to three decimal places.
 - A blank, "-", "no", "none" or "n/a" means no reading level, or no need. Children with no reading
   level are spread like a level of their own.
+- Under support, "N", "0" and "FALSE" mean no need too, also as one item in a list. "Y", "1" and
+  "TRUE" are needs like any other. Under reading, "N" and "0" are levels.
 - Names, needs and headings match whatever their case, spacing, invisible characters, and kind of
   apostrophe or hyphen. A cell with nothing visible in it is blank.
 - Semicolons or line breaks separate the names in a cell. Commas also separate needs.

@@ -34,7 +34,7 @@ Save a spreadsheet as CSV in UTF-8, with a row for each child. Only `name` is re
 |-|-|
 | name | A name that no other child has |
 | reading | A number, a letter from A to Z, or low, middle or high. Use one scale for everyone |
-| support | Any needs, in your own words, such as `IEP; ELL` |
+| support | Any needs, in your own words, such as `IEP; ELL`. `no`, `N`, `0` and `FALSE` mean none |
 | friends | The children whom this child chose, such as `Ava; Ben` |
 | together | Children who must be in this child's class |
 | apart | Children who must not be. It's enough to write a pair on one of their rows |

@@ -400,7 +400,7 @@ fn read_support(rows: [Row]) -> List<List<Text>> {
   var spellings = Map<Text, Text>(), needs = List.filled(rows.size, List<Text>())
   for at, row in rows {
     for need in items_in(row.cell(:support), need_separators) {
-      if not means_nothing(need) {
+      if not means_no_need(need) {
         needs[at].push_unique(spellings.get_or_insert(key_of(need), need))
       }
     }
@@ -410,6 +410,9 @@ fn read_support(rows: [Row]) -> List<List<Text>> {
 }
 
 fn means_nothing(cell: Str) -> Bool { key_of(cell) is "" | "-" | "no" | "none" | "n/a" }
+
+// Support may be a yes-or-no column, but under reading, N and 0 are levels.
+fn means_no_need(item: Str) -> Bool { means_nothing(item) or key_of(item) is "n" | "0" | "false" }
 
 // The other children whom a cell in the row of `child` names.
 fn children_named(
