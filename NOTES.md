@@ -1,18 +1,6 @@
 # Notes
 
 ## Open questions
-- **Is a friend a promise or a wish?** The spec has children who are placed without one, so it's a
-  wish. Only together and apart requests and the limits can make a grade impossible.
-- **Does "without one of their chosen friends" mean with none of them?** It's read that way: one
-  chosen friend in the class is enough, and the choice needn't be returned.
-- **Which comes first, friends or balance?** Friends come before the mix of reading levels and
-  support needs. But they can only take a class one child past an even size, since otherwise one
-  popular child could fill a class and leave another empty. The mix has no such floor: if children
-  choose one friend each, at their own level, a class can get nearly all the weakest readers so that
-  two more children have a friend. The alternative is to cap how uneven the mix may be, and name
-  more children as without a friend.
-- **Should a note of several lines ever be refused?** Two ditto marks can't be told from a note that
-  has its commas in just the same places. Losing a child is worse than retyping a note, so it is.
 - **Is a row with only some known headings a row of headings?** Under `name,notes`, the row
   `comments,name` can't be told from a child called "comments" whose note is "name", and is read as
   that. It could be refused, but then a note could no longer be anything.
@@ -22,18 +10,28 @@
 2. No class has more children than its limit.
 3. Children who must be apart never share a class, however much that would help the balance.
 4. Children who must be together always share a class.
-5. Every child who has none of their chosen friends in their class is named in the report.
+5. Every child who has none of their chosen friends in their class is named in the report, including
+   one who lost their last friend to a range.
 6. Requests are only called impossible if they are, and the ones that are shown really conflict.
 7. No request is dropped because of a slip in the file, such as a misspelled name or heading.
 8. A row of headings is never taken for a child.
+9. No request or limit is ever given up to bring a count into range.
 
 ## Other rules
-- Within the limits and requests, lists are ranked by near-even sizes, then by the fewest children
-  without a friend, and then by the evenest mix.
+- A friend is a wish. Only together and apart requests and the limits can make a grade impossible.
+- One chosen friend in the class is enough, and the choice needn't be returned.
+- Within the limits and requests, lists are ranked by near-even sizes; then by how many children the
+  counts are outside their ranges, added up over all rows and classes; then by the fewest children
+  without a friend; and then by the evenest mix.
 - A small grade gets the best lists by that ranking. It's small if there are at most a million
   ways, times the effort, to deal it into the classes. Children who must be together count as one.
 - An even size is the same for every class, except one whose limit is lower. Near-even is within one
-  child of that, rounded either way. A smaller class gets a smaller share of each level and need.
+  child of that, rounded either way.
+- A class's share of a row of the balance table is the row's total, times the class's even size,
+  divided by the number of children. Its range runs from the share rounded down, less one, to the
+  share rounded up, plus one. Every row below "Children" has ranges.
+- A range is never a reason to refuse a grade. Where requests force a count outside, the lists come
+  as near as they can.
 - More than five different reading levels are cut into at most five bands of about equal size, and
   it's the bands that are balanced and shown.
 - A is the weakest letter. "below" means low, "on" and "medium" mean middle, and "above" means high.
@@ -51,6 +49,8 @@
   marks is a mistake, even if it was meant. That's one which begins or ends with the file's
   separator, or has just the separators that those rows would. In a file separated by commas,
   friends, together and apart are exempt, since a swallowed row there isn't anyone's name.
+- So a note of several lines that can't be told from ditto marks is refused. Losing a child is worse
+  than retyping a note.
 - A row repeats the headings, and is a mistake, if its name is a known heading. So does one that has
   nothing but known headings, with "name" among them, in any order and with any separator.
 - A ditto mark is any name, need or level that has a quote mark of some kind, and no letter or digit.
