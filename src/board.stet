@@ -2,11 +2,12 @@
 // move. The board may break a rule in the middle of a trade, and says whether it does.
 import ./grade { Grade }
 import ./groups { Groups }
-import ./mix
+import ./mix { Range, Share }
 
 // Lower is better, and an earlier field outranks the later ones.
 pub data Score {
-  lopsided: Int = 0,  // How many children past the leeway the classes' sizes are.
+  lopsided: Int = 0,      // How many children outside their ranges the classes' sizes are.
+  out_of_range: Int = 0,  // The same for their counts of each category.
   without_friend: Int = 0,
   imbalance: Int = 0,  // The squared distance of each count from its fair share, in all.
 }
@@ -16,20 +17,18 @@ pub Score is Ordered
 // Fair shares are kept in hundredths of a child, so this is the imbalance of being one child out.
 pub const one_child_out = 100 * 100
 
-// How far a class may be from an even size, rounded either way, for the sake of a friend.
-const size_leeway = 1.0
-
 // An uneven size counts for this many uneven categories.
 const size_weight = 3
 
 // How many of some children are in a class, and how many hundredths should be.
-data Tally { count: Int = 0, share: Int }
+data Tally { count: Int = 0, share: Int, range: Range }
+
+fn Tally.new(share: Share) -> Tally { Tally { share: share.hundredths(), range: share.range() } }
 
 fn Tally.imbalance(self) -> Int { (100 * @count - @share).pow(2) }
+fn Tally.outside(self) -> Int { @range.outside(@count) }
 
-data Room { size: Tally, fewest: Int, most: Int, limit: Int, categories: List<Tally> }
-
-fn Room.lopsided(self) -> Int { max(@fewest - @size.count, 0) + max(@size.count - @most, 0) }
+data Room { size: Tally, limit: Int, categories: List<Tally> }
 
 data Card {
   class: Size? = none,
@@ -63,19 +62,16 @@ pub fn Board.new(grade: Grade, class_of: [Size]) -> Board {
   var rooms = List<Room>()
   for class, size in mix.even_sizes(grade) {
     rooms.push(Room {
-      size: Tally { share: whole(100.0 * size) },
-      fewest: whole(size.floor() - size_leeway),
-      most: whole(size.ceil() + size_leeway),
+      size: Tally(size),
       limit: grade.classes[class].limit,
-      categories: categories.map(category => {
-        Tally { share: whole(100.0 * size * F64(category.children.size) / F64(cards.size)) }
-      }),
+      categories: categories.map(category => Tally(category.share(size, cards.size))),
     })
   }
 
   // This is the score of an empty board.
   score = Score {
-    lopsided: rooms.sum(room => room.lopsided()),
+    lopsided: rooms.sum(room => room.size.outside()),
+    out_of_range: rooms.sum(room => room.categories.sum(tally => tally.outside())),
     without_friend: cards.count(card => not card.friends.is_empty()),
     imbalance: rooms.sum(
       room => size_weight * room.size.imbalance() + room.categories.sum(tally => tally.imbalance())
@@ -86,10 +82,6 @@ pub fn Board.new(grade: Grade, class_of: [Size]) -> Board {
   var board = Board { groups, groups_in: List.filled(rooms.size, []), score, cards, rooms }
   for group, members in groups.members { board.put_down(group, class_of[members[0]]) }
   board
-}
-
-fn whole(number: F64) -> Int {
-  number.round().to_int() else panic("it's about the size of the grade")
 }
 
 pub fn Board.keeps_rules(self) -> Bool { @breaches == 0 }
@@ -145,12 +137,15 @@ fn Board.count_group(edit self, group: Size, class: Size, change: Int) {
 fn Board.count_in_room(edit self, child: Size, class: Size, change: Int) {
   edit room = @rooms[class]
   @breaches -= max(room.size.count - room.limit, 0)
-  @score.lopsided -= room.lopsided()
+  @score.lopsided -= room.size.outside()
   @score.imbalance += size_weight * room.size.add(change)
-  @score.lopsided += room.lopsided()
+  @score.lopsided += room.size.outside()
   @breaches += max(room.size.count - room.limit, 0)
   for category in @cards[child].categories {
-    @score.imbalance += room.categories[category].add(change)
+    edit tally = room.categories[category]
+    @score.out_of_range -= tally.outside()
+    @score.imbalance += tally.add(change)
+    @score.out_of_range += tally.outside()
   }
 }
 

@@ -14,6 +14,13 @@ test "sizes are lopsided once they're more than a child from even" {
   expect Board(grade, [0, 0, 0, 0, 0, 1]).score.lopsided == 2
 }
 
+test "each child outside a range counts, in every row and class" {
+  grade = with_mix(plain_grade(12, [6, 6]), "1 1 1 1 1 1 2 2 2 2 2 2", "")
+  expect Board(grade, [0, 0, 0, 0, 1, 1, 0, 0, 1, 1, 1, 1]).score.out_of_range == 0
+  expect Board(grade, [0, 0, 0, 0, 0, 1, 0, 1, 1, 1, 1, 1]).score.out_of_range == 4
+  expect Board(grade, [0, 0, 0, 0, 0, 0, 1, 1, 1, 1, 1, 1]).score.out_of_range == 8
+}
+
 test "after any moves, the running counts match a fresh look" (seed: u32) {
   grade = with_mix(small_grade(seed), "1 2 2 - 3 1 1", "IEP - ELL IEP - - -")
   start = every_placement(grade).first() else return

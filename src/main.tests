@@ -51,6 +51,196 @@ test "prints the lists and their balance, and names the child who has no friend"
   })
 }
 
+test "friends give way to a range, and those who lose theirs are named" with scenarios {
+  text = """
+    name,reading,friends
+    Ava,low,Ben
+    Ben,low,Ava
+    Cal,low,Ben
+    Dee,low,Ben
+    Eve,low,Ava
+    Fay,low,Cal
+    Gus,high,Hal
+    Hal,high,Gus
+    Ivy,high,Hal
+    Jon,high,Hal
+    Kit,high,Ivy
+    Leo,high,Jon
+    Mia,high,Ivy
+    """
+  expected = """
+    Class 1: 7 children, limit 7
+      Name  Reading  Support  Chosen friends here
+      Ava   low               Ben
+      Ben   low               Ava
+      Dee   low               Ben
+      Eve   low               Ava
+      Ivy   high
+      Kit   high              Ivy
+      Mia   high              Ivy
+
+    Class 2: 6 children, limit 6
+      Name  Reading  Support  Chosen friends here
+      Cal   low
+      Fay   low               Cal
+      Gus   high              Hal
+      Hal   high              Gus
+      Jon   high              Hal
+      Leo   high              Jon
+
+    Balance
+                    Class 1  Class 2  Total
+      Children            7        6     13
+      Reading low         4        2      6
+      Reading high        3        4      7
+
+    Placed without a chosen friend: 2 of the 13 who chose
+      Cal (Class 2) chose Ben (Class 1)
+      Ivy (Class 1) chose Hal (Class 2)
+    """
+  with_file(text, () => {
+    expect run_command("grade.csv 7 6") == CommandResult { stdout: expected + "\n" }
+  })
+}
+
+test "a count that's in range isn't evened out at a friend's cost" with scenarios {
+  text = """
+    name,support,friends
+    Ava,ELL,Ben
+    Ben,ELL,Cal
+    Cal,ELL,Dee
+    Dee,ELL,Fay
+    Eve,ELL,Hal
+    Fay,,Gus
+    Gus,,Ava
+    Hal,,Ivy
+    Ivy,,Jon
+    Jon,,Eve
+    """
+  expected = """
+    Class 1: 6 children, limit 6
+      Name  Reading  Support  Chosen friends here
+      Ava            ELL      Ben
+      Ben            ELL      Cal
+      Cal            ELL      Dee
+      Dee            ELL      Fay
+      Fay                     Gus
+      Gus                     Ava
+
+    Class 2: 4 children, limit 4
+      Name  Reading  Support  Chosen friends here
+      Eve            ELL      Hal
+      Hal                     Ivy
+      Ivy                     Jon
+      Jon                     Eve
+
+    Balance
+                    Class 1  Class 2  Total
+      Children            6        4     10
+      Support: ELL        4        1      5
+
+    Placed without a chosen friend: 0 of the 10 who chose
+    """
+  with_file(text, () => {
+    expect run_command("grade.csv 6 4") == CommandResult { stdout: expected + "\n" }
+  })
+}
+
+test "a smaller class has a lower range" with scenarios {
+  text = """
+    name,support,friends
+    Ava,ELL,Ben
+    Ben,ELL,Ava
+    Cal,ELL,Ava
+    Dee,ELL,Cal
+    Eve,ELL,Ben
+    Fay,,Cal
+    Gus,,Hal
+    Hal,,Gus
+    Ivy,,Hal
+    Jon,,Ivy
+    """
+  expected = """
+    Class 1: 6 children, limit 6
+      Name  Reading  Support  Chosen friends here
+      Ava            ELL      Ben
+      Ben            ELL      Ava
+      Eve            ELL      Ben
+      Gus                     Hal
+      Hal                     Gus
+      Ivy                     Hal
+
+    Class 2: 4 children, limit 4
+      Name  Reading  Support  Chosen friends here
+      Cal            ELL
+      Dee            ELL      Cal
+      Fay                     Cal
+      Jon
+
+    Balance
+                    Class 1  Class 2  Total
+      Children            6        4     10
+      Support: ELL        3        2      5
+
+    Placed without a chosen friend: 2 of the 10 who chose
+      Cal (Class 2) chose Ava (Class 1)
+      Jon (Class 2) chose Ivy (Class 1)
+    """
+  with_file(text, () => {
+    expect run_command("grade.csv 6 4") == CommandResult { stdout: expected + "\n" }
+  })
+}
+
+test "a count that requests force out of range comes as near as it can" with scenarios {
+  text = """
+    name,support,friends,apart
+    Ava,IEP,Eve,
+    Ben,IEP,Eve,
+    Cal,IEP,Ava,
+    Dee,IEP,Cal,
+    Eve,IEP,Fay,
+    Fay,IEP,Dee,
+    Gus,IEP,Dee,
+    Hal,,Kit,Ava; Ben; Cal; Dee; Eve; Fay
+    Ivy,,Leo,
+    Jon,,Kit,
+    Kit,,Mia,
+    Leo,,Ivy,
+    Mia,,Leo,
+    """
+  expected = """
+    Class 1: 7 children, limit 7
+      Name  Reading  Support  Chosen friends here
+      Gus            IEP
+      Hal                     Kit
+      Ivy                     Leo
+      Jon                     Kit
+      Kit                     Mia
+      Leo                     Ivy
+      Mia                     Leo
+
+    Class 2: 6 children, limit 6
+      Name  Reading  Support  Chosen friends here
+      Ava            IEP      Eve
+      Ben            IEP      Eve
+      Cal            IEP      Ava
+      Dee            IEP      Cal
+      Eve            IEP      Fay
+      Fay            IEP      Dee
+
+    Balance
+                    Class 1  Class 2  Total
+      Children            7        6     13
+      Support: IEP        1        6      7
+
+    Placed without a chosen friend: 1 of the 13 who chose
+      Gus (Class 1) chose Dee (Class 2)
+    """
+  with_file(text, () => {
+    expect run_command("grade.csv 7 6") == CommandResult { stdout: expected + "\n" }
+  })
+}
+
 test "a box that isn't ticked isn't a need" with scenarios {
   text = """
     name,reading,support,friends

@@ -41,14 +41,20 @@ fn category(label: Str, children: [Child], belongs: fn(Child) -> Bool) -> Catego
   Category { label, children: members }
 }
 
+// A number of children that needn't be whole. It's a fraction, since a float can put a share of
+// exactly 5 a hair to one side, and so widen its range by a child.
+pub data Share { children: Size, split_by: Int } where split_by >= 1
+
 // How many children each class would have if they could be split exactly. The classes are the same
 // size, apart from those whose limit is lower.
-pub fn even_sizes(grade: Grade) -> List<F64> {
+pub fn even_sizes(grade: Grade) -> List<Share> {
   var children_left = grade.children.size, classes_left = grade.classes.size
   for limit in grade.limits().sorted() {
     if limit >= children_left.ceil_div(classes_left) {
-      size = F64(children_left) / F64(classes_left)
-      return grade.classes.map(class => min(F64(class.limit), size))
+      size = Share { children: children_left, split_by: classes_left }
+      return grade.classes.map(class => {
+        if class.limit < limit { Share { children: class.limit, split_by: 1 } } else { size }
+      })
     }
 
     children_left -= limit
@@ -57,3 +63,30 @@ pub fn even_sizes(grade: Grade) -> List<F64> {
 
   panic("there's a seat for every child")
 }
+
+// What a class of this even size should have of a category.
+pub fn Category.share(self, even_size: Share, child_count: Size) -> Share {
+  Share {
+    children: @children.size * even_size.children,
+    split_by: child_count * even_size.split_by,
+  }
+}
+
+pub fn Share.hundredths(self) -> Int { (200 * @children + @split_by) / (2 * @split_by) }
+
+// How far a size or a count may be from its share, rounded either way, for the sake of a friend.
+const leeway = 1
+
+pub data Range { fewest: Int, most: Int }
+
+pub fn Share.range(self) -> Range {
+  // It allows every count that's less than two children from the share, and no other.
+  claim every count: Size {
+    (result.outside(count) == 0) == ((count - 2) * @split_by < @children < (count + 2) * @split_by)
+  }
+
+  Range { fewest: @children / @split_by - leeway, most: @children.ceil_div(@split_by) + leeway }
+}
+
+// By how many children a count is outside the range.
+pub fn Range.outside(self, count: Int) -> Int { max(@fewest - count, 0) + max(count - @most, 0) }

@@ -21,9 +21,36 @@ test "there's none for what the file doesn't have" {
   expect categories_in("name,support\nAnn,IEP\n") == ["Support: IEP [0]"]
 }
 
+fn sizes_for(child_count: Size, limits: [Int]) -> List<F64> {
+  even_sizes(plain_grade(child_count, limits)).map(size => F64(size.children) / F64(size.split_by))
+}
+
 test "sizes are as even as the limits allow" {
-  expect even_sizes(plain_grade(45, [30, 24])) == [22.5, 22.5]
-  expect even_sizes(plain_grade(45, [30, 22])) == [23.0, 22.0]
-  expect even_sizes(plain_grade(60, [Int.max_value(), 10, 24])) == [26.0, 10.0, 24.0]
-  expect even_sizes(plain_grade(1, [1, 1])) == [0.5, 0.5]
+  expect sizes_for(45, [30, 24]) == [22.5, 22.5]
+  expect sizes_for(45, [30, 22]) == [23.0, 22.0]
+  expect sizes_for(60, [Int.max_value(), 10, 24]) == [26.0, 10.0, 24.0]
+  expect sizes_for(1, [1, 1]) == [0.5, 0.5]
+}
+
+// The fewest and the most that the first class may have of a row with this total.
+fn range_for(total: Size, child_count: Size, limits: [Int]) -> (Int, Int) {
+  row = Category { label: "row", children: List.filled_by(total, child => Size(child)) }
+  range = row.share(even_sizes(plain_grade(child_count, limits))[0], child_count).range()
+  (range.fewest, range.most)
+}
+
+test range_for {
+  20, 100, [27, 27, 27, 27] => (4, 6)
+  31, 100, [27, 27, 27, 27] => (6, 9)
+  15, 100, [40, 40, 40]     => (4, 6)
+  30, 60, [10, 30, 30]      => (4, 6)
+  30, 60, [30, 30, 10]      => (11, 14)
+}
+
+test "a whole share allows one child either way, even where the even size isn't whole" {
+  for class_count in 2..8 {
+    for child_count in 5 * class_count..150 {
+      expect range_for(5 * class_count, child_count, List.filled(class_count, 99)) == (4, 6)
+    }
+  }
 }

@@ -1,4 +1,5 @@
 import random
+import ./grade { Request }
 import ./mix
 import ./samples {
   all_apart, apart, every_placement, plain_grade, small_grade, together, two_children, with_choices,
@@ -24,15 +25,20 @@ test "the best lists are found even if every trade toward them is a bad one" {
 }
 
 // The ranking in NOTES.md, worked out afresh and not by the Board. Lower is better.
-fn rank(grade: Grade, class_of: [Size]) -> (Int, Int, Int) {
-  var lopsided = 0, without_friend = 0, imbalance = 0
+fn rank(grade: Grade, class_of: [Size]) -> (Int, Int, Int, Int) {
+  var lopsided = 0, out_of_range = 0, without_friend = 0, imbalance = 0
   for class, even in mix.even_sizes(grade) {
     size = class_of.count(placed => placed == class)
-    lopsided += max(whole(even.floor()) - 1 - size, 0) + max(size - whole(even.ceil()) - 1, 0)
-    imbalance += 3 * (100 * size - whole(100.0 * even)).pow(2)
+    even_size = F64(even.children) / F64(even.split_by)
+    lopsided += outside_range(size, even_size)
+    imbalance += 3 * (100 * size - whole(100.0 * even_size)).pow(2)
     for category in mix.categories(grade.children) {
-      share = whole(100.0 * even * F64(category.children.size) / F64(class_of.size))
-      imbalance += (100 * category.children.count(child => class_of[child] == class) - share).pow(2)
+      count = category.children.count(child => class_of[child] == class)
+
+      // With just one division, a share that's whole comes out whole.
+      share = F64(category.children.size * even.children) / F64(even.split_by * class_of.size)
+      out_of_range += outside_range(count, share)
+      imbalance += (100 * count - whole(100.0 * share)).pow(2)
     }
   }
 
@@ -41,13 +47,39 @@ fn rank(grade: Grade, class_of: [Size]) -> (Int, Int, Int) {
     without_friend += Int(is_alone and not child.friends.is_empty())
   }
 
-  (lopsided, without_friend, imbalance)
+  (lopsided, out_of_range, without_friend, imbalance)
+}
+
+fn outside_range(count: Int, share: F64) -> Int {
+  max(whole(share.floor()) - 1 - count, 0) + max(count - whole(share.ceil()) - 1, 0)
 }
 
 fn whole(number: F64) -> Int { number.round().to_int() else panic("it's small") }
 
 test "any small grade gets the best lists that there are" (seed: u32) {
   grade = with_mix(small_grade(seed), "1 2 2 - 3 1 1", "IEP - ELL IEP")
+  best = every_placement(grade).map(class_of => rank(grade, class_of)).min() else return
+  expect rank(grade, lists_for(grade).class_of) == best
+}
+
+// Nine or ten children in two classes. The first five are alike, and children choose and must be
+// with their own kind, so that ranges pull against friends and requests.
+fn cliquish_grade(seed: Int) -> Grade {
+  var rng = random.new(seed), choices = List<(Size, Size)>(), requests = List<Request>()
+  child_count = rng.between(9, 10)
+  for (first, size) in [(0, 5), (5, child_count - 5)] {
+    for child in 0..size {
+      pair = (Size(first + child), Size(first + (child + rng.between(1, size - 1)) % size))
+      if rng.chance(0.3) { requests.push(together(pair.0, pair.1)) } else { choices.push(pair) }
+    }
+  }
+
+  grade = plain_grade(child_count, [rng.between(4, 7), 6], requests)
+  with_mix(with_choices(grade, choices), "1 1 1 1 1 2 2 2 2 -", "IEP IEP IEP ELL IEP")
+}
+
+test "so does one whose friends or requests pull a count out of range" (seed: u32) {
+  grade = cliquish_grade(seed)
   best = every_placement(grade).map(class_of => rank(grade, class_of)).min() else return
   expect rank(grade, lists_for(grade).class_of) == best
 }

@@ -31,7 +31,7 @@ pub fn improve(start: Placement, trade_count: Int, seed: Int) -> Placement {
   if (score.lopsided > 0 or score.without_friend > 0) and without_mix(grade) != grade {
     friendly = trade(without_mix(grade), start.class_of, trade_count, seed)
     evened = polish(Board(grade, friendly), trade_count / 5, u64.wrap(seed))
-    if Board(grade, evened).score < score { best = evened }
+    if without_ranges(Board(grade, evened).score) < without_ranges(score) { best = evened }
   }
 
   Placement.checked(grade, best) else panic("a trade that breaks a rule is taken back")
@@ -48,6 +48,8 @@ fn without_mix(grade: Grade) -> Grade {
   Grade { ..grade, children }
 }
 
+fn without_ranges(score: Score) -> Score { Score { ..score, out_of_range: 0 } }
+
 // Returns the best lists that it passed through.
 fn anneal(take board: Board, trade_count: Int, seed: u64) -> List<Size> {
   var best = board.class_of_each(), best_score = board.score
@@ -57,7 +59,7 @@ fn anneal(take board: Board, trade_count: Int, seed: u64) -> List<Size> {
     // How much worse this trade may be is left to chance, and shrinks as the temperature falls.
     highest_cost = cost(trader.board.score) - temperature * (1.0 - trader.rng.float()).ln()
     trader.try_trade(score => cost(score) <= highest_cost)
-    if trader.board.score < best_score {
+    if without_ranges(trader.board.score) < without_ranges(best_score) {
       (best, best_score) = (trader.board.class_of_each(), trader.board.score)
     }
 
@@ -73,7 +75,7 @@ fn polish(take board: Board, trade_count: Int, seed: u64) -> List<Size> {
   var trader = Trader { board, rng: random.new(seed) }
   for _ in 0..trade_count {
     before = trader.board.score
-    trader.try_trade(score => score <= before)
+    trader.try_trade(score => without_ranges(score) <= without_ranges(before))
   }
 
   trader.board.class_of_each()
