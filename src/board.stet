@@ -1,8 +1,8 @@
 // The index cards on the table: a class for each group, and a score that's kept up to date as they
 // move. The board may break a rule in the middle of a trade, and says whether it does.
-import ./grade { Grade }
+import ./grade { Child, Grade }
 import ./groups { Groups }
-import ./mix { Range, Share }
+import ./mix { Category, Range, Share }
 
 // Lower is better, and an earlier field outranks the later ones.
 pub data Score {
@@ -21,37 +21,77 @@ pub const one_child_out = 100 * 100
 const size_weight = 3
 
 // How many of some children are in a class, and how many hundredths should be.
-data Tally { count: Int = 0, share: Int, range: Range }
+data Tally { count: Int, share: Int, range: Range }
 
-fn Tally.new(share: Share) -> Tally { Tally { share: share.hundredths(), range: share.range() } }
+fn Tally.new(count: Int, share: Share) -> Tally {
+  Tally { count, share: share.hundredths(), range: share.range() }
+}
 
 fn Tally.imbalance(self) -> Int { (100 * @count - @share).pow(2) }
 fn Tally.outside(self) -> Int { @range.outside(@count) }
 
 data Room { size: Tally, limit: Int, categories: List<Tally> }
 
+fn Room.over_limit(self) -> Int { max(@size.count - @limit, 0) }
+
 data Card {
-  class: Size? = none,
+  class: Size,
   friends: List<Size>,
   admirers: List<Size> = [],  // The children who chose this one.
   categories: List<Size> = [],
-  friends_here: Int = 0,
+  friends_here: Int,
 }
+
+fn Card.lacks_friend(self) -> Bool { @friends_here == 0 and not @friends.is_empty() }
+
+// Where a group is in `groups_in`.
+data Spot { class: Size, at: Size }
 
 pub type Board {
   pub readonly groups: Groups,
   pub readonly groups_in: List<List<Size>>,  // For each class, in no order.
   pub readonly score: Score,
+  spots: List<Spot>,  // For each group.
   cards: List<Card>,
   rooms: List<Room>,
-  breaches: Int = 0,  // Children over a limit, and pairs of rival groups that share a class.
+  breaches: Int,  // Children over a limit, and pairs of rival groups that share a class.
 }
 
 // `class_of` has to keep together the children who must be.
 pub fn Board.new(grade: Grade, class_of: [Size]) -> Board {
   categories = mix.categories(grade.children)
-  var cards = grade.children.map(child => Card { friends: child.friends })
-  for at, child in grade.children {
+  cards = cards_for(grade.children, categories, class_of)
+  rooms = rooms_for(grade, categories, class_of)
+  score = Score {
+    lopsided: rooms.sum(room => room.size.outside()),
+    out_of_range: rooms.sum(room => room.categories.sum(tally => tally.outside())),
+    without_friend: cards.count(card => card.lacks_friend()),
+    imbalance: rooms.sum(
+      room => size_weight * room.size.imbalance() + room.categories.sum(tally => tally.imbalance())
+    ),
+  }
+
+  groups = Groups(cards.size, grade.requests)
+  var groups_in = List.filled(rooms.size, List<Size>()), spots = List<Spot>()
+  var breaches = rooms.sum(room => room.over_limit())
+  for group, members in groups.members {
+    class = class_of[members[0]]
+    edit here = groups_in[class]
+    breaches += groups.rivals[group].count(rival => here.has(rival))
+    spots.push(Spot { class, at: here.size })
+    here.push(group)
+  }
+
+  Board { groups, groups_in, score, spots, cards, rooms, breaches }
+}
+
+fn cards_for(children: [Child], categories: [Category], class_of: [Size]) -> List<Card> {
+  var cards = List.filled_by(children.size, child => {
+    (class, friends) = (class_of[child], children[child].friends)
+    Card { class, friends, friends_here: friends.count(friend => class_of[friend] == class) }
+  })
+
+  for at, child in children {
     for friend in child.friends { cards[friend].admirers.push(at) }
   }
 
@@ -59,40 +99,30 @@ pub fn Board.new(grade: Grade, class_of: [Size]) -> Board {
     for child in category.children { cards[child].categories.push(at) }
   }
 
+  cards
+}
+
+fn rooms_for(grade: Grade, categories: [Category], class_of: [Size]) -> List<Room> {
   var rooms = List<Room>()
   for class, size in mix.even_sizes(grade) {
     rooms.push(Room {
-      size: Tally(size),
+      size: Tally(class_of.count(placed => placed == class), size),
       limit: grade.classes[class].limit,
-      categories: categories.map(category => Tally(category.share(size, cards.size))),
+      categories: categories.map(category => {
+        count = category.children.count(child => class_of[child] == class)
+        Tally(count, category.share(size, class_of.size))
+      }),
     })
   }
 
-  // This is the score of an empty board.
-  score = Score {
-    lopsided: rooms.sum(room => room.size.outside()),
-    out_of_range: rooms.sum(room => room.categories.sum(tally => tally.outside())),
-    without_friend: cards.count(card => not card.friends.is_empty()),
-    imbalance: rooms.sum(
-      room => size_weight * room.size.imbalance() + room.categories.sum(tally => tally.imbalance())
-    ),
-  }
-
-  groups = Groups(cards.size, grade.requests)
-  var board = Board { groups, groups_in: List.filled(rooms.size, []), score, cards, rooms }
-  for group, members in groups.members { board.put_down(group, class_of[members[0]]) }
-  board
+  rooms
 }
 
 pub fn Board.keeps_rules(self) -> Bool { @breaches == 0 }
 
-pub fn Board.class_of_child(self, child: Size) -> Size {
-  @cards[child].class else panic("every card is on the board")
-}
+pub fn Board.class_of_child(self, child: Size) -> Size { @cards[child].class }
 
-pub fn Board.class_of_group(self, group: Size) -> Size {
-  @class_of_child(@groups.members[group][0])
-}
+pub fn Board.class_of_group(self, group: Size) -> Size { @spots[group].class }
 
 pub fn Board.class_of_each(self) -> List<Size> {
   List.filled_by(@cards.size, child => @class_of_child(child))
@@ -101,46 +131,38 @@ pub fn Board.class_of_each(self) -> List<Size> {
 pub fn Board.friends_of(self, child: Size) -> [Size] { @cards[child].friends }
 pub fn Board.admirers_of(self, child: Size) -> [Size] { @cards[child].admirers }
 
-pub fn Board.lacks_friend(self, child: Size) -> Bool {
-  @cards[child].friends_here == 0 and not @cards[child].friends.is_empty()
-}
+pub fn Board.lacks_friend(self, child: Size) -> Bool { @cards[child].lacks_friend() }
 
 pub fn Board.move(edit self, group: Size, class: Size) {
-  @pick_up(group)
-  @put_down(group, class)
-}
-
-fn Board.pick_up(edit self, group: Size) {
-  class = @class_of_group(group)
-  _ = @groups_in[class].swap_remove(@groups_in[class].find(group) else panic("it's in its class"))
-  @count_group(group, class, -1)
-}
-
-fn Board.put_down(edit self, group: Size, class: Size) {
+  Spot { class: from, at: gap } = @spots[group]
+  last = @groups_in[from].last() else panic("the group is in its class")
+  @spots[last].at = gap
+  _ = @groups_in[from].swap_remove(gap)
+  @spots[group] = Spot { class, at: @groups_in[class].size }
   @groups_in[class].push(group)
-  @count_group(group, class, 1)
-}
 
-// `change` is 1 for a group that joins the class, and -1 for one that leaves it.
-fn Board.count_group(edit self, group: Size, class: Size, change: Int) {
-  rivals_here =
-    @groups.rivals[group].count(rival => @cards[@groups.members[rival][0]].class == class)
-  @breaches += change * rivals_here
+  for rival in @groups.rivals[group] {
+    there = @spots[rival].class
+    @breaches += Int(there == class) - Int(there == from)
+  }
+
   for at in 0..@groups.size_of(group) {
     child = @groups.members[group][at]
-    @cards[child].class = if change > 0 { class } else { none }
-    @count_in_room(child, class, change)
-    @count_friendships(child, class, change)
+    @cards[child].class = class
+    @count_in_room(child, from, -1)
+    @count_in_room(child, class, 1)
+    @recount_friendships(child, from, class)
   }
 }
 
+// `change` is 1 for a child who joins the class, and -1 for one who leaves it.
 fn Board.count_in_room(edit self, child: Size, class: Size, change: Int) {
   edit room = @rooms[class]
-  @breaches -= max(room.size.count - room.limit, 0)
+  @breaches -= room.over_limit()
   @score.lopsided -= room.size.outside()
   @score.imbalance += size_weight * room.size.add(change)
   @score.lopsided += room.size.outside()
-  @breaches += max(room.size.count - room.limit, 0)
+  @breaches += room.over_limit()
   for category in @cards[child].categories {
     edit tally = room.categories[category]
     @score.out_of_range -= tally.outside()
@@ -156,14 +178,13 @@ fn Tally.add(edit self, change: Int) -> Int {
   @imbalance() - before
 }
 
-fn Board.count_friendships(edit self, child: Size, class: Size, change: Int) {
-  friends_here = @cards[child].friends.count(friend => @cards[friend].class == class)
-  @score.without_friend += @cards[child].add_friends(change * friends_here)
+fn Board.recount_friendships(edit self, child: Size, from: Size, to: Size) {
+  friends_here = @cards[child].friends.count(friend => @cards[friend].class == to)
+  @score.without_friend += @cards[child].add_friends(friends_here - @cards[child].friends_here)
   for at in 0..@cards[child].admirers.size {
-    admirer = @cards[child].admirers[at]
-    if @cards[admirer].class == class {
-      @score.without_friend += @cards[admirer].add_friends(change)
-    }
+    edit admirer = @cards[@cards[child].admirers[at]]
+    change = Int(admirer.class == to) - Int(admirer.class == from)
+    @score.without_friend += admirer.add_friends(change)
   }
 }
 
