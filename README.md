@@ -27,6 +27,13 @@ It exits with 0 for lists, 1 if none are possible, 2 for a mistake in the input,
 before finding either lists or a conflict, and 4 if the report couldn't be written, or 141 if that's
 because a pipe was closed.
 
+## Friends and the mix
+Each class has a range for each row of the balance table: its share, rounded either way, and one
+child more or less. A share of 5 allows 4 to 6, and one of 7.75 allows 6 to 9. Within the limits and
+requests, near-even sizes come first, then getting the counts into range, then friends, and last,
+evening out counts that are already in range. So a range can cost a child their friend, and the
+report names them. If requests force a count out of range, there are still lists.
+
 ## The file
 Save a spreadsheet as CSV in UTF-8, with a row for each child. Only `name` is required.
 
@@ -73,6 +80,8 @@ rules. No lists can be printed without passing it.
   which names and headings look the same and which cells look blank.
 - **No child is called by a heading.** If a file is accepted, no child's name is one of the seven
   headings. This too relies on the code that decides which headings look the same.
+- **A range allows just the counts that are less than two children from the share.** Working out the
+  shares, and keeping to the ranges, are only tested.
 - **The limits are the ones that were typed.** There's a class for each CLASS on the command line,
   in order, and its limit is the number that it ends in.
 
@@ -88,7 +97,12 @@ rules. No lists can be printed without passing it.
   to 14 children. On a very hard grade the search gives up, and says so. A conflict isn't always the
   smallest one.
 - How good the lists are. A small grade has every placement tried, and gets the best lists there
-  are: that's up to 19 children in two classes, 12 in three or 9 in four. A larger one depends on
-  the trades, so it may be less even than it could be, or leave a child without a friend whom a
-  longer search would have found. But its lists never rank lower for sizes and friends than they
-  would with no reading levels or needs.
+  are: that's up to 19 children in two classes, 12 in three or 9 in four.
+- A larger grade depends on the trades, so the ranking is an aim there, and not a promise. A count
+  may be out of range, a child without a friend, or the mix uneven, where a longer search would have
+  done better. The report doesn't mark a count that's out of range. In trials on grades of up to 150,
+  counts were in range unless many children had to be together. With one choice each, a child or two
+  more than necessary were often without a friend, so `--effort` or another `--seed` can help.
+- Two things hold at any size. Sizes are never further from near-even than they'd be with no reading
+  levels or needs. And for sizes, ranges and friends, the lists never rank below those from a round
+  of trades that gives no weight to evening out the mix.

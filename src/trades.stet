@@ -7,13 +7,22 @@ import ./grade { Child, Grade }
 import ./placement { Placement }
 
 // While annealing, a child without a friend counts as much as this many counts that are one child
-// out, and a lopsided class as more. The best lists are chosen by the Score's strict order.
+// out. The best lists are chosen by the Score's strict order.
 const friend_weight = 40.0
-const lopsided_weight = 4.0 * friend_weight
 
 // The temperature is about how much worse a trade can be and still be accepted.
 const first_temperature = 0.5 * friend_weight
-const last_temperature = 0.3
+
+// Above this, a child out of range costs less than one without a friend, so that clusters can cross
+// a range on their way to better places. Below it, they cost more and more.
+const break_even_temperature = 11.0
+
+// What a round of trades works on, besides sizes and friends. Evenness is cheap beside a friend, so
+// it only settles at a low temperature.
+table Aim  | last_temperature: F64 {
+  evenness | 0.3
+  ranges   | 4.0
+}
 
 // A trade stops growing at this many groups, since larger ones are slow and seldom good.
 const max_trade = 20
@@ -23,24 +32,30 @@ pub fn improve(start: Placement, trade_count: Int, seed: Int) -> Placement {
 
   if start.grade.classes.size < 2 or start.class_of.is_empty() { return start }
   grade = start.grade
-  var best = trade(grade, start.class_of, trade_count, seed)
+  var found: List<List<Size>> = [trade(grade, start.class_of, :evenness, trade_count, seed)]
 
   // Annealing gives up friends for a large enough gain in the mix, and may never win them back. So
-  // if anything that outranks the mix is amiss, it runs again with no mix to tempt it.
-  score = Board(grade, best).score
+  // if sizes or friends are amiss, it runs again with no mix to tempt it.
+  score = Board(grade, found[0]).score
   if (score.lopsided > 0 or score.without_friend > 0) and without_mix(grade) != grade {
-    friendly = trade(without_mix(grade), start.class_of, trade_count, seed)
-    evened = polish(Board(grade, friendly), trade_count / 5, u64.wrap(seed))
-    if without_ranges(Board(grade, evened).score) < without_ranges(score) { best = evened }
+    friendly = trade(without_mix(grade), start.class_of, :evenness, trade_count, seed)
+    found.push(polish(Board(grade, friendly), :evenness, trade_count / 5, u64.wrap(seed)))
   }
 
+  // Those rounds leave the ranges out, since most grades end up inside them anyway, and friends are
+  // found more easily without them.
+  if found.any(class_of => Board(grade, class_of).score.out_of_range > 0) {
+    found.push(trade(grade, start.class_of, :ranges, trade_count, seed))
+  }
+
+  best = found.min_by(class_of => Board(grade, class_of).score) else panic("there was a round")
   Placement.checked(grade, best) else panic("a trade that breaks a rule is taken back")
 }
 
-fn trade(grade: Grade, start: [Size], trade_count: Int, seed: Int) -> List<Size> {
+fn trade(grade: Grade, start: [Size], aim: Aim, trade_count: Int, seed: Int) -> List<Size> {
   var rng = random.new(seed)
-  annealed = anneal(Board(grade, start), trade_count, rng.next())
-  polish(Board(grade, annealed), trade_count / 5, rng.next())
+  annealed = anneal(Board(grade, start), aim, trade_count, rng.next())
+  polish(Board(grade, annealed), aim, trade_count / 5, rng.next())
 }
 
 fn without_mix(grade: Grade) -> Grade {
@@ -48,19 +63,18 @@ fn without_mix(grade: Grade) -> Grade {
   Grade { ..grade, children }
 }
 
-fn without_ranges(score: Score) -> Score { Score { ..score, out_of_range: 0 } }
-
 // Returns the best lists that it passed through.
-fn anneal(take board: Board, trade_count: Int, seed: u64) -> List<Size> {
-  var best = board.class_of_each(), best_score = board.score
+fn anneal(take board: Board, aim: Aim, trade_count: Int, seed: u64) -> List<Size> {
+  var best = board.class_of_each(), best_rank = aim.rank(board.score)
   var trader = Trader { board, rng: random.new(seed) }, temperature = first_temperature
-  cooling = (last_temperature / first_temperature).pow(1.0 / F64(trade_count))
+  cooling = (aim.last_temperature / first_temperature).pow(1.0 / F64(trade_count))
   for _ in 0..trade_count {
     // How much worse this trade may be is left to chance, and shrinks as the temperature falls.
-    highest_cost = cost(trader.board.score) - temperature * (1.0 - trader.rng.float()).ln()
-    trader.try_trade(score => cost(score) <= highest_cost)
-    if without_ranges(trader.board.score) < without_ranges(best_score) {
-      (best, best_score) = (trader.board.class_of_each(), trader.board.score)
+    slack = -temperature * (1.0 - trader.rng.float()).ln()
+    highest_cost = aim.cost(trader.board.score, temperature) + slack
+    trader.try_trade(score => aim.cost(score, temperature) <= highest_cost)
+    if aim.rank(trader.board.score) < best_rank {
+      (best, best_rank) = (trader.board.class_of_each(), aim.rank(trader.board.score))
     }
 
     temperature *= cooling
@@ -71,20 +85,31 @@ fn anneal(take board: Board, trade_count: Int, seed: u64) -> List<Size> {
 
 // Annealing will give up a friend for a large enough gain in balance, so the best lists that it saw
 // may be ones that it never finished evening out. This only makes trades that are no worse.
-fn polish(take board: Board, trade_count: Int, seed: u64) -> List<Size> {
+fn polish(take board: Board, aim: Aim, trade_count: Int, seed: u64) -> List<Size> {
   var trader = Trader { board, rng: random.new(seed) }
   for _ in 0..trade_count {
-    before = trader.board.score
-    trader.try_trade(score => without_ranges(score) <= without_ranges(before))
+    before = aim.rank(trader.board.score)
+    trader.try_trade(score => aim.rank(score) <= before)
   }
 
   trader.board.class_of_each()
 }
 
-fn cost(score: Score) -> F64 {
-  lopsided_weight * F64(score.lopsided)
+fn Aim.rank(self, score: Score) -> Score {
+  if self == :ranges { score } else { Score { ..score, out_of_range: 0 } }
+}
+
+// A lopsided class counts for several of whatever ranks below it.
+fn Aim.cost(self, score: Score, temperature: F64) -> F64 {
+  (range_weight, mix_weight) = match self {
+    :evenness => (0.0, 1.0)
+    :ranges => (friend_weight * (break_even_temperature / temperature).powi(2), 0.0)
+  }
+
+  4.0 * max(friend_weight, range_weight) * F64(score.lopsided)
+    + range_weight * F64(score.out_of_range)
     + friend_weight * F64(score.without_friend)
-    + F64(score.imbalance) / F64(one_child_out)
+    + mix_weight * F64(score.imbalance) / F64(one_child_out)
 }
 
 type Trader {

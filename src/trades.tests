@@ -1,6 +1,8 @@
 import random
-import ./grade { Grade }
-import ./samples { apart, every_placement, plain_grade, small_grade, with_choices, with_mix }
+import ./grade { Grade, Request }
+import ./samples {
+  apart, every_placement, plain_grade, small_grade, together, with_choices, with_mix,
+}
 
 fn improved(grade: Grade, start: [Size], trade_count: Int = 1000) -> Placement {
   improve(Placement.checked(grade, start) else panic("the start keeps the rules"), trade_count, 1)
@@ -68,20 +70,50 @@ test "whole friendship clusters are traded to even out the mix" {
   expect score_of(grade, lists.class_of) == Score {}
 }
 
-test "the rest are evened out around a cluster that can't be" {
-  // The weakest readers form one ring, so spreading them would cost some of them their friend.
+fn three_levels_of_24(limit: Int, requests: [Request] = []) -> Grade {
   levels = "1 ".repeat(24) + "2 ".repeat(24) + "3 ".repeat(24)
-  grade = with_choices(with_mix(plain_grade(72, [24, 24, 24]), levels, ""), rings(1, 24))
-  lists = improved(grade, List.filled_by(72, child => Size(child / 24)), trade_count: 5000)
-  expect lists.without_friend().is_empty()
-  for class in 0..3 {
-    if class == lists.class_of[0] { continue }
-    expect lists.members(class).count(child => child / 24 == 1) == 12
-  }
+  with_mix(plain_grade(72, [limit, limit, limit], requests), levels, "")
+}
+
+fn by_level() -> List<Size> { List.filled_by(72, child => Size(child / 24)) }
+
+test "the rest are evened out around clusters that can't be" {
+  // The weakest readers form rings of 7, 8 and 9. That's in range, and evening it costs friends.
+  choices = List.filled_by(24, child => {
+    next = match child {
+      6 => 0
+      14 => 7
+      23 => 15
+      else => child + 1
+    }
+
+    (Size(child), Size(next))
+  })
+
+  grade = with_choices(three_levels_of_24(24), choices)
+  lists = improved(grade, by_level(), trade_count: 5000)
+  expect score_of(grade, lists.class_of) == Score { imbalance: 4 * one_child_out }
+}
+
+test "a cluster that's too large for the range is cut, as few times as it can be" {
+  grade = with_choices(three_levels_of_24(24), rings(1, 24))
+  score = score_of(grade, improved(grade, by_level(), trade_count: 20_000).class_of)
+  expect (score.lopsided, score.out_of_range, score.without_friend) == (0, 0, 3)
+}
+
+test "no request or limit is given up for a range, and the counts come as near as they can" {
+  // Twelve of the weakest readers share a class, which is three too many, and leaves two too few.
+  // That class needs 26 seats for its other levels, but its limit or near-even sizes allow fewer.
+  (limit, nearest) = each((24, 7), (30, 6))
+  grade = three_levels_of_24(limit, List.filled_by(11, child => together(child, child + 1)))
+  lists = improved(grade, by_level(), trade_count: 5000)
+  expect lists.class_of[..12].all(class => class == lists.class_of[0])
+  score = score_of(grade, lists.class_of)
+  expect (score.lopsided, score.out_of_range) == (0, nearest)
 }
 
 // Three classes' worth of children at three reading levels, who each chose one friend at their own
-// level. So everyone can have a friend, though not with an even mix.
+// level. So everyone can have a friend, though seldom with the levels in range.
 fn like_chooses_like(seed: Int, class_size: Size) -> Grade {
   var rng = random.new(seed)
   choices = List.filled_by(3 * class_size, child => {
@@ -93,18 +125,47 @@ fn like_chooses_like(seed: Int, class_size: Size) -> Grade {
   with_choices(with_mix(grade, "1 2 3 ".repeat(class_size), ""), choices)
 }
 
-test "friends come before the mix in a grade of real size too" {
-  start = List.filled_by(75, child => Size(child / 25))
-  expect improved(like_chooses_like(6, 25), start, trade_count: 30_000).without_friend() == []
+test "ranges come before friends in a grade of real size too" {
+  grade = like_chooses_like(6, 25)
+  lists = improved(grade, List.filled_by(75, child => Size(child / 25)), trade_count: 30_000)
+  expect score_of(grade, lists.class_of).out_of_range == 0
 }
 
-test "no reading level or need costs a friend, or makes a class lopsided" (seed: u32) {
+// The same grade with many needs, each of which two friends share. No class can be out of range for
+// those, but parting a pair evens out enough rows to tempt the annealing.
+fn with_needs_in_pairs(grade: Grade) -> Grade {
+  var children = copy grade.children
+  for at, child in grade.children[..2] {
+    for need in 0..25 {
+      for holder in [at, child.friends[0]] { children[holder].support.push("{at} {need}") }
+    }
+  }
+
+  Grade { ..grade, children }
+}
+
+fn rank_before_evenness(grade: Grade, class_of: [Size]) -> Score {
+  Score { ..score_of(grade, class_of), imbalance: 0 }
+}
+
+test "no need that's in range costs a friend, or makes a class lopsided" (seed: u32) {
+  class_size = 6 + Int(seed) % 10
+  start = List.filled_by(3 * class_size, child => Size(child / class_size))
+  unmixed = without_mix(like_chooses_like(seed, class_size))
+  mixed = with_needs_in_pairs(unmixed)
+  expect rank_before_evenness(mixed, improved(mixed, start).class_of)
+    <= rank_before_evenness(mixed, improved(unmixed, start).class_of)
+}
+
+test "no level or need makes a class lopsided, and only a range costs a friend" (seed: u32) {
   class_size = 6 + Int(seed) % 10
   start = List.filled_by(3 * class_size, child => Size(child / class_size))
   mixed = with_mix(like_chooses_like(seed, class_size), "", "IEP - ELL ".repeat(class_size))
   unmixed = with_mix(like_chooses_like(seed, class_size), "- ".repeat(3 * class_size), "")
 
-  score = score_of(mixed, improved(mixed, start).class_of)
-  to_match = score_of(unmixed, improved(unmixed, start).class_of)
-  expect (score.lopsided, score.without_friend) <= (to_match.lopsided, to_match.without_friend)
+  rank = rank_before_evenness(mixed, improved(mixed, start).class_of)
+  blind = rank_before_evenness(mixed, improved(unmixed, start).class_of)
+  just_ranges = rank_before_evenness(mixed, trade(mixed, start, :ranges, 1000, 1))
+  expect rank.lopsided <= blind.lopsided
+  expect rank <= blind or rank <= just_ranges
 }

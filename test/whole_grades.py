@@ -1,10 +1,13 @@
 #!/usr/bin/env python3
 # Runs the built program on grades of real size, and checks the printed report against the file
 # that went in, as a teacher would.
+import csv
+import math
 import os
 import random
 import re
 import subprocess
+from fractions import Fraction
 
 NEEDS = ["ELL", "IEP", "Speech"]
 
@@ -39,7 +42,8 @@ def made_up_grade(size, class_count):
     return children
 
 
-def check_report(children, limits, report):
+def check_rules(children, limits, report):
+    """Returns the children without a friend, and each row of the balance table."""
     *lists, balance, friends = [section.splitlines() for section in report.split("\n\n")]
     classes = [[line.split()[0] for line in section[2:]] for section in lists]
     assert sorted(sum(classes, [])) == sorted(children), "a child is missing or listed twice"
@@ -53,18 +57,30 @@ def check_report(children, limits, report):
         assert all(class_of[other] == class_of[name] for other in child["together"]), name
         if all(class_of[other] != class_of[name] for other in child["friends"]):
             without_friend.append(name)
-    assert [line.split()[0] for line in friends[1:]] == without_friend == ["kid0"], friends
+    assert [line.split()[0] for line in friends[1:]] == without_friend, friends
 
     rows = {"Children": lambda child: True, "Any support": lambda child: child["support"]}
-    rows.update({f"Reading {n}": lambda child, n=n: child["reading"] == n for n in "1234"})
-    rows.update({f"Support: {n}": lambda child, n=n: n in child["support"] for n in NEEDS})
+    for level in {child["reading"] for child in children.values()}:
+        rows[f"Reading {level}"] = lambda child, level=level: child["reading"] == level
+    for need in {need for child in children.values() for need in child["support"]}:
+        rows[f"Support: {need}"] = lambda child, need=need: need in child["support"]
+    table = []
     for line in balance[2:]:
         label, *printed = re.split(r"  +", line.strip())
         belongs = rows.pop(label)
         counts = [sum(bool(belongs(children[name])) for name in members) for members in classes]
         assert printed == [str(count) for count in counts + [sum(counts)]], line
-        assert max(counts) - min(counts) <= 2, line
+        share = Fraction(sum(counts), len(counts))  # No limit here is below an even size.
+        assert math.floor(share) - 1 <= min(counts) and max(counts) <= math.ceil(share) + 1, line
+        table.append(counts)
     assert not rows, rows
+    return without_friend, table
+
+
+def check_report(children, limits, report):
+    without_friend, table = check_rules(children, limits, report)
+    assert without_friend == ["kid0"], without_friend
+    assert all(max(counts) - min(counts) <= 2 for counts in table), table
 
 
 for size, class_count, limit in [(75, 3, 25), (150, 6, 27), (300, 12, 26)]:
@@ -72,6 +88,15 @@ for size, class_count, limit in [(75, 3, 25), (150, 6, 27), (300, 12, 26)]:
     result = run(children, limits)
     assert (result.returncode, result.stderr) == (0, ""), result
     check_report(children, limits, result.stdout)
+
+# With one choice each, the ranges cost friends. The best lists known leave 6 children without one.
+with open(os.path.join(os.path.dirname(__file__), "one-choice.csv")) as file:
+    children = {row["name"]: row for row in csv.DictReader(file)}
+for child in children.values():
+    for key in ("support", "friends", "together", "apart"):
+        child[key] = child[key].replace(";", " ").split()
+without_friend, _ = check_rules(children, [27] * 4, run(children, [27] * 4).stdout)
+assert len(without_friend) <= 7, without_friend
 
 # A run can be repeated, and another seed gives other lists that are as sound.
 children, limits = made_up_grade(75, 3), [25] * 3
