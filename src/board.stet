@@ -149,33 +149,47 @@ pub fn Board.move(edit self, group: Size, class: Size) {
   for at in 0..@groups.size_of(group) {
     child = @groups.members[group][at]
     @cards[child].class = class
-    @count_in_room(child, from, -1)
-    @count_in_room(child, class, 1)
+    @recount_rooms(child, from, class)
     @recount_friendships(child, from, class)
   }
 }
 
-// `change` is 1 for a child who joins the class, and -1 for one who leaves it.
-fn Board.count_in_room(edit self, child: Size, class: Size, change: Int) {
-  edit room = @rooms[class]
-  @breaches -= room.over_limit()
-  @score.lopsided -= room.size.outside()
-  @score.imbalance += size_weight * room.size.add(change)
-  @score.lopsided += room.size.outside()
-  @breaches += room.over_limit()
+fn Board.recount_rooms(edit self, child: Size, from: Size, to: Size) {
+  @breaches += Int(@rooms[to].size.count >= @rooms[to].limit)
+  (left, joined) = (@rooms[from].size.remove_child(), @rooms[to].size.add_child())
+  @breaches -= Int(@rooms[from].size.count >= @rooms[from].limit)
+  @score.lopsided += joined.outside - left.outside
+  @score.imbalance += size_weight * (joined.imbalance - left.imbalance)
   for category in @cards[child].categories {
-    edit tally = room.categories[category]
-    @score.out_of_range -= tally.outside()
-    @score.imbalance += tally.add(change)
-    @score.out_of_range += tally.outside()
+    lost = @rooms[from].categories[category].remove_child()
+    gained = @rooms[to].categories[category].add_child()
+    @score.out_of_range += gained.outside - lost.outside
+    @score.imbalance += gained.imbalance - lost.imbalance
   }
 }
 
-// Returns the change in imbalance.
-fn Tally.add(edit self, change: Int) -> Int {
-  before = @imbalance()
-  @count += change
-  @imbalance() - before
+// What one child adds to a tally's two measures, or takes from them if it's negative.
+data Step { outside: Int, imbalance: Int }
+
+fn Tally.next_step(self) -> Step {
+  claim result.outside == @range.outside(@count + 1) - @outside()
+  claim result.imbalance == Tally { ..self, count: @count + 1 }.imbalance() - @imbalance()
+
+  Step {
+    outside: Int(@count >= @range.most) - Int(@count < @range.fewest),
+    imbalance: 200 * (100 * @count - @share) + one_child_out,
+  }
+}
+
+fn Tally.add_child(edit self) -> Step {
+  step = @next_step()
+  @count += 1
+  step
+}
+
+fn Tally.remove_child(edit self) -> Step {
+  @count -= 1
+  @next_step()
 }
 
 fn Board.recount_friendships(edit self, child: Size, from: Size, to: Size) {
