@@ -20,8 +20,7 @@ it prints a few that conflict:
     Dropping any one of them ends this conflict, though there may be others.
 
 The same input gives the same lists. `--seed 2` gives others to compare, and `--effort 10` works ten
-times as long. A grade of 100 takes about 3 seconds, and one of 2,000 about a minute, or twice that
-if some child is left without a friend.
+times as long. A grade of 100 takes 1 to 3 seconds, and one of 2,000 up to a minute and a half.
 
 It exits with 0 for lists, 1 if none are possible, 2 for a mistake in the input, 3 if it gave up
 before finding either lists or a conflict, and 4 if the report couldn't be written, or 141 if that's
@@ -100,9 +99,10 @@ rules. No lists can be printed without passing it.
   are: that's up to 19 children in two classes, 12 in three or 9 in four.
 - A larger grade depends on the trades, so the ranking is an aim there, and not a promise. A count
   may be out of range, a child without a friend, or the mix uneven, where a longer search would have
-  done better. The report doesn't mark a count that's out of range. In trials on grades of up to 150,
-  counts were in range unless many children had to be together. With one choice each, a child or two
-  more than necessary were often without a friend, so `--effort` or another `--seed` can help.
+  done better. The report doesn't mark a count that's out of range. In trials, counts were in range
+  unless many children had to be together. But where ranges and friends pull against each other, a
+  grade of 100 often had a child or two more without a friend than the best lists found, and one of
+  500 up to ten more. A higher `--effort` or another `--seed` can help.
 - Two things hold at any size. Sizes are never further from near-even than they'd be with no reading
   levels or needs. And for sizes, ranges and friends, the lists never rank below those from a round
   of trades that gives no weight to evening out the mix.
