@@ -1,9 +1,10 @@
 # Notes
 
 ## Open questions
-- **Is a row with only some known headings a row of headings?** Under `name,notes`, the row
-  `comments,name` can't be told from a child called "comments" whose note is "name", and is read as
-  that. It could be refused, but then a note could no longer be anything.
+- **Does "`place in` first" hold within a row, or over the whole conflict?** It's taken to be within
+  a row: class requests are shown child by child, in the file's order.
+- **Is a LISTS with its headings and no rows a mistake,** as a grade with no children is? It's
+  accepted, and every child is newly placed.
 
 ## Rules that must always hold
 1. Every child is in exactly one class.
@@ -16,15 +17,25 @@
 7. No request is dropped because of a slip in the file, such as a misspelled name or heading.
 8. A row of headings is never taken for a child.
 9. No request or limit is ever given up to bring a count into range.
+10. No child is in a class that their row rules out.
+11. Nobody is moved if the limits and requests can be kept without it. If the program can't tell
+    whether they can, it gives up.
+12. Every child who is moved is named in the report.
+13. Earlier lists never make a grade impossible, and are never part of a conflict.
+14. Saving never destroys anything but earlier lists, and a save that fails leaves them whole.
 
 ## Other rules
-- A friend is a wish. Only together and apart requests and the limits can make a grade impossible.
+- A friend is a wish. Only the limits and the requests (together, apart, place in and keep out of)
+  can make a grade impossible.
 - One chosen friend in the class is enough, and the choice needn't be returned.
-- Within the limits and requests, lists are ranked by near-even sizes; then by how many children the
-  counts are outside their ranges, added up over all rows and classes; then by the fewest children
-  without a friend; and then by the evenest mix.
+- Within the limits and requests, lists are ranked by the fewest children moved; then by near-even
+  sizes; then by how many children the counts are outside their ranges, added up over all rows and
+  classes; then by the fewest children without a friend; and then by the evenest mix.
 - A small grade gets the best lists by that ranking. It's small if there are at most a million
-  ways, times the effort, to deal it into the classes. Children who must be together count as one.
+  ways, times the effort, to deal it into the classes. Children who must be together count as one,
+  and are only dealt to the classes that their rows allow. When nobody need move, only the newly
+  placed are dealt.
+- Class requests and earlier lists don't change even sizes or shares.
 - An even size is the same for every class, except one whose limit is lower. Near-even is within one
   child of that, rounded either way.
 - A class's share of a row of the balance table is the row's total, times the class's even size,
@@ -40,19 +51,22 @@
   level are spread like a level of their own.
 - Under support, "N", "0" and "FALSE" mean no need too, also as one item in a list. "Y", "1" and
   "TRUE" are needs like any other. Under reading, "N" and "0" are levels.
-- Names, needs and headings match whatever their case, spacing, invisible characters, and kind of
-  apostrophe or hyphen. A cell with nothing visible in it is blank.
-- Semicolons or line breaks separate the names in a cell. Commas also separate needs.
+- Names, classes, needs and headings match whatever their case, spacing, invisible characters, and
+  kind of apostrophe or hyphen. A cell with nothing visible in it is blank.
+- Semicolons or line breaks separate the names in a cell. Commas also separate needs. So a class
+  with a semicolon in its name can't be named in a request.
 - The file may be separated by commas, semicolons or tabs. Blank rows are skipped, and every other
   row needs as many cells as the headings. A line may end in LF, CR LF or CR, even in one file.
 - A cell may have several lines, but one that looks like rows between two stray quotes or ditto
   marks is a mistake, even if it was meant. That's one which begins or ends with the file's
   separator, or has just the separators that those rows would. In a file separated by commas,
-  friends, together and apart are exempt, since a swallowed row there isn't anyone's name.
+  the columns that name children or request classes are exempt, since a swallowed row there isn't
+  anyone's name.
 - So a note of several lines that can't be told from ditto marks is refused. Losing a child is worse
   than retyping a note.
 - A row repeats the headings, and is a mistake, if its name is a known heading. So does one that has
-  nothing but known headings, with "name" among them, in any order and with any separator.
+  nothing but known headings, with "name" among them, in any order and with any separator. Under
+  `name,notes`, the row `comments,name` is a child. "class" isn't one of the grade's headings.
 - A ditto mark is any name, need or level that has a quote mark of some kind, and no letter or digit.
 - It's a mistake in the file for a row to name its own child, or for there to be no children.
 - A child may choose a friend whom they must be apart from. The separation wins.
@@ -62,3 +76,16 @@
 - If the whole grade is too hard to decide, a conflict among one child and those they have requests
   with is still looked for before giving up.
 - If narrowing a conflict takes too long, it's shown as it stands, with a line that says so.
+- A `place in` cell is one request, and each class under `keep out of` is one. A class that's under
+  both on one row isn't a mistake in the file. The child is kept out of it.
+- A conflict shows its pairs, and then its class requests in the file's order, with a row's
+  `place in` first, and classes in the command line's order, joined by "or".
+- Saved lists have each name just as the report does, even one that a spreadsheet would take for a
+  formula or a date. They begin with a byte-order mark if they aren't all ASCII, as Excel needs.
+- `--save` replaces a file whose headings are name and class, in either order, whatever children and
+  classes it lists. It refuses one that's empty, can't be read as CSV, or has anything in another
+  column. It does so before looking for lists, so even for an impossible grade.
+- The old lists are only replaced once the whole report has been written, so that no move is saved
+  without having been named.
+- LISTS needs both of its headings, and is read by the rules above for the grade's file. A class
+  cell there holds one class, which has to be known even if the child is no longer in the grade.
