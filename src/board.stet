@@ -54,7 +54,9 @@ pub type Board {
   spots: List<Spot>,  // For each group.
   cards: List<Card>,
   rooms: List<Room>,
-  breaches: Int,  // Children over a limit, and pairs of rival groups that share a class.
+  // Children over a limit, pairs of rival groups that share a class, and groups in a class that's
+  // ruled out for them.
+  breaches: Int,
 }
 
 // `class_of` has to keep together the children who must be.
@@ -71,13 +73,14 @@ pub fn Board.new(grade: Grade, class_of: [Size]) -> Board {
     ),
   }
 
-  groups = Groups(cards.size, grade.requests)
+  groups = Groups(cards.size, rooms.size, grade.requests)
   var groups_in = List.filled(rooms.size, List<Size>()), spots = List<Spot>()
   var breaches = rooms.sum(room => room.over_limit())
   for group, members in groups.members {
     class = class_of[members[0]]
     edit here = groups_in[class]
     breaches += groups.rivals[group].count(rival => here.has(rival))
+    breaches += Int(not groups.allows(group, class))
     spots.push(Spot { class, at: here.size })
     here.push(group)
   }
@@ -141,6 +144,7 @@ pub fn Board.move(edit self, group: Size, class: Size) {
   @spots[group] = Spot { class, at: @groups_in[class].size }
   @groups_in[class].push(group)
 
+  @breaches += Int(@groups.allows(group, from)) - Int(@groups.allows(group, class))
   for rival in @groups.rivals[group] {
     there = @spots[rival].class
     @breaches += Int(there == class) - Int(there == from)

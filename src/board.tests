@@ -1,6 +1,6 @@
 import random
 import ./placement { Placement }
-import ./samples { every_placement, plain_grade, small_grade, with_mix }
+import ./samples { every_placement, plain_grade, small_grade, with_class_requests, with_mix }
 
 test "a perfect split scores nothing, and a worse one scores each child that's out" {
   grade = with_mix(plain_grade(4, [4, 4]), "1 1 2 2", "")
@@ -22,7 +22,8 @@ test "each child outside a range counts, in every row and class" {
 }
 
 test "after any moves, the running counts match a fresh look" (seed: u32) {
-  grade = with_mix(small_grade(seed), "1 2 2 - 3 1 1", "IEP - ELL IEP - - -")
+  mixed = with_mix(small_grade(seed), "1 2 2 - 3 1 1", "IEP - ELL IEP - - -")
+  grade = each(mixed, with_class_requests(mixed, seed))
   start = every_placement(grade).first() else return
   var board = Board(grade, start), rng = random.new(seed)
   for _ in 0..30 {

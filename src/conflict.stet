@@ -113,12 +113,15 @@ fn circles(grade: Grade) -> List<List<Request>> {
 
   var neighbors = Map<Size, Set<Size>>()
   for request in grade.requests {
-    neighbors.get_or_insert(request.first, Set.of([request.first])).add(request.second)
-    neighbors.get_or_insert(request.second, Set.of([request.second])).add(request.first)
+    (first, second) = request.children()
+    neighbors.get_or_insert(first, Set.of([first])).add(second)
+    neighbors.get_or_insert(second, Set.of([second])).add(first)
   }
 
   whole = neighbors.map((_, circle) => {
-    grade.requests.filter(pair => circle.has(pair.first) and circle.has(pair.second))
+    grade.requests.filter(
+      request => circle.has(request.children().0) and circle.has(request.children().1)
+    )
   })
 
   cores = whole.map(circle => core_of(circle, grade.classes.size)).filter(core => core.size > 0)
@@ -133,12 +136,15 @@ fn core_of(circle: [Request], class_count: Size) -> List<Request> {
   var core = copy circle
   loop {
     var counts = Map<Size, Int>()
-    for pair in core {
-      counts.increment(pair.first)
-      counts.increment(pair.second)
+    for request in core {
+      counts.increment(request.children().0)
+      counts.increment(request.children().1)
     }
 
-    kept = core.filter(pair => min(counts[pair.first], counts[pair.second]) >= class_count)
+    kept = core.filter(request => {
+      min(counts[request.children().0], counts[request.children().1]) >= class_count
+    })
+
     if kept.size == core.size { return core }
     core = kept
   }

@@ -1,6 +1,7 @@
 import random
 import ./samples {
   all_apart, apart, every_placement, plain_grade, small_grade, together, two_children,
+  with_class_requests,
 }
 
 fn conflict_in(grade: Grade, left: Int = 10_000_000) -> Conflict {
@@ -14,14 +15,19 @@ fn has_placement(grade: Grade, requests: [Request]) -> Bool {
 test "the requests really conflict, and each of them is needed" (seed: u32) {
   for offset in 0..10 {
     grade = small_grade(Int(seed) * 10 + offset)
-    if has_placement(grade, grade.requests) { continue }
-    conflict = conflict_in(grade)
-    expect conflict.is_minimal
-    expect conflict.requests.all(request => grade.requests.has(request))
-    expect not has_placement(grade, conflict.requests)
-    for dropped in conflict.requests {
-      expect has_placement(grade, conflict.requests.filter(request => request != dropped))
-    }
+    expect_sound_conflict(grade)
+    expect_sound_conflict(with_class_requests(grade, Int(seed) + offset))
+  }
+}
+
+fn expect_sound_conflict(grade: Grade) {
+  if has_placement(grade, grade.requests) { return }
+  conflict = conflict_in(grade)
+  expect conflict.is_minimal
+  expect conflict.requests == grade.requests.filter(request => conflict.requests.has(request))
+  expect not has_placement(grade, conflict.requests)
+  for dropped in conflict.requests {
+    expect has_placement(grade, conflict.requests.filter(request => request != dropped))
   }
 }
 

@@ -12,14 +12,33 @@ pub data Child {
 pub type Need = together | apart
 
 // A pair of children who have to be in the same class, or in different ones.
-pub data Request { need: Need, first: Size, second: Size }
+pub data Pair { need: Need, first: Size, second: Size }
+
+pub type ClassNeed = place_in | keep_out_of
+
+// A child who has to be in one of these classes, or in none of them.
+pub data ClassRequest { need: ClassNeed, child: Size, classes: List<Size> }
+
+pub fn ClassRequest.allows(self, class: Size) -> Bool {
+  @classes.has(class) == (@need == :place_in)
+}
+
+pub type Request = pair(Pair) | class(ClassRequest)
+
+// The two children whom a request is about, or the one child twice.
+pub fn Request.children(self) -> (Size, Size) {
+  match self {
+    :pair(pair) => (pair.first, pair.second)
+    :class(request) => (request.child, request.child)
+  }
+}
 
 pub type Limit = Int where it >= 1
 pub data Class { name: Text, limit: Limit }
 
 pub data Grade { children: List<Child>, requests: List<Request>, classes: List<Class> }
   where every request in requests {
-    request.first < children.size and request.second < children.size
+    request.children().0 < children.size and request.children().1 < children.size
   },
     every child in children {
       every friend in child.friends { friend < children.size }

@@ -9,9 +9,11 @@ pub type Groups {
   pub readonly group_of: List<Size>,  // For each child.
   // For each group, the groups that it has to be apart from.
   pub readonly rivals: List<List<Size>>,
+  // For each group, the classes that a request rules out for one of its members.
+  pub readonly ruled_out: List<List<Size>>,
 }
   claim is_partition(@members, @group_of)
-  claim @rivals.size == @members.size
+  claim @rivals.size == @members.size and @ruled_out.size == @members.size
 
 spec fn is_partition(members: [List<Size>], group_of: [Size]) -> Bool {
   (every group in group_of { group < members.size }) and every group, children in members {
@@ -19,11 +21,12 @@ spec fn is_partition(members: [List<Size>], group_of: [Size]) -> Bool {
   }
 }
 
-// Each group is in one class, and none of its rivals is there.
+// Each group is in one class, which isn't ruled out for it, and none of its rivals is there.
 pub spec fn Groups.are_respected_by(self, class_of: [Size]) -> Bool {
   class_of.size == @group_of.size
     and keeps_whole(@members, @group_of, class_of)
     and keeps_apart(@members, @rivals, class_of)
+    and keeps_out(@members, @ruled_out, class_of)
 }
 
 spec fn keeps_whole(members: [List<Size>], group_of: [Size], class_of: [Size]) -> Bool {
@@ -40,11 +43,17 @@ spec fn keeps_apart(members: [List<Size>], rivals: [List<Size>], class_of: [Size
   }
 }
 
+spec fn keeps_out(members: [List<Size>], ruled_out: [List<Size>], class_of: [Size]) -> Bool {
+  every group, classes in ruled_out {
+    every class in classes { class_of_group(members, class_of, group) != class }
+  }
+}
+
 pub spec fn class_of_group(members: [List<Size>], class_of: [Size], group: Int) -> Size? {
   class_of.get(try (try members.get(group)).first())
 }
 
-pub fn Groups.new(child_count: Size, requests: [Request]) -> Groups {
+pub fn Groups.new(child_count: Size, class_count: Size, requests: [Request]) -> Groups {
   // The groups ask for nothing that the requests don't.
   claim result.group_of.size == child_count
   claim every class_of: List<Size> {
@@ -54,7 +63,12 @@ pub fn Groups.new(child_count: Size, requests: [Request]) -> Groups {
   }
 
   (members, group_of) = gather(roots_of(child_count, requests))
-  Groups { members, group_of, rivals: rivals_of(members, group_of, requests) }
+  Groups {
+    members,
+    group_of,
+    rivals: rivals_of(members, group_of, requests),
+    ruled_out: classes_ruled_out(members, group_of, class_count, requests),
+  }
 }
 
 // For each child, the first child of their group.
@@ -76,7 +90,9 @@ fn roots_of(child_count: Size, requests: [Request]) -> List<Size> {
       }
     }
 
-    if request.need == :together { _ = joined.union(request.first, request.second) }
+    if request is :pair(pair) and pair.need == :together {
+      _ = joined.union(pair.first, pair.second)
+    }
   }
 
   spec all_joined = joined
@@ -125,8 +141,8 @@ fn rivals_of(members: [List<Size>], group_of: [Size], requests: [Request]) -> Li
 
   var rivals = List.filled(members.size, List<Size>())
   for request in requests {
-    if request.need == :apart {
-      (first, second) = (group_of[request.first], group_of[request.second])
+    if request is :pair(pair) and pair.need == :apart {
+      (first, second) = (group_of[pair.first], group_of[pair.second])
       rivals[first].push_unique(second)
       rivals[second].push_unique(first)
     }
@@ -135,8 +151,38 @@ fn rivals_of(members: [List<Size>], group_of: [Size], requests: [Request]) -> Li
   rivals
 }
 
+fn classes_ruled_out(
+  members: [List<Size>],
+  group_of: [Size],
+  class_count: Size,
+  requests: [Request],
+) -> List<List<Size>> {
+  claim result.size == members.size
+  claim every class_of: List<Size> {
+    if meets(requests, class_of) and keeps_whole(members, group_of, class_of) {
+      keeps_out(members, result, class_of)
+    }
+  }
+
+  var ruled_out = List.filled(members.size, List<Size>())
+  for request in requests {
+    :class(asked) = request else continue
+    for class in 0..class_count {
+      if not asked.allows(class) { ruled_out[group_of[asked.child]].push_unique(class) }
+    }
+  }
+
+  ruled_out
+}
+
 pub fn Groups.count(self) -> Size { @members.size }
 pub fn Groups.size_of(self, group: Size) -> Size { @members[group].size }
+pub fn Groups.allows(self, group: Size, class: Size) -> Bool { not @ruled_out[group].has(class) }
+
+// Whether any request restricts where the group goes.
+pub fn Groups.is_bound(self, group: Size) -> Bool {
+  @size_of(group) > 1 or not @rivals[group].is_empty() or not @ruled_out[group].is_empty()
+}
 
 // Whether two children have to be both together and apart.
 pub fn Groups.has_contradiction(self) -> Bool {

@@ -1,6 +1,6 @@
 // The rules that class lists have to keep. The search and the trades only propose a class for each
 // child. A proposal becomes a Placement here, or not at all, and only a Placement can be printed.
-import ./grade { Grade, Request }
+import ./grade { ClassRequest, Grade, Pair, Request }
 
 pub type Placement { pub readonly grade: Grade, pub readonly class_of: List<Size> }
   claim keeps_rules(@grade, @class_of)
@@ -18,10 +18,16 @@ pub spec fn seats_everyone(grade: Grade, class_of: [Size]) -> Bool {
 }
 
 pub spec fn meets(requests: [Request], class_of: [Size]) -> Bool {
-  every request in requests {
-    request.first < class_of.size
-      and request.second < class_of.size
-      and (class_of[request.first] == class_of[request.second]) == (request.need == :together)
+  every request in requests { meets_one(request, class_of) }
+}
+
+spec fn meets_one(request: Request, class_of: [Size]) -> Bool {
+  match request {
+    :pair(pair) => pair.first < class_of.size
+      and pair.second < class_of.size
+      and (class_of[pair.first] == class_of[pair.second]) == (pair.need == :together)
+    :class(asked) => asked.child < class_of.size
+      and asked.classes.has(class_of[asked.child]) == (asked.need == :place_in)
   }
 }
 
@@ -74,9 +80,10 @@ pub fn is_solution(grade: Grade, requests: [Request], class_of: [Size]) -> Bool 
 }
 
 fn is_met(request: Request, class_of: [Size]) -> Bool {
-  match request.need {
-    :together => class_of[request.first] == class_of[request.second]
-    :apart => class_of[request.first] != class_of[request.second]
+  match request {
+    :pair(pair) if pair.need == :together => class_of[pair.first] == class_of[pair.second]
+    :pair(pair) => class_of[pair.first] != class_of[pair.second]
+    :class(asked) => asked.allows(class_of[asked.child])
   }
 }
 
@@ -138,8 +145,8 @@ pub proof fn each_child_is_on_one_list(placement: Placement, child: Size, other_
   }
 }
 
-pub proof fn no_list_breaks_a_request(placement: Placement, request: Request, class: Size) {
-  require placement.grade.requests.has(request), class < placement.grade.classes.size
+pub proof fn no_list_breaks_a_request(placement: Placement, request: Pair, class: Size) {
+  require placement.grade.requests.has(:pair(request)), class < placement.grade.classes.size
   claim if request.need == :apart {
     not (placement.members(class).has(request.first)
       and placement.members(class).has(request.second))
@@ -148,4 +155,15 @@ pub proof fn no_list_breaks_a_request(placement: Placement, request: Request, cl
   claim if request.need == :together {
     placement.members(class).has(request.first) == placement.members(class).has(request.second)
   }
+}
+
+pub proof fn no_list_has_a_child_who_is_ruled_out(
+  placement: Placement,
+  request: ClassRequest,
+  class: Size,
+) {
+  require placement.grade.requests.has(:class(request)), class < placement.grade.classes.size
+  require placement.members(class).has(request.child)
+  claim if request.need == :place_in { request.classes.has(class) }
+  claim if request.need == :keep_out_of { not request.classes.has(class) }
 }

@@ -1,4 +1,4 @@
-import ./samples { apart, plain_grade, together, with_choices }
+import ./samples { apart, keep_out, place_in, plain_grade, together, with_choices }
 
 test "a proposal that keeps the rules becomes lists" {
   grade = plain_grade(4, [3, 2], [together(0, 2), apart(0, 1)])
@@ -14,6 +14,12 @@ test "a proposal that breaks any one rule is refused" {
   expect Placement.checked(grade, [1, 0, 1, 1]) is none  // The second class is over its limit.
   expect Placement.checked(grade, [0, 0, 0, 1]) is none  // 0 and 1 aren't apart.
   expect Placement.checked(grade, [0, 1, 1, 0]) is none  // 0 and 2 aren't together.
+}
+
+test "so is one that puts a child in a class that's ruled out" {
+  grade = plain_grade(2, [2, 2, 2], [place_in(0, [0, 2]), keep_out(1, 0)])
+  (first, second) = (each(0..3), each(0..3))
+  expect (Placement.checked(grade, [first, second]) is none) == (first == 1 or second == 0)
 }
 
 test "one chosen friend is enough, and being chosen isn't" {

@@ -3,7 +3,7 @@ import ./grade { Request }
 import ./mix
 import ./samples {
   all_apart, apart, every_placement, plain_grade, small_grade, together, two_children, with_choices,
-  with_mix,
+  with_class_requests, with_mix,
 }
 
 // No trades are made, so that they can't hide a placement that's never tried.
@@ -57,7 +57,8 @@ fn outside_range(count: Int, share: F64) -> Int {
 fn whole(number: F64) -> Int { number.round().to_int() else panic("it's small") }
 
 test "any small grade gets the best lists that there are" (seed: u32) {
-  grade = with_mix(small_grade(seed), "1 2 2 - 3 1 1", "IEP - ELL IEP")
+  mixed = with_mix(small_grade(seed), "1 2 2 - 3 1 1", "IEP - ELL IEP")
+  grade = each(mixed, with_class_requests(mixed, seed))
   best = every_placement(grade).map(class_of => rank(grade, class_of)).min() else return
   expect rank(grade, lists_for(grade).class_of) == best
 }

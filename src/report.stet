@@ -210,22 +210,46 @@ pub fn of_conflict(grade: Grade, conflict: Conflict) -> List<Text> {
 
 // A line for each request and for no other, and a promise about dropping one only if it's known.
 pub spec fn shows_conflict(lines: [Text], grade: Grade, conflict: Conflict) -> Bool {
-  children = grade.children
   lines.size == conflict.requests.size + 2
     and lines[0].starts_with("No lists are possible.")
-    and (every at, request in conflict.requests {
-      need = if request.need == :apart { "apart" } else { "together" }
-      request.first < children.size
-        and request.second < children.size
-        and lines[1 + at]
-          == "  {children[request.first].name} and {children[request.second].name} must be {need}"
-    })
+    and (every at, request in conflict.requests { states(lines[1 + at], grade, request) })
     and lines[lines.size - 1].starts_with("Dropping any one") == conflict.is_minimal
 }
 
+spec fn states(line: [u8], grade: Grade, request: Request) -> Bool {
+  children = grade.children
+  match request {
+    :pair(pair) => {
+      need = if pair.need == :apart { "apart" } else { "together" }
+      pair.first < children.size
+        and pair.second < children.size
+        and line == "  {children[pair.first].name} and {children[pair.second].name} must be {need}"
+    }
+    :class(asked) => {
+      must = if asked.need == :keep_out_of { "must not" } else { "must" }
+      asked.child < children.size
+        and line == "  {children[asked.child].name} {must} be in {any_of(grade, asked.classes)}"
+    }
+  }
+}
+
 fn request_line(grade: Grade, request: Request) -> Text {
-  (first, second) = (grade.children[request.first], grade.children[request.second])
-  "  {first.name} and {second.name} must be {request.need.name}"
+  claim states(result, grade, request)
+
+  match request {
+    :pair(pair) => {
+      (first, second) = (grade.children[pair.first], grade.children[pair.second])
+      "  {first.name} and {second.name} must be {pair.need.name}"
+    }
+    :class(asked) => {
+      must = if asked.need == :place_in { "must" } else { "must not" }
+      "  {grade.children[asked.child].name} {must} be in {any_of(grade, asked.classes)}"
+    }
+  }
+}
+
+fn any_of(grade: Grade, classes: [Size]) -> Text {
+  classes.map(class => grade.classes[class].name).join(" or ")
 }
 
 fn names(grade: Grade, children: [Size]) -> Text {

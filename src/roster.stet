@@ -2,7 +2,7 @@
 // request is a mistake, since lists that silently ignored one would look just as good.
 import csv
 import unicode
-import ./grade { Child, Need, Request }
+import ./grade { Child, Need, Pair, Request }
 import ./reading { Level }
 
 part roster_proof
@@ -152,7 +152,7 @@ fn add_pairs(edit requests: Set<Request>, need: Need, child: Size, others: [Size
 }
 
 fn pair(need: Need, child: Size, other: Size) -> Request {
-  Request { need, first: min(child, other), second: max(child, other) }
+  :pair(Pair { need, first: min(child, other), second: max(child, other) })
 }
 
 fn stop_at(mistakes: [Mistake]) {

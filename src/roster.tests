@@ -396,6 +396,9 @@ test "every pair that's written is read, and no other" (pairs: List<(Need, Pupil
     text += "\n"
   }
 
-  expected = written.map(((need, a, b)) => Request { need, first: min(a, b), second: max(a, b) })
+  expected = written.map(((need, a, b)) => {
+    Request.pair(Pair { need, first: min(a, b), second: max(a, b) })
+  })
+
   expect Set.of(read(text).requests) == Set.of(expected)
 }

@@ -50,9 +50,10 @@ spec fn is_request_for(
   child: Size,
   key: Str,
 ) -> Bool {
-  request.need == need
-    and ((request.first == child and has_key(children, request.second, key))
-      or (request.second == child and has_key(children, request.first, key)))
+  request is :pair(two)
+    and two.need == need
+    and ((two.first == child and has_key(children, two.second, key))
+      or (two.second == child and has_key(children, two.first, key)))
 }
 
 // The rows hold the sheet's cells, each under its own heading, and nothing else.
@@ -68,8 +69,9 @@ spec fn adds_nothing(roster: Roster, rows: [Row]) -> Bool {
     every friend in child.friends { is_on_row(roster.children, rows, at, :friends, friend) }
   })
     and every request in roster.requests {
-      is_on_row(roster.children, rows, request.first, column_of(request.need), request.second)
-        or is_on_row(roster.children, rows, request.second, column_of(request.need), request.first)
+      request is :pair(two)
+        and (is_on_row(roster.children, rows, two.first, column_of(two.need), two.second)
+          or is_on_row(roster.children, rows, two.second, column_of(two.need), two.first))
     }
 }
 
@@ -93,11 +95,10 @@ spec fn points_to(cell: Str, position_of: Map<Text, Size>, other: Size) -> Bool 
 }
 
 spec fn is_pair_in(rows: [Row], position_of: Map<Text, Size>, request: Request) -> Bool {
-  column = column_of(request.need)
-  (request.first < rows.size
-      and points_to(rows[request.first].cell(column), position_of, request.second))
-    or (request.second < rows.size
-      and points_to(rows[request.second].cell(column), position_of, request.first))
+  :pair(two) = request else return false
+  column = column_of(two.need)
+  (two.first < rows.size and points_to(rows[two.first].cell(column), position_of, two.second))
+    or (two.second < rows.size and points_to(rows[two.second].cell(column), position_of, two.first))
 }
 
 spec fn have_distinct_names(children: [Child]) -> Bool {

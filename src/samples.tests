@@ -1,10 +1,21 @@
 // Grades for the tests to work on.
 import random
-import ./grade { Child, Class, Grade, Request }
+import ./grade { Child, Class, ClassRequest, Grade, Pair, Request }
 import ./reading
 
-pub fn together(first: Size, second: Size) -> Request { Request { need: :together, first, second } }
-pub fn apart(first: Size, second: Size) -> Request { Request { need: :apart, first, second } }
+pub fn together(first: Size, second: Size) -> Request {
+  :pair(Pair { need: :together, first, second })
+}
+
+pub fn apart(first: Size, second: Size) -> Request { :pair(Pair { need: :apart, first, second }) }
+
+pub fn place_in(child: Size, classes: [Size]) -> Request {
+  :class(ClassRequest { need: :place_in, child, classes: copy classes })
+}
+
+pub fn keep_out(child: Size, class: Size) -> Request {
+  :class(ClassRequest { need: :keep_out_of, child, classes: [class] })
+}
 
 // A grade whose children differ only in their requests.
 pub fn plain_grade(child_count: Size, limits: [Int], requests: [Request] = []) -> Grade {
@@ -66,6 +77,25 @@ pub fn with_mix(grade: Grade, levels: Str, needs: Str) -> Grade {
   Grade { ..grade, children }
 }
 
+// The same grade, with a few class requests after its pairs.
+pub fn with_class_requests(grade: Grade, seed: Int) -> Grade {
+  var rng = random.new(seed + 1), requests = copy grade.requests
+  classes = List.filled_by(grade.classes.size, class => Size(class))
+  for _ in 0..rng.between(1, grade.children.size / 2 + 1) {
+    child = rng.below(grade.children.size)
+    named = rng.sample(classes, rng.between(1, classes.size)).sorted()
+    requests.push_unique(
+      if rng.chance(0.5) {
+        place_in(child, named)
+      } else {
+        keep_out(child, rng.below(classes.size))
+      }
+    )
+  }
+
+  Grade { ..grade, requests }
+}
+
 pub fn two_children(child_count: Size, edit rng: random.Rng) -> (Size, Size) {
   first = rng.below(child_count)
   (first, (first + 1 + rng.below(child_count - 1)) % child_count)
@@ -85,9 +115,17 @@ pub fn every_placement(grade: Grade) -> List<List<Size>> {
     partial = longer
   }
 
-  partial.filter(class_of => grade.requests.all(request => {
-    (class_of[request.first] == class_of[request.second]) == (request.need == :together)
+  partial.filter(class_of => grade.requests.all(request => match request {
+    :pair(pair) => (class_of[pair.first] == class_of[pair.second]) == (pair.need == :together)
+    :class(asked) => is_allowed_in(asked, class_of[asked.child])
   }))
+}
+
+fn is_allowed_in(asked: ClassRequest, class: Size) -> Bool {
+  match asked.need {
+    :place_in => asked.classes.any(named => named == class)
+    :keep_out_of => asked.classes.all(named => named != class)
+  }
 }
 
 // A grade of up to 14 children in up to five classes, with few seats to spare. It has enough
@@ -117,16 +155,22 @@ pub fn can_be_placed(grade: Grade) -> Bool {
   var lists = List<(Int, Int)>()
   for list in 0..=everyone {
     is_allowed = grade.requests.all(request => {
-      (first, second) = (list >> request.first & 1, list >> request.second & 1)
-      if request.need == :together { first == second } else { first + second < 2 }
+      :pair(pair) = request else return true
+      (first, second) = (list >> pair.first & 1, list >> pair.second & 1)
+      if pair.need == :together { first == second } else { first + second < 2 }
     })
 
     if is_allowed { lists.push((list, Int(u64(list).count_ones()))) }
   }
 
   var placed = Set.of([0])
-  for class in grade.classes {
-    fitting = lists.filter(((_, size)) => size <= class.limit)
+  for at, class in grade.classes {
+    var unwanted = 0
+    for request in grade.requests {
+      if request is :class(asked) and not is_allowed_in(asked, at) { unwanted |= 1 << asked.child }
+    }
+
+    fitting = lists.filter(((list, size)) => size <= class.limit and list & unwanted == 0)
     var more = Set<Int>()
     for earlier in placed {
       for (list, _) in fitting {

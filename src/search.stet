@@ -7,7 +7,9 @@
 import ./grade { Grade, Request }
 import ./groups { Groups }
 import ./placement { is_possible, meets, needs_a_seat_each, seats_everyone }
-import ./seating { Offer, Seating, can_seat, group_size, is_ascending_below, is_seating }
+import ./seating {
+  Offer, Seating, can_seat, group_size, is_ascending_below, is_ruled_out, is_seating,
+}
 
 part search_proof
 
@@ -21,7 +23,7 @@ pub fn find_classes(grade: Grade, requests: [Request], edit patience: Patience) 
   claim if result is :impossible { not is_possible(grade, requests) }
 
   child_count = grade.children.size
-  groups = Groups(child_count, requests)
+  groups = Groups(child_count, grade.classes.size, requests)
   seats = grade.classes.map(class => min(class.limit, child_count))
   if seats.sum() < child_count {
     proof needs_a_seat_each(grade, requests, seats)
@@ -53,10 +55,12 @@ type Search {
   groups: Groups,
   // The groups that some request names. The other children can take any seats that are left.
   bound: List<Size>,
-  class_of: List<Size?>,       // For each group.
-  room: List<Int>,             // The free seats in each class.
-  rivals_in: List<List<Int>>,  // How many of each group's rivals are in each class.
-  trouble: List<Int>,          // This grows whenever a group fits nowhere.
+  class_of: List<Size?>,  // For each group.
+  room: List<Int>,        // The free seats in each class.
+  // How many of each group's rivals are in each class. A class that's ruled out for the group
+  // starts with one, which never leaves.
+  rivals_in: List<List<Int>>,
+  trouble: List<Int>,  // This grows whenever a group fits nowhere.
   dead_ends: Set<Position> = Set(),
 }
   claim sizes_agree(@groups, @bound, @class_of, @room, @rivals_in)
@@ -77,8 +81,8 @@ fn Search.new(groups: Groups, seats: [Int]) -> Search {
   claim identical(result.groups, groups) and result.room == seats and result.state().is_start()
 
   var bound = List<Size>()
-  for group, rivals in groups.rivals {
-    if groups.size_of(group) > 1 or not rivals.is_empty() { bound.push(group) }
+  for group in 0..groups.count() {
+    if groups.is_bound(group) { bound.push(group) }
   }
 
   Search {
@@ -86,10 +90,12 @@ fn Search.new(groups: Groups, seats: [Int]) -> Search {
     bound,
     class_of: List.filled(groups.count(), none),
     room: copy seats,
-    rivals_in: List.filled(groups.count(), List.filled(seats.size, 0)),
+    rivals_in: List.filled_by(groups.count(), group => {
+      List.filled_by(seats.size, class => Int(not groups.allows(group, class)))
+    }),
     trouble: List.filled_by(
       groups.count(),
-      group => groups.size_of(group) + groups.rivals[group].size,
+      group => groups.size_of(group) + groups.rivals[group].size + groups.ruled_out[group].size,
     ),
   }
 }

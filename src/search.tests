@@ -3,7 +3,7 @@ import ./grade { Grade }
 import ./placement { Placement }
 import ./samples {
   all_apart, apart, can_be_placed, every_placement, plain_grade, small_grade, tight_grade, together,
-  two_children,
+  two_children, keep_out, place_in, with_class_requests,
 }
 
 type Verdict = possible | impossible | undecided
@@ -32,6 +32,24 @@ test "agrees with a plain model on larger grades that are nearly full" (seed: u3
   set_time_limit(120s)
   grade = tight_grade(seed)
   expect verdict(grade) == if can_be_placed(grade) { :possible } else { :impossible }
+}
+
+test "agrees with both models where classes are asked for" (seed: u32) {
+  set_time_limit(120s)
+  for offset in 0..20 {
+    grade = with_class_requests(small_grade(Int(seed) * 20 + offset), Int(seed) + offset)
+    expect verdict(grade) == if every_placement(grade).is_empty() { :impossible } else { :possible }
+  }
+
+  tight = with_class_requests(tight_grade(seed), seed)
+  expect verdict(tight) == if can_be_placed(tight) { :possible } else { :impossible }
+}
+
+test "two classes of one size aren't alike once a child is kept out of one" {
+  requests = [apart(0, 1), apart(0, 2), apart(0, 3), keep_out(1, each(0, 1))]
+  expect verdict(plain_grade(4, [3, 3], requests)) == :possible
+  expect verdict(plain_grade(4, [3, 3], requests + [place_in(2, [0]), place_in(3, [1])]))
+    == :impossible
 }
 
 test "about half of those grades are possible" {

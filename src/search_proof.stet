@@ -55,8 +55,8 @@ spec fn State.is_open(self) -> Bool { can_seat(@groups, @waiting(), @offers()) }
 spec fn State.is_start(self) -> Bool {
   is_ascending_below(@bound, @groups.members.size)
     and (every class in @class_of { class is none })
-    and every row in @rivals_in {
-      every count in row { count == 0 }
+    and every group, row in @rivals_in {
+      every class, count in row { count == 0 or is_ruled_out(@groups, group, class) }
     }
 }
 

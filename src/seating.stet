@@ -4,7 +4,7 @@ import ./grade { Grade, Request }
 import ./groups { Groups, class_of_group }
 import ./placement { is_possible, meets, seats_everyone }
 
-// What a class has to offer: its free seats, and the groups that have a rival in it.
+// What a class has to offer: its free seats, and the groups that can't join it.
 pub spec data Offer { room: Int, barred: List<Size> }
 
 // A class for each group. Only those of the waiting groups matter.
@@ -20,6 +20,10 @@ pub spec fn group_size(groups: Groups, group: Int) -> Int {
 
 pub spec fn are_rivals(groups: Groups, group: Int, other: Size) -> Bool {
   0 <= group < groups.rivals.size and groups.rivals[group].has(other)
+}
+
+pub spec fn is_ruled_out(groups: Groups, group: Int, class: Int) -> Bool {
+  0 <= group < groups.ruled_out.size and any other in groups.ruled_out[group] { other == class }
 }
 
 // How many children these groups bring to a class.
@@ -141,7 +145,8 @@ pub proof fn placement_gives_seating(
   require is_ascending_below(waiting, groups.members.size)
   require offers.size == grade.classes.size
   require every class, offer in offers {
-    offer.barred.size == 0 and offer.room >= min(grade.classes[class].limit, grade.children.size)
+    offer.room >= min(grade.classes[class].limit, grade.children.size)
+      and every group in offer.barred { is_ruled_out(groups, group, class) }
   }
 
   claim can_seat(groups, waiting, offers)
