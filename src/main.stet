@@ -69,9 +69,10 @@ fn main() -> u8 {
 fn read_grade(options: Options) -> Grade {
   claim if succeeds {
     any io.read_text(path, _) returned text {
-      any roster.read(given) returned sheet {
+      any roster.read(given, known) returned sheet {
         identical(path, options.file.path())
           and given == text
+          and known == result.classes
           and result.children == sheet.children
           and result.requests == sheet.requests
       }
@@ -83,7 +84,7 @@ fn read_grade(options: Options) -> Grade {
   }
 
   next_year = classes.read(options.classes)
-  sheet = roster.read(io.read_text(options.file.path()))
+  sheet = roster.read(io.read_text(options.file.path()), next_year)
   Grade { children: sheet.children, requests: sheet.requests, classes: next_year }
 }
 

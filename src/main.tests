@@ -392,3 +392,72 @@ test "a reader that goes away ends the tool with 141" with scenarios {
     expect process.wait_for_exit(1m) == 141
   })
 }
+
+test "a class request is kept, though it costs a friend" with scenarios {
+  text = """
+    name,reading,support,friends,Place In,keep out of
+    Ava,low,IEP,Ben,mr ray,
+    Ben,high,,Ava; Cal,,Mr Ray
+    Cal,low,,Ben,,
+    Dee,high,,Eve,,
+    Eve,low,,Dee,,
+    Fay,high,,Cal,,
+    """
+  expected = """
+    Ms Ito: 3 children, limit 3
+      Name  Reading  Support  Chosen friends here
+      Ben   high              Cal
+      Cal   low               Ben
+      Fay   high              Cal
+
+    Mr Ray: 3 children, limit 3
+      Name  Reading  Support  Chosen friends here
+      Ava   low      IEP
+      Dee   high              Eve
+      Eve   low               Dee
+
+    Balance
+                    Ms Ito  Mr Ray  Total
+      Children           3       3      6
+      Reading low        1       2      3
+      Reading high       2       1      3
+      Support: IEP       0       1      1
+
+    Placed without a chosen friend: 1 of the 6 who chose
+      Ava (Mr Ray) chose Ben (Ms Ito)
+    """
+  with_file(text, () => {
+    expect run_command("grade.csv 'Ms Ito=3' 'Mr Ray=3'")
+      == CommandResult { stdout: expected + "\n" }
+  })
+}
+
+test "a conflict shows class requests after its pairs" with scenarios {
+  text = """
+    name,together,place in,keep out of
+    Ava,,Mr Ray; Ms Ito,
+    Ben,Ava,,Mr Ray; Ms Ito
+    Cal,,Class 3,
+    Dee,,,
+    """
+  expected = """
+    No lists are possible. With 3 classes of at most 3, 3, 3, these requests conflict:
+      Ava and Ben must be together
+      Ava must be in Ms Ito or Mr Ray
+      Ben must not be in Ms Ito
+      Ben must not be in Mr Ray
+    Dropping any one of them ends this conflict, though there may be others.
+    """
+  with_file(text, () => {
+    expect run_command("grade.csv 'Ms Ito=3' 'Mr Ray=3' 3")
+      == CommandResult { exit_code: 1, stdout: expected + "\n" }
+  })
+}
+
+test "an unknown class stops the run" with scenarios {
+  with_file("name,keep out of\nAva,\nBen,Ms Itto\nCal,\n", () => {
+    expect run_command("grade.csv 'Ms Ito=2' 'Mr Ray=2'") == refusal(
+      `classlists: row 3: "Ms Itto", under keep out of, isn't one of the classes: Ms Ito; Mr Ray`
+    )
+  })
+}

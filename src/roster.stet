@@ -2,7 +2,7 @@
 // request is a mistake, since lists that silently ignored one would look just as good.
 import csv
 import unicode
-import ./grade { Child, Need, Pair, Request }
+import ./grade { Child, Class, ClassNeed, ClassRequest, Need, Pair, Request }
 import ./reading { Level }
 
 part roster_proof
@@ -13,13 +13,22 @@ pub data Roster { children: List<Child>, requests: List<Request> }
 pub data Mistake { row: Int, message: Text }
 pub data Mistakes { all: List<Mistake> }
 
-type Column = name | reading | support | friends | together | apart | notes
+table Column  | heading: Str {
+  name        | "name"
+  reading     | "reading"
+  support     | "support"
+  friends     | "friends"
+  together    | "together"
+  apart       | "apart"
+  place_in    | "place in"
+  keep_out_of | "keep out of"
+  notes       | "notes"
+}
 
-// A row that's swallowed by a cell of names keeps its commas, so it shows up as a name that isn't
-// in the name column. Semicolons and tabs don't stay in a name, so there it could pass for a
-// request.
+// A row that's swallowed by a cell of names keeps its commas, so it shows up as an unknown child or
+// class. Semicolons and tabs don't stay in a name, so there it could pass for a request.
 fn Column.exposes_swallowed_rows(self, separator: csv.Separator) -> Bool {
-  separator == ',' and self is :friends | :together | :apart
+  separator == ',' and self is :friends | :together | :apart | :place_in | :keep_out_of
 }
 
 type Row { number: Int, cells: Map<Column, Text> }
@@ -31,16 +40,16 @@ data Sheet { separator: csv.Separator, headings: Record, records: List<Record> }
 data Record { number: Int, cells: List<Text> }
 
 // Fails with as many mistakes as it can find, so that they can be mended in one go.
-pub fn read(text: Str) -> Roster {
+pub fn read(text: Str, classes: [Class] = []) -> Roster {
   claim if succeeds {
-    split_into_cells(text) returns sheet and accounts_for(result, sheet)
+    split_into_cells(text) returns sheet and accounts_for(result, classes, sheet)
   }
 
   claim if succeeds {
     split_into_cells(text) returns sheet
       and read_rows(sheet) returns rows
       and are_rows_of(sheet, rows)
-      and adds_nothing(result, rows)
+      and adds_nothing(result, classes, rows)
   }
 
   claim if succeeds { have_distinct_names(result.children) }
@@ -48,30 +57,32 @@ pub fn read(text: Str) -> Roster {
     every child in result.children { not is_heading(child.name) }
   }
 
-  from_rows(read_rows(split_into_cells(text)))
+  from_rows(read_rows(split_into_cells(text)), classes)
 }
 
-fn from_rows(rows: [Row]) -> Roster {
+fn from_rows(rows: [Row], classes: [Class]) -> Roster {
   claim if succeeds {
     result.children.size == rows.size and every child, row in rows {
-      every column: Column { has_read(result, child, column, row.cell(column)) }
+      every column: Column { has_read(result, classes, child, column, row.cell(column)) }
     }
   }
 
-  claim if succeeds { adds_nothing(result, rows) }
+  claim if succeeds { adds_nothing(result, classes, rows) }
   claim if succeeds { have_distinct_names(result.children) }
 
   var mistakes = List<Mistake>()
   position_of = index_names(rows, edit mistakes)
   children = read_children(rows, position_of, edit mistakes)
-  requests = read_requests(rows, position_of, edit mistakes)
+  pairs = read_pairs(rows, position_of, edit mistakes)
+  class_requests = read_class_requests(rows, classes, edit mistakes)
   stop_at(mistakes)
 
-  roster = Roster { children, requests: requests.keys() }
+  spec asked = class_requests
+  roster = Roster { children, requests: pairs.keys() + class_requests }
   prove every child, row in rows {
-    every column: Column { has_read(roster, child, column, row.cell(column)) }
+    every column: Column { has_read(roster, classes, child, column, row.cell(column)) }
   } by {
-    row_is_read(roster, row, child, position_of, requests)
+    row_is_read(roster, classes, row, child, position_of, pairs, asked)
   }
 
   roster
@@ -108,7 +119,7 @@ fn read_children(
 }
 
 // It's a set, since a pair is often written on both children's rows.
-fn read_requests(
+fn read_pairs(
   rows: [Row],
   position_of: Map<Text, Size>,
   edit mistakes: List<Mistake>,
@@ -153,6 +164,96 @@ fn add_pairs(edit requests: Set<Request>, need: Need, child: Size, others: [Size
 
 fn pair(need: Need, child: Size, other: Size) -> Request {
   :pair(Pair { need, first: min(child, other), second: max(child, other) })
+}
+
+// They're in the order that a conflict shows them in.
+fn read_class_requests(
+  rows: [Row],
+  classes: [Class],
+  edit mistakes: List<Mistake>,
+) -> List<Request> {
+  claim mistakes.size >= old mistakes.size
+  claim if mistakes.is_empty() {
+    every child, row in rows { has_class_requests_of(result, classes, child, row) }
+  }
+
+  claim every request in result {
+    request is :class(asked) and is_asked_in(rows, classes, asked)
+  }
+
+  var requests = List<Request>()
+  for child, row in rows {
+    requests += class_requests_on(row, child, classes, edit mistakes)
+  }
+
+  requests
+}
+
+fn class_requests_on(
+  row: Row,
+  child: Size,
+  classes: [Class],
+  edit mistakes: List<Mistake>,
+) -> List<Request> {
+  claim mistakes.size >= old mistakes.size
+  claim if mistakes.is_empty() { has_class_requests_of(result, classes, child, row) }
+  claim every request in result {
+    request is :class(asked) and asked.child == child and is_asked_on(row, classes, asked)
+  }
+
+  var requests = List<Request>()
+  wanted = classes_named(row, :place_in, classes, edit mistakes)
+  if not wanted.is_empty() {
+    requests.push(:class(ClassRequest { need: :place_in, child, classes: wanted }))
+  }
+
+  for class in classes_named(row, :keep_out_of, classes, edit mistakes) {
+    requests.push(:class(ClassRequest { need: :keep_out_of, child, classes: [class] }))
+  }
+
+  requests
+}
+
+// The classes that a cell names, in the command line's order.
+fn classes_named(
+  row: Row,
+  column: Column,
+  classes: [Class],
+  edit mistakes: List<Mistake>,
+) -> List<Size> {
+  claim mistakes.size >= old mistakes.size
+  claim if mistakes.is_empty() { has_every_class(result, classes, row.cell(column)) }
+  claim every class in result { names_class(row.cell(column), classes, class) }
+
+  var named = List<Size>()
+  for name in names_in(row.cell(column)) {
+    if class_called(name, row, column, classes, edit mistakes) is some(class) {
+      named.push_unique(class)
+    }
+  }
+
+  named.sorted()
+}
+
+fn class_called(
+  name: Str,
+  row: Row,
+  column: Column,
+  classes: [Class],
+  edit mistakes: List<Mistake>,
+) -> Size? {
+  claim mistakes.size == old mistakes.size + Int(result is none)
+  claim if result is some(class) { is_called(classes, class, name) }
+
+  key = key_of(name)
+  found = classes.find_where(class => key_of(class.name) == key)
+  if found is none {
+    known = classes.map(class => class.name).join("; ")
+    message = "\"{name}\", under {column.heading}, isn't one of the classes: {known}"
+    mistakes.push(Mistake { row: row.number, message })
+  }
+
+  found
 }
 
 fn stop_at(mistakes: [Mistake]) {
@@ -232,11 +333,11 @@ fn read_row(
       row.cells[column] = cell
       if not column.exposes_swallowed_rows(separator)
           and may_hide_rows(cell, separator, at, columns.size) {
-        message = "the cell under {column.name} seems to run on into the rows below"
+        message = "the cell under {column.heading} seems to run on into the rows below"
           + "; remove any stray \" or ditto mark, or put the cell's text on one line"
         mistakes.push(Mistake { row: row.number, message })
       } else if column != :notes and items_in(cell, need_separators).any(item => is_ditto(item)) {
-        message = "the cell under {column.name} has a ditto mark; write out what it stands for"
+        message = "the cell under {column.heading} has a ditto mark; write out what it stands for"
         mistakes.push(Mistake { row: row.number, message })
       }
     } else if not tidy(cell).is_empty() {
@@ -315,7 +416,11 @@ fn next_filled_row(edit reader: csv.Reader) -> Bool {
   }
 }
 
-fn column_for(heading: Str) -> Column? { Column.from_name(key_of(heading)) }
+fn column_for(heading: Str) -> Column? {
+  key = key_of(heading)
+  Column.all.first_where(column => column.heading == key)
+}
+
 fn is_heading(text: Str) -> Bool { column_for(text) is not none }
 
 // Gives none for a column with a blank heading, which spreadsheets often leave at the right.
@@ -331,11 +436,11 @@ fn read_headings(headings: Record) -> List<Column?> {
 
     column = column_for(heading)
     if column is none and not tidy(heading).is_empty() {
-      known = Column.all.map(each => each.name).join(", ")
+      known = Column.all.map(each => each.heading).join(", ")
       message = "\"{tidy(heading)}\" isn't one of the headings: {known}"
       mistakes.push(Mistake { row, message })
     } else if column is some(known) and columns.has(column) {
-      mistakes.push(Mistake { row, message: "there are two \"{known.name}\" columns" })
+      mistakes.push(Mistake { row, message: "there are two \"{known.heading}\" columns" })
     }
 
     columns.push(column)
@@ -440,7 +545,7 @@ fn children_named(
 
     mistakes.push(Mistake {
       row: row.number,
-      message: "\"{name}\", under {column.name}, {problem}",
+      message: "\"{name}\", under {column.heading}, {problem}",
     })
   }
 

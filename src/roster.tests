@@ -1,8 +1,12 @@
 import random
-import ./samples { apart, together }
+import ./samples { apart, keep_out, place_in, together }
+
+fn three_classes() -> List<Class> {
+  ["Ms Ito", "Ray, Mr", "Class 3"].map(name => Class { name, limit: 9 })
+}
 
 fn mistakes_in(text: Str) -> List<Text> {
-  _ = read(text) catch e {
+  _ = read(text, three_classes()) catch e {
     return e.all.map(mistake => "{mistake.row}: {mistake.message}")
   }
 
@@ -167,7 +171,9 @@ test "a misspelled heading is refused, since its requests would be lost" {
 // Some of the headings in any order, with name among them, and perhaps a blank one.
 fn some_headings(edit rng: random.Rng) -> List<Text> {
   var headings: List<Text> = ["name"]
-  for other in ["reading", "support", "friends", "together", "apart", "notes", ""] {
+  for other in [
+    "reading", "support", "friends", "together", "apart", "place in", "keep out of", "notes", "",
+  ] {
     if rng.chance(0.4) { headings.push(other) }
   }
 
@@ -195,7 +201,7 @@ test "a pasted sheet is refused at its headings, whatever columns the two have" 
 }
 
 test "any heading is refused as a name, whatever else is on its row" (seed: u32) {
-  name = retyped(each(Column.all).name, seed)
+  name = retyped(each(Column.all).heading, seed)
   rest = each("", ",", ",IEP", ",\"\"\"\"", ",IEP,more")
   expect mistakes_in("name,support\nAnn,\n{name}{rest}\n").map(mistake => "{mistake.cut(';').0}")
     == ["3: it seems to repeat the headings"]
@@ -275,7 +281,7 @@ test "ditto marks under apart don't swallow a child who shares a name with anoth
 }
 
 fn is_refused_or_has(text: Str, child_count: Size) -> Bool {
-  roster = read(text) catch _ { return true }
+  roster = read(text, three_classes()) catch _ { return true }
   roster.children.size == child_count
 }
 
@@ -285,7 +291,7 @@ type TypedRows = List<(Typed, Typed?)> where 2 <= it.size <= 4
 
 test "two stray quotes never cost a row, whatever the rows hold" (rows: TypedRows) {
   separator = each(",", ";", "\t")
-  heading = each(Column.all.filter(column => column != :name)).name
+  heading = each(Column.all.filter(column => column != :name)).heading
   names = ["Ava", "Bo", "Cy"]
   for name_column in 0..2 {
     var sheet: List<List<Text>> = [["name", heading]]
@@ -401,4 +407,32 @@ test "every pair that's written is read, and no other" (pairs: List<(Need, Pupil
   })
 
   expect Set.of(read(text).requests) == Set.of(expected)
+}
+
+test "class requests follow the pairs, row by row, with classes in the command line's order" {
+  text = """
+    keep out of,name,Place  In,apart
+    class 3; MS ITO; Class 3,Ann,"Class 3
+    ray,  mr",
+    ,Bo,ms ito; Ms Ito,Ann
+    """
+  expect read(text, three_classes()).requests
+    == [apart(0, 1), place_in(0, [1, 2]), keep_out(0, 0), keep_out(0, 2), place_in(1, [0])]
+}
+
+test "an unknown class is a mistake in its row" {
+  heading = each("place in", "keep out of")
+  class = each("Ms Itto", "Class 1", "none", "Bo")
+  expect mistakes_in("name,{heading}\nAnn,Ms Ito; {class}\nBo,\n")
+    == ["2: \"{class}\", under {heading}, isn't one of the classes: Ms Ito; Ray, Mr; Class 3"]
+}
+
+test "ditto marks in a class request don't swallow a child" {
+  separator = each(",", ";", "\t")
+  text = "name,{each("place in", "keep out of")}\nAnn,Ms Ito\nBo,\"\nMs Ito,\"\n"
+  expect mistakes_in(text.replace(",", separator))[0].starts_with("3: ")
+}
+
+test "a row with a heading for its note is still a child" {
+  expect read("name,notes\ncomments,name\n").children == [Child { name: "comments" }]
 }

@@ -4,18 +4,18 @@ part of roster
 
 // Nothing in the sheet is passed over. Each row is a child, and each cell is under a known heading
 // and is read, or else is blank.
-spec fn accounts_for(roster: Roster, sheet: Sheet) -> Bool {
+spec fn accounts_for(roster: Roster, classes: [Class], sheet: Sheet) -> Bool {
   roster.children.size == sheet.records.size and every child, record in sheet.records {
     record.cells.size == sheet.headings.cells.size and every at, cell in record.cells {
       match column_for(sheet.headings.cells[at]) {
-        some(column) => has_read(roster, child, column, cell)
+        some(column) => has_read(roster, classes, child, column, cell)
         none => tidy(cell) == ""
       }
     }
   }
 }
 
-spec fn has_read(roster: Roster, child: Size, column: Column, cell: Str) -> Bool {
+spec fn has_read(roster: Roster, classes: [Class], child: Size, column: Column, cell: Str) -> Bool {
   require child < roster.children.size
 
   match column {
@@ -27,6 +27,8 @@ spec fn has_read(roster: Roster, child: Size, column: Column, cell: Str) -> Bool
     }
     :together => has_requests(roster.children, roster.requests, :together, child, cell)
     :apart => has_requests(roster.children, roster.requests, :apart, child, cell)
+    :place_in => has_place_in(roster.requests, classes, child, cell)
+    :keep_out_of => has_keep_outs(roster.requests, classes, child, cell)
     :reading | :support | :notes => true
   }
 }
@@ -63,15 +65,18 @@ spec fn are_rows_of(sheet: Sheet, rows: [Row]) -> Bool {
   }
 }
 
-// Each friend is named on that child's row, and each request on the row of one of its pair.
-spec fn adds_nothing(roster: Roster, rows: [Row]) -> Bool {
+// Each friend is named on that child's row, each pair on one of their rows, and each class request
+// on its child's.
+spec fn adds_nothing(roster: Roster, classes: [Class], rows: [Row]) -> Bool {
   (every at, child in roster.children {
     every friend in child.friends { is_on_row(roster.children, rows, at, :friends, friend) }
   })
     and every request in roster.requests {
-      request is :pair(two)
-        and (is_on_row(roster.children, rows, two.first, column_of(two.need), two.second)
-          or is_on_row(roster.children, rows, two.second, column_of(two.need), two.first))
+      match request {
+        :pair(two) => is_on_row(roster.children, rows, two.first, column_of(two.need), two.second)
+          or is_on_row(roster.children, rows, two.second, column_of(two.need), two.first)
+        :class(asked) => is_asked_in(rows, classes, asked)
+      }
     }
 }
 
@@ -150,19 +155,23 @@ spec fn has_pairs_of(
 
 proof fn row_is_read(
   roster: Roster,
+  classes: [Class],
   row: Row,
   child: Size,
   position_of: Map<Text, Size>,
   requests: Set<Request>,
+  class_requests: [Request],
 ) {
   require child < roster.children.size, is_child_of(row, position_of, roster.children[child])
   require has_pairs_of(row, child, position_of, requests)
   require every request in requests { roster.requests.has(request) }
+  require has_class_requests_of(class_requests, classes, child, row)
+  require every request in class_requests { roster.requests.has(request) }
   require every key, at in position_of { has_key(roster.children, at, key) }
-  claim every column: Column { has_read(roster, child, column, row.cell(column)) }
+  claim every column: Column { has_read(roster, classes, child, column, row.cell(column)) }
 
-  prove has_read(roster, child, :friends, row.cell(:friends))
-  prove has_read(roster, child, :together, row.cell(:together))
+  prove has_read(roster, classes, child, :friends, row.cell(:friends))
+  prove has_read(roster, classes, child, :together, row.cell(:together))
 }
 
 spec fn is_filed(record: Record, columns: [Column?], row: Row) -> Bool {
@@ -180,4 +189,64 @@ spec fn are_distinct(columns: [Column?]) -> Bool {
 spec fn is_index_of(rows: [Row], position_of: Map<Text, Size>) -> Bool {
   (every key, at in position_of { at < rows.size and key_of(tidy(rows[at].cell(:name))) == key })
     and every at, row in rows { position_of.get(key_of(tidy(row.cell(:name)))) == at }
+}
+
+// Class requests
+
+spec fn has_class_requests_of(
+  requests: [Request],
+  classes: [Class],
+  child: Size,
+  row: Row,
+) -> Bool {
+  has_place_in(requests, classes, child, row.cell(:place_in))
+    and has_keep_outs(requests, classes, child, row.cell(:keep_out_of))
+}
+
+// One request has all of the cell's classes.
+spec fn has_place_in(requests: [Request], classes: [Class], child: Size, cell: Str) -> Bool {
+  names_in(cell).size == 0 or any request in requests {
+    request is :class(asked)
+      and asked.need == :place_in
+      and asked.child == child
+      and has_every_class(asked.classes, classes, cell)
+  }
+}
+
+// Each of the cell's classes has a request of its own.
+spec fn has_keep_outs(requests: [Request], classes: [Class], child: Size, cell: Str) -> Bool {
+  every name in names_in(cell) {
+    any request in requests { is_keep_out(request, classes, child, name) }
+  }
+}
+
+spec fn is_keep_out(request: Request, classes: [Class], child: Size, name: Str) -> Bool {
+  request is :class(asked)
+    and asked.need == :keep_out_of
+    and asked.child == child
+    and asked.classes.size == 1
+    and is_called(classes, asked.classes[0], name)
+}
+
+spec fn is_asked_in(rows: [Row], classes: [Class], asked: ClassRequest) -> Bool {
+  asked.child < rows.size and is_asked_on(rows[asked.child], classes, asked)
+}
+
+spec fn is_asked_on(row: Row, classes: [Class], asked: ClassRequest) -> Bool {
+  cell = row.cell(if asked.need == :place_in { :place_in } else { :keep_out_of })
+  asked.classes.size > 0 and every class in asked.classes { names_class(cell, classes, class) }
+}
+
+spec fn has_every_class(named: [Size], classes: [Class], cell: Str) -> Bool {
+  every name in names_in(cell) {
+    any class in named { is_called(classes, class, name) }
+  }
+}
+
+spec fn names_class(cell: Str, classes: [Class], class: Size) -> Bool {
+  any name in names_in(cell) { is_called(classes, class, name) }
+}
+
+spec fn is_called(classes: [Class], class: Size, name: Str) -> Bool {
+  class < classes.size and key_of(classes[class].name) == key_of(name)
 }
