@@ -179,9 +179,11 @@ pub fn Groups.count(self) -> Size { @members.size }
 pub fn Groups.size_of(self, group: Size) -> Size { @members[group].size }
 pub fn Groups.allows(self, group: Size, class: Size) -> Bool { not @ruled_out[group].has(class) }
 
+pub fn Groups.has_class_request(self, group: Size) -> Bool { not @ruled_out[group].is_empty() }
+
 // Whether any request restricts where the group goes.
 pub fn Groups.is_bound(self, group: Size) -> Bool {
-  @size_of(group) > 1 or not @rivals[group].is_empty() or not @ruled_out[group].is_empty()
+  @size_of(group) > 1 or not @rivals[group].is_empty() or @has_class_request(group)
 }
 
 // Whether two children have to be both together and apart.

@@ -4,6 +4,7 @@
 // This is graph coloring and bin packing at once, so it can take exponential time. It's a
 // backtracking search that places the group with the fewest choices first, and remembers its dead
 // ends. From time to time it starts again, from the groups that have given it the most trouble.
+import graph
 import ./grade { Grade, Request }
 import ./groups { Groups }
 import ./placement { is_possible, meets, needs_a_seat_each, seats_everyone }
@@ -33,13 +34,16 @@ pub fn find_classes(grade: Grade, requests: [Request], edit patience: Patience) 
   if groups.has_contradiction() { return :impossible }
 
   var search = Search(groups, seats), allowance = 100
-  spec start = search.state()
+  spec empty = search.state()
   prove every class_of: List<Size> {
-    if seats_everyone(grade, class_of) and meets(requests, class_of) { start.is_open() }
+    if seats_everyone(grade, class_of) and meets(requests, class_of) { empty.is_open() }
   } by {
-    placement_opens_start(grade, start, class_of)
+    placement_opens_start(grade, empty, class_of)
   }
 
+  if not search.place_forced() { return :impossible }
+
+  spec start = search.state()
   loop {
     // An attempt that gives up takes every group back, so the next one has the whole problem.
     invariant identical(search.state(), start)
@@ -62,6 +66,7 @@ type Search {
   rivals_in: List<List<Int>>,
   trouble: List<Int>,  // This grows whenever a group fits nowhere.
   dead_ends: Set<Position> = Set(),
+  forced: Size = 0,  // How many groups were placed before the search began.
 }
   claim sizes_agree(@groups, @bound, @class_of, @room, @rivals_in)
   claim every position in @dead_ends { not position.is_open(@groups) }
@@ -98,6 +103,36 @@ fn Search.new(groups: Groups, seats: [Int]) -> Search {
       group => groups.size_of(group) + groups.rivals[group].size + groups.ruled_out[group].size,
     ),
   }
+}
+
+// Places each group whose class requests leave it just one class, and returns false if they leave
+// one with none. Such groups may be nearly the whole grade, and needn't ever be taken back.
+fn Search.place_forced(edit self) -> Bool {
+  claim if (old self).state().is_open() { result and @state().is_open() }
+
+  for at in 0..@bound.size {
+    invariant if (old self).state().is_open() { @state().is_open() }
+
+    group = @bound[at]
+    if not @groups.has_class_request(group) or @class_of[group] is not none { continue }
+    choices = @classes_that_fit(group)
+    proof few_choices_decide(@state(), group, choices)
+    if choices.is_empty() { return false }
+    if choices.size == 1 {
+      @place(group, choices[0])
+      @forced += 1
+    }
+  }
+
+  true
+}
+
+fn Search.classes_that_fit(self, group: Size) -> List<Size> {
+  claim every class: Size {
+    if class < @room.size and @state().fits(group, class) { result.has(class) }
+  }
+
+  List.filled_by(@room.size, class => Size(class)).filter(class => @fits(group, class))
 }
 
 // Searches from the start, and is undecided once it has gone back more than `allowance` times.
@@ -153,7 +188,7 @@ fn Search.remember_dead_end(edit self) {
 }
 
 // A rough measure of both the memory that a position takes and the work of looking at one.
-fn Search.position_size(self) -> Int { @bound.size * @room.size }
+fn Search.position_size(self) -> Int { (@bound.size - @forced) * @room.size }
 
 // Chooses the group to place next, and the classes that are worth trying for it, roomiest first.
 fn Search.next_step(edit self, position: Position) -> Step {
@@ -162,7 +197,9 @@ fn Search.next_step(edit self, position: Position) -> Step {
 
   group = position.waiting.min_by(waiting => F64(@choice_count(waiting)) / F64(@trouble[waiting]))
     else panic("some group is waiting")
-  is_hopeless = @dead_ends.has(position) or not @may_seat(position.waiting)
+  is_hopeless = @dead_ends.has(position)
+    or not @may_seat(position.waiting)
+    or @is_oversubscribed(position.waiting)
   untried = if is_hopeless { List<Size>() } else { @unlike_classes(group, position.waiting) }
   if @choice_count(group) == 0 { @trouble[group] += 1 }
   Step { group, untried: untried.sorted_by(class => -@room[class]) }
@@ -235,6 +272,68 @@ fn Search.places_for(self, large: [Size], size: Size) -> Int {
   }
 
   places
+}
+
+// Whether class requests confine more children to some of the classes than those have seats for.
+fn Search.is_oversubscribed(self, waiting: [Size]) -> Bool {
+  proved require waiting == @state().waiting()
+  claim if result { not @state().is_open() }
+
+  asking = waiting.filter(group => @groups.has_class_request(group))
+  if asking.is_empty() { return false }
+
+  popular = @most_wanted_classes(asking)
+  confined = waiting.filter(group => @is_confined_to(popular, group))
+  proof confined_groups_need_room(@state(), popular, confined, @room.size)
+  confined.sum(group => @groups.size_of(group)) > @seats_in(popular)
+}
+
+fn Search.is_confined_to(self, classes: [Size], group: Size) -> Bool {
+  claim result == @state().is_confined_to(classes, group)
+
+  for class in 0..@room.size {
+    if @fits(group, class) and not classes.has(class) { return false }
+  }
+
+  true
+}
+
+fn Search.seats_in(self, classes: [Size]) -> Int {
+  claim result == @state().seats_before(@room.size, classes)
+
+  var seats = 0
+  for class, room in @room {
+    invariant seats == @state().seats_before(class, classes)
+
+    if classes.has(class) { seats += room }
+  }
+
+  seats
+}
+
+// The classes that are short of seats, if any are. Children flow from their groups to the classes
+// that fit them, and these are the classes that one who's left over could be sent on to.
+fn Search.most_wanted_classes(self, asking: [Size]) -> List<Size> {
+  (source, sink) = (@room.size, @room.size + 1)  // The classes come first, and the groups last.
+  var edges = List<(Int, Int)>(), capacities = List<u32>()
+  for class, room in @room {
+    edges.push((class, sink))
+    capacities.push(u32(room))
+  }
+
+  for at, group in asking {
+    node = sink + 1 + at
+    edges.push((source, node))
+    capacities.push(u32(@groups.size_of(group)))
+    for class in @classes_that_fit(group) {
+      edges.push((node, class))
+      capacities.push(u32.max_value())
+    }
+  }
+
+  network = graph.Network.from_edges(sink + 1 + asking.size, edges) else panic("each end is a node")
+  flow = network.max_flow(source, sink, capacities)
+  List.filled_by(@room.size, class => Size(class)).filter(class => flow.is_source_side[class])
 }
 
 fn Search.outlook(self, class: Size, waiting: [Size]) -> Outlook {

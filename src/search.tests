@@ -113,3 +113,18 @@ test "running out of patience isn't called impossible" {
   expect verdict(knot, left: 1) == :undecided
   expect verdict(knot) == :impossible
 }
+
+// The first 76 children each need one of two classes out of the first three, and the others have
+// separations, which give the search many choices that make no difference.
+test "more children than seats in the classes that they ask for" {
+  var requests = List.filled_by(76, child => place_in(child, [child % 3, (child + 1) % 3]))
+  requests += List.filled_by(40, at => apart(76 + at, 77 + at))
+  expect verdict(plain_grade(120, [25, 25, 25, 25, 25], requests)) == :impossible
+  expect verdict(plain_grade(120, [25, 26, 25, 25, 25], requests)) == :possible
+}
+
+test "children who have just one class take no patience" {
+  requests = all_apart(0, 4) + List.filled_by(400, at => place_in(4 + at, [at % 4]))
+  expect verdict(plain_grade(404, [101, 101, 101, 101], requests), left: 0) == :possible
+  expect verdict(plain_grade(404, [102, 102, 101, 99], requests), left: 0) == :impossible
+}

@@ -146,6 +146,48 @@ proof fn places_are_limited(state: State, chosen: Seating, large: [Size], size: 
   }
 }
 
+// Class requests
+
+proof fn few_choices_decide(state: State, group: Size, choices: [Size]) {
+  require state.waiting().has(group)
+  require every class: Size {
+    if class < state.room.size and state.fits(group, class) { choices.has(class) }
+  }
+
+  claim if state.is_open() { choices.size > 0 }
+  claim if state.is_open() and choices.size == 1 { state.placed(group, choices[0]).is_open() }
+
+  prove every chosen: Seating {
+    if state.is_seating(chosen) {
+      choices.size > 0 and (choices.size > 1 or state.placed(group, choices[0]).is_open())
+    }
+  } by {
+    seated_group_fits(state, chosen, group)
+    if choices.size == 1 { seating_survives_placing(state, chosen, group, choices[0]) }
+  }
+}
+
+spec fn State.is_confined_to(self, classes: [Size], group: Size) -> Bool {
+  every class in 0..@room.size {
+    if @fits(group, class) { classes.has(class) }
+  }
+}
+
+spec fn State.seats_before(self, end: Int, classes: [Size]) -> Int {
+  require end <= @room.size
+
+  if end <= 0 { return 0 }
+  @seats_before(end - 1, classes) + if classes.has(end - 1) { @room[end - 1] } else { 0 }
+}
+
+proof fn confined_groups_need_room(state: State, classes: [Size], confined: [Size], end: Int) {
+  require confined == state.waiting().filter(group => state.is_confined_to(classes, group))
+  require end == state.room.size
+  claim if state.is_open() {
+    confined.sum(group => group_size(state.groups, group)) <= state.seats_before(end, classes)
+  }
+}
+
 // Placing and removing a group
 
 spec fn added(counts: [Int], at: Int, change: Int) -> [Int] {
