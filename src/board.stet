@@ -44,12 +44,14 @@ data Card {
 
 fn Card.lacks_friend(self) -> Bool { @friends_here == 0 and not @friends.is_empty() }
 
-// Where a group is in `groups_in`.
-data Spot { class: Size, at: Size }
+// A group's class, and where it is in `groups_in`, unless it can't move.
+data Spot { class: Size, at: Size? }
 
 pub type Board {
   pub readonly groups: Groups,
-  pub readonly groups_in: List<List<Size>>,  // For each class, in no order.
+  // For each class, its groups that can move, in no order. One can't if its class requests leave it
+  // no other class.
+  pub readonly groups_in: List<List<Size>>,
   pub readonly score: Score,
   spots: List<Spot>,  // For each group.
   cards: List<Card>,
@@ -78,11 +80,14 @@ pub fn Board.new(grade: Grade, class_of: [Size]) -> Board {
   var breaches = rooms.sum(room => room.over_limit())
   for group, members in groups.members {
     class = class_of[members[0]]
-    edit here = groups_in[class]
-    breaches += groups.rivals[group].count(rival => here.has(rival))
+    breaches += groups.rivals[group].count(rival => rival < group and spots[rival].class == class)
     breaches += Int(not groups.allows(group, class))
-    spots.push(Spot { class, at: here.size })
-    here.push(group)
+    if groups.has_class_request(group) and groups.ruled_out[group].size >= rooms.size - 1 {
+      spots.push(Spot { class, at: none })
+    } else {
+      spots.push(Spot { class, at: groups_in[class].size })
+      groups_in[class].push(group)
+    }
   }
 
   Board { groups, groups_in, score, spots, cards, rooms, breaches }
@@ -127,6 +132,18 @@ pub fn Board.class_of_child(self, child: Size) -> Size { @cards[child].class }
 
 pub fn Board.class_of_group(self, group: Size) -> Size { @spots[group].class }
 
+pub fn Board.can_move(self, group: Size) -> Bool { @spots[group].at is not none }
+
+pub fn Board.movable_groups(self) -> List<Size> {
+  List.filled_by(@spots.size, group => Size(group)).filter(group => @can_move(group))
+}
+
+pub fn Board.movable_children(self) -> List<Size> {
+  List
+    .filled_by(@cards.size, child => Size(child))
+    .filter(child => @can_move(@groups.group_of[child]))
+}
+
 pub fn Board.class_of_each(self) -> List<Size> {
   List.filled_by(@cards.size, child => @class_of_child(child))
 }
@@ -137,7 +154,8 @@ pub fn Board.admirers_of(self, child: Size) -> [Size] { @cards[child].admirers }
 pub fn Board.lacks_friend(self, child: Size) -> Bool { @cards[child].lacks_friend() }
 
 pub fn Board.move(edit self, group: Size, class: Size) {
-  Spot { class: from, at: gap } = @spots[group]
+  from = @spots[group].class
+  gap = @spots[group].at else panic("the group can move")
   last = @groups_in[from].last() else panic("the group is in its class")
   @spots[last].at = gap
   _ = @groups_in[from].swap_remove(gap)

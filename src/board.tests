@@ -27,7 +27,8 @@ test "after any moves, the running counts match a fresh look" (seed: u32) {
   start = every_placement(grade).first() else return
   var board = Board(grade, start), rng = random.new(seed)
   for _ in 0..30 {
-    board.move(rng.below(board.groups.count()), rng.below(grade.classes.size))
+    group = rng.choice(board.movable_groups()) else return
+    board.move(group, rng.below(grade.classes.size))
     class_of = board.class_of_each()
     expect board.score == Board(grade, class_of).score
 

@@ -3,7 +3,7 @@ import ./grade { Request }
 import ./mix
 import ./samples {
   all_apart, apart, every_placement, plain_grade, small_grade, together, two_children, with_choices,
-  with_class_requests, with_mix,
+  keep_out, place_in, with_class_requests, with_mix,
 }
 
 // No trades are made, so that they can't hide a placement that's never tried.
@@ -90,6 +90,14 @@ test "every placement is tried up to the budget, and none past it" {
   start = Placement.checked(grade, [0, 1, 0, 1]) else panic("it keeps the rules")
   expect exhaustive.improve(start, 16).without_friend().is_empty()
   expect exhaustive.improve(start, 15).class_of == start.class_of
+}
+
+test "only the classes that a child may be in count toward that budget" {
+  requests = [place_in(0, [0]), place_in(2, [1]), keep_out(1, 2)]
+  grade = with_choices(plain_grade(4, [2, 2, 2], requests), [(0, 1), (2, 3)])
+  start = Placement.checked(grade, [0, 1, 1, 0]) else panic("it keeps the rules")
+  expect exhaustive.improve(start, 6).class_of == [0, 0, 1, 1]
+  expect exhaustive.improve(start, 5).class_of == start.class_of
 }
 
 test "running out of patience gives neither lists nor a conflict" {

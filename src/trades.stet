@@ -30,8 +30,11 @@ const max_trade = 20
 pub fn improve(start: Placement, trade_count: Int, seed: Int) -> Placement {
   claim result.grade == start.grade
 
-  if start.grade.classes.size < 2 or start.class_of.is_empty() { return start }
   grade = start.grade
+  if grade.classes.size < 2 or Board(grade, start.class_of).movable_groups().is_empty() {
+    return start
+  }
+
   var found: List<List<Size>> = [trade(grade, start.class_of, :evenness, trade_count, seed)]
 
   // Annealing gives up friends for a large enough gain in the mix, and may never win them back. So
@@ -66,7 +69,7 @@ fn without_mix(grade: Grade) -> Grade {
 // Returns the best lists that it passed through.
 fn anneal(take board: Board, aim: Aim, trade_count: Int, seed: u64) -> List<Size> {
   var best = board.class_of_each(), best_rank = aim.rank(board.score)
-  var trader = Trader { board, rng: random.new(seed) }, temperature = first_temperature
+  var trader = Trader(board, seed), temperature = first_temperature
   cooling = (aim.last_temperature / first_temperature).pow(1.0 / F64(trade_count))
   for _ in 0..trade_count {
     // How much worse this trade may be is left to chance, and shrinks as the temperature falls.
@@ -86,7 +89,7 @@ fn anneal(take board: Board, aim: Aim, trade_count: Int, seed: u64) -> List<Size
 // Annealing will give up a friend for a large enough gain in balance, so the best lists that it saw
 // may be ones that it never finished evening out. This only makes trades that are no worse.
 fn polish(take board: Board, aim: Aim, trade_count: Int, seed: u64) -> List<Size> {
-  var trader = Trader { board, rng: random.new(seed) }
+  var trader = Trader(board, seed)
   for _ in 0..trade_count {
     before = aim.rank(trader.board.score)
     trader.try_trade(score => aim.rank(score) <= before)
@@ -115,11 +118,17 @@ fn Aim.cost(self, score: Score, temperature: F64) -> F64 {
 type Trader {
   board: Board,
   rng: random.Rng,
+  movable: List<Size>,  // The children whom a trade can start from.
   // The trade that's being tried: its two classes, the groups that have changed sides, and how many
   // children the second class has gained.
   sides: (Size, Size) = (0, 0),
   moved: List<Size> = [],
   gain: Int = 0,
+}
+
+fn Trader.new(take board: Board, seed: u64) -> Trader {
+  movable = board.movable_children()
+  Trader { board, rng: random.new(seed), movable }
 }
 
 fn Trader.try_trade(edit self, is_good_enough: fn(Score) -> Bool) {
@@ -130,7 +139,7 @@ fn Trader.try_trade(edit self, is_good_enough: fn(Score) -> Bool) {
 
 // Sends a group to another class, and usually sends others back until the sizes are as they were.
 fn Trader.make_trade(edit self) {
-  child = @rng.below(@board.groups.group_of.size)
+  child = @movable[@rng.below(@movable.size)]
   @sides = (@board.class_of_child(child), @destination(child))
   @moved.clear()
   @gain = 0
@@ -195,11 +204,17 @@ fn Trader.bring_friends(edit self, child: Size) {
   if @rng.choice(left_behind) is some(friend) { @cross(@board.groups.group_of[friend]) }
 }
 
-// A group crosses at most once in a trade.
+// A group crosses at most once in a trade, and never to a class that's ruled out for it.
 fn Trader.cross(edit self, group: Size) {
-  if @moved.has(group) { return }
+  if @moved.has(group) or not @may_cross(group) { return }
   @moved.push(group)
   @switch_side(group)
+}
+
+fn Trader.may_cross(self, group: Size) -> Bool {
+  @board.can_move(group)
+    and @board.groups.allows(group, @sides.0)
+    and @board.groups.allows(group, @sides.1)
 }
 
 fn Trader.switch_side(edit self, group: Size) {

@@ -1,7 +1,8 @@
 import random
 import ./grade { Grade, Request }
 import ./samples {
-  apart, every_placement, plain_grade, small_grade, together, with_choices, with_mix,
+  apart, every_placement, plain_grade, small_grade, together, with_choices, with_mix, place_in,
+  keep_out, with_class_requests,
 }
 
 fn improved(grade: Grade, start: [Size], trade_count: Int = 1000) -> Placement {
@@ -42,7 +43,8 @@ test "a child whom everyone chose doesn't empty a class" {
 }
 
 test "trading keeps the rules, and never ends worse than it began" (seed: u32, trade_count: u8) {
-  grade = with_mix(small_grade(seed), "1 2 2 - 3 1 1", "IEP - ELL IEP")
+  mixed = with_mix(small_grade(seed), "1 2 2 - 3 1 1", "IEP - ELL IEP")
+  grade = each(mixed, with_class_requests(mixed, seed))
   start = every_placement(grade).last() else return
   expect score_of(grade, improved(grade, start, trade_count).class_of) <= score_of(grade, start)
 }
@@ -93,6 +95,13 @@ test "the rest are evened out around clusters that can't be" {
   grade = with_choices(three_levels_of_24(24), choices)
   lists = improved(grade, by_level(), trade_count: 5000)
   expect score_of(grade, lists.class_of) == Score { imbalance: 4 * one_child_out }
+}
+
+test "friends follow a child who has to be in a class, and the rest are evened out" {
+  requests = [place_in(0, [2]), keep_out(24, 0), keep_out(24, 2), place_in(48, [0, 1])]
+  grade = with_choices(three_levels_of_24(24, requests), rings(18, 4))
+  start = by_level().map(class => Size(2 - class))
+  expect score_of(grade, improved(grade, start, trade_count: 5000).class_of) == Score {}
 }
 
 test "a cluster that's too large for the range is cut, as few times as it can be" {
