@@ -5,7 +5,7 @@ import system
 import ./classes
 import ./conflict { is_conflict_in }
 import ./grade { Grade }
-import ./placement { is_possible }
+import ./placement { Placement, is_possible }
 import ./planner { Budget }
 import ./report
 import ./roster
@@ -17,9 +17,10 @@ data Options {
   classes: ClassWords,
   seed: Int = 1,       // give another number for other lists
   effort: Effort = 1,  // work N times as long
+  save: cli.File?,     // also write the lists to this CSV file
 }
 
-Options is cli.Cli { file as "FILE", classes as "CLASS" }
+Options is cli.Cli { file as "FILE", classes as "CLASS", save as "--save LISTS" }
 
 type ClassWords = List<Text> where it.size > 0
 type Effort = u16 where it >= 1
@@ -30,13 +31,22 @@ table Exit    | code: u8 {
   bad_input   | 2
   undecided   | 3
   output_lost | 4
+  pipe_closed | 141
 }
+
+// The file that's to be saved over holds something else, or can't be seen not to.
+data NotLists { message: Text }
+data ReportLost { cause: io.Error }
 
 fn main() -> u8 {
   // Only the report and --help go to standard output, and the report is on the grade that was read.
   claim never uses Stdout except [plan_and_print, cli.read, cli.report]
+  claim never uses files except [files.read, save_and_print]
   claim plan_and_print.calls.size <= 1
-  claim before plan_and_print(planned, _, _) { last read_grade returned read and read == planned }
+  claim before plan_and_print(planned, _, _, _) {
+    last read_grade returned read and read == planned
+  }
+
   claim if not cli.report called {
     (result == 0) == (plan_and_print returned :placed)
       and (result == 1) == (plan_and_print returned :impossible)
@@ -58,9 +68,27 @@ fn main() -> u8 {
     return Exit.bad_input.code
   }
 
-  exit = plan_and_print(grade, Budget {}.times(options.effort), options.seed) catch e {
-    complain("the report is incomplete: {e.unquoted()}")
-    return Exit.output_lost.code
+  budget = Budget {}.times(options.effort)
+  exit = plan_and_print(grade, budget, options.seed, options.save?.path()) catch e {
+    return match e {
+      NotLists(refusal) => {
+        complain(refusal.message)
+        Exit.bad_input.code
+      }
+      ReportLost(lost) => {
+        is_closed = lost.cause.reason is :closed
+        if not is_closed {
+          complain("the report is incomplete: {lost.cause.unquoted()}")
+        }
+
+        if options.save is not none { complain("the lists weren't saved, as the report was lost") }
+        if is_closed { Exit.pipe_closed.code } else { Exit.output_lost.code }
+      }
+      io.Error(error) => {
+        complain("the lists weren't saved: {error.unquoted()}")
+        Exit.output_lost.code
+      }
+    }
   }
 
   exit.code
@@ -88,7 +116,7 @@ fn read_grade(options: Options) -> Grade {
   Grade { children: sheet.children, requests: sheet.requests, classes: next_year }
 }
 
-fn plan_and_print(grade: Grade, budget: Budget, seed: Int) -> Exit {
+fn plan_and_print(grade: Grade, budget: Budget, seed: Int, save_to: Path?) -> Exit {
   // What's printed is exactly a report that shows a placement of this grade.
   claim if succeeds and result == :placed {
     any report.of_placement(placement) returned sections {
@@ -114,8 +142,23 @@ fn plan_and_print(grade: Grade, budget: Budget, seed: Int) -> Exit {
 
   claim if succeeds and result != :placed and result != :impossible { io.printed() == [] }
 
+  // A run without lists writes nothing, and what's saved is the placement that's shown.
+  claim before save_and_print(saved, _, _) {
+    any report.of_placement(shown) returned _ { shown == saved }
+  }
+
+  if save_to is some(path) { check_replaceable(path) }
   (lines, exit) = match planner.plan(grade, budget, seed) {
-    :placed(placement) => (report.of_placement(placement).lines(), Exit.placed)
+    :placed(placement) => {
+      lines = report.of_placement(placement).lines()
+      if save_to is some(path) {
+        save_and_print(placement, path, lines)
+      } else {
+        print_lines(lines)
+      }
+
+      return :placed
+    }
     :too_few_seats(seats) => (report.of_too_few_seats(grade, seats), Exit.impossible)
     :conflicting(conflict) => (report.of_conflict(grade, conflict), Exit.impossible)
     :undecided => {
@@ -128,10 +171,37 @@ fn plan_and_print(grade: Grade, budget: Budget, seed: Int) -> Exit {
   exit
 }
 
+// The new file only takes the old one's place once the report is out, so that no move is saved
+// without having been named. A file that can't even be begun fails before there's a report.
+fn save_and_print(placement: Placement, path: Path, lines: [Text]) {
+  claim if succeeds { io.printed() == as_printed(lines) }
+
+  check_replaceable(path)  // The planning took a while, and so may the printing.
+  io.save_with(path, add => {
+    add(roster.lists_as_csv(placement))
+    print_lines(lines)
+    check_replaceable(path)
+  })
+}
+
+fn check_replaceable(path: Path) {
+  stat = io.stat(path) else return
+  is_lists = stat.kind == :file and roster.holds_only_lists(io.read(path) catch e {
+    fail NotLists { message: "{e.unquoted()}; --save only replaces a file that it can read" }
+  })
+
+  if not is_lists {
+    advice = "--save only replaces a file with just the headings name and class"
+    fail NotLists { message: "{path.display()} holds something other than saved lists; {advice}" }
+  }
+}
+
 fn print_lines(lines: [Text]) {
   claim if succeeds { io.printed() == as_printed(lines) }
 
-  io.with_stdout(add => for line in lines { add("{line}\n") })
+  // Unlike with_stdout, this returns from a closed pipe, so a save that's under way can tidy up.
+  output = lines.flat_map(line => copy "{line}\n".bytes)
+  io.write_stdout(output) catch cause { fail ReportLost { cause } }
 }
 
 spec fn as_printed(lines: [Text]) -> [u8] { lines.flat_map(line => "{line}\n".bytes) }

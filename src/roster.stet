@@ -3,9 +3,10 @@
 import csv
 import unicode
 import ./grade { Child, Class, ClassNeed, ClassRequest, Need, Pair, Request }
+import ./placement { Placement }
 import ./reading { Level }
 
-part roster_proof
+part roster_lists, roster_proof
 
 pub data Roster { children: List<Child>, requests: List<Request> }
 
@@ -23,6 +24,14 @@ table Column  | heading: Str {
   place_in    | "place in"
   keep_out_of | "keep out of"
   notes       | "notes"
+  class       | "class"
+}
+
+// The teachers' spreadsheet, or lists that were saved.
+type FileKind = grade | lists
+
+fn FileKind.allows(self, column: Column) -> Bool {
+  if self == :lists { column is :name | :class } else { column != :class }
 }
 
 // A row that's swallowed by a cell of names keeps its commas, so it shows up as an unknown child or
@@ -283,7 +292,7 @@ fn read_rows(sheet: Sheet) -> List<Row> {
     every row in result { not is_heading(tidy(row.cell(:name))) }
   }
 
-  columns = read_headings(sheet.headings)
+  columns = read_headings(sheet.headings, :grade)
   if sheet.records.is_empty() {
     fail one_mistake(sheet.headings.number, "there are no children below the headings")
   }
@@ -421,13 +430,18 @@ fn column_for(heading: Str) -> Column? {
   Column.all.first_where(column => column.heading == key)
 }
 
-fn is_heading(text: Str) -> Bool { column_for(text) is not none }
+// Only the grade's headings count, since a child may be called Class.
+fn is_heading(text: Str) -> Bool {
+  column_for(text) is some(column) and FileKind.grade.allows(column)
+}
 
 // Gives none for a column with a blank heading, which spreadsheets often leave at the right.
-fn read_headings(headings: Record) -> List<Column?> {
+fn read_headings(headings: Record, kind: FileKind) -> List<Column?> {
   claim if succeeds {
     result == headings.cells.map(heading => column_for(heading)) and are_distinct(result)
   }
+
+  claim if succeeds { fits_kind(result, kind) }
 
   row = headings.number
   var columns = List<Column?>(), mistakes = List<Mistake>()
@@ -435,8 +449,9 @@ fn read_headings(headings: Record) -> List<Column?> {
     invariant if mistakes.is_empty() { are_distinct(columns) }
 
     column = column_for(heading)
-    if column is none and not tidy(heading).is_empty() {
-      known = Column.all.map(each => each.heading).join(", ")
+    is_known = if column is some(known) { kind.allows(known) } else { tidy(heading).is_empty() }
+    if not is_known {
+      known = Column.all.filter(each => kind.allows(each)).map(each => each.heading).join(", ")
       message = "\"{tidy(heading)}\" isn't one of the headings: {known}"
       mistakes.push(Mistake { row, message })
     } else if column is some(known) and columns.has(column) {
@@ -446,8 +461,10 @@ fn read_headings(headings: Record) -> List<Column?> {
     columns.push(column)
   }
 
-  if not columns.has(:name) {
-    mistakes.push(Mistake { row, message: "there's no \"name\" column" })
+  for column in [Column.name, Column.class] {
+    if kind.allows(column) and not columns.has(column) {
+      mistakes.push(Mistake { row, message: "there's no \"{column.heading}\" column" })
+    }
   }
 
   stop_at(mistakes)

@@ -5,6 +5,8 @@ fn three_classes() -> List<Class> {
   ["Ms Ito", "Ray, Mr", "Class 3"].map(name => Class { name, limit: 9 })
 }
 
+fn grade_columns() -> List<Column> { Column.all.filter(column => column != :class) }
+
 fn mistakes_in(text: Str) -> List<Text> {
   _ = read(text, three_classes()) catch e {
     return e.all.map(mistake => "{mistake.row}: {mistake.message}")
@@ -201,7 +203,7 @@ test "a pasted sheet is refused at its headings, whatever columns the two have" 
 }
 
 test "any heading is refused as a name, whatever else is on its row" (seed: u32) {
-  name = retyped(each(Column.all).heading, seed)
+  name = retyped(each(grade_columns()).heading, seed)
   rest = each("", ",", ",IEP", ",\"\"\"\"", ",IEP,more")
   expect mistakes_in("name,support\nAnn,\n{name}{rest}\n").map(mistake => "{mistake.cut(';').0}")
     == ["3: it seems to repeat the headings"]
@@ -291,7 +293,7 @@ type TypedRows = List<(Typed, Typed?)> where 2 <= it.size <= 4
 
 test "two stray quotes never cost a row, whatever the rows hold" (rows: TypedRows) {
   separator = each(",", ";", "\t")
-  heading = each(Column.all.filter(column => column != :name)).heading
+  heading = each(grade_columns().filter(column => column != :name)).heading
   names = ["Ava", "Bo", "Cy"]
   for name_column in 0..2 {
     var sheet: List<List<Text>> = [["name", heading]]
@@ -435,4 +437,9 @@ test "ditto marks in a class request don't swallow a child" {
 
 test "a row with a heading for its note is still a child" {
   expect read("name,notes\ncomments,name\n").children == [Child { name: "comments" }]
+}
+
+test "class isn't one of the grade's headings" {
+  expect mistakes_in("name,class\nAnn,Ms Ito\n")[0].starts_with("1: \"class\" isn't one of")
+  expect read("name\nClass\n").children.size == 1
 }

@@ -8,7 +8,7 @@ spec fn accounts_for(roster: Roster, classes: [Class], sheet: Sheet) -> Bool {
   roster.children.size == sheet.records.size and every child, record in sheet.records {
     record.cells.size == sheet.headings.cells.size and every at, cell in record.cells {
       match column_for(sheet.headings.cells[at]) {
-        some(column) => has_read(roster, classes, child, column, cell)
+        some(column) => column != :class and has_read(roster, classes, child, column, cell)
         none => tidy(cell) == ""
       }
     }
@@ -29,7 +29,7 @@ spec fn has_read(roster: Roster, classes: [Class], child: Size, column: Column, 
     :apart => has_requests(roster.children, roster.requests, :apart, child, cell)
     :place_in => has_place_in(roster.requests, classes, child, cell)
     :keep_out_of => has_keep_outs(roster.requests, classes, child, cell)
-    :reading | :support | :notes => true
+    :reading | :support | :notes | :class => true
   }
 }
 
@@ -180,6 +180,15 @@ spec fn is_filed(record: Record, columns: [Column?], row: Row) -> Bool {
       if columns[at] is some(column) { row.cell(column) == cell } else { tidy(cell) == "" }
     })
     and every column: Column { columns.has(column) or row.cell(column) == "" }
+}
+
+// The file has the columns that its kind needs, and no column of the other kind.
+spec fn fits_kind(columns: [Column?], kind: FileKind) -> Bool {
+  columns.has(:name)
+    and columns.has(:class) == (kind == :lists)
+    and if kind == :lists {
+      every column in columns { column is none | some(:name) | some(:class) }
+    }
 }
 
 spec fn are_distinct(columns: [Column?]) -> Bool {

@@ -35,3 +35,24 @@ if [ -w /dev/full ]; then
   expect_exit 4 sh -c '"$PROGRAM" grade.csv 2 2 > /dev/full'
   expect_text err 'the report is incomplete'
 fi
+
+expect_exit 0 "$PROGRAM" grade.csv Ito=2 Ray=2 --save lists.csv
+expect_text lists.csv 'name,class'
+cp lists.csv before.csv
+
+expect_exit 4 "$PROGRAM" grade.csv 2 2 --save missing/lists.csv
+expect_text err "the lists weren't saved: missing/lists.csv"
+
+# Neither a folder nor a pipe is read or replaced, and nor is the grade by way of a link.
+mkdir folder
+mkfifo pipe
+ln -s grade.csv link.csv
+for other in folder pipe link.csv; do
+  expect_exit 2 "$PROGRAM" grade.csv 2 2 --save "$other"
+  expect_text err "$other holds something other than saved lists"
+done
+
+if [ -w /dev/full ]; then
+  expect_exit 4 sh -c '"$PROGRAM" grade.csv 2 2 --save lists.csv > /dev/full'
+  cmp lists.csv before.csv
+fi
