@@ -36,6 +36,12 @@ pub fn Request.children(self) -> (Size, Size) {
 pub type Limit = Int where it >= 1
 pub data Class { name: Text, limit: Limit }
 
+// What the lists that are being revised say.
+pub data Earlier {
+  class_of: List<Size?>,  // For each child. It's none for one who's to be newly placed.
+  departed: List<Text>,   // The names that are no longer in the grade.
+}
+
 pub data Grade { children: List<Child>, requests: List<Request>, classes: List<Class> }
   where every request in requests {
     request.children().0 < children.size and request.children().1 < children.size

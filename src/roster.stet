@@ -2,7 +2,7 @@
 // request is a mistake, since lists that silently ignored one would look just as good.
 import csv
 import unicode
-import ./grade { Child, Class, ClassNeed, ClassRequest, Need, Pair, Request }
+import ./grade { Child, Class, ClassNeed, ClassRequest, Earlier, Need, Pair, Request }
 import ./placement { Placement }
 import ./reading { Level }
 
@@ -40,6 +40,9 @@ fn Column.exposes_swallowed_rows(self, separator: csv.Separator) -> Bool {
   separator == ',' and self is :friends | :together | :apart | :place_in | :keep_out_of
 }
 
+// A note may be anything. So may a class's name, but a ditto mark that isn't one is unknown anyway.
+fn Column.refuses_ditto_marks(self) -> Bool { self != :notes and self != :class }
+
 type Row { number: Int, cells: Map<Column, Text> }
 
 fn Row.cell(self, column: Column) -> Str { @cells.get(column) else "" }
@@ -56,7 +59,7 @@ pub fn read(text: Str, classes: [Class] = []) -> Roster {
 
   claim if succeeds {
     split_into_cells(text) returns sheet
-      and read_rows(sheet) returns rows
+      and read_rows(sheet, :grade) returns rows
       and are_rows_of(sheet, rows)
       and adds_nothing(result, classes, rows)
   }
@@ -66,7 +69,7 @@ pub fn read(text: Str, classes: [Class] = []) -> Roster {
     every child in result.children { not is_heading(child.name) }
   }
 
-  from_rows(read_rows(split_into_cells(text)), classes)
+  from_rows(read_rows(split_into_cells(text), :grade), classes)
 }
 
 fn from_rows(rows: [Row], classes: [Class]) -> Roster {
@@ -286,14 +289,18 @@ fn split_into_cells(text: Str) -> Sheet {
 }
 
 // Files each cell under its heading.
-fn read_rows(sheet: Sheet) -> List<Row> {
+fn read_rows(sheet: Sheet, kind: FileKind) -> List<Row> {
   claim if succeeds { are_rows_of(sheet, result) }
+  claim if succeeds {
+    fits_kind(sheet.headings.cells.map(heading => column_for(heading)), kind)
+  }
+
   claim if succeeds {
     every row in result { not is_heading(tidy(row.cell(:name))) }
   }
 
-  columns = read_headings(sheet.headings, :grade)
-  if sheet.records.is_empty() {
+  columns = read_headings(sheet.headings, kind)
+  if kind == :grade and sheet.records.is_empty() {
     fail one_mistake(sheet.headings.number, "there are no children below the headings")
   }
 
@@ -345,7 +352,8 @@ fn read_row(
         message = "the cell under {column.heading} seems to run on into the rows below"
           + "; remove any stray \" or ditto mark, or put the cell's text on one line"
         mistakes.push(Mistake { row: row.number, message })
-      } else if column != :notes and items_in(cell, need_separators).any(item => is_ditto(item)) {
+      } else if column.refuses_ditto_marks()
+          and items_in(cell, need_separators).any(item => is_ditto(item)) {
         message = "the cell under {column.heading} has a ditto mark; write out what it stands for"
         mistakes.push(Mistake { row: row.number, message })
       }
@@ -369,6 +377,9 @@ fn repeats_headings(record: Record, columns: [Column?]) -> Bool {
 
   name = record.cells.get(columns.find(:name) else panic("there's a name column"))
   if name is some(cell) and is_heading(tidy(cell)) { return true }
+
+  // In saved lists, such a row has an unknown class, unless it's really a child and their class.
+  if columns.has(:class) { return false }
 
   items = record.cells.flat_map(cell => items_in(cell, cell_separators))
   items.all(item => is_heading(item)) and items.any(item => column_for(item) == :name)

@@ -13,6 +13,51 @@ pub fn lists_as_csv(placement: Placement) -> Text {
   if text.is_ascii() { text } else { "\u{feff}{text}" }
 }
 
+// Fails with as many mistakes as it can find, as reading the grade does.
+pub fn read_lists(text: Str, children: [Child], classes: [Class]) -> Earlier {
+  claim if succeeds {
+    split_into_cells(text) returns sheet
+      and read_rows(sheet, :lists) returns rows
+      and are_rows_of(sheet, rows)
+      and says_just_what_rows_do(result, rows, children, classes)
+  }
+
+  earlier_from_rows(read_rows(split_into_cells(text), :lists), children, classes)
+}
+
+fn earlier_from_rows(rows: [Row], children: [Child], classes: [Class]) -> Earlier {
+  claim if succeeds { says_just_what_rows_do(result, rows, children, classes) }
+
+  var mistakes = List<Mistake>()
+  row_of = index_names(rows, edit mistakes)
+  listed = read_listed_classes(rows, classes, edit mistakes)
+  stop_at(mistakes)
+
+  keys = children.map(child => key_of(child.name))
+  Earlier {
+    class_of: keys.map(key => listed[try row_of.get(key)]),
+    departed: rows.map(row => tidy(row.cell(:name))).filter(name => not keys.has(key_of(name))),
+  }
+}
+
+// Each row's class, or none if it's blank.
+fn read_listed_classes(rows: [Row], classes: [Class], edit mistakes: List<Mistake>) -> List<Size?> {
+  claim result.size == rows.size and mistakes.size >= old mistakes.size
+  claim if mistakes.is_empty() {
+    every at, row in rows { is_class_on(row, classes, result[at]) }
+  }
+
+  var listed = List<Size?>()
+  for row in rows {
+    name = tidy(row.cell(:class))
+    listed.push(
+      if name.is_empty() { none } else { class_called(name, row, :class, classes, edit mistakes) }
+    )
+  }
+
+  listed
+}
+
 // Whether a file has just the two headings of saved lists, and nothing that isn't under them. Its
 // children and classes may be anyone, and in any encoding that has ASCII in it.
 pub fn holds_only_lists(contents: [u8]) -> Bool {

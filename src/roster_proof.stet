@@ -259,3 +259,31 @@ spec fn names_class(cell: Str, classes: [Class], class: Size) -> Bool {
 spec fn is_called(classes: [Class], class: Size, name: Str) -> Bool {
   class < classes.size and key_of(classes[class].name) == key_of(name)
 }
+
+// Saved lists
+
+// Each child has the class on their row, and none if they have no row. The other rows' names are
+// the departed, in order.
+spec fn says_just_what_rows_do(
+  earlier: Earlier,
+  rows: [Row],
+  children: [Child],
+  classes: [Class],
+) -> Bool {
+  keys = children.map(child => key_of(child.name))
+  earlier.class_of.size == children.size
+    and (every child, class in earlier.class_of {
+      (every row in rows {
+        if row_key(row) == keys[child] { is_class_on(row, classes, class) }
+      }) and (class is none or any row in rows { row_key(row) == keys[child] })
+    })
+    and earlier.departed
+      == rows.map(row => tidy(row.cell(:name))).filter(name => not keys.has(key_of(name)))
+}
+
+spec fn row_key(row: Row) -> [u8] { key_of(tidy(row.cell(:name))) }
+
+spec fn is_class_on(row: Row, classes: [Class], listed: Size?) -> Bool {
+  name = tidy(row.cell(:class))
+  if listed is some(class) { name != "" and is_called(classes, class, name) } else { name == "" }
+}
