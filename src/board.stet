@@ -1,11 +1,12 @@
 // The index cards on the table: a class for each group, and a score that's kept up to date as they
 // move. The board may break a rule in the middle of a trade, and says whether it does.
-import ./grade { Child, Grade }
+import ./grade { Grade }
 import ./groups { Groups }
 import ./mix { Category, Range, Share }
 
 // Lower is better, and an earlier field outranks the later ones.
 pub data Score {
+  moved: Int = 0,         // How many children aren't in their earlier class.
   lopsided: Int = 0,      // How many children outside their ranges the classes' sizes are.
   out_of_range: Int = 0,  // The same for their counts of each category.
   without_friend: Int = 0,
@@ -36,12 +37,14 @@ fn Room.over_limit(self) -> Int { max(@size.count - @limit, 0) }
 
 data Card {
   class: Size,
+  earlier_class: Size?,
   friends: List<Size>,
   admirers: List<Size> = [],  // The children who chose this one.
   categories: List<Size> = [],
   friends_here: Int,
 }
 
+fn Card.is_moved(self) -> Bool { @earlier_class is some(earlier) and earlier != @class }
 fn Card.lacks_friend(self) -> Bool { @friends_here == 0 and not @friends.is_empty() }
 
 // A group's class, and where it is in `groups_in`, unless it can't move.
@@ -64,9 +67,10 @@ pub type Board {
 // `class_of` has to keep together the children who must be.
 pub fn Board.new(grade: Grade, class_of: [Size]) -> Board {
   categories = mix.categories(grade.children)
-  cards = cards_for(grade.children, categories, class_of)
+  cards = cards_for(grade, categories, class_of)
   rooms = rooms_for(grade, categories, class_of)
   score = Score {
+    moved: cards.count(card => card.is_moved()),
     lopsided: rooms.sum(room => room.size.outside()),
     out_of_range: rooms.sum(room => room.categories.sum(tally => tally.outside())),
     without_friend: cards.count(card => card.lacks_friend()),
@@ -93,10 +97,16 @@ pub fn Board.new(grade: Grade, class_of: [Size]) -> Board {
   Board { groups, groups_in, score, spots, cards, rooms, breaches }
 }
 
-fn cards_for(children: [Child], categories: [Category], class_of: [Size]) -> List<Card> {
+fn cards_for(grade: Grade, categories: [Category], class_of: [Size]) -> List<Card> {
+  children = grade.children
   var cards = List.filled_by(children.size, child => {
     (class, friends) = (class_of[child], children[child].friends)
-    Card { class, friends, friends_here: friends.count(friend => class_of[friend] == class) }
+    Card {
+      class,
+      earlier_class: grade.earlier_class(child),
+      friends,
+      friends_here: friends.count(friend => class_of[friend] == class),
+    }
   })
 
   for at, child in children {
@@ -171,6 +181,10 @@ pub fn Board.move(edit self, group: Size, class: Size) {
   for at in 0..@groups.size_of(group) {
     child = @groups.members[group][at]
     @cards[child].class = class
+    if @cards[child].earlier_class is some(earlier) {
+      @score.moved += Int(earlier == from) - Int(earlier == class)
+    }
+
     @recount_rooms(child, from, class)
     @recount_friendships(child, from, class)
   }

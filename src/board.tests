@@ -1,6 +1,8 @@
 import random
 import ./placement { Placement }
-import ./samples { every_placement, plain_grade, small_grade, with_class_requests, with_mix }
+import ./samples {
+  every_placement, plain_grade, small_grade, with_class_requests, with_earlier_lists, with_mix,
+}
 
 test "a perfect split scores nothing, and a worse one scores each child that's out" {
   grade = with_mix(plain_grade(4, [4, 4]), "1 1 2 2", "")
@@ -23,7 +25,7 @@ test "each child outside a range counts, in every row and class" {
 
 test "after any moves, the running counts match a fresh look" (seed: u32) {
   mixed = with_mix(small_grade(seed), "1 2 2 - 3 1 1", "IEP - ELL IEP - - -")
-  grade = each(mixed, with_class_requests(mixed, seed))
+  grade = each(mixed, with_earlier_lists(with_class_requests(mixed, seed), seed))
   start = every_placement(grade).first() else return
   var board = Board(grade, start), rng = random.new(seed)
   for _ in 0..30 {
@@ -36,6 +38,7 @@ test "after any moves, the running counts match a fresh look" (seed: u32) {
     expect board.keeps_rules() == (placement is not none)
     if placement is some(valid) {
       expect board.score.without_friend == valid.without_friend().size
+      expect board.score.moved == valid.moved().size
     }
   }
 }

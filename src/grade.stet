@@ -42,12 +42,25 @@ pub data Earlier {
   departed: List<Text>,   // The names that are no longer in the grade.
 }
 
-pub data Grade { children: List<Child>, requests: List<Request>, classes: List<Class> }
+pub data Grade {
+  children: List<Child>,
+  requests: List<Request>,
+  classes: List<Class>,
+  earlier: Earlier? = none,
+}
   where every request in requests {
     request.children().0 < children.size and request.children().1 < children.size
   },
     every child in children {
       every friend in child.friends { friend < children.size }
+    },
+    if earlier is some(lists) {
+      lists.class_of.size == children.size and every listed in lists.class_of {
+        if listed is some(class) { class < classes.size }
+      }
     }
+
+// The child's class in the lists that are being revised, if they had one.
+pub fn Grade.earlier_class(self, child: Size) -> Size? { (try @earlier).class_of[child] }
 
 pub fn Grade.limits(self) -> List<Limit> { @classes.map(class => class.limit) }

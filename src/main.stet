@@ -4,8 +4,8 @@ import io
 import system
 import ./classes
 import ./conflict { is_conflict_in }
-import ./grade { Grade }
-import ./placement { Placement, is_possible }
+import ./grade { Child, Class, Earlier, Grade }
+import ./placement { Placement, is_possible, is_possible_without_moves }
 import ./planner { Budget }
 import ./report
 import ./roster
@@ -18,9 +18,12 @@ data Options {
   seed: Int = 1,       // give another number for other lists
   effort: Effort = 1,  // work N times as long
   save: cli.File?,     // also write the lists to this CSV file
+  from: cli.File?,     // revise these saved lists, and move as few children as it can
 }
 
-Options is cli.Cli { file as "FILE", classes as "CLASS", save as "--save LISTS" }
+Options is cli.Cli {
+  file as "FILE", classes as "CLASS", save as "--save LISTS", from as "--from LISTS"
+}
 
 type ClassWords = List<Text> where it.size > 0
 type Effort = u16 where it >= 1
@@ -36,6 +39,7 @@ table Exit    | code: u8 {
 
 // The file that's to be saved over holds something else, or can't be seen not to.
 data NotLists { message: Text }
+data BadLists { file: Text, mistakes: List<roster.Mistake> }
 data ReportLost { cause: io.Error }
 
 fn main() -> u8 {
@@ -62,6 +66,9 @@ fn main() -> u8 {
       io.Error(error) => complain("{error.unquoted()}")
       roster.Mistakes(mistakes) => for mistake in mistakes.all {
         complain("row {mistake.row}: {mistake.message}")
+      }
+      BadLists(bad) => for mistake in bad.mistakes {
+        complain("{bad.file}: row {mistake.row}: {mistake.message}")
       }
     }
 
@@ -111,9 +118,44 @@ fn read_grade(options: Options) -> Grade {
     any classes.read(words) returned given { words == options.classes and result.classes == given }
   }
 
+  claim if succeeds and options.from is none { result.earlier is none }
+  claim if succeeds and options.from is some(file) {
+    any read_earlier(path, named, known) returned lists {
+      identical(path, file.path())
+        and named == result.children
+        and known == result.classes
+        and result.earlier == lists
+    }
+  }
+
   next_year = classes.read(options.classes)
   sheet = roster.read(io.read_text(options.file.path()), next_year)
-  Grade { children: sheet.children, requests: sheet.requests, classes: next_year }
+  earlier: Earlier? = if options.from is some(file) {
+    read_earlier(file.path(), sheet.children, next_year)
+  } else {
+    none
+  }
+
+  Grade { children: sheet.children, requests: sheet.requests, classes: next_year, earlier }
+}
+
+fn read_earlier(path: Path, children: [Child], next_year: [Class]) -> Earlier {
+  claim if succeeds {
+    any io.read_text(read, _) returned text {
+      any roster.read_lists(given, named, known) returned lists {
+        identical(read, path)
+          and given == text
+          and named == children
+          and known == next_year
+          and result == lists
+      }
+    }
+  }
+
+  text = io.read_text(path)
+  roster.read_lists(text, children, next_year) catch e {
+    fail BadLists { file: path.display(), mistakes: e.all }
+  }
 }
 
 fn plan_and_print(grade: Grade, budget: Budget, seed: Int, save_to: Path?) -> Exit {
@@ -122,6 +164,7 @@ fn plan_and_print(grade: Grade, budget: Budget, seed: Int, save_to: Path?) -> Ex
     any report.of_placement(placement) returned sections {
       placement.grade == grade
         and report.shows(sections, placement)
+        and (placement.moved().is_empty() or not is_possible_without_moves(grade))
         and io.printed() == as_printed(report.lines_of(sections))
     }
   }
@@ -163,6 +206,12 @@ fn plan_and_print(grade: Grade, budget: Budget, seed: Int, save_to: Path?) -> Ex
     :conflicting(conflict) => (report.of_conflict(grade, conflict), Exit.impossible)
     :undecided => {
       complain("gave up before finding lists or a conflict; try --effort 10, or fewer requests")
+      return :undecided
+    }
+    :unsure_of_moves => {
+      complain(
+        "gave up before finding out whether anyone has to move; try --effort 10, or fewer requests"
+      )
       return :undecided
     }
   }

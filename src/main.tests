@@ -579,3 +579,118 @@ test "a kill, a power loss or a failing disk leaves the old lists or the new" wi
     check_all_or_nothing("grade.csv 1 --save lists.csv")
   })
 }
+
+test "revises saved lists in place, and names who came and who left" with scenarios {
+  august = """
+    name,reading,friends
+    Ava,low,Ben
+    Ben,high,Ava
+    Cal,high,Dee
+    Dee,low,Eve
+    Eve,high,Dee
+    Fay,low,Ava
+    Zed,low,Ben
+    """
+  expected = """
+    Ms Ito: 4 children, limit 4
+      Name  Reading  Support  Chosen friends here
+      Ava   low               Ben
+      Ben   high              Ava
+      Cal   high
+      Zed   low               Ben
+
+    Mr Ray: 3 children, limit 3
+      Name  Reading  Support  Chosen friends here
+      Dee   low               Eve
+      Eve   high              Dee
+      Fay   low
+
+    Balance
+                    Ms Ito  Mr Ray  Total
+      Children           4       3      7
+      Reading low        2       2      4
+      Reading high       2       1      3
+
+    Placed without a chosen friend: 2 of the 7 who chose
+      Cal (Ms Ito) chose Dee (Mr Ray)
+      Fay (Mr Ray) chose Ava (Ms Ito)
+
+    Moved: 0
+
+    Newly placed: 1
+      Zed (Ms Ito)
+
+    No longer in the grade: 1
+      Bob
+    """
+  with_file(august, () => {
+    write_file("lists.csv", spring_lists)
+    expect run_command("{save_spring} --from lists.csv")
+      == CommandResult { stdout: expected + "\n" }
+    expect read_file("lists.csv") == spring_lists.replace("Bob,Ms Ito\n", "") + "Zed,Ms Ito\n"
+  })
+}
+
+test "a new request moves the fewest children, and names them" with scenarios {
+  text = """
+    name,friends,apart
+    Ava,Cal,Ben
+    Ben,Eve,
+    Cal,Ava,
+    Dee,Ava,
+    Eve,Fay,
+    Fay,Eve,
+    """
+  lists = """
+    Name,Class
+    Fay,Mr Ray
+    Eve,Mr Ray
+    Dee,mr ray
+    ava,Ms Ito
+    Ben,Ms Ito
+    Cal,Ms Ito
+    """
+  expected = """
+    Ms Ito: 3 children, limit 3
+      Name  Reading  Support  Chosen friends here
+      Ava                     Cal
+      Cal                     Ava
+      Dee                     Ava
+
+    Mr Ray: 3 children, limit 3
+      Name  Reading  Support  Chosen friends here
+      Ben                     Eve
+      Eve                     Fay
+      Fay                     Eve
+
+    Balance
+                Ms Ito  Mr Ray  Total
+      Children       3       3      6
+
+    Placed without a chosen friend: 0 of the 6 who chose
+
+    Moved: 2
+      Ben (Ms Ito to Mr Ray)
+      Dee (Mr Ray to Ms Ito)
+
+    Newly placed: 0
+
+    No longer in the grade: 0
+    """
+  with_file(text, () => {
+    write_file("lists.csv", lists)
+    expect run_command("grade.csv 'Ms Ito=3' 'Mr Ray=3' --from lists.csv")
+      == CommandResult { stdout: expected + "\n" }
+  })
+}
+
+test "a mistake in the saved lists is reported by their file and row" with scenarios {
+  command = "grade.csv 'Ms Ito=2' 'Mr Ray=2' --from lists.csv"
+  problem = `"Mr Roy", under class, isn't one of the classes: Ms Ito; Mr Ray`
+  with_file("name\nAva\nBen\nCal\n", () => {
+    expect run_command(command) == refusal("classlists: lists.csv: no such file or folder")
+
+    write_file("lists.csv", "name,class\nAva,Ms Ito\nBen,Mr Roy\nCal,\n")
+    expect run_command(command) == refusal("classlists: lists.csv: row 3: {problem}")
+  })
+}

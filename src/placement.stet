@@ -135,6 +135,41 @@ spec fn is_without_friend(placement: Placement, child: Int) -> Bool {
     and every friend in friends { placement.class_of[friend] != placement.class_of[child] }
 }
 
+// The children whose class isn't the one that they had in the earlier lists.
+pub fn Placement.moved(self) -> List<Size> {
+  claim result == children_moved(self)
+  claim every child in result { child < @grade.children.size }
+
+  var moved = List<Size>()
+  for child, class in @class_of {
+    if @grade.earlier_class(child) is some(earlier) and earlier != class { moved.push(child) }
+  }
+
+  moved
+}
+
+pub spec fn children_moved(placement: Placement) -> [Int] {
+  range_list(0, placement.class_of.size)
+    .filter(child => is_moved(placement.grade, placement.class_of, child))
+}
+
+spec fn is_moved(grade: Grade, class_of: [Size], child: Int) -> Bool {
+  grade.earlier is some(lists)
+    and lists.class_of.get(child) is some(some(class))
+    and class_of.get(child) != class
+}
+
+pub spec fn moves_nobody(grade: Grade, class_of: [Size]) -> Bool {
+  every child in 0..grade.children.size { not is_moved(grade, class_of, child) }
+}
+
+// Whether the limits and requests can be kept with every child in their earlier class.
+pub spec fn is_possible_without_moves(grade: Grade) -> Bool {
+  any class_of: List<Size> {
+    keeps_rules(grade, class_of) and moves_nobody(grade, class_of)
+  }
+}
+
 // The rules again, as a teacher would check them on the lists themselves.
 
 pub proof fn each_child_is_on_one_list(placement: Placement, child: Size, other_class: Size) {

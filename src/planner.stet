@@ -1,12 +1,20 @@
 // Takes a grade to its class lists, or to the reason that it has none.
+import ./board { Board }
 import ./conflict { Conflict }
 import ./exhaustive
-import ./grade { Grade }
-import ./placement { Placement, is_possible, needs_a_seat_each }
-import ./search { Patience }
+import ./grade { ClassRequest, Grade, Request }
+import ./placement {
+  Placement, is_possible, is_possible_without_moves, meets, moves_nobody, needs_a_seat_each,
+}
+import ./search { Outcome, Patience }
 import ./trades
 
-pub type Plan = placed(Placement) | too_few_seats(Int) | conflicting(Conflict) | undecided
+pub type Plan =
+  | placed(Placement)
+  | too_few_seats(Int)
+  | conflicting(Conflict)
+  | undecided
+  | unsure_of_moves  // There are lists, but it isn't known whether any of them move nobody.
 
 // How long to work for. The default patience is a few seconds' worth.
 pub data Budget {
@@ -25,6 +33,10 @@ pub fn Budget.times(self, effort: Int) -> Budget {
 
 pub fn plan(grade: Grade, budget: Budget, seed: Int) -> Plan {
   claim if result is :placed(placement) { placement.grade == grade }
+  claim if result is :placed(placement) and is_possible_without_moves(grade) {
+    moves_nobody(grade, placement.class_of)
+  }
+
   claim if result is :too_few_seats(count) {
     count == grade.classes.sum(class => class.limit) and not is_possible(grade, grade.requests)
   }
@@ -39,17 +51,76 @@ pub fn plan(grade: Grade, budget: Budget, seed: Int) -> Plan {
     return :too_few_seats(Int(seats))
   }
 
-  var patience = Patience { left: budget.patience }
-  match search.find_classes(grade, grade.requests, edit patience) {
-    :found(class_of) => {
-      start = Placement.checked(grade, class_of) else panic("the search keeps every rule")
-      traded = trades.improve(start, budget.trades_per_child * grade.children.size, seed)
-      :placed(exhaustive.improve(traded, budget.placements))
+  var is_unsure_of_moves = false
+  if grade.earlier is some(earlier) {
+    held = holding(grade, earlier.class_of)
+    match search_within(held, budget) {
+      :found(class_of) => return :placed(place_newcomers(grade, held, class_of, budget, seed))
+      :impossible => {}
+      :undecided => is_unsure_of_moves = true
     }
+  }
+
+  match search_within(grade, budget) {
+    :found(_) if is_unsure_of_moves => :unsure_of_moves
+    :found(class_of) => :placed(improve(grade, class_of, budget, seed))
     :impossible => :conflicting(conflict.find_conflict(grade, Patience { left: budget.patience }))
     :undecided => match conflict.find_around_one_child(grade, Patience { left: budget.patience }) {
       some(found) => :conflicting(found)
       none => :undecided
     }
   }
+}
+
+fn search_within(grade: Grade, budget: Budget) -> Outcome {
+  claim if result is :impossible { not is_possible(grade, grade.requests) }
+
+  var patience = Patience { left: budget.patience }
+  search.find_classes(grade, grade.requests, edit patience)
+}
+
+fn improve(grade: Grade, class_of: [Size], budget: Budget, seed: Int) -> Placement {
+  claim result.grade == grade
+
+  start = Placement.checked(grade, class_of) else panic("the search keeps every rule")
+  trade_count = budget.trades_per_child * Board(grade, class_of).movable_children().size
+  exhaustive.improve(trades.improve(start, trade_count, seed), budget.placements)
+}
+
+// The same grade, with a request for each child who has a class here to stay in it. It's only for
+// finding lists, so no such request is ever shown in a conflict.
+fn holding(grade: Grade, held_in: [Size?]) -> Grade {
+  require held_in.size == grade.children.size
+  claim result.children == grade.children and result.classes == grade.classes
+  claim every class_of: List<Size> {
+    meets(result.requests, class_of)
+      == (meets(grade.requests, class_of) and stays(held_in, class_of))
+  }
+
+  var requests = copy grade.requests
+  for child, held in held_in {
+    if held is some(class) {
+      requests.push(:class(ClassRequest { need: :place_in, child, classes: [class] }))
+    }
+  }
+
+  Grade { ..grade, requests }
+}
+
+spec fn stays(held_in: [Size?], class_of: [Size]) -> Bool {
+  every child, held in held_in { held is none or class_of.get(child) == held }
+}
+
+// Finds the best classes for the children who aren't held in theirs.
+fn place_newcomers(
+  grade: Grade,
+  held: Grade,
+  class_of: [Size],
+  budget: Budget,
+  seed: Int,
+) -> Placement {
+  claim result.grade == grade and meets(held.requests, result.class_of)
+
+  best = improve(held, class_of, budget, seed)
+  Placement.checked(grade, best.class_of) else panic("the held grade has all of the grade's rules")
 }

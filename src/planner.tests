@@ -3,7 +3,7 @@ import ./grade { Request }
 import ./mix
 import ./samples {
   all_apart, apart, every_placement, plain_grade, small_grade, together, two_children, with_choices,
-  keep_out, place_in, with_class_requests, with_mix,
+  keep_out, place_in, moves_in, revising, with_class_requests, with_earlier_lists, with_mix,
 }
 
 // No trades are made, so that they can't hide a placement that's never tried.
@@ -25,7 +25,7 @@ test "the best lists are found even if every trade toward them is a bad one" {
 }
 
 // The ranking in NOTES.md, worked out afresh and not by the Board. Lower is better.
-fn rank(grade: Grade, class_of: [Size]) -> (Int, Int, Int, Int) {
+fn rank(grade: Grade, class_of: [Size]) -> (Int, Int, Int, Int, Int) {
   var lopsided = 0, out_of_range = 0, without_friend = 0, imbalance = 0
   for class, even in mix.even_sizes(grade) {
     size = class_of.count(placed => placed == class)
@@ -47,7 +47,7 @@ fn rank(grade: Grade, class_of: [Size]) -> (Int, Int, Int, Int) {
     without_friend += Int(is_alone and not child.friends.is_empty())
   }
 
-  (lopsided, out_of_range, without_friend, imbalance)
+  (moves_in(grade, class_of), lopsided, out_of_range, without_friend, imbalance)
 }
 
 fn outside_range(count: Int, share: F64) -> Int {
@@ -130,4 +130,37 @@ test "nor by other requests about the knot's own children" { expect_knot_is_foun
 
 test "a grade with more placements than an Int can count is still placed" {
   expect sizes_of(lists_for(plain_grade(64, [32, 32]))) == [32, 32]
+}
+
+test "a small revision gets the best lists, or the conflict that it has anyway" (seed: u32) {
+  mixed = with_mix(small_grade(seed), "1 2 2 - 3 1 1", "IEP - ELL IEP")
+  afresh = each(mixed, with_class_requests(mixed, seed), cliquish_grade(seed))
+  grade = with_earlier_lists(afresh, seed)
+  if every_placement(grade).map(class_of => rank(grade, class_of)).min() is some(best) {
+    expect rank(grade, lists_for(grade).class_of) == best
+  } else {
+    expect plan(grade, Budget {}, 1) == plan(afresh, Budget {}, 1)
+  }
+}
+
+test "when nobody need move, only the newly placed count toward being small" {
+  choices = List.filled_by(4, at => (Size(96 + at), Size(3 - at)))
+  grade = with_choices(plain_grade(100, [25, 25, 25, 25]), choices)
+  earlier = List.filled_by(100, child => if child < 96 { some(Size(child % 4)) } else { none })
+  lists = lists_for(revising(grade, earlier), Budget { trades_per_child: 0, placements: 256 })
+  expect lists.moved().is_empty() and lists.class_of[96..] == [3, 2, 1, 0]
+}
+
+test "nobody is moved for the sake of sizes, ranges or friends" {
+  grade = with_choices(with_mix(plain_grade(60, [60, 60, 60]), "1 ".repeat(30), ""), [(0, 59)])
+  earlier = List.filled_by(60, child => some(Size(child / 50)))
+  expect sizes_of(lists_for(revising(grade, earlier), Budget {})) == [50, 10, 0]
+}
+
+test "if it can't tell whether anyone has to move, it gives up" {
+  // Five newcomers must all be apart, and the fifth class is full of children who were there.
+  grade = plain_grade(7, [2, 3, 4, 5, 2], all_apart(0, 5))
+  revision = revising(grade, [none, none, none, none, none, 4, 4])
+  expect plan(revision, Budget { patience: 1 }, 1) is :unsure_of_moves
+  expect lists_for(revision).moved().size == 1
 }

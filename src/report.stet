@@ -3,10 +3,15 @@ import unicode
 import ./conflict { Conflict }
 import ./grade { Child, Grade, Request }
 import ./mix
-import ./placement { Placement, children_in, children_without_friend }
+import ./placement { Placement, children_in, children_moved, children_without_friend }
 
 // The sections of a report on class lists, each as its lines.
-pub data Report { lists: List<List<Text>>, balance: List<Text>, friends: List<Text> }
+pub data Report {
+  lists: List<List<Text>>,
+  balance: List<Text>,
+  friends: List<Text>,
+  changes: List<Text>,  // Each of its three parts begins with a blank line.
+}
 
 pub fn of_placement(placement: Placement) -> Report {
   claim shows(result, placement)
@@ -15,6 +20,7 @@ pub fn of_placement(placement: Placement) -> Report {
     lists: List.filled_by(placement.grade.classes.size, class => class_list(placement, class)),
     balance: balance_table(placement),
     friends: friends_section(placement),
+    changes: changes_section(placement),
   }
 }
 
@@ -23,12 +29,16 @@ pub fn Report.lines(self) -> List<Text> {
 
   var lines = List<Text>()
   for list in @lists { lines += list + [""] }
-  lines + @balance + [""] + @friends
+  lines + @balance + [""] + @friends + @changes
 }
 
 // The sections come in order, with a blank line between them.
 pub spec fn lines_of(report: Report) -> [Text] {
-  report.lists.flat_map(list => list + [""]) + report.balance + [""] + report.friends
+  report.lists.flat_map(list => list + [""])
+    + report.balance
+    + [""]
+    + report.friends
+    + report.changes
 }
 
 pub spec fn shows(report: Report, placement: Placement) -> Bool {
@@ -37,6 +47,7 @@ pub spec fn shows(report: Report, placement: Placement) -> Bool {
     and report.balance.size > 0
     and report.balance[0] == "Balance"
     and is_friends_section(report.friends, placement)
+    and is_changes_section(report.changes, placement)
 }
 
 // The class's name and size, the columns' headings, and a row for each of its children and no more.
@@ -80,6 +91,33 @@ spec fn lists_who_chose_none(lines: [Text], children: [Child]) -> Bool {
     and lines[0] == ""
     and lines[1] == "Chose no friends: {others.size}"
     and every at, child in others { lines[2 + at] == "  {child.name}" }
+}
+
+// If lists were revised, the children who were moved, who are new and who have left, each under a
+// heading with their count. Nobody else is named.
+spec fn is_changes_section(lines: [Text], placement: Placement) -> Bool {
+  earlier = placement.grade.earlier else return lines.size == 0
+  (children, classes) = (placement.grade.children, placement.grade.classes)
+  moved = children_moved(placement)
+  added = range_list(0, children.size).filter(child => earlier.class_of[child] is none)
+  (added_at, departed_at) = (2 + moved.size, 4 + moved.size + added.size)
+  lines.size == departed_at + 2 + earlier.departed.size
+    and lines[0] == ""
+    and lines[1] == "Moved: {moved.size}"
+    and (every at, child in moved {
+      now = classes[placement.class_of[child]]
+      earlier.class_of[child] is some(was)
+        and lines[2 + at] == "  {children[child].name} ({classes[was].name} to {now.name})"
+    })
+    and lines[added_at] == ""
+    and lines[added_at + 1] == "Newly placed: {added.size}"
+    and (every at, child in added {
+      lines[added_at + 2 + at]
+        == "  {children[child].name} ({classes[placement.class_of[child]].name})"
+    })
+    and lines[departed_at] == ""
+    and lines[departed_at + 1] == "No longer in the grade: {earlier.departed.size}"
+    and every at, name in earlier.departed { lines[departed_at + 2 + at] == "  {name}" }
 }
 
 fn class_list(placement: Placement, class: Size) -> List<Text> {
@@ -176,6 +214,27 @@ fn without_friend_line(placement: Placement, child: Size) -> Text {
 
   "  {grade.children[child].name} ({class_name(placement, child)}) chose " + chosen.join("; ")
 }
+
+fn changes_section(placement: Placement) -> List<Text> {
+  claim is_changes_section(result, placement)
+
+  grade = placement.grade
+  earlier = grade.earlier else return []
+  moved = placement.moved().map(child => {
+    was = earlier.class_of[child] else panic("a child who was moved had a class")
+    "  {grade.children[child].name} ({grade.classes[was].name} to {class_name(placement, child)})"
+  })
+
+  added = List
+    .filled_by(grade.children.size, child => Size(child))
+    .filter(child => earlier.class_of[child] is none)
+    .map(child => "  {grade.children[child].name} ({class_name(placement, child)})")
+  counted("Moved", moved)
+    + counted("Newly placed", added)
+    + counted("No longer in the grade", earlier.departed.map(name => "  {name}"))
+}
+
+fn counted(heading: Str, lines: [Text]) -> List<Text> { ["", "{heading}: {lines.size}"] + lines }
 
 fn class_name(placement: Placement, child: Size) -> Str {
   placement.grade.classes[placement.class_of[child]].name

@@ -1,6 +1,6 @@
 // Grades for the tests to work on.
 import random
-import ./grade { Child, Class, ClassRequest, Grade, Pair, Request }
+import ./grade { Child, Class, ClassRequest, Earlier, Grade, Pair, Request }
 import ./reading
 
 pub fn together(first: Size, second: Size) -> Request {
@@ -94,6 +94,29 @@ pub fn with_class_requests(grade: Grade, seed: Int) -> Grade {
   }
 
   Grade { ..grade, requests }
+}
+
+// The same grade, as a revision of lists in which each child had this class.
+pub fn revising(grade: Grade, class_of: [Size?]) -> Grade {
+  Grade { ..grade, earlier: Earlier { class_of: copy class_of, departed: [] } }
+}
+
+// The same grade, with earlier lists that pay no heed to its rules, and leave some children out.
+pub fn with_earlier_lists(grade: Grade, seed: Int) -> Grade {
+  var rng = random.new(seed + 2)
+  revising(grade, grade.children.map(_ => if rng.chance(0.25) {
+    none
+  } else {
+    Size(rng.below(grade.classes.size))
+  }))
+}
+
+// The slow model's count of the children who were moved.
+pub fn moves_in(grade: Grade, class_of: [Size]) -> Int {
+  earlier = grade.earlier else return 0
+  var moves = 0
+  for child, class in class_of { moves += Int((earlier.class_of[child] else class) != class) }
+  moves
 }
 
 pub fn two_children(child_count: Size, edit rng: random.Rng) -> (Size, Size) {
