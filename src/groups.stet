@@ -186,6 +186,11 @@ pub fn Groups.is_bound(self, group: Size) -> Bool {
   @size_of(group) > 1 or not @rivals[group].is_empty() or @has_class_request(group)
 }
 
+// A rough measure of how hard the group is to place.
+pub fn Groups.trouble(self, group: Size) -> Int {
+  @size_of(group) + @rivals[group].size + @ruled_out[group].size
+}
+
 // Whether two children have to be both together and apart.
 pub fn Groups.has_contradiction(self) -> Bool {
   claim if result {

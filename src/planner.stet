@@ -3,6 +3,7 @@ import ./board { Board }
 import ./conflict { Conflict }
 import ./exhaustive
 import ./grade { ClassRequest, Grade, Request }
+import ./moves
 import ./placement {
   Placement, is_possible, is_possible_without_moves, meets, moves_nobody, needs_a_seat_each,
 }
@@ -56,7 +57,9 @@ pub fn plan(grade: Grade, budget: Budget, seed: Int) -> Plan {
     held = holding(grade, earlier.class_of)
     match search_within(held, budget) {
       :found(class_of) => return :placed(place_newcomers(grade, held, class_of, budget, seed))
-      :impossible => {}
+      :impossible => if moves.fewest(grade, Patience { left: budget.patience }) is some(class_of) {
+        return :placed(improve(grade, class_of, budget, seed))
+      }
       :undecided => is_unsure_of_moves = true
     }
   }

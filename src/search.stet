@@ -98,10 +98,7 @@ fn Search.new(groups: Groups, seats: [Int]) -> Search {
     rivals_in: List.filled_by(groups.count(), group => {
       List.filled_by(seats.size, class => Int(not groups.allows(group, class)))
     }),
-    trouble: List.filled_by(
-      groups.count(),
-      group => groups.size_of(group) + groups.rivals[group].size + groups.ruled_out[group].size,
-    ),
+    trouble: List.filled_by(groups.count(), group => groups.trouble(group)),
   }
 }
 

@@ -1,0 +1,178 @@
+// Finds lists that keep the rules and move the fewest children, for when somebody has to move. It
+// pays no attention to friends or balance.
+//
+// Each group starts at home, in its earlier class, if it can. The search settles one group at a
+// time, which is either one with no home or one that's in a clash, and so never looks at most of
+// the grade. It gives up a line once that can't beat the best so far (branch and bound).
+import ./grade { Grade }
+import ./groups { Groups }
+import ./search { Patience }
+
+// If the patience runs out, these are the best lists so far, and there may be none.
+pub fn fewest(grade: Grade, patience: Patience) -> List<Size>? {
+  var finder = Finder(grade, patience)
+  if finder.groups.has_contradiction() { return none }
+  finder.explore()
+  finder.best
+}
+
+type Finder {
+  groups: Groups,
+  // For each group and class, how many more children that moves than the group's best class does.
+  costs: List<List<Int>>,
+  home: List<Size?>,     // For each group.
+  homeless: List<Size>,  // The hardest to place come first.
+  settled: List<Size?>,  // For each group.
+  rooms: List<Room>,
+  // The costs of the settled groups, and the least that the rooms' pressures will add to those.
+  bound: Int = 0,
+  best: List<Size>? = none,
+  to_beat: Int,
+  patience: Patience,
+}
+
+data Room {
+  residents: List<Size>,  // The groups whose home this is.
+  seats: Int,             // Those that no settled group has.
+  pressure: Pressure = Pressure {},
+}
+
+// What's wrong with a class, if its residents who aren't settled all stay.
+data Pressure {
+  excess: Int = 0,        // Children over the limit. It's negative if there are seats to spare.
+  moves: Int = 0,         // At least this many of those residents have to leave.
+  culprit: Size? = none,  // One whose leaving would help.
+}
+
+fn Finder.new(grade: Grade, patience: Patience) -> Finder {
+  groups = Groups(grade.children.size, grade.classes.size, grade.requests)
+  var costs = List<List<Int>>(), home = List<Size?>(), homeless = List<Size>()
+  var rooms = grade.classes.map(class => Room { residents: [], seats: class.limit })
+  for group, members in groups.members {
+    earlier = members.filter_map(child => grade.earlier_class(child))
+    stays = List.filled_by(rooms.size, class => {
+      if groups.allows(group, class) { earlier.count(was => was == class) } else { 0 }
+    })
+
+    most = stays.max() else panic("there's a class")
+    costs.push(stays.map(count => most - count))
+
+    // A group only has a home if all of it was there, so a resident who leaves costs its size.
+    if stays.find(members.size) is some(class) {
+      home.push(class)
+      rooms[class].residents.push(group)
+    } else {
+      home.push(none)
+      homeless.push(group)
+    }
+  }
+
+  homeless.sort_by(group => -groups.trouble(group))
+  var finder = Finder {
+    groups,
+    costs,
+    home,
+    homeless,
+    settled: List.filled(groups.count(), none),
+    rooms,
+    to_beat: grade.children.size + 1,
+    patience: copy patience,
+  }
+
+  for class in 0..grade.classes.size { finder.review(class) }
+  finder
+}
+
+fn Finder.explore(edit self) {
+  group = @next_group() else {
+    @best =
+      @groups.group_of.map(each => @settled[each] else @home[each] else panic("it has a home"))
+    @to_beat = @bound
+    return
+  }
+
+  for (bound, _, class) in @options(group) {
+    if bound >= @to_beat or @patience.left <= 0 { return }
+    @settle(group, class)
+    @explore()
+    @unsettle(group, class)
+  }
+}
+
+// Newcomers with no requests come last, since they can take whatever seats are left.
+fn Finder.next_group(self) -> Size? {
+  waiting = @homeless.first_where(group => @settled[group] is none)
+  if waiting is some(group) and @groups.is_bound(group) { return group }
+  @rooms.filter_map(room => room.pressure.culprit).first() else waiting
+}
+
+// Each class that the group could settle in, by the bound that it leads to and then by how full it
+// is.
+fn Finder.options(edit self, group: Size) -> List<(Int, Int, Size)> {
+  var options = List<(Int, Int, Size)>()
+  for class in 0..@rooms.size {
+    has_seats = @groups.size_of(group) <= @rooms[class].seats
+    if has_seats and @groups.allows(group, class) and not @has_rival_settled(group, class) {
+      @settle(group, class)
+      options.push((@bound, @rooms[class].pressure.excess, class))
+      @unsettle(group, class)
+    }
+  }
+
+  options.sorted()
+}
+
+fn Finder.has_rival_settled(self, group: Size, class: Size) -> Bool {
+  @groups.rivals[group].any(rival => @settled[rival] == class)
+}
+
+fn Finder.settle(edit self, group: Size, class: Size) {
+  @settled[group] = class
+  @recount(group, class, 1)
+}
+
+fn Finder.unsettle(edit self, group: Size, class: Size) {
+  @settled[group] = none
+  @recount(group, class, -1)
+}
+
+fn Finder.recount(edit self, group: Size, class: Size, change: Int) {
+  @rooms[class].seats -= change * @groups.size_of(group)
+  @bound += change * @costs[group][class]
+  @review(class)
+  if @home[group] is some(home) { @review(home) }
+}
+
+fn Finder.review(edit self, class: Size) {
+  pressure = @pressure_on(class)
+  @bound += pressure.moves - @rooms[class].pressure.moves
+  @rooms[class].pressure = pressure
+  @patience.left -= 1 + @rooms[class].residents.size
+}
+
+fn Finder.pressure_on(self, class: Size) -> Pressure {
+  staying = @rooms[class].residents.filter(group => @settled[group] is none)
+  excess = staying.sum(group => @groups.size_of(group)) - @rooms[class].seats
+
+  // A resident with a rival settled here has to leave, and so does one of each two who are rivals.
+  // No group is counted twice.
+  var clashing = staying.filter(group => @has_rival_settled(group, class))
+  var moves = clashing.sum(group => @groups.size_of(group))
+  for group in staying {
+    for rival in @groups.rivals[group] {
+      is_staying = @home[rival] == class and @settled[rival] is none
+      if is_staying and not clashing.has(group) and not clashing.has(rival) {
+        clashing += [group, rival]
+        moves += min(@groups.size_of(group), @groups.size_of(rival))
+      }
+    }
+  }
+
+  culprit = if clashing.is_empty() and excess > 0 {
+    staying.min_by(group => @groups.trouble(group))
+  } else {
+    clashing.first()
+  }
+
+  Pressure { excess, moves: max(moves, excess), culprit }
+}
