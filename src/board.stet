@@ -138,6 +138,8 @@ fn rooms_for(grade: Grade, categories: [Category], class_of: [Size]) -> List<Roo
 
 pub fn Board.keeps_rules(self) -> Bool { @breaches == 0 }
 
+pub fn Board.is_over_limit(self, class: Size) -> Bool { @rooms[class].over_limit() > 0 }
+
 pub fn Board.class_of_child(self, child: Size) -> Size { @cards[child].class }
 
 pub fn Board.class_of_group(self, group: Size) -> Size { @spots[group].class }

@@ -1,5 +1,6 @@
 // Takes a grade to its class lists, or to the reason that it has none.
 import ./board { Board }
+import ./chains
 import ./conflict { Conflict }
 import ./exhaustive
 import ./grade { ClassRequest, Grade, Request }
@@ -58,7 +59,7 @@ pub fn plan(grade: Grade, budget: Budget, seed: Int) -> Plan {
     match search_within(held, budget) {
       :found(class_of) => return :placed(place_newcomers(grade, held, class_of, budget, seed))
       :impossible => if moves.fewest(grade, Patience { left: budget.patience }) is some(class_of) {
-        return :placed(improve(grade, class_of, budget, seed))
+        return :placed(revise(grade, class_of, budget, seed))
       }
       :undecided => is_unsure_of_moves = true
     }
@@ -66,6 +67,7 @@ pub fn plan(grade: Grade, budget: Budget, seed: Int) -> Plan {
 
   match search_within(grade, budget) {
     :found(_) if is_unsure_of_moves => :unsure_of_moves
+    :found(class_of) if grade.earlier is not none => :placed(revise(grade, class_of, budget, seed))
     :found(class_of) => :placed(improve(grade, class_of, budget, seed))
     :impossible => :conflicting(conflict.find_conflict(grade, Patience { left: budget.patience }))
     :undecided => match conflict.find_around_one_child(grade, Patience { left: budget.patience }) {
@@ -88,6 +90,20 @@ fn improve(grade: Grade, class_of: [Size], budget: Budget, seed: Int) -> Placeme
   start = Placement.checked(grade, class_of) else panic("the search keeps every rule")
   trade_count = budget.trades_per_child * Board(grade, class_of).movable_children().size
   exhaustive.improve(trades.improve(start, trade_count, seed), budget.placements)
+}
+
+// Improves lists in which somebody has to move. The chains decide who does, and then the newcomers
+// are placed around them.
+fn revise(grade: Grade, class_of: [Size], budget: Budget, seed: Int) -> Placement {
+  claim result.grade == grade
+
+  start = Placement.checked(grade, class_of) else panic("the search keeps every rule")
+  chained = chains.improve(start, budget.trades_per_child * class_of.size, seed).class_of
+  held = holding(
+    grade,
+    List.filled_by(chained.size, child => grade.earlier_class(child).map(_ => chained[child])),
+  )
+  exhaustive.improve(place_newcomers(grade, held, chained, budget, seed), budget.placements)
 }
 
 // The same grade, with a request for each child who has a class here to stay in it. It's only for

@@ -1,5 +1,6 @@
 import random
 import ./grade { Request }
+import ./chains
 import ./mix
 import ./samples {
   all_apart, apart, every_placement, plain_grade, small_grade, together, two_children, with_choices,
@@ -163,4 +164,51 @@ test "if it can't tell whether anyone has to move, it gives up" {
   revision = revising(grade, [none, none, none, none, none, 4, 4])
   expect plan(revision, Budget { patience: 1 }, 1) is :unsure_of_moves
   expect lists_for(revision).moved().size == 1
+}
+
+test "chains keep the rules, and never end worse than they began" (seed: u32, chain_count: u8) {
+  mixed = with_mix(small_grade(seed), "1 2 2 - 3 1 1", "IEP - ELL IEP")
+  grade = with_earlier_lists(each(mixed, with_class_requests(mixed, seed)), seed)
+  class_of = every_placement(grade).last() else return
+  start = Placement.checked(grade, class_of) else panic("it keeps the rules")
+  expect rank(grade, chains.improve(start, chain_count, 1).class_of) <= rank(grade, class_of)
+}
+
+test "a single class leaves a chain nowhere to go" {
+  start = Placement.checked(revising(plain_grade(1, [1]), [none]), [0]) else panic("it has a seat")
+  expect chains.improve(start, 1, 1) == start
+}
+
+// The best rank of any lists that are one swap from these.
+fn best_swap(grade: Grade, class_of: [Size]) -> (Int, Int, Int, Int, Int)? {
+  var ranks = List<(Int, Int, Int, Int, Int)>()
+  for second in 0..class_of.size {
+    for first in 0..second {
+      var swapped = copy class_of
+      swapped.swap(first, second)
+      if Placement.checked(grade, swapped) is not none { ranks.push(rank(grade, swapped)) }
+    }
+  }
+
+  ranks.min()
+}
+
+test "in full classes of a larger grade, a new separation gets the best swap that there is" {
+  var rng = random.new(each(0..10))
+  choices = List.filled_by(40, _ => two_children(40, edit rng))
+  levels = List.filled_by(40, _ => "{rng.below(3)}").join(" ")
+  mixed =
+    with_mix(with_choices(plain_grade(40, [10, 10, 10, 10], [apart(0, 4)]), choices), levels, "")
+  earlier = List.filled_by(40, child => Size(child % 4))
+  grade = revising(mixed, earlier.map(class => some(class)))
+  expect rank(grade, lists_for(grade, Budget {}).class_of) == best_swap(grade, earlier)
+}
+
+test "newcomers are placed well even where somebody has to move" {
+  // Each of the last 20 children chose the one whose number is 40 less.
+  choices = List.filled_by(20, at => (Size(40 + at), Size(at)))
+  grade = with_choices(plain_grade(60, [15, 15, 15, 15], [keep_out(39, 3)]), choices)
+  earlier = List.filled_by(60, child => if child < 40 { some(Size(child % 4)) } else { none })
+  lists = lists_for(revising(grade, earlier), Budget {})
+  expect lists.moved() == [39] and lists.without_friend().size == 1
 }
