@@ -13,6 +13,17 @@ pub fn fewest(grade: Grade, patience: Patience) -> List<Size>? {
   var finder = Finder(grade, patience)
   if finder.groups.has_contradiction() { return none }
   finder.explore()
+  if finder.patience.left > 0 { return finder.best }
+
+  // That may have spent all its patience below one bad choice, so start again, and allow one more
+  // move each time.
+  finder.patience = copy patience
+  for allowed in finder.bound..finder.to_beat {
+    finder.to_beat = allowed + 1
+    finder.explore()
+    if finder.to_beat <= allowed or finder.patience.left <= 0 { break }
+  }
+
   finder.best
 }
 
@@ -39,9 +50,10 @@ data Room {
 
 // What's wrong with a class, if its residents who aren't settled all stay.
 data Pressure {
-  excess: Int = 0,        // Children over the limit. It's negative if there are seats to spare.
-  moves: Int = 0,         // At least this many of those residents have to leave.
-  culprit: Size? = none,  // One whose leaving would help.
+  excess: Int = 0,         // Children over the limit. It's negative if there are seats to spare.
+  moves: Int = 0,          // At least this many of those residents have to leave.
+  clashing: Size? = none,  // One who has a rival here.
+  crowding: Size? = none,  // The easiest one to move, if the class is over its limit.
 }
 
 fn Finder.new(grade: Grade, patience: Patience) -> Finder {
@@ -99,11 +111,27 @@ fn Finder.explore(edit self) {
   }
 }
 
-// Newcomers with no requests come last, since they can take whatever seats are left.
-fn Finder.next_group(self) -> Size? {
-  waiting = @homeless.first_where(group => @settled[group] is none)
-  if waiting is some(group) and @groups.is_bound(group) { return group }
-  @rooms.filter_map(room => room.pressure.culprit).first() else waiting
+// Whatever is likeliest to cost a move comes first, so that a bad line is given up early. Newcomers
+// with no requests come last, since they can take any seats that are left.
+fn Finder.next_group(edit self) -> Size? {
+  waiting = @homeless.filter(group => @settled[group] is none)
+  @patience.left -= waiting.size
+  hardest = waiting.filter(group => @groups.is_bound(group)).min_by(group => @free_classes(group))
+  if hardest is some(group) and @free_classes(group) <= 1 { return group }
+  @rooms.filter_map(room => room.pressure.clashing).first()
+    else hardest
+    else @rooms.filter_map(room => room.pressure.crowding).first()
+    else waiting.first()
+}
+
+// How many classes the group could join without pushing out a rival.
+fn Finder.free_classes(self, group: Size) -> Int {
+  var barred = copy @groups.ruled_out[group]
+  for rival in @groups.rivals[group] {
+    if (@settled[rival] else @home[rival]) is some(class) { barred.push_unique(class) }
+  }
+
+  @rooms.size - barred.size
 }
 
 // Each class that the group could settle in, by the bound that it leads to and then by how full it
@@ -168,11 +196,6 @@ fn Finder.pressure_on(self, class: Size) -> Pressure {
     }
   }
 
-  culprit = if clashing.is_empty() and excess > 0 {
-    staying.min_by(group => @groups.trouble(group))
-  } else {
-    clashing.first()
-  }
-
-  Pressure { excess, moves: max(moves, excess), culprit }
+  crowding = if excess > 0 { staying.min_by(group => @groups.trouble(group)) } else { none }
+  Pressure { excess, moves: max(moves, excess), clashing: clashing.first(), crowding }
 }

@@ -1,7 +1,8 @@
+import random
 import ./placement { Placement }
 import ./samples {
   apart, can_be_placed, every_placement, keep_out, moves_in, place_in, plain_grade, revising,
-  small_grade, tight_grade, together, with_class_requests, with_earlier_lists,
+  small_grade, tight_grade, together, two_children, with_class_requests, with_earlier_lists,
 }
 import ./grade { Request }
 
@@ -49,6 +50,18 @@ test "children who have to move make room for each other" {
 test "one child moves in place of several" {
   expect moves_for(26, [apart(0, 8), apart(8, 16), apart(8, 24)]) == 1
   expect moves_for(28, [together(0, 8), together(8, 16), apart(16, 24)]) == 1
+}
+
+// Every seat is needed, and the separations fit lists that are two swaps from the earlier ones.
+test "a few moves are found among many separations and newcomers" {
+  var rng = random.new(each(0..20))
+  pairs = List.filled_by(400, _ => two_children(100, edit rng))
+  requests = pairs.filter(((a, b)) => a % 4 != b % 4).map(((a, b)) => apart(a, b))
+  var earlier = List.filled_by(100, child => if child < 70 { some(Size(child % 4)) } else { none })
+  earlier.swap(0, 1)
+  earlier.swap(2, 3)
+  grade = revising(plain_grade(100, [25, 25, 25, 25], requests), earlier)
+  expect fewest_moves(grade, left: 2_000_000) is some(count) and count <= 4
 }
 
 test "with no patience there are no lists" {
