@@ -14,9 +14,10 @@ NEEDS = ["ELL", "IEP", "Speech"]
 
 def run(children, limits, *options):
     with open("grade.csv", "w") as file:
-        print("name,reading,support,friends,together,apart", file=file)
+        print("name,reading,support,friends,together,apart,place in,keep out of", file=file)
         for name, child in children.items():
-            lists = [";".join(child.get(key, [])) for key in ("support", "friends", "together", "apart")]
+            keys = ("support", "friends", "together", "apart", "place in", "keep out of")
+            lists = [";".join(child.get(key, [])) for key in keys]
             print(",".join([name, child.get("reading", "")] + lists), file=file)
     command = [os.environ["PROGRAM"], "grade.csv", *map(str, limits), *options]
     return subprocess.run(command, capture_output=True, text=True)
@@ -134,3 +135,72 @@ for _ in range(5):
 children = {f"kid{at}": {"apart": [f"kid{b}" for a, b in edges if a == at]} for at in range(size)}
 result = run(children, [size] * 6)
 assert (result.returncode, result.stdout) == (3, "") and "gave up" in result.stderr, result
+
+
+def saved_lists():
+    with open("lists.csv", newline="") as file:
+        return {row["name"]: row["class"] for row in csv.DictReader(file)}
+
+
+def revise(children, limits):
+    """Revises lists.csv in place, checks it against the grade and the report, and says who moved."""
+    before = saved_lists()
+    result = run(children, limits, "--from", "lists.csv", "--save", "lists.csv")
+    assert (result.returncode, result.stderr) == (0, ""), result
+    after = saved_lists()
+    assert list(after) == list(children)
+    for name, child in children.items():
+        assert all(after[other] != after[name] for other in child["apart"]), name
+        assert all(after[other] == after[name] for other in child["together"]), name
+        assert after[name] in child.get("place in", [after[name]]), name
+        assert after[name] not in child.get("keep out of", []), name
+
+    sections = [section.splitlines() for section in result.stdout.split("\n\n")]
+    for at, limit in enumerate(limits):
+        members = [name for name in after if after[name] == f"Class {at + 1}"]
+        assert [line.split()[0] for line in sections[at][2:]] == members and len(members) <= limit
+
+    moved = [name for name in after if before.get(name, after[name]) != after[name]]
+    changes = {
+        "Moved": [f"  {name} ({before[name]} to {after[name]})" for name in moved],
+        "Newly placed": [f"  {name} ({after[name]})" for name in after if name not in before],
+        "No longer in the grade": [f"  {name}" for name in before if name not in after],
+    }
+    assert sections[-3:] == [[f"{title}: {len(lines)}"] + lines for title, lines in changes.items()]
+    return moved
+
+
+# Every class is full, and ten children leave as ten arrive. Then come two new requests.
+for size, class_count in [(100, 4), (2000, 80)]:
+    children, limits = made_up_grade(size, class_count), [25] * class_count
+    with open("lists.csv", "w") as file:
+        print("name,class", file=file)
+        for at, name in enumerate(children):
+            print(f"{name if at % (size // 10) else f'gone{at}'},Class {at // 5 % class_count + 1}", file=file)
+    assert revise(children, limits) == []
+    assert revise(children, limits) == []
+
+    # Swapping two children who have no other requests meets both, and nothing less does.
+    lists = saved_lists()
+    paired = {name for name, child in children.items() if child["apart"] or child["together"]}
+    paired |= {name for child in children.values() for name in child["apart"] + child["together"]}
+    free = [name for name in children if name not in paired]
+    first, rival = [name for name in free if lists[name] == "Class 1"][:2]
+    second = next(name for name in free if lists[name] == "Class 2")
+    children[first]["apart"].append(rival)
+    children[second]["keep out of"] = ["Class 2"]
+    assert len(revise(children, limits)) == 2
+
+    # A class that loses three seats to another moves just three children.
+    limits[2:4] = [22, 28]
+    assert len(revise(children, limits)) == 3
+
+    # A request that can't be met is a conflict of its own, and leaves the lists as they were.
+    lists = saved_lists()
+    children[second]["place in"] = ["Class 2"]
+    result = run(children, limits, "--from", "lists.csv", "--save", "lists.csv")
+    assert result.returncode == 1 and saved_lists() == lists, result
+    assert result.stdout.splitlines()[1:-1] == [
+        f"  {second} must be in Class 2",
+        f"  {second} must not be in Class 2",
+    ]
