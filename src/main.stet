@@ -224,6 +224,10 @@ fn plan_and_print(grade: Grade, budget: Budget, seed: Int, save_to: Path?) -> Ex
 // without having been named. A file that can't even be begun fails before there's a report.
 fn save_and_print(placement: Placement, path: Path, lines: [Text]) {
   claim if succeeds { io.printed() == as_printed(lines) }
+  claim never uses files except [files.read, io.save_with]
+  claim before io.save_with(saved, _, _) {
+    last check_replaceable(checked) returned _ and identical(checked, saved)
+  }
 
   check_replaceable(path)  // The planning took a while, and so may the printing.
   io.save_with(path, add => {
@@ -234,6 +238,15 @@ fn save_and_print(placement: Placement, path: Path, lines: [Text]) {
 }
 
 fn check_replaceable(path: Path) {
+  claim if succeeds {
+    (any io.stat(seen) returned none { identical(seen, path) })
+      or any io.read(seen, _) returned contents {
+        any roster.holds_only_lists(judged) returned true {
+          identical(seen, path) and judged == contents
+        }
+      }
+  }
+
   stat = io.stat(path) else return
   is_lists = stat.kind == :file and roster.holds_only_lists(io.read(path) catch e {
     fail NotLists { message: "{e.unquoted()}; --save only replaces a file that it can read" }

@@ -153,6 +153,27 @@ pub spec fn children_moved(placement: Placement) -> [Int] {
     .filter(child => is_moved(placement.grade, placement.class_of, child))
 }
 
+// The children who had no class in the earlier lists.
+pub fn Placement.newly_placed(self) -> List<Size> {
+  claim result == children_newly_placed(self)
+  claim every child in result { child < @grade.children.size }
+
+  var added = List<Size>()
+  for child in 0..@class_of.size {
+    if @grade.earlier_class(child) is none { added.push(child) }
+  }
+
+  added
+}
+
+pub spec fn children_newly_placed(placement: Placement) -> [Int] {
+  range_list(0, placement.class_of.size).filter(child => not had_class(placement.grade, child))
+}
+
+spec fn had_class(grade: Grade, child: Int) -> Bool {
+  grade.earlier is some(lists) and lists.class_of.get(child) is some(some(_))
+}
+
 spec fn is_moved(grade: Grade, class_of: [Size], child: Int) -> Bool {
   grade.earlier is some(lists)
     and lists.class_of.get(child) is some(some(class))

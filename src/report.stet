@@ -3,7 +3,9 @@ import unicode
 import ./conflict { Conflict }
 import ./grade { Child, Grade, Request }
 import ./mix
-import ./placement { Placement, children_in, children_moved, children_without_friend }
+import ./placement {
+  Placement, children_in, children_moved, children_newly_placed, children_without_friend,
+}
 
 // The sections of a report on class lists, each as its lines.
 pub data Report {
@@ -97,27 +99,37 @@ spec fn lists_who_chose_none(lines: [Text], children: [Child]) -> Bool {
 // heading with their count. Nobody else is named.
 spec fn is_changes_section(lines: [Text], placement: Placement) -> Bool {
   earlier = placement.grade.earlier else return lines.size == 0
-  (children, classes) = (placement.grade.children, placement.grade.classes)
-  moved = children_moved(placement)
-  added = range_list(0, children.size).filter(child => earlier.class_of[child] is none)
-  (added_at, departed_at) = (2 + moved.size, 4 + moved.size + added.size)
+  (moved, added) = (children_moved(placement).size, children_newly_placed(placement).size)
+  (added_at, departed_at) = (2 + moved, 4 + moved + added)
   lines.size == departed_at + 2 + earlier.departed.size
     and lines[0] == ""
-    and lines[1] == "Moved: {moved.size}"
-    and (every at, child in moved {
-      now = classes[placement.class_of[child]]
-      earlier.class_of[child] is some(was)
-        and lines[2 + at] == "  {children[child].name} ({classes[was].name} to {now.name})"
-    })
+    and lines[1] == "Moved: {moved}"
+    and names_the_moved(lines[2..added_at], placement)
     and lines[added_at] == ""
-    and lines[added_at + 1] == "Newly placed: {added.size}"
-    and (every at, child in added {
-      lines[added_at + 2 + at]
-        == "  {children[child].name} ({classes[placement.class_of[child]].name})"
-    })
+    and lines[added_at + 1] == "Newly placed: {added}"
+    and names_the_newly_placed(lines[added_at + 2..departed_at], placement)
     and lines[departed_at] == ""
     and lines[departed_at + 1] == "No longer in the grade: {earlier.departed.size}"
     and every at, name in earlier.departed { lines[departed_at + 2 + at] == "  {name}" }
+}
+
+spec fn names_the_moved(lines: [Text], placement: Placement) -> Bool {
+  (children, classes) = (placement.grade.children, placement.grade.classes)
+  moved = children_moved(placement)
+  lines.size == moved.size and every at, child in moved {
+    now = classes[placement.class_of[child]]
+    placement.grade.earlier is some(earlier)
+      and earlier.class_of[child] is some(was)
+      and lines[at] == "  {children[child].name} ({classes[was].name} to {now.name})"
+  }
+}
+
+spec fn names_the_newly_placed(lines: [Text], placement: Placement) -> Bool {
+  (children, classes) = (placement.grade.children, placement.grade.classes)
+  added = children_newly_placed(placement)
+  lines.size == added.size and every at, child in added {
+    lines[at] == "  {children[child].name} ({classes[placement.class_of[child]].name})"
+  }
 }
 
 fn class_list(placement: Placement, class: Size) -> List<Text> {
@@ -218,20 +230,27 @@ fn without_friend_line(placement: Placement, child: Size) -> Text {
 fn changes_section(placement: Placement) -> List<Text> {
   claim is_changes_section(result, placement)
 
+  earlier = placement.grade.earlier else return []
+  counted("Moved", moved_lines(placement))
+    + counted("Newly placed", newly_placed_lines(placement))
+    + counted("No longer in the grade", earlier.departed.map(name => "  {name}"))
+}
+
+fn moved_lines(placement: Placement) -> List<Text> {
+  claim names_the_moved(result, placement)
+
   grade = placement.grade
-  earlier = grade.earlier else return []
-  moved = placement.moved().map(child => {
-    was = earlier.class_of[child] else panic("a child who was moved had a class")
+  placement.moved().map(child => {
+    was = grade.earlier_class(child) else panic("a child who was moved had a class")
     "  {grade.children[child].name} ({grade.classes[was].name} to {class_name(placement, child)})"
   })
+}
 
-  added = List
-    .filled_by(grade.children.size, child => Size(child))
-    .filter(child => earlier.class_of[child] is none)
-    .map(child => "  {grade.children[child].name} ({class_name(placement, child)})")
-  counted("Moved", moved)
-    + counted("Newly placed", added)
-    + counted("No longer in the grade", earlier.departed.map(name => "  {name}"))
+fn newly_placed_lines(placement: Placement) -> List<Text> {
+  claim names_the_newly_placed(result, placement)
+
+  placement.newly_placed()
+    .map(child => "  {placement.grade.children[child].name} ({class_name(placement, child)})")
 }
 
 fn counted(heading: Str, lines: [Text]) -> List<Text> { ["", "{heading}: {lines.size}"] + lines }

@@ -457,7 +457,7 @@ fn read_headings(headings: Record, kind: FileKind) -> List<Column?> {
   row = headings.number
   var columns = List<Column?>(), mistakes = List<Mistake>()
   for heading in headings.cells {
-    invariant if mistakes.is_empty() { are_distinct(columns) }
+    invariant if mistakes.is_empty() { are_distinct(columns) and are_allowed(columns, kind) }
 
     column = column_for(heading)
     is_known = if column is some(known) { kind.allows(known) } else { tidy(heading).is_empty() }
@@ -472,10 +472,12 @@ fn read_headings(headings: Record, kind: FileKind) -> List<Column?> {
     columns.push(column)
   }
 
-  for column in [Column.name, Column.class] {
-    if kind.allows(column) and not columns.has(column) {
-      mistakes.push(Mistake { row, message: "there's no \"{column.heading}\" column" })
-    }
+  if not columns.has(:name) {
+    mistakes.push(Mistake { row, message: "there's no \"name\" column" })
+  }
+
+  if kind == :lists and not columns.has(:class) {
+    mistakes.push(Mistake { row, message: "there's no \"class\" column" })
   }
 
   stop_at(mistakes)

@@ -34,10 +34,17 @@ fn earlier_from_rows(rows: [Row], children: [Child], classes: [Class]) -> Earlie
   stop_at(mistakes)
 
   keys = children.map(child => key_of(child.name))
-  Earlier {
-    class_of: keys.map(key => listed[try row_of.get(key)]),
-    departed: rows.map(row => tidy(row.cell(:name))).filter(name => not keys.has(key_of(name))),
+  class_of = keys.map(key => class_for(key, row_of, listed))
+  prove every at, class in class_of { is_class_for(keys[at], rows, classes, class) } by {
+    index_finds_class(keys[at], rows, row_of, classes, listed, class)
   }
+
+  departed = rows.map(row => tidy(row.cell(:name))).filter(name => not keys.has(key_of(name)))
+  Earlier { class_of, departed }
+}
+
+fn class_for(key: Str, row_of: Map<Text, Size>, listed: [Size?]) -> Size? {
+  listed[try row_of.get(key)]
 }
 
 // Each row's class, or none if it's blank.

@@ -172,6 +172,9 @@ proof fn row_is_read(
 
   prove has_read(roster, classes, child, :friends, row.cell(:friends))
   prove has_read(roster, classes, child, :together, row.cell(:together))
+  prove has_read(roster, classes, child, :apart, row.cell(:apart))
+
+  class_requests_are_kept(class_requests, roster.requests, classes, child, row)
 }
 
 spec fn is_filed(record: Record, columns: [Column?], row: Row) -> Bool {
@@ -184,11 +187,15 @@ spec fn is_filed(record: Record, columns: [Column?], row: Row) -> Bool {
 
 // The file has the columns that its kind needs, and no column of the other kind.
 spec fn fits_kind(columns: [Column?], kind: FileKind) -> Bool {
-  columns.has(:name)
-    and columns.has(:class) == (kind == :lists)
-    and if kind == :lists {
-      every column in columns { column is none | some(:name) | some(:class) }
+  columns.has(:name) and are_allowed(columns, kind) and if kind == :lists { columns.has(:class) }
+}
+
+spec fn are_allowed(columns: [Column?], kind: FileKind) -> Bool {
+  every column in columns {
+    if column is some(known) {
+      if kind == :lists { known == :name or known == :class } else { known != :class }
     }
+  }
 }
 
 spec fn are_distinct(columns: [Column?]) -> Bool {
@@ -210,6 +217,18 @@ spec fn has_class_requests_of(
 ) -> Bool {
   has_place_in(requests, classes, child, row.cell(:place_in))
     and has_keep_outs(requests, classes, child, row.cell(:keep_out_of))
+}
+
+proof fn class_requests_are_kept(
+  some_of: [Request],
+  all: [Request],
+  classes: [Class],
+  child: Size,
+  row: Row,
+) {
+  require has_class_requests_of(some_of, classes, child, row)
+  require every request in some_of { all.has(request) }
+  claim has_class_requests_of(all, classes, child, row)
 }
 
 // One request has all of the cell's classes.
@@ -272,18 +291,40 @@ spec fn says_just_what_rows_do(
 ) -> Bool {
   keys = children.map(child => key_of(child.name))
   earlier.class_of.size == children.size
-    and (every child, class in earlier.class_of {
-      (every row in rows {
-        if row_key(row) == keys[child] { is_class_on(row, classes, class) }
-      }) and (class is none or any row in rows { row_key(row) == keys[child] })
-    })
+    and (every child, class in earlier.class_of { is_class_for(keys[child], rows, classes, class) })
     and earlier.departed
       == rows.map(row => tidy(row.cell(:name))).filter(name => not keys.has(key_of(name)))
 }
 
-spec fn row_key(row: Row) -> [u8] { key_of(tidy(row.cell(:name))) }
+spec fn is_class_for(key: Str, rows: [Row], classes: [Class], class: Size?) -> Bool {
+  (every row in rows {
+    if is_row_for(key, row) { is_class_on(row, classes, class) }
+  }) and (class is none or any row in rows { is_row_for(key, row) })
+}
+
+spec fn is_row_for(key: Str, row: Row) -> Bool { key_of(tidy(row.cell(:name))) == key }
 
 spec fn is_class_on(row: Row, classes: [Class], listed: Size?) -> Bool {
   name = tidy(row.cell(:class))
   if listed is some(class) { name != "" and is_called(classes, class, name) } else { name == "" }
+}
+
+proof fn index_finds_class(
+  key: Str,
+  rows: [Row],
+  row_of: Map<Text, Size>,
+  classes: [Class],
+  listed: [Size?],
+  class: Size?,
+) {
+  require is_index_of(rows, row_of), listed.size == rows.size
+  require every at, row in rows { is_class_on(row, classes, listed[at]) }
+  require if row_of.get(key) is some(at) { class == listed[at] } else { class is none }
+  claim is_class_for(key, rows, classes, class)
+
+  prove every at, row in rows {
+    if is_row_for(key, row) { row_of.get(key) == at }
+  }
+
+  if row_of.get(key) is some(at) { prove is_row_for(key, rows[at]) }
 }

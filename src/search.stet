@@ -125,9 +125,7 @@ fn Search.place_forced(edit self) -> Bool {
 }
 
 fn Search.classes_that_fit(self, group: Size) -> List<Size> {
-  claim every class: Size {
-    if class < @room.size and @state().fits(group, class) { result.has(class) }
-  }
+  claim @state().is_confined_to(result, group)
 
   List.filled_by(@room.size, class => Size(class)).filter(class => @fits(group, class))
 }
@@ -280,9 +278,15 @@ fn Search.is_oversubscribed(self, waiting: [Size]) -> Bool {
   if asking.is_empty() { return false }
 
   popular = @most_wanted_classes(asking)
-  confined = waiting.filter(group => @is_confined_to(popular, group))
-  proof confined_groups_need_room(@state(), popular, confined, @room.size)
-  confined.sum(group => @groups.size_of(group)) > @seats_in(popular)
+  var confined = 0
+  for at, group in waiting {
+    invariant confined == @state().confined_children(waiting[..at], popular)
+
+    if @is_confined_to(popular, group) { confined += @groups.size_of(group) }
+  }
+
+  proof confined_groups_need_room(@state(), popular)
+  confined > @seats_in(popular)
 }
 
 fn Search.is_confined_to(self, classes: [Size], group: Size) -> Bool {

@@ -148,12 +148,18 @@ proof fn places_are_limited(state: State, chosen: Seating, large: [Size], size: 
 
 // Class requests
 
-proof fn few_choices_decide(state: State, group: Size, choices: [Size]) {
-  require state.waiting().has(group)
-  require every class: Size {
-    if class < state.room.size and state.fits(group, class) { choices.has(class) }
+spec fn State.is_confined_to(self, classes: [Size], group: Size) -> Bool {
+  every class in 0..@room.size {
+    if @fits(group, class) { is_among(classes, class) }
   }
+}
 
+spec fn is_among(classes: [Size], class: Int) -> Bool {
+  any other in classes { other == class }
+}
+
+proof fn few_choices_decide(state: State, group: Size, choices: [Size]) {
+  require state.waiting().has(group), state.is_confined_to(choices, group)
   claim if state.is_open() { choices.size > 0 }
   claim if state.is_open() and choices.size == 1 { state.placed(group, choices[0]).is_open() }
 
@@ -163,13 +169,8 @@ proof fn few_choices_decide(state: State, group: Size, choices: [Size]) {
     }
   } by {
     seated_group_fits(state, chosen, group)
+    prove is_among(choices, chosen.class(group))
     if choices.size == 1 { seating_survives_placing(state, chosen, group, choices[0]) }
-  }
-}
-
-spec fn State.is_confined_to(self, classes: [Size], group: Size) -> Bool {
-  every class in 0..@room.size {
-    if @fits(group, class) { classes.has(class) }
   }
 }
 
@@ -177,14 +178,56 @@ spec fn State.seats_before(self, end: Int, classes: [Size]) -> Int {
   require end <= @room.size
 
   if end <= 0 { return 0 }
-  @seats_before(end - 1, classes) + if classes.has(end - 1) { @room[end - 1] } else { 0 }
+  @seats_before(end - 1, classes) + if is_among(classes, end - 1) { @room[end - 1] } else { 0 }
 }
 
-proof fn confined_groups_need_room(state: State, classes: [Size], confined: [Size], end: Int) {
-  require confined == state.waiting().filter(group => state.is_confined_to(classes, group))
-  require end == state.room.size
-  claim if state.is_open() {
-    confined.sum(group => group_size(state.groups, group)) <= state.seats_before(end, classes)
+// How many children are in those of these groups that only fit in these classes.
+spec fn State.confined_children(self, groups: [Size], classes: [Size]) -> Int {
+  groups.sum(group => if @is_confined_to(classes, group) { group_size(@groups, group) } else { 0 })
+}
+
+proof fn confined_groups_need_room(state: State, classes: [Size]) {
+  spec needed = state.confined_children(state.waiting(), classes)
+  claim if state.is_open() { needed <= state.seats_before(state.room.size, classes) }
+
+  prove every chosen: Seating {
+    if state.is_seating(chosen) { needed <= state.seats_before(state.room.size, classes) }
+  } by {
+    prove every group in state.waiting() {
+      if state.is_confined_to(classes, group) {
+        0 <= chosen.class(group) < state.room.size and is_among(classes, chosen.class(group))
+      }
+    } by {
+      seated_group_fits(state, chosen, group)
+    }
+
+    prove needed <= load_before(state, chosen, classes, state.room.size)
+    loads_are_limited(state, chosen, classes, state.room.size)
+  }
+}
+
+// How many of the waiting children are seated in those of these classes that come before `end`.
+spec fn load_before(state: State, chosen: Seating, classes: [Size], end: Int) -> Int {
+  state.waiting().sum(group => {
+    class = chosen.class(group)
+    if 0 <= class < end and is_among(classes, class) { group_size(state.groups, group) } else { 0 }
+  })
+}
+
+proof fn loads_are_limited(state: State, chosen: Seating, classes: [Size], end: Int) {
+  require state.is_seating(chosen), 0 <= end <= state.room.size
+  claim load_before(state, chosen, classes, end) <= state.seats_before(end, classes)
+
+  if end > 0 {
+    loads_are_limited(state, chosen, classes, end - 1)
+    here = seating.load(state.groups, state.waiting(), chosen, end - 1)
+    prove here <= state.room[end - 1]
+    if is_among(classes, end - 1) {
+      prove load_before(state, chosen, classes, end)
+        == load_before(state, chosen, classes, end - 1) + here
+    } else {
+      prove load_before(state, chosen, classes, end) == load_before(state, chosen, classes, end - 1)
+    }
   }
 }
 
