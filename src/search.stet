@@ -87,6 +87,8 @@ fn Search.new(groups: Groups, seats: [Int]) -> Search {
 
   var bound = List<Size>()
   for group in 0..groups.count() {
+    invariant is_ascending_below(bound, group)
+
     if groups.is_bound(group) { bound.push(group) }
   }
 
