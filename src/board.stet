@@ -1,6 +1,6 @@
 // The index cards on the table: a class for each group, and a score that's kept up to date as they
 // move. The board may break a rule in the middle of a trade, and says whether it does.
-import ./grade { Grade }
+import ./grade { Child, Grade }
 import ./groups { Groups }
 import ./mix { Category, Range, Share }
 
@@ -37,23 +37,20 @@ fn Room.over_limit(self) -> Int { max(@size.count - @limit, 0) }
 
 data Card {
   class: Size,
-  earlier_class: Size?,
   friends: List<Size>,
   admirers: List<Size> = [],  // The children who chose this one.
   categories: List<Size> = [],
   friends_here: Int,
 }
 
-fn Card.is_moved(self) -> Bool { @earlier_class is some(earlier) and earlier != @class }
 fn Card.lacks_friend(self) -> Bool { @friends_here == 0 and not @friends.is_empty() }
 
-// A group's class, and where it is in `groups_in`, unless it can't move.
-data Spot { class: Size, at: Size? }
+// A group's class, and where it is in `groups_in` if it can move.
+data Spot { class: Size, at: Size }
 
 pub type Board {
   pub readonly groups: Groups,
-  // For each class, its groups that can move, in no order. One can't if its class requests leave it
-  // no other class.
+  // For each class, its groups that can move, in no order.
   pub readonly groups_in: List<List<Size>>,
   pub readonly score: Score,
   spots: List<Spot>,  // For each group.
@@ -62,15 +59,23 @@ pub type Board {
   // Children over a limit, pairs of rival groups that share a class, and groups in a class that's
   // ruled out for them.
   breaches: Int,
+  // Most grades have neither of these, and looking for them on every move would slow those down.
+  has_class_requests: Bool,
+  earlier: List<Size?>?,  // Each child's earlier class.
 }
 
 // `class_of` has to keep together the children who must be.
 pub fn Board.new(grade: Grade, class_of: [Size]) -> Board {
   categories = mix.categories(grade.children)
-  cards = cards_for(grade, categories, class_of)
+  cards = cards_for(grade.children, categories, class_of)
   rooms = rooms_for(grade, categories, class_of)
+  var moved = 0
+  for child, class in class_of {
+    moved += Int(grade.earlier_class(child) is some(earlier) and earlier != class)
+  }
+
   score = Score {
-    moved: cards.count(card => card.is_moved()),
+    moved,
     lopsided: rooms.sum(room => room.size.outside()),
     out_of_range: rooms.sum(room => room.categories.sum(tally => tally.outside())),
     without_friend: cards.count(card => card.lacks_friend()),
@@ -86,27 +91,19 @@ pub fn Board.new(grade: Grade, class_of: [Size]) -> Board {
     class = class_of[members[0]]
     breaches += groups.rivals[group].count(rival => rival < group and spots[rival].class == class)
     breaches += Int(not groups.allows(group, class))
-    if groups.has_class_request(group) and groups.ruled_out[group].size >= rooms.size - 1 {
-      spots.push(Spot { class, at: none })
-    } else {
-      spots.push(Spot { class, at: groups_in[class].size })
-      groups_in[class].push(group)
-    }
+    spots.push(Spot { class, at: groups_in[class].size })
+    if not groups.is_fixed(group, rooms.size) { groups_in[class].push(group) }
   }
 
-  Board { groups, groups_in, score, spots, cards, rooms, breaches }
+  has_class_requests = grade.requests.any(request => request is :class(_))
+  earlier = grade.earlier?.class_of
+  Board { groups, groups_in, score, spots, cards, rooms, breaches, has_class_requests, earlier }
 }
 
-fn cards_for(grade: Grade, categories: [Category], class_of: [Size]) -> List<Card> {
-  children = grade.children
+fn cards_for(children: [Child], categories: [Category], class_of: [Size]) -> List<Card> {
   var cards = List.filled_by(children.size, child => {
     (class, friends) = (class_of[child], children[child].friends)
-    Card {
-      class,
-      earlier_class: grade.earlier_class(child),
-      friends,
-      friends_here: friends.count(friend => class_of[friend] == class),
-    }
+    Card { class, friends, friends_here: friends.count(friend => class_of[friend] == class) }
   })
 
   for at, child in children {
@@ -144,7 +141,11 @@ pub fn Board.class_of_child(self, child: Size) -> Size { @cards[child].class }
 
 pub fn Board.class_of_group(self, group: Size) -> Size { @spots[group].class }
 
-pub fn Board.can_move(self, group: Size) -> Bool { @spots[group].at is not none }
+pub fn Board.can_move(self, group: Size) -> Bool { not @groups.is_fixed(group, @rooms.size) }
+
+pub fn Board.can_move_between(self, group: Size, first: Size, second: Size) -> Bool {
+  not @has_class_requests or (@groups.allows(group, first) and @groups.allows(group, second))
+}
 
 pub fn Board.movable_groups(self) -> List<Size> {
   List.filled_by(@spots.size, group => Size(group)).filter(group => @can_move(group))
@@ -166,15 +167,19 @@ pub fn Board.admirers_of(self, child: Size) -> [Size] { @cards[child].admirers }
 pub fn Board.lacks_friend(self, child: Size) -> Bool { @cards[child].lacks_friend() }
 
 pub fn Board.move(edit self, group: Size, class: Size) {
-  from = @spots[group].class
-  gap = @spots[group].at else panic("the group can move")
+  require not @has_class_requests or @can_move(group)
+
+  Spot { class: from, at: gap } = @spots[group]
   last = @groups_in[from].last() else panic("the group is in its class")
   @spots[last].at = gap
   _ = @groups_in[from].swap_remove(gap)
   @spots[group] = Spot { class, at: @groups_in[class].size }
   @groups_in[class].push(group)
 
-  @breaches += Int(@groups.allows(group, from)) - Int(@groups.allows(group, class))
+  if @has_class_requests {
+    @breaches += Int(@groups.allows(group, from)) - Int(@groups.allows(group, class))
+  }
+
   for rival in @groups.rivals[group] {
     there = @spots[rival].class
     @breaches += Int(there == class) - Int(there == from)
@@ -183,8 +188,8 @@ pub fn Board.move(edit self, group: Size, class: Size) {
   for at in 0..@groups.size_of(group) {
     child = @groups.members[group][at]
     @cards[child].class = class
-    if @cards[child].earlier_class is some(earlier) {
-      @score.moved += Int(earlier == from) - Int(earlier == class)
+    if @earlier is some(earlier) {
+      @score.moved += Int(earlier[child] == from) - Int(earlier[child] == class)
     }
 
     @recount_rooms(child, from, class)

@@ -181,6 +181,11 @@ pub fn Groups.allows(self, group: Size, class: Size) -> Bool { not @ruled_out[gr
 
 pub fn Groups.has_class_request(self, group: Size) -> Bool { not @ruled_out[group].is_empty() }
 
+// Whether class requests leave the group no choice of class.
+pub fn Groups.is_fixed(self, group: Size, class_count: Size) -> Bool {
+  @has_class_request(group) and @ruled_out[group].size >= class_count - 1
+}
+
 // Whether any request restricts where the group goes.
 pub fn Groups.is_bound(self, group: Size) -> Bool {
   @size_of(group) > 1 or not @rivals[group].is_empty() or @has_class_request(group)

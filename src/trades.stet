@@ -206,15 +206,9 @@ fn Trader.bring_friends(edit self, child: Size) {
 
 // A group crosses at most once in a trade, and never to a class that's ruled out for it.
 fn Trader.cross(edit self, group: Size) {
-  if @moved.has(group) or not @may_cross(group) { return }
+  if @moved.has(group) or not @board.can_move_between(group, @sides.0, @sides.1) { return }
   @moved.push(group)
   @switch_side(group)
-}
-
-fn Trader.may_cross(self, group: Size) -> Bool {
-  @board.can_move(group)
-    and @board.groups.allows(group, @sides.0)
-    and @board.groups.allows(group, @sides.1)
 }
 
 fn Trader.switch_side(edit self, group: Size) {
