@@ -46,6 +46,7 @@ fn main() -> u8 {
   // Only the report and --help go to standard output, and the report is on the grade that was read.
   claim never uses Stdout except [plan_and_print, cli.read, cli.report]
   claim never uses files except [files.read, save_and_print]
+  claim never uses save_and_print except [plan_and_print]
   claim plan_and_print.calls.size <= 1
   claim before plan_and_print(planned, _, _, _) {
     last read_grade returned read and read == planned
