@@ -35,9 +35,7 @@ fn earlier_from_rows(rows: [Row], children: [Child], classes: [Class]) -> Earlie
 
   keys = children.map(child => key_of(child.name))
   class_of = keys.map(key => class_for(key, row_of, listed))
-  prove every at, class in class_of { is_class_for(keys[at], rows, classes, class) } by {
-    index_finds_class(keys[at], rows, row_of, classes, listed, class)
-  }
+  prove every at, class in class_of { is_class_for(keys[at], rows, classes, class) }
 
   departed = rows.map(row => tidy(row.cell(:name))).filter(name => not keys.has(key_of(name)))
   Earlier { class_of, departed }

@@ -308,23 +308,3 @@ spec fn is_class_on(row: Row, classes: [Class], listed: Size?) -> Bool {
   name = tidy(row.cell(:class))
   if listed is some(class) { name != "" and is_called(classes, class, name) } else { name == "" }
 }
-
-proof fn index_finds_class(
-  key: Str,
-  rows: [Row],
-  row_of: Map<Text, Size>,
-  classes: [Class],
-  listed: [Size?],
-  class: Size?,
-) {
-  require is_index_of(rows, row_of), listed.size == rows.size
-  require every at, row in rows { is_class_on(row, classes, listed[at]) }
-  require if row_of.get(key) is some(at) { class == listed[at] } else { class is none }
-  claim is_class_for(key, rows, classes, class)
-
-  prove every at, row in rows {
-    if is_row_for(key, row) { row_of.get(key) == at }
-  }
-
-  if row_of.get(key) is some(at) { prove is_row_for(key, rows[at]) }
-}

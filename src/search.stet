@@ -281,9 +281,7 @@ fn Search.is_oversubscribed(self, waiting: [Size]) -> Bool {
 
   popular = @most_wanted_classes(asking)
   var confined = 0
-  for at, group in waiting {
-    invariant confined == @state().confined_children(waiting[..at], popular)
-
+  for group in waiting {
     if @is_confined_to(popular, group) { confined += @groups.size_of(group) }
   }
 
@@ -306,8 +304,6 @@ fn Search.seats_in(self, classes: [Size]) -> Int {
 
   var seats = 0
   for class, room in @room {
-    invariant seats == @state().seats_before(class, classes)
-
     if classes.has(class) { seats += room }
   }
 

@@ -169,7 +169,6 @@ proof fn few_choices_decide(state: State, group: Size, choices: [Size]) {
     }
   } by {
     seated_group_fits(state, chosen, group)
-    prove is_among(choices, chosen.class(group))
     if choices.size == 1 { seating_survives_placing(state, chosen, group, choices[0]) }
   }
 }
@@ -201,7 +200,6 @@ proof fn confined_groups_need_room(state: State, classes: [Size]) {
       seated_group_fits(state, chosen, group)
     }
 
-    prove needed <= load_before(state, chosen, classes, state.room.size)
     loads_are_limited(state, chosen, classes, state.room.size)
   }
 }
@@ -222,12 +220,6 @@ proof fn loads_are_limited(state: State, chosen: Seating, classes: [Size], end: 
     loads_are_limited(state, chosen, classes, end - 1)
     here = seating.load(state.groups, state.waiting(), chosen, end - 1)
     prove here <= state.room[end - 1]
-    if is_among(classes, end - 1) {
-      prove load_before(state, chosen, classes, end)
-        == load_before(state, chosen, classes, end - 1) + here
-    } else {
-      prove load_before(state, chosen, classes, end) == load_before(state, chosen, classes, end - 1)
-    }
   }
 }
 
@@ -264,9 +256,6 @@ spec fn State.removed(self, group: Size) -> State {
 proof fn removing_undoes_placing(state: State, group: Size, class: Size) {
   require state.waiting().has(group)
   claim identical(state.placed(group, class).removed(group), state)
-
-  after = state.placed(group, class).removed(group)
-  prove after.class_of == state.class_of
 }
 
 proof fn seating_survives_placing(state: State, chosen: Seating, group: Size, class: Size) {
