@@ -2,7 +2,8 @@
 
 `classlists` divides a school grade into balanced classes. It keeps the pairs who must be together
 or apart, tries to give each child a friend they chose, and evens out reading levels and support
-needs. It prints the lists, a balance table and the children who were left without a friend.
+needs. It prints the lists, a balance table and the children who were left without a friend. A child
+can be placed in a class or kept out of one, and lists can be saved and revised without a reshuffle.
 
 ## Running it
 
@@ -22,16 +23,38 @@ it prints a few that conflict:
 The same input gives the same lists. `--seed 2` gives others to compare, and `--effort 10` works ten
 times as long. A grade of 100 takes 1 to 3 seconds, and one of 2,000 up to a minute and a half.
 
-It exits with 0 for lists, 1 if none are possible, 2 for a mistake in the input, 3 if it gave up
-before finding either lists or a conflict, and 4 if the report couldn't be written, or 141 if that's
-because a pipe was closed.
+It exits with 0 for lists, 1 if none are possible, 2 for a mistake in the input or a file that it
+won't save over, 3 if it gave up, and 4 if the report couldn't be written or the lists couldn't be
+saved, or 141 if that's because a pipe was closed.
+
+## Saving and revising
+    tmp/classlists spring.csv "Ms Ito=24" "Mr Ray=24" --save lists.csv
+    tmp/classlists august.csv "Ms Ito=24" "Mr Ray=24" --from lists.csv --save lists.csv
+
+`--save` writes a CSV with each child's `name` and `class`. It only replaces a file that has just
+those two headings, and only once the whole report is out. If anything fails, the old file stays.
+
+`--from` starts from such a file, which you may edit in a spreadsheet. Blank a child's class to have
+them placed afresh. Only a limit or a request ever moves a child, so a class that you add only gets
+newcomers until you lower the other limits. The report ends with who was moved, who was newly placed
+and who is no longer in the grade.
+
+How far the count of moves can be relied on:
+- **If nobody need move, nobody does,** at any size. If it can't tell, it gives up.
+- **A small grade gets the fewest moves,** and the best lists with that many.
+- **In a large grade, the fewest is an aim.** The search finds the fewest unless its time runs out,
+  and the report doesn't say if it did. In trials with 75 to 200 children, every seat taken and about
+  one separation a child or fewer, two new requests usually moved up to 4, and never more than 8.
+  Ten times the effort never moved fewer, even with 10 new requests and 20 newcomers at once. Grades
+  of 2,000 had just a few trials, with like counts. With three separations a child, two requests
+  could move 20 or more, which may not be the fewest. If the count looks high, try `--effort 10`.
 
 ## Friends and the mix
 Each class has a range for each row of the balance table: its share, rounded either way, and one
 child more or less. A share of 5 allows 4 to 6, and one of 7.75 allows 6 to 9. Within the limits and
-requests, near-even sizes come first, then getting the counts into range, then friends, and last,
-evening out counts that are already in range. So a range can cost a child their friend, and the
-report names them. If requests force a count out of range, there are still lists.
+requests, the fewest moves come first, then near-even sizes, then getting the counts into range, then
+friends, and last, evening out counts that are already in range. So a range can cost a child their
+friend, and the report names them. If requests force a count out of range, there are still lists.
 
 ## The file
 Save a spreadsheet as CSV in UTF-8, with a row for each child. Only `name` is required.
@@ -44,12 +67,14 @@ Save a spreadsheet as CSV in UTF-8, with a row for each child. Only `name` is re
 | friends | The children whom this child chose, such as `Ava; Ben` |
 | together | Children who must be in this child's class |
 | apart | Children who must not be. It's enough to write a pair on one of their rows |
+| place in | Classes, such as `Ms Ito; Class 3`. The child must be in one of them |
+| keep out of | Classes that the child must not be in |
 | notes | Anything. It's ignored |
 
-Any other heading, or a name that isn't in the name column, stops the run with its row's number. So
-does a second row of headings, so take those out when you paste sheets together. So do ditto marks
-(`"`), so write out what they stand for. Under notes, they only do if CSV would read them as one long
-cell that hides the rows between them.
+Any other heading, an unknown class, or a name that isn't in the name column, stops the run with its
+row's number. So does a second row of headings, so take those out when you paste sheets together. So
+do ditto marks (`"`), so write out what they stand for. Under notes, they only do if CSV would read
+them as one long cell that hides the rows between them.
 
 ## What's proved, and what isn't
 The proofs cover runs that finish. They don't rule out a crash, or say how long a run takes.
@@ -59,6 +84,8 @@ rules. No lists can be printed without passing it.
 - Every child is in exactly one class.
 - No class is over its limit.
 - Children who must be apart share no class, and children who must be together share one.
+- No child is in a class that their requests rule out.
+- When lists have been found that move nobody, the ones that are printed move nobody either.
 
 **Proved:**
 - **The printed lists show that placement.** Each class has a heading with its name and size, and
@@ -66,18 +93,28 @@ rules. No lists can be printed without passing it.
   runs from the grade that was read to the bytes that are printed.
 - **The children without a friend are named, and nobody else is named as one.** Each has one line
   under that heading, with their name and class, and the heading's two counts are right.
+- **Somebody is only moved if no lists that move nobody keep the limits and requests.**
+- **Every child who is moved is named, and nobody else is named as one,** with their old class and
+  their new. The same goes for the newly placed and those no longer in the grade, and the counts.
 - **"No lists are possible" is true.** If a run exits with 1 after saying so, no placement keeps the
-  limits and requests, whatever the size of the grade. That covers all of the search's shortcuts.
+  limits and requests, whatever the size of the grade. That covers all of the search's shortcuts,
+  and the earlier lists play no part in it, or in a conflict.
 - **A conflict is real.** The requests that are printed are among those that were read, and can't
   all be met within the limits. If the report says that dropping any one of them ends the conflict,
   it does. For that, a placement without each one is found and checked on the run.
 - **No child or request in the file's cells is dropped, and none is made up.** If a file is accepted,
   each row is a child with a name of their own, and each name under friends, together or apart is
-  read as that choice or request. There are no other children, choices or requests. Every cell that
-  isn't blank is under a known heading. This proof starts once the text has been split into cells
-  and the blank rows skipped. It relies on the code that splits a cell into names, and that decides
-  which names and headings look the same and which cells look blank.
-- **No child is called by a heading.** If a file is accepted, no child's name is one of the seven
+  read as that choice or request. So is each class under place in or keep out of. There are no other
+  children, choices or requests. Every cell that isn't blank is under a known heading. This proof
+  starts once the text has been split into cells and the blank rows skipped. It relies on the code
+  that splits a cell into names, and that decides which names and headings look the same and which
+  cells look blank.
+- **Earlier lists are read as they stand.** If they're accepted, each child has the class on their
+  row, or none if it's blank or they have no row, and the other rows are those no longer in the
+  grade. This starts from the cells too, and relies on the same code.
+- **Nothing is written but the saved lists,** and a save is only begun once there are lists, and its
+  file was found to be missing or judged to hold lists. The judging is only tested.
+- **No child is called by a heading.** If a file is accepted, no child's name is one of the nine
   headings. This too relies on the code that decides which headings look the same.
 - **A range allows just the counts that are less than two children from the share.** Working out the
   shares, and keeping to the ranges, are only tested.
@@ -91,18 +128,24 @@ rules. No lists can be printed without passing it.
   match. That a second row of headings is reported as one, whatever its columns. Reading the
   classes' names, the reading levels and the support needs.
 - The rest of the report: the balance table, the limits that it shows, what follows the name and
-  class on a child's line, and the words about too few seats. That no name holds a line break.
+  class on a child's line, the order of a conflict and the classes' names in it, and the words about
+  too few seats. That no name holds a line break.
+- What's in the saved file, and that it reads back, whatever the names. That a kill, a power loss or
+  a failing disk leaves the old lists or the new. Which slips in earlier lists are refused.
+- That the fewest are moved when somebody has to be. This is compared with trying every placement
+  on grades of up to 10 children, and with known answers on grades of up to 2,000.
 - That lists are found when there are any. This is compared with plain, slow methods on grades of up
   to 14 children. On a very hard grade the search gives up, and says so. A conflict isn't always the
   smallest one.
 - How good the lists are. A small grade has every placement tried, and gets the best lists there
-  are: that's up to 19 children in two classes, 12 in three or 9 in four.
+  are: that's up to 19 children in two classes, 12 in three or 9 in four. When nobody need move,
+  only the newly placed count.
 - A larger grade depends on the trades, so the ranking is an aim there, and not a promise. A count
   may be out of range, a child without a friend, or the mix uneven, where a longer search would have
   done better. The report doesn't mark a count that's out of range. In trials, counts were in range
   unless many children had to be together. But where ranges and friends pull against each other, a
   grade of 100 often had a child or two more without a friend than the best lists found, and one of
   500 up to ten more. A higher `--effort` or another `--seed` can help.
-- Two things hold at any size. Sizes are never further from near-even than they'd be with no reading
-  levels or needs. And for sizes, ranges and friends, the lists never rank below those from a round
-  of trades that gives no weight to evening out the mix.
+- Two things hold at any size, unless somebody has to be moved. Sizes are never further from
+  near-even than they'd be with no reading levels or needs. And for sizes, ranges and friends, the
+  lists never rank below those from a round of trades that gives no weight to evening out the mix.
