@@ -1,10 +1,10 @@
 # Notes
 
 ## Open questions
-- **Does "`place in` first" hold within a row, or over the whole conflict?** It's taken to be within
-  a row: class requests are shown child by child, in the file's order.
-- **Is a LISTS with its headings and no rows a mistake,** as a grade with no children is? It's
-  accepted, and every child is newly placed.
+- **How is a misspelled heading told from a column to spread?** Spreading `appart` would drop its
+  separations, against rule 7. So a column that looks like requests is still a mistake, by the rules
+  below. That also refuses a `Twin` column of children's names. Classes under a heading like
+  `Not with` can't be told from this year's classes, so they're spread.
 
 ## Rules that must always hold
 1. Every child is in exactly one class.
@@ -23,6 +23,8 @@
 12. Every child who is moved is named in the report.
 13. Earlier lists never make a grade impossible, and are never part of a conflict.
 14. Saving never destroys anything but earlier lists, and a save that fails leaves them whole.
+15. Every child is counted in exactly one row of each column that's spread.
+16. A file that was accepted before other columns were spread gives the same report as it did then.
 
 ## Other rules
 - A friend is a wish. Only the limits and the requests (together, apart, place in and keep out of)
@@ -51,8 +53,21 @@
   level are spread like a level of their own.
 - Under support, "N", "0" and "FALSE" mean no need too, also as one item in a list. "Y", "1" and
   "TRUE" are needs like any other. Under reading, "N" and "0" are levels.
-- Names, classes, needs and headings match whatever their case, spacing, invisible characters, and
-  kind of apostrophe or hyphen. A cell with nothing visible in it is blank.
+- Any other heading in the grade's file, even `class`, is a column to spread. A whole cell is one
+  value, and only a blank one has none. More than 20 different values, or a heading that's there
+  twice, is a mistake. So is a ditto mark, or a cell or heading that seems to hide rows.
+- Each value has a row of the balance table, as first spelled in its column, and any blanks have a
+  last one. A column that's all blank has none. They follow the other rows, in the file's order, and
+  count as a row of support does, but not toward "Any support". Values aren't listed or saved.
+- Such a column looks like requests, and is a mistake, in three cases. Its heading is compared with
+  friends, together, apart, place in and keep out of, by their letters alone.
+  - The heading is at most one typo from one of those, after the first letter, and a cell is filled.
+  - The heading is within two typos of one, holds one or is the start of one, and a cell names
+    another child (or a class, for the last two).
+  - Whatever the heading, more than half of its different values name another child. A name of one
+    letter or none doesn't count here, since `F` or `2` may be a value too.
+- Names, classes, needs, values and headings match whatever their case, spacing, invisible
+  characters, and kind of apostrophe or hyphen. A cell with nothing visible in it is blank.
 - Semicolons or line breaks separate the names in a cell. Commas also separate needs. So a class
   with a semicolon in its name can't be named in a request.
 - The file may be separated by commas, semicolons or tabs. Blank rows are skipped, and every other
@@ -66,7 +81,9 @@
   than retyping a note.
 - A row repeats the headings, and is a mistake, if its name is a known heading. So does one that has
   nothing but known headings, with "name" among them, in any order and with any separator. Under
-  `name,notes`, the row `comments,name` is a child. "class" isn't one of the grade's headings.
+  `name,notes`, the row `comments,name` is a child. "class" isn't a known heading.
+- A row with "name" in it also repeats the headings if it has nothing but headings, or has one under
+  name or in a column that's spread. For this, the file's own headings count as well.
 - A ditto mark is any name, need or level that has a quote mark of some kind, and no letter or digit.
 - It's a mistake in the file for a row to name its own child, or for there to be no children.
 - A child may choose a friend whom they must be apart from. The separation wins.
@@ -84,8 +101,10 @@
   formula or a date. They begin with a byte-order mark if they aren't all ASCII, as Excel needs.
 - `--save` replaces a file whose headings are name and class, in either order, whatever children and
   classes it lists. It refuses one that's empty, can't be read as CSV, or has anything in another
-  column. It does so before looking for lists, so even for an impossible grade.
+  column. It does so before looking for lists, so even for an impossible grade. It never replaces
+  the grade's own file, even one with just those headings.
 - The old lists are only replaced once the whole report has been written, so that no move is saved
   without having been named.
 - LISTS needs both of its headings, and is read by the rules above for the grade's file. A class
   cell there holds one class, which has to be known even if the child is no longer in the grade.
+  With no rows, every child is newly placed.
