@@ -66,7 +66,7 @@ pub type Board {
 
 // `class_of` has to keep together the children who must be.
 pub fn Board.new(grade: Grade, class_of: [Size]) -> Board {
-  categories = mix.categories(grade.children)
+  categories = mix.categories(grade)
   cards = cards_for(grade.children, categories, class_of)
   rooms = rooms_for(grade, categories, class_of)
   var moved = 0

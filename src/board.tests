@@ -1,7 +1,8 @@
 import random
 import ./placement { Placement }
 import ./samples {
-  every_placement, plain_grade, small_grade, with_class_requests, with_earlier_lists, with_mix,
+  every_placement, plain_grade, small_grade, with_attribute, with_class_requests,
+  with_earlier_lists, with_mix,
 }
 
 test "a perfect split scores nothing, and a worse one scores each child that's out" {
@@ -25,7 +26,11 @@ test "each child outside a range counts, in every row and class" {
 
 test "after any moves, the running counts match a fresh look" (seed: u32) {
   mixed = with_mix(small_grade(seed), "1 2 2 - 3 1 1", "IEP - ELL IEP - - -")
-  grade = each(mixed, with_earlier_lists(with_class_requests(mixed, seed), seed))
+  grade = each(
+    mixed,
+    with_attribute(mixed, "Bus", "1 - 2"),
+    with_earlier_lists(with_class_requests(mixed, seed), seed),
+  )
   start = every_placement(grade).first() else return
   var board = Board(grade, start), rng = random.new(seed)
   for _ in 0..30 {

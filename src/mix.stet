@@ -1,12 +1,13 @@
 // What it means for classes to be balanced. The trades and the balance table both work from this,
 // so what's evened out is what's shown.
-import ./grade { Child, Grade }
+import ./grade { Attribute, Child, Grade }
 import ./reading
 
 // A kind of child that each class should have its share of.
 pub data Category { label: Text, children: List<Size> }
 
-pub fn categories(children: [Child]) -> List<Category> {
+pub fn categories(grade: Grade) -> List<Category> {
+  children = grade.children
   var all = List<Category>()
   bands = reading.bands(children.filter_map(child => child.reading))
   for band in bands {
@@ -29,7 +30,27 @@ pub fn categories(children: [Child]) -> List<Category> {
     all.push(category("Any support", children, child => not child.support.is_empty()))
   }
 
-  all
+  all + grade.attributes.flat_map(attribute => categories_of(attribute))
+}
+
+fn categories_of(attribute: Attribute) -> List<Category> {
+  var rows = attribute.values().map(value => Category {
+    label: "{attribute.heading}: {value}",
+    children: children_with(attribute, value),
+  })
+
+  blank = children_with(attribute, none)
+  if not rows.is_empty() and not blank.is_empty() {
+    rows.push(Category { label: "{attribute.heading} not given", children: blank })
+  }
+
+  rows
+}
+
+fn children_with(attribute: Attribute, value: Text?) -> List<Size> {
+  List
+    .filled_by(attribute.value_of.size, child => Size(child))
+    .filter(child => attribute.value_of[child] == value)
 }
 
 fn category(label: Str, children: [Child], belongs: fn(Child) -> Bool) -> Category {

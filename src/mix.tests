@@ -1,8 +1,12 @@
 import ./roster
-import ./samples { plain_grade }
+import ./samples { plain_grade, with_attribute, with_mix }
+
+fn rows_for(grade: Grade) -> List<Text> {
+  categories(grade).map(each => "{each.label} {each.children}")
+}
 
 fn categories_in(text: Str) -> List<Text> {
-  categories(roster.read(text).children).map(each => "{each.label} {each.children}")
+  rows_for(Grade { children: roster.read(text).children, requests: [], classes: [] })
 }
 
 test "there's a category for each reading level and each need" {
@@ -19,6 +23,24 @@ test "there's a category for each reading level and each need" {
 test "there's none for what the file doesn't have" {
   expect categories_in("name\nAnn\n").is_empty()
   expect categories_in("name,support\nAnn,IEP\n") == ["Support: IEP [0]"]
+}
+
+test "other columns come last, each with its values as they first appear and then its blanks" {
+  var grade = with_mix(plain_grade(4, [4]), "", "IEP ELL")
+  for (heading, cells) in [("Room", "- Oak Elm Oak"), ("Lunch", "-"), ("Bus", "yes no")] {
+    grade = with_attribute(grade, heading, cells)
+  }
+
+  expect rows_for(grade) == [
+    "Support: ELL [1]",
+    "Support: IEP [0]",
+    "Any support [0, 1]",
+    "Room: Oak [1, 3]",
+    "Room: Elm [2]",
+    "Room not given [0]",
+    "Bus: yes [0, 2]",
+    "Bus: no [1, 3]",
+  ]
 }
 
 fn sizes_for(child_count: Size, limits: [Int]) -> List<F64> {

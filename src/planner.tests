@@ -4,7 +4,8 @@ import ./chains
 import ./mix
 import ./samples {
   all_apart, apart, every_placement, plain_grade, small_grade, together, two_children, with_choices,
-  keep_out, place_in, moves_in, revising, with_class_requests, with_earlier_lists, with_mix,
+  keep_out, place_in, moves_in, revising, with_attribute, with_class_requests, with_earlier_lists,
+  with_mix,
 }
 
 // No trades are made, so that they can't hide a placement that's never tried.
@@ -33,7 +34,7 @@ fn rank(grade: Grade, class_of: [Size]) -> (Int, Int, Int, Int, Int) {
     even_size = F64(even.children) / F64(even.split_by)
     lopsided += outside_range(size, even_size)
     imbalance += 3 * (100 * size - whole(100.0 * even_size)).pow(2)
-    for category in mix.categories(grade.children) {
+    for category in mix.categories(grade) {
       count = category.children.count(child => class_of[child] == class)
 
       // With just one division, a share that's whole comes out whole.
@@ -81,7 +82,8 @@ fn cliquish_grade(seed: Int) -> Grade {
 }
 
 test "so does one whose friends or requests pull a count out of range" (seed: u32) {
-  grade = cliquish_grade(seed)
+  cliques = cliquish_grade(seed)
+  grade = each(cliques, with_attribute(cliques, "Gender", "F F F - M M M M M M"))
   best = every_placement(grade).map(class_of => rank(grade, class_of)).min() else return
   expect rank(grade, lists_for(grade).class_of) == best
 }

@@ -177,7 +177,7 @@ fn balance_table(placement: Placement) -> List<Text> {
   everyone = List.filled_by(grade.children.size, child => Size(child))
   var rows: List<List<Text>> = [[""] + grade.classes.map(class => class.name) + ["Total"]]
   rows.push(counts_row(placement, "Children", everyone))
-  for category in mix.categories(grade.children) {
+  for category in mix.categories(grade) {
     rows.push(counts_row(placement, category.label, category.children))
   }
 

@@ -4,6 +4,7 @@
 import random
 import ./board { Board, Score, one_child_out }
 import ./grade { Child, Grade }
+import ./mix
 import ./placement { Placement }
 
 // While annealing, a child without a friend counts as much as this many counts that are one child
@@ -40,7 +41,7 @@ pub fn improve(start: Placement, trade_count: Int, seed: Int) -> Placement {
   // Annealing gives up friends for a large enough gain in the mix, and may never win them back. So
   // if sizes or friends are amiss, it runs again with no mix to tempt it.
   score = Board(grade, found[0]).score
-  if (score.lopsided > 0 or score.without_friend > 0) and without_mix(grade) != grade {
+  if (score.lopsided > 0 or score.without_friend > 0) and not mix.categories(grade).is_empty() {
     friendly = trade(without_mix(grade), start.class_of, :evenness, trade_count, seed)
     found.push(polish(Board(grade, friendly), :evenness, trade_count / 5, u64.wrap(seed)))
   }
@@ -63,7 +64,7 @@ fn trade(grade: Grade, start: [Size], aim: Aim, trade_count: Int, seed: Int) -> 
 
 fn without_mix(grade: Grade) -> Grade {
   children = grade.children.map(child => Child { name: child.name, friends: child.friends })
-  Grade { ..grade, children }
+  Grade { ..grade, children, attributes: [] }
 }
 
 // Returns the best lists that it passed through.
