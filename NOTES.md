@@ -62,10 +62,10 @@
 - Such a column looks like requests, and is a mistake, in three cases. Its heading is compared with
   friends, together, apart, place in and keep out of, by their letters alone.
   - The heading is at most one typo from one of those, after the first letter, and a cell is filled.
-  - The heading is within two typos of one, holds one or is the start of one, and a cell names
-    another child (or a class, for the last two).
-  - Whatever the heading, more than half of its different values name another child. A name of one
-    letter or none doesn't count here, since `F` or `2` may be a value too.
+  - The heading is within two typos of one, holds one or is part of one, and a cell names a child
+    or a class.
+  - Whatever the heading, more than half of its different values are just the names of other
+    children. A name of one letter or none doesn't count here, since `F` or `2` may be a value too.
 - Names, classes, needs, values and headings match whatever their case, spacing, invisible
   characters, and kind of apostrophe or hyphen. A cell with nothing visible in it is blank.
 - Semicolons or line breaks separate the names in a cell. Commas also separate needs. So a class

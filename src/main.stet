@@ -111,6 +111,7 @@ fn read_grade(options: Options) -> Grade {
           and known == result.classes
           and result.children == sheet.children
           and result.requests == sheet.requests
+          and result.attributes == sheet.attributes
       }
     }
   }
@@ -137,7 +138,13 @@ fn read_grade(options: Options) -> Grade {
     none
   }
 
-  Grade { children: sheet.children, requests: sheet.requests, classes: next_year, earlier }
+  Grade {
+    children: sheet.children,
+    requests: sheet.requests,
+    classes: next_year,
+    attributes: sheet.attributes,
+    earlier,
+  }
 }
 
 fn read_earlier(path: Path, children: [Child], next_year: [Class]) -> Earlier {

@@ -2,13 +2,13 @@
 // request is a mistake, since lists that silently ignored one would look just as good.
 import csv
 import unicode
-import ./grade { Child, Class, ClassNeed, ClassRequest, Earlier, Need, Pair, Request }
+import ./grade { Attribute, Child, Class, ClassNeed, ClassRequest, Earlier, Need, Pair, Request }
 import ./placement { Placement }
 import ./reading { Level }
 
-part roster_lists, roster_proof
+part roster_attributes, roster_lists, roster_proof
 
-pub data Roster { children: List<Child>, requests: List<Request> }
+pub data Roster { children: List<Child>, requests: List<Request>, attributes: List<Attribute> = [] }
 
 // A row is numbered as a spreadsheet shows it.
 pub data Mistake { row: Int, message: Text }
@@ -34,14 +34,37 @@ fn FileKind.allows(self, column: Column) -> Bool {
   if self == :lists { column is :name | :class } else { column != :class }
 }
 
+// What a heading makes of its column. Spreadsheets often leave unheaded ones at the right.
+type Role = known(Column) | other | unheaded
+
+fn FileKind.role_of(self, heading: Str) -> Role {
+  if column_for(heading) is some(column) and @allows(column) { return :known(column) }
+  if tidy(heading).is_empty() { :unheaded } else { :other }
+}
+
+fn FileKind.unknown(self, heading: Str) -> Text {
+  known = Column.all.filter(each => @allows(each)).map(each => each.heading).join(", ")
+  "\"{heading}\" isn't one of the headings: {known}"
+}
+
+fn Column.holds_names(self) -> Bool {
+  self is :friends | :together | :apart | :place_in | :keep_out_of
+}
+
 // A row that's swallowed by a cell of names keeps its commas, so it shows up as an unknown child or
 // class. Semicolons and tabs don't stay in a name, so there it could pass for a request.
-fn Column.exposes_swallowed_rows(self, separator: csv.Separator) -> Bool {
-  separator == ',' and self is :friends | :together | :apart | :place_in | :keep_out_of
+fn Role.exposes_swallowed_rows(self, separator: csv.Separator) -> Bool {
+  separator == ',' and self is :known(column) and column.holds_names()
 }
 
 // A note may be anything. So may a class's name, but a ditto mark that isn't one is unknown anyway.
-fn Column.refuses_ditto_marks(self) -> Bool { self != :notes and self != :class }
+fn Role.refuses_as_ditto(self, cell: Str) -> Bool {
+  match self {
+    :known(:notes | :class) | :unheaded => false
+    :known(_) => items_in(cell, need_separators).any(item => is_ditto(item))
+    :other => is_ditto(cell)
+  }
+}
 
 type Row { number: Int, cells: Map<Column, Text> }
 
@@ -60,7 +83,7 @@ pub fn read(text: Str, classes: [Class] = []) -> Roster {
   claim if succeeds {
     split_into_cells(text) returns sheet
       and read_rows(sheet, :grade) returns rows
-      and are_rows_of(sheet, rows)
+      and are_rows_of(sheet, :grade, rows)
       and adds_nothing(result, classes, rows)
   }
 
@@ -69,10 +92,11 @@ pub fn read(text: Str, classes: [Class] = []) -> Roster {
     every child in result.children { not is_heading(child.name) }
   }
 
-  from_rows(read_rows(split_into_cells(text), :grade), classes)
+  cells = split_into_cells(text)
+  from_rows(read_rows(cells, :grade), other_columns(cells), cells.headings.number, classes)
 }
 
-fn from_rows(rows: [Row], classes: [Class]) -> Roster {
+fn from_rows(rows: [Row], others: [OtherColumn], heading_row: Int, classes: [Class]) -> Roster {
   claim if succeeds {
     result.children.size == rows.size and every child, row in rows {
       every column: Column { has_read(result, classes, child, column, row.cell(column)) }
@@ -87,10 +111,12 @@ fn from_rows(rows: [Row], classes: [Class]) -> Roster {
   children = read_children(rows, position_of, edit mistakes)
   pairs = read_pairs(rows, position_of, edit mistakes)
   class_requests = read_class_requests(rows, classes, edit mistakes)
-  stop_at(mistakes)
+  problems = others.filter_map(other => other.problem(position_of, classes))
+  stop_at(mistakes + problems.map(message => Mistake { row: heading_row, message }))
 
   spec asked = class_requests
-  roster = Roster { children, requests: pairs.keys() + class_requests }
+  attributes = others.map(other => other.attribute())
+  roster = Roster { children, requests: pairs.keys() + class_requests, attributes }
   prove every child, row in rows {
     every column: Column { has_read(roster, classes, child, column, row.cell(column)) }
   } by {
@@ -290,16 +316,16 @@ fn split_into_cells(text: Str) -> Sheet {
 
 // Files each cell under its heading.
 fn read_rows(sheet: Sheet, kind: FileKind) -> List<Row> {
-  claim if succeeds { are_rows_of(sheet, result) }
+  claim if succeeds { are_rows_of(sheet, kind, result) }
   claim if succeeds {
-    fits_kind(sheet.headings.cells.map(heading => column_for(heading)), kind)
+    fits_kind(sheet.headings.cells.map(heading => kind.role_of(heading)), kind)
   }
 
   claim if succeeds {
     every row in result { not is_heading(tidy(row.cell(:name))) }
   }
 
-  columns = read_headings(sheet.headings, kind)
+  roles = read_headings(sheet, kind)
   if kind == :grade and sheet.records.is_empty() {
     fail one_mistake(sheet.headings.number, "there are no children below the headings")
   }
@@ -308,16 +334,16 @@ fn read_rows(sheet: Sheet, kind: FileKind) -> List<Row> {
   for at, record in sheet.records {
     invariant if mistakes.is_empty() {
       rows.size == at and every done, row in rows {
-        is_filed(sheet.records[done], columns, row) and not is_heading(tidy(row.cell(:name)))
+        is_filed(sheet.records[done], roles, row) and not is_heading(tidy(row.cell(:name)))
       }
     }
 
-    if repeats_headings(record, columns) {
+    if repeats_headings(record, roles) {
       message = "it seems to repeat the headings"
         + "; keep one row of them, with every child's cells in its order"
       mistakes.push(Mistake { row: record.number, message })
     } else {
-      rows.push(read_row(record, columns, sheet.separator, edit mistakes))
+      rows.push(read_row(record, roles, sheet, edit mistakes))
     }
   }
 
@@ -325,61 +351,62 @@ fn read_rows(sheet: Sheet, kind: FileKind) -> List<Row> {
   rows
 }
 
-fn read_row(
-  record: Record,
-  columns: [Column?],
-  separator: csv.Separator,
-  edit mistakes: List<Mistake>,
-) -> Row {
-  proved require are_distinct(columns)
+fn read_row(record: Record, roles: [Role], sheet: Sheet, edit mistakes: List<Mistake>) -> Row {
+  proved require are_distinct(roles)
   claim if mistakes.is_empty() {
-    (old mistakes).is_empty() and is_filed(record, columns, result)
+    (old mistakes).is_empty() and is_filed(record, roles, result)
   }
 
   var row = Row { number: record.number, cells: Map() }
-  if record.cells.size != columns.size {
+  if record.cells.size != roles.size {
     count = record.cells.size.with_noun("cell", "cells")
-    message = "it has {count}, but the row of headings has {columns.size}"
+    message = "it has {count}, but the row of headings has {roles.size}"
     mistakes.push(Mistake { row: row.number, message })
     return row
   }
 
   for at, cell in record.cells {
-    if columns[at] is some(column) {
-      row.cells[column] = cell
-      if not column.exposes_swallowed_rows(separator)
-          and may_hide_rows(cell, separator, at, columns.size) {
-        message = "the cell under {column.heading} seems to run on into the rows below"
-          + "; remove any stray \" or ditto mark, or put the cell's text on one line"
-        mistakes.push(Mistake { row: row.number, message })
-      } else if column.refuses_ditto_marks()
-          and items_in(cell, need_separators).any(item => is_ditto(item)) {
-        message = "the cell under {column.heading} has a ditto mark; write out what it stands for"
-        mistakes.push(Mistake { row: row.number, message })
-      }
-    } else if not tidy(cell).is_empty() {
-      mistakes.push(Mistake {
-        row: row.number,
-        message: "\"{tidy(cell)}\" has no heading above it",
-      })
+    if roles[at] is :known(column) { row.cells[column] = cell }
+    if problem_with_cell(cell, roles[at], at, sheet) is some(message) {
+      mistakes.push(Mistake { row: row.number, message })
     }
   }
 
   row
 }
 
-// A sheet that's pasted below another may have other columns, or another separator. So a row of
-// nothing but headings counts too, even if none of them falls in the name column by itself.
-fn repeats_headings(record: Record, columns: [Column?]) -> Bool {
-  claim every row: Row {
-    if is_filed(record, columns, row) and is_heading(tidy(row.cell(:name))) { result }
+fn problem_with_cell(cell: Str, role: Role, at: Size, sheet: Sheet) -> Text? {
+  heading: Text = match role {
+    :known(column) => column.heading
+    :other => tidy(sheet.headings.cells[at])
+    :unheaded if tidy(cell).is_empty() => return none
+    :unheaded => return "\"{tidy(cell)}\" has no heading above it"
   }
 
-  name = record.cells.get(columns.find(:name) else panic("there's a name column"))
+  if not role.exposes_swallowed_rows(sheet.separator)
+      and may_hide_rows(cell, sheet.separator, at, sheet.headings.cells.size) {
+    return "the cell under {heading} {runs_on}"
+  }
+
+  if not role.refuses_as_ditto(cell) { return none }
+  "the cell under {heading} has a ditto mark; write out what it stands for"
+}
+
+const runs_on = "seems to run on into the rows below"
+  + "; remove any stray \" or ditto mark, or put the cell's text on one line"
+
+// A sheet that's pasted below another may have other columns, or another separator. So a row of
+// nothing but headings counts too, even if none of them falls in the name column by itself.
+fn repeats_headings(record: Record, roles: [Role]) -> Bool {
+  claim every row: Row {
+    if is_filed(record, roles, row) and is_heading(tidy(row.cell(:name))) { result }
+  }
+
+  name = record.cells.get(roles.find(:known(:name)) else panic("there's a name column"))
   if name is some(cell) and is_heading(tidy(cell)) { return true }
 
   // In saved lists, such a row has an unknown class, unless it's really a child and their class.
-  if columns.has(:class) { return false }
+  if roles.has(:known(:class)) { return false }
 
   items = record.cells.flat_map(cell => items_in(cell, cell_separators))
   items.all(item => is_heading(item)) and items.any(item => column_for(item) == :name)
@@ -446,42 +473,54 @@ fn is_heading(text: Str) -> Bool {
   column_for(text) is some(column) and FileKind.grade.allows(column)
 }
 
-// Gives none for a column with a blank heading, which spreadsheets often leave at the right.
-fn read_headings(headings: Record, kind: FileKind) -> List<Column?> {
+fn read_headings(sheet: Sheet, kind: FileKind) -> List<Role> {
   claim if succeeds {
-    result == headings.cells.map(heading => column_for(heading)) and are_distinct(result)
+    result == sheet.headings.cells.map(heading => kind.role_of(heading)) and are_distinct(result)
   }
 
   claim if succeeds { fits_kind(result, kind) }
 
-  row = headings.number
-  var columns = List<Column?>(), mistakes = List<Mistake>()
-  for heading in headings.cells {
-    invariant if mistakes.is_empty() { are_distinct(columns) and are_allowed(columns, kind) }
+  row = sheet.headings.number
+  var roles = List<Role>(), mistakes = List<Mistake>()
+  for at, heading in sheet.headings.cells {
+    invariant if mistakes.is_empty() { are_distinct(roles) and are_allowed(roles, kind) }
 
-    column = column_for(heading)
-    is_known = if column is some(known) { kind.allows(known) } else { tidy(heading).is_empty() }
-    if not is_known {
-      known = Column.all.filter(each => kind.allows(each)).map(each => each.heading).join(", ")
-      message = "\"{tidy(heading)}\" isn't one of the headings: {known}"
-      mistakes.push(Mistake { row, message })
-    } else if column is some(known) and columns.has(column) {
-      mistakes.push(Mistake { row, message: "there are two \"{known.heading}\" columns" })
+    role = kind.role_of(heading)
+    problem: Text? = match role {
+      :known(column) if roles.has(role) => "there are two \"{column.heading}\" columns"
+      :other if kind == :lists => kind.unknown(tidy(heading))
+      :other => problem_with_other_heading(sheet, at)
+      else => none
     }
 
-    columns.push(column)
+    if problem is some(message) { mistakes.push(Mistake { row, message }) }
+    roles.push(role)
   }
 
-  if not columns.has(:name) {
+  if not roles.has(:known(:name)) {
     mistakes.push(Mistake { row, message: "there's no \"name\" column" })
   }
 
-  if kind == :lists and not columns.has(:class) {
+  if kind == :lists and not roles.has(:known(:class)) {
     mistakes.push(Mistake { row, message: "there's no \"class\" column" })
   }
 
   stop_at(mistakes)
-  columns
+  roles
+}
+
+fn problem_with_other_heading(sheet: Sheet, at: Size) -> Text? {
+  headings = sheet.headings.cells
+  key = key_of(headings[at])
+  if may_hide_rows(headings[at], sheet.separator, at, headings.size) {
+    "the heading of column {at + 1} {runs_on}"
+  } else if is_ditto(headings[at]) {
+    "the heading of column {at + 1} is a ditto mark; give each column a heading of its own"
+  } else if headings[..at].first_where(earlier => key_of(earlier) == key) is some(earlier) {
+    "there are two \"{tidy(earlier)}\" columns"
+  } else {
+    none
+  }
 }
 
 // Maps the key of each name to the child's position.

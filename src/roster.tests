@@ -295,7 +295,7 @@ type TypedRows = List<(Typed, Typed?)> where 2 <= it.size <= 4
 
 test "two stray quotes never cost a row, whatever the rows hold" (rows: TypedRows) {
   separator = each(",", ";", "\t")
-  heading = each(grade_columns().filter(column => column != :name)).heading
+  heading = each(grade_columns()[1..].map(column => "{column.heading}") + ["Bus"])
   names = ["Ava", "Bo", "Cy"]
   for name_column in 0..2 {
     var sheet: List<List<Text>> = [["name", heading]]
@@ -441,9 +441,109 @@ test "a row with a heading for its note is still a child" {
   expect read("name,notes\ncomments,name\n").children == [Child { name: "comments" }]
 }
 
-test "class isn't one of the grade's headings" {
-  expect mistakes_in("name,class\nAnn,Ms Ito\n")[0].starts_with("1: \"class\" isn't one of")
+test "class isn't one of the grade's known headings" {
+  expect attributes_in("name,class\nAnn,Ms Ito\nClass,\n") == [attribute("class", ["Ms Ito", ""])]
   expect read("name\nClass\n").children.size == 1
+}
+
+// Other columns
+
+fn attributes_in(text: Str) -> List<Attribute> { read(text, three_classes()).attributes }
+
+fn attribute(heading: Str, values: [Str]) -> Attribute {
+  value_of = values.map(value => if value == "" { none } else { some("{value}") })
+  Attribute { heading, value_of }
+}
+
+test "a whole cell is one value, as first spelled in its column, and only a blank has none" {
+  text = """
+     This  YEAR ,name,Bus,Lunch
+    "Oak, up; east",Ann,no,
+    NO,Bo,0,\u{200b}
+    "oak,  up;
+    East",Cy,No,
+    ,Di,-,
+    """
+  expect attributes_in(text) == [
+    attribute("This YEAR", ["Oak, up; east", "NO", "Oak, up; east", ""]),
+    attribute("Bus", ["no", "0", "no", "-"]),
+    attribute("Lunch", ["", "", "", ""]),
+  ]
+}
+
+test "whatever looks the same is the same value, or the same other heading" (seed: u32) {
+  text = "Zoe\u{308}-Ann O'Neil"
+  alike = retyped(text, seed)
+  expect attributes_in("name,Aide\nAnn,{text}\nBo,{alike}\n") == [attribute("Aide", [text, text])]
+  expect mistakes_in("{text},name,{alike}\n,Ann,\n") == ["1: there are two \"{text}\" columns"]
+}
+
+test "a column may have 20 values, besides blanks and other spellings, and no more" {
+  text = "name,Locker\nAnn,\nBo,l0\n" + List.filled_by(20, at => "kid {at},L{at}\n").join("")
+  expect mistakes_in(text).is_empty()
+  expect mistakes_in("{text},L20\n") == [
+    "1: the \"Locker\" column has 21 different values, but at most 20 can be spread",
+    "24: the name is blank",
+  ]
+}
+
+test "ditto marks and stray quotes are refused in another column, and in its heading" {
+  (text, mistake) = each(
+    ("name,Bus\nAnn,4\nBo,\"\"\"\"\n", "3: the cell under Bus has a ditto mark"),
+    ("name,class\nAnn,4\nBo,”\n", "3: the cell under class has a ditto mark"),
+    ("name,Bus\nAnn,\"\nBo,\"\n", "2: the cell under Bus seems to run on"),
+    ("name,\"Bus\nAnn,4\"\nBo,5\n", "1: the heading of column 2 seems to run on"),
+    ("name,keep out of,”\nAnn,Class 3,Ms Ito\n", "1: the heading of column 3 is a ditto mark"),
+  )
+  expect mistakes_in(text)[0].starts_with(mistake)
+}
+
+fn is_taken_for_requests(heading: Str, cells: [Str]) -> Bool {
+  var text = "name,{heading}\n"
+  for at, name in ["Ann", "Bo", "Cy", "\"Lee, Di\"", "F", "2"] {
+    text += "{name},\"{cells.get(at) else ""}\"\n"
+  }
+
+  [mistake] = mistakes_in(text) else {
+    expect read(text, three_classes()) succeeds
+    return false
+  }
+
+  expect mistake.starts_with("1: \"{tidy(heading)}\" isn't one of the headings: ")
+  true
+}
+
+test "no typo in a heading drops its requests, even if they have a slip too" {
+  meant = each("friends", "together", "apart", "place in", "keep out of")
+  for at in 0..meant.size {
+    (before, letter, after) = (meant[..at], meant[at..at + 1], meant[at + 1..])
+    var typos: List<Text> = [before + after, "{before}x{after}", "{before}x{letter}{after}"]
+    if not after.is_empty() { typos.push(before + after[..1] + letter + after[1..]) }
+    for typo in typos.filter(typo => typo != meant) {
+      expect is_taken_for_requests(typo, ["Bo", "none", "Cyy"])
+      expect is_taken_for_requests(typo, ["Ms Ito"])
+      expect is_taken_for_requests(typo, ["Bob"]) == (at > 0)
+    }
+  }
+}
+
+test is_taken_for_requests {
+  "Friend 2", ["Bob"]                         => true
+  "Keep apart", ["Bob; Cy"]                   => true
+  "keep out", ["Ray, Mr"]                     => true
+  "Separate from", ["Bo\nCy", "lee, di", "?"] => true
+  "Avoid", ["Bo, Cy"]                         => true
+  "appart", []                                => false
+  "Part", ["alto"]                            => false
+  "Apartment", ["yes"]                        => false
+  "Place", ["north"]                          => false
+  "This year", ["Ms Ito", "Class 3"]          => false
+  "2026", ["Ms Ito"]                          => false
+  "Teacher", ["Cy", "Wu", "Wu", "Cy", "Cy"]   => false
+  "Teacher", ["Cy", "Cy", "Cy"]               => false
+  "Goes by", ["Ann", "Bo"]                    => false
+  "Gender", ["F"]                             => false
+  "Bus", ["2"]                                => false
 }
 
 // Saved lists

@@ -18,7 +18,7 @@ pub fn read_lists(text: Str, children: [Child], classes: [Class]) -> Earlier {
   claim if succeeds {
     split_into_cells(text) returns sheet
       and read_rows(sheet, :lists) returns rows
-      and are_rows_of(sheet, rows)
+      and are_rows_of(sheet, :lists, rows)
       and says_just_what_rows_do(result, rows, children, classes)
   }
 
@@ -67,10 +67,10 @@ fn read_listed_classes(rows: [Row], classes: [Class], edit mistakes: List<Mistak
 // children and classes may be anyone, and in any encoding that has ASCII in it.
 pub fn holds_only_lists(contents: [u8]) -> Bool {
   sheet = split_into_cells(contents.utf8_lossy()) catch _ { return false }
-  columns = read_headings(sheet.headings, :lists) catch _ { return false }
+  roles = read_headings(sheet, :lists) catch _ { return false }
   for record in sheet.records {
     for at, cell in record.cells {
-      if (at >= columns.size or columns[at] is none) and not looks_blank(cell) { return false }
+      if (at >= roles.size or roles[at] is :unheaded) and not looks_blank(cell) { return false }
     }
   }
 

@@ -2,16 +2,27 @@
 // runs.
 part of roster
 
-// Nothing in the sheet is passed over. Each row is a child, and each cell is under a known heading
-// and is read, or else is blank.
+// Nothing in the sheet is passed over. Each row is a child, and each cell is under a heading and
+// is read, or else is blank.
 spec fn accounts_for(roster: Roster, classes: [Class], sheet: Sheet) -> Bool {
   roster.children.size == sheet.records.size and every child, record in sheet.records {
     record.cells.size == sheet.headings.cells.size and every at, cell in record.cells {
-      match column_for(sheet.headings.cells[at]) {
-        some(column) => column != :class and has_read(roster, classes, child, column, cell)
-        none => tidy(cell) == ""
+      heading = sheet.headings.cells[at]
+      match column_for(heading) {
+        some(column) if column != :class => has_read(roster, classes, child, column, cell)
+        _ if tidy(heading) == "" => tidy(cell) == ""
+        else => any attribute in roster.attributes {
+          attribute.heading == tidy(heading) and has_value(attribute, child, cell)
+        }
       }
     }
+  }
+}
+
+spec fn has_value(attribute: Attribute, child: Size, cell: Str) -> Bool {
+  child < attribute.value_of.size and match attribute.value_of[child] {
+    some(value) => tidy(cell) != "" and key_of(value) == key_of(tidy(cell))
+    none => tidy(cell) == ""
   }
 }
 
@@ -58,10 +69,10 @@ spec fn is_request_for(
       or (two.second == child and has_key(children, two.first, key)))
 }
 
-// The rows hold the sheet's cells, each under its own heading, and nothing else.
-spec fn are_rows_of(sheet: Sheet, rows: [Row]) -> Bool {
+// The rows hold the cells of the sheet's known columns, each under its heading, and nothing else.
+spec fn are_rows_of(sheet: Sheet, kind: FileKind, rows: [Row]) -> Bool {
   rows.size == sheet.records.size and every at, row in rows {
-    is_filed(sheet.records[at], sheet.headings.cells.map(heading => column_for(heading)), row)
+    is_filed(sheet.records[at], sheet.headings.cells.map(heading => kind.role_of(heading)), row)
   }
 }
 
@@ -177,29 +188,33 @@ proof fn row_is_read(
   class_requests_are_kept(class_requests, roster.requests, classes, child, row)
 }
 
-spec fn is_filed(record: Record, columns: [Column?], row: Row) -> Bool {
-  record.cells.size == columns.size
+spec fn is_filed(record: Record, roles: [Role], row: Row) -> Bool {
+  record.cells.size == roles.size
     and (every at, cell in record.cells {
-      if columns[at] is some(column) { row.cell(column) == cell } else { tidy(cell) == "" }
+      match roles[at] {
+        :known(column) => row.cell(column) == cell
+        :unheaded => tidy(cell) == ""
+        :other => true
+      }
     })
-    and every column: Column { columns.has(column) or row.cell(column) == "" }
+    and every column: Column { roles.has(:known(column)) or row.cell(column) == "" }
 }
 
-// The file has the columns that its kind needs, and no column of the other kind.
-spec fn fits_kind(columns: [Column?], kind: FileKind) -> Bool {
-  columns.has(:name) and are_allowed(columns, kind) and if kind == :lists { columns.has(:class) }
+// The file has the columns that its kind needs, and none that it mustn't have.
+spec fn fits_kind(roles: [Role], kind: FileKind) -> Bool {
+  roles.has(:known(:name))
+    and are_allowed(roles, kind)
+    and if kind == :lists { roles.has(:known(:class)) }
 }
 
-spec fn are_allowed(columns: [Column?], kind: FileKind) -> Bool {
-  every column in columns {
-    if column is some(known) {
-      if kind == :lists { known == :name or known == :class } else { known != :class }
-    }
+spec fn are_allowed(roles: [Role], kind: FileKind) -> Bool {
+  every role in roles {
+    if kind == :lists { role is :known(:name | :class) | :unheaded } else { role != :known(:class) }
   }
 }
 
-spec fn are_distinct(columns: [Column?]) -> Bool {
-  every later, column in columns { column is none or not columns[..later].has(column) }
+spec fn are_distinct(roles: [Role]) -> Bool {
+  every later, role in roles { role is not :known(_) or not roles[..later].has(role) }
 }
 
 spec fn is_index_of(rows: [Row], position_of: Map<Text, Size>) -> Bool {
