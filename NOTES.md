@@ -82,8 +82,8 @@
 - A row repeats the headings, and is a mistake, if its name is a known heading. So does one that has
   nothing but known headings, with "name" among them, in any order and with any separator. Under
   `name,notes`, the row `comments,name` is a child. "class" isn't a known heading.
-- A row with "name" in it also repeats the headings if it has nothing but headings, or has one under
-  name or in a column that's spread. For this, the file's own headings count as well.
+- A row with "name" in it also repeats the headings if the file has a column to spread, and any cell
+  but the row's note is a heading. For rows with "name" in them, the file's own headings count too.
 - A ditto mark is any name, need or level that has a quote mark of some kind, and no letter or digit.
 - It's a mistake in the file for a row to name its own child, or for there to be no children.
 - A child may choose a friend whom they must be apart from. The separation wins.

@@ -338,7 +338,7 @@ fn read_rows(sheet: Sheet, kind: FileKind) -> List<Row> {
       }
     }
 
-    if repeats_headings(record, roles) {
+    if repeats_headings(record, roles, sheet.headings.cells) {
       message = "it seems to repeat the headings"
         + "; keep one row of them, with every child's cells in its order"
       mistakes.push(Mistake { row: record.number, message })
@@ -397,7 +397,7 @@ const runs_on = "seems to run on into the rows below"
 
 // A sheet that's pasted below another may have other columns, or another separator. So a row of
 // nothing but headings counts too, even if none of them falls in the name column by itself.
-fn repeats_headings(record: Record, roles: [Role]) -> Bool {
+fn repeats_headings(record: Record, roles: [Role], headings: [Text]) -> Bool {
   claim every row: Row {
     if is_filed(record, roles, row) and is_heading(tidy(row.cell(:name))) { result }
   }
@@ -409,7 +409,23 @@ fn repeats_headings(record: Record, roles: [Role]) -> Bool {
   if roles.has(:known(:class)) { return false }
 
   items = record.cells.flat_map(cell => items_in(cell, cell_separators))
-  items.all(item => is_heading(item)) and items.any(item => column_for(item) == :name)
+  if not items.any(item => column_for(item) == :name) { return false }
+  if items.all(item => is_heading_in(headings, item)) { return true }
+
+  // A school that has columns of its own may have others again in a second sheet. So there, one
+  // heading is enough, unless it's a note.
+  if not roles.has(:other) { return false }
+  for at, cell in record.cells {
+    if roles.get(at) is not some(:known(:notes)) and is_heading_in(headings, cell) { return true }
+  }
+
+  false
+}
+
+// Whether it's a known heading, or one of this file's own.
+fn is_heading_in(headings: [Text], text: Str) -> Bool {
+  key = key_of(text)
+  is_heading(text) or (not key.is_empty() and headings.any(heading => key_of(heading) == key))
 }
 
 const cell_separators = ascii_set(",;\t")

@@ -498,6 +498,24 @@ test "ditto marks and stray quotes are refused in another column, and in its hea
   expect mistakes_in(text)[0].starts_with(mistake)
 }
 
+test "a pasted sheet is refused at its headings when there are other columns too" {
+  row = each(
+    "name,Gender,support,notes",
+    "gender,name,,",
+    "Sex,Name,,",
+    "Sex,Bus,Name,",
+    "Gender,Bus,Lunch,Name",
+    "Gender\tname,,,",
+  )
+  expect mistakes_in("name,Gender,support,notes\nAnn,F,,\n{row}\n")[0]
+    .starts_with("3: it seems to repeat the headings")
+}
+
+test "a value may be a heading's word, even its own" {
+  expect attributes_in("name,Bus,notes\nAnn,Bus,\nBo,Reading,\nCy,,name\n")
+    == [attribute("Bus", ["Bus", "Reading", ""])]
+}
+
 fn is_taken_for_requests(heading: Str, cells: [Str]) -> Bool {
   var text = "name,{heading}\n"
   for at, name in ["Ann", "Bo", "Cy", "\"Lee, Di\"", "F", "2"] {
