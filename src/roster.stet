@@ -300,10 +300,12 @@ fn stop_at(mistakes: [Mistake]) {
   }
 }
 
+const leniency = csv.Leniency { trim_around_quotes: true }
+
 fn split_into_cells(text: Str) -> Sheet {
   lines = with_plain_line_endings(text)
   separator = separator_of(lines)
-  repaired = csv.repair(lines, separator, csv.Leniency { trim_around_quotes: true })
+  repaired = csv.repair(lines, separator, leniency)
   var reader = csv.reader(repaired, separator), records = List<Record>()
   while next_filled_row(edit reader) {
     records.push(Record { number: reader.row_number, cells: reader.row })
@@ -459,8 +461,22 @@ fn is_ditto(item: Str) -> Bool {
 
 fn one_mistake(row: Int, message: Str) -> Mistakes { Mistakes { all: [Mistake { row, message }] } }
 
-// Only the headings are looked at, since the cells below may be full of semicolons.
+// A heading such as "Lunch, paid" may hold a separator that isn't the file's.
 fn separator_of(text: Str) -> csv.Separator {
+  likeliest = likeliest_separator(text)
+  choices: List<csv.Separator> = [likeliest, '\t', ';']
+  choices.first_where(separator => has_name_column(text, separator)) else likeliest
+}
+
+fn has_name_column(text: Str, separator: csv.Separator) -> Bool {
+  repaired = csv.repair(text, separator, leniency)
+  var reader = csv.reader(repaired, separator)
+  has_row = next_filled_row(edit reader) catch _ { return false }
+  has_row and reader.row.any(heading => column_for(heading) == :name)
+}
+
+// Only the headings are looked at, since the cells below may be full of semicolons.
+fn likeliest_separator(text: Str) -> csv.Separator {
   headings = text.split('\n').first_where(line => not looks_blank(line)) else return ','
   if headings.has(',') { return ',' }
   if headings.has('\t') { '\t' } else if headings.has(';') { ';' } else { ',' }

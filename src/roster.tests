@@ -511,6 +511,15 @@ test "a pasted sheet is refused at its headings when there are other columns too
     .starts_with("3: it seems to repeat the headings")
 }
 
+test "another column's heading may hold any separator, or a line break" {
+  separator = each(",", ";", "\t")
+  inside = each(",", ";", "\t", "\n")
+  heading = "Lunch{inside} paid"
+  saved = if inside == separator or inside == "\n" { "\"{heading}\"" } else { heading }
+  text = each("{saved}|name\nyes|Ann\n", "name|{saved}\nAnn|yes\n").replace("|", separator)
+  expect attributes_in(text) == [attribute(tidy(heading), ["yes"])]
+}
+
 test "a value may be a heading's word, even its own" {
   expect attributes_in("name,Bus,notes\nAnn,Bus,\nBo,Reading,\nCy,,name\n")
     == [attribute("Bus", ["Bus", "Reading", ""])]
