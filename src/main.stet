@@ -77,7 +77,10 @@ fn main() -> u8 {
   }
 
   budget = Budget {}.times(options.effort)
-  exit = plan_and_print(grade, budget, options.seed, options.save?.path()) catch e {
+  exit = {
+    check_saves_elsewhere(options, grade)
+    plan_and_print(grade, budget, options.seed, options.save?.path())
+  } catch e {
     return match e {
       NotLists(refusal) => {
         complain(refusal.message)
@@ -243,6 +246,14 @@ fn save_and_print(placement: Placement, path: Path, lines: [Text]) {
     print_lines(lines)
     check_replaceable(path)
   })
+}
+
+// A grade whose one other column is "class" would pass for saved lists.
+fn check_saves_elsewhere(options: Options, grade: Grade) {
+  path = options.save?.path() else return
+  if not grade.attributes.is_empty() and io.is_same_file(options.file.path(), path) {
+    fail NotLists { message: "{path.display()} is the grade's own file; give --save another name" }
+  }
 }
 
 fn check_replaceable(path: Path) {

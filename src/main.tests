@@ -552,6 +552,14 @@ test "the grade's own file is never saved over" with scenarios {
   })
 }
 
+test "not even one with just the headings of saved lists" with scenarios {
+  with_file(spring_lists, () => {
+    expect run_command("grade.csv 4 3 --save grade.csv")
+      == refusal("classlists: grade.csv is the grade's own file; give --save another name")
+    expect read_file("grade.csv") == spring_lists
+  })
+}
+
 test "a run without lists writes nothing" with scenarios {
   (limits, code) = each(("3 1", 1), ("2 2 2", 1), ("0", 2))
   with_file(five, () => {

@@ -52,6 +52,14 @@ for other in folder pipe link.csv; do
   expect_text err "$other holds something other than saved lists"
 done
 
+# Nor is a grade that looks like saved lists, by any of its names.
+printf 'name,class\nAnn,Oak\nBo,Elm\n' > this-year.csv
+ln -s this-year.csv alias.csv
+for other in ./this-year.csv alias.csv; do
+  expect_exit 2 "$PROGRAM" this-year.csv 2 2 --save "$other"
+  expect_text err "$other is the grade's own file"
+done
+
 if [ -w /dev/full ]; then
   expect_exit 4 sh -c '"$PROGRAM" grade.csv 2 2 --save lists.csv > /dev/full'
   cmp lists.csv before.csv
