@@ -10,15 +10,18 @@ import subprocess
 from fractions import Fraction
 
 NEEDS = ["ELL", "IEP", "Speech"]
+OTHERS = ["Gender", "This year", "Bus"]
 
 
 def run(children, limits, *options):
+    others = [heading for heading in OTHERS if heading in next(iter(children.values()))]
     with open("grade.csv", "w") as file:
-        print("name,reading,support,friends,together,apart,place in,keep out of", file=file)
+        print("name,reading,support,friends,together,apart,place in,keep out of", *others, sep=",", file=file)
         for name, child in children.items():
             keys = ("support", "friends", "together", "apart", "place in", "keep out of")
             lists = [";".join(child.get(key, [])) for key in keys]
-            print(",".join([name, child.get("reading", "")] + lists), file=file)
+            values = [child[heading] for heading in others]
+            print(",".join([name, child.get("reading", "")] + lists + values), file=file)
     command = [os.environ["PROGRAM"], "grade.csv", *map(str, limits), *options]
     return subprocess.run(command, capture_output=True, text=True)
 
@@ -65,6 +68,10 @@ def check_rules(children, limits, report):
         rows[f"Reading {level}"] = lambda child, level=level: child["reading"] == level
     for need in {need for child in children.values() for need in child["support"]}:
         rows[f"Support: {need}"] = lambda child, need=need: need in child["support"]
+    for heading in OTHERS:
+        for value in {child[heading] for child in children.values() if heading in child}:
+            label = f"{heading}: {value}" if value else f"{heading} not given"
+            rows[label] = lambda child, heading=heading, value=value: child[heading] == value
     table = []
     for line in balance[2:]:
         label, *printed = re.split(r"  +", line.strip())
@@ -98,6 +105,17 @@ for child in children.values():
         child[key] = child[key].replace(";", " ").split()
 without_friend, _ = check_rules(children, [27] * 4, run(children, [27] * 4).stdout)
 assert len(without_friend) <= 7, without_friend
+
+# Friends share a gender and this year's class, and every row of the other columns is still in range.
+for size, class_count in [(100, 4), (200, 8)]:
+    children, limits, rng = made_up_grade(size, class_count), [27] * class_count, random.Random(1)
+    for at, child in enumerate(children.values()):
+        child["Gender"] = "FM"[at // 5 % 2]
+        child["This year"] = f"Class {at // 25 + 1}"
+        child["Bus"] = str(rng.randrange(21) or "")
+    result = run(children, limits)
+    assert (result.returncode, result.stderr) == (0, ""), result
+    assert check_rules(children, limits, result.stdout)[0] == ["kid0"]
 
 # A run can be repeated, and another seed gives other lists that are as sound.
 children, limits = made_up_grade(75, 3), [25] * 3
