@@ -7,6 +7,10 @@ import ./reading
 pub data Category { label: Text, children: List<Size> }
 
 pub fn categories(grade: Grade) -> List<Category> {
+  // The other columns' rows come last, and none is left out.
+  spec others = grade.attributes.flat_map(attribute => categories_of(attribute))
+  claim result.size >= others.size and result[result.size - others.size..] == others
+
   children = grade.children
   var all = List<Category>()
   bands = reading.bands(children.filter_map(child => child.reading))
@@ -34,10 +38,33 @@ pub fn categories(grade: Grade) -> List<Category> {
 }
 
 fn categories_of(attribute: Attribute) -> List<Category> {
-  var rows = attribute.values().map(value => Category {
+  // Every child is counted exactly once, unless the column is all blank.
+  claim result.is_empty() == every value in attribute.value_of { value is none }
+  claim every child in 0..attribute.value_of.size {
+    result.is_empty() or times_counted(result, child) == 1
+  }
+
+  // The row that counts them is the one for their own value.
+  claim every row in result {
+    every child in row.children {
+      child < attribute.value_of.size and match attribute.value_of[child] {
+        some(value) => row.label == "{attribute.heading}: {value}"
+        none => row.label == "{attribute.heading} not given"
+      }
+    }
+  }
+
+  values = attribute.values()
+  var rows = values.map(value => Category {
     label: "{attribute.heading}: {value}",
     children: children_with(attribute, value),
   })
+
+  prove every child, own in attribute.value_of {
+    times_counted(rows, child) == Int(own is not none)
+  } by {
+    counted_by_own_value(rows, values, child, own)
+  }
 
   blank = children_with(attribute, none)
   if not rows.is_empty() and not blank.is_empty() {
@@ -47,7 +74,34 @@ fn categories_of(attribute: Attribute) -> List<Category> {
   rows
 }
 
+spec fn times_counted(rows: [Category], child: Int) -> Int {
+  rows.sum(row => row.children.count(member => member == child))
+}
+
+// If each value has one row, a child is counted once if theirs is among them.
+proof fn counted_by_own_value(rows: [Category], values: [Text], child: Int, own: Text?) {
+  require rows.size == values.size
+  require every later, value in values { not values[..later].has(value) }
+  require every at, row in rows {
+    row.children.count(member => member == child) == Int(own == values[at])
+  }
+
+  claim times_counted(rows, child) == Int(own is some(value) and values.has(value))
+
+  if rows.size > 0 {
+    counted_by_own_value(rows[..rows.size - 1], values[..rows.size - 1], child, own)
+  }
+}
+
 fn children_with(attribute: Attribute, value: Text?) -> List<Size> {
+  claim every child, own in attribute.value_of {
+    result.count(member => member == child) == Int(own == value)
+  }
+
+  claim every child in result {
+    child < attribute.value_of.size and attribute.value_of[child] == value
+  }
+
   List
     .filled_by(attribute.value_of.size, child => Size(child))
     .filter(child => attribute.value_of[child] == value)

@@ -38,6 +38,12 @@ fn FileKind.allows(self, column: Column) -> Bool {
 type Role = known(Column) | other | unheaded
 
 fn FileKind.role_of(self, heading: Str) -> Role {
+  claim every column: Column {
+    (result == :known(column)) == (column_for(heading) == column and @allows(column))
+  }
+
+  claim result is :known(_) or (result == :unheaded) == (tidy(heading) == "")
+
   if column_for(heading) is some(column) and @allows(column) { return :known(column) }
   if tidy(heading).is_empty() { :unheaded } else { :other }
 }
@@ -93,7 +99,16 @@ pub fn read(text: Str, classes: [Class] = []) -> Roster {
   }
 
   cells = split_into_cells(text)
-  from_rows(read_rows(cells, :grade), other_columns(cells), cells.headings.number, classes)
+  filed = read_rows(cells, :grade)
+  others = other_columns(cells)
+  roster = from_rows(filed, others, cells.headings.number, classes)
+  prove every at, role in roles_in(cells, :grade) {
+    if role is :other { has_attribute_for(roster.attributes, cells, at) }
+  } by {
+    column_is_read(cells, at, others, roster.attributes)
+  }
+
+  roster
 }
 
 fn from_rows(rows: [Row], others: [OtherColumn], heading_row: Int, classes: [Class]) -> Roster {
@@ -101,6 +116,11 @@ fn from_rows(rows: [Row], others: [OtherColumn], heading_row: Int, classes: [Cla
     result.children.size == rows.size and every child, row in rows {
       every column: Column { has_read(result, classes, child, column, row.cell(column)) }
     }
+  }
+
+  claim if succeeds {
+    result.attributes.size == others.size
+      and every at, other in others { is_attribute_of(other, result.attributes[at]) }
   }
 
   claim if succeeds { adds_nothing(result, classes, rows) }
@@ -319,9 +339,7 @@ fn split_into_cells(text: Str) -> Sheet {
 // Files each cell under its heading.
 fn read_rows(sheet: Sheet, kind: FileKind) -> List<Row> {
   claim if succeeds { are_rows_of(sheet, kind, result) }
-  claim if succeeds {
-    fits_kind(sheet.headings.cells.map(heading => kind.role_of(heading)), kind)
-  }
+  claim if succeeds { fits_kind(roles_in(sheet, kind), kind) }
 
   claim if succeeds {
     every row in result { not is_heading(tidy(row.cell(:name))) }
@@ -506,9 +524,7 @@ fn is_heading(text: Str) -> Bool {
 }
 
 fn read_headings(sheet: Sheet, kind: FileKind) -> List<Role> {
-  claim if succeeds {
-    result == sheet.headings.cells.map(heading => kind.role_of(heading)) and are_distinct(result)
-  }
+  claim if succeeds { result == roles_in(sheet, kind) and are_distinct(result) }
 
   claim if succeeds { fits_kind(result, kind) }
 

@@ -7,6 +7,12 @@ const max_values = 20
 data OtherColumn { heading: Text, cells: List<Text> }
 
 fn other_columns(sheet: Sheet) -> List<OtherColumn> {
+  claim every at, role in roles_in(sheet, :grade) {
+    if role is :other {
+      any other in result { is_column_of(sheet, at, other) }
+    }
+  }
+
   var others = List<OtherColumn>()
   for at, heading in sheet.headings.cells {
     if FileKind.grade.role_of(heading) is :other {
@@ -20,6 +26,8 @@ fn other_columns(sheet: Sheet) -> List<OtherColumn> {
 
 // Each value is spelled as it first appears in the column.
 fn OtherColumn.attribute(self) -> Attribute {
+  claim is_attribute_of(self, result)
+
   var spellings = Map<Text, Text>(), value_of = List<Text?>()
   for cell in @cells {
     value = tidy(cell)

@@ -18,6 +18,7 @@ pub fn read_lists(text: Str, children: [Child], classes: [Class]) -> Earlier {
   claim if succeeds {
     split_into_cells(text) returns sheet
       and read_rows(sheet, :lists) returns rows
+      and fits_kind(roles_in(sheet, :lists), :lists)
       and are_rows_of(sheet, :lists, rows)
       and says_just_what_rows_do(result, rows, children, classes)
   }

@@ -7,16 +7,47 @@ part of roster
 spec fn accounts_for(roster: Roster, classes: [Class], sheet: Sheet) -> Bool {
   roster.children.size == sheet.records.size and every child, record in sheet.records {
     record.cells.size == sheet.headings.cells.size and every at, cell in record.cells {
-      heading = sheet.headings.cells[at]
-      match column_for(heading) {
-        some(column) if column != :class => has_read(roster, classes, child, column, cell)
-        _ if tidy(heading) == "" => tidy(cell) == ""
-        else => any attribute in roster.attributes {
-          attribute.heading == tidy(heading) and has_value(attribute, child, cell)
-        }
+      match roles_in(sheet, :grade)[at] {
+        :known(column) => column != :class and has_read(roster, classes, child, column, cell)
+        :other => has_attribute_for(roster.attributes, sheet, at)
+        :unheaded => tidy(cell) == ""
       }
     }
   }
+}
+
+spec fn roles_in(sheet: Sheet, kind: FileKind) -> [Role] {
+  sheet.headings.cells.map(heading => kind.role_of(heading))
+}
+
+spec fn has_attribute_for(attributes: [Attribute], sheet: Sheet, at: Size) -> Bool {
+  at < sheet.headings.cells.size and any attribute in attributes {
+    attribute.heading == tidy(sheet.headings.cells[at]) and every child, record in sheet.records {
+      at < record.cells.size and has_value(attribute, child, record.cells[at])
+    }
+  }
+}
+
+proof fn column_is_read(sheet: Sheet, at: Size, others: [OtherColumn], attributes: [Attribute]) {
+  require attributes.size == others.size
+  require every nth, other in others { is_attribute_of(other, attributes[nth]) }
+  claim if (any other in others { is_column_of(sheet, at, other) }) {
+    has_attribute_for(attributes, sheet, at)
+  }
+}
+
+spec fn is_column_of(sheet: Sheet, at: Size, other: OtherColumn) -> Bool {
+  at < sheet.headings.cells.size
+    and other.heading == tidy(sheet.headings.cells[at])
+    and other.cells.size == sheet.records.size
+    and every child, record in sheet.records {
+      at < record.cells.size and other.cells[child] == record.cells[at]
+    }
+}
+
+spec fn is_attribute_of(other: OtherColumn, attribute: Attribute) -> Bool {
+  attribute.heading == other.heading
+    and every child, cell in other.cells { has_value(attribute, child, cell) }
 }
 
 spec fn has_value(attribute: Attribute, child: Size, cell: Str) -> Bool {
@@ -71,9 +102,8 @@ spec fn is_request_for(
 
 // The rows hold the cells of the sheet's known columns, each under its heading, and nothing else.
 spec fn are_rows_of(sheet: Sheet, kind: FileKind, rows: [Row]) -> Bool {
-  rows.size == sheet.records.size and every at, row in rows {
-    is_filed(sheet.records[at], sheet.headings.cells.map(heading => kind.role_of(heading)), row)
-  }
+  rows.size == sheet.records.size
+    and every at, row in rows { is_filed(sheet.records[at], roles_in(sheet, kind), row) }
 }
 
 // Each friend is named on that child's row, each pair on one of their rows, and each class request
