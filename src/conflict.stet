@@ -69,6 +69,8 @@ fn shrink(grade: Grade, impossible: [Request], in_all: Patience) -> Conflict {
       end = min(at + run, requests.size)
       others = requests[..at] + requests[end..]
       outcome = trial(grade, others, edit patience)
+
+      // The requests that were kept so far are still needed if this one goes.
       prove if run == 1 and is_decided { are_needed(grade, others, at) } by {
         still_needed(grade, requests, at)
       }
