@@ -1,9 +1,10 @@
 # Next Year's Class Lists
 
 `classlists` divides a school grade into balanced classes. It keeps the pairs who must be together
-or apart, tries to give each child a friend they chose, and evens out reading levels and support
-needs. It prints the lists, a balance table and the children who were left without a friend. A child
-can be placed in a class or kept out of one, and lists can be saved and revised without a reshuffle.
+or apart, tries to give each child a friend they chose, and evens out reading levels, support needs
+and any other column, such as gender. It prints the lists, a balance table and the children who were
+left without a friend. A child can be placed in a class or kept out of one, and lists can be saved
+and revised without a reshuffle.
 
 ## Running it
 
@@ -32,7 +33,8 @@ saved, or 141 if that's because a pipe was closed.
     tmp/classlists august.csv "Ms Ito=24" "Mr Ray=24" --from lists.csv --save lists.csv
 
 `--save` writes a CSV with each child's `name` and `class`. It only replaces a file that has just
-those two headings, and only once the whole report is out. If anything fails, the old file stays.
+those two headings and isn't the grade's own, and only once the whole report is out. If anything
+fails, the old file stays.
 
 `--from` starts from such a file, which you may edit in a spreadsheet. Blank a child's class to have
 them placed afresh. Only a limit or a request ever moves a child, so a class that you add only gets
@@ -70,11 +72,27 @@ Save a spreadsheet as CSV in UTF-8, with a row for each child. Only `name` is re
 | place in | Classes, such as `Ms Ito; Class 3`. The child must be in one of them |
 | keep out of | Classes that the child must not be in |
 | notes | Anything. It's ignored |
+| any other | One value to spread over the classes, such as a gender or this year's class |
 
-Any other heading, an unknown class, or a name that isn't in the name column, stops the run with its
-row's number. So does a second row of headings, so take those out when you paste sheets together. So
-do ditto marks (`"`), so write out what they stand for. Under notes, they only do if CSV would read
-them as one long cell that hides the rows between them.
+An unknown class, or a name that isn't in the name column, stops the run with its row's number. So
+does a heading that's there twice, or a second row of headings, so take those out when you paste
+sheets together. So do ditto marks (`"`), so write out what they stand for. Under notes, they only
+do if CSV would read them as one long cell that hides the rows between them.
+
+## Gender and other columns
+Each value in such a column gets a row of the balance table, as in `Gender: F`, and blank cells get
+`Gender not given`. A whole cell is one value, even `no` or `0`, and a column may have up to 20
+different ones. The values aren't shown in the class lists, and aren't saved.
+
+These rows have ranges like any other, so **each column can cost friends.** Delete those that you
+don't need spread. In a trial with 100 children who chose within their own gender and class,
+spreading both left nobody without a friend when they had three choices each. With one choice each,
+it left 13 where there had been 5. In a grade of 500 with three choices each, it left 28.
+
+A column that looks like requests stops the run, since spreading it would lose them. That's one with
+a heading like `appart` or `Friend 2`, or one that mostly names other children. This is a guess, by
+the rules in NOTES.md. It can't tell `Not with: Ms Ito` from this year's class, so look over the
+balance table for rows that you didn't expect.
 
 ## What's proved, and what isn't
 The proofs cover runs that finish. They don't rule out a crash, or say how long a run takes.
@@ -105,17 +123,21 @@ rules. No lists can be printed without passing it.
 - **No child or request in the file's cells is dropped, and none is made up.** If a file is accepted,
   each row is a child with a name of their own, and each name under friends, together or apart is
   read as that choice or request. So is each class under place in or keep out of. There are no other
-  children, choices or requests. Every cell that isn't blank is under a known heading. This proof
-  starts once the text has been split into cells and the blank rows skipped. It relies on the code
-  that splits a cell into names, and that decides which names and headings look the same and which
-  cells look blank.
+  children, choices or requests. Every cell that isn't blank is under a heading, and under any other
+  heading, it's read as that child's value. This proof starts once the text has been split into
+  cells and the blank rows skipped. It relies on the code that splits a cell into names, and that
+  decides which names, values and headings look the same and which cells look blank. Noticing
+  requests under a misspelled heading is only tested.
+- **Every child is counted in exactly one row of each other column,** the one for their value, unless
+  the column is all blank and so has no rows. That's proved of the rows that are balanced. Printing
+  them is only tested.
 - **Earlier lists are read as they stand.** If they're accepted, each child has the class on their
   row, or none if it's blank or they have no row, and the other rows are those no longer in the
   grade. This starts from the cells too, and relies on the same code.
 - **Nothing is written but the saved lists,** and a save is only begun once there are lists, and its
   file was found to be missing or judged to hold lists. The judging is only tested.
 - **No child is called by a heading.** If a file is accepted, no child's name is one of the nine
-  headings. This too relies on the code that decides which headings look the same.
+  known headings. This too relies on the code that decides which headings look the same.
 - **A range allows just the counts that are less than two children from the share.** Working out the
   shares, and keeping to the ranges, are only tested.
 - **The limits are the ones that were typed.** There's a class for each CLASS on the command line,
@@ -125,8 +147,10 @@ rules. No lists can be printed without passing it.
 - Splitting the file into rows, cells and names, and noticing stray quotes. A sample file is tried
   with each character left out, with stray ones put in, and with two quotes at every two places.
 - That a sound file is accepted, that ditto marks are noticed, and that names which look the same
-  match. That a second row of headings is reported as one, whatever its columns. Reading the
+  match. That a second row of headings is reported as one, by the rules in NOTES.md. Reading the
   classes' names, the reading levels and the support needs.
+- That values which look the same share a row, the order of those rows, and the limit of 20. That a
+  file with no other columns gives the report that it gave before they were accepted.
 - The rest of the report: the balance table, the limits that it shows, what follows the name and
   class on a child's line, the order of a conflict and the classes' names in it, and the words about
   too few seats. That no name holds a line break.
@@ -143,9 +167,11 @@ rules. No lists can be printed without passing it.
 - A larger grade depends on the trades, so the ranking is an aim there, and not a promise. A count
   may be out of range, a child without a friend, or the mix uneven, where a longer search would have
   done better. The report doesn't mark a count that's out of range. In trials, counts were in range
-  unless many children had to be together. But where ranges and friends pull against each other, a
-  grade of 100 often had a child or two more without a friend than the best lists found, and one of
-  500 up to ten more. A higher `--effort` or another `--seed` can help.
+  unless many children had to be together, or dozens of columns were spread. But where ranges and
+  friends pull against each other, a grade of 100 often had a child or two more without a friend
+  than the best lists found, and one of 500 up to ten more. A higher `--effort` or another `--seed`
+  can help.
 - Two things hold at any size, unless somebody has to be moved. Sizes are never further from
-  near-even than they'd be with no reading levels or needs. And for sizes, ranges and friends, the
-  lists never rank below those from a round of trades that gives no weight to evening out the mix.
+  near-even than they'd be with no reading levels, needs or other columns. And for sizes, ranges and
+  friends, the lists never rank below those from a round of trades that gives no weight to evening
+  out the mix.
