@@ -120,32 +120,36 @@ rules. No lists can be printed without passing it.
 - **A conflict is real.** The requests that are printed are among those that were read, and can't
   all be met within the limits. If the report says that dropping any one of them ends the conflict,
   it does. For that, a placement without each one is found and checked on the run.
-- **No child or request in the file's cells is dropped, and none is made up.** If a file is accepted,
-  each row is a child with a name of their own, and each name under friends, together or apart is
-  read as that choice or request. So is each class under place in or keep out of. There are no other
-  children, choices or requests. Every cell that isn't blank is under a heading, and under any other
-  heading, it's read as that child's value. This proof starts once the text has been split into
-  cells and the blank rows skipped. It relies on the code that splits a cell into names, and that
-  decides which names, values and headings look the same and which cells look blank. Noticing
-  requests under a misspelled heading is only tested.
-- **Every child is counted in exactly one row of each other column,** the one for their value, unless
-  the column is all blank and so has no rows. That's proved of the rows that are balanced. Printing
-  them is only tested.
-- **Earlier lists are read as they stand.** If they're accepted, each child has the class on their
-  row, or none if it's blank or they have no row, and the other rows are those no longer in the
-  grade. This starts from the cells too, and relies on the same code.
-- **Nothing is written but the saved lists,** and a save is only begun once there are lists, and its
-  file was found to be missing or judged to hold lists. The judging is only tested.
-- **No child is called by a heading.** If a file is accepted, no child's name is one of the nine
-  known headings. This too relies on the code that decides which headings look the same.
+- **Every child is counted in exactly one row of a column such as gender,** the row for their value
+  or for blanks. A column that's all blank has no rows. Spreading those rows over the classes, and
+  printing their counts, are only tested.
+- **Nothing is written but the saved lists.** A save is only begun once there are lists, and its file
+  is missing or was judged to hold earlier lists. That judging is only tested, and so is the check
+  that it isn't the grade's own file.
 - **A range allows just the counts that are less than two children from the share.** Working out the
   shares, and keeping to the ranges, are only tested.
 - **The limits are the ones that were typed.** There's a class for each CLASS on the command line,
   in order, and its limit is the number that it ends in.
 
+**Proved about reading a file that's accepted.** These proofs start once the text has been split into
+rows and cells, with the blank rows skipped. They rely on code that's only tested, which splits a
+cell into names, and decides what looks the same and what looks blank.
+- **Each row below the grade's headings is one child,** with a name of their own. There are no others.
+- **No request under a known heading is dropped, and none is made up.** Each name under friends,
+  together or apart is read as that choice or request. So is each class under place in or keep out
+  of. Requests under any other heading aren't covered. The check for them is a guess, and it misses
+  some, such as `keep out from`. Those are spread like a gender, and aren't kept.
+- **No child's name is one of the nine known headings.** A second row of headings can still be taken
+  for a child, as `Student,Gender` is.
+- **Every cell that isn't blank has a heading.** In a column such as gender, it's read as that
+  child's value.
+- **Earlier lists are read as they stand.** Each child has the class on their row, or none if it's
+  blank or they have no row. The other rows are those no longer in the grade.
+
 **Only tested:**
-- Splitting the file into rows, cells and names, and noticing stray quotes. A sample file is tried
-  with each character left out, with stray ones put in, and with two quotes at every two places.
+- Choosing the file's separator, splitting it into rows, cells and names, and noticing stray quotes.
+  A sample file is tried with each character left out, with stray ones put in, and with two quotes at
+  every two places.
 - That a sound file is accepted, that ditto marks are noticed, and that names which look the same
   match. That a second row of headings is reported as one, by the rules in NOTES.md. Reading the
   classes' names, the reading levels and the support needs.
