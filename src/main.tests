@@ -971,3 +971,18 @@ test "another column isn't saved, and saved lists can't have one" with scenarios
     expect run_command("lists.csv 1 --save grade.csv").exit_code == 2
   })
 }
+
+test "a request under the wrong heading stops the run" with scenarios {
+  (heading, request) = each(
+    ("Keep apart", "Ben and Cal"),
+    ("Separate from", "Benjamin"),
+    ("place with", "Class 2"),
+    ("keep out from", "Class 1"),
+  )
+  known = "name, reading, support, friends, together, apart, place in, keep out of, notes"
+  advice = "correct it, remove the column, or use --spread to spread it over the classes"
+  with_file("name,friends,{heading}\nAva,Ben,{request}\nBen,Ava,\nCal,,\nDee,,\n", () => {
+    expect run_command("grade.csv 2 2")
+      == refusal("classlists: row 1: \"{heading}\" isn't one of the headings: {known}; {advice}")
+  })
+}
