@@ -15,6 +15,7 @@ import ./roster
 data Options {
   file: cli.File,
   classes: ClassWords,
+  spread: List<Text>,  // spread this column over the classes; repeat it for others
   seed: Int = 1,       // give another number for other lists
   effort: Effort = 1,  // work N times as long
   save: cli.File?,     // also write the lists to this CSV file
@@ -22,7 +23,11 @@ data Options {
 }
 
 Options is cli.Cli {
-  file as "FILE", classes as "CLASS", save as "--save LISTS", from as "--from LISTS"
+  file as "FILE",
+  classes as "CLASS",
+  spread as "--spread HEADING",
+  save as "--save LISTS",
+  from as "--from LISTS"
 }
 
 type ClassWords = List<Text> where it.size > 0
@@ -108,10 +113,11 @@ fn main() -> u8 {
 fn read_grade(options: Options) -> Grade {
   claim if succeeds {
     any io.read_text(path, _) returned text {
-      any roster.read(given, known) returned sheet {
+      any roster.read(given, known, named) returned sheet {
         identical(path, options.file.path())
           and given == text
           and known == result.classes
+          and named == options.spread
           and result.children == sheet.children
           and result.requests == sheet.requests
           and result.attributes == sheet.attributes
@@ -134,7 +140,7 @@ fn read_grade(options: Options) -> Grade {
   }
 
   next_year = classes.read(options.classes)
-  sheet = roster.read(io.read_text(options.file.path()), next_year)
+  sheet = roster.read(io.read_text(options.file.path()), next_year, options.spread)
   earlier: Earlier? = if options.from is some(file) {
     read_earlier(file.path(), sheet.children, next_year)
   } else {

@@ -81,7 +81,8 @@ data Sheet { separator: csv.Separator, headings: Record, records: List<Record> }
 data Record { number: Int, cells: List<Text> }
 
 // Fails with as many mistakes as it can find, so that they can be mended in one go.
-pub fn read(text: Str, classes: [Class] = []) -> Roster {
+// `spread` has the headings of the columns that are to be spread.
+pub fn read(text: Str, classes: [Class] = [], spread: [Text] = []) -> Roster {
   claim if succeeds {
     split_into_cells(text) returns sheet and accounts_for(result, classes, sheet)
   }
@@ -92,6 +93,9 @@ pub fn read(text: Str, classes: [Class] = []) -> Roster {
       and are_rows_of(sheet, :grade, rows)
       and adds_nothing(result, classes, rows)
   }
+
+  // Every other column is one of the attributes, so none escapes this.
+  claim if succeeds { are_just_those_named(result.attributes, spread) }
 
   claim if succeeds { have_distinct_names(result.children) }
   claim if succeeds {

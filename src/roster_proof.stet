@@ -28,6 +28,16 @@ spec fn has_attribute_for(attributes: [Attribute], sheet: Sheet, at: Size) -> Bo
   }
 }
 
+// No column is spread unless it was named, and each that was named is spread.
+spec fn are_just_those_named(attributes: [Attribute], spread: [Text]) -> Bool {
+  (every attribute in attributes {
+    any named in spread { key_of(named) == key_of(attribute.heading) }
+  })
+    and every named in spread {
+      any attribute in attributes { key_of(named) == key_of(attribute.heading) }
+    }
+}
+
 proof fn column_is_read(sheet: Sheet, at: Size, others: [OtherColumn], attributes: [Attribute]) {
   require attributes.size == others.size
   require every nth, other in others { is_attribute_of(other, attributes[nth]) }
