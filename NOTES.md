@@ -1,10 +1,7 @@
 # Notes
 
 ## Open questions
-- **How is a misspelled heading told from a column to spread?** Spreading `appart` would drop its
-  separations, against rule 7. So a column that looks like requests is still a mistake, by the rules
-  below. That also refuses a `Twin` column of children's names. Classes under a heading like
-  `Not with` can't be told from this year's classes, so they're spread.
+None.
 
 ## Rules that must always hold
 1. Every child is in exactly one class.
@@ -25,6 +22,7 @@
 14. Saving never destroys anything but earlier lists, and a save that fails leaves them whole.
 15. Every child is counted in exactly one row of each column that's spread.
 16. A file that was accepted before other columns were spread gives the same report as it did then.
+17. No column is spread unless `--spread` names it, so no request is lost to a wrong heading.
 
 ## Other rules
 - A friend is a wish. Only the limits and the requests (together, apart, place in and keep out of)
@@ -53,19 +51,13 @@
   level are spread like a level of their own.
 - Under support, "N", "0" and "FALSE" mean no need too, also as one item in a list. "Y", "1" and
   "TRUE" are needs like any other. Under reading, "N" and "0" are levels.
-- Any other heading in the grade's file, even `class`, is a column to spread. A whole cell is one
-  value, and only a blank one has none. More than 20 different values, or a heading that's there
-  twice, is a mistake. So is a ditto mark, or a cell or heading that seems to hide rows.
+- `--spread` may name any heading but the nine known ones, even `class`. Naming one twice is harmless.
+  In its column, a whole cell is one value, and only a blank one has none. More than 20 different
+  values, or a heading that's there twice, is a mistake. So is a ditto mark, or a cell or heading
+  that seems to hide rows. It's never refused for looking like requests.
 - Each value has a row of the balance table, as first spelled in its column, and any blanks have a
   last one. A column that's all blank has none. They follow the other rows, in the file's order, and
   count as a row of support does, but not toward "Any support". Values aren't listed or saved.
-- Such a column looks like requests, and is a mistake, in three cases. Its heading is compared with
-  friends, together, apart, place in and keep out of, by their letters alone.
-  - The heading is at most one typo from one of those, after the first letter, and a cell is filled.
-  - The heading is within two typos of one, holds one or is part of one, and a cell names a child
-    or a class.
-  - Whatever the heading, more than half of its different values are just the names of other
-    children. A name of one letter or none doesn't count here, since `F` or `2` may be a value too.
 - Names, classes, needs, values and headings match whatever their case, spacing, invisible
   characters, and kind of apostrophe or hyphen. A cell with nothing visible in it is blank.
 - Semicolons or line breaks separate the names in a cell. Commas also separate needs. So a class

@@ -2,9 +2,9 @@
 
 `classlists` divides a school grade into balanced classes. It keeps the pairs who must be together
 or apart, tries to give each child a friend they chose, and evens out reading levels, support needs
-and any other column, such as gender. It prints the lists, a balance table and the children who were
-left without a friend. A child can be placed in a class or kept out of one, and lists can be saved
-and revised without a reshuffle.
+and any other column that you name, such as gender. It prints the lists, a balance table and the
+children who were left without a friend. A child can be placed in a class or kept out of one, and
+lists can be saved and revised without a reshuffle.
 
 ## Running it
 
@@ -72,7 +72,7 @@ Save a spreadsheet as CSV in UTF-8, with a row for each child. Only `name` is re
 | place in | Classes, such as `Ms Ito; Class 3`. The child must be in one of them |
 | keep out of | Classes that the child must not be in |
 | notes | Anything. It's ignored |
-| any other | One value to spread over the classes, such as a gender or this year's class |
+| one that `--spread` names | One value to spread over the classes, such as a gender or this year's class |
 
 An unknown class, or a name that isn't in the name column, stops the run with its row's number. So
 does a heading that's there twice, or a second row of headings, so take those out when you paste
@@ -80,6 +80,12 @@ sheets together. So do ditto marks (`"`), so write out what they stand for. Unde
 do if CSV would read them as one long cell that hides the rows between them.
 
 ## Gender and other columns
+    tmp/classlists grade.csv 24 24 --spread Gender --spread "This year"
+
+A column is only spread if you name it. Any other unknown heading stops the run, even over a blank
+column, since it could be a misspelled `apart`. So does naming a known heading, or a column that isn't
+there. A named column is spread whatever it holds, so don't name one that has requests in it.
+
 Each value in such a column gets a row of the balance table, as in `Gender: F`, and blank cells get
 `Gender not given`. A whole cell is one value, even `no` or `0`, and a column may have up to 20
 different ones. The values aren't shown in the class lists, and aren't saved.
@@ -88,11 +94,6 @@ These rows have ranges like any other, so **each column can cost friends.** Dele
 don't need spread. In a trial with 100 children who chose within their own gender and class,
 spreading both left nobody without a friend when they had three choices each. With one choice each,
 it left 13 where there had been 5. In a grade of 500 with three choices each, it left 28.
-
-A column that looks like requests stops the run, since spreading it would lose them. That's one with
-a heading like `appart` or `Friend 2`, or one that mostly names other children. This is a guess, by
-the rules in NOTES.md. It can't tell `Not with: Ms Ito` from this year's class, so look over the
-balance table for rows that you didn't expect.
 
 ## What's proved, and what isn't
 The proofs cover runs that finish. They don't rule out a crash, or say how long a run takes.
@@ -137,8 +138,8 @@ cell into names, and decides what looks the same and what looks blank.
 - **Each row below the grade's headings is one child,** with a name of their own. There are no others.
 - **No request under a known heading is dropped, and none is made up.** Each name under friends,
   together or apart is read as that choice or request. So is each class under place in or keep out
-  of. Requests under any other heading aren't covered. The check for them is a guess, and it misses
-  some, such as `keep out from`. Those are spread like a gender, and aren't kept.
+  of.
+- **Every other heading was named by `--spread`,** and just the columns that it named are spread.
 - **No child's name is one of the nine known headings.** A second row of headings can still be taken
   for a child, as `Student,Gender` is.
 - **Every cell that isn't blank has a heading.** In a column such as gender, it's read as that

@@ -554,7 +554,7 @@ test "the grade's own file is never saved over" with scenarios {
 
 test "not even one with just the headings of saved lists" with scenarios {
   with_file(spring_lists, () => {
-    expect run_command("grade.csv 4 3 --save grade.csv")
+    expect run_command("grade.csv 4 3 --spread class --save grade.csv")
       == refusal("classlists: grade.csv is the grade's own file; give --save another name")
     expect read_file("grade.csv") == spring_lists
   })
@@ -735,7 +735,7 @@ test "another column is spread, and shown only in the balance table" with scenar
     Placed without a chosen friend: 0 of the 6 who chose
     """
   with_file(text, () => {
-    expect run_command("grade.csv 'Ms Ito=4' 'Mr Ray=2'")
+    expect run_command("grade.csv 'Ms Ito=4' 'Mr Ray=2' --spread Gender")
       == CommandResult { stdout: expected + "\n" }
   })
 }
@@ -788,7 +788,7 @@ test "friends give way to another column's range" with scenarios {
       Ian (Ms Ito) chose Hal (Mr Ray)
     """
   with_file(text, () => {
-    expect run_command("grade.csv 'Ms Ito=7' 'Mr Ray=6'")
+    expect run_command("grade.csv 'Ms Ito=7' 'Mr Ray=6' --spread gender")
       == CommandResult { stdout: expected + "\n" }
   })
 }
@@ -836,7 +836,8 @@ test "other columns' rows follow the rest, in the file's order" with scenarios {
     Placed without a chosen friend: 0 of the 7 who chose
     """
   with_file(text, () => {
-    expect run_command("grade.csv 'Ms Ito=4' 'Mr Ray=3'")
+    spread = "--spread 'This year' --spread Bus --spread Lunch"
+    expect run_command("grade.csv 'Ms Ito=4' 'Mr Ray=3' {spread}")
       == CommandResult { stdout: expected + "\n" }
   })
 }
@@ -921,7 +922,7 @@ test "newcomers even out another column, but nobody is moved for it" with scenar
     """
   with_file(text, () => {
     write_file("lists.csv", lists)
-    expect run_command("grade.csv 'Ms Ito=6' 'Mr Ray=6' --from lists.csv")
+    expect run_command("grade.csv 'Ms Ito=6' 'Mr Ray=6' --from lists.csv --spread Gender")
       == CommandResult { stdout: expected + "\n" }
   })
 }
@@ -949,26 +950,29 @@ test "20 values and a blank are spread, but 21 values stop the run" with scenari
     """
   problem = `the "locker" column has 21 different values, but at most 20 can be spread`
   with_file(text + "\n", () => {
-    expect run_command("grade.csv 'Ms Ito=21'") == CommandResult { stdout: expected + "\n" }
+    expect run_command("grade.csv 'Ms Ito=21' --spread locker")
+      == CommandResult { stdout: expected + "\n" }
 
     write_file("grade.csv", text + "121\n")
-    expect run_command("grade.csv 11 11") == refusal("classlists: row 1: {problem}")
+    expect run_command("grade.csv 11 11 --spread locker") == refusal("classlists: row 1: {problem}")
   })
 }
 
 test "two columns with the same heading stop the run" with scenarios {
   with_file("bus,name,bus\nyes,Ava,no\nno,Ben,yes\n", () => {
-    expect run_command("grade.csv 2 2") == refusal(`classlists: row 1: there are two "bus" columns`)
+    expect run_command("grade.csv 2 2 --spread bus")
+      == refusal(`classlists: row 1: there are two "bus" columns`)
   })
 }
 
 test "another column isn't saved, and saved lists can't have one" with scenarios {
   with_file("name,class,Gender\nAva,Class 1,F\n", () => {
-    expect run_command("grade.csv Oak=1 --save lists.csv").exit_code == 0
+    spread = "--spread class --spread Gender"
+    expect run_command("grade.csv Oak=1 {spread} --save lists.csv").exit_code == 0
     expect read_file("lists.csv") == "name,class\nAva,Oak\n"
-    expect run_command("grade.csv 1 --from grade.csv")
+    expect run_command("grade.csv 1 {spread} --from grade.csv")
       == refusal(`classlists: grade.csv: row 1: "Gender" isn't one of the headings: name, class`)
-    expect run_command("lists.csv 1 --save grade.csv").exit_code == 2
+    expect run_command("lists.csv 1 --spread class --save grade.csv").exit_code == 2
   })
 }
 
@@ -984,5 +988,54 @@ test "a request under the wrong heading stops the run" with scenarios {
   with_file("name,friends,{heading}\nAva,Ben,{request}\nBen,Ava,\nCal,,\nDee,,\n", () => {
     expect run_command("grade.csv 2 2")
       == refusal("classlists: row 1: \"{heading}\" isn't one of the headings: {known}; {advice}")
+  })
+}
+
+test "so it does when another column is named" with scenarios {
+  text = "name,Gender,friends,Keep apart\nAva,F,Ben,Ben and Cal\nBen,M,Ava,\nCal,M,,\nDee,F,,\n"
+  with_file(text, () => {
+    ended = run_command("grade.csv 2 2 --spread Gender")
+    expect ended.exit_code == 2 and ended.stdout == ""
+    expect ended.stderr.starts_with(`classlists: row 1: "Keep apart" isn't one of the headings`)
+  })
+}
+
+test "columns are named in any case and order, and may hold children's names" with scenarios {
+  text = """
+    name,Teacher,Gender,friends,notes,apart
+    Taylor,Morgan,F,Morgan,"shy, quiet
+    likes art, music",Dee
+    Morgan,Taylor,M,Cal,,
+    Cal,Lee,M,Taylor,,
+    Dee,Morgan,F,Eli,,
+    Eli,Taylor,M,Dee,,
+    """
+  expected = """
+    Ms Ito: 3 children, limit 3
+      Name    Reading  Support  Chosen friends here
+      Taylor                    Morgan
+      Morgan                    Cal
+      Cal                       Taylor
+
+    Mr Ray: 2 children, limit 2
+      Name  Reading  Support  Chosen friends here
+      Dee                     Eli
+      Eli                     Dee
+
+    Balance
+                       Ms Ito  Mr Ray  Total
+      Children              3       2      5
+      Teacher: Morgan       1       1      2
+      Teacher: Taylor       1       1      2
+      Teacher: Lee          1       0      1
+      Gender: F             1       1      2
+      Gender: M             2       1      3
+
+    Placed without a chosen friend: 0 of the 5 who chose
+    """
+  spread = "--spread gender --spread TEACHER --spread Gender"
+  with_file(text, () => {
+    expect run_command("grade.csv 'Ms Ito=3' 'Mr Ray=2' {spread}")
+      == CommandResult { stdout: expected + "\n" }
   })
 }

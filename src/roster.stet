@@ -89,7 +89,7 @@ pub fn read(text: Str, classes: [Class] = [], spread: [Text] = []) -> Roster {
 
   claim if succeeds {
     split_into_cells(text) returns sheet
-      and read_rows(sheet, :grade) returns rows
+      and read_rows(sheet, :grade, spread) returns rows
       and are_rows_of(sheet, :grade, rows)
       and adds_nothing(result, classes, rows)
   }
@@ -103,7 +103,7 @@ pub fn read(text: Str, classes: [Class] = [], spread: [Text] = []) -> Roster {
   }
 
   cells = split_into_cells(text)
-  filed = read_rows(cells, :grade)
+  filed = read_rows(cells, :grade, spread)
   others = other_columns(cells)
   roster = from_rows(filed, others, cells.headings.number, classes)
   prove every at, role in roles_in(cells, :grade) {
@@ -135,7 +135,7 @@ fn from_rows(rows: [Row], others: [OtherColumn], heading_row: Int, classes: [Cla
   children = read_children(rows, position_of, edit mistakes)
   pairs = read_pairs(rows, position_of, edit mistakes)
   class_requests = read_class_requests(rows, classes, edit mistakes)
-  problems = others.filter_map(other => other.problem(position_of, classes))
+  problems = others.filter_map(other => other.problem())
   stop_at(mistakes + problems.map(message => Mistake { row: heading_row, message }))
 
   spec asked = class_requests
@@ -341,15 +341,16 @@ fn split_into_cells(text: Str) -> Sheet {
 }
 
 // Files each cell under its heading.
-fn read_rows(sheet: Sheet, kind: FileKind) -> List<Row> {
+fn read_rows(sheet: Sheet, kind: FileKind, spread: [Text] = []) -> List<Row> {
   claim if succeeds { are_rows_of(sheet, kind, result) }
   claim if succeeds { fits_kind(roles_in(sheet, kind), kind) }
+  claim if succeeds and kind == :grade { names_other_columns(spread, sheet) }
 
   claim if succeeds {
     every row in result { not is_heading(tidy(row.cell(:name))) }
   }
 
-  roles = read_headings(sheet, kind)
+  roles = read_headings(sheet, kind, spread)
   if kind == :grade and sheet.records.is_empty() {
     fail one_mistake(sheet.headings.number, "there are no children below the headings")
   }
@@ -527,21 +528,27 @@ fn is_heading(text: Str) -> Bool {
   column_for(text) is some(column) and FileKind.grade.allows(column)
 }
 
-fn read_headings(sheet: Sheet, kind: FileKind) -> List<Role> {
+fn read_headings(sheet: Sheet, kind: FileKind, spread: [Text] = []) -> List<Role> {
   claim if succeeds { result == roles_in(sheet, kind) and are_distinct(result) }
 
   claim if succeeds { fits_kind(result, kind) }
+  claim if succeeds and kind == :grade { names_other_columns(spread, sheet) }
 
   row = sheet.headings.number
   var roles = List<Role>(), mistakes = List<Mistake>()
   for at, heading in sheet.headings.cells {
     invariant if mistakes.is_empty() { are_distinct(roles) and are_allowed(roles, kind) }
+    invariant if mistakes.is_empty() {
+      every done, role in roles {
+        if role is :other { is_named_in(spread, sheet.headings.cells[done]) }
+      }
+    }
 
     role = kind.role_of(heading)
     problem: Text? = match role {
       :known(column) if roles.has(role) => "there are two \"{column.heading}\" columns"
       :other if kind == :lists => kind.unknown(tidy(heading))
-      :other => problem_with_other_heading(sheet, at)
+      :other => problem_with_other_heading(sheet, at, spread)
       else => none
     }
 
@@ -557,11 +564,14 @@ fn read_headings(sheet: Sheet, kind: FileKind) -> List<Role> {
     mistakes.push(Mistake { row, message: "there's no \"class\" column" })
   }
 
-  stop_at(mistakes)
+  problems = spread.filter_map(named => problem_with_spreading(named, sheet))
+  stop_at(mistakes + Set.of(problems).map(message => Mistake { row, message }))
   roles
 }
 
-fn problem_with_other_heading(sheet: Sheet, at: Size) -> Text? {
+fn problem_with_other_heading(sheet: Sheet, at: Size, spread: [Text]) -> Text? {
+  claim if result is none { is_named_in(spread, sheet.headings.cells[at]) }
+
   headings = sheet.headings.cells
   key = key_of(headings[at])
   if may_hide_rows(headings[at], sheet.separator, at, headings.size) {
@@ -570,6 +580,9 @@ fn problem_with_other_heading(sheet: Sheet, at: Size) -> Text? {
     "the heading of column {at + 1} is a ditto mark; give each column a heading of its own"
   } else if headings[..at].first_where(earlier => key_of(earlier) == key) is some(earlier) {
     "there are two \"{tidy(earlier)}\" columns"
+  } else if not is_named_in(spread, headings[at]) {
+    FileKind.grade.unknown(tidy(headings[at]))
+      + "; correct it, remove the column, or use --spread to spread it over the classes"
   } else {
     none
   }

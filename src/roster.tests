@@ -9,8 +9,8 @@ fn three_classes() -> List<Class> {
 
 fn grade_columns() -> List<Column> { Column.all.filter(column => column != :class) }
 
-fn mistakes_in(text: Str) -> List<Text> {
-  _ = read(text, three_classes()) catch e {
+fn mistakes_in(text: Str, spread: [Text] = []) -> List<Text> {
+  _ = read(text, three_classes(), spread) catch e {
     return e.all.map(mistake => "{mistake.row}: {mistake.message}")
   }
 
@@ -284,8 +284,8 @@ test "ditto marks under apart don't swallow a child who shares a name with anoth
     .any(mistake => mistake.starts_with("3: the cell under apart seems to run on"))
 }
 
-fn is_refused_or_has(text: Str, child_count: Size) -> Bool {
-  roster = read(text, three_classes()) catch _ { return true }
+fn is_refused_or_has(text: Str, child_count: Size, spread: [Text]) -> Bool {
+  roster = read(text, three_classes(), spread) catch _ { return true }
   roster.children.size == child_count
 }
 
@@ -296,6 +296,7 @@ type TypedRows = List<(Typed, Typed?)> where 2 <= it.size <= 4
 test "two stray quotes never cost a row, whatever the rows hold" (rows: TypedRows) {
   separator = each(",", ";", "\t")
   heading = each(grade_columns()[1..].map(column => "{column.heading}") + ["Bus"])
+  spread = [heading].filter(named => named == "Bus")
   names = ["Ava", "Bo", "Cy"]
   for name_column in 0..2 {
     var sheet: List<List<Text>> = [["name", heading]]
@@ -311,7 +312,8 @@ test "two stray quotes never cost a row, whatever the rows hold" (rows: TypedRow
           var slipped = copy sheet
           slipped[first][column] = "\"" + sheet[first][column]
           slipped[second][column] += "\""
-          expect is_refused_or_has(slipped.map(row => row.join(separator)).join("\n"), rows.size)
+          text = slipped.map(row => row.join(separator)).join("\n")
+          expect is_refused_or_has(text, rows.size, spread)
         }
       }
     }
@@ -442,13 +444,16 @@ test "a row with a heading for its note is still a child" {
 }
 
 test "class isn't one of the grade's known headings" {
-  expect attributes_in("name,class\nAnn,Ms Ito\nClass,\n") == [attribute("class", ["Ms Ito", ""])]
+  expect attributes_in("name,class\nAnn,Ms Ito\nClass,\n", ["class"])
+    == [attribute("class", ["Ms Ito", ""])]
   expect read("name\nClass\n").children.size == 1
 }
 
 // Other columns
 
-fn attributes_in(text: Str) -> List<Attribute> { read(text, three_classes()).attributes }
+fn attributes_in(text: Str, spread: [Text]) -> List<Attribute> {
+  read(text, three_classes(), spread).attributes
+}
 
 fn attribute(heading: Str, values: [Str]) -> Attribute {
   value_of = values.map(value => if value == "" { none } else { some("{value}") })
@@ -464,7 +469,7 @@ test "a whole cell is one value, as first spelled in its column, and only a blan
     East",Cy,No,
     ,Di,-,
     """
-  expect attributes_in(text) == [
+  expect attributes_in(text, ["Lunch", "this year", "Bus"]) == [
     attribute("This YEAR", ["Oak, up; east", "NO", "Oak, up; east", ""]),
     attribute("Bus", ["no", "0", "no", "-"]),
     attribute("Lunch", ["", "", "", ""]),
@@ -474,28 +479,31 @@ test "a whole cell is one value, as first spelled in its column, and only a blan
 test "whatever looks the same is the same value, or the same other heading" (seed: u32) {
   text = "Zoe\u{308}-Ann O'Neil"
   alike = retyped(text, seed)
-  expect attributes_in("name,Aide\nAnn,{text}\nBo,{alike}\n") == [attribute("Aide", [text, text])]
-  expect mistakes_in("{text},name,{alike}\n,Ann,\n") == ["1: there are two \"{text}\" columns"]
+  expect attributes_in("name,Aide\nAnn,{text}\nBo,{alike}\n", ["Aide"])
+    == [attribute("Aide", [text, text])]
+  expect attributes_in("name,{text}\nAnn,x\n", [alike]) == [attribute(text, ["x"])]
+  expect mistakes_in("{text},name,{alike}\n,Ann,\n", [text])
+    == ["1: there are two \"{text}\" columns"]
 }
 
 test "a column may have 20 values, besides blanks and other spellings, and no more" {
   text = "name,Locker\nAnn,\nBo,l0\n" + List.filled_by(20, at => "kid {at},L{at}\n").join("")
-  expect mistakes_in(text).is_empty()
-  expect mistakes_in("{text},L20\n") == [
+  expect mistakes_in(text, ["Locker"]).is_empty()
+  expect mistakes_in("{text},L20\n", ["Locker"]) == [
     "1: the \"Locker\" column has 21 different values, but at most 20 can be spread",
     "24: the name is blank",
   ]
 }
 
 test "ditto marks and stray quotes are refused in another column, and in its heading" {
-  (text, mistake) = each(
-    ("name,Bus\nAnn,4\nBo,\"\"\"\"\n", "3: the cell under Bus has a ditto mark"),
-    ("name,class\nAnn,4\nBo,”\n", "3: the cell under class has a ditto mark"),
-    ("name,Bus\nAnn,\"\nBo,\"\n", "2: the cell under Bus seems to run on"),
-    ("name,\"Bus\nAnn,4\"\nBo,5\n", "1: the heading of column 2 seems to run on"),
-    ("name,keep out of,”\nAnn,Class 3,Ms Ito\n", "1: the heading of column 3 is a ditto mark"),
+  (text, named, mistake) = each(
+    ("name,Bus\nAnn,4\nBo,\"\"\"\"\n", "Bus", "3: the cell under Bus has a ditto mark"),
+    ("name,class\nAnn,4\nBo,”\n", "class", "3: the cell under class has a ditto mark"),
+    ("name,Bus\nAnn,\"\nBo,\"\n", "Bus", "2: the cell under Bus seems to run on"),
+    ("name,\"Bus\nAnn,4\"\nBo,5\n", "Bus Ann,4", "1: the heading of column 2 seems to run on"),
+    ("name,keep out of,”\nAnn,Class 3,Ms Ito\n", "”", "1: the heading of column 3 is a ditto mark"),
   )
-  expect mistakes_in(text)[0].starts_with(mistake)
+  expect mistakes_in(text, [named])[0].starts_with(mistake)
 }
 
 test "a pasted sheet is refused at its headings when there are other columns too" {
@@ -507,7 +515,7 @@ test "a pasted sheet is refused at its headings when there are other columns too
     "Gender,Bus,Lunch,Name",
     "Gender\tname,,,",
   )
-  expect mistakes_in("name,Gender,support,notes\nAnn,F,,\n{row}\n")[0]
+  expect mistakes_in("name,Gender,support,notes\nAnn,F,,\n{row}\n", ["Gender"])[0]
     .starts_with("3: it seems to repeat the headings")
 }
 
@@ -517,27 +525,23 @@ test "another column's heading may hold any separator, or a line break" {
   heading = "Lunch{inside} paid"
   saved = if inside == separator or inside == "\n" { "\"{heading}\"" } else { heading }
   text = each("{saved}|name\nyes|Ann\n", "name|{saved}\nAnn|yes\n").replace("|", separator)
-  expect attributes_in(text) == [attribute(tidy(heading), ["yes"])]
+  expect attributes_in(text, [heading]) == [attribute(tidy(heading), ["yes"])]
 }
 
 test "a value may be a heading's word, even its own" {
-  expect attributes_in("name,Bus,notes\nAnn,Bus,\nBo,Reading,\nCy,,name\n")
+  expect attributes_in("name,Bus,notes\nAnn,Bus,\nBo,Reading,\nCy,,name\n", ["Bus"])
     == [attribute("Bus", ["Bus", "Reading", ""])]
 }
 
-fn is_taken_for_requests(heading: Str, cells: [Str]) -> Bool {
+// The column is refused by its heading, and is spread once it's named, whatever it looks like.
+fn expect_needs_naming(heading: Str, cells: [Str]) {
   var text = "name,{heading}\n"
-  for at, name in ["Ann", "Bo", "Cy", "\"Lee, Di\"", "F", "2"] {
-    text += "{name},\"{cells.get(at) else ""}\"\n"
-  }
+  names = ["Ann", "Bo", "Cy", "\"Lee, Di\"", "F", "2"]
+  for at, name in names { text += "{name},\"{cells.get(at) else ""}\"\n" }
 
-  [mistake] = mistakes_in(text) else {
-    expect read(text, three_classes()) succeeds
-    return false
-  }
-
+  [mistake] = mistakes_in(text) else panic("{heading} is one mistake")
   expect mistake.starts_with("1: \"{tidy(heading)}\" isn't one of the headings: ")
-  true
+  expect attributes_in(text, [heading]).map(each => each.heading) == [tidy(heading)]
 }
 
 test "no typo in a heading drops its requests, even if they have a slip too" {
@@ -547,30 +551,32 @@ test "no typo in a heading drops its requests, even if they have a slip too" {
     var typos: List<Text> = [before + after, "{before}x{after}", "{before}x{letter}{after}"]
     if not after.is_empty() { typos.push(before + after[..1] + letter + after[1..]) }
     for typo in typos.filter(typo => typo != meant) {
-      expect is_taken_for_requests(typo, ["Bo", "none", "Cyy"])
-      expect is_taken_for_requests(typo, ["Ms Ito"])
-      expect is_taken_for_requests(typo, ["Bob"]) == (at > 0)
+      expect_needs_naming(typo, ["Bo", "none", "Cyy"])
+      expect_needs_naming(typo, ["Ms Ito"])
+      expect_needs_naming(typo, ["Bob"])
     }
   }
 }
 
-test is_taken_for_requests {
-  "Friend 2", ["Bob"]                         => true
-  "Keep apart", ["Bob; Cy"]                   => true
-  "keep out", ["Ray, Mr"]                     => true
-  "Separate from", ["Bo\nCy", "lee, di", "?"] => true
-  "Avoid", ["Bo, Cy"]                         => true
-  "appart", []                                => false
-  "Part", ["alto"]                            => false
-  "Apartment", ["yes"]                        => false
-  "Place", ["north"]                          => false
-  "This year", ["Ms Ito", "Class 3"]          => false
-  "2026", ["Ms Ito"]                          => false
-  "Teacher", ["Cy", "Wu", "Wu", "Cy", "Cy"]   => false
-  "Teacher", ["Cy", "Cy", "Cy"]               => false
-  "Goes by", ["Ann", "Bo"]                    => false
-  "Gender", ["F"]                             => false
-  "Bus", ["2"]                                => false
+test "neither a column's heading nor its cells decide whether it's spread" {
+  expect_needs_naming("Friend 2", ["Bob"])
+  expect_needs_naming("Keep apart", ["Bob; Cy"])
+  expect_needs_naming("keep out", ["Ray, Mr"])
+  expect_needs_naming("Separate from", ["Bo\nCy", "lee, di", "?"])
+  expect_needs_naming("appart", [])
+  expect_needs_naming("This year", ["Ms Ito", "Class 3"])
+  expect_needs_naming("Teacher", ["Cy", "Wu", "Wu", "Cy", "Cy"])
+  expect_needs_naming("Gender", ["F"])
+}
+
+test "naming a known heading, or a column that isn't there, is a mistake" {
+  text = "name,Bus,notes,\nAnn,4,,\n"
+  known = each(grade_columns()).heading.upper_ascii()
+  missing = each("Buss", "class", "")
+  expect mistakes_in(text, ["Bus", known, missing, missing]) == [
+    "1: --spread can't name \"{known}\", since it's one of the known headings",
+    "1: --spread names \"{missing}\", but there's no such column",
+  ]
 }
 
 // Saved lists

@@ -38,6 +38,18 @@ spec fn are_just_those_named(attributes: [Attribute], spread: [Text]) -> Bool {
     }
 }
 
+spec fn names_other_columns(spread: [Text], sheet: Sheet) -> Bool {
+  (every at, role in roles_in(sheet, :grade) {
+    if role is :other { is_named_in(spread, sheet.headings.cells[at]) }
+  }) and every named in spread { has_other_column(sheet, named) }
+}
+
+spec fn has_other_column(sheet: Sheet, named: Str) -> Bool {
+  any at, role in roles_in(sheet, :grade) {
+    role is :other and key_of(tidy(sheet.headings.cells[at])) == key_of(named)
+  }
+}
+
 proof fn column_is_read(sheet: Sheet, at: Size, others: [OtherColumn], attributes: [Attribute]) {
   require attributes.size == others.size
   require every nth, other in others { is_attribute_of(other, attributes[nth]) }

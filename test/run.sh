@@ -56,7 +56,7 @@ done
 printf 'name,class\nAnn,Oak\nBo,Elm\n' > this-year.csv
 ln -s this-year.csv alias.csv
 for other in ./this-year.csv alias.csv; do
-  expect_exit 2 "$PROGRAM" this-year.csv 2 2 --save "$other"
+  expect_exit 2 "$PROGRAM" --spread class this-year.csv 2 2 --save "$other"
   expect_text err "$other is the grade's own file"
 done
 

@@ -22,7 +22,8 @@ def run(children, limits, *options):
             lists = [";".join(child.get(key, [])) for key in keys]
             values = [child[heading] for heading in others]
             print(",".join([name, child.get("reading", "")] + lists + values), file=file)
-    command = [os.environ["PROGRAM"], "grade.csv", *map(str, limits), *options]
+    spread = [word for heading in others for word in ("--spread", heading)]
+    command = [os.environ["PROGRAM"], "grade.csv", *map(str, limits), *spread, *options]
     return subprocess.run(command, capture_output=True, text=True)
 
 
