@@ -1039,3 +1039,40 @@ test "columns are named in any case and order, and may hold children's names" wi
       == CommandResult { stdout: expected + "\n" }
   })
 }
+
+test "a heading that ends in \", name\" doesn't make its teachers the children" with scenarios {
+  text = """
+    name;apart;friends;Teacher, name
+    Ava;Ben;;Ito, Kim
+    Ben;;;Ray, Tom
+    Cal;;Ava;Ray, Tom
+    """
+  expected = """
+    Ms Ito: 2 children, limit 2
+      Name  Reading  Support  Chosen friends here
+      Ava
+      Cal                     Ava
+
+    Mr Ray: 1 child, limit 1
+      Name  Reading  Support  Chosen friends here
+      Ben
+
+    Balance
+                               Ms Ito  Mr Ray  Total
+      Children                      2       1      3
+      Teacher, name: Ito, Kim       1       0      1
+      Teacher, name: Ray, Tom       1       1      2
+
+    Placed without a chosen friend: 0 of the 1 who chose
+
+    Chose no friends: 2
+      Ava
+      Ben
+    """
+  with_file(text, () => {
+    expect run_command("grade.csv 'Ms Ito=2' 'Mr Ray=1' --spread 'Teacher, name'")
+      == CommandResult { stdout: expected + "\n" }
+    expect run_command("grade.csv 2 1").stderr
+      .starts_with(`classlists: row 1: "Teacher, name" isn't one of the headings`)
+  })
+}
