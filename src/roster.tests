@@ -528,6 +528,30 @@ test "another column's heading may hold any separator, or a line break" {
   expect attributes_in(text, [heading]) == [attribute(tidy(heading), ["yes"])]
 }
 
+// A heading of the school's own, made of two or three words with any separator between them.
+fn awkward_heading(edit rng: random.Rng) -> Text {
+  words = List.filled_by(rng.between(2, 3), _ => ["name", "notes", "apart", "Aide"][rng.below(4)])
+  words.join([", ", "; ", "\t", ",", ";", "\n"][rng.below(6)])
+}
+
+test "a sound file is read by its own separator, whatever its headings hold" (seed: u32) {
+  var rng = random.new(seed)
+  separator = each(",", ";", "\t")
+  for _ in 0..20 {
+    other = awkward_heading(edit rng)
+    var columns: List<(Text, Text)> = [("name", "Ann"), (other, "Ito, Kim; Ray")]
+    if rng.chance(0.5) { columns.push(("support", "IEP")) }
+    rng.shuffle(edit columns)
+
+    rows = [columns.map(column => column.0), columns.map(column => column.1)]
+    var writer = csv.Writer.for_programs(separator[0], line_ending: :lf)
+    for row in rows { writer.write_row(row) }
+    roster = read(writer.take_text(), [], [other])
+    expect roster.children.map(child => child.name) == ["Ann"]
+    expect roster.attributes == [attribute(tidy(other), ["Ito, Kim; Ray"])]
+  }
+}
+
 test "a value may be a heading's word, even its own" {
   expect attributes_in("name,Bus,notes\nAnn,Bus,\nBo,Reading,\nCy,,name\n", ["Bus"])
     == [attribute("Bus", ["Bus", "Reading", ""])]
