@@ -62,9 +62,9 @@ None.
   characters, and kind of apostrophe or hyphen. A cell with nothing visible in it is blank.
 - Semicolons or line breaks separate the names in a cell. Commas also separate needs. So a class
   with a semicolon in its name can't be named in a request.
-- The file may be separated by commas, semicolons or tabs, whichever gives it a name column. Blank
-  rows are skipped, and every other row needs as many cells as the headings. A line may end in LF,
-  CR LF or CR, even in one file.
+- The file may be separated by commas, semicolons or tabs, whichever gives it a name column and no
+  heading but known ones and those that `--spread` names. Blank rows are skipped, and every other
+  row needs as many cells as the headings. A line may end in LF, CR LF or CR, even in one file.
 - A cell may have several lines, but one that looks like rows between two stray quotes or ditto
   marks is a mistake, even if it was meant. That's one which begins or ends with the file's
   separator, or has just the separators that those rows would. In a file separated by commas,

@@ -84,11 +84,11 @@ data Record { number: Int, cells: List<Text> }
 // `spread` has the headings of the columns that are to be spread.
 pub fn read(text: Str, classes: [Class] = [], spread: [Text] = []) -> Roster {
   claim if succeeds {
-    split_into_cells(text) returns sheet and accounts_for(result, classes, sheet)
+    split_into_cells(text, spread) returns sheet and accounts_for(result, classes, sheet)
   }
 
   claim if succeeds {
-    split_into_cells(text) returns sheet
+    split_into_cells(text, spread) returns sheet
       and read_rows(sheet, :grade, spread) returns rows
       and are_rows_of(sheet, :grade, rows)
       and adds_nothing(result, classes, rows)
@@ -102,7 +102,7 @@ pub fn read(text: Str, classes: [Class] = [], spread: [Text] = []) -> Roster {
     every child in result.children { not is_heading(child.name) }
   }
 
-  cells = split_into_cells(text)
+  cells = split_into_cells(text, spread)
   filed = read_rows(cells, :grade, spread)
   others = other_columns(cells)
   roster = from_rows(filed, others, cells.headings.number, classes)
@@ -326,9 +326,9 @@ fn stop_at(mistakes: [Mistake]) {
 
 const leniency = csv.Leniency { trim_around_quotes: true }
 
-fn split_into_cells(text: Str) -> Sheet {
+fn split_into_cells(text: Str, spread: [Text] = []) -> Sheet {
   lines = with_plain_line_endings(text)
-  separator = separator_of(lines)
+  separator = separator_of(lines, spread)
   repaired = csv.repair(lines, separator, leniency)
   var reader = csv.reader(repaired, separator), records = List<Record>()
   while next_filled_row(edit reader) {
@@ -484,18 +484,34 @@ fn is_ditto(item: Str) -> Bool {
 
 fn one_mistake(row: Int, message: Str) -> Mistakes { Mistakes { all: [Mistake { row, message }] } }
 
-// A heading such as "Lunch, paid" may hold a separator that isn't the file's.
-fn separator_of(text: Str) -> csv.Separator {
+// A heading may hold a separator that isn't the file's, and "Teacher, name" even gives that one a
+// name column. So the file's separator is the one that makes sense of every heading. If none does,
+// the file will be refused, and the nearest gives the best message.
+fn separator_of(text: Str, spread: [Text]) -> csv.Separator {
   likeliest = likeliest_separator(text)
-  choices: List<csv.Separator> = [likeliest, '\t', ';']
-  choices.first_where(separator => has_name_column(text, separator)) else likeliest
+  choices: List<csv.Separator> = [likeliest, '\t', ';', ',']
+  var near = List<(csv.Separator, Int)>()
+  for separator in choices {
+    headings = headings_by(separator, text)
+    if not headings.any(heading => column_for(heading) == :name) { continue }
+    expected = headings.count(heading => {
+      looks_blank(heading) or column_for(heading) is not none or is_named_in(spread, heading)
+    })
+
+    if expected == headings.size { return separator }
+    near.push((separator, expected))
+  }
+
+  // Of the three, a comma is the likeliest to be part of a heading.
+  near.max_by(((separator, expected)) => (expected, separator != ','))?.0 else likeliest
 }
 
-fn has_name_column(text: Str, separator: csv.Separator) -> Bool {
+// There are none if the text can't be read with this separator.
+fn headings_by(separator: csv.Separator, text: Str) -> List<Text> {
   repaired = csv.repair(text, separator, leniency)
   var reader = csv.reader(repaired, separator)
-  has_row = next_filled_row(edit reader) catch _ { return false }
-  has_row and reader.row.any(heading => column_for(heading) == :name)
+  has_row = next_filled_row(edit reader) catch _ { false }
+  if has_row { reader.row } else { [] }
 }
 
 // Only the headings are looked at, since the cells below may be full of semicolons.
