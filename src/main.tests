@@ -1076,3 +1076,15 @@ test "a heading that ends in \", name\" doesn't make its teachers the children" 
       .starts_with(`classlists: row 1: "Teacher, name" isn't one of the headings`)
   })
 }
+
+test "stray quotes around a comma stop the run, and don't cost a child" with scenarios {
+  (text, heading) = each(
+    ("name,notes,apart\nAva,\"shy, quiet,Cal\nBen,4 ft 2\",\nCal,,\nDee,,\n", "notes"),
+    ("name,support\nAva,\"IEP, ELL\nBen,ELL\"\nCal,\nDee,\n", "support"),
+  )
+  with_file(text, () => {
+    ended = run_command("grade.csv 2 2")
+    expect ended.exit_code == 2 and ended.stdout == ""
+    expect ended.stderr.starts_with("classlists: row 2: the cell under {heading} seems to run on")
+  })
+}
