@@ -320,6 +320,32 @@ test "two stray quotes never cost a row, whatever the rows hold" (rows: TypedRow
   }
 }
 
+// A quote is usually opened for a cell that has the separator in it.
+test "nor do they if the cells that they're in hold separators" {
+  separator = each(",", ";", "\t")
+  order = each([0, 1, 2, 3, 4], [3, 4, 2, 1, 0], [2, 1, 0, 4, 3], [0, 3], [4, 0], [0])
+  sheet = [
+    ["name", "apart", "support", "notes", "Bus"],
+    ["Ann", "", "IEP", "", "1"],
+    ["Bo", "", "", "shy", ""],
+    ["Cy", "", "", "", "2"],
+  ].map(row => order.map(column => "{row[column]}"))
+  spread = sheet[0].filter(heading => heading == "Bus")
+  expect read(sheet.map(row => row.join(separator)).join("\n"), [], spread).children.size == 3
+
+  (opened, closed) = ("{separator} more".repeat(each(0..3)), "more{separator} ".repeat(each(0..3)))
+  for from in 0..order.size {
+    for to in 0..order.size {
+      for (first, second) in [(0, 1), (1, 2), (1, 3), (2, 3)] {
+        var rows = copy sheet
+        rows[first][from] = "\"shy{opened}"
+        rows[second][to] = "{closed}4\""
+        expect is_refused_or_has(rows.map(row => row.join(separator)).join("\n"), 3, spread)
+      }
+    }
+  }
+}
+
 test "a ditto mark that a spreadsheet saved isn't read as a need" {
   expect mistakes_in("name,support\nAnn,IEP\nBo,\"\"\"\"\n")
     == ["3: the cell under support has a ditto mark; write out what it stands for"]
