@@ -21,7 +21,8 @@ None.
 13. Earlier lists never make a grade impossible, and are never part of a conflict.
 14. Saving never destroys anything but earlier lists, and a save that fails leaves them whole.
 15. Every child is counted in exactly one row of each column that's spread.
-16. A file that was accepted before other columns were spread gives the same report as it did then.
+16. A file that was accepted before other columns were spread gives the same report as it did then,
+    unless the rule below on stray quotes refuses it.
 17. No column is spread unless `--spread` names it, so no request is lost to a wrong heading.
 
 ## Other rules
@@ -67,11 +68,13 @@ None.
   row needs as many cells as the headings. A line may end in LF, CR LF or CR, even in one file.
 - A cell may have several lines, but one that looks like rows between two stray quotes or ditto
   marks is a mistake, even if it was meant. That's one which begins or ends with the file's
-  separator, or has just the separators that those rows would. In a file separated by commas,
-  the columns that name children or request classes are exempt, since a swallowed row there isn't
-  anyone's name.
-- So a note of several lines that can't be told from ditto marks is refused. Losing a child is worse
-  than retyping a note.
+  separator, or has a middle line with just a row's separators. It's also one whose first and last
+  lines, with its quotes taken as plain text, would each be a row with at least as many cells as the
+  headings. Another cell of several lines counts as one cell of such a row. In a file separated by
+  commas, the columns that name children or request classes are exempt, since a swallowed row there
+  isn't anyone's name.
+- So a note of several lines that can't be told from stray quotes is refused. Losing a child is
+  worse than retyping a note.
 - A row repeats the headings, and is a mistake, if its name is a known heading. So does one that has
   nothing but known headings, with "name" among them, in any order and with any separator. Under
   `name,notes`, the row `comments,name` is a child. "class" isn't a known heading.

@@ -79,6 +79,12 @@ does a heading that's there twice, or a second row of headings, so take those ou
 sheets together. So do ditto marks (`"`), so write out what they stand for. Under notes, they only
 do if CSV would read them as one long cell that hides the rows between them.
 
+Two stray quotes can hide rows in that way too. So a cell of several lines stops the run if, with its
+quotes taken as plain text, the lines where it starts and ends would each have at least as many cells
+as the headings. That can refuse a real note with commas in it, so put such a note on one line. **It
+can miss stray quotes if one of their rows also has too few cells,** and then a child is lost. If you
+edit the file as text, check the total in the balance table.
+
 ## Gender and other columns
     tmp/classlists grade.csv 24 24 --spread Gender --spread "This year"
 
@@ -154,8 +160,7 @@ cell into names, and decides what looks the same and what looks blank.
 - That a sound file is accepted, that ditto marks are noticed, and that names which look the same
   match. That a second row of headings is reported as one, by the rules in NOTES.md. Reading the
   classes' names, the reading levels and the support needs.
-- That values which look the same share a row, the order of those rows, and the limit of 20. That a
-  file with no other columns gives the report that it gave before they were accepted.
+- That values which look the same share a row, the order of those rows, and the limit of 20.
 - The rest of the report: the balance table, the limits that it shows, what follows the name and
   class on a child's line, the order of a conflict and the classes' names in it, and the words about
   too few seats. That no name holds a line break.

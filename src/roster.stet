@@ -463,9 +463,11 @@ fn may_hide_rows(cell: Str, separator: csv.Separator, column: Size, column_count
 
   counts = lines.map(line => line.bytes.count(byte => byte == separator))
   last = lines.size - 1
-  joins_two_rows = counts[0] == column_count - 1 - column and counts[last] == column
 
-  // These two still show when a row with a stray quote also has too few cells, or too many.
+  // Either row may have cells to spare, since a quote is usually opened for a separator.
+  joins_two_rows = counts[0] >= column_count - 1 - column and counts[last] >= column
+
+  // These two still show when a row with a stray quote also has too few cells.
   holds_a_row = counts[1..last].has(column_count - 1)
   has_ditto_mark = lines[0].bytes.first() == separator or lines[last].bytes.last() == separator
   joins_two_rows or holds_a_row or has_ditto_mark

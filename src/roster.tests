@@ -386,6 +386,13 @@ test "a cell of several lines is still read if it doesn't look like rows" {
   expect roster.requests == [apart(0, 1), apart(0, 2)]
 }
 
+test "it looks like rows once its first line and its last would each fill one" {
+  (first, last) = (each(0..4), each(0..4))
+  note = "shy" + ", more".repeat(first) + "\ntall" + ", more".repeat(last)
+  text = "\"Lee, Bo\",\"{note}\",,\n"
+  expect mistakes_in("name,notes,apart,support\n{text}").size == Int(first >= 2 and last >= 1)
+}
+
 // Nobody names Eve or Flo, so nothing else would notice if their rows were lost.
 const typed = """
   name,notes,apart,support
