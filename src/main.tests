@@ -1088,3 +1088,31 @@ test "stray quotes around a comma stop the run, and don't cost a child" with sce
     expect ended.stderr.starts_with("classlists: row 2: the cell under {heading} seems to run on")
   })
 }
+
+test "six reading levels make the five evenest bands" with scenarios {
+  names = "Ava Ben Cal Dee Eve Fay Gus Hal Ivy Jon Kit Leo Mia Ned".words().list()
+  levels = [3, 1, 4, 2, 6, 3, 5, 4, 3, 2, 4, 5, 3, 4]
+  text = "name,reading\n" + List.filled_by(14, at => "{names[at]},{levels[at]}\n").join("")
+  expected = """
+    Ms Ito: 14 children, limit 14
+      Name  Reading  Support  Chosen friends here
+    {List.filled_by(14, at => "  {names[at]}   {levels[at]}").join("\n")}
+
+    Balance
+                      Ms Ito  Total
+      Children            14     14
+      Reading 1            1      1
+      Reading 2            2      2
+      Reading 3            4      4
+      Reading 4            4      4
+      Reading 5 to 6       3      3
+
+    Placed without a chosen friend: 0 of the 0 who chose
+
+    Chose no friends: 14
+    {names.map(name => "  {name}").join("\n")}
+    """
+  with_file(text, () => {
+    expect run_command("grade.csv 'Ms Ito=14'") == CommandResult { stdout: expected + "\n" }
+  })
+}

@@ -22,3 +22,9 @@ test "each child is in exactly one of at most five bands" (scores: List<u8>) {
   expect all.size <= 5
   expect levels.all(level => all.count(band => band.has(level)) == 1)
 }
+
+test "one odd level doesn't hide the weakest readers in a large band" {
+  counts = [("1", 8), ("2", 22), ("3", 39), ("3.5", 1), ("4", 22), ("5", 8)]
+  expect band_labels(counts.map(((level, count)) => "{level} ".repeat(count)).join(""))
+    == "1, 2, 3, 3.5 to 4, 5"
+}
