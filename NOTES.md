@@ -22,7 +22,7 @@ None.
 14. Saving never destroys anything but earlier lists, and a save that fails leaves them whole.
 15. Every child is counted in exactly one row of each column that's spread.
 16. A file that was accepted before other columns were spread gives the same report as it did then,
-    unless the rule below on stray quotes refuses it.
+    except where the rules below on stray quotes and reading bands say otherwise.
 17. No column is spread unless `--spread` names it, so no request is lost to a wrong heading.
 
 ## Other rules
@@ -44,8 +44,9 @@ None.
   share rounded up, plus one. Every row below "Children" has ranges.
 - A range is never a reason to refuse a grade. Where requests force a count outside, the lists come
   as near as they can.
-- More than five different reading levels are cut into at most five bands of about equal size, and
-  it's the bands that are balanced and shown.
+- More than five different reading levels are cut into five bands of neighboring levels, so that the
+  squares of their sizes add up to the least. On a tie, the lowest band is smallest, and then the
+  next. It's the bands that are balanced and shown.
 - A is the weakest letter. "below" means low, "on" and "medium" mean middle, and "above" means high.
   A number may have up to three decimal places.
 - A blank, "-", "no", "none" or "n/a" means no reading level, or no need. Children with no reading

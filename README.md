@@ -58,6 +58,10 @@ requests, the fewest moves come first, then near-even sizes, then getting the co
 friends, and last, evening out counts that are already in range. So a range can cost a child their
 friend, and the report names them. If requests force a count out of range, there are still lists.
 
+More than five different reading levels are cut into five bands of neighboring levels, as near to
+equal in size as the levels allow, and each band is a row. **Levels within a band aren't evened out,**
+so under `Reading 1 to 2`, one class may get all the children at level 1.
+
 ## The file
 Save a spreadsheet as CSV in UTF-8, with a row for each child. Only `name` is required.
 
@@ -160,6 +164,7 @@ cell into names, and decides what looks the same and what looks blank.
 - That a sound file is accepted, that ditto marks are noticed, and that names which look the same
   match. That a second row of headings is reported as one, by the rules in NOTES.md. Reading the
   classes' names, the reading levels and the support needs.
+- The reading bands. They're compared with every way of cutting up to 12 levels.
 - That values which look the same share a row, the order of those rows, and the limit of 20.
 - The rest of the report: the balance table, the limits that it shows, what follows the name and
   class on a child's line, the order of a conflict and the classes' names in it, and the words about

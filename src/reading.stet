@@ -47,24 +47,50 @@ pub fn Band.label(self) -> Text {
 const max_bands = 5
 
 // Takes each child's level. On a fine scale few children share a level, so spreading each level by
-// itself could still put all the weakest readers in one class. Such a scale is cut into bands of
-// about equal size.
+// itself could still put all the weakest readers in one class. Such a scale is cut into bands whose
+// sizes are as near to equal as its levels allow.
 pub fn bands(levels: [Level]) -> List<Band> {
   sorted = levels.sorted_by(level => level.rank)
-  is_fine = Set.of(levels.map(level => level.rank)).size > max_bands
-  var bands = List<Band>(), below = 0, last_part = -1
+  var distinct = List<Level>(), below: List<Int> = [0]
   for same in sorted.chunks_by(level => level.rank) {
-    // The part of the grade, from the weakest readers up, that this level's middle child is in.
-    part = (below + same.size / 2) * max_bands / levels.size
-    if is_fine and part == last_part {
-      bands[bands.size - 1].highest = same[0]
-    } else {
-      bands.push(Band { lowest: same[0], highest: same[0] })
-    }
-
-    below += same.size
-    last_part = part
+    below.push(below[distinct.size] + same.size)
+    distinct.push(same[0])
   }
 
-  bands
+  if distinct.size <= max_bands {
+    return distinct.map(level => Band { lowest: level, highest: level })
+  }
+
+  cuts = evenest_cuts(below)
+  List.filled_by(max_bands, at => {
+    Band { lowest: distinct[cuts[at]], highest: distinct[cuts[at + 1] - 1] }
+  })
+}
+
+// Bands for the levels from some level up. The cuts are where each begins, and where the last ends.
+data Banding { cuts: List<Size>, squares: Int }
+
+// The cuts for which the squares of the bands' sizes add up to the least, and of those, the lowest.
+// `below` has the number of children below each level, and then the number in all.
+fn evenest_cuts(below: [Int]) -> List<Size> {
+  top = below.size - 1
+
+  // The best banding from each level up, with one band at first and then with one more each time.
+  var best = List.filled_by(top, start => {
+    Banding { cuts: [start, top], squares: (below[top] - below[start]).pow(2) }
+  })
+
+  for _ in 1..max_bands {
+    best = List.filled_by(best.size - 1, start => with_band_from(start, best, below))
+  }
+
+  best[0].cuts
+}
+
+// The best banding that has one band from `start`, and then one of these.
+fn with_band_from(start: Size, higher: [Banding], below: [Int]) -> Banding {
+  rests = higher[start + 1..]
+  totals = rests.map(rest => (below[rest.cuts[0]] - below[start]).pow(2) + rest.squares)
+  first_best = totals.find_min_by(total => total) else panic("there's a level above the start")
+  Banding { cuts: [start] + rests[first_best].cuts, squares: totals[first_best] }
 }

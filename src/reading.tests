@@ -13,7 +13,7 @@ test band_labels {
   "High low on middle"    => "low, on, high"
   "1 1 1 1 1 1 1 2 3 4 5" => "1, 2, 3, 4, 5"
   "a b c d e f g h i j"   => "A to B, C to D, E to F, G to H, I to J"
-  "1 2 3 4 4 4 4 5 6 7"   => "1 to 2, 3, 4, 5, 6 to 7"
+  "1 2 3 4 4 4 4 5 6 7"   => "1, 2 to 3, 4, 5, 6 to 7"
 }
 
 expect parse(each("good", "3?", "AB", "é")) is none
