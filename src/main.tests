@@ -1116,3 +1116,60 @@ test "six reading levels make the five evenest bands" with scenarios {
     expect run_command("grade.csv 'Ms Ito=14'") == CommandResult { stdout: expected + "\n" }
   })
 }
+
+fn shortage(children: Int, classes: Str, seats: Int) -> CommandResult {
+  stdout = """
+    No lists are possible. {children} children can only be in {classes}, which can only hold {seats}.
+    Raise a limit or drop a class request.
+    """
+  CommandResult { exit_code: 1, stdout: stdout + "\n" }
+}
+
+// Mr Ray is just full, and Ola is allowed no class.
+test "says which classes are short of seats, unless the whole grade is" with scenarios {
+  text = """
+    name,place in,keep out of
+    Ava,Ms Diaz,
+    Ben,Ms Diaz,
+    Cal,Ms Diaz,
+    Dee,Ms Diaz,
+    Eve,Ms Diaz,
+    Fay,Ms Ito,
+    Gus,Ms Ito,
+    Hal,Ms Ito,
+    Ivy,Ms Ito,
+    Jon,Ms Ito,
+    Kit,,Mr Ray; Ms Diaz; Mr Fox
+    Leo,Mr Ray,
+    Mia,Mr Ray,
+    Ned,Mr Ray,
+    Ola,Ms Ito,Ms Ito
+    Pam,,
+    Quin,,
+    """
+  command = "grade.csv 'Ms Ito=5' 'Mr Ray=3' 'Ms Diaz=4'"
+  with_file(text, () => {
+    write_file("lists.csv", "name,class\nPam,Ms Ito\nAva,Mr Fox\n")
+    expect run_command("{command} 'Mr Fox=9' {each("", "--from lists.csv")}")
+      == shortage(11, "Ms Ito or Ms Diaz", 9)
+    expect run_command("{command} 'Mr Fox=4'").stdout
+      .starts_with("No lists are possible. There are 17 children")
+  })
+}
+
+test "ten children who are short of seats are still a conflict, but eleven aren't" with scenarios {
+  names = "Ava Ben Cal Dee Eve Fay Gus Hal Ivy Jon".words().list()
+  text = "name,place in\n" + names.map(name => "{name},Ms Ito\n").join("") + "Kit,"
+  expected = """
+    No lists are possible. With 2 classes of at most 9, 9, these requests conflict:
+    {names.map(name => "  {name} must be in Ms Ito").join("\n")}
+    Dropping any one of them ends this conflict, though there may be others.
+    """
+  command = "grade.csv 'Ms Ito=9' 'Mr Ray=9'"
+  with_file(text + "\n", () => {
+    expect run_command(command) == CommandResult { exit_code: 1, stdout: expected + "\n" }
+
+    write_file("grade.csv", text + "Ms Ito\n")
+    expect run_command(command) == shortage(11, "Ms Ito", 9)
+  })
+}

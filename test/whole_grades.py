@@ -13,7 +13,7 @@ NEEDS = ["ELL", "IEP", "Speech"]
 OTHERS = ["Gender", "This year", "Bus"]
 
 
-def run(children, limits, *options):
+def run(children, limits, *options, seconds=None):
     others = [heading for heading in OTHERS if heading in next(iter(children.values()))]
     with open("grade.csv", "w") as file:
         print("name,reading,support,friends,together,apart,place in,keep out of", *others, sep=",", file=file)
@@ -24,7 +24,7 @@ def run(children, limits, *options):
             print(",".join([name, child.get("reading", "")] + lists + values), file=file)
     spread = [word for heading in others for word in ("--spread", heading)]
     command = [os.environ["PROGRAM"], "grade.csv", *map(str, limits), *spread, *options]
-    return subprocess.run(command, capture_output=True, text=True)
+    return subprocess.run(command, capture_output=True, text=True, timeout=seconds)
 
 
 def made_up_grade(size, class_count):
@@ -154,6 +154,26 @@ for _ in range(5):
 children = {f"kid{at}": {"apart": [f"kid{b}" for a, b in edges if a == at]} for at in range(size)}
 result = run(children, [size] * 6)
 assert (result.returncode, result.stdout) == (3, "") and "gave up" in result.stderr, result
+
+
+def class_names(numbers):
+    return [f"Class {number + 1}" for number in numbers]
+
+
+def immersion_grade(size):
+    """A quarter of the classes of 25 are for a program. It has one seat left, and the others none."""
+    program = class_names(range(size // 100))
+    return {f"k{at}": {"place in" if at < size // 4 - 1 else "keep out of": program} for at in range(size)}
+
+
+# The classes outside the program are one seat short, and that's said within seconds.
+for size in [400, 600, 2000]:
+    result = run(immersion_grade(size), [25] * (size // 25), seconds=15)
+    seats, classes = size * 3 // 4, " or ".join(class_names(range(size // 100, size // 25)))
+    assert (result.returncode, result.stdout.splitlines()) == (1, [
+        f"No lists are possible. {seats + 1} children can only be in {classes}, which can only hold {seats}.",
+        "Raise a limit or drop a class request.",
+    ]), result
 
 
 def saved_lists():
