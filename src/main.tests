@@ -1,4 +1,5 @@
 // These tests run the real main on a simulated machine.
+import random
 import server/scenarios {
   CommandResult, check_all_or_nothing, read_file, run_command, start_command, write_file,
 }
@@ -1171,5 +1172,49 @@ test "ten children who are short of seats are still a conflict, but eleven aren'
 
     write_file("grade.csv", text + "Ms Ito\n")
     expect run_command(command) == shortage(11, "Ms Ito", 9)
+  })
+}
+
+// The slow model tries every set of classes. `allowed` has the classes that each child may be in.
+fn worst_shortage(allowed: [List<Int>], limits: [Int]) -> CommandResult? {
+  var sets: List<List<Int>> = [[]]
+  for class in 0..limits.size { sets += sets.map(set => set + [class]) }
+
+  counted = sets.map(set => {
+    children = allowed.count(own => not own.is_empty() and own.all(class => set.has(class)))
+    (set, children, set.sum(class => limits[class]))
+  })
+
+  (set, children, seats) =
+    try counted.min_by(((set, children, seats)) => (seats - children, set.size))
+  if children <= seats or children <= 10 { return none }
+  shortage(children, class_names(set, " or "), seats)
+}
+
+fn class_names(classes: [Int], between: Str) -> Text {
+  classes.map(class => "Class {class + 1}").join(between)
+}
+
+test "the fewest classes that are short of the most seats are counted" (seed: u32) with scenarios {
+  var rng = random.new(seed), allowed = List<List<Int>>(), text = "name,place in,keep out of\n"
+  limits = List.filled_by(rng.between(3, 5), _ => rng.between(3, 7))
+  classes = List.filled_by(limits.size, class => class)
+  cells = List.filled_by(rng.between(2, 4), _ => rng.sample(classes, rng.between(1, 2)))
+  for child in 0..limits.sum() - rng.below(2) {
+    wanted: List<Int> = if rng.chance(0.85) { cells[rng.below(cells.size)] } else { [] }
+    unwanted = rng.sample(classes, Int(rng.chance(0.15)))
+    text += "k{child},{class_names(wanted, ";")},{class_names(unwanted, ";")}\n"
+    allowed.push(
+      classes.filter(class => (wanted.is_empty() or wanted.has(class)) and not unwanted.has(class))
+    )
+  }
+
+  with_file(text, () => {
+    ended = run_command("grade.csv " + limits.map(limit => "{limit}").join(" "))
+    if worst_shortage(allowed, limits) is some(expected) {
+      expect ended == expected
+    } else {
+      expect ended.exit_code is 0 | 1 and not ended.stdout.contains("can only")
+    }
   })
 }
