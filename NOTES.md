@@ -24,6 +24,7 @@ None.
 16. A file that was accepted before other columns were spread gives the same report as it did then,
     except where the rules below on stray quotes and reading bands say otherwise.
 17. No column is spread unless `--spread` names it, so no request is lost to a wrong heading.
+18. When classes are said to be short of seats, both numbers are true.
 
 ## Other rules
 - A friend is a wish. Only the limits and the requests (together, apart, place in and keep out of)
@@ -86,7 +87,10 @@ None.
 - A child may choose a friend whom they must be apart from. The separation wins.
 - Children who chose no friends are listed separately, and don't count as placed without one.
 - Each list is in the order of the file. An unnamed class is "Class N", by its position.
-- If there are too few seats, the report says that in place of a conflict.
+- If the whole grade has too few seats, the report says that in place of a conflict. Failing that,
+  it takes the fewest classes that are short of the most seats, going by each child's own class
+  requests alone. If more than ten children are confined to those, it says that in place of a
+  conflict, with the classes in the command line's order. A child who's allowed no class isn't counted.
 - If the whole grade is too hard to decide, a conflict among one child and those they have requests
   with is still looked for before giving up.
 - If narrowing a conflict takes too long, it's shown as it stands, with a line that says so.

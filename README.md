@@ -21,6 +21,11 @@ it prints a few that conflict:
       Jack and Omar must be apart
     Dropping any one of them ends this conflict, though there may be others.
 
+If class requests confine more than ten children to classes that can't hold them, it says that instead:
+
+    No lists are possible. 31 children can only be in Ms Ito or Mr Ray, which can only hold 30.
+    Raise a limit or drop a class request.
+
 The same input gives the same lists. `--seed 2` gives others to compare, and `--effort 10` works ten
 times as long. A grade of 100 takes 1 to 3 seconds, and one of 2,000 up to a minute and a half.
 
@@ -131,6 +136,10 @@ rules. No lists can be printed without passing it.
 - **A conflict is real.** The requests that are printed are among those that were read, and can't
   all be met within the limits. If the report says that dropping any one of them ends the conflict,
   it does. For that, a placement without each one is found and checked on the run.
+- **When classes are said to be short of seats, both numbers are true.** The seats are their limits
+  added up. The children are the whole grade, or else just those whose own class requests allow some
+  of those classes and no other. That every shortage is found, and that it's the fewest classes short
+  of the most seats, is only tested, against every set of up to five classes.
 - **Every child is counted in exactly one row of a column such as gender,** the row for their value
   or for blanks. A column that's all blank has no rows. Spreading those rows over the classes, and
   printing their counts, are only tested.
@@ -167,8 +176,8 @@ cell into names, and decides what looks the same and what looks blank.
 - The reading bands. They're compared with every way of cutting up to 12 levels.
 - That values which look the same share a row, the order of those rows, and the limit of 20.
 - The rest of the report: the balance table, the limits that it shows, what follows the name and
-  class on a child's line, the order of a conflict and the classes' names in it, and the words about
-  too few seats. That no name holds a line break.
+  class on a child's line, the order of a conflict, and the classes' names in a conflict or a
+  shortage of seats. That no name holds a line break.
 - What's in the saved file, and that it reads back, whatever the names. That a kill, a power loss or
   a failing disk leaves the old lists or the new. Which slips in earlier lists are refused.
 - That the fewest are moved when somebody has to be. This is compared with trying every placement

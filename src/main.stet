@@ -9,6 +9,7 @@ import ./placement { Placement, is_possible, is_possible_without_moves }
 import ./planner { Budget }
 import ./report
 import ./roster
+import ./shortage { is_shortage_in }
 
 // Divides a grade into balanced classes. FILE is a CSV with a row for each child, and each CLASS is
 // a limit, with or without a name, as in: classlists grade.csv 24 24 "Ms Ito=22"
@@ -186,13 +187,20 @@ fn plan_and_print(grade: Grade, budget: Budget, seed: Int, save_to: Path?) -> Ex
     }
   }
 
-  // The verdict "impossible" is true, and what's printed is a count of the seats or a real
+  // The verdict "impossible" is true, and what's printed is a true count of seats or a real
   // conflict.
   claim if succeeds and result == :impossible {
     not is_possible(grade, grade.requests)
       and ((any report.of_too_few_seats(_, seats) returned said {
-        seats == grade.classes.sum(class => class.limit) and io.printed() == as_printed(said)
+        seats == grade.classes.sum(class => class.limit)
+          and report.shows_too_few_seats(said, grade, seats)
+          and io.printed() == as_printed(said)
       })
+        or (any report.of_shortage(_, found) returned said {
+          is_shortage_in(grade, found)
+            and report.shows_shortage(said, grade, found)
+            and io.printed() == as_printed(said)
+        })
         or any report.of_conflict(_, found) returned said {
           is_conflict_in(grade, found)
             and report.shows_conflict(said, grade, found)
@@ -220,6 +228,7 @@ fn plan_and_print(grade: Grade, budget: Budget, seed: Int, save_to: Path?) -> Ex
       return :placed
     }
     :too_few_seats(seats) => (report.of_too_few_seats(grade, seats), Exit.impossible)
+    :short_of_seats(found) => (report.of_shortage(grade, found), Exit.impossible)
     :conflicting(conflict) => (report.of_conflict(grade, conflict), Exit.impossible)
     :undecided => {
       complain("gave up before finding lists or a conflict; try --effort 10, or fewer requests")

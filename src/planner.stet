@@ -9,11 +9,13 @@ import ./placement {
   Placement, is_possible, is_possible_without_moves, meets, moves_nobody, needs_a_seat_each,
 }
 import ./search { Outcome, Patience }
+import ./shortage { Shortage }
 import ./trades
 
 pub type Plan =
   | placed(Placement)
   | too_few_seats(Int)
+  | short_of_seats(Shortage)
   | conflicting(Conflict)
   | undecided
   | unsure_of_moves  // There are lists, but it isn't known whether any of them move nobody.
@@ -33,6 +35,9 @@ pub fn Budget.times(self, effort: Int) -> Budget {
   }
 }
 
+// With no more children than this, a shortage is shown as a conflict, which names them.
+const max_named_children = 10
+
 pub fn plan(grade: Grade, budget: Budget, seed: Int) -> Plan {
   claim if result is :placed(placement) { placement.grade == grade }
   claim if result is :placed(placement) and is_possible_without_moves(grade) {
@@ -43,6 +48,10 @@ pub fn plan(grade: Grade, budget: Budget, seed: Int) -> Plan {
     count == grade.classes.sum(class => class.limit) and not is_possible(grade, grade.requests)
   }
 
+  claim if result is :short_of_seats(found) {
+    not is_possible(grade, grade.requests) and shortage.is_shortage_in(grade, found)
+  }
+
   claim if result is :conflicting(found) {
     not is_possible(grade, grade.requests) and conflict.is_conflict_in(grade, found)
   }
@@ -51,6 +60,10 @@ pub fn plan(grade: Grade, budget: Budget, seed: Int) -> Plan {
   if seats < grade.children.size {
     proof needs_a_seat_each(grade, grade.requests, grade.classes.map(class => class.limit))
     return :too_few_seats(Int(seats))
+  }
+
+  if shortage.find(grade) is some(found) and found.children > max_named_children {
+    return :short_of_seats(found)
   }
 
   var is_unsure_of_moves = false

@@ -6,6 +6,7 @@ import ./mix
 import ./placement {
   Placement, children_in, children_moved, children_newly_placed, children_without_friend,
 }
+import ./shortage { Shortage }
 
 // The sections of a report on class lists, each as its lines.
 pub data Report {
@@ -260,10 +261,35 @@ fn class_name(placement: Placement, child: Size) -> Str {
 }
 
 pub fn of_too_few_seats(grade: Grade, seats: Int) -> List<Text> {
+  claim shows_too_few_seats(result, grade, seats)
+
   [
     "No lists are possible. There are {grade.children.size} children, but the classes can only hold {seats}.",
     "Raise a limit or add a class.",
   ]
+}
+
+pub spec fn shows_too_few_seats(lines: [Text], grade: Grade, seats: Int) -> Bool {
+  lines.size == 2
+    and lines[0]
+      == "No lists are possible. There are {grade.children.size} children, but the classes can only hold {seats}."
+}
+
+pub fn of_shortage(grade: Grade, shortage: Shortage) -> List<Text> {
+  claim shows_shortage(result, grade, shortage)
+
+  classes = any_of(grade, shortage.classes)
+  [
+    "No lists are possible. {shortage.children} children can only be in {classes}, which can only hold {shortage.seats}.",
+    "Raise a limit or drop a class request.",
+  ]
+}
+
+pub spec fn shows_shortage(lines: [Text], grade: Grade, shortage: Shortage) -> Bool {
+  classes = any_of(grade, shortage.classes)
+  lines.size == 2
+    and lines[0]
+      == "No lists are possible. {shortage.children} children can only be in {classes}, which can only hold {shortage.seats}."
 }
 
 pub fn of_conflict(grade: Grade, conflict: Conflict) -> List<Text> {

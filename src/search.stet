@@ -4,13 +4,13 @@
 // This is graph coloring and bin packing at once, so it can take exponential time. It's a
 // backtracking search that places the group with the fewest choices first, and remembers its dead
 // ends. From time to time it starts again, from the groups that have given it the most trouble.
-import graph
 import ./grade { Grade, Request }
 import ./groups { Groups }
 import ./placement { is_possible, meets, needs_a_seat_each, seats_everyone }
 import ./seating {
   Offer, Seating, can_seat, group_size, is_ascending_below, is_ruled_out, is_seating,
 }
+import ./shortage { Demand }
 
 part search_proof
 
@@ -279,7 +279,10 @@ fn Search.is_oversubscribed(self, waiting: [Size]) -> Bool {
   asking = waiting.filter(group => @groups.has_class_request(group))
   if asking.is_empty() { return false }
 
-  popular = @most_wanted_classes(asking)
+  popular = shortage.most_wanted_classes(@room, asking.map(group => {
+    Demand { classes: @classes_that_fit(group), children: @groups.size_of(group) }
+  }))
+
   var confined = 0
   for group in waiting {
     if @is_confined_to(popular, group) { confined += @groups.size_of(group) }
@@ -308,31 +311,6 @@ fn Search.seats_in(self, classes: [Size]) -> Int {
   }
 
   seats
-}
-
-// The classes that are short of seats, if any are. Children flow from their groups to the classes
-// that fit them, and these are the classes that one who's left over could be sent on to.
-fn Search.most_wanted_classes(self, asking: [Size]) -> List<Size> {
-  (source, sink) = (@room.size, @room.size + 1)  // The classes come first, and the groups last.
-  var edges = List<(Int, Int)>(), capacities = List<u32>()
-  for class, room in @room {
-    edges.push((class, sink))
-    capacities.push(u32(room))
-  }
-
-  for at, group in asking {
-    node = sink + 1 + at
-    edges.push((source, node))
-    capacities.push(u32(@groups.size_of(group)))
-    for class in @classes_that_fit(group) {
-      edges.push((node, class))
-      capacities.push(u32.max_value())
-    }
-  }
-
-  network = graph.Network.from_edges(sink + 1 + asking.size, edges) else panic("each end is a node")
-  flow = network.max_flow(source, sink, capacities)
-  List.filled_by(@room.size, class => Size(class)).filter(class => flow.is_source_side[class])
 }
 
 fn Search.outlook(self, class: Size, waiting: [Size]) -> Outlook {
