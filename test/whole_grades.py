@@ -175,6 +175,15 @@ for size in [400, 600, 2000]:
         "Raise a limit or drop a class request.",
     ]), result
 
+# If it takes a pair to make them short, it's a conflict of thousands of requests. That's too many to
+# narrow, so they're shown as they stand.
+children = immersion_grade(600)
+children["k149"] = {"together": ["k150"]}
+result = run(children, [25] * 24, seconds=90)
+lines = result.stdout.splitlines()
+assert result.returncode == 1 and "  k149 and k150 must be together" in lines, result
+assert lines[-1].startswith("Some of them may not be needed"), lines[-1]
+
 
 def saved_lists():
     with open("lists.csv", newline="") as file:
