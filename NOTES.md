@@ -12,7 +12,8 @@ None.
    one who lost their last friend to a range.
 6. Requests are only called impossible if they are, and the ones that are shown really conflict.
 7. No request is dropped because of a slip in the file, such as a misspelled name or heading.
-8. A row of headings is never taken for a child.
+8. A row of headings is never taken for a child, so long as it has "name" in it or a known heading
+   in the name column. The rules below say just which are caught. `Student,Gender` is a child.
 9. No request or limit is ever given up to bring a count into range.
 10. No child is in a class that their row rules out.
 11. Nobody is moved if the limits and requests can be kept without it. If the program can't tell
@@ -22,7 +23,8 @@ None.
 14. Saving never destroys anything but earlier lists, and a save that fails leaves them whole.
 15. Every child is counted in exactly one row of each column that's spread.
 16. A file that was accepted before other columns were spread gives the same report as it did then,
-    except where the rules below on stray quotes and reading bands say otherwise.
+    except where the rules below on stray quotes, reading bands, missing seats and the time to narrow
+    a conflict say otherwise.
 17. No column is spread unless `--spread` names it, so no request is lost to a wrong heading.
 18. When classes are said to be short of seats, both numbers are true.
 
@@ -93,7 +95,9 @@ None.
   conflict, with the classes in the command line's order. A child who's allowed no class isn't counted.
 - If the whole grade is too hard to decide, a conflict among one child and those they have requests
   with is still looked for before giving up.
-- If narrowing a conflict takes too long, it's shown as it stands, with a line that says so.
+- If narrowing a conflict takes too long, it's shown as it stands, with a line that says so. It may
+  work in proportion to the effort and the grade's size, taken as at least 100, so that it comes
+  within README.md's times. That's counted in steps, so every machine shows the same conflict.
 - A `place in` cell is one request, and each class under `keep out of` is one. A class that's under
   both on one row isn't a mistake in the file. The child is kept out of it.
 - A conflict shows its pairs, and then its class requests in the file's order, with a row's

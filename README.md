@@ -27,7 +27,8 @@ If class requests confine more than ten children to classes that can't hold them
     Raise a limit or drop a class request.
 
 The same input gives the same lists. `--seed 2` gives others to compare, and `--effort 10` works ten
-times as long. A grade of 100 takes 1 to 3 seconds, and one of 2,000 up to a minute and a half.
+times as long. A grade of 100 takes 1 to 3 seconds, and one of 2,000 up to a minute and a half. A
+conflict comes within those times too, so a very large one may not be narrowed. Its last line says so.
 
 It exits with 0 for lists, 1 if none are possible, 2 for a mistake in the input or a file that it
 won't save over, 3 if it gave up, and 4 if the report couldn't be written or the lists couldn't be
@@ -185,6 +186,9 @@ cell into names, and decides what looks the same and what looks blank.
 - That lists are found when there are any. This is compared with plain, slow methods on grades of up
   to 14 children. On a very hard grade the search gives up, and says so. A conflict isn't always the
   smallest one.
+- How long a conflict takes. slow/large_conflicts.py times nine kinds in grades of 100 and 2,000. In
+  trials, a grade of 100 where every child had a class request and about ten separations could take a
+  little over 3 seconds.
 - How good the lists are. A small grade has every placement tried, and gets the best lists there
   are: that's up to 19 children in two classes, 12 in three or 9 in four. When nobody need move,
   only the newly placed count.

@@ -1,5 +1,5 @@
 #!/usr/bin/env python3
-# Times each kind of conflict against README.md, in grades of 100 and 2,000. It takes about ten
+# Times each kind of conflict against README.md, in grades of 100 and 2,000. It takes about five
 # minutes, so the gate leaves it out. Run it as: PROGRAM=tmp/classlists slow/large_conflicts.py
 import os
 import random

@@ -24,27 +24,35 @@ spec fn are_needed(grade: Grade, requests: [Request], end: Int) -> Bool {
 
 // A request is only dropped once the search has shown that those
 // that remain are impossible too, so running out of patience makes the answer longer, never wrong.
-pub fn find_conflict(grade: Grade, patience: Patience) -> Conflict {
+// So does running out of `work`, which limits all the searches together, even the easy ones.
+pub fn find_conflict(grade: Grade, patience: Patience, work: Int) -> Conflict {
   proved require not is_possible(grade, grade.requests)
   claim is_conflict_in(grade, result)
 
-  anywhere = shrink(grade, grade.requests, patience)
-
-  // That may be a long chain, while three children elsewhere make a conflict that's easier to see.
-  nearby = find_around_one_child(grade, patience) else return anywhere
-  if nearby.requests.size < anywhere.requests.size { nearby } else { anywhere }
+  // Narrowing the whole grade may end in a long chain, while three children elsewhere make a
+  // conflict that's easier to see. Looking for those may use up to half of the work.
+  var work_left = work / 2
+  nearby = find_around_one_child(grade, patience, edit work_left)
+  work_left += work / 2
+  anywhere = shrink(grade, grade.requests, patience, edit work_left)
+  if nearby is some(found) and found.requests.size < anywhere.requests.size {
+    found
+  } else {
+    anywhere
+  }
 }
 
 // Such a conflict can often be found even if the whole grade is too hard to decide.
-pub fn find_around_one_child(grade: Grade, patience: Patience) -> Conflict? {
+pub fn find_around_one_child(grade: Grade, patience: Patience, edit work_left: Int) -> Conflict? {
   claim if result is some(found) {
     is_conflict_in(grade, found) and not is_possible(grade, grade.requests)
   }
 
   var for_circles = copy patience
   for circle in circles(grade) {
-    if trial(grade, circle, edit for_circles) is :impossible {
-      return shrink(grade, circle, patience)
+    if work_left <= 0 { break }
+    if trial(grade, circle, edit for_circles, edit work_left) is :impossible {
+      return shrink(grade, circle, patience, edit work_left)
     }
   }
 
@@ -52,7 +60,7 @@ pub fn find_around_one_child(grade: Grade, patience: Patience) -> Conflict? {
 }
 
 // Drops long runs of requests first, and then shorter ones, down to one at a time.
-fn shrink(grade: Grade, impossible: [Request], in_all: Patience) -> Conflict {
+fn shrink(grade: Grade, impossible: [Request], in_all: Patience, edit work_left: Int) -> Conflict {
   proved require not is_possible(grade, impossible)
   proved require every request in impossible { grade.requests.has(request) }
   claim is_conflict_in(grade, result)
@@ -66,9 +74,10 @@ fn shrink(grade: Grade, impossible: [Request], in_all: Patience) -> Conflict {
     while at < requests.size {
       invariant if run == 1 and is_decided { are_needed(grade, requests, at) }
 
+      if work_left <= 0 { return Conflict { requests, is_minimal: false } }
       end = min(at + run, requests.size)
       others = requests[..at] + requests[end..]
-      outcome = trial(grade, others, edit patience)
+      outcome = trial(grade, others, edit patience, edit work_left)
 
       // The requests that were kept so far are still needed if this one goes.
       prove if run == 1 and is_decided { are_needed(grade, others, at) } by {
@@ -91,7 +100,12 @@ proof fn still_needed(grade: Grade, requests: [Request], at: Int) {
 }
 
 // One hard trial may only use a part of the patience, so that there's some left for the others.
-fn trial(grade: Grade, requests: [Request], edit patience: Patience) -> Outcome {
+fn trial(
+  grade: Grade,
+  requests: [Request],
+  edit patience: Patience,
+  edit work_left: Int,
+) -> Outcome {
   claim if result is :impossible { not is_possible(grade, requests) }
   claim if result is :found(_) { is_possible(grade, requests) }
 
@@ -99,6 +113,7 @@ fn trial(grade: Grade, requests: [Request], edit patience: Patience) -> Outcome 
   var own = Patience { left: share }
   outcome = search.find_classes(grade, requests, edit own)
   patience.left -= share - own.left
+  work_left -= own.work_done
   if outcome is :found(class_of) and not is_solution(grade, requests, class_of) {
     panic("the search keeps every rule")
   }

@@ -4,8 +4,8 @@ import ./samples {
   with_class_requests,
 }
 
-fn conflict_in(grade: Grade, left: Int = 10_000_000) -> Conflict {
-  find_conflict(grade, Patience { left })
+fn conflict_in(grade: Grade, left: Int = 10_000_000, work: Int = 2_000_000_000) -> Conflict {
+  find_conflict(grade, Patience { left }, work)
 }
 
 fn has_placement(grade: Grade, requests: [Request]) -> Bool {
@@ -60,4 +60,20 @@ test "with no patience the conflict is still real, but isn't called minimal" {
   conflict = conflict_in(grade, left: 0)
   expect not conflict.is_minimal
   expect not has_placement(grade, conflict.requests)
+}
+
+test "however soon the work runs out, the conflict is real, and only minimal if it says so" (
+  seed: u32,
+) {
+  grade = with_class_requests(small_grade(seed), seed)
+  if has_placement(grade, grade.requests) { return }
+  expect conflict_in(grade, work: 0) == Conflict { requests: grade.requests, is_minimal: false }
+
+  for power in 8..18 {
+    conflict = conflict_in(grade, work: 1 << power)
+    expect not has_placement(grade, conflict.requests)
+    expect not conflict.is_minimal or conflict.requests.all(dropped => {
+      has_placement(grade, conflict.requests.filter(request => request != dropped))
+    })
+  }
 }

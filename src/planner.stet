@@ -25,6 +25,7 @@ pub data Budget {
   patience: Int = 100_000_000,
   trades_per_child: Int = 4000,
   placements: Int = 1_000_000,  // A grade with no more placements than this has them all tried.
+  conflict_work_per_child: Int = 40_000_000,
 }
 
 pub fn Budget.times(self, effort: Int) -> Budget {
@@ -32,7 +33,14 @@ pub fn Budget.times(self, effort: Int) -> Budget {
     patience: @patience * effort,
     trades_per_child: @trades_per_child * effort,
     placements: @placements * effort,
+    conflict_work_per_child: @conflict_work_per_child * effort,
   }
+}
+
+// The work of finding a conflict and narrowing it. It's two or three seconds' worth for a grade of
+// up to 100, and under a minute's for one of 2,000, which keeps within the times in README.md.
+fn Budget.conflict_work(self, grade: Grade) -> Int {
+  @conflict_work_per_child * max(grade.children.size, 100)
 }
 
 // With no more children than this, a shortage is shown as a conflict, which names them.
@@ -66,35 +74,45 @@ pub fn plan(grade: Grade, budget: Budget, seed: Int) -> Plan {
     return :short_of_seats(found)
   }
 
-  var is_unsure_of_moves = false
+  patience = Patience { left: budget.patience }
+  var must_move = false, is_unsure_of_moves = false
   if grade.earlier is some(earlier) {
     held = holding(grade, earlier.class_of)
-    match search_within(held, budget) {
+    match search_within(held, patience).0 {
       :found(class_of) => return :placed(place_newcomers(grade, held, class_of, budget, seed))
-      :impossible => if moves.fewest(grade, Patience { left: budget.patience }) is some(class_of) {
-        return :placed(revise(grade, class_of, budget, seed))
-      }
+      :impossible => must_move = true
       :undecided => is_unsure_of_moves = true
     }
   }
 
-  match search_within(grade, budget) {
+  // Looking for the fewest moves would use up its patience on a grade that has no lists at all.
+  (outcome, work_done) = search_within(grade, patience)
+  if must_move and outcome is not :impossible and moves.fewest(grade, patience) is some(class_of) {
+    return :placed(revise(grade, class_of, budget, seed))
+  }
+
+  var work = budget.conflict_work(grade)
+  match outcome {
     :found(_) if is_unsure_of_moves => :unsure_of_moves
     :found(class_of) if grade.earlier is not none => :placed(revise(grade, class_of, budget, seed))
     :found(class_of) => :placed(improve(grade, class_of, budget, seed))
-    :impossible => :conflicting(conflict.find_conflict(grade, Patience { left: budget.patience }))
-    :undecided => match conflict.find_around_one_child(grade, Patience { left: budget.patience }) {
+    // However hard that was to show, there's some work left for a conflict that's easy to see.
+    :impossible =>
+      :conflicting(conflict.find_conflict(grade, patience, max(work - work_done, work / 8)))
+    :undecided => match conflict.find_around_one_child(grade, patience, edit work) {
       some(found) => :conflicting(found)
       none => :undecided
     }
   }
 }
 
-fn search_within(grade: Grade, budget: Budget) -> Outcome {
-  claim if result is :impossible { not is_possible(grade, grade.requests) }
+// The search's outcome, and the work that it took.
+fn search_within(grade: Grade, patience: Patience) -> (Outcome, Int) {
+  claim if result.0 is :impossible { not is_possible(grade, grade.requests) }
 
-  var patience = Patience { left: budget.patience }
-  search.find_classes(grade, grade.requests, edit patience)
+  var own = copy patience
+  outcome = search.find_classes(grade, grade.requests, edit own)
+  (outcome, own.work_done)
 }
 
 fn improve(grade: Grade, class_of: [Size], budget: Budget, seed: Int) -> Placement {

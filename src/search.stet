@@ -18,13 +18,18 @@ pub type Outcome = found(class_of: List<Size>) | impossible | undecided
 
 // How much backtracking is left. It's counted in work and not in time, so that every machine gives
 // the same answer. Going forward is free, so a grade is never given up on just for being large.
-pub data Patience { left: Int }
+pub data Patience {
+  left: Int,
+  // All the work that searches have done, forward too, for a caller that makes many of them.
+  work_done: Int = 0,
+}
 
 pub fn find_classes(grade: Grade, requests: [Request], edit patience: Patience) -> Outcome {
   claim if result is :impossible { not is_possible(grade, requests) }
 
   child_count = grade.children.size
   groups = Groups(child_count, grade.classes.size, requests)
+  patience.work_done += work_to_start(groups, grade.classes.size, requests.size)
   seats = grade.classes.map(class => min(class.limit, child_count))
   if seats.sum() < child_count {
     proof needs_a_seat_each(grade, requests, seats)
@@ -53,6 +58,13 @@ pub fn find_classes(grade: Grade, requests: [Request], edit patience: Patience) 
       outcome => return outcome
     }
   }
+}
+
+// The weights here and in `work_for_step` were measured, so that a unit of work takes about as long
+// whatever the requests are. There are about two to a nanosecond.
+fn work_to_start(groups: Groups, class_count: Size, request_count: Size) -> Int {
+  ruled_out = groups.ruled_out.sum(classes => classes.size)
+  (groups.group_of.size + request_count + ruled_out) * (2 * class_count + 60)
 }
 
 type Search {
@@ -145,6 +157,7 @@ fn Search.attempt(edit self, allowance: Int, edit patience: Patience) -> Outcome
     position = @position()
     if position.waiting.is_empty() { return :found(@seat_everyone()) }
 
+    patience.work_done += @work_for_step(position.waiting)
     var step = @next_step(position)
     while step.untried.is_empty() {
       invariant is_path(start, steps, @state()) and @state().is_covered_by(step)
@@ -186,6 +199,14 @@ fn Search.remember_dead_end(edit self) {
 
 // A rough measure of both the memory that a position takes and the work of looking at one.
 fn Search.position_size(self) -> Int { (@bound.size - @forced) * @room.size }
+
+// A step looks at each waiting group in each class, and for longer if it has a class request.
+fn Search.work_for_step(self, waiting: [Size]) -> Int {
+  @bound.size + waiting.sum(group => {
+    allowed = @room.size - @groups.ruled_out[group].size
+    6 * @room.size + 20 + if @groups.has_class_request(group) { 40 * allowed + 100 } else { 0 }
+  })
+}
 
 // Chooses the group to place next, and the classes that are worth trying for it, roomiest first.
 fn Search.next_step(edit self, position: Position) -> Step {
