@@ -16,7 +16,7 @@ import ./shortage { is_shortage_in }
 data Options {
   file: cli.File,
   classes: ClassWords,
-  spread: List<Text>,  // spread this column over the classes; repeat it for others
+  spread: List<Text>,  // spread this column over the classes
   seed: Int = 1,       // give another number for other lists
   effort: Effort = 1,  // work N times as long
   save: cli.File?,     // also write the lists to this CSV file

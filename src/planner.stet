@@ -85,8 +85,14 @@ pub fn plan(grade: Grade, budget: Budget, seed: Int) -> Plan {
     }
   }
 
-  // Looking for the fewest moves would use up its patience on a grade that has no lists at all.
-  (outcome, work_done) = search_within(grade, patience)
+  // Looking for the fewest moves would use up its patience on a grade that has no lists at all. But
+  // a short look usually finds some, and is quicker than a search of the whole grade.
+  nearby = if must_move { moves.fewest(grade, Patience { left: patience.left / 16 }) } else { none }
+  (outcome, work_done) = match nearby {
+    some(class_of) => (Outcome.found(class_of), 0)
+    none => search_within(grade, patience)
+  }
+
   if must_move and outcome is not :impossible and moves.fewest(grade, patience) is some(class_of) {
     return :placed(revise(grade, class_of, budget, seed))
   }
