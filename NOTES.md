@@ -12,8 +12,9 @@ None.
    one who lost their last friend to a range.
 6. Requests are only called impossible if they are, and the ones that are shown really conflict.
 7. No request is dropped because of a slip in the file, such as a misspelled name or heading.
-8. A row of headings is never taken for a child, so long as it has "name" in it or a known heading
-   in the name column. The rules below say just which are caught. `Student,Gender` is a child.
+8. A row of headings is never taken for a child, within the limit of the rules below. They can only
+   catch a row that has a known heading in the name column, or has "name" by itself. So
+   `Student,Gender` is taken for a child.
 9. No request or limit is ever given up to bring a count into range.
 10. No child is in a class that their row rules out.
 11. Nobody is moved if the limits and requests can be kept without it. If the program can't tell
