@@ -1,6 +1,6 @@
 // Reads next year's classes from the command line, where each is a LIMIT or a NAME=LIMIT.
 import ./grade { Class, Limit }
-import ./roster { key_of, tidy }
+import ./spelling { key_of, tidy }
 
 pub data BadClass { message: Text }
 

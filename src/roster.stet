@@ -5,6 +5,7 @@ import unicode
 import ./grade { Attribute, Child, Class, ClassNeed, ClassRequest, Earlier, Need, Pair, Request }
 import ./placement { Placement }
 import ./reading { Level }
+import ./spelling { is_among, key_of, looks_blank, tidy }
 
 part roster_attributes, roster_lists, roster_proof
 
@@ -449,8 +450,7 @@ fn repeats_headings(record: Record, roles: [Role], headings: [Text]) -> Bool {
 
 // Whether it's a known heading, or one of this file's own.
 fn is_heading_in(headings: [Text], text: Str) -> Bool {
-  key = key_of(text)
-  is_heading(text) or (not key.is_empty() and headings.any(heading => key_of(heading) == key))
+  is_heading(text) or (not looks_blank(text) and is_among(text, headings))
 }
 
 const cell_separators = ascii_set(",;\t")
@@ -711,39 +711,4 @@ fn names_in(cell: Str) -> List<Text> { items_in(cell, name_separators) }
 
 fn items_in(cell: Str, separators: AsciiSet) -> List<Text> {
   cell.split_in(separators).map(item => tidy(item)).filter(item => not item.is_empty())
-}
-
-// Whether there's nothing to see. Pasted text often has zero-width spaces and the like.
-fn looks_blank(text: Str) -> Bool {
-  text.chars.all(char => char.is_space() or unicode.is_default_ignorable(char))
-}
-
-// Trims the text, and makes each run of whitespace inside it one space.
-pub fn tidy(text: Str) -> Text {
-  if looks_blank(text) { return "" }
-  var spaced = ""
-  for char in text.chars {
-    spaced.push_char(if char.is_space() { ' ' } else { char })
-  }
-
-  spaced.words().list().join(" ")
-}
-
-// Texts have the same key if they differ only in case, spacing, invisible characters, or how an
-// accent, an apostrophe or a hyphen was typed.
-pub fn key_of(text: Str) -> Text {
-  var plain = ""
-  for char in text.chars {
-    if not unicode.is_default_ignorable(char) { plain.push_char(plain_form(char)) }
-  }
-
-  unicode.name_key(tidy(plain))
-}
-
-fn plain_form(char: Char) -> Char {
-  match char {
-    '‘' | '’' | '\u{2bc}' => '\''
-    '\u{2010}'..='\u{2014}' => '-'
-    else => char
-  }
 }

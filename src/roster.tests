@@ -1,21 +1,10 @@
 import random
 import ./classes as class_words
 import ./grade { Grade }
+import ./sample_files { mistakes_in, retyped, three_classes }
 import ./samples { apart, keep_out, place_in, together }
 
-fn three_classes() -> List<Class> {
-  ["Ms Ito", "Ray, Mr", "Class 3"].map(name => Class { name, limit: 9 })
-}
-
 fn grade_columns() -> List<Column> { Column.all.filter(column => column != :class) }
-
-fn mistakes_in(text: Str, spread: [Text] = []) -> List<Text> {
-  _ = read(text, three_classes(), spread) catch e {
-    return e.all.map(mistake => "{mistake.row}: {mistake.message}")
-  }
-
-  []
-}
 
 test "reads children, their friends and their requests" {
   roster = read("name,friends,together,apart,notes\nAnn,Bo; Cy,,Cy,shy\nBo,,Cy,,\nCy,Ann,,,\n")
@@ -42,56 +31,6 @@ test "a pair or a friend that's written twice counts once" {
   roster = read("name,friends,apart\nAnn,Bo;bo,Bo\nBo,,Ann\n")
   expect roster.children[0].friends == [1]
   expect roster.requests == [apart(0, 1)]
-}
-
-test "names match whatever their case, spacing or way of typing an accent" {
-  roster = read(" Apart , NAME\nzoe\u{308}\u{a0}lee,Ann\n,  Zoë   Lee \n")
-  expect roster.children[1].name == "Zoë Lee"
-  expect roster.requests == [apart(0, 1)]
-}
-
-test "a character that can't be seen doesn't tell two children apart, or make a child" {
-  expect mistakes_in("name,apart\nAnn,\nAnn\u{200b},\nBo,Ann\n")
-    == ["3: \"Ann\u{200b}\" is also in row 2; add a surname to tell them apart"]
-  expect read("name\nAnn\n\u{200b}\n").children.size == 1
-}
-
-// Zero-width spaces and joiners, a byte-order mark, a soft hyphen, a variation selector and a
-// filler.
-const invisible = "\u{200b}\u{200c}\u{200d}\u{2060}\u{feff}\u{ad}\u{fe0f}\u{3164}"
-
-// The text as another keyboard, or a paste from elsewhere, might give it.
-fn retyped(text: Str, seed: Int) -> Text {
-  var rng = random.new(seed), out = ""
-  for char in text.chars {
-    alike: Text = match char {
-      '\'' => "'‘’\u{2bc}"
-      '-' => "-\u{2010}\u{2011}–"
-      ' ' => " \u{a0}\u{2009}"
-      else => "{char}{unicode.upper_char(char)}"
-    }
-
-    out.push_char(rng.choice(alike.char_list()) else panic("there's a choice"))
-    if rng.chance(0.2) {
-      out.push_char(rng.choice(invisible.char_list()) else panic("there's a choice"))
-    }
-  }
-
-  out
-}
-
-test "whatever looks the same is the same name, need or heading" (seed: u32) {
-  name = "Zoe\u{308}-Ann O'Neil"
-  alike = retyped(name, seed)
-  expect read("name\n{name}\n{alike}\n") fails Mistakes { .. }
-
-  roster = read("name,support,{retyped("apart", seed)}\n{name},{name},\nBo,{alike},{alike}\n")
-  expect roster.requests == [apart(0, 1)]
-  expect roster.children[1].support == [name]
-
-  // It's still printed as it was typed, since a joiner or a selector can change how a name is
-  // drawn.
-  expect read("name\nx{alike}\n").children[0].name.char_count() == 1 + alike.char_count()
 }
 
 table Answer     | word: Str | is_need: Bool {
@@ -125,13 +64,6 @@ test "under reading, N and 0 are levels, and FALSE is a mistake" {
   expect read("name,reading\nAnn,{level}\n").children[0].reading?.label == level
   expect mistakes_in("name,reading\nAnn,FALSE\n")
     == ["2: the reading level \"FALSE\" isn't a number, a letter, low, middle or high"]
-}
-
-test "whatever looks blank is blank" {
-  blank = each(invisible.char_list())
-  expect mistakes_in("name,support\n {blank},IEP\n") == ["2: the name is blank"]
-  expect read("{blank}\nname;reading;support;apart;{blank}\nAnn{";{blank}".repeat(4)}\n{blank}\n")
-    == Roster { children: [Child { name: "Ann" }], requests: [] }
 }
 
 test "reads what spreadsheets save" {

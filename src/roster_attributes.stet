@@ -53,10 +53,7 @@ fn OtherColumn.problem(self) -> Text? {
   "the \"{@heading}\" column has {count} different values, but at most {max_values} can be spread"
 }
 
-fn is_named_in(spread: [Text], heading: Str) -> Bool {
-  key = key_of(tidy(heading))
-  spread.any(named => key_of(named) == key)
-}
+fn is_named_in(spread: [Text], heading: Str) -> Bool { is_among(tidy(heading), spread) }
 
 // Why --spread can't name this heading, if it can't.
 fn problem_with_spreading(named: Str, sheet: Sheet) -> Text? {
