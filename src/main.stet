@@ -5,6 +5,7 @@ import system
 import ./classes
 import ./conflict { is_conflict_in }
 import ./grade { Child, Class, Earlier, Grade }
+import ./mistakes { Mistake, Mistakes }
 import ./placement { Placement, is_possible, is_possible_without_moves }
 import ./planner { Budget }
 import ./report
@@ -45,7 +46,7 @@ table Exit    | code: u8 {
 
 // The file that's to be saved over holds something else, or can't be seen not to.
 data NotLists { message: Text }
-data BadLists { file: Text, mistakes: List<roster.Mistake> }
+data BadLists { file: Text, mistakes: List<Mistake> }
 data ReportLost { cause: io.Error }
 
 fn main() -> u8 {
@@ -71,7 +72,7 @@ fn main() -> u8 {
         complain("{error.unquoted()}; save it from your spreadsheet as \"CSV UTF-8\"")
       }
       io.Error(error) => complain("{error.unquoted()}")
-      roster.Mistakes(mistakes) => for mistake in mistakes.all {
+      Mistakes(mistakes) => for mistake in mistakes.all {
         complain("row {mistake.row}: {mistake.message}")
       }
       BadLists(bad) => for mistake in bad.mistakes {

@@ -3,30 +3,16 @@
 import csv
 import unicode
 import ./grade { Attribute, Child, Class, ClassNeed, ClassRequest, Earlier, Need, Pair, Request }
+import ./headings { Column, column_for, is_heading }
+import ./mistakes { Mistake, one_mistake, stop_at }
 import ./placement { Placement }
 import ./reading { Level }
+import ./sheet { Record, Sheet, split_into_cells }
 import ./spelling { is_among, key_of, looks_blank, tidy }
 
 part roster_attributes, roster_lists, roster_proof
 
 pub data Roster { children: List<Child>, requests: List<Request>, attributes: List<Attribute> = [] }
-
-// A row is numbered as a spreadsheet shows it.
-pub data Mistake { row: Int, message: Text }
-pub data Mistakes { all: List<Mistake> }
-
-table Column  | heading: Str {
-  name        | "name"
-  reading     | "reading"
-  support     | "support"
-  friends     | "friends"
-  together    | "together"
-  apart       | "apart"
-  place_in    | "place in"
-  keep_out_of | "keep out of"
-  notes       | "notes"
-  class       | "class"
-}
 
 // The teachers' spreadsheet, or lists that were saved.
 type FileKind = grade | lists
@@ -54,14 +40,14 @@ fn FileKind.unknown(self, heading: Str) -> Text {
   "\"{heading}\" isn't one of the headings: {known}"
 }
 
-fn Column.holds_names(self) -> Bool {
-  self is :friends | :together | :apart | :place_in | :keep_out_of
+fn holds_names(column: Column) -> Bool {
+  column is :friends | :together | :apart | :place_in | :keep_out_of
 }
 
 // A row that's swallowed by a cell of names keeps its commas, so it shows up as an unknown child or
 // class. Semicolons and tabs don't stay in a name, so there it could pass for a request.
 fn Role.exposes_swallowed_rows(self, separator: csv.Separator) -> Bool {
-  separator == ',' and self is :known(column) and column.holds_names()
+  separator == ',' and self is :known(column) and holds_names(column)
 }
 
 // A note may be anything. So may a class's name, but a ditto mark that isn't one is unknown anyway.
@@ -76,10 +62,6 @@ fn Role.refuses_as_ditto(self, cell: Str) -> Bool {
 type Row { number: Int, cells: Map<Column, Text> }
 
 fn Row.cell(self, column: Column) -> Str { @cells.get(column) else "" }
-
-// The file's cells, without its blank rows.
-data Sheet { separator: csv.Separator, headings: Record, records: List<Record> }
-data Record { number: Int, cells: List<Text> }
 
 // Fails with as many mistakes as it can find, so that they can be mended in one go.
 // `spread` has the headings of the columns that are to be spread.
@@ -319,28 +301,6 @@ fn class_called(
   found
 }
 
-fn stop_at(mistakes: [Mistake]) {
-  if not mistakes.is_empty() {
-    fail Mistakes { all: mistakes.sorted_by(mistake => mistake.row) }
-  }
-}
-
-const leniency = csv.Leniency { trim_around_quotes: true }
-
-fn split_into_cells(text: Str, spread: [Text] = []) -> Sheet {
-  lines = with_plain_line_endings(text)
-  separator = separator_of(lines, spread)
-  repaired = csv.repair(lines, separator, leniency)
-  var reader = csv.reader(repaired, separator), records = List<Record>()
-  while next_filled_row(edit reader) {
-    records.push(Record { number: reader.row_number, cells: reader.row })
-  }
-
-  if records.is_empty() { fail one_mistake(1, "the file is empty") }
-  headings = records.remove(0)
-  Sheet { separator, headings, records }
-}
-
 // Files each cell under its heading.
 fn read_rows(sheet: Sheet, kind: FileKind, spread: [Text] = []) -> List<Row> {
   claim if succeeds { are_rows_of(sheet, kind, result) }
@@ -482,68 +442,6 @@ fn is_ditto(item: Str) -> Bool {
   chars = item.char_list()
   chars.any(char => quote_marks.char_list().has(char))
     and not chars.any(char => unicode.is_letter(char) or unicode.is_digit(char))
-}
-
-fn one_mistake(row: Int, message: Str) -> Mistakes { Mistakes { all: [Mistake { row, message }] } }
-
-// A heading may hold a separator that isn't the file's, and "Teacher, name" even gives that one a
-// name column. So the file's separator is the one that makes sense of every heading. If none does,
-// the file will be refused, and the nearest gives the best message.
-fn separator_of(text: Str, spread: [Text]) -> csv.Separator {
-  likeliest = likeliest_separator(text)
-  choices: List<csv.Separator> = [likeliest, '\t', ';', ',']
-  var near = List<(csv.Separator, Int)>()
-  for separator in choices {
-    headings = headings_by(separator, text)
-    if not headings.any(heading => column_for(heading) == :name) { continue }
-    expected = headings.count(heading => {
-      looks_blank(heading) or column_for(heading) is not none or is_named_in(spread, heading)
-    })
-
-    if expected == headings.size { return separator }
-    near.push((separator, expected))
-  }
-
-  // Of the three, a comma is the likeliest to be part of a heading.
-  near.max_by(((separator, expected)) => (expected, separator != ','))?.0 else likeliest
-}
-
-// There are none if the text can't be read with this separator.
-fn headings_by(separator: csv.Separator, text: Str) -> List<Text> {
-  repaired = csv.repair(text, separator, leniency)
-  var reader = csv.reader(repaired, separator)
-  has_row = next_filled_row(edit reader) catch _ { false }
-  if has_row { reader.row } else { [] }
-}
-
-// Only the headings are looked at, since the cells below may be full of semicolons.
-fn likeliest_separator(text: Str) -> csv.Separator {
-  headings = text.split('\n').first_where(line => not looks_blank(line)) else return ','
-  if headings.has(',') { return ',' }
-  if headings.has('\t') { '\t' } else if headings.has(';') { ';' } else { ',' }
-}
-
-// Every kind of line ending becomes LF, so that a stray CR can't join two rows or two names.
-fn with_plain_line_endings(text: Str) -> Text {
-  text.replace("\r\r\n", "\n").replace("\r\n", "\n").replace("\r", "\n")
-}
-
-fn next_filled_row(edit reader: csv.Reader) -> Bool {
-  loop {
-    has_row = reader.next() catch e { fail one_mistake(reader.row_number, "{e.kind.message()}") }
-    if not has_row { return false }
-    if reader.row.any(cell => not looks_blank(cell)) { return true }
-  }
-}
-
-fn column_for(heading: Str) -> Column? {
-  key = key_of(heading)
-  Column.all.first_where(column => column.heading == key)
-}
-
-// Only the grade's headings count, since a child may be called Class.
-fn is_heading(text: Str) -> Bool {
-  column_for(text) is some(column) and FileKind.grade.allows(column)
 }
 
 fn read_headings(sheet: Sheet, kind: FileKind, spread: [Text] = []) -> List<Role> {

@@ -1,7 +1,8 @@
 import random
 import ./classes as class_words
 import ./grade { Grade }
-import ./sample_files { mistakes_in, retyped, three_classes }
+import ./mistakes { Mistakes }
+import ./sample_files { attribute, attributes_in, mistakes_in, retyped, three_classes }
 import ./samples { apart, keep_out, place_in, together }
 
 fn grade_columns() -> List<Column> { Column.all.filter(column => column != :class) }
@@ -64,26 +65,6 @@ test "under reading, N and 0 are levels, and FALSE is a mistake" {
   expect read("name,reading\nAnn,{level}\n").children[0].reading?.label == level
   expect mistakes_in("name,reading\nAnn,FALSE\n")
     == ["2: the reading level \"FALSE\" isn't a number, a letter, low, middle or high"]
-}
-
-test "reads what spreadsheets save" {
-  text = each(
-    "\u{feff}name,apart,\r\nAnn,\"Lee, Bo;Cy\",\r\n,,\r\n\"Lee, Bo\",,\r\nCy,,\r\n",
-    "name;apart\nAnn;\"Lee, Bo;Cy\"\nLee, Bo;\nCy;\n",
-    "name\tapart\nAnn\t\"Lee, Bo\nCy\"\nLee, Bo\t\nCy\t",
-    "name;apart\rAnn;\"Lee, Bo;Cy\"\rLee, Bo;\rCy;\r",
-  )
-  expect read(text).requests == [apart(0, 1), apart(0, 2)]
-}
-
-test "any line ending ends a row or a name, even if the file mixes them" {
-  ending = each("\n", "\r\n", "\r", "\r\r\n")
-  expect read("name\nAnn{ending}Bo\n").children.size == 2
-
-  roster = read("name,apart,support\nAnn,\"Bo{ending}Cy\",\"IEP{ending}ELL\"\nBo,,\nCy,,\n")
-  expect roster.requests == [apart(0, 1), apart(0, 2)]
-  expect roster.children[0].support == ["IEP", "ELL"]
-  expect mistakes_in("name{ending}Ann{ending}Ann{ending}")[0].starts_with("3: ")
 }
 
 test mistakes_in {
@@ -154,14 +135,6 @@ test "every misspelled name is reported at once" {
     "2: \"Bo, Cy\", under apart, isn't in the name column; put semicolons between names",
     "3: \"Anne\", under apart, isn't in the name column",
   ]
-}
-
-test "a quote that's never closed doesn't swallow the rows below it" {
-  expect mistakes_in("name,notes\nAnn,\"shy\nBo,\n").size == 1
-}
-
-test "a stray quote is reported by its row, even below a cell of several lines" {
-  expect mistakes_in("name,notes\nAnn,\"a\nb\nc\"\n\nBo,4\" tall\n")[0].starts_with("4: ")
 }
 
 test "ditto marks on two rows don't swallow a child and a separation" {
@@ -416,15 +389,6 @@ test "class isn't one of the grade's known headings" {
 
 // Other columns
 
-fn attributes_in(text: Str, spread: [Text]) -> List<Attribute> {
-  read(text, three_classes(), spread).attributes
-}
-
-fn attribute(heading: Str, values: [Str]) -> Attribute {
-  value_of = values.map(value => if value == "" { none } else { some("{value}") })
-  Attribute { heading, value_of }
-}
-
 test "a whole cell is one value, as first spelled in its column, and only a blank has none" {
   text = """
      This  YEAR ,name,Bus,Lunch
@@ -482,39 +446,6 @@ test "a pasted sheet is refused at its headings when there are other columns too
   )
   expect mistakes_in("name,Gender,support,notes\nAnn,F,,\n{row}\n", ["Gender"])[0]
     .starts_with("3: it seems to repeat the headings")
-}
-
-test "another column's heading may hold any separator, or a line break" {
-  separator = each(",", ";", "\t")
-  inside = each(",", ";", "\t", "\n")
-  heading = "Lunch{inside} paid"
-  saved = if inside == separator or inside == "\n" { "\"{heading}\"" } else { heading }
-  text = each("{saved}|name\nyes|Ann\n", "name|{saved}\nAnn|yes\n").replace("|", separator)
-  expect attributes_in(text, [heading]) == [attribute(tidy(heading), ["yes"])]
-}
-
-// A heading of the school's own, made of two or three words with any separator between them.
-fn awkward_heading(edit rng: random.Rng) -> Text {
-  words = List.filled_by(rng.between(2, 3), _ => ["name", "notes", "apart", "Aide"][rng.below(4)])
-  words.join([", ", "; ", "\t", ",", ";", "\n"][rng.below(6)])
-}
-
-test "a sound file is read by its own separator, whatever its headings hold" (seed: u32) {
-  var rng = random.new(seed)
-  separator = each(",", ";", "\t")
-  for _ in 0..20 {
-    other = awkward_heading(edit rng)
-    var columns: List<(Text, Text)> = [("name", "Ann"), (other, "Ito, Kim; Ray")]
-    if rng.chance(0.5) { columns.push(("support", "IEP")) }
-    rng.shuffle(edit columns)
-
-    rows = [columns.map(column => column.0), columns.map(column => column.1)]
-    var writer = csv.Writer.for_programs(separator[0], line_ending: :lf)
-    for row in rows { writer.write_row(row) }
-    roster = read(writer.take_text(), [], [other])
-    expect roster.children.map(child => child.name) == ["Ann"]
-    expect roster.attributes == [attribute(tidy(other), ["Ito, Kim; Ray"])]
-  }
 }
 
 test "a value may be a heading's word, even its own" {

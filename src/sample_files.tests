@@ -1,7 +1,7 @@
 // What the tests of reading files share.
 import random
 import unicode
-import ./grade { Class }
+import ./grade { Attribute, Class }
 import ./roster
 
 pub fn three_classes() -> List<Class> {
@@ -38,4 +38,13 @@ pub fn retyped(text: Str, seed: Int) -> Text {
   }
 
   out
+}
+
+pub fn attributes_in(text: Str, spread: [Text]) -> List<Attribute> {
+  roster.read(text, three_classes(), spread).attributes
+}
+
+pub fn attribute(heading: Str, values: [Str]) -> Attribute {
+  value_of = values.map(value => if value == "" { none } else { some("{value}") })
+  Attribute { heading, value_of }
 }

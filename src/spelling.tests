@@ -1,5 +1,6 @@
 import ./grade { Child }
-import ./roster { Mistakes, Roster, read }
+import ./mistakes { Mistakes }
+import ./roster { Roster, read }
 import ./sample_files { invisible, mistakes_in, retyped }
 import ./samples { apart }
 
