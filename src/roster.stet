@@ -1,14 +1,14 @@
 // Reads the teachers' spreadsheet, which has a row for each child. Anything that might hide a
 // request is a mistake, since lists that silently ignored one would look just as good.
 import csv
-import unicode
 import ./grade { Attribute, Child, Class, ClassNeed, ClassRequest, Earlier, Need, Pair, Request }
 import ./headings { Column, column_for, is_heading }
 import ./mistakes { Mistake, one_mistake, stop_at }
 import ./placement { Placement }
 import ./reading { Level }
 import ./sheet { Record, Sheet, split_into_cells }
-import ./spelling { is_among, key_of, looks_blank, tidy }
+import ./slips { Field }
+import ./spelling { is_among, items_in, key_of, looks_blank, names_in, need_separators, tidy }
 
 part roster_attributes, roster_lists, roster_proof
 
@@ -38,25 +38,6 @@ fn FileKind.role_of(self, heading: Str) -> Role {
 fn FileKind.unknown(self, heading: Str) -> Text {
   known = Column.all.filter(each => @allows(each)).map(each => each.heading).join(", ")
   "\"{heading}\" isn't one of the headings: {known}"
-}
-
-fn holds_names(column: Column) -> Bool {
-  column is :friends | :together | :apart | :place_in | :keep_out_of
-}
-
-// A row that's swallowed by a cell of names keeps its commas, so it shows up as an unknown child or
-// class. Semicolons and tabs don't stay in a name, so there it could pass for a request.
-fn Role.exposes_swallowed_rows(self, separator: csv.Separator) -> Bool {
-  separator == ',' and self is :known(column) and holds_names(column)
-}
-
-// A note may be anything. So may a class's name, but a ditto mark that isn't one is unknown anyway.
-fn Role.refuses_as_ditto(self, cell: Str) -> Bool {
-  match self {
-    :known(:notes | :class) | :unheaded => false
-    :known(_) => items_in(cell, need_separators).any(item => is_ditto(item))
-    :other => is_ditto(cell)
-  }
 }
 
 type Row { number: Int, cells: Map<Column, Text> }
@@ -316,70 +297,33 @@ fn read_rows(sheet: Sheet, kind: FileKind, spread: [Text] = []) -> List<Row> {
     fail one_mistake(sheet.headings.number, "there are no children below the headings")
   }
 
-  var rows = List<Row>(), mistakes = List<Mistake>()
-  for at, record in sheet.records {
-    invariant if mistakes.is_empty() {
-      rows.size == at and every done, row in rows {
-        is_filed(sheet.records[done], roles, row) and not is_heading(tidy(row.cell(:name)))
-      }
-    }
-
-    if repeats_headings(record, roles, sheet.headings.cells) {
-      message = "it seems to repeat the headings"
-        + "; keep one row of them, with every child's cells in its order"
-      mistakes.push(Mistake { row: record.number, message })
-    } else {
-      rows.push(read_row(record, roles, sheet, edit mistakes))
-    }
-  }
-
-  stop_at(mistakes)
-  rows
+  fields = sheet.headings.cells.map(heading => field_for(kind.role_of(heading), heading))
+  slips.check_rows(sheet, fields, record => repeats_headings(record, roles, sheet.headings.cells))
+  sheet.records.map(record => filed(record, roles))
 }
 
-fn read_row(record: Record, roles: [Role], sheet: Sheet, edit mistakes: List<Mistake>) -> Row {
-  proved require are_distinct(roles)
-  claim if mistakes.is_empty() {
-    (old mistakes).is_empty() and is_filed(record, roles, result)
+fn field_for(role: Role, heading: Str) -> Field {
+  match role {
+    :known(column) => Field { heading: column.heading, content: content_of(column) }
+    :other => Field { heading: tidy(heading), content: :value }
+    :unheaded => Field { heading: "", content: :nothing }
   }
+}
 
+table content_of(column: Column) -> slips.Content {
+  :name or :reading or :support => :words
+  :friends or :together or :apart or :place_in or :keep_out_of => :references
+  :notes or :class              => :anything
+}
+
+fn filed(record: Record, roles: [Role]) -> Row {
   var row = Row { number: record.number, cells: Map() }
-  if record.cells.size != roles.size {
-    count = record.cells.size.with_noun("cell", "cells")
-    message = "it has {count}, but the row of headings has {roles.size}"
-    mistakes.push(Mistake { row: row.number, message })
-    return row
-  }
-
   for at, cell in record.cells {
     if roles[at] is :known(column) { row.cells[column] = cell }
-    if problem_with_cell(cell, roles[at], at, sheet) is some(message) {
-      mistakes.push(Mistake { row: row.number, message })
-    }
   }
 
   row
 }
-
-fn problem_with_cell(cell: Str, role: Role, at: Size, sheet: Sheet) -> Text? {
-  heading: Text = match role {
-    :known(column) => column.heading
-    :other => tidy(sheet.headings.cells[at])
-    :unheaded if tidy(cell).is_empty() => return none
-    :unheaded => return "\"{tidy(cell)}\" has no heading above it"
-  }
-
-  if not role.exposes_swallowed_rows(sheet.separator)
-      and may_hide_rows(cell, sheet.separator, at, sheet.headings.cells.size) {
-    return "the cell under {heading} {runs_on}"
-  }
-
-  if not role.refuses_as_ditto(cell) { return none }
-  "the cell under {heading} has a ditto mark; write out what it stands for"
-}
-
-const runs_on = "seems to run on into the rows below"
-  + "; remove any stray \" or ditto mark, or put the cell's text on one line"
 
 // A sheet that's pasted below another may have other columns, or another separator. So a row of
 // nothing but headings counts too, even if none of them falls in the name column by itself.
@@ -388,8 +332,8 @@ fn repeats_headings(record: Record, roles: [Role], headings: [Text]) -> Bool {
     if is_filed(record, roles, row) and is_heading(tidy(row.cell(:name))) { result }
   }
 
-  name = record.cells.get(roles.find(:known(:name)) else panic("there's a name column"))
-  if name is some(cell) and is_heading(tidy(cell)) { return true }
+  name_at = roles.find(:known(:name)) else panic("there's a name column")
+  if slips.has_heading_for_name(record, name_at) { return true }
 
   // In saved lists, such a row has an unknown class, unless it's really a child and their class.
   if roles.has(:known(:class)) { return false }
@@ -414,35 +358,6 @@ fn is_heading_in(headings: [Text], text: Str) -> Bool {
 }
 
 const cell_separators = ascii_set(",;\t")
-
-// Two stray quotes in one column, such as ditto marks, are valid CSV for one cell that holds all
-// that's between them. So a cell of several lines is only trusted if it doesn't look like rows.
-fn may_hide_rows(cell: Str, separator: csv.Separator, column: Size, column_count: Size) -> Bool {
-  lines = cell.trim_chars(" ").split('\n').list()
-  if lines.size == 1 { return false }
-
-  counts = lines.map(line => line.bytes.count(byte => byte == separator))
-  last = lines.size - 1
-
-  // Either row may have cells to spare, since a quote is usually opened for a separator.
-  joins_two_rows = counts[0] >= column_count - 1 - column and counts[last] >= column
-
-  // These two still show when a row with a stray quote also has too few cells.
-  holds_a_row = counts[1..last].has(column_count - 1)
-  has_ditto_mark = lines[0].bytes.first() == separator or lines[last].bytes.last() == separator
-  joins_two_rows or holds_a_row or has_ditto_mark
-}
-
-// The last two are the double prime and Unicode's own ditto mark.
-const quote_marks = "\"'‘’“”„\u{2033}\u{3003}"
-
-// A spreadsheet saves a ditto mark as sound CSV, so it swallows nothing, but it isn't a name or a
-// need.
-fn is_ditto(item: Str) -> Bool {
-  chars = item.char_list()
-  chars.any(char => quote_marks.char_list().has(char))
-    and not chars.any(char => unicode.is_letter(char) or unicode.is_digit(char))
-}
 
 fn read_headings(sheet: Sheet, kind: FileKind, spread: [Text] = []) -> List<Role> {
   claim if succeeds { result == roles_in(sheet, kind) and are_distinct(result) }
@@ -490,10 +405,8 @@ fn problem_with_other_heading(sheet: Sheet, at: Size, spread: [Text]) -> Text? {
 
   headings = sheet.headings.cells
   key = key_of(headings[at])
-  if may_hide_rows(headings[at], sheet.separator, at, headings.size) {
-    "the heading of column {at + 1} {runs_on}"
-  } else if is_ditto(headings[at]) {
-    "the heading of column {at + 1} is a ditto mark; give each column a heading of its own"
+  if slips.problem_with_heading(sheet, at) is some(problem) {
+    problem
   } else if headings[..at].first_where(earlier => key_of(earlier) == key) is some(earlier) {
     "there are two \"{tidy(earlier)}\" columns"
   } else if not is_named_in(spread, headings[at]) {
@@ -600,13 +513,4 @@ fn children_named(
   }
 
   named
-}
-
-const name_separators = ascii_set(";\n")  // A name may have a comma in it, as in "Lee, Bo".
-const need_separators = ascii_set(";,\n")
-
-fn names_in(cell: Str) -> List<Text> { items_in(cell, name_separators) }
-
-fn items_in(cell: Str, separators: AsciiSet) -> List<Text> {
-  cell.split_in(separators).map(item => tidy(item)).filter(item => not item.is_empty())
 }

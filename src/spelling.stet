@@ -1,4 +1,5 @@
-// Says which texts match, for names, classes, needs, values and headings alike.
+// Says which texts match, for names, classes, needs, values and headings alike, and splits a cell
+// into the texts that it lists.
 import unicode
 
 // Whether there's nothing to see. Pasted text often has zero-width spaces and the like.
@@ -39,4 +40,13 @@ fn plain_form(char: Char) -> Char {
 pub fn is_among(text: Str, others: [Text]) -> Bool {
   key = key_of(text)
   others.any(other => key_of(other) == key)
+}
+
+const name_separators = ascii_set(";\n")  // A name may have a comma in it, as in "Lee, Bo".
+pub const need_separators = ascii_set(";,\n")
+
+pub fn names_in(cell: Str) -> List<Text> { items_in(cell, name_separators) }
+
+pub fn items_in(cell: Str, separators: AsciiSet) -> List<Text> {
+  cell.split_in(separators).map(item => tidy(item)).filter(item => not item.is_empty())
 }
