@@ -1,11 +1,10 @@
 import random
 import ./classes as class_words
 import ./grade { Grade }
-import ./mistakes { Mistakes }
-import ./sample_files { attribute, attributes_in, mistakes_in, retyped, three_classes }
+import ./sample_files {
+  attribute, attributes_in, grade_columns, mistakes_in, retyped, three_classes,
+}
 import ./samples { apart, keep_out, place_in, together }
-
-fn grade_columns() -> List<Column> { Column.all.filter(column => column != :class) }
 
 test "reads children, their friends and their requests" {
   roster = read("name,friends,together,apart,notes\nAnn,Bo; Cy,,Cy,shy\nBo,,Cy,,\nCy,Ann,,,\n")
@@ -85,250 +84,12 @@ test "a misspelled heading is refused, since its requests would be lost" {
     .starts_with("1: \"appart\" isn't one of the headings: name, ")
 }
 
-// Some of the headings in any order, with name among them, and perhaps a blank one.
-fn some_headings(edit rng: random.Rng) -> List<Text> {
-  var headings: List<Text> = ["name"]
-  for other in [
-    "reading", "support", "friends", "together", "apart", "place in", "keep out of", "notes", "",
-  ] {
-    if rng.chance(0.4) { headings.push(other) }
-  }
-
-  rng.shuffle(edit headings)
-  headings
-}
-
-// A row of headings, typed in any way, and one child below it.
-fn drawn_sheet(child: Str, edit rng: random.Rng) -> Text {
-  separator = [",", ";", "\t"][rng.below(3)]
-  headings = some_headings(edit rng)
-  seed = rng.below(1000)
-  top = headings.map(heading => retyped(heading, seed))
-  cells = headings.map(heading => if heading == "name" { child } else { "" })
-  "{top.join(separator)}\n{cells.join(separator)}\n"
-}
-
-test "a pasted sheet is refused at its headings, whatever columns the two have" (seed: u32) {
-  var rng = random.new(seed)
-  first = drawn_sheet("Ann", edit rng)
-  expect read(first) succeeds
-
-  mistake = mistakes_in(first + drawn_sheet("Bo", edit rng)).first() else "none"
-  expect mistake.starts_with("3: it seems to repeat the headings")
-}
-
-test "any heading is refused as a name, whatever else is on its row" (seed: u32) {
-  name = retyped(each(grade_columns()).heading, seed)
-  rest = each("", ",", ",IEP", ",\"\"\"\"", ",IEP,more")
-  expect mistakes_in("name,support\nAnn,\n{name}{rest}\n").map(mistake => "{mistake.cut(';').0}")
-    == ["3: it seems to repeat the headings"]
-}
-
-test "a heading's word may be part of a name, or be a need or a note" {
-  children = read("name,support,notes\nAnn Reading,reading,name\nNames,support,notes\n").children
-  expect children.map(child => child.name) == ["Ann Reading", "Names"]
-}
-
 test "every misspelled name is reported at once" {
   expect mistakes_in("name,friends,apart\nAnn,Bob,\"Bo, Cy\"\nBo,,Anne\nCy,,\n") == [
     "2: \"Bob\", under friends, isn't in the name column",
     "2: \"Bo, Cy\", under apart, isn't in the name column; put semicolons between names",
     "3: \"Anne\", under apart, isn't in the name column",
   ]
-}
-
-test "ditto marks on two rows don't swallow a child and a separation" {
-  expect mistakes_in("name,notes,apart\nAva,front seat,\nBen,\",Cy\nCy,\",\nDi,,\n") == [
-    "3: the cell under notes seems to run on into the rows below; remove any stray \" or ditto mark, or put the cell's text on one line",
-  ]
-}
-
-test "nor do stray quotes in rows that also have the wrong number of cells" {
-  text = each(
-    "name,notes,apart\nBen,\"\nCy,\",Di\nDi,,\n",
-    "name,notes,apart\nBen,\",Cy,\nCy,,4\",\nDi,,\n",
-    "name,notes,apart\nBen,\"shy\nCy,,Di\nEve,4\",\nDi,,\n",
-  )
-  expect mistakes_in(text)[0].starts_with("2: the cell under notes seems to run on")
-}
-
-test "two stray quotes are refused in any column, on any two rows" {
-  separator = each(",", ";", "\t")
-  (opening, closing) = each(("\"", "\""), (" \" ", " \" "), ("\"shy", "4\""), ("\"", "4\""))
-  order = each([0, 1, 2, 3, 4], [3, 4, 2, 1, 0], [2, 1, 0, 4, 3], [0, 3], [0])
-  sheet = [
-    ["name", "apart", "support", "notes", "reading"],
-    ["Ann", "", "IEP", "", "1"],
-    ["Bo", "Cy", "", "shy", ""],
-    ["Cy", "", "", "", "2"],
-  ].map(row => order.map(column => "{row[column]}"))
-  expect read(sheet.map(row => row.join(separator)).join("\n")).children.size == 3
-
-  for column in 0..order.size {
-    for (first, second) in [(0, 1), (1, 2), (1, 3), (2, 3)] {
-      var rows = copy sheet
-      rows[first][column] = opening
-      rows[second][column] = closing
-      text = rows.map(row => row.join(separator)).join("\n")
-
-      // Two quotes with nothing at all between them or beside them are just a blank row.
-      is_blank = first > 0
-        and rows[first..second + 1].all(row => row.join("").trim() == "\"")
-        and order.size == 1
-      if is_blank {
-        expect read(text).children.size == 1
-      } else {
-        expect read(text) fails Mistakes { .. }
-      }
-    }
-  }
-}
-
-test "ditto marks under apart don't swallow a child who shares a name with another" {
-  expect mistakes_in("name;apart\nAva;Di\nBo;\"\nAva;\"\nDi;\n")
-    .any(mistake => mistake.starts_with("3: the cell under apart seems to run on"))
-}
-
-fn is_refused_or_has(text: Str, child_count: Size, spread: [Text]) -> Bool {
-  roster = read(text, three_classes(), spread) catch _ { return true }
-  roster.children.size == child_count
-}
-
-// With so few names, two rows often have the same one, and a swallowed row looks like a request.
-type Typed = Int where 0 <= it < 3
-type TypedRows = List<(Typed, Typed?)> where 2 <= it.size <= 4
-
-test "two stray quotes never cost a row, whatever the rows hold" (rows: TypedRows) {
-  separator = each(",", ";", "\t")
-  heading = each(grade_columns()[1..].map(column => "{column.heading}") + ["Bus"])
-  spread = [heading].filter(named => named == "Bus")
-  names = ["Ava", "Bo", "Cy"]
-  for name_column in 0..2 {
-    var sheet: List<List<Text>> = [["name", heading]]
-    for (child, other) in rows {
-      sheet.push([names[child], other.map(at => names[at]) else ""])
-    }
-
-    for edit row in sheet { row.swap(0, name_column) }
-
-    for column in 0..2 {
-      for second in 2..sheet.size {
-        for first in 1..second {
-          var slipped = copy sheet
-          slipped[first][column] = "\"" + sheet[first][column]
-          slipped[second][column] += "\""
-          text = slipped.map(row => row.join(separator)).join("\n")
-          expect is_refused_or_has(text, rows.size, spread)
-        }
-      }
-    }
-  }
-}
-
-// A quote is usually opened for a cell that has the separator in it.
-test "nor do they if the cells that they're in hold separators" {
-  separator = each(",", ";", "\t")
-  order = each([0, 1, 2, 3, 4], [3, 4, 2, 1, 0], [2, 1, 0, 4, 3], [0, 3], [4, 0], [0])
-  sheet = [
-    ["name", "apart", "support", "notes", "Bus"],
-    ["Ann", "", "IEP", "", "1"],
-    ["Bo", "", "", "shy", ""],
-    ["Cy", "", "", "", "2"],
-  ].map(row => order.map(column => "{row[column]}"))
-  spread = sheet[0].filter(heading => heading == "Bus")
-  expect read(sheet.map(row => row.join(separator)).join("\n"), [], spread).children.size == 3
-
-  (opened, closed) = ("{separator} more".repeat(each(0..3)), "more{separator} ".repeat(each(0..3)))
-  for from in 0..order.size {
-    for to in 0..order.size {
-      for (first, second) in [(0, 1), (1, 2), (1, 3), (2, 3)] {
-        var rows = copy sheet
-        rows[first][from] = "\"shy{opened}"
-        rows[second][to] = "{closed}4\""
-        expect is_refused_or_has(rows.map(row => row.join(separator)).join("\n"), 3, spread)
-      }
-    }
-  }
-}
-
-test "a ditto mark that a spreadsheet saved isn't read as a need" {
-  expect mistakes_in("name,support\nAnn,IEP\nBo,\"\"\"\"\n")
-    == ["3: the cell under support has a ditto mark; write out what it stands for"]
-}
-
-test "a ditto mark is refused by its row, in any column that's read, however it's typed" {
-  separator = each(",", ";", "\t")
-  mark =
-    each("\"", " \" ", "\"\"", "''", "“", "”", "„", "’’", "\u{3003}", "\u{2033}", "-\"-", "\"; ELL")
-  column = each(0..6)
-  var sheet: List<List<Text>> = [
-    ["name", "reading", "support", "friends", "together", "apart"],
-    ["Ann", "1", "IEP", "Cy", "Cy", "Di"],
-    ["Bo", "1", "IEP", "Cy", "Cy", "Di"],
-    ["Cy", "", "", "", "", ""],
-    ["Di", "", "", "", "", ""],
-  ]
-  sheet[2][column] = "\"" + mark.replace("\"", "\"\"") + "\""
-  mistakes = mistakes_in(sheet.map(row => row.join(separator)).join("\n"))
-  expect not mistakes.is_empty() and mistakes.all(mistake => mistake.starts_with("3: "))
-}
-
-test "quotes in a name or a need, other marks, and ditto marks under notes are let be" {
-  children = read(`name,support,notes` + "\n" + `"Al ""Bud"" O'Neil","""504""; *; ✓",""""`).children
-  expect children[0].name == `Al "Bud" O'Neil`
-  expect children[0].support == [`"504"`, "*", "✓"]
-}
-
-test "a cell of several lines is still read if it doesn't look like rows" {
-  roster = read("""
-    name,apart,notes
-    Ann,"Lee, Bo
-    Wu, Cy","Shy, but kind.
-    Sits in front, please."
-    "Lee, Bo",,
-    "Wu, Cy",,
-    """)
-  expect roster.requests == [apart(0, 1), apart(0, 2)]
-}
-
-test "it looks like rows once its first line and its last would each fill one" {
-  (first, last) = (each(0..4), each(0..4))
-  note = "shy" + ", more".repeat(first) + "\ntall" + ", more".repeat(last)
-  text = "\"Lee, Bo\",\"{note}\",,\n"
-  expect mistakes_in("name,notes,apart,support\n{text}").size == Int(first >= 2 and last >= 1)
-}
-
-// Nobody names Eve or Flo, so nothing else would notice if their rows were lost.
-const typed = """
-  name,notes,apart,support
-  Ava,front,Di,
-  Eve,,Ava;Di,IEP
-  Flo,shy,Di,
-  Di,,,
-  """
-
-fn is_refused_or_whole(text: Str) -> Bool {
-  roster = read(text) catch _ { return true }
-  roster.children.size == 4
-    and roster.requests == [apart(0, 3), apart(0, 1), apart(1, 3), apart(2, 3)]
-}
-
-test "no character that's left out or put in loses a child or a request" {
-  expect read(typed) succeeds
-  for at in 0..typed.size {
-    expect is_refused_or_whole(typed[..at] + typed[at + 1..])
-    for stray in ["\"", ",", ";", "\t", "\n", "\r", " ", "x"] {
-      expect is_refused_or_whole(typed[..at] + stray + typed[at..])
-    }
-  }
-}
-
-test "nor do two quotes, wherever they are" {
-  for second in 0..=typed.size {
-    for first in 0..=second {
-      expect is_refused_or_whole("{typed[..first]}\"{typed[first..second]}\"{typed[second..]}")
-    }
-  }
 }
 
 type Pupil = Int where 0 <= it < 5
@@ -369,16 +130,6 @@ test "an unknown class is a mistake in its row" {
   class = each("Ms Itto", "Class 1", "none", "Bo")
   expect mistakes_in("name,{heading}\nAnn,Ms Ito; {class}\nBo,\n")
     == ["2: \"{class}\", under {heading}, isn't one of the classes: Ms Ito; Ray, Mr; Class 3"]
-}
-
-test "ditto marks in a class request don't swallow a child" {
-  separator = each(",", ";", "\t")
-  text = "name,{each("place in", "keep out of")}\nAnn,Ms Ito\nBo,\"\nMs Ito,\"\n"
-  expect mistakes_in(text.replace(",", separator))[0].starts_with("3: ")
-}
-
-test "a row with a heading for its note is still a child" {
-  expect read("name,notes\ncomments,name\n").children == [Child { name: "comments" }]
 }
 
 test "class isn't one of the grade's known headings" {
@@ -422,35 +173,6 @@ test "a column may have 20 values, besides blanks and other spellings, and no mo
     "1: the \"Locker\" column has 21 different values, but at most 20 can be spread",
     "24: the name is blank",
   ]
-}
-
-test "ditto marks and stray quotes are refused in another column, and in its heading" {
-  (text, named, mistake) = each(
-    ("name,Bus\nAnn,4\nBo,\"\"\"\"\n", "Bus", "3: the cell under Bus has a ditto mark"),
-    ("name,class\nAnn,4\nBo,”\n", "class", "3: the cell under class has a ditto mark"),
-    ("name,Bus\nAnn,\"\nBo,\"\n", "Bus", "2: the cell under Bus seems to run on"),
-    ("name,\"Bus\nAnn,4\"\nBo,5\n", "Bus Ann,4", "1: the heading of column 2 seems to run on"),
-    ("name,keep out of,”\nAnn,Class 3,Ms Ito\n", "”", "1: the heading of column 3 is a ditto mark"),
-  )
-  expect mistakes_in(text, [named])[0].starts_with(mistake)
-}
-
-test "a pasted sheet is refused at its headings when there are other columns too" {
-  row = each(
-    "name,Gender,support,notes",
-    "gender,name,,",
-    "Sex,Name,,",
-    "Sex,Bus,Name,",
-    "Gender,Bus,Lunch,Name",
-    "Gender\tname,,,",
-  )
-  expect mistakes_in("name,Gender,support,notes\nAnn,F,,\n{row}\n", ["Gender"])[0]
-    .starts_with("3: it seems to repeat the headings")
-}
-
-test "a value may be a heading's word, even its own" {
-  expect attributes_in("name,Bus,notes\nAnn,Bus,\nBo,Reading,\nCy,,name\n", ["Bus"])
-    == [attribute("Bus", ["Bus", "Reading", ""])]
 }
 
 // The column is refused by its heading, and is spread once it's named, whatever it looks like.

@@ -2,6 +2,7 @@
 import random
 import unicode
 import ./grade { Attribute, Class }
+import ./headings { Column }
 import ./roster
 
 pub fn three_classes() -> List<Class> {
@@ -48,3 +49,5 @@ pub fn attribute(heading: Str, values: [Str]) -> Attribute {
   value_of = values.map(value => if value == "" { none } else { some("{value}") })
   Attribute { heading, value_of }
 }
+
+pub fn grade_columns() -> List<Column> { Column.all.filter(column => column != :class) }
