@@ -4,6 +4,7 @@ import csv
 import ./grade { Attribute, Child, Class, ClassNeed, ClassRequest, Earlier, Need, Pair, Request }
 import ./headings { Column, column_for, is_heading }
 import ./mistakes { Mistake, one_mistake, stop_at }
+import ./names { NameCell, class_called, index_names, is_called }
 import ./placement { Placement }
 import ./reading { Level }
 import ./sheet { Record, Sheet, split_into_cells }
@@ -43,6 +44,8 @@ fn FileKind.unknown(self, heading: Str) -> Text {
 type Row { number: Int, cells: Map<Column, Text> }
 
 fn Row.cell(self, column: Column) -> Str { @cells.get(column) else "" }
+
+fn Row.name_cell(self) -> NameCell { NameCell { row: @number, name: tidy(@cell(:name)) } }
 
 // Fails with as many mistakes as it can find, so that they can be mended in one go.
 // `spread` has the headings of the columns that are to be spread.
@@ -95,7 +98,7 @@ fn from_rows(rows: [Row], others: [OtherColumn], heading_row: Int, classes: [Cla
   claim if succeeds { have_distinct_names(result.children) }
 
   var mistakes = List<Mistake>()
-  position_of = index_names(rows, edit mistakes)
+  position_of = index_names(rows.map(row => row.name_cell()), edit mistakes)
   children = read_children(rows, position_of, edit mistakes)
   pairs = read_pairs(rows, position_of, edit mistakes)
   class_requests = read_class_requests(rows, classes, edit mistakes)
@@ -253,33 +256,12 @@ fn classes_named(
 
   var named = List<Size>()
   for name in names_in(row.cell(column)) {
-    if class_called(name, row, column, classes, edit mistakes) is some(class) {
+    if class_called(name, row.number, column.heading, classes, edit mistakes) is some(class) {
       named.push_unique(class)
     }
   }
 
   named.sorted()
-}
-
-fn class_called(
-  name: Str,
-  row: Row,
-  column: Column,
-  classes: [Class],
-  edit mistakes: List<Mistake>,
-) -> Size? {
-  claim mistakes.size == old mistakes.size + Int(result is none)
-  claim if result is some(class) { is_called(classes, class, name) }
-
-  key = key_of(name)
-  found = classes.find_where(class => key_of(class.name) == key)
-  if found is none {
-    known = classes.map(class => class.name).join("; ")
-    message = "\"{name}\", under {column.heading}, isn't one of the classes: {known}"
-    mistakes.push(Mistake { row: row.number, message })
-  }
-
-  found
 }
 
 // Files each cell under its heading.
@@ -415,31 +397,6 @@ fn problem_with_other_heading(sheet: Sheet, at: Size, spread: [Text]) -> Text? {
   } else {
     none
   }
-}
-
-// Maps the key of each name to the child's position.
-fn index_names(rows: [Row], edit mistakes: List<Mistake>) -> Map<Text, Size> {
-  claim if mistakes.is_empty() { is_index_of(rows, result) }
-
-  var position_of = Map<Text, Size>()
-  for at, row in rows {
-    name = tidy(row.cell(:name))
-    key = key_of(name)
-    problem: Text = if name.is_empty() {
-      "the name is blank"
-    } else if name.has(';') or name.char_list().any(char => char.is_unsafe_to_print()) {
-      "\"{name}\" has a semicolon or a control character in it"
-    } else if position_of.get(key) is some(earlier) {
-      "\"{name}\" is also in row {rows[earlier].number}; add a surname to tell them apart"
-    } else {
-      position_of[key] = at
-      continue
-    }
-
-    mistakes.push(Mistake { row: row.number, message: problem })
-  }
-
-  position_of
 }
 
 // Each row's reading level. They all have to be on the same scale as the first.

@@ -30,7 +30,7 @@ fn earlier_from_rows(rows: [Row], children: [Child], classes: [Class]) -> Earlie
   claim if succeeds { says_just_what_rows_do(result, rows, children, classes) }
 
   var mistakes = List<Mistake>()
-  row_of = index_names(rows, edit mistakes)
+  row_of = index_names(rows.map(row => row.name_cell()), edit mistakes)
   listed = read_listed_classes(rows, classes, edit mistakes)
   stop_at(mistakes)
 
@@ -57,7 +57,11 @@ fn read_listed_classes(rows: [Row], classes: [Class], edit mistakes: List<Mistak
   for row in rows {
     name = tidy(row.cell(:class))
     listed.push(
-      if name.is_empty() { none } else { class_called(name, row, :class, classes, edit mistakes) }
+      if name.is_empty() {
+        none
+      } else {
+        class_called(name, row.number, "class", classes, edit mistakes)
+      }
     )
   }
 

@@ -269,11 +269,6 @@ spec fn are_distinct(roles: [Role]) -> Bool {
   every later, role in roles { role is not :known(_) or not roles[..later].has(role) }
 }
 
-spec fn is_index_of(rows: [Row], position_of: Map<Text, Size>) -> Bool {
-  (every key, at in position_of { at < rows.size and key_of(tidy(rows[at].cell(:name))) == key })
-    and every at, row in rows { position_of.get(key_of(tidy(row.cell(:name)))) == at }
-}
-
 // Class requests
 
 spec fn has_class_requests_of(
@@ -340,10 +335,6 @@ spec fn has_every_class(named: [Size], classes: [Class], cell: Str) -> Bool {
 
 spec fn names_class(cell: Str, classes: [Class], class: Size) -> Bool {
   any name in names_in(cell) { is_called(classes, class, name) }
-}
-
-spec fn is_called(classes: [Class], class: Size, name: Str) -> Bool {
-  class < classes.size and key_of(classes[class].name) == key_of(name)
 }
 
 // Saved lists
