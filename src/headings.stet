@@ -1,6 +1,7 @@
 // The headings that the program knows.
-import ./spelling { key_of }
+import ./spelling { key_of, tidy }
 
+// The columns of the grade's file.
 pub table Column | heading: Str {
   name           | "name"
   reading        | "reading"
@@ -11,7 +12,6 @@ pub table Column | heading: Str {
   place_in       | "place in"
   keep_out_of    | "keep out of"
   notes          | "notes"
-  class          | "class"
 }
 
 pub fn column_for(heading: Str) -> Column? {
@@ -19,5 +19,31 @@ pub fn column_for(heading: Str) -> Column? {
   Column.all.first_where(column => column.heading == key)
 }
 
-// Only the grade's headings count, since a child may be called Class.
-pub fn is_heading(text: Str) -> Bool { column_for(text) is some(column) and column != :class }
+pub fn is_heading(text: Str) -> Bool { column_for(text) is not none }
+
+// What a heading makes of its column in the grade's file. Spreadsheets often leave unheaded ones at
+// the right.
+pub type Role = known(Column) | other | unheaded
+
+pub fn role_of(heading: Str) -> Role {
+  claim every column: Column {
+    (result == :known(column)) == (column_for(heading) == column)
+  }
+
+  claim result is :known(_) or (result == :unheaded) == (tidy(heading) == "")
+
+  if column_for(heading) is some(column) { return :known(column) }
+  if tidy(heading).is_empty() { :unheaded } else { :other }
+}
+
+pub const saved_headings: List<Text> = ["name", "class"]
+
+// What can be wrong with the headings of either file.
+
+pub fn unknown_heading(heading: Str, known: [Text]) -> Text {
+  "\"{tidy(heading)}\" isn't one of the headings: {known.join(", ")}"
+}
+
+pub fn doubled_heading(heading: Str) -> Text { "there are two \"{tidy(heading)}\" columns" }
+
+pub fn missing_heading(heading: Str) -> Text { "there's no \"{heading}\" column" }

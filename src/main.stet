@@ -10,6 +10,7 @@ import ./placement { Placement, is_possible, is_possible_without_moves }
 import ./planner { Budget }
 import ./report
 import ./roster
+import ./saved_lists
 import ./shortage { is_shortage_in }
 
 // Divides a grade into balanced classes. FILE is a CSV with a row for each child, and each CLASS is
@@ -161,7 +162,7 @@ fn read_grade(options: Options) -> Grade {
 fn read_earlier(path: Path, children: [Child], next_year: [Class]) -> Earlier {
   claim if succeeds {
     any io.read_text(read, _) returned text {
-      any roster.read_lists(given, named, known) returned lists {
+      any saved_lists.read(given, named, known) returned lists {
         identical(read, path)
           and given == text
           and named == children
@@ -172,7 +173,7 @@ fn read_earlier(path: Path, children: [Child], next_year: [Class]) -> Earlier {
   }
 
   text = io.read_text(path)
-  roster.read_lists(text, children, next_year) catch e {
+  saved_lists.read(text, children, next_year) catch e {
     fail BadLists { file: path.display(), mistakes: e.all }
   }
 }
@@ -258,7 +259,7 @@ fn save_and_print(placement: Placement, path: Path, lines: [Text]) {
 
   check_replaceable(path)  // The planning took a while, and so may the printing.
   io.save_with(path, add => {
-    add(roster.lists_as_csv(placement))
+    add(saved_lists.as_csv(placement))
     print_lines(lines)
     check_replaceable(path)
   })
@@ -276,14 +277,14 @@ fn check_replaceable(path: Path) {
   claim if succeeds {
     (any io.stat(seen) returned none { identical(seen, path) })
       or any io.read(seen, _) returned contents {
-        any roster.holds_only_lists(judged) returned true {
+        any saved_lists.holds_only_lists(judged) returned true {
           identical(seen, path) and judged == contents
         }
       }
   }
 
   stat = io.stat(path) else return
-  is_lists = stat.kind == :file and roster.holds_only_lists(io.read(path) catch e {
+  is_lists = stat.kind == :file and saved_lists.holds_only_lists(io.read(path) catch e {
     fail NotLists { message: "{e.unquoted()}; --save only replaces a file that it can read" }
   })
 

@@ -1,8 +1,9 @@
 // Reads the teachers' spreadsheet, which has a row for each child. Anything that might hide a
 // request is a mistake, since lists that silently ignored one would look just as good.
-import csv
 import ./grade { Attribute, Child, Class, ClassNeed, ClassRequest, Earlier, Need, Pair, Request }
-import ./headings { Column, column_for, is_heading }
+import ./headings {
+  Column, Role, column_for, doubled_heading, is_heading, missing_heading, role_of, unknown_heading,
+}
 import ./mistakes { Mistake, one_mistake, stop_at }
 import ./names { NameCell, class_called, index_names, is_called }
 import ./placement { Placement }
@@ -11,35 +12,9 @@ import ./sheet { Record, Sheet, split_into_cells }
 import ./slips { Field }
 import ./spelling { is_among, items_in, key_of, looks_blank, names_in, need_separators, tidy }
 
-part roster_attributes, roster_lists, roster_proof
+part roster_attributes, roster_proof
 
 pub data Roster { children: List<Child>, requests: List<Request>, attributes: List<Attribute> = [] }
-
-// The teachers' spreadsheet, or lists that were saved.
-type FileKind = grade | lists
-
-fn FileKind.allows(self, column: Column) -> Bool {
-  if self == :lists { column is :name | :class } else { column != :class }
-}
-
-// What a heading makes of its column. Spreadsheets often leave unheaded ones at the right.
-type Role = known(Column) | other | unheaded
-
-fn FileKind.role_of(self, heading: Str) -> Role {
-  claim every column: Column {
-    (result == :known(column)) == (column_for(heading) == column and @allows(column))
-  }
-
-  claim result is :known(_) or (result == :unheaded) == (tidy(heading) == "")
-
-  if column_for(heading) is some(column) and @allows(column) { return :known(column) }
-  if tidy(heading).is_empty() { :unheaded } else { :other }
-}
-
-fn FileKind.unknown(self, heading: Str) -> Text {
-  known = Column.all.filter(each => @allows(each)).map(each => each.heading).join(", ")
-  "\"{heading}\" isn't one of the headings: {known}"
-}
 
 type Row { number: Int, cells: Map<Column, Text> }
 
@@ -56,8 +31,8 @@ pub fn read(text: Str, classes: [Class] = [], spread: [Text] = []) -> Roster {
 
   claim if succeeds {
     split_into_cells(text, spread) returns sheet
-      and read_rows(sheet, :grade, spread) returns rows
-      and are_rows_of(sheet, :grade, rows)
+      and read_rows(sheet, spread) returns rows
+      and are_rows_of(sheet, rows)
       and adds_nothing(result, classes, rows)
   }
 
@@ -70,10 +45,10 @@ pub fn read(text: Str, classes: [Class] = [], spread: [Text] = []) -> Roster {
   }
 
   cells = split_into_cells(text, spread)
-  filed = read_rows(cells, :grade, spread)
+  filed = read_rows(cells, spread)
   others = other_columns(cells)
   roster = from_rows(filed, others, cells.headings.number, classes)
-  prove every at, role in roles_in(cells, :grade) {
+  prove every at, role in roles_in(cells) {
     if role is :other { has_attribute_for(roster.attributes, cells, at) }
   } by {
     column_is_read(cells, at, others, roster.attributes)
@@ -265,21 +240,21 @@ fn classes_named(
 }
 
 // Files each cell under its heading.
-fn read_rows(sheet: Sheet, kind: FileKind, spread: [Text] = []) -> List<Row> {
-  claim if succeeds { are_rows_of(sheet, kind, result) }
-  claim if succeeds { fits_kind(roles_in(sheet, kind), kind) }
-  claim if succeeds and kind == :grade { names_other_columns(spread, sheet) }
+fn read_rows(sheet: Sheet, spread: [Text]) -> List<Row> {
+  claim if succeeds { are_rows_of(sheet, result) }
+  claim if succeeds { roles_in(sheet).has(:known(:name)) }
+  claim if succeeds { names_other_columns(spread, sheet) }
 
   claim if succeeds {
     every row in result { not is_heading(tidy(row.cell(:name))) }
   }
 
-  roles = read_headings(sheet, kind, spread)
-  if kind == :grade and sheet.records.is_empty() {
+  roles = read_headings(sheet, spread)
+  if sheet.records.is_empty() {
     fail one_mistake(sheet.headings.number, "there are no children below the headings")
   }
 
-  fields = sheet.headings.cells.map(heading => field_for(kind.role_of(heading), heading))
+  fields = sheet.headings.cells.map(heading => field_for(role_of(heading), heading))
   slips.check_rows(sheet, fields, record => repeats_headings(record, roles, sheet.headings.cells))
   sheet.records.map(record => filed(record, roles))
 }
@@ -295,7 +270,7 @@ fn field_for(role: Role, heading: Str) -> Field {
 table content_of(column: Column) -> slips.Content {
   :name or :reading or :support => :words
   :friends or :together or :apart or :place_in or :keep_out_of => :references
-  :notes or :class              => :anything
+  :notes                        => :anything
 }
 
 fn filed(record: Record, roles: [Role]) -> Row {
@@ -316,9 +291,6 @@ fn repeats_headings(record: Record, roles: [Role], headings: [Text]) -> Bool {
 
   name_at = roles.find(:known(:name)) else panic("there's a name column")
   if slips.has_heading_for_name(record, name_at) { return true }
-
-  // In saved lists, such a row has an unknown class, unless it's really a child and their class.
-  if roles.has(:known(:class)) { return false }
 
   items = record.cells.flat_map(cell => items_in(cell, cell_separators))
   if not items.any(item => column_for(item) == :name) { return false }
@@ -341,26 +313,25 @@ fn is_heading_in(headings: [Text], text: Str) -> Bool {
 
 const cell_separators = ascii_set(",;\t")
 
-fn read_headings(sheet: Sheet, kind: FileKind, spread: [Text] = []) -> List<Role> {
-  claim if succeeds { result == roles_in(sheet, kind) and are_distinct(result) }
+fn read_headings(sheet: Sheet, spread: [Text]) -> List<Role> {
+  claim if succeeds { result == roles_in(sheet) and are_distinct(result) }
 
-  claim if succeeds { fits_kind(result, kind) }
-  claim if succeeds and kind == :grade { names_other_columns(spread, sheet) }
+  claim if succeeds { result.has(:known(:name)) }
+  claim if succeeds { names_other_columns(spread, sheet) }
 
   row = sheet.headings.number
   var roles = List<Role>(), mistakes = List<Mistake>()
   for at, heading in sheet.headings.cells {
-    invariant if mistakes.is_empty() { are_distinct(roles) and are_allowed(roles, kind) }
+    invariant if mistakes.is_empty() { are_distinct(roles) }
     invariant if mistakes.is_empty() {
       every done, role in roles {
         if role is :other { is_named_in(spread, sheet.headings.cells[done]) }
       }
     }
 
-    role = kind.role_of(heading)
+    role = role_of(heading)
     problem: Text? = match role {
-      :known(column) if roles.has(role) => "there are two \"{column.heading}\" columns"
-      :other if kind == :lists => kind.unknown(tidy(heading))
+      :known(column) if roles.has(role) => doubled_heading(column.heading)
       :other => problem_with_other_heading(sheet, at, spread)
       else => none
     }
@@ -370,11 +341,7 @@ fn read_headings(sheet: Sheet, kind: FileKind, spread: [Text] = []) -> List<Role
   }
 
   if not roles.has(:known(:name)) {
-    mistakes.push(Mistake { row, message: "there's no \"name\" column" })
-  }
-
-  if kind == :lists and not roles.has(:known(:class)) {
-    mistakes.push(Mistake { row, message: "there's no \"class\" column" })
+    mistakes.push(Mistake { row, message: missing_heading("name") })
   }
 
   problems = spread.filter_map(named => problem_with_spreading(named, sheet))
@@ -390,9 +357,9 @@ fn problem_with_other_heading(sheet: Sheet, at: Size, spread: [Text]) -> Text? {
   if slips.problem_with_heading(sheet, at) is some(problem) {
     problem
   } else if headings[..at].first_where(earlier => key_of(earlier) == key) is some(earlier) {
-    "there are two \"{tidy(earlier)}\" columns"
+    doubled_heading(earlier)
   } else if not is_named_in(spread, headings[at]) {
-    FileKind.grade.unknown(tidy(headings[at]))
+    unknown_heading(headings[at], Column.all.map(column => column.heading))
       + "; correct it, remove the column, or use --spread to spread it over the classes"
   } else {
     none

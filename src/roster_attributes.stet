@@ -8,19 +8,19 @@ const max_values = 20
 data OtherColumn { heading: Text, cells: List<Text> }
 
 fn other_columns(sheet: Sheet) -> List<OtherColumn> {
-  claim every at, role in roles_in(sheet, :grade) {
+  claim every at, role in roles_in(sheet) {
     if role is :other {
       any other in result { is_column_of(sheet, at, other) }
     }
   }
 
   claim every other in result {
-    any at, role in roles_in(sheet, :grade) { role is :other and is_column_of(sheet, at, other) }
+    any at, role in roles_in(sheet) { role is :other and is_column_of(sheet, at, other) }
   }
 
   var others = List<OtherColumn>()
   for at, heading in sheet.headings.cells {
-    if FileKind.grade.role_of(heading) is :other {
+    if role_of(heading) is :other {
       cells = sheet.records.map(record => record.cells[at])
       others.push(OtherColumn { heading: tidy(heading), cells })
     }
@@ -64,9 +64,7 @@ fn problem_with_spreading(named: Str, sheet: Sheet) -> Text? {
   }
 
   for heading in sheet.headings.cells {
-    if FileKind.grade.role_of(heading) is :other and key_of(tidy(heading)) == key_of(named) {
-      return none
-    }
+    if role_of(heading) is :other and key_of(tidy(heading)) == key_of(named) { return none }
   }
 
   "--spread names \"{tidy(named)}\", but there's no such column"

@@ -7,8 +7,8 @@ part of roster
 spec fn accounts_for(roster: Roster, classes: [Class], sheet: Sheet) -> Bool {
   roster.children.size == sheet.records.size and every child, record in sheet.records {
     record.cells.size == sheet.headings.cells.size and every at, cell in record.cells {
-      match roles_in(sheet, :grade)[at] {
-        :known(column) => column != :class and has_read(roster, classes, child, column, cell)
+      match roles_in(sheet)[at] {
+        :known(column) => has_read(roster, classes, child, column, cell)
         :other => has_attribute_for(roster.attributes, sheet, at)
         :unheaded => tidy(cell) == ""
       }
@@ -16,9 +16,7 @@ spec fn accounts_for(roster: Roster, classes: [Class], sheet: Sheet) -> Bool {
   }
 }
 
-spec fn roles_in(sheet: Sheet, kind: FileKind) -> [Role] {
-  sheet.headings.cells.map(heading => kind.role_of(heading))
-}
+spec fn roles_in(sheet: Sheet) -> [Role] { sheet.headings.cells.map(heading => role_of(heading)) }
 
 spec fn has_attribute_for(attributes: [Attribute], sheet: Sheet, at: Size) -> Bool {
   at < sheet.headings.cells.size and any attribute in attributes {
@@ -39,13 +37,13 @@ spec fn are_just_those_named(attributes: [Attribute], spread: [Text]) -> Bool {
 }
 
 spec fn names_other_columns(spread: [Text], sheet: Sheet) -> Bool {
-  (every at, role in roles_in(sheet, :grade) {
+  (every at, role in roles_in(sheet) {
     if role is :other { is_named_in(spread, sheet.headings.cells[at]) }
   }) and every named in spread { has_other_column(sheet, named) }
 }
 
 spec fn has_other_column(sheet: Sheet, named: Str) -> Bool {
-  any at, role in roles_in(sheet, :grade) {
+  any at, role in roles_in(sheet) {
     role is :other and key_of(tidy(sheet.headings.cells[at])) == key_of(named)
   }
 }
@@ -93,7 +91,7 @@ spec fn has_read(roster: Roster, classes: [Class], child: Size, column: Column, 
     :apart => has_requests(roster.children, roster.requests, :apart, child, cell)
     :place_in => has_place_in(roster.requests, classes, child, cell)
     :keep_out_of => has_keep_outs(roster.requests, classes, child, cell)
-    :reading | :support | :notes | :class => true
+    :reading | :support | :notes => true
   }
 }
 
@@ -123,9 +121,9 @@ spec fn is_request_for(
 }
 
 // The rows hold the cells of the sheet's known columns, each under its heading, and nothing else.
-spec fn are_rows_of(sheet: Sheet, kind: FileKind, rows: [Row]) -> Bool {
+spec fn are_rows_of(sheet: Sheet, rows: [Row]) -> Bool {
   rows.size == sheet.records.size
-    and every at, row in rows { is_filed(sheet.records[at], roles_in(sheet, kind), row) }
+    and every at, row in rows { is_filed(sheet.records[at], roles_in(sheet), row) }
 }
 
 // Each friend is named on that child's row, each pair on one of their rows, and each class request
@@ -252,19 +250,6 @@ spec fn is_filed(record: Record, roles: [Role], row: Row) -> Bool {
     and every column: Column { roles.has(:known(column)) or row.cell(column) == "" }
 }
 
-// The file has the columns that its kind needs, and none that it mustn't have.
-spec fn fits_kind(roles: [Role], kind: FileKind) -> Bool {
-  roles.has(:known(:name))
-    and are_allowed(roles, kind)
-    and if kind == :lists { roles.has(:known(:class)) }
-}
-
-spec fn are_allowed(roles: [Role], kind: FileKind) -> Bool {
-  every role in roles {
-    if kind == :lists { role is :known(:name | :class) | :unheaded } else { role != :known(:class) }
-  }
-}
-
 spec fn are_distinct(roles: [Role]) -> Bool {
   every later, role in roles { role is not :known(_) or not roles[..later].has(role) }
 }
@@ -335,34 +320,4 @@ spec fn has_every_class(named: [Size], classes: [Class], cell: Str) -> Bool {
 
 spec fn names_class(cell: Str, classes: [Class], class: Size) -> Bool {
   any name in names_in(cell) { is_called(classes, class, name) }
-}
-
-// Saved lists
-
-// Each child has the class on their row, and none if they have no row. The other rows' names are
-// the departed, in order.
-spec fn says_just_what_rows_do(
-  earlier: Earlier,
-  rows: [Row],
-  children: [Child],
-  classes: [Class],
-) -> Bool {
-  keys = children.map(child => key_of(child.name))
-  earlier.class_of.size == children.size
-    and (every child, class in earlier.class_of { is_class_for(keys[child], rows, classes, class) })
-    and earlier.departed
-      == rows.map(row => tidy(row.cell(:name))).filter(name => not keys.has(key_of(name)))
-}
-
-spec fn is_class_for(key: Str, rows: [Row], classes: [Class], class: Size?) -> Bool {
-  (every row in rows {
-    if is_row_for(key, row) { is_class_on(row, classes, class) }
-  }) and (class is none or any row in rows { is_row_for(key, row) })
-}
-
-spec fn is_row_for(key: Str, row: Row) -> Bool { key_of(tidy(row.cell(:name))) == key }
-
-spec fn is_class_on(row: Row, classes: [Class], listed: Size?) -> Bool {
-  name = tidy(row.cell(:class))
-  if listed is some(class) { name != "" and is_called(classes, class, name) } else { name == "" }
 }

@@ -2,7 +2,6 @@
 import random
 import unicode
 import ./grade { Attribute, Class }
-import ./headings { Column }
 import ./roster
 
 pub fn three_classes() -> List<Class> {
@@ -49,5 +48,3 @@ pub fn attribute(heading: Str, values: [Str]) -> Attribute {
   value_of = values.map(value => if value == "" { none } else { some("{value}") })
   Attribute { heading, value_of }
 }
-
-pub fn grade_columns() -> List<Column> { Column.all.filter(column => column != :class) }

@@ -1,6 +1,6 @@
 // Splits a CSV file into rows and cells, by whichever separator it was saved with.
 import csv
-import ./headings { column_for }
+import ./headings { column_for, is_heading, saved_headings }
 import ./mistakes { one_mistake }
 import ./spelling { is_among, looks_blank }
 
@@ -48,16 +48,22 @@ fn separator_of(text: Str, spread: [Text]) -> csv.Separator {
   for separator in choices {
     headings = headings_by(separator, text)
     if not headings.any(heading => column_for(heading) == :name) { continue }
-    expected = headings.count(heading => {
-      looks_blank(heading) or column_for(heading) is not none or is_among(heading, spread)
-    })
-
+    expected = headings.count(heading => makes_sense(heading, spread))
     if expected == headings.size { return separator }
     near.push((separator, expected))
   }
 
   // Of the three, a comma is the likeliest to be part of a heading.
   near.max_by(((separator, expected)) => (expected, separator != ','))?.0 else likeliest
+}
+
+// The headings of both files count, so that one which is given in the other's place is still split
+// as it was saved, and is refused for the headings that it really has.
+fn makes_sense(heading: Str, spread: [Text]) -> Bool {
+  looks_blank(heading)
+    or is_heading(heading)
+    or is_among(heading, saved_headings)
+    or is_among(heading, spread)
 }
 
 // There are none if the text can't be read with this separator.

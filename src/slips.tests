@@ -1,10 +1,9 @@
 import random
 import ./grade { Child }
+import ./headings { Column }
 import ./mistakes { Mistakes }
 import ./roster { Roster, read }
-import ./sample_files {
-  attribute, attributes_in, grade_columns, mistakes_in, retyped, three_classes,
-}
+import ./sample_files { attribute, attributes_in, mistakes_in, retyped, three_classes }
 import ./samples { apart }
 
 fn as_text(rows: [List<Text>], separator: Str) -> Text {
@@ -102,7 +101,7 @@ type TypedRows = List<(Typed, Typed?)> where 2 <= it.size <= 4
 
 test "two stray quotes never cost a row, whatever the rows hold" (rows: TypedRows) {
   separator = each(",", ";", "\t")
-  heading = each(grade_columns()[1..].map(column => "{column.heading}") + ["Bus"])
+  heading = each(Column.all[1..].map(column => "{column.heading}") + ["Bus"])
   spread = [heading].filter(named => named == "Bus")
   names = ["Ava", "Bo", "Cy"]
   for name_column in 0..2 {
@@ -284,7 +283,7 @@ test "a pasted sheet is refused at its headings when there are other columns too
 }
 
 test "any heading is refused as a name, whatever else is on its row" (seed: u32) {
-  name = retyped(each(grade_columns()).heading, seed)
+  name = retyped(each(Column.all).heading, seed)
   rest = each("", ",", ",IEP", ",\"\"\"\"", ",IEP,more")
   expect mistakes_in("name,support\nAnn,\n{name}{rest}\n").map(mistake => "{mistake.cut(';').0}")
     == ["3: it seems to repeat the headings"]
