@@ -1,7 +1,7 @@
 import random
 import ./placement { Placement }
 import ./samples {
-  every_placement, plain_grade, small_grade, with_attribute, with_class_requests,
+  every_placement, plain_grade, small_grade, with_spread_column, with_class_requests,
   with_earlier_lists, with_mix,
 }
 
@@ -28,7 +28,7 @@ test "after any moves, the running counts match a fresh look" (seed: u32) {
   mixed = with_mix(small_grade(seed), "1 2 2 - 3 1 1", "IEP - ELL IEP - - -")
   grade = each(
     mixed,
-    with_attribute(mixed, "Bus", "1 - 2"),
+    with_spread_column(mixed, "Bus", "1 - 2"),
     with_earlier_lists(with_class_requests(mixed, seed), seed),
   )
   start = every_placement(grade).first() else return

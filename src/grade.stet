@@ -10,13 +10,15 @@ pub data Child {
 }
 
 // A column of the school's own, such as gender, whose values are spread over the classes.
-pub data Attribute {
+pub data SpreadColumn {
   heading: Text,
   value_of: List<Text?>,  // For each child. A value is spelled the same way for all who have it.
 }
 
 // The different values, in the order of their first appearance.
-pub fn Attribute.values(self) -> List<Text> { Set.of(@value_of.filter_map(value => value)).keys() }
+pub fn SpreadColumn.values(self) -> List<Text> {
+  Set.of(@value_of.filter_map(value => value)).keys()
+}
 
 pub type Need = together | apart
 
@@ -55,7 +57,7 @@ pub data Grade {
   children: List<Child>,
   requests: List<Request>,
   classes: List<Class>,
-  attributes: List<Attribute> = [],
+  spread_columns: List<SpreadColumn> = [],
   earlier: Earlier? = none,
 }
   where every request in requests {
@@ -64,7 +66,7 @@ pub data Grade {
     every child in children {
       every friend in child.friends { friend < children.size }
     },
-    every attribute in attributes { attribute.value_of.size == children.size },
+    every column in spread_columns { column.value_of.size == children.size },
     if earlier is some(lists) {
       lists.class_of.size == children.size and every listed in lists.class_of {
         if listed is some(class) { class < classes.size }

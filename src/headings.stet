@@ -21,9 +21,9 @@ pub fn column_for(heading: Str) -> Column? {
 
 pub fn is_heading(text: Str) -> Bool { column_for(text) is not none }
 
-// What a heading makes of its column in the grade's file. Spreadsheets often leave unheaded ones at
-// the right.
-pub type Role = known(Column) | other | unheaded
+// What a heading makes of its column in the grade's file. One that isn't known can only be spread,
+// and --spread has to name it. Spreadsheets often leave unheaded columns at the right.
+pub type Role = known(Column) | spread | unheaded
 
 pub fn role_of(heading: Str) -> Role {
   claim every column: Column {
@@ -33,7 +33,7 @@ pub fn role_of(heading: Str) -> Role {
   claim result is :known(_) or (result == :unheaded) == (tidy(heading) == "")
 
   if column_for(heading) is some(column) { return :known(column) }
-  if tidy(heading).is_empty() { :unheaded } else { :other }
+  if tidy(heading).is_empty() { :unheaded } else { :spread }
 }
 
 pub const saved_headings: List<Text> = ["name", "class"]

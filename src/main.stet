@@ -123,7 +123,7 @@ fn read_grade(options: Options) -> Grade {
           and named == options.spread
           and result.children == sheet.children
           and result.requests == sheet.requests
-          and result.attributes == sheet.attributes
+          and result.spread_columns == sheet.spread_columns
       }
     }
   }
@@ -154,7 +154,7 @@ fn read_grade(options: Options) -> Grade {
     children: sheet.children,
     requests: sheet.requests,
     classes: next_year,
-    attributes: sheet.attributes,
+    spread_columns: sheet.spread_columns,
     earlier,
   }
 }
@@ -268,7 +268,7 @@ fn save_and_print(placement: Placement, path: Path, lines: [Text]) {
 // A grade whose one other column is "class" would pass for saved lists.
 fn check_saves_elsewhere(options: Options, grade: Grade) {
   path = options.save?.path() else return
-  if not grade.attributes.is_empty() and io.is_same_file(options.file.path(), path) {
+  if not grade.spread_columns.is_empty() and io.is_same_file(options.file.path(), path) {
     fail NotLists { message: "{path.display()} is the grade's own file; give --save another name" }
   }
 }

@@ -1,14 +1,14 @@
 // What it means for classes to be balanced. The trades and the balance table both work from this,
 // so what's evened out is what's shown.
-import ./grade { Attribute, Child, Grade }
+import ./grade { SpreadColumn, Child, Grade }
 import ./reading
 
 // A kind of child that each class should have its share of.
 pub data Category { label: Text, children: List<Size> }
 
 pub fn categories(grade: Grade) -> List<Category> {
-  // The other columns' rows come last, and none is left out.
-  spec others = grade.attributes.flat_map(attribute => categories_of(attribute))
+  // The spread columns' rows come last, and none is left out.
+  spec others = grade.spread_columns.flat_map(column => categories_of(column))
   claim result.size >= others.size and result[result.size - others.size..] == others
 
   children = grade.children
@@ -34,41 +34,41 @@ pub fn categories(grade: Grade) -> List<Category> {
     all.push(category("Any support", children, child => not child.support.is_empty()))
   }
 
-  all + grade.attributes.flat_map(attribute => categories_of(attribute))
+  all + grade.spread_columns.flat_map(column => categories_of(column))
 }
 
-fn categories_of(attribute: Attribute) -> List<Category> {
+fn categories_of(column: SpreadColumn) -> List<Category> {
   // Every child is counted exactly once, unless the column is all blank.
-  claim result.is_empty() == every value in attribute.value_of { value is none }
-  claim every child in 0..attribute.value_of.size {
+  claim result.is_empty() == every value in column.value_of { value is none }
+  claim every child in 0..column.value_of.size {
     result.is_empty() or times_counted(result, child) == 1
   }
 
   // The row that counts them is the one for their own value.
   claim every row in result {
     every child in row.children {
-      child < attribute.value_of.size and match attribute.value_of[child] {
-        some(value) => row.label == "{attribute.heading}: {value}"
-        none => row.label == "{attribute.heading} not given"
+      child < column.value_of.size and match column.value_of[child] {
+        some(value) => row.label == "{column.heading}: {value}"
+        none => row.label == "{column.heading} not given"
       }
     }
   }
 
-  values = attribute.values()
+  values = column.values()
   var rows = values.map(value => Category {
-    label: "{attribute.heading}: {value}",
-    children: children_with(attribute, value),
+    label: "{column.heading}: {value}",
+    children: children_with(column, value),
   })
 
-  prove every child, own in attribute.value_of {
+  prove every child, own in column.value_of {
     times_counted(rows, child) == Int(own is not none)
   } by {
     counted_by_own_value(rows, values, child, own)
   }
 
-  blank = children_with(attribute, none)
+  blank = children_with(column, none)
   if not rows.is_empty() and not blank.is_empty() {
-    rows.push(Category { label: "{attribute.heading} not given", children: blank })
+    rows.push(Category { label: "{column.heading} not given", children: blank })
   }
 
   rows
@@ -93,18 +93,18 @@ proof fn counted_by_own_value(rows: [Category], values: [Text], child: Int, own:
   }
 }
 
-fn children_with(attribute: Attribute, value: Text?) -> List<Size> {
-  claim every child, own in attribute.value_of {
+fn children_with(column: SpreadColumn, value: Text?) -> List<Size> {
+  claim every child, own in column.value_of {
     result.count(member => member == child) == Int(own == value)
   }
 
   claim every child in result {
-    child < attribute.value_of.size and attribute.value_of[child] == value
+    child < column.value_of.size and column.value_of[child] == value
   }
 
   List
-    .filled_by(attribute.value_of.size, child => Size(child))
-    .filter(child => attribute.value_of[child] == value)
+    .filled_by(column.value_of.size, child => Size(child))
+    .filter(child => column.value_of[child] == value)
 }
 
 fn category(label: Str, children: [Child], belongs: fn(Child) -> Bool) -> Category {

@@ -1,5 +1,5 @@
 import ./roster
-import ./samples { plain_grade, with_attribute, with_mix }
+import ./samples { plain_grade, with_spread_column, with_mix }
 
 fn rows_for(grade: Grade) -> List<Text> {
   categories(grade).map(each => "{each.label} {each.children}")
@@ -28,7 +28,7 @@ test "there's none for what the file doesn't have" {
 test "other columns come last, each with its values as they first appear and then its blanks" {
   var grade = with_mix(plain_grade(4, [4]), "", "IEP ELL")
   for (heading, cells) in [("Room", "- Oak Elm Oak"), ("Lunch", "-"), ("Bus", "yes no")] {
-    grade = with_attribute(grade, heading, cells)
+    grade = with_spread_column(grade, heading, cells)
   }
 
   expect rows_for(grade) == [

@@ -4,8 +4,8 @@ import ./chains
 import ./mix
 import ./samples {
   all_apart, apart, every_placement, plain_grade, small_grade, together, two_children, with_choices,
-  keep_out, place_in, moves_in, revising, with_attribute, with_class_requests, with_earlier_lists,
-  with_mix,
+  keep_out, place_in, moves_in, revising, with_spread_column, with_class_requests,
+  with_earlier_lists, with_mix,
 }
 
 // No trades are made, so that they can't hide a placement that's never tried.
@@ -83,7 +83,7 @@ fn cliquish_grade(seed: Int) -> Grade {
 
 test "so does one whose friends or requests pull a count out of range" (seed: u32) {
   cliques = cliquish_grade(seed)
-  grade = each(cliques, with_attribute(cliques, "Gender", "F F F - M M M M M M"))
+  grade = each(cliques, with_spread_column(cliques, "Gender", "F F F - M M M M M M"))
   best = every_placement(grade).map(class_of => rank(grade, class_of)).min() else return
   expect rank(grade, lists_for(grade).class_of) == best
 }

@@ -1,6 +1,6 @@
 // Reads the teachers' spreadsheet, which has a row for each child. Anything that might hide a
 // request is a mistake, since lists that silently ignored one would look just as good.
-import ./grade { Attribute, Child, Class, ClassNeed, ClassRequest, Earlier, Need, Pair, Request }
+import ./grade { SpreadColumn, Child, Class, ClassNeed, ClassRequest, Earlier, Need, Pair, Request }
 import ./headings {
   Column, Role, column_for, doubled_heading, is_heading, missing_heading, role_of, unknown_heading,
 }
@@ -11,10 +11,15 @@ import ./reading { Level }
 import ./sheet { Record, Sheet, split_into_cells }
 import ./slips { Field }
 import ./spelling { is_among, items_in, key_of, looks_blank, names_in, need_separators, tidy }
+import ./spread
 
-part roster_attributes, roster_proof
+part roster_proof
 
-pub data Roster { children: List<Child>, requests: List<Request>, attributes: List<Attribute> = [] }
+pub data Roster {
+  children: List<Child>,
+  requests: List<Request>,
+  spread_columns: List<SpreadColumn> = [],
+}
 
 type Row { number: Int, cells: Map<Column, Text> }
 
@@ -23,68 +28,65 @@ fn Row.cell(self, column: Column) -> Str { @cells.get(column) else "" }
 fn Row.name_cell(self) -> NameCell { NameCell { row: @number, name: tidy(@cell(:name)) } }
 
 // Fails with as many mistakes as it can find, so that they can be mended in one go.
-// `spread` has the headings of the columns that are to be spread.
-pub fn read(text: Str, classes: [Class] = [], spread: [Text] = []) -> Roster {
+// `to_spread` has the headings of the columns that are to be spread.
+pub fn read(text: Str, classes: [Class] = [], to_spread: [Text] = []) -> Roster {
   claim if succeeds {
-    split_into_cells(text, spread) returns sheet and accounts_for(result, classes, sheet)
+    split_into_cells(text, to_spread) returns sheet and accounts_for(result, classes, sheet)
   }
 
   claim if succeeds {
-    split_into_cells(text, spread) returns sheet
-      and read_rows(sheet, spread) returns rows
+    split_into_cells(text, to_spread) returns sheet
+      and read_rows(sheet, to_spread) returns rows
       and are_rows_of(sheet, rows)
       and adds_nothing(result, classes, rows)
   }
 
-  // Every other column is one of the attributes, so none escapes this.
-  claim if succeeds { are_just_those_named(result.attributes, spread) }
+  // Every column whose heading isn't known is among these, so none escapes this.
+  claim if succeeds {
+    spread.are_just_those_named(result.spread_columns, to_spread)
+  }
 
   claim if succeeds { have_distinct_names(result.children) }
   claim if succeeds {
     every child in result.children { not is_heading(child.name) }
   }
 
-  cells = split_into_cells(text, spread)
-  filed = read_rows(cells, spread)
-  others = other_columns(cells)
-  roster = from_rows(filed, others, cells.headings.number, classes)
-  prove every at, role in roles_in(cells) {
-    if role is :other { has_attribute_for(roster.attributes, cells, at) }
-  } by {
-    column_is_read(cells, at, others, roster.attributes)
-  }
-
+  cells = split_into_cells(text, to_spread)
+  filed = read_rows(cells, to_spread)
+  var mistakes = List<Mistake>()
+  spread_columns = spread.read_columns(cells, edit mistakes)
+  roster = from_rows(filed, spread_columns, classes, edit mistakes)
+  stop_at(mistakes)
   roster
 }
 
-fn from_rows(rows: [Row], others: [OtherColumn], heading_row: Int, classes: [Class]) -> Roster {
-  claim if succeeds {
+fn from_rows(
+  rows: [Row],
+  take spread_columns: List<SpreadColumn>,
+  classes: [Class],
+  edit mistakes: List<Mistake>,
+) -> Roster {
+  claim result.spread_columns == old spread_columns
+  claim if mistakes.is_empty() {
     result.children.size == rows.size and every child, row in rows {
       every column: Column { has_read(result, classes, child, column, row.cell(column)) }
     }
   }
 
-  claim if succeeds {
-    result.attributes.size == others.size
-      and every at, other in others { is_attribute_of(other, result.attributes[at]) }
-  }
+  claim if mistakes.is_empty() { adds_nothing(result, classes, rows) }
+  claim if mistakes.is_empty() { have_distinct_names(result.children) }
 
-  claim if succeeds { adds_nothing(result, classes, rows) }
-  claim if succeeds { have_distinct_names(result.children) }
-
-  var mistakes = List<Mistake>()
   position_of = index_names(rows.map(row => row.name_cell()), edit mistakes)
   children = read_children(rows, position_of, edit mistakes)
   pairs = read_pairs(rows, position_of, edit mistakes)
   class_requests = read_class_requests(rows, classes, edit mistakes)
-  problems = others.filter_map(other => other.problem())
-  stop_at(mistakes + problems.map(message => Mistake { row: heading_row, message }))
 
   spec asked = class_requests
-  attributes = others.map(other => other.attribute())
-  roster = Roster { children, requests: pairs.keys() + class_requests, attributes }
+  roster = Roster { children, requests: pairs.keys() + class_requests, spread_columns }
   prove every child, row in rows {
-    every column: Column { has_read(roster, classes, child, column, row.cell(column)) }
+    if mistakes.is_empty() {
+      every column: Column { has_read(roster, classes, child, column, row.cell(column)) }
+    }
   } by {
     row_is_read(roster, classes, row, child, position_of, pairs, asked)
   }
@@ -240,29 +242,29 @@ fn classes_named(
 }
 
 // Files each cell under its heading.
-fn read_rows(sheet: Sheet, spread: [Text]) -> List<Row> {
+fn read_rows(sheet: Sheet, to_spread: [Text]) -> List<Row> {
   claim if succeeds { are_rows_of(sheet, result) }
   claim if succeeds { roles_in(sheet).has(:known(:name)) }
-  claim if succeeds { names_other_columns(spread, sheet) }
+  claim if succeeds { spread.names_just_spread_columns(to_spread, sheet) }
 
   claim if succeeds {
     every row in result { not is_heading(tidy(row.cell(:name))) }
   }
 
-  roles = read_headings(sheet, spread)
+  roles = read_headings(sheet, to_spread)
   if sheet.records.is_empty() {
     fail one_mistake(sheet.headings.number, "there are no children below the headings")
   }
 
   fields = sheet.headings.cells.map(heading => field_for(role_of(heading), heading))
   slips.check_rows(sheet, fields, record => repeats_headings(record, roles, sheet.headings.cells))
-  sheet.records.map(record => filed(record, roles))
+  sheet.records.map(record => row_of(record, roles))
 }
 
 fn field_for(role: Role, heading: Str) -> Field {
   match role {
     :known(column) => Field { heading: column.heading, content: content_of(column) }
-    :other => Field { heading: tidy(heading), content: :value }
+    :spread => Field { heading: tidy(heading), content: :value }
     :unheaded => Field { heading: "", content: :nothing }
   }
 }
@@ -273,7 +275,7 @@ table content_of(column: Column) -> slips.Content {
   :notes                        => :anything
 }
 
-fn filed(record: Record, roles: [Role]) -> Row {
+fn row_of(record: Record, roles: [Role]) -> Row {
   var row = Row { number: record.number, cells: Map() }
   for at, cell in record.cells {
     if roles[at] is :known(column) { row.cells[column] = cell }
@@ -298,7 +300,7 @@ fn repeats_headings(record: Record, roles: [Role], headings: [Text]) -> Bool {
 
   // A school that has columns of its own may have others again in a second sheet. So there, one
   // heading is enough, unless it's a note.
-  if not roles.has(:other) { return false }
+  if not roles.has(:spread) { return false }
   for at, cell in record.cells {
     if roles.get(at) is not some(:known(:notes)) and is_heading_in(headings, cell) { return true }
   }
@@ -313,11 +315,11 @@ fn is_heading_in(headings: [Text], text: Str) -> Bool {
 
 const cell_separators = ascii_set(",;\t")
 
-fn read_headings(sheet: Sheet, spread: [Text]) -> List<Role> {
+fn read_headings(sheet: Sheet, to_spread: [Text]) -> List<Role> {
   claim if succeeds { result == roles_in(sheet) and are_distinct(result) }
 
   claim if succeeds { result.has(:known(:name)) }
-  claim if succeeds { names_other_columns(spread, sheet) }
+  claim if succeeds { spread.names_just_spread_columns(to_spread, sheet) }
 
   row = sheet.headings.number
   var roles = List<Role>(), mistakes = List<Mistake>()
@@ -325,14 +327,14 @@ fn read_headings(sheet: Sheet, spread: [Text]) -> List<Role> {
     invariant if mistakes.is_empty() { are_distinct(roles) }
     invariant if mistakes.is_empty() {
       every done, role in roles {
-        if role is :other { is_named_in(spread, sheet.headings.cells[done]) }
+        if role is :spread { spread.is_named(sheet.headings.cells[done], to_spread) }
       }
     }
 
     role = role_of(heading)
     problem: Text? = match role {
       :known(column) if roles.has(role) => doubled_heading(column.heading)
-      :other => problem_with_other_heading(sheet, at, spread)
+      :spread => spread.problem_with_heading(sheet, at, to_spread)
       else => none
     }
 
@@ -344,26 +346,9 @@ fn read_headings(sheet: Sheet, spread: [Text]) -> List<Role> {
     mistakes.push(Mistake { row, message: missing_heading("name") })
   }
 
-  problems = spread.filter_map(named => problem_with_spreading(named, sheet))
+  problems = to_spread.filter_map(named => spread.problem_with_naming(named, sheet))
   stop_at(mistakes + Set.of(problems).map(message => Mistake { row, message }))
   roles
-}
-
-fn problem_with_other_heading(sheet: Sheet, at: Size, spread: [Text]) -> Text? {
-  claim if result is none { is_named_in(spread, sheet.headings.cells[at]) }
-
-  headings = sheet.headings.cells
-  key = key_of(headings[at])
-  if slips.problem_with_heading(sheet, at) is some(problem) {
-    problem
-  } else if headings[..at].first_where(earlier => key_of(earlier) == key) is some(earlier) {
-    doubled_heading(earlier)
-  } else if not is_named_in(spread, headings[at]) {
-    unknown_heading(headings[at], Column.all.map(column => column.heading))
-      + "; correct it, remove the column, or use --spread to spread it over the classes"
-  } else {
-    none
-  }
 }
 
 // Each row's reading level. They all have to be on the same scale as the first.

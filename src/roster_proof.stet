@@ -9,7 +9,7 @@ spec fn accounts_for(roster: Roster, classes: [Class], sheet: Sheet) -> Bool {
     record.cells.size == sheet.headings.cells.size and every at, cell in record.cells {
       match roles_in(sheet)[at] {
         :known(column) => has_read(roster, classes, child, column, cell)
-        :other => has_attribute_for(roster.attributes, sheet, at)
+        :spread => spread.is_read_into(roster.spread_columns, sheet, at)
         :unheaded => tidy(cell) == ""
       }
     }
@@ -17,65 +17,6 @@ spec fn accounts_for(roster: Roster, classes: [Class], sheet: Sheet) -> Bool {
 }
 
 spec fn roles_in(sheet: Sheet) -> [Role] { sheet.headings.cells.map(heading => role_of(heading)) }
-
-spec fn has_attribute_for(attributes: [Attribute], sheet: Sheet, at: Size) -> Bool {
-  at < sheet.headings.cells.size and any attribute in attributes {
-    attribute.heading == tidy(sheet.headings.cells[at]) and every child, record in sheet.records {
-      at < record.cells.size and has_value(attribute, child, record.cells[at])
-    }
-  }
-}
-
-// No column is spread unless it was named, and each that was named is spread.
-spec fn are_just_those_named(attributes: [Attribute], spread: [Text]) -> Bool {
-  (every attribute in attributes {
-    any named in spread { key_of(named) == key_of(attribute.heading) }
-  })
-    and every named in spread {
-      any attribute in attributes { key_of(named) == key_of(attribute.heading) }
-    }
-}
-
-spec fn names_other_columns(spread: [Text], sheet: Sheet) -> Bool {
-  (every at, role in roles_in(sheet) {
-    if role is :other { is_named_in(spread, sheet.headings.cells[at]) }
-  }) and every named in spread { has_other_column(sheet, named) }
-}
-
-spec fn has_other_column(sheet: Sheet, named: Str) -> Bool {
-  any at, role in roles_in(sheet) {
-    role is :other and key_of(tidy(sheet.headings.cells[at])) == key_of(named)
-  }
-}
-
-proof fn column_is_read(sheet: Sheet, at: Size, others: [OtherColumn], attributes: [Attribute]) {
-  require attributes.size == others.size
-  require every nth, other in others { is_attribute_of(other, attributes[nth]) }
-  claim if (any other in others { is_column_of(sheet, at, other) }) {
-    has_attribute_for(attributes, sheet, at)
-  }
-}
-
-spec fn is_column_of(sheet: Sheet, at: Size, other: OtherColumn) -> Bool {
-  at < sheet.headings.cells.size
-    and other.heading == tidy(sheet.headings.cells[at])
-    and other.cells.size == sheet.records.size
-    and every child, record in sheet.records {
-      at < record.cells.size and other.cells[child] == record.cells[at]
-    }
-}
-
-spec fn is_attribute_of(other: OtherColumn, attribute: Attribute) -> Bool {
-  attribute.heading == other.heading
-    and every child, cell in other.cells { has_value(attribute, child, cell) }
-}
-
-spec fn has_value(attribute: Attribute, child: Size, cell: Str) -> Bool {
-  child < attribute.value_of.size and match attribute.value_of[child] {
-    some(value) => tidy(cell) != "" and key_of(value) == key_of(tidy(cell))
-    none => tidy(cell) == ""
-  }
-}
 
 spec fn has_read(roster: Roster, classes: [Class], child: Size, column: Column, cell: Str) -> Bool {
   require child < roster.children.size
@@ -244,7 +185,7 @@ spec fn is_filed(record: Record, roles: [Role], row: Row) -> Bool {
       match roles[at] {
         :known(column) => row.cell(column) == cell
         :unheaded => tidy(cell) == ""
-        :other => true
+        :spread => true
       }
     })
     and every column: Column { roles.has(:known(column)) or row.cell(column) == "" }

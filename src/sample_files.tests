@@ -1,7 +1,7 @@
 // What the tests of reading files share.
 import random
 import unicode
-import ./grade { Attribute, Class }
+import ./grade { SpreadColumn, Class }
 import ./roster
 
 pub fn three_classes() -> List<Class> {
@@ -40,11 +40,11 @@ pub fn retyped(text: Str, seed: Int) -> Text {
   out
 }
 
-pub fn attributes_in(text: Str, spread: [Text]) -> List<Attribute> {
-  roster.read(text, three_classes(), spread).attributes
+pub fn spread_columns_in(text: Str, spread: [Text]) -> List<SpreadColumn> {
+  roster.read(text, three_classes(), spread).spread_columns
 }
 
-pub fn attribute(heading: Str, values: [Str]) -> Attribute {
+pub fn spread_column(heading: Str, values: [Str]) -> SpreadColumn {
   value_of = values.map(value => if value == "" { none } else { some("{value}") })
-  Attribute { heading, value_of }
+  SpreadColumn { heading, value_of }
 }

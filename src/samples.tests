@@ -1,6 +1,6 @@
 // Grades for the tests to work on.
 import random
-import ./grade { Attribute, Child, Class, ClassRequest, Earlier, Grade, Pair, Request }
+import ./grade { SpreadColumn, Child, Class, ClassRequest, Earlier, Grade, Pair, Request }
 import ./reading
 
 pub fn together(first: Size, second: Size) -> Request {
@@ -78,10 +78,10 @@ pub fn with_mix(grade: Grade, levels: Str, needs: Str) -> Grade {
 }
 
 // The same grade with one more column, whose cells are these words over and over. "-" is blank.
-pub fn with_attribute(grade: Grade, heading: Str, cells: Str) -> Grade {
+pub fn with_spread_column(grade: Grade, heading: Str, cells: Str) -> Grade {
   values = cells.words().map(word => if word == "-" { none } else { some("{word}") })
   value_of = List.filled_by(grade.children.size, child => values[child % values.size])
-  Grade { ..grade, attributes: grade.attributes + [Attribute { heading, value_of }] }
+  Grade { ..grade, spread_columns: grade.spread_columns + [SpreadColumn { heading, value_of }] }
 }
 
 // The same grade, with a few class requests after its pairs.

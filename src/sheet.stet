@@ -10,10 +10,10 @@ pub data Record { number: Int, cells: List<Text> }
 
 const leniency = csv.Leniency { trim_around_quotes: true }
 
-// `spread` has any headings of the school's own that the file is expected to have.
-pub fn split_into_cells(text: Str, spread: [Text] = []) -> Sheet {
+// `to_spread` has any headings of the school's own that the file is expected to have.
+pub fn split_into_cells(text: Str, to_spread: [Text] = []) -> Sheet {
   lines = with_plain_line_endings(text)
-  separator = separator_of(lines, spread)
+  separator = separator_of(lines, to_spread)
   repaired = csv.repair(lines, separator, leniency)
   var reader = csv.reader(repaired, separator), records = List<Record>()
   while next_filled_row(edit reader) {
@@ -41,14 +41,14 @@ fn next_filled_row(edit reader: csv.Reader) -> Bool {
 // A heading may hold a separator that isn't the file's, and "Teacher, name" even gives that one a
 // name column. So the file's separator is the one that makes sense of every heading. If none does,
 // the file will be refused, and the nearest gives the best message.
-fn separator_of(text: Str, spread: [Text]) -> csv.Separator {
+fn separator_of(text: Str, to_spread: [Text]) -> csv.Separator {
   likeliest = likeliest_separator(text)
   choices: List<csv.Separator> = [likeliest, '\t', ';', ',']
   var near = List<(csv.Separator, Int)>()
   for separator in choices {
     headings = headings_by(separator, text)
     if not headings.any(heading => column_for(heading) == :name) { continue }
-    expected = headings.count(heading => makes_sense(heading, spread))
+    expected = headings.count(heading => makes_sense(heading, to_spread))
     if expected == headings.size { return separator }
     near.push((separator, expected))
   }
@@ -59,11 +59,11 @@ fn separator_of(text: Str, spread: [Text]) -> csv.Separator {
 
 // The headings of both files count, so that one which is given in the other's place is still split
 // as it was saved, and is refused for the headings that it really has.
-fn makes_sense(heading: Str, spread: [Text]) -> Bool {
+fn makes_sense(heading: Str, to_spread: [Text]) -> Bool {
   looks_blank(heading)
     or is_heading(heading)
     or is_among(heading, saved_headings)
-    or is_among(heading, spread)
+    or is_among(heading, to_spread)
 }
 
 // There are none if the text can't be read with this separator.

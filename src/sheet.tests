@@ -1,6 +1,6 @@
 import random
 import ./roster { read }
-import ./sample_files { attribute, attributes_in, mistakes_in }
+import ./sample_files { spread_column, spread_columns_in, mistakes_in }
 import ./samples { apart }
 import ./spelling { tidy }
 
@@ -38,7 +38,7 @@ test "another column's heading may hold any separator, or a line break" {
   heading = "Lunch{inside} paid"
   saved = if inside == separator or inside == "\n" { "\"{heading}\"" } else { heading }
   text = each("{saved}|name\nyes|Ann\n", "name|{saved}\nAnn|yes\n").replace("|", separator)
-  expect attributes_in(text, [heading]) == [attribute(tidy(heading), ["yes"])]
+  expect spread_columns_in(text, [heading]) == [spread_column(tidy(heading), ["yes"])]
 }
 
 // A heading of the school's own, made of two or three words with any separator between them.
@@ -61,6 +61,6 @@ test "a sound file is read by its own separator, whatever its headings hold" (se
     for row in rows { writer.write_row(row) }
     roster = read(writer.take_text(), [], [other])
     expect roster.children.map(child => child.name) == ["Ann"]
-    expect roster.attributes == [attribute(tidy(other), ["Ito, Kim; Ray"])]
+    expect roster.spread_columns == [spread_column(tidy(other), ["Ito, Kim; Ray"])]
   }
 }

@@ -3,7 +3,7 @@ import ./grade { Child }
 import ./headings { Column }
 import ./mistakes { Mistakes }
 import ./roster { Roster, read }
-import ./sample_files { attribute, attributes_in, mistakes_in, retyped, three_classes }
+import ./sample_files { spread_column, spread_columns_in, mistakes_in, retyped, three_classes }
 import ./samples { apart }
 
 fn as_text(rows: [List<Text>], separator: Str) -> Text {
@@ -299,6 +299,6 @@ test "a row with a heading for its note is still a child" {
 }
 
 test "a value may be a heading's word, even its own" {
-  expect attributes_in("name,Bus,notes\nAnn,Bus,\nBo,Reading,\nCy,,name\n", ["Bus"])
-    == [attribute("Bus", ["Bus", "Reading", ""])]
+  expect spread_columns_in("name,Bus,notes\nAnn,Bus,\nBo,Reading,\nCy,,name\n", ["Bus"])
+    == [spread_column("Bus", ["Bus", "Reading", ""])]
 }

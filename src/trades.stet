@@ -64,7 +64,7 @@ fn trade(grade: Grade, start: [Size], aim: Aim, trade_count: Int, seed: Int) -> 
 
 fn without_mix(grade: Grade) -> Grade {
   children = grade.children.map(child => Child { name: child.name, friends: child.friends })
-  Grade { ..grade, children, attributes: [] }
+  Grade { ..grade, children, spread_columns: [] }
 }
 
 // Returns the best lists that it passed through.

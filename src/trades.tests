@@ -2,7 +2,7 @@ import random
 import ./grade { Grade, Request }
 import ./samples {
   apart, every_placement, plain_grade, small_grade, together, with_choices, with_mix, place_in,
-  keep_out, with_attribute, with_class_requests,
+  keep_out, with_spread_column, with_class_requests,
 }
 
 fn improved(grade: Grade, start: [Size], trade_count: Int = 1000) -> Placement {
@@ -183,7 +183,7 @@ test "a column's values are traded just as the same needs would be" (seed: u32) 
   // Everyone has a need, so "Any support" counts as a column with one value does.
   cells = "A B B C A ".repeat(6)
   grade = like_chooses_like(seed, 10)
-  spread = with_attribute(with_attribute(grade, "Bus", cells), "Any", "yes")
+  spread = with_spread_column(with_spread_column(grade, "Bus", cells), "Any", "yes")
   start = List.filled_by(30, child => Size(child / 10))
   expect improved(spread, start).class_of == improved(with_mix(grade, "", cells), start).class_of
 }
@@ -191,6 +191,6 @@ test "a column's values are traded just as the same needs would be" (seed: u32) 
 test "a column that's all blank changes nothing" (seed: u32) {
   grade = without_mix(like_chooses_like(seed, 10))
   start = List.filled_by(30, child => Size(child / 10))
-  expect improved(with_attribute(grade, "Bus", "-"), start, trade_count: 20).class_of
+  expect improved(with_spread_column(grade, "Bus", "-"), start, trade_count: 20).class_of
     == improved(grade, start, trade_count: 20).class_of
 }
