@@ -1,16 +1,13 @@
 // Reads the teachers' spreadsheet, which has a row for each child. Anything that might hide a
 // request is a mistake, since lists that silently ignored one would look just as good.
-import ./grade { SpreadColumn, Child, Class, ClassNeed, ClassRequest, Earlier, Need, Pair, Request }
-import ./headings {
-  Column, Role, column_for, doubled_heading, is_heading, missing_heading, role_of, unknown_heading,
-}
-import ./mistakes { Mistake, one_mistake, stop_at }
-import ./names { NameCell, class_called, index_names, is_called }
-import ./placement { Placement }
+import ./grade { Child, Class, ClassRequest, Need, Pair, Request, SpreadColumn }
+import ./grade_rows { Row, are_rows_of, read_rows, roles_in }
+import ./headings { Column, is_heading }
+import ./mistakes { Mistake, stop_at }
+import ./names { class_called, index_names, is_called }
 import ./reading { Level }
-import ./sheet { Record, Sheet, split_into_cells }
-import ./slips { Field }
-import ./spelling { is_among, items_in, key_of, looks_blank, names_in, need_separators, tidy }
+import ./sheet { Sheet, split_into_cells }
+import ./spelling { items_in, key_of, names_in, need_separators, tidy }
 import ./spread
 
 part roster_proof
@@ -20,12 +17,6 @@ pub data Roster {
   requests: List<Request>,
   spread_columns: List<SpreadColumn> = [],
 }
-
-type Row { number: Int, cells: Map<Column, Text> }
-
-fn Row.cell(self, column: Column) -> Str { @cells.get(column) else "" }
-
-fn Row.name_cell(self) -> NameCell { NameCell { row: @number, name: tidy(@cell(:name)) } }
 
 // Fails with as many mistakes as it can find, so that they can be mended in one go.
 // `to_spread` has the headings of the columns that are to be spread.
@@ -94,6 +85,8 @@ fn from_rows(
   roster
 }
 
+// Children
+
 fn read_children(
   rows: [Row],
   position_of: Map<Text, Size>,
@@ -123,6 +116,81 @@ fn read_children(
 
   children
 }
+
+// Each row's reading level. They all have to be on the same scale as the first.
+fn read_levels(rows: [Row], edit mistakes: List<Mistake>) -> List<Level?> {
+  claim mistakes.size >= old mistakes.size
+
+  levels = rows.map(row => reading.parse(tidy(row.cell(:reading))))
+  first = levels.filter_map(level => level).first()
+  for at, row in rows {
+    cell = tidy(row.cell(:reading))
+    problem: Text = match (levels[at], first) {
+      (none, _) if not means_nothing(cell) => "isn't a number, a letter, low, middle or high"
+      (some(level), some(model)) if level.scale != model.scale =>
+        "is {level.scale.noun}, but the first one is {model.scale.noun}"
+      else => continue
+    }
+
+    mistakes.push(Mistake { row: row.number, message: "the reading level \"{cell}\" {problem}" })
+  }
+
+  levels
+}
+
+// Each row's support needs, spelled as they first appear in the file.
+fn read_support(rows: [Row]) -> List<List<Text>> {
+  var spellings = Map<Text, Text>(), needs = List.filled(rows.size, List<Text>())
+  for at, row in rows {
+    for need in items_in(row.cell(:support), need_separators) {
+      if not means_no_need(need) {
+        needs[at].push_unique(spellings.get_or_insert(key_of(need), need))
+      }
+    }
+  }
+
+  needs
+}
+
+fn means_nothing(cell: Str) -> Bool { key_of(cell) is "" | "-" | "no" | "none" | "n/a" }
+
+// Support may be a yes-or-no column, but under reading, N and 0 are levels.
+fn means_no_need(item: Str) -> Bool { means_nothing(item) or key_of(item) is "n" | "0" | "false" }
+
+// The other children whom a cell in the row of `child` names.
+fn children_named(
+  row: Row,
+  column: Column,
+  child: Size,
+  position_of: Map<Text, Size>,
+  edit mistakes: List<Mistake>,
+) -> List<Size> {
+  claim mistakes.size >= old mistakes.size
+  claim if mistakes.is_empty() { has_everyone(result, row.cell(column), position_of) }
+  claim every other in result { points_to(row.cell(column), position_of, other) }
+
+  var named = List<Size>()
+  for name in names_in(row.cell(column)) {
+    problem: Str = match position_of.get(key_of(name)) {
+      none if name.has(',') => "isn't in the name column; put semicolons between names"
+      none => "isn't in the name column"
+      some(other) if other == child => "is this row's own child"
+      some(other) => {
+        named.push_unique(other)
+        continue
+      }
+    }
+
+    mistakes.push(Mistake {
+      row: row.number,
+      message: "\"{name}\", under {column.heading}, {problem}",
+    })
+  }
+
+  named
+}
+
+// Requests
 
 // It's a set, since a pair is often written on both children's rows.
 fn read_pairs(
@@ -239,187 +307,4 @@ fn classes_named(
   }
 
   named.sorted()
-}
-
-// Files each cell under its heading.
-fn read_rows(sheet: Sheet, to_spread: [Text]) -> List<Row> {
-  claim if succeeds { are_rows_of(sheet, result) }
-  claim if succeeds { roles_in(sheet).has(:known(:name)) }
-  claim if succeeds { spread.names_just_spread_columns(to_spread, sheet) }
-
-  claim if succeeds {
-    every row in result { not is_heading(tidy(row.cell(:name))) }
-  }
-
-  roles = read_headings(sheet, to_spread)
-  if sheet.records.is_empty() {
-    fail one_mistake(sheet.headings.number, "there are no children below the headings")
-  }
-
-  fields = sheet.headings.cells.map(heading => field_for(role_of(heading), heading))
-  slips.check_rows(sheet, fields, record => repeats_headings(record, roles, sheet.headings.cells))
-  sheet.records.map(record => row_of(record, roles))
-}
-
-fn field_for(role: Role, heading: Str) -> Field {
-  match role {
-    :known(column) => Field { heading: column.heading, content: content_of(column) }
-    :spread => Field { heading: tidy(heading), content: :value }
-    :unheaded => Field { heading: "", content: :nothing }
-  }
-}
-
-table content_of(column: Column) -> slips.Content {
-  :name or :reading or :support => :words
-  :friends or :together or :apart or :place_in or :keep_out_of => :references
-  :notes                        => :anything
-}
-
-fn row_of(record: Record, roles: [Role]) -> Row {
-  var row = Row { number: record.number, cells: Map() }
-  for at, cell in record.cells {
-    if roles[at] is :known(column) { row.cells[column] = cell }
-  }
-
-  row
-}
-
-// A sheet that's pasted below another may have other columns, or another separator. So a row of
-// nothing but headings counts too, even if none of them falls in the name column by itself.
-fn repeats_headings(record: Record, roles: [Role], headings: [Text]) -> Bool {
-  claim every row: Row {
-    if is_filed(record, roles, row) and is_heading(tidy(row.cell(:name))) { result }
-  }
-
-  name_at = roles.find(:known(:name)) else panic("there's a name column")
-  if slips.has_heading_for_name(record, name_at) { return true }
-
-  items = record.cells.flat_map(cell => items_in(cell, cell_separators))
-  if not items.any(item => column_for(item) == :name) { return false }
-  if items.all(item => is_heading_in(headings, item)) { return true }
-
-  // A school that has columns of its own may have others again in a second sheet. So there, one
-  // heading is enough, unless it's a note.
-  if not roles.has(:spread) { return false }
-  for at, cell in record.cells {
-    if roles.get(at) is not some(:known(:notes)) and is_heading_in(headings, cell) { return true }
-  }
-
-  false
-}
-
-// Whether it's a known heading, or one of this file's own.
-fn is_heading_in(headings: [Text], text: Str) -> Bool {
-  is_heading(text) or (not looks_blank(text) and is_among(text, headings))
-}
-
-const cell_separators = ascii_set(",;\t")
-
-fn read_headings(sheet: Sheet, to_spread: [Text]) -> List<Role> {
-  claim if succeeds { result == roles_in(sheet) and are_distinct(result) }
-
-  claim if succeeds { result.has(:known(:name)) }
-  claim if succeeds { spread.names_just_spread_columns(to_spread, sheet) }
-
-  row = sheet.headings.number
-  var roles = List<Role>(), mistakes = List<Mistake>()
-  for at, heading in sheet.headings.cells {
-    invariant if mistakes.is_empty() { are_distinct(roles) }
-    invariant if mistakes.is_empty() {
-      every done, role in roles {
-        if role is :spread { spread.is_named(sheet.headings.cells[done], to_spread) }
-      }
-    }
-
-    role = role_of(heading)
-    problem: Text? = match role {
-      :known(column) if roles.has(role) => doubled_heading(column.heading)
-      :spread => spread.problem_with_heading(sheet, at, to_spread)
-      else => none
-    }
-
-    if problem is some(message) { mistakes.push(Mistake { row, message }) }
-    roles.push(role)
-  }
-
-  if not roles.has(:known(:name)) {
-    mistakes.push(Mistake { row, message: missing_heading("name") })
-  }
-
-  problems = to_spread.filter_map(named => spread.problem_with_naming(named, sheet))
-  stop_at(mistakes + Set.of(problems).map(message => Mistake { row, message }))
-  roles
-}
-
-// Each row's reading level. They all have to be on the same scale as the first.
-fn read_levels(rows: [Row], edit mistakes: List<Mistake>) -> List<Level?> {
-  claim mistakes.size >= old mistakes.size
-
-  levels = rows.map(row => reading.parse(tidy(row.cell(:reading))))
-  first = levels.filter_map(level => level).first()
-  for at, row in rows {
-    cell = tidy(row.cell(:reading))
-    problem: Text = match (levels[at], first) {
-      (none, _) if not means_nothing(cell) => "isn't a number, a letter, low, middle or high"
-      (some(level), some(model)) if level.scale != model.scale =>
-        "is {level.scale.noun}, but the first one is {model.scale.noun}"
-      else => continue
-    }
-
-    mistakes.push(Mistake { row: row.number, message: "the reading level \"{cell}\" {problem}" })
-  }
-
-  levels
-}
-
-// Each row's support needs, spelled as they first appear in the file.
-fn read_support(rows: [Row]) -> List<List<Text>> {
-  var spellings = Map<Text, Text>(), needs = List.filled(rows.size, List<Text>())
-  for at, row in rows {
-    for need in items_in(row.cell(:support), need_separators) {
-      if not means_no_need(need) {
-        needs[at].push_unique(spellings.get_or_insert(key_of(need), need))
-      }
-    }
-  }
-
-  needs
-}
-
-fn means_nothing(cell: Str) -> Bool { key_of(cell) is "" | "-" | "no" | "none" | "n/a" }
-
-// Support may be a yes-or-no column, but under reading, N and 0 are levels.
-fn means_no_need(item: Str) -> Bool { means_nothing(item) or key_of(item) is "n" | "0" | "false" }
-
-// The other children whom a cell in the row of `child` names.
-fn children_named(
-  row: Row,
-  column: Column,
-  child: Size,
-  position_of: Map<Text, Size>,
-  edit mistakes: List<Mistake>,
-) -> List<Size> {
-  claim mistakes.size >= old mistakes.size
-  claim if mistakes.is_empty() { has_everyone(result, row.cell(column), position_of) }
-  claim every other in result { points_to(row.cell(column), position_of, other) }
-
-  var named = List<Size>()
-  for name in names_in(row.cell(column)) {
-    problem: Str = match position_of.get(key_of(name)) {
-      none if name.has(',') => "isn't in the name column; put semicolons between names"
-      none => "isn't in the name column"
-      some(other) if other == child => "is this row's own child"
-      some(other) => {
-        named.push_unique(other)
-        continue
-      }
-    }
-
-    mistakes.push(Mistake {
-      row: row.number,
-      message: "\"{name}\", under {column.heading}, {problem}",
-    })
-  }
-
-  named
 }

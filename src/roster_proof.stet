@@ -16,8 +16,6 @@ spec fn accounts_for(roster: Roster, classes: [Class], sheet: Sheet) -> Bool {
   }
 }
 
-spec fn roles_in(sheet: Sheet) -> [Role] { sheet.headings.cells.map(heading => role_of(heading)) }
-
 spec fn has_read(roster: Roster, classes: [Class], child: Size, column: Column, cell: Str) -> Bool {
   require child < roster.children.size
 
@@ -59,12 +57,6 @@ spec fn is_request_for(
     and two.need == need
     and ((two.first == child and has_key(children, two.second, key))
       or (two.second == child and has_key(children, two.first, key)))
-}
-
-// The rows hold the cells of the sheet's known columns, each under its heading, and nothing else.
-spec fn are_rows_of(sheet: Sheet, rows: [Row]) -> Bool {
-  rows.size == sheet.records.size
-    and every at, row in rows { is_filed(sheet.records[at], roles_in(sheet), row) }
 }
 
 // Each friend is named on that child's row, each pair on one of their rows, and each class request
@@ -177,22 +169,6 @@ proof fn row_is_read(
   prove has_read(roster, classes, child, :apart, row.cell(:apart))
 
   class_requests_are_kept(class_requests, roster.requests, classes, child, row)
-}
-
-spec fn is_filed(record: Record, roles: [Role], row: Row) -> Bool {
-  record.cells.size == roles.size
-    and (every at, cell in record.cells {
-      match roles[at] {
-        :known(column) => row.cell(column) == cell
-        :unheaded => tidy(cell) == ""
-        :spread => true
-      }
-    })
-    and every column: Column { roles.has(:known(column)) or row.cell(column) == "" }
-}
-
-spec fn are_distinct(roles: [Role]) -> Bool {
-  every later, role in roles { role is not :known(_) or not roles[..later].has(role) }
 }
 
 // Class requests
