@@ -4,7 +4,7 @@ import ./headings {
 }
 import ./mistakes { Mistake, one_mistake, stop_at }
 import ./names { NameCell }
-import ./sheet { Record, Sheet }
+import ./sheet { Record, Sheet, roles_in }
 import ./slips { Content, Field }
 import ./spelling { is_among, items_in, looks_blank, tidy }
 import ./spread
@@ -31,7 +31,11 @@ pub fn read_rows(sheet: Sheet, to_spread: [Text]) -> List<Row> {
   }
 
   fields = sheet.headings.cells.map(heading => field_for(role_of(heading), heading))
-  slips.check_rows(sheet, fields, record => repeats_headings(record, roles, sheet.headings.cells))
+  name_at = roles.find(:known(:name)) else panic("there's a name column")
+  slips.check_rows(sheet, fields, name_at, record => {
+    looks_like_headings(record, roles, sheet.headings.cells)
+  })
+
   sheet.records.map(record => row_of(record, roles))
 }
 
@@ -71,6 +75,8 @@ fn read_headings(sheet: Sheet, to_spread: [Text]) -> List<Role> {
 }
 
 fn field_for(role: Role, heading: Str) -> Field {
+  claim if role is :unheaded { result.content == :nothing }
+
   match role {
     :known(column) => Field { heading: column.heading, content: content_of(column) }
     :spread => Field { heading: tidy(heading), content: :value }
@@ -86,6 +92,10 @@ table content_of(column: Column) -> Content {
 }
 
 fn row_of(record: Record, roles: [Role]) -> Row {
+  claim if record.cells.size == roles.size and are_distinct(roles) {
+    has_known_cells(result, record, roles)
+  }
+
   var row = Row { number: record.number, cells: Map() }
   for at, cell in record.cells {
     if roles[at] is :known(column) { row.cells[column] = cell }
@@ -96,14 +106,7 @@ fn row_of(record: Record, roles: [Role]) -> Row {
 
 // A sheet that's pasted below another may have other columns, or another separator. So a row of
 // nothing but headings counts too, even if none of them falls in the name column by itself.
-fn repeats_headings(record: Record, roles: [Role], headings: [Text]) -> Bool {
-  claim every row: Row {
-    if is_filed(record, roles, row) and is_heading(tidy(row.cell(:name))) { result }
-  }
-
-  name_at = roles.find(:known(:name)) else panic("there's a name column")
-  if slips.has_heading_for_name(record, name_at) { return true }
-
+fn looks_like_headings(record: Record, roles: [Role], headings: [Text]) -> Bool {
   items = record.cells.flat_map(cell => items_in(cell, cell_separators))
   if not items.any(item => column_for(item) == :name) { return false }
   if items.all(item => is_heading_in(headings, item)) { return true }
@@ -133,18 +136,16 @@ pub spec fn are_rows_of(sheet: Sheet, rows: [Row]) -> Bool {
     and every at, row in rows { is_filed(sheet.records[at], roles_in(sheet), row) }
 }
 
-pub spec fn roles_in(sheet: Sheet) -> [Role] {
-  sheet.headings.cells.map(heading => role_of(heading))
+spec fn is_filed(record: Record, roles: [Role], row: Row) -> Bool {
+  has_known_cells(row, record, roles) and every at, cell in record.cells {
+    if roles[at] is :unheaded { tidy(cell) == "" }
+  }
 }
 
-spec fn is_filed(record: Record, roles: [Role], row: Row) -> Bool {
+spec fn has_known_cells(row: Row, record: Record, roles: [Role]) -> Bool {
   record.cells.size == roles.size
     and (every at, cell in record.cells {
-      match roles[at] {
-        :known(column) => row.cell(column) == cell
-        :unheaded => tidy(cell) == ""
-        :spread => true
-      }
+      if roles[at] is :known(column) { row.cell(column) == cell }
     })
     and every column: Column { roles.has(:known(column)) or row.cell(column) == "" }
 }

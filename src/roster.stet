@@ -1,12 +1,12 @@
 // Reads the teachers' spreadsheet, which has a row for each child. Anything that might hide a
 // request is a mistake, since lists that silently ignored one would look just as good.
 import ./grade { Child, Class, ClassRequest, Need, Pair, Request, SpreadColumn }
-import ./grade_rows { Row, are_rows_of, read_rows, roles_in }
+import ./grade_rows { Row, are_rows_of, read_rows }
 import ./headings { Column, is_heading }
 import ./mistakes { Mistake, stop_at }
 import ./names { class_called, index_names, is_called }
 import ./reading { Level }
-import ./sheet { Sheet, split_into_cells }
+import ./sheet { Sheet, roles_in, split_into_cells }
 import ./spelling { items_in, key_of, names_in, need_separators, tidy }
 import ./spread
 
@@ -46,18 +46,13 @@ pub fn read(text: Str, classes: [Class] = [], to_spread: [Text] = []) -> Roster 
   filed = read_rows(cells, to_spread)
   var mistakes = List<Mistake>()
   spread_columns = spread.read_columns(cells, edit mistakes)
-  roster = from_rows(filed, spread_columns, classes, edit mistakes)
+  roster = Roster { ..from_rows(filed, classes, edit mistakes), spread_columns }
   stop_at(mistakes)
   roster
 }
 
-fn from_rows(
-  rows: [Row],
-  take spread_columns: List<SpreadColumn>,
-  classes: [Class],
-  edit mistakes: List<Mistake>,
-) -> Roster {
-  claim result.spread_columns == old spread_columns
+// The children and their requests.
+fn from_rows(rows: [Row], classes: [Class], edit mistakes: List<Mistake>) -> Roster {
   claim if mistakes.is_empty() {
     result.children.size == rows.size and every child, row in rows {
       every column: Column { has_read(result, classes, child, column, row.cell(column)) }
@@ -73,7 +68,7 @@ fn from_rows(
   class_requests = read_class_requests(rows, classes, edit mistakes)
 
   spec asked = class_requests
-  roster = Roster { children, requests: pairs.keys() + class_requests, spread_columns }
+  roster = Roster { children, requests: pairs.keys() + class_requests }
   prove every child, row in rows {
     if mistakes.is_empty() {
       every column: Column { has_read(roster, classes, child, column, row.cell(column)) }

@@ -55,22 +55,33 @@ data Columns { name: Size, class: Size }
 fn find_columns(sheet: Sheet) -> Columns {
   claim if succeeds { are_columns_of(sheet, result) }
 
-  var name: Size? = none, class: Size? = none, problems = List<Text>()
+  keys = sheet.headings.cells.map(heading => key_of(heading))
+  (name, class) = (keys.find("name"), keys.find("class"))
+  var problems = List<Text>()
   for at, heading in sheet.headings.cells {
-    match key_of(heading) {
-      "name" if name is none => name = at
-      "class" if class is none => class = at
-      "name" | "class" => problems.push(doubled_heading(key_of(heading)))
-      else => if not tidy(heading).is_empty() {
-        problems.push(unknown_heading(heading, saved_headings))
+    invariant if problems.is_empty() {
+      every done in 0..at {
+        done == name or done == class or tidy(sheet.headings.cells[done]) == ""
       }
     }
+
+    if at == name or at == class or tidy(heading).is_empty() { continue }
+    problems.push(
+      if saved_headings.has(keys[at]) {
+        doubled_heading(keys[at])
+      } else {
+        unknown_heading(heading, saved_headings)
+      }
+    )
   }
 
   if name is none { problems.push(missing_heading("name")) }
   if class is none { problems.push(missing_heading("class")) }
   stop_at(problems.map(message => Mistake { row: sheet.headings.number, message }))
-  Columns { name: name else panic("it's there"), class: class else panic("it's there") }
+  Columns {
+    name: name else panic("a missing column is a mistake"),
+    class: class else panic("a missing column is a mistake"),
+  }
 }
 
 // A row's two cells, as they were typed.
@@ -89,8 +100,8 @@ fn read_rows(sheet: Sheet) -> List<Row> {
   // A class's name may be anything, and a ditto mark that isn't one is an unknown class anyway.
   fields[columns.class] = Field { heading: "class", content: :anything }
 
-  // A row of headings that this misses has an unknown class, unless it's really a child's.
-  slips.check_rows(sheet, fields, record => slips.has_heading_for_name(record, columns.name))
+  // A row that only looks like headings has an unknown class, unless it's really a child's.
+  slips.check_rows(sheet, fields, columns.name, _ => false)
   sheet.records.map(record => Row {
     number: record.number,
     name: record.cells[columns.name],

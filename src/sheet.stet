@@ -1,6 +1,6 @@
 // Splits a CSV file into rows and cells, by whichever separator it was saved with.
 import csv
-import ./headings { column_for, is_heading, saved_headings }
+import ./headings { Role, column_for, is_heading, role_of, saved_headings }
 import ./mistakes { one_mistake }
 import ./spelling { is_among, looks_blank }
 
@@ -9,6 +9,11 @@ pub data Sheet { separator: csv.Separator, headings: Record, records: List<Recor
 pub data Record { number: Int, cells: List<Text> }
 
 const leniency = csv.Leniency { trim_around_quotes: true }
+
+// What each column is for, if the sheet is the grade's.
+pub spec fn roles_in(sheet: Sheet) -> [Role] {
+  sheet.headings.cells.map(heading => role_of(heading))
+}
 
 // `to_spread` has any headings of the school's own that the file is expected to have.
 pub fn split_into_cells(text: Str, to_spread: [Text] = []) -> Sheet {

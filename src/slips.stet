@@ -17,15 +17,25 @@ pub type Content =
 
 pub data Field { heading: Text, content: Content }
 
-// Fails with every row's slips. There's a field for each of the sheet's columns.
-pub fn check_rows(sheet: Sheet, fields: [Field], repeats_headings: fn(Record) -> Bool) {
+// Fails with every row's slips. There's a field for each of the sheet's columns. A row repeats the
+// headings if it has a known one for its name, or if the caller says that it looks like them.
+pub fn check_rows(
+  sheet: Sheet,
+  fields: [Field],
+  name_at: Size,
+  looks_like_headings: fn(Record) -> Bool,
+) {
+  require name_at < fields.size
   claim if succeeds {
-    every record in sheet.records { fits(record, fields) and not repeats_headings(record) }
+    every record in sheet.records {
+      fits(record, fields) and not is_heading(tidy(record.cells[name_at]))
+    }
   }
 
   var mistakes = List<Mistake>()
   for record in sheet.records {
-    problems: List<Text> = if repeats_headings(record) {
+    has_heading_for_name = record.cells.get(name_at) is some(name) and is_heading(tidy(name))
+    problems: List<Text> = if has_heading_for_name or looks_like_headings(record) {
       [repeated_headings]
     } else {
       problems_with_row(record, fields, sheet.separator)
@@ -46,11 +56,6 @@ pub spec fn fits(record: Record, fields: [Field]) -> Bool {
 
 const repeated_headings = "it seems to repeat the headings"
   + "; keep one row of them, with every child's cells in its order"
-
-// This is the sign of a second row of headings that counts in any file.
-pub fn has_heading_for_name(record: Record, name_at: Size) -> Bool {
-  record.cells.get(name_at) is some(name) and is_heading(tidy(name))
-}
 
 fn problems_with_row(record: Record, fields: [Field], separator: csv.Separator) -> List<Text> {
   claim if result.is_empty() { fits(record, fields) }

@@ -3,7 +3,7 @@
 import ./grade { SpreadColumn }
 import ./headings { Column, doubled_heading, is_heading, role_of, unknown_heading }
 import ./mistakes { Mistake }
-import ./sheet { Sheet }
+import ./sheet { Sheet, roles_in }
 import ./slips
 import ./spelling { is_among, key_of, tidy }
 
@@ -44,31 +44,33 @@ const max_values = 20
 
 // Every row has to have a cell for each heading.
 pub fn read_columns(sheet: Sheet, edit mistakes: List<Mistake>) -> List<SpreadColumn> {
-  claim every at, heading in sheet.headings.cells {
-    if role_of(heading) is :spread { is_read_into(result, sheet, at) }
+  claim every at, role in roles_in(sheet) {
+    if role is :spread { is_read_into(result, sheet, at) }
   }
 
   claim every column in result {
-    any heading in sheet.headings.cells {
-      role_of(heading) is :spread and column.heading == tidy(heading)
-    }
+    any at, role in roles_in(sheet) { role is :spread and is_column_of(sheet, at, column) }
   }
 
-  var columns = List<SpreadColumn>()
-  for at, heading in sheet.headings.cells {
-    if role_of(heading) is not :spread { continue }
-    column = read_column(sheet, at)
-    count = column.values().size
-    if count > max_values {
-      message = "the \"{column.heading}\" column has {count} different values"
-        + ", but at most {max_values} can be spread"
+  roles = sheet.headings.cells.map(heading => role_of(heading))
+  columns = List
+    .filled_by(roles.size, at => Size(at))
+    .filter(at => roles[at] is :spread)
+    .map(at => read_column(sheet, at))
+  for column in columns {
+    if problem_with_values(column) is some(message) {
       mistakes.push(Mistake { row: sheet.headings.number, message })
     }
-
-    columns.push(column)
   }
 
   columns
+}
+
+fn problem_with_values(column: SpreadColumn) -> Text? {
+  count = column.values().size
+  if count <= max_values { return none }
+  "the \"{column.heading}\" column has {count} different values"
+    + ", but at most {max_values} can be spread"
 }
 
 // Each value is spelled as it first appears in the column.

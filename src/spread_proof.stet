@@ -14,8 +14,8 @@ pub spec fn are_just_those_named(columns: [SpreadColumn], to_spread: [Text]) -> 
 
 // The same, of the headings in the file.
 pub spec fn names_just_spread_columns(to_spread: [Text], sheet: Sheet) -> Bool {
-  (every heading in sheet.headings.cells {
-    if role_of(heading) is :spread { is_named(heading, to_spread) }
+  (every at, role in roles_in(sheet) {
+    if role is :spread { is_named(sheet.headings.cells[at], to_spread) }
   }) and every named in to_spread { has_spread_column(sheet, named) }
 }
 
@@ -24,8 +24,8 @@ pub spec fn is_named(heading: Str, to_spread: [Text]) -> Bool {
 }
 
 spec fn has_spread_column(sheet: Sheet, named: Str) -> Bool {
-  any heading in sheet.headings.cells {
-    role_of(heading) is :spread and key_of(tidy(heading)) == key_of(named)
+  any at, role in roles_in(sheet) {
+    role is :spread and key_of(tidy(sheet.headings.cells[at])) == key_of(named)
   }
 }
 
