@@ -1,7 +1,8 @@
 // Narrows an impossible grade's requests down to a few that conflict by themselves.
+import ./budget { Allowance }
 import ./grade { Grade, Request }
 import ./placement { is_possible, is_solution }
-import ./search { Outcome, Patience }
+import ./search { Outcome }
 
 pub data Conflict {
   requests: List<Request>,
@@ -22,19 +23,18 @@ spec fn are_needed(grade: Grade, requests: [Request], end: Int) -> Bool {
   every at in 0..min(end, requests.size) { is_possible(grade, requests.without(at)) }
 }
 
-// A request is only dropped once the search has shown that those
-// that remain are impossible too, so running out of patience makes the answer longer, never wrong.
-// So does running out of `work`, which limits all the searches together, even the easy ones.
-pub fn find_conflict(grade: Grade, patience: Patience, work: Int) -> Conflict {
+// A request is only dropped once the search has shown that those that remain are impossible too, so
+// running out of patience or work makes the answer longer, never wrong.
+pub fn find_conflict(grade: Grade, allowance: Allowance) -> Conflict {
   proved require not is_possible(grade, grade.requests)
   claim is_conflict_in(grade, result)
 
   // Narrowing the whole grade may end in a long chain, while three children elsewhere make a
-  // conflict that's easier to see. Looking for those may use up to half of the work.
-  var work_left = work / 2
-  nearby = find_around_one_child(grade, patience, edit work_left)
-  work_left += work / 2
-  anywhere = shrink(grade, grade.requests, patience, edit work_left)
+  // conflict that's easier to see.
+  var first_half = allowance.for_first_half()
+  nearby = find_around_one_child(grade, edit first_half)
+  var second_half = budget.second_half_after(first_half)
+  anywhere = shrink(grade, grade.requests, edit second_half)
   if nearby is some(found) and found.requests.size < anywhere.requests.size {
     found
   } else {
@@ -43,16 +43,16 @@ pub fn find_conflict(grade: Grade, patience: Patience, work: Int) -> Conflict {
 }
 
 // Such a conflict can often be found even if the whole grade is too hard to decide.
-pub fn find_around_one_child(grade: Grade, patience: Patience, edit work_left: Int) -> Conflict? {
+pub fn find_around_one_child(grade: Grade, edit allowance: Allowance) -> Conflict? {
   claim if result is some(found) {
     is_conflict_in(grade, found) and not is_possible(grade, grade.requests)
   }
 
-  var for_circles = copy patience
   for circle in circles(grade) {
-    if work_left <= 0 { break }
-    if trial(grade, circle, edit for_circles, edit work_left) is :impossible {
-      return shrink(grade, circle, patience, edit work_left)
+    if allowance.work.has_run_out() { break }
+    if trial(grade, circle, edit allowance) is :impossible {
+      allowance.patience.renew()
+      return shrink(grade, circle, edit allowance)
     }
   }
 
@@ -60,12 +60,12 @@ pub fn find_around_one_child(grade: Grade, patience: Patience, edit work_left: I
 }
 
 // Drops long runs of requests first, and then shorter ones, down to one at a time.
-fn shrink(grade: Grade, impossible: [Request], in_all: Patience, edit work_left: Int) -> Conflict {
+fn shrink(grade: Grade, impossible: [Request], edit allowance: Allowance) -> Conflict {
   proved require not is_possible(grade, impossible)
   proved require every request in impossible { grade.requests.has(request) }
   claim is_conflict_in(grade, result)
 
-  var requests = copy impossible, run = max(impossible.size, 1), patience = copy in_all
+  var requests = copy impossible, run = max(impossible.size, 1)
   loop {
     invariant not is_possible(grade, requests)
       and every request in requests { impossible.has(request) }
@@ -74,10 +74,10 @@ fn shrink(grade: Grade, impossible: [Request], in_all: Patience, edit work_left:
     while at < requests.size {
       invariant if run == 1 and is_decided { are_needed(grade, requests, at) }
 
-      if work_left <= 0 { return Conflict { requests, is_minimal: false } }
+      if allowance.work.has_run_out() { return Conflict { requests, is_minimal: false } }
       end = min(at + run, requests.size)
       others = requests[..at] + requests[end..]
-      outcome = trial(grade, others, edit patience, edit work_left)
+      outcome = trial(grade, others, edit allowance)
 
       // The requests that were kept so far are still needed if this one goes.
       prove if run == 1 and is_decided { are_needed(grade, others, at) } by {
@@ -99,21 +99,13 @@ proof fn still_needed(grade: Grade, requests: [Request], at: Int) {
   claim are_needed(grade, requests.without(at), at)
 }
 
-// One hard trial may only use a part of the patience, so that there's some left for the others.
-fn trial(
-  grade: Grade,
-  requests: [Request],
-  edit patience: Patience,
-  edit work_left: Int,
-) -> Outcome {
+fn trial(grade: Grade, requests: [Request], edit allowance: Allowance) -> Outcome {
   claim if result is :impossible { not is_possible(grade, requests) }
   claim if result is :found(_) { is_possible(grade, requests) }
 
-  share = patience.left / 8
-  var own = Patience { left: share }
-  outcome = search.find_classes(grade, requests, edit own)
-  patience.left -= share - own.left
-  work_left -= own.work_done
+  var share = allowance.for_trial()
+  outcome = search.find_classes(grade, requests, edit share)
+  allowance.charge(share)
   if outcome is :found(class_of) and not is_solution(grade, requests, class_of) {
     panic("the search keeps every rule")
   }

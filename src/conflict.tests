@@ -4,8 +4,8 @@ import ./samples {
   with_class_requests,
 }
 
-fn conflict_in(grade: Grade, left: Int = 10_000_000, work: Int = 2_000_000_000) -> Conflict {
-  find_conflict(grade, Patience { left }, work)
+fn conflict_in(grade: Grade, patience: Int = 10_000_000, work: Int = 2_000_000_000) -> Conflict {
+  find_conflict(grade, Allowance(patience, work))
 }
 
 fn has_placement(grade: Grade, requests: [Request]) -> Bool {
@@ -51,13 +51,13 @@ test "a knot of five is narrowed down even if the whole grade used up the patien
     requests.push_unique(apart(first, second))
   }
 
-  conflict = conflict_in(plain_grade(35, [35, 35, 35, 35], requests), left: 2000)
+  conflict = conflict_in(plain_grade(35, [35, 35, 35, 35], requests), patience: 2000)
   expect conflict == Conflict { requests: all_apart(30, 35), is_minimal: true }
 }
 
 test "with no patience the conflict is still real, but isn't called minimal" {
   grade = plain_grade(7, [2, 3, 4, 5], all_apart(0, 5) + [apart(5, 6)])
-  conflict = conflict_in(grade, left: 0)
+  conflict = conflict_in(grade, patience: 0)
   expect not conflict.is_minimal
   expect not has_placement(grade, conflict.requests)
 }

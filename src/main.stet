@@ -2,12 +2,13 @@
 import cli
 import io
 import system
+import ./budget { Budget }
 import ./classes
 import ./conflict { is_conflict_in }
 import ./grade { Child, Class, Earlier, Grade }
 import ./mistakes { Mistake, Mistakes }
 import ./placement { Placement, is_possible, is_possible_without_moves }
-import ./planner { Budget }
+import ./planner
 import ./report
 import ./roster
 import ./saved_lists

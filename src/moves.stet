@@ -4,24 +4,24 @@
 // Each group starts at home, in its earlier class, if it can. The search settles one group at a
 // time, which is either one with no home or one that's in a clash, and so never looks at most of
 // the grade. It gives up a line once that can't beat the best so far (branch and bound).
+import ./budget { Meter }
 import ./grade { Grade }
 import ./groups { Groups }
-import ./search { Patience }
 
 // If the patience runs out, these are the best lists so far, and there may be none.
-pub fn fewest(grade: Grade, patience: Patience) -> List<Size>? {
+pub fn fewest(grade: Grade, patience: Meter) -> List<Size>? {
   var finder = Finder(grade, patience)
   if finder.groups.has_contradiction() { return none }
   finder.explore()
-  if finder.patience.left > 0 { return finder.best }
+  if not finder.patience.has_run_out() { return finder.best }
 
   // That may have spent all its patience below one bad choice, so start again, and allow one more
   // move each time.
-  finder.patience = copy patience
+  finder.patience.renew()
   for allowed in finder.bound..finder.to_beat {
     finder.to_beat = allowed + 1
     finder.explore()
-    if finder.to_beat <= allowed or finder.patience.left <= 0 { break }
+    if finder.to_beat <= allowed or finder.patience.has_run_out() { break }
   }
 
   finder.best
@@ -39,7 +39,7 @@ type Finder {
   bound: Int = 0,
   best: List<Size>? = none,
   to_beat: Int,
-  patience: Patience,
+  patience: Meter,
 }
 
 data Room {
@@ -56,7 +56,7 @@ data Pressure {
   crowding: Size? = none,  // The easiest one to move, if the class is over its limit.
 }
 
-fn Finder.new(grade: Grade, patience: Patience) -> Finder {
+fn Finder.new(grade: Grade, patience: Meter) -> Finder {
   groups = Groups(grade.children.size, grade.classes.size, grade.requests)
   var costs = List<List<Int>>(), home = List<Size?>(), homeless = List<Size>()
   var rooms = grade.classes.map(class => Room { residents: [], seats: class.limit })
@@ -88,7 +88,7 @@ fn Finder.new(grade: Grade, patience: Patience) -> Finder {
     settled: List.filled(groups.count(), none),
     rooms,
     to_beat: grade.children.size + 1,
-    patience: copy patience,
+    patience,
   }
 
   for class in 0..grade.classes.size { finder.review(class) }
@@ -104,7 +104,7 @@ fn Finder.explore(edit self) {
   }
 
   for (bound, _, class) in @options(group) {
-    if bound >= @to_beat or @patience.left <= 0 { return }
+    if bound >= @to_beat or @patience.has_run_out() { return }
     @settle(group, class)
     @explore()
     @unsettle(group, class)
@@ -115,7 +115,7 @@ fn Finder.explore(edit self) {
 // with no requests come last, since they can take any seats that are left.
 fn Finder.next_group(edit self) -> Size? {
   waiting = @homeless.filter(group => @settled[group] is none)
-  @patience.left -= waiting.size
+  @patience.spend(waiting.size)
   hardest = waiting.filter(group => @groups.is_bound(group)).min_by(group => @free_classes(group))
   if hardest is some(group) and @free_classes(group) <= 1 { return group }
   @rooms.filter_map(room => room.pressure.clashing).first()
@@ -175,7 +175,7 @@ fn Finder.review(edit self, class: Size) {
   pressure = @pressure_on(class)
   @bound += pressure.moves - @rooms[class].pressure.moves
   @rooms[class].pressure = pressure
-  @patience.left -= 1 + @rooms[class].residents.size
+  @patience.spend(1 + @rooms[class].residents.size)
 }
 
 fn Finder.pressure_on(self, class: Size) -> Pressure {

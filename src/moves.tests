@@ -7,8 +7,8 @@ import ./samples {
 import ./grade { Request }
 
 // The lists that are found also have to keep the rules.
-fn fewest_moves(grade: Grade, left: Int = 100_000_000) -> Int? {
-  class_of = try fewest(grade, Patience { left })
+fn fewest_moves(grade: Grade, patience: Int = 100_000_000) -> Int? {
+  class_of = try fewest(grade, Meter(patience))
   (Placement.checked(grade, class_of) else panic("{class_of} breaks a rule")).moved().size
 }
 
@@ -61,9 +61,9 @@ test "a few moves are found among many separations and newcomers" {
   earlier.swap(0, 1)
   earlier.swap(2, 3)
   grade = revising(plain_grade(100, [25, 25, 25, 25], requests), earlier)
-  expect fewest_moves(grade, left: 2_000_000) is some(count) and count <= 4
+  expect fewest_moves(grade, patience: 2_000_000) is some(count) and count <= 4
 }
 
 test "with no patience there are no lists" {
-  expect fewest_moves(revising(plain_grade(2, [1, 1]), [0, 0]), left: 0) is none
+  expect fewest_moves(revising(plain_grade(2, [1, 1]), [0, 0]), patience: 0) is none
 }

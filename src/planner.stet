@@ -1,5 +1,6 @@
 // Takes a grade to its class lists, or to the reason that it has none.
 import ./board { Board }
+import ./budget { Budget, Meter }
 import ./chains
 import ./conflict { Conflict }
 import ./exhaustive
@@ -8,7 +9,7 @@ import ./moves
 import ./placement {
   Placement, is_possible, is_possible_without_moves, meets, moves_nobody, needs_a_seat_each,
 }
-import ./search { Outcome, Patience }
+import ./search { Outcome }
 import ./shortage { Shortage }
 import ./trades
 
@@ -19,29 +20,6 @@ pub type Plan =
   | conflicting(Conflict)
   | undecided
   | unsure_of_moves  // There are lists, but it isn't known whether any of them move nobody.
-
-// How long to work for. The default patience is a few seconds' worth.
-pub data Budget {
-  patience: Int = 100_000_000,
-  trades_per_child: Int = 4000,
-  placements: Int = 1_000_000,  // A grade with no more placements than this has them all tried.
-  conflict_work_per_child: Int = 40_000_000,
-}
-
-pub fn Budget.times(self, effort: Int) -> Budget {
-  Budget {
-    patience: @patience * effort,
-    trades_per_child: @trades_per_child * effort,
-    placements: @placements * effort,
-    conflict_work_per_child: @conflict_work_per_child * effort,
-  }
-}
-
-// The work of finding a conflict and narrowing it. It's two or three seconds' worth for a grade of
-// up to 100, and under a minute's for one of 2,000, which keeps within the times in README.md.
-fn Budget.conflict_work(self, grade: Grade) -> Int {
-  @conflict_work_per_child * max(grade.children.size, 100)
-}
 
 // With no more children than this, a shortage is shown as a conflict, which names them.
 const max_named_children = 10
@@ -74,11 +52,11 @@ pub fn plan(grade: Grade, budget: Budget, seed: Int) -> Plan {
     return :short_of_seats(found)
   }
 
-  patience = Patience { left: budget.patience }
   var must_move = false, is_unsure_of_moves = false
   if grade.earlier is some(earlier) {
     held = holding(grade, earlier.class_of)
-    match search_within(held, patience).0 {
+    var for_held = budget.allowance(held)
+    match search.find_classes(held, held.requests, edit for_held) {
       :found(class_of) => return :placed(place_newcomers(grade, held, class_of, budget, seed))
       :impossible => must_move = true
       :undecided => is_unsure_of_moves = true
@@ -87,38 +65,30 @@ pub fn plan(grade: Grade, budget: Budget, seed: Int) -> Plan {
 
   // Looking for the fewest moves would use up its patience on a grade that has no lists at all. But
   // a short look usually finds some, and is quicker than a search of the whole grade.
-  nearby = if must_move { moves.fewest(grade, Patience { left: patience.left / 16 }) } else { none }
-  (outcome, work_done) = match nearby {
-    some(class_of) => (Outcome.found(class_of), 0)
-    none => search_within(grade, patience)
+  nearby = if must_move { moves.fewest(grade, budget.short_look()) } else { none }
+  var allowance = budget.allowance(grade)
+  outcome = match nearby {
+    some(class_of) => Outcome.found(class_of)
+    none => search.find_classes(grade, grade.requests, edit allowance)
   }
 
-  if must_move and outcome is not :impossible and moves.fewest(grade, patience) is some(class_of) {
+  if must_move
+      and outcome is not :impossible
+      and moves.fewest(grade, Meter(budget.patience)) is some(class_of) {
     return :placed(revise(grade, class_of, budget, seed))
   }
 
-  var work = budget.conflict_work(grade)
+  var afresh = budget.allowance(grade)
   match outcome {
     :found(_) if is_unsure_of_moves => :unsure_of_moves
     :found(class_of) if grade.earlier is not none => :placed(revise(grade, class_of, budget, seed))
     :found(class_of) => :placed(improve(grade, class_of, budget, seed))
-    // However hard that was to show, there's some work left for a conflict that's easy to see.
-    :impossible =>
-      :conflicting(conflict.find_conflict(grade, patience, max(work - work_done, work / 8)))
-    :undecided => match conflict.find_around_one_child(grade, patience, edit work) {
+    :impossible => :conflicting(conflict.find_conflict(grade, allowance.for_conflict()))
+    :undecided => match conflict.find_around_one_child(grade, edit afresh) {
       some(found) => :conflicting(found)
       none => :undecided
     }
   }
-}
-
-// The search's outcome, and the work that it took.
-fn search_within(grade: Grade, patience: Patience) -> (Outcome, Int) {
-  claim if result.0 is :impossible { not is_possible(grade, grade.requests) }
-
-  var own = copy patience
-  outcome = search.find_classes(grade, grade.requests, edit own)
-  (outcome, own.work_done)
 }
 
 fn improve(grade: Grade, class_of: [Size], budget: Budget, seed: Int) -> Placement {

@@ -4,6 +4,7 @@
 // This is graph coloring and bin packing at once, so it can take exponential time. It's a
 // backtracking search that places the group with the fewest choices first, and remembers its dead
 // ends. From time to time it starts again, from the groups that have given it the most trouble.
+import ./budget { Allowance }
 import ./grade { Grade, Request }
 import ./groups { Groups }
 import ./placement { is_possible, meets, needs_a_seat_each, seats_everyone }
@@ -16,20 +17,13 @@ part search_proof
 
 pub type Outcome = found(class_of: List<Size>) | impossible | undecided
 
-// How much backtracking is left. It's counted in work and not in time, so that every machine gives
-// the same answer. Going forward is free, so a grade is never given up on just for being large.
-pub data Patience {
-  left: Int,
-  // All the work that searches have done, forward too, for a caller that makes many of them.
-  work_done: Int = 0,
-}
-
-pub fn find_classes(grade: Grade, requests: [Request], edit patience: Patience) -> Outcome {
+// It's undecided if the patience runs out. It spends work too, but leaves that limit to its caller.
+pub fn find_classes(grade: Grade, requests: [Request], edit allowance: Allowance) -> Outcome {
   claim if result is :impossible { not is_possible(grade, requests) }
 
   child_count = grade.children.size
   groups = Groups(child_count, grade.classes.size, requests)
-  patience.work_done += work_to_start(groups, grade.classes.size, requests.size)
+  allowance.work.spend(work_to_start(groups, grade.classes.size, requests.size))
   seats = grade.classes.map(class => min(class.limit, child_count))
   if seats.sum() < child_count {
     proof needs_a_seat_each(grade, requests, seats)
@@ -38,7 +32,7 @@ pub fn find_classes(grade: Grade, requests: [Request], edit patience: Patience) 
 
   if groups.has_contradiction() { return :impossible }
 
-  var search = Search(groups, seats), allowance = 100
+  var search = Search(groups, seats), max_setbacks = 100
   spec empty = search.state()
   prove every class_of: List<Size> {
     if seats_everyone(grade, class_of) and meets(requests, class_of) { empty.is_open() }
@@ -53,15 +47,15 @@ pub fn find_classes(grade: Grade, requests: [Request], edit patience: Patience) 
     // An attempt that gives up takes every group back, so the next one has the whole problem.
     invariant identical(search.state(), start)
 
-    match search.attempt(allowance, edit patience) {
-      :undecided if patience.left > 0 => allowance *= 2
+    match search.attempt(max_setbacks, edit allowance) {
+      :undecided if not allowance.patience.has_run_out() => max_setbacks *= 2
       outcome => return outcome
     }
   }
 }
 
 // The weights here and in `work_for_step` were measured, so that a unit of work takes about as long
-// whatever the requests are. There are about two to a nanosecond.
+// whatever the requests are.
 fn work_to_start(groups: Groups, class_count: Size, request_count: Size) -> Int {
   ruled_out = groups.ruled_out.sum(classes => classes.size)
   (groups.group_of.size + request_count + ruled_out) * (2 * class_count + 60)
@@ -144,8 +138,8 @@ fn Search.classes_that_fit(self, group: Size) -> List<Size> {
   List.filled_by(@room.size, class => Size(class)).filter(class => @fits(group, class))
 }
 
-// Searches from the start, and is undecided once it has gone back more than `allowance` times.
-fn Search.attempt(edit self, allowance: Int, edit patience: Patience) -> Outcome {
+// Searches from the start, and is undecided once it has gone back more than `max_setbacks` times.
+fn Search.attempt(edit self, max_setbacks: Int, edit allowance: Allowance) -> Outcome {
   claim if result is :impossible { not (old self).state().is_open() }
   claim if result is :undecided { identical(@state(), (old self).state()) }
 
@@ -157,7 +151,7 @@ fn Search.attempt(edit self, allowance: Int, edit patience: Patience) -> Outcome
     position = @position()
     if position.waiting.is_empty() { return :found(@seat_everyone()) }
 
-    patience.work_done += @work_for_step(position.waiting)
+    allowance.work.spend(@work_for_step(position.waiting))
     var step = @next_step(position)
     while step.untried.is_empty() {
       invariant is_path(start, steps, @state()) and @state().is_covered_by(step)
@@ -166,10 +160,10 @@ fn Search.attempt(edit self, allowance: Int, edit patience: Patience) -> Outcome
       @remember_dead_end()
       @remove(step.group)
       setbacks += 1
-      patience.left -= @position_size()
+      allowance.patience.spend(@position_size())
     }
 
-    if setbacks > allowance or (setbacks > 0 and patience.left <= 0) {
+    if setbacks > max_setbacks or (setbacks > 0 and allowance.patience.has_run_out()) {
       while steps.pop() is some(taken) {
         invariant is_path(start, steps, @state())
 

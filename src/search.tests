@@ -9,9 +9,9 @@ import ./samples {
 type Verdict = possible | impossible | undecided
 
 // A placement that's found also has to keep the rules.
-fn verdict(grade: Grade, left: Int = 1_000_000) -> Verdict {
-  var patience = Patience { left }
-  match find_classes(grade, grade.requests, edit patience) {
+fn verdict(grade: Grade, patience: Int = 1_000_000) -> Verdict {
+  var allowance = Allowance(patience, work: 0)
+  match find_classes(grade, grade.requests, edit allowance) {
     :found(class_of) => {
       _ = Placement.checked(grade, class_of) else panic("{class_of} breaks a rule")
       :possible
@@ -110,7 +110,7 @@ test "a small knot is found behind a large, easy tangle" {
 
 test "running out of patience isn't called impossible" {
   knot = plain_grade(5, [2, 3, 4, 5], all_apart(0, 5))
-  expect verdict(knot, left: 1) == :undecided
+  expect verdict(knot, patience: 1) == :undecided
   expect verdict(knot) == :impossible
 }
 
@@ -125,6 +125,6 @@ test "more children than seats in the classes that they ask for" {
 
 test "children who have just one class take no patience" {
   requests = all_apart(0, 4) + List.filled_by(400, at => place_in(4 + at, [at % 4]))
-  expect verdict(plain_grade(404, [101, 101, 101, 101], requests), left: 0) == :possible
-  expect verdict(plain_grade(404, [102, 102, 101, 99], requests), left: 0) == :impossible
+  expect verdict(plain_grade(404, [101, 101, 101, 101], requests), patience: 0) == :possible
+  expect verdict(plain_grade(404, [102, 102, 101, 99], requests), patience: 0) == :impossible
 }
