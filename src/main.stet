@@ -194,9 +194,9 @@ fn plan_and_print(grade: Grade, budget: Budget, seed: Int, save_to: Path?) -> Ex
   // conflict.
   claim if succeeds and result == :impossible {
     not is_possible(grade, grade.requests)
-      and ((any report.of_too_few_seats(_, seats) returned said {
+      and ((any report.of_grade_too_large(_, seats) returned said {
         seats == grade.classes.sum(class => class.limit)
-          and report.shows_too_few_seats(said, grade, seats)
+          and report.shows_grade_too_large(said, grade, seats)
           and io.printed() == as_printed(said)
       })
         or (any report.of_shortage(_, found) returned said {
@@ -230,8 +230,8 @@ fn plan_and_print(grade: Grade, budget: Budget, seed: Int, save_to: Path?) -> Ex
 
       return :placed
     }
-    :too_few_seats(seats) => (report.of_too_few_seats(grade, seats), Exit.impossible)
-    :short_of_seats(found) => (report.of_shortage(grade, found), Exit.impossible)
+    :grade_too_large(seats) => (report.of_grade_too_large(grade, seats), Exit.impossible)
+    :classes_oversubscribed(found) => (report.of_shortage(grade, found), Exit.impossible)
     :conflicting(conflict) => (report.of_conflict(grade, conflict), Exit.impossible)
     :undecided => {
       complain("gave up before finding lists or a conflict; try --effort 10, or fewer requests")

@@ -4,19 +4,19 @@ import ./budget { Budget, Meter }
 import ./chains
 import ./conflict { Conflict }
 import ./exhaustive
-import ./grade { ClassRequest, Grade, Request }
+import ./grade { ClassRequest, Earlier, Grade }
 import ./moves
 import ./placement {
   Placement, is_possible, is_possible_without_moves, meets, moves_nobody, needs_a_seat_each,
 }
-import ./search { Outcome }
+import ./search
 import ./shortage { Shortage }
 import ./trades
 
 pub type Plan =
   | placed(Placement)
-  | too_few_seats(Int)
-  | short_of_seats(Shortage)
+  | grade_too_large(seats: Int)       // All the classes together can't hold the children.
+  | classes_oversubscribed(Shortage)  // They could, but class requests overfill some of them.
   | conflicting(Conflict)
   | undecided
   | unsure_of_moves  // There are lists, but it isn't known whether any of them move nobody.
@@ -30,11 +30,11 @@ pub fn plan(grade: Grade, budget: Budget, seed: Int) -> Plan {
     moves_nobody(grade, placement.class_of)
   }
 
-  claim if result is :too_few_seats(count) {
+  claim if result is :grade_too_large(count) {
     count == grade.classes.sum(class => class.limit) and not is_possible(grade, grade.requests)
   }
 
-  claim if result is :short_of_seats(found) {
+  claim if result is :classes_oversubscribed(found) {
     not is_possible(grade, grade.requests) and shortage.is_shortage_in(grade, found)
   }
 
@@ -45,50 +45,84 @@ pub fn plan(grade: Grade, budget: Budget, seed: Int) -> Plan {
   seats = grade.classes.sum(class => i128(class.limit))
   if seats < grade.children.size {
     proof needs_a_seat_each(grade, grade.requests, grade.classes.map(class => class.limit))
-    return :too_few_seats(Int(seats))
+    return :grade_too_large(Int(seats))
   }
 
   if shortage.find(grade) is some(found) and found.children > max_named_children {
-    return :short_of_seats(found)
+    return :classes_oversubscribed(found)
   }
 
-  var must_move = false, is_unsure_of_moves = false
-  if grade.earlier is some(earlier) {
-    held = holding(grade, earlier.class_of)
-    var for_held = budget.allowance(held)
-    match search.find_classes(held, held.requests, edit for_held) {
-      :found(class_of) => return :placed(place_newcomers(grade, held, class_of, budget, seed))
-      :impossible => must_move = true
-      :undecided => is_unsure_of_moves = true
-    }
+  match grade.earlier {
+    none => plan_new_lists(grade, budget, seed)
+    some(earlier) => plan_revision(grade, earlier, budget, seed)
   }
+}
 
-  // Looking for the fewest moves would use up its patience on a grade that has no lists at all. But
-  // a short look usually finds some, and is quicker than a search of the whole grade.
-  nearby = if must_move { moves.fewest(grade, budget.short_look()) } else { none }
-  var allowance = budget.allowance(grade)
-  outcome = match nearby {
-    some(class_of) => Outcome.found(class_of)
-    none => search.find_classes(grade, grade.requests, edit allowance)
-  }
-
-  if must_move
-      and outcome is not :impossible
-      and moves.fewest(grade, Meter(budget.patience)) is some(class_of) {
-    return :placed(revise(grade, class_of, budget, seed))
-  }
-
-  var afresh = budget.allowance(grade)
-  match outcome {
-    :found(_) if is_unsure_of_moves => :unsure_of_moves
-    :found(class_of) if grade.earlier is not none => :placed(revise(grade, class_of, budget, seed))
+fn plan_new_lists(grade: Grade, budget: Budget, seed: Int) -> Plan {
+  match search_or_explain(grade, budget) {
     :found(class_of) => :placed(improve(grade, class_of, budget, seed))
-    :impossible => :conflicting(conflict.find_conflict(grade, allowance.for_conflict()))
-    :undecided => match conflict.find_around_one_child(grade, edit afresh) {
-      some(found) => :conflicting(found)
-      none => :undecided
+    :conflicting(found) => :conflicting(found)
+    :undecided => :undecided
+  }
+}
+
+// First finds out whether everyone can stay where they were.
+fn plan_revision(grade: Grade, earlier: Earlier, budget: Budget, seed: Int) -> Plan {
+  held = holding(grade, earlier.class_of)
+  var allowance = budget.allowance(held)
+  match search.find_classes(held, held.requests, edit allowance) {
+    :found(class_of) => :placed(place_newcomers(grade, held, class_of, budget, seed))
+    :impossible => plan_moves(grade, budget, seed)
+    // Lists might now move somebody for nothing, so the only answer left to give is a conflict.
+    :undecided => match search_or_explain(grade, budget) {
+      :found(_) => :unsure_of_moves
+      :conflicting(found) => :conflicting(found)
+      :undecided => :undecided
     }
   }
+}
+
+// Revises lists in which somebody has to move.
+fn plan_moves(grade: Grade, budget: Budget, seed: Int) -> Plan {
+  // Looking for the fewest moves would use up its patience on a grade that has no lists at all, so
+  // any lists will do at first. A short look usually finds some sooner than the search would.
+  var any_lists = moves.fewest(grade, budget.short_look())
+  if any_lists is none {
+    var allowance = budget.allowance(grade)
+    match search.find_classes(grade, grade.requests, edit allowance) {
+      :found(class_of) => any_lists = class_of
+      :impossible => return :conflicting(conflict.find_conflict(grade, allowance.for_conflict()))
+      :undecided => {}
+    }
+  }
+
+  if (moves.fewest(grade, Meter(budget.patience)) else any_lists) is some(class_of) {
+    return :placed(improve_moves(grade, class_of, budget, seed))
+  }
+
+  if small_conflict(grade, budget) is some(found) { :conflicting(found) } else { :undecided }
+}
+
+type Finding = found(class_of: List<Size>) | conflicting(Conflict) | undecided
+
+// Finds any lists that keep the rules, whatever the earlier ones were, or else a conflict.
+fn search_or_explain(grade: Grade, budget: Budget) -> Finding {
+  var allowance = budget.allowance(grade)
+  match search.find_classes(grade, grade.requests, edit allowance) {
+    :found(class_of) => :found(class_of)
+    :impossible => :conflicting(conflict.find_conflict(grade, allowance.for_conflict()))
+    :undecided => if small_conflict(grade, budget) is some(found) {
+      :conflicting(found)
+    } else {
+      :undecided
+    }
+  }
+}
+
+// The last thing to try, when the whole grade is too hard to decide.
+fn small_conflict(grade: Grade, budget: Budget) -> Conflict? {
+  var allowance = budget.allowance(grade)
+  conflict.find_around_one_child(grade, edit allowance)
 }
 
 fn improve(grade: Grade, class_of: [Size], budget: Budget, seed: Int) -> Placement {
@@ -101,7 +135,7 @@ fn improve(grade: Grade, class_of: [Size], budget: Budget, seed: Int) -> Placeme
 
 // Improves lists in which somebody has to move. The chains decide who does, and then the newcomers
 // are placed around them.
-fn revise(grade: Grade, class_of: [Size], budget: Budget, seed: Int) -> Placement {
+fn improve_moves(grade: Grade, class_of: [Size], budget: Budget, seed: Int) -> Placement {
   claim result.grade == grade
 
   start = Placement.checked(grade, class_of) else panic("the search keeps every rule")

@@ -260,8 +260,8 @@ fn class_name(placement: Placement, child: Size) -> Str {
   placement.grade.classes[placement.class_of[child]].name
 }
 
-pub fn of_too_few_seats(grade: Grade, seats: Int) -> List<Text> {
-  claim shows_too_few_seats(result, grade, seats)
+pub fn of_grade_too_large(grade: Grade, seats: Int) -> List<Text> {
+  claim shows_grade_too_large(result, grade, seats)
 
   [
     "No lists are possible. There are {grade.children.size} children, but the classes can only hold {seats}.",
@@ -269,7 +269,7 @@ pub fn of_too_few_seats(grade: Grade, seats: Int) -> List<Text> {
   ]
 }
 
-pub spec fn shows_too_few_seats(lines: [Text], grade: Grade, seats: Int) -> Bool {
+pub spec fn shows_grade_too_large(lines: [Text], grade: Grade, seats: Int) -> Bool {
   lines.size == 2
     and lines[0]
       == "No lists are possible. There are {grade.children.size} children, but the classes can only hold {seats}."
