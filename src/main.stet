@@ -7,11 +7,13 @@ import ./classes
 import ./conflict { is_conflict_in }
 import ./grade { Child, Class, Earlier, Grade }
 import ./mistakes { Mistake, Mistakes }
-import ./placement { Placement, is_possible, is_possible_without_moves }
+import ./output { ReportLost, as_printed, print_lines }
+import ./placement { is_possible, is_possible_without_moves }
 import ./planner
 import ./report
 import ./roster
 import ./saved_lists
+import ./saving { save_and_print }
 import ./shortage { is_shortage_in }
 
 // Divides a grade into balanced classes. FILE is a CSV with a row for each child, and each CLASS is
@@ -46,10 +48,7 @@ table Exit    | code: u8 {
   pipe_closed | 141
 }
 
-// The file that's to be saved over holds something else, or can't be seen not to.
-data NotLists { message: Text }
 data BadLists { file: Text, mistakes: List<Mistake> }
-data ReportLost { cause: io.Error }
 
 fn main() -> u8 {
   // Only the report and --help go to standard output, and the report is on the grade that was read.
@@ -87,11 +86,11 @@ fn main() -> u8 {
 
   budget = Budget {}.times(options.effort)
   exit = {
-    check_saves_elsewhere(options, grade)
+    if options.save is some(file) { saving.check_target(file.path(), options.file.path(), grade) }
     plan_and_print(grade, budget, options.seed, options.save?.path())
   } catch e {
     return match e {
-      NotLists(refusal) => {
+      saving.Refusal(refusal) => {
         complain(refusal.message)
         Exit.bad_input.code
       }
@@ -218,7 +217,6 @@ fn plan_and_print(grade: Grade, budget: Budget, seed: Int, save_to: Path?) -> Ex
     any report.of_placement(shown) returned _ { shown == saved }
   }
 
-  if save_to is some(path) { check_replaceable(path) }
   (lines, exit) = match planner.plan(grade, budget, seed) {
     :placed(placement) => {
       lines = report.of_placement(placement).lines()
@@ -248,61 +246,5 @@ fn plan_and_print(grade: Grade, budget: Budget, seed: Int, save_to: Path?) -> Ex
   print_lines(lines)
   exit
 }
-
-// The new file only takes the old one's place once the report is out, so that no move is saved
-// without having been named. A file that can't even be begun fails before there's a report.
-fn save_and_print(placement: Placement, path: Path, lines: [Text]) {
-  claim if succeeds { io.printed() == as_printed(lines) }
-  claim never uses files except [files.read, io.save_with]
-  claim before io.save_with(saved, _, _) {
-    last check_replaceable(checked) returned _ and identical(checked, saved)
-  }
-
-  check_replaceable(path)  // The planning took a while, and so may the printing.
-  io.save_with(path, add => {
-    add(saved_lists.as_csv(placement))
-    print_lines(lines)
-    check_replaceable(path)
-  })
-}
-
-// A grade whose one other column is "class" would pass for saved lists.
-fn check_saves_elsewhere(options: Options, grade: Grade) {
-  path = options.save?.path() else return
-  if not grade.spread_columns.is_empty() and io.is_same_file(options.file.path(), path) {
-    fail NotLists { message: "{path.display()} is the grade's own file; give --save another name" }
-  }
-}
-
-fn check_replaceable(path: Path) {
-  claim if succeeds {
-    (any io.stat(seen) returned none { identical(seen, path) })
-      or any io.read(seen, _) returned contents {
-        any saved_lists.holds_only_lists(judged) returned true {
-          identical(seen, path) and judged == contents
-        }
-      }
-  }
-
-  stat = io.stat(path) else return
-  is_lists = stat.kind == :file and saved_lists.holds_only_lists(io.read(path) catch e {
-    fail NotLists { message: "{e.unquoted()}; --save only replaces a file that it can read" }
-  })
-
-  if not is_lists {
-    advice = "--save only replaces a file with just the headings name and class"
-    fail NotLists { message: "{path.display()} holds something other than saved lists; {advice}" }
-  }
-}
-
-fn print_lines(lines: [Text]) {
-  claim if succeeds { io.printed() == as_printed(lines) }
-
-  // Unlike with_stdout, this returns from a closed pipe, so a save that's under way can tidy up.
-  output = lines.flat_map(line => copy "{line}\n".bytes)
-  io.write_stdout(output) catch cause { fail ReportLost { cause } }
-}
-
-spec fn as_printed(lines: [Text]) -> [u8] { lines.flat_map(line => "{line}\n".bytes) }
 
 fn complain(message: Str) { Log.line("classlists: {system.unquoted_line(message)}") }
