@@ -6,7 +6,6 @@ import ./budget { Budget }
 import ./classes
 import ./conflict { is_conflict_in }
 import ./grade { Child, Class, Earlier, Grade }
-import ./mistakes { Mistake, Mistakes }
 import ./output { ReportLost, as_printed, print_lines }
 import ./placement { is_possible, is_possible_without_moves }
 import ./planner
@@ -48,7 +47,8 @@ table Exit    | code: u8 {
   pipe_closed | 141
 }
 
-data BadLists { file: Text, mistakes: List<Mistake> }
+// What's wrong with the classes or the files, in the words that the user is shown.
+data BadInput { messages: List<Text> }
 
 fn main() -> u8 {
   // Only the report and --help go to standard output, and the report is on the grade that was read.
@@ -66,47 +66,17 @@ fn main() -> u8 {
   }
 
   options = cli.read<Options>("classlists") catch e { return cli.report(e) }
-  grade = read_grade(options) catch e {
-    match e {
-      classes.BadClass(bad) => complain(bad.message)
-      io.Error(error) if error.reason is :not_utf8 => {
-        complain("{error.unquoted()}; save it from your spreadsheet as \"CSV UTF-8\"")
-      }
-      io.Error(error) => complain("{error.unquoted()}")
-      Mistakes(mistakes) => for mistake in mistakes.all {
-        complain("row {mistake.row}: {mistake.message}")
-      }
-      BadLists(bad) => for mistake in bad.mistakes {
-        complain("{bad.file}: row {mistake.row}: {mistake.message}")
-      }
-    }
-
-    return Exit.bad_input.code
-  }
-
+  grade = read_grade(options) catch bad { return refuse(bad.messages).code }
   budget = Budget {}.times(options.effort)
+  save_to = options.save?.path()
   exit = {
-    if options.save is some(file) { saving.check_target(file.path(), options.file.path(), grade) }
-    plan_and_print(grade, budget, options.seed, options.save?.path())
+    if save_to is some(path) { saving.check_target(path, options.file.path(), grade) }
+    plan_and_print(grade, budget, options.seed, save_to)
   } catch e {
     return match e {
-      saving.Refusal(refusal) => {
-        complain(refusal.message)
-        Exit.bad_input.code
-      }
-      ReportLost(lost) => {
-        is_closed = lost.cause.reason is :closed
-        if not is_closed {
-          complain("the report is incomplete: {lost.cause.unquoted()}")
-        }
-
-        if options.save is not none { complain("the lists weren't saved, as the report was lost") }
-        if is_closed { Exit.pipe_closed.code } else { Exit.output_lost.code }
-      }
-      io.Error(error) => {
-        complain("the lists weren't saved: {error.unquoted()}")
-        Exit.output_lost.code
-      }
+      saving.Refusal(refusal) => refuse([refusal.message]).code
+      ReportLost(lost) => explain_lost_report(lost.cause, was_saving: save_to is not none).code
+      io.Error(error) => explain_failed_save(error).code
     }
   }
 
@@ -116,14 +86,14 @@ fn main() -> u8 {
 fn read_grade(options: Options) -> Grade {
   claim if succeeds {
     any io.read_text(path, _) returned text {
-      any roster.read(given, known, named) returned sheet {
+      any roster.read(given, known, named) returned listed {
         identical(path, options.file.path())
           and given == text
           and known == result.classes
           and named == options.spread
-          and result.children == sheet.children
-          and result.requests == sheet.requests
-          and result.spread_columns == sheet.spread_columns
+          and result.children == listed.children
+          and result.requests == listed.requests
+          and result.spread_columns == listed.spread_columns
       }
     }
   }
@@ -142,19 +112,23 @@ fn read_grade(options: Options) -> Grade {
     }
   }
 
-  next_year = classes.read(options.classes)
-  sheet = roster.read(io.read_text(options.file.path()), next_year, options.spread)
+  next_year = classes.read(options.classes) catch bad { fail BadInput { messages: [bad.message] } }
+  contents = read_text(options.file.path())
+  listed = roster.read(contents, next_year, options.spread) catch mistakes {
+    fail BadInput { messages: mistakes.lines() }
+  }
+
   earlier: Earlier? = if options.from is some(file) {
-    read_earlier(file.path(), sheet.children, next_year)
+    read_earlier(file.path(), listed.children, next_year)
   } else {
     none
   }
 
   Grade {
-    children: sheet.children,
-    requests: sheet.requests,
+    children: listed.children,
+    requests: listed.requests,
     classes: next_year,
-    spread_columns: sheet.spread_columns,
+    spread_columns: listed.spread_columns,
     earlier,
   }
 }
@@ -172,9 +146,21 @@ fn read_earlier(path: Path, children: [Child], next_year: [Class]) -> Earlier {
     }
   }
 
-  text = io.read_text(path)
-  saved_lists.read(text, children, next_year) catch e {
-    fail BadLists { file: path.display(), mistakes: e.all }
+  text = read_text(path)
+  saved_lists.read(text, children, next_year) catch mistakes {
+    fail BadInput { messages: mistakes.lines().map(line => "{path.display()}: {line}") }
+  }
+}
+
+fn read_text(path: Path) -> Text {
+  io.read_text(path) catch e {
+    advice = if e.reason is :not_utf8 {
+      "; save it from your spreadsheet as \"CSV UTF-8\""
+    } else {
+      ""
+    }
+
+    fail BadInput { messages: ["{e.unquoted()}{advice}"] }
   }
 }
 
@@ -245,6 +231,24 @@ fn plan_and_print(grade: Grade, budget: Budget, seed: Int, save_to: Path?) -> Ex
 
   print_lines(lines)
   exit
+}
+
+fn refuse(messages: [Text]) -> Exit {
+  for message in messages { complain(message) }
+  :bad_input
+}
+
+// A closed pipe, as after `| head`, is only mentioned if it cost the save.
+fn explain_lost_report(cause: io.Error, was_saving: Bool) -> Exit {
+  is_closed = cause.reason is :closed
+  if not is_closed { complain("the report is incomplete: {cause.unquoted()}") }
+  if was_saving { complain("the lists weren't saved, as the report was lost") }
+  if is_closed { :pipe_closed } else { :output_lost }
+}
+
+fn explain_failed_save(cause: io.Error) -> Exit {
+  complain("the lists weren't saved: {cause.unquoted()}")
+  :output_lost
 }
 
 fn complain(message: Str) { Log.line("classlists: {system.unquoted_line(message)}") }

@@ -5,6 +5,10 @@
 pub data Mistake { row: Int, message: Text }
 pub data Mistakes { all: List<Mistake> }
 
+pub fn Mistakes.lines(self) -> List<Text> {
+  @all.map(mistake => "row {mistake.row}: {mistake.message}")
+}
+
 pub fn one_mistake(row: Int, message: Str) -> Mistakes {
   Mistakes { all: [Mistake { row, message }] }
 }

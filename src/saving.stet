@@ -11,8 +11,8 @@ pub data Refusal { message: Text }
 
 // Refuses a target that mustn't be replaced, before any time is spent on planning.
 pub fn check_target(path: Path, grade_file: Path, grade: Grade) {
-  // The grade's own file is always refused, and this only picks the refusal. With no column to
-  // spread it can't have a "class" heading, so it's refused below, for not being saved lists.
+  // The grade's own file is refused either way, and this condition only picks the refusal. With no
+  // spread column it has no "class" heading, so check_replaceable refuses it as something else.
   may_pass_for_lists = not grade.spread_columns.is_empty()
   if may_pass_for_lists and io.is_same_file(grade_file, path) {
     fail Refusal { message: "{path.display()} is the grade's own file; give --save another name" }
