@@ -31,9 +31,9 @@ fn Tally.new(count: Int, share: Share) -> Tally {
 fn Tally.imbalance(self) -> Int { (100 * @count - @share).pow(2) }
 fn Tally.outside(self) -> Int { @range.outside(@count) }
 
-data Room { size: Tally, limit: Int, categories: List<Tally> }
+data ClassTallies { size: Tally, limit: Int, categories: List<Tally> }
 
-fn Room.over_limit(self) -> Int { max(@size.count - @limit, 0) }
+fn ClassTallies.over_limit(self) -> Int { max(@size.count - @limit, 0) }
 
 data Card {
   class: Size,
@@ -55,7 +55,7 @@ pub type Board {
   pub readonly score: Score,
   spots: List<Spot>,  // For each group.
   cards: List<Card>,
-  rooms: List<Room>,
+  classes: List<ClassTallies>,
   // Children over a limit, pairs of rival groups that share a class, and groups in a class that's
   // ruled out for them.
   breaches: Int,
@@ -68,7 +68,7 @@ pub type Board {
 pub fn Board.new(grade: Grade, class_of: [Size]) -> Board {
   categories = mix.categories(grade)
   cards = cards_for(grade.children, categories, class_of)
-  rooms = rooms_for(grade, categories, class_of)
+  classes = tallies_for(grade, categories, class_of)
   var moved = 0
   for child, class in class_of {
     moved += Int(grade.earlier_class(child) is some(earlier) and earlier != class)
@@ -76,28 +76,29 @@ pub fn Board.new(grade: Grade, class_of: [Size]) -> Board {
 
   score = Score {
     moved,
-    lopsided: rooms.sum(room => room.size.outside()),
-    out_of_range: rooms.sum(room => room.categories.sum(tally => tally.outside())),
+    lopsided: classes.sum(tallies => tallies.size.outside()),
+    out_of_range: classes.sum(tallies => tallies.categories.sum(tally => tally.outside())),
     without_friend: cards.count(card => card.lacks_friend()),
-    imbalance: rooms.sum(
-      room => size_weight * room.size.imbalance() + room.categories.sum(tally => tally.imbalance())
+    imbalance: classes.sum(
+      tallies => size_weight * tallies.size.imbalance()
+        + tallies.categories.sum(tally => tally.imbalance())
     ),
   }
 
-  groups = Groups(cards.size, rooms.size, grade.requests)
-  var groups_in = List.filled(rooms.size, List<Size>()), spots = List<Spot>()
-  var breaches = rooms.sum(room => room.over_limit())
+  groups = Groups(cards.size, classes.size, grade.requests)
+  var groups_in = List.filled(classes.size, List<Size>()), spots = List<Spot>()
+  var breaches = classes.sum(tallies => tallies.over_limit())
   for group, members in groups.members {
     class = class_of[members[0]]
     breaches += groups.rivals[group].count(rival => rival < group and spots[rival].class == class)
     breaches += Int(not groups.allows(group, class))
     spots.push(Spot { class, at: groups_in[class].size })
-    if not groups.is_fixed(group, rooms.size) { groups_in[class].push(group) }
+    if not groups.is_fixed(group, classes.size) { groups_in[class].push(group) }
   }
 
   has_class_requests = grade.requests.any(request => request is :class(_))
   earlier = grade.earlier?.class_of
-  Board { groups, groups_in, score, spots, cards, rooms, breaches, has_class_requests, earlier }
+  Board { groups, groups_in, score, spots, cards, classes, breaches, has_class_requests, earlier }
 }
 
 fn cards_for(children: [Child], categories: [Category], class_of: [Size]) -> List<Card> {
@@ -117,10 +118,10 @@ fn cards_for(children: [Child], categories: [Category], class_of: [Size]) -> Lis
   cards
 }
 
-fn rooms_for(grade: Grade, categories: [Category], class_of: [Size]) -> List<Room> {
-  var rooms = List<Room>()
+fn tallies_for(grade: Grade, categories: [Category], class_of: [Size]) -> List<ClassTallies> {
+  var classes = List<ClassTallies>()
   for class, size in mix.even_sizes(grade) {
-    rooms.push(Room {
+    classes.push(ClassTallies {
       size: Tally(class_of.count(placed => placed == class), size),
       limit: grade.classes[class].limit,
       categories: categories.map(category => {
@@ -130,18 +131,18 @@ fn rooms_for(grade: Grade, categories: [Category], class_of: [Size]) -> List<Roo
     })
   }
 
-  rooms
+  classes
 }
 
 pub fn Board.keeps_rules(self) -> Bool { @breaches == 0 }
 
-pub fn Board.is_over_limit(self, class: Size) -> Bool { @rooms[class].over_limit() > 0 }
+pub fn Board.is_over_limit(self, class: Size) -> Bool { @classes[class].over_limit() > 0 }
 
 pub fn Board.class_of_child(self, child: Size) -> Size { @cards[child].class }
 
 pub fn Board.class_of_group(self, group: Size) -> Size { @spots[group].class }
 
-pub fn Board.can_move(self, group: Size) -> Bool { not @groups.is_fixed(group, @rooms.size) }
+pub fn Board.can_move(self, group: Size) -> Bool { not @groups.is_fixed(group, @classes.size) }
 
 pub fn Board.can_move_between(self, group: Size, first: Size, second: Size) -> Bool {
   not @has_class_requests or (@groups.allows(group, first) and @groups.allows(group, second))
@@ -192,47 +193,47 @@ pub fn Board.move(edit self, group: Size, class: Size) {
       @score.moved += Int(earlier[child] == from) - Int(earlier[child] == class)
     }
 
-    @recount_rooms(child, from, class)
+    @recount_classes(child, from, class)
     @recount_friendships(child, from, class)
   }
 }
 
-fn Board.recount_rooms(edit self, child: Size, from: Size, to: Size) {
-  @breaches += Int(@rooms[to].size.count >= @rooms[to].limit)
-  (left, joined) = (@rooms[from].size.remove_child(), @rooms[to].size.add_child())
-  @breaches -= Int(@rooms[from].size.count >= @rooms[from].limit)
+fn Board.recount_classes(edit self, child: Size, from: Size, to: Size) {
+  @breaches += Int(@classes[to].size.count >= @classes[to].limit)
+  (left, joined) = (@classes[from].size.remove_child(), @classes[to].size.add_child())
+  @breaches -= Int(@classes[from].size.count >= @classes[from].limit)
   @score.lopsided += joined.outside - left.outside
   @score.imbalance += size_weight * (joined.imbalance - left.imbalance)
   for category in @cards[child].categories {
-    lost = @rooms[from].categories[category].remove_child()
-    gained = @rooms[to].categories[category].add_child()
+    lost = @classes[from].categories[category].remove_child()
+    gained = @classes[to].categories[category].add_child()
     @score.out_of_range += gained.outside - lost.outside
     @score.imbalance += gained.imbalance - lost.imbalance
   }
 }
 
 // What one child adds to a tally's two measures, or takes from them if it's negative.
-data Step { outside: Int, imbalance: Int }
+data Difference { outside: Int, imbalance: Int }
 
-fn Tally.next_step(self) -> Step {
+fn Tally.one_more(self) -> Difference {
   claim result.outside == @range.outside(@count + 1) - @outside()
   claim result.imbalance == Tally { ..self, count: @count + 1 }.imbalance() - @imbalance()
 
-  Step {
+  Difference {
     outside: Int(@count >= @range.most) - Int(@count < @range.fewest),
     imbalance: 200 * (100 * @count - @share) + one_child_out,
   }
 }
 
-fn Tally.add_child(edit self) -> Step {
-  step = @next_step()
+fn Tally.add_child(edit self) -> Difference {
+  difference = @one_more()
   @count += 1
-  step
+  difference
 }
 
-fn Tally.remove_child(edit self) -> Step {
+fn Tally.remove_child(edit self) -> Difference {
   @count -= 1
-  @next_step()
+  @one_more()
 }
 
 fn Board.recount_friendships(edit self, child: Size, from: Size, to: Size) {

@@ -187,7 +187,7 @@ pub fn Groups.is_fixed(self, group: Size, class_count: Size) -> Bool {
 }
 
 // Whether any request restricts where the group goes.
-pub fn Groups.is_bound(self, group: Size) -> Bool {
+pub fn Groups.is_restricted(self, group: Size) -> Bool {
   @size_of(group) > 1 or not @rivals[group].is_empty() or @has_class_request(group)
 }
 

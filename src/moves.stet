@@ -18,7 +18,7 @@ pub fn fewest(grade: Grade, patience: Meter) -> List<Size>? {
   // That may have spent all its patience below one bad choice, so start again, and allow one more
   // move each time.
   finder.patience.renew()
-  for allowed in finder.bound..finder.to_beat {
+  for allowed in finder.least_cost..finder.to_beat {
     finder.to_beat = allowed + 1
     finder.explore()
     if finder.to_beat <= allowed or finder.patience.has_run_out() { break }
@@ -34,17 +34,17 @@ type Finder {
   home: List<Size?>,     // For each group.
   homeless: List<Size>,  // The hardest to place come first.
   settled: List<Size?>,  // For each group.
-  rooms: List<Room>,
-  // The costs of the settled groups, and the least that the rooms' pressures will add to those.
-  bound: Int = 0,
+  classes: List<Occupancy>,
+  // The costs of the settled groups, and the least that the classes' pressures will add to those.
+  least_cost: Int = 0,
   best: List<Size>? = none,
   to_beat: Int,
   patience: Meter,
 }
 
-data Room {
+data Occupancy {
   residents: List<Size>,  // The groups whose home this is.
-  seats: Int,             // Those that no settled group has.
+  free_seats: Int,        // Those that no settled group has.
   pressure: Pressure = Pressure {},
 }
 
@@ -59,10 +59,10 @@ data Pressure {
 fn Finder.new(grade: Grade, patience: Meter) -> Finder {
   groups = Groups(grade.children.size, grade.classes.size, grade.requests)
   var costs = List<List<Int>>(), home = List<Size?>(), homeless = List<Size>()
-  var rooms = grade.classes.map(class => Room { residents: [], seats: class.limit })
+  var classes = grade.classes.map(class => Occupancy { residents: [], free_seats: class.limit })
   for group, members in groups.members {
     earlier = members.filter_map(child => grade.earlier_class(child))
-    stays = List.filled_by(rooms.size, class => {
+    stays = List.filled_by(classes.size, class => {
       if groups.allows(group, class) { earlier.count(was => was == class) } else { 0 }
     })
 
@@ -72,7 +72,7 @@ fn Finder.new(grade: Grade, patience: Meter) -> Finder {
     // A group only has a home if all of it was there, so a resident who leaves costs its size.
     if stays.find(members.size) is some(class) {
       home.push(class)
-      rooms[class].residents.push(group)
+      classes[class].residents.push(group)
     } else {
       home.push(none)
       homeless.push(group)
@@ -86,7 +86,7 @@ fn Finder.new(grade: Grade, patience: Meter) -> Finder {
     home,
     homeless,
     settled: List.filled(groups.count(), none),
-    rooms,
+    classes,
     to_beat: grade.children.size + 1,
     patience,
   }
@@ -99,12 +99,12 @@ fn Finder.explore(edit self) {
   group = @next_group() else {
     @best =
       @groups.group_of.map(each => @settled[each] else @home[each] else panic("it has a home"))
-    @to_beat = @bound
+    @to_beat = @least_cost
     return
   }
 
-  for (bound, _, class) in @options(group) {
-    if bound >= @to_beat or @patience.has_run_out() { return }
+  for (least_cost, _, class) in @options(group) {
+    if least_cost >= @to_beat or @patience.has_run_out() { return }
     @settle(group, class)
     @explore()
     @unsettle(group, class)
@@ -116,11 +116,12 @@ fn Finder.explore(edit self) {
 fn Finder.next_group(edit self) -> Size? {
   waiting = @homeless.filter(group => @settled[group] is none)
   @patience.spend(waiting.size)
-  hardest = waiting.filter(group => @groups.is_bound(group)).min_by(group => @free_classes(group))
+  hardest =
+    waiting.filter(group => @groups.is_restricted(group)).min_by(group => @free_classes(group))
   if hardest is some(group) and @free_classes(group) <= 1 { return group }
-  @rooms.filter_map(room => room.pressure.clashing).first()
+  @classes.filter_map(occupancy => occupancy.pressure.clashing).first()
     else hardest
-    else @rooms.filter_map(room => room.pressure.crowding).first()
+    else @classes.filter_map(occupancy => occupancy.pressure.crowding).first()
     else waiting.first()
 }
 
@@ -131,18 +132,18 @@ fn Finder.free_classes(self, group: Size) -> Int {
     if (@settled[rival] else @home[rival]) is some(class) { barred.push_unique(class) }
   }
 
-  @rooms.size - barred.size
+  @classes.size - barred.size
 }
 
-// Each class that the group could settle in, by the bound that it leads to and then by how full it
-// is.
+// Each class that the group could settle in, by the least cost that it leads to and then by how
+// full it is.
 fn Finder.options(edit self, group: Size) -> List<(Int, Int, Size)> {
   var options = List<(Int, Int, Size)>()
-  for class in 0..@rooms.size {
-    has_seats = @groups.size_of(group) <= @rooms[class].seats
+  for class in 0..@classes.size {
+    has_seats = @groups.size_of(group) <= @classes[class].free_seats
     if has_seats and @groups.allows(group, class) and not @has_rival_settled(group, class) {
       @settle(group, class)
-      options.push((@bound, @rooms[class].pressure.excess, class))
+      options.push((@least_cost, @classes[class].pressure.excess, class))
       @unsettle(group, class)
     }
   }
@@ -165,22 +166,22 @@ fn Finder.unsettle(edit self, group: Size, class: Size) {
 }
 
 fn Finder.recount(edit self, group: Size, class: Size, change: Int) {
-  @rooms[class].seats -= change * @groups.size_of(group)
-  @bound += change * @costs[group][class]
+  @classes[class].free_seats -= change * @groups.size_of(group)
+  @least_cost += change * @costs[group][class]
   @review(class)
   if @home[group] is some(home) { @review(home) }
 }
 
 fn Finder.review(edit self, class: Size) {
   pressure = @pressure_on(class)
-  @bound += pressure.moves - @rooms[class].pressure.moves
-  @rooms[class].pressure = pressure
-  @patience.spend(1 + @rooms[class].residents.size)
+  @least_cost += pressure.moves - @classes[class].pressure.moves
+  @classes[class].pressure = pressure
+  @patience.spend(1 + @classes[class].residents.size)
 }
 
 fn Finder.pressure_on(self, class: Size) -> Pressure {
-  staying = @rooms[class].residents.filter(group => @settled[group] is none)
-  excess = staying.sum(group => @groups.size_of(group)) - @rooms[class].seats
+  staying = @classes[class].residents.filter(group => @settled[group] is none)
+  excess = staying.sum(group => @groups.size_of(group)) - @classes[class].free_seats
 
   // A resident with a rival settled here has to leave, and so does one of each two who are rivals.
   // No group is counted twice.

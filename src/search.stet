@@ -8,7 +8,7 @@ import ./budget { Allowance }
 import ./grade { Grade, Request }
 import ./groups { Groups }
 import ./placement { is_possible, meets, needs_a_seat_each, seats_everyone }
-import ./seating {
+import ./seating_proof {
   Offer, Seating, can_seat, group_size, is_ascending_below, is_ruled_out, is_seating,
 }
 import ./shortage { Demand }
@@ -64,9 +64,9 @@ fn work_to_start(groups: Groups, class_count: Size, request_count: Size) -> Int 
 type Search {
   groups: Groups,
   // The groups that some request names. The other children can take any seats that are left.
-  bound: List<Size>,
+  restricted: List<Size>,
   class_of: List<Size?>,  // For each group.
-  room: List<Int>,        // The free seats in each class.
+  free_seats: List<Int>,  // For each class.
   // How many of each group's rivals are in each class. A class that's ruled out for the group
   // starts with one, which never leaves.
   rivals_in: List<List<Int>>,
@@ -74,12 +74,12 @@ type Search {
   dead_ends: Set<Position> = Set(),
   forced: Size = 0,  // How many groups were placed before the search began.
 }
-  claim sizes_agree(@groups, @bound, @class_of, @room, @rivals_in)
+  claim sizes_agree(@groups, @restricted, @class_of, @free_seats, @rivals_in)
   claim every position in @dead_ends { not position.is_open(@groups) }
 
 // All that matters about a class to the groups that are waiting. Two classes with the same outlook
 // are interchangeable, so only one of them needs trying.
-data Outlook { room: Int, barred: List<Size> }
+data Outlook { free_seats: Int, barred: List<Size> }
 Outlook is Ordered
 
 // The outlooks are sorted, since it doesn't matter which class has which.
@@ -89,20 +89,22 @@ data Position { waiting: List<Size>, outlooks: List<Outlook> }
 data Step { group: Size, untried: List<Size> }
 
 fn Search.new(groups: Groups, seats: [Int]) -> Search {
-  claim identical(result.groups, groups) and result.room == seats and result.state().is_start()
+  claim identical(result.groups, groups)
+    and result.free_seats == seats
+    and result.state().is_start()
 
-  var bound = List<Size>()
+  var restricted = List<Size>()
   for group in 0..groups.count() {
-    invariant is_ascending_below(bound, group)
+    invariant is_ascending_below(restricted, group)
 
-    if groups.is_bound(group) { bound.push(group) }
+    if groups.is_restricted(group) { restricted.push(group) }
   }
 
   Search {
     groups,
-    bound,
+    restricted,
     class_of: List.filled(groups.count(), none),
-    room: copy seats,
+    free_seats: copy seats,
     rivals_in: List.filled_by(groups.count(), group => {
       List.filled_by(seats.size, class => Int(not groups.allows(group, class)))
     }),
@@ -110,15 +112,17 @@ fn Search.new(groups: Groups, seats: [Int]) -> Search {
   }
 }
 
+fn Search.class_count(self) -> Size { @free_seats.size }
+
 // Places each group whose class requests leave it just one class, and returns false if they leave
 // one with none. Such groups may be nearly the whole grade, and needn't ever be taken back.
 fn Search.place_forced(edit self) -> Bool {
   claim if (old self).state().is_open() { result and @state().is_open() }
 
-  for at in 0..@bound.size {
+  for at in 0..@restricted.size {
     invariant if (old self).state().is_open() { @state().is_open() }
 
-    group = @bound[at]
+    group = @restricted[at]
     if not @groups.has_class_request(group) or @class_of[group] is not none { continue }
     choices = @classes_that_fit(group)
     proof few_choices_decide(@state(), group, choices)
@@ -135,7 +139,7 @@ fn Search.place_forced(edit self) -> Bool {
 fn Search.classes_that_fit(self, group: Size) -> List<Size> {
   claim @state().is_confined_to(result, group)
 
-  List.filled_by(@room.size, class => Size(class)).filter(class => @fits(group, class))
+  List.filled_by(@class_count(), class => Size(class)).filter(class => @fits(group, class))
 }
 
 // Searches from the start, and is undecided once it has gone back more than `max_setbacks` times.
@@ -192,13 +196,14 @@ fn Search.remember_dead_end(edit self) {
 }
 
 // A rough measure of both the memory that a position takes and the work of looking at one.
-fn Search.position_size(self) -> Int { (@bound.size - @forced) * @room.size }
+fn Search.position_size(self) -> Int { (@restricted.size - @forced) * @class_count() }
 
 // A step looks at each waiting group in each class, and for longer if it has a class request.
 fn Search.work_for_step(self, waiting: [Size]) -> Int {
-  @bound.size + waiting.sum(group => {
-    allowed = @room.size - @groups.ruled_out[group].size
-    6 * @room.size + 20 + if @groups.has_class_request(group) { 40 * allowed + 100 } else { 0 }
+  @restricted.size + waiting.sum(group => {
+    allowed = @class_count() - @groups.ruled_out[group].size
+    for_request = if @groups.has_class_request(group) { 40 * allowed + 100 } else { 0 }
+    6 * @class_count() + 20 + for_request
   })
 }
 
@@ -214,7 +219,7 @@ fn Search.next_step(edit self, position: Position) -> Step {
     or @is_oversubscribed(position.waiting)
   untried = if is_hopeless { List<Size>() } else { @unlike_classes(group, position.waiting) }
   if @choice_count(group) == 0 { @trouble[group] += 1 }
-  Step { group, untried: untried.sorted_by(class => -@room[class]) }
+  Step { group, untried: untried.sorted_by(class => -@free_seats[class]) }
 }
 
 // The classes that the group fits in, leaving out any that has an earlier one's outlook.
@@ -223,7 +228,7 @@ fn Search.unlike_classes(self, group: Size, waiting: [Size]) -> List<Size> {
   claim @state().is_covered_by(Step { group, untried: result })
 
   var classes = List<Size>(), outlooks = Set<Outlook>()
-  for class in 0..@room.size {
+  for class in 0..@class_count() {
     // Each class that the group fits in is kept, or is just like one that is.
     invariant every earlier in 0..class {
       if @state().fits(group, earlier) { @state().has_class_like(classes, earlier) }
@@ -243,14 +248,14 @@ fn Search.unlike_classes(self, group: Size, waiting: [Size]) -> List<Size> {
 fn Search.fits(self, group: Size, class: Size) -> Bool {
   claim result == @state().fits(group, class)
 
-  not @has_rival_in(group, class) and @groups.size_of(group) <= @room[class]
+  not @has_rival_in(group, class) and @groups.size_of(group) <= @free_seats[class]
 }
 
 fn Search.has_rival_in(self, group: Size, class: Size) -> Bool { @rivals_in[group][class] > 0 }
 
 fn Search.choice_count(self, group: Size) -> Int {
   var count = 0
-  for class in 0..@room.size { count += Int(@fits(group, class)) }
+  for class in 0..@class_count() { count += Int(@fits(group, class)) }
   count
 }
 
@@ -274,13 +279,13 @@ fn Search.may_seat(self, waiting: [Size]) -> Bool {
 // The most of these groups that the classes could take, if none is smaller than `size`.
 fn Search.places_for(self, large: [Size], size: Size) -> Int {
   require size > 0
-  claim result == @state().places_before(@room.size, large, size)
+  claim result == @state().places_before(@class_count(), large, size)
 
   var places = 0
-  for class, room in @room {
+  for class, free in @free_seats {
     invariant places == @state().places_before(class, large, size)
 
-    places += min(room / size, large.count(group => @fits(group, class)))
+    places += min(free / size, large.count(group => @fits(group, class)))
   }
 
   places
@@ -294,7 +299,7 @@ fn Search.is_oversubscribed(self, waiting: [Size]) -> Bool {
   asking = waiting.filter(group => @groups.has_class_request(group))
   if asking.is_empty() { return false }
 
-  popular = shortage.most_wanted_classes(@room, asking.map(group => {
+  popular = shortage.most_wanted_classes(@free_seats, asking.map(group => {
     Demand { classes: @classes_that_fit(group), children: @groups.size_of(group) }
   }))
 
@@ -303,14 +308,14 @@ fn Search.is_oversubscribed(self, waiting: [Size]) -> Bool {
     if @is_confined_to(popular, group) { confined += @groups.size_of(group) }
   }
 
-  proof confined_groups_need_room(@state(), popular)
+  proof confined_groups_need_seats(@state(), popular)
   confined > @seats_in(popular)
 }
 
 fn Search.is_confined_to(self, classes: [Size], group: Size) -> Bool {
   claim result == @state().is_confined_to(classes, group)
 
-  for class in 0..@room.size {
+  for class in 0..@class_count() {
     if @fits(group, class) and not classes.has(class) { return false }
   }
 
@@ -318,28 +323,31 @@ fn Search.is_confined_to(self, classes: [Size], group: Size) -> Bool {
 }
 
 fn Search.seats_in(self, classes: [Size]) -> Int {
-  claim result == @state().seats_before(@room.size, classes)
+  claim result == @state().seats_before(@class_count(), classes)
 
   var seats = 0
-  for class, room in @room {
-    if classes.has(class) { seats += room }
+  for class, free in @free_seats {
+    if classes.has(class) { seats += free }
   }
 
   seats
 }
 
 fn Search.outlook(self, class: Size, waiting: [Size]) -> Outlook {
-  proved require waiting == @state().waiting() and class < @room.size
+  proved require waiting == @state().waiting() and class < @class_count()
   claim result.offer() == @state().offer(class)
 
-  Outlook { room: @room[class], barred: waiting.filter(group => @has_rival_in(group, class)) }
+  Outlook {
+    free_seats: @free_seats[class],
+    barred: waiting.filter(group => @has_rival_in(group, class)),
+  }
 }
 
 fn Search.position(self) -> Position {
   claim result.describes(@state())
 
-  waiting = @bound.filter(group => @class_of[group] is none)
-  by_class = List.filled_by(@room.size, class => @outlook(class, waiting))
+  waiting = @restricted.filter(group => @class_of[group] is none)
+  by_class = List.filled_by(@class_count(), class => @outlook(class, waiting))
   spec unsorted = by_class
   outlooks = by_class.sorted()
   proof sorted_outlooks_describe(@state(), unsorted, Position { waiting, outlooks })
@@ -350,7 +358,7 @@ fn Search.place(edit self, group: Size, class: Size) {
   claim identical(@state(), (old self).state().placed(group, class))
 
   @class_of[group] = class
-  @room[class] -= @groups.size_of(group)
+  @free_seats[class] -= @groups.size_of(group)
   count_rivals(edit @rivals_in, @groups.rivals[group], class, 1)
 }
 
@@ -358,7 +366,7 @@ fn Search.remove(edit self, group: Size) {
   claim identical(@state(), (old self).state().removed(group))
 
   class = @class_of[group].take() else panic("the group was placed")
-  @room[class] += @groups.size_of(group)
+  @free_seats[class] += @groups.size_of(group)
   count_rivals(edit @rivals_in, @groups.rivals[group], class, -1)
 }
 
@@ -374,7 +382,7 @@ fn Search.seat_everyone(edit self) -> List<Size> {
     if @class_of[group] is none {
       @place(
         group,
-        @room.find_max_by(room => room) else panic("the grade has seats, so it has classes"),
+        @free_seats.find_max_by(free => free) else panic("the grade has seats, so it has classes"),
       )
     }
   }

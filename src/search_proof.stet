@@ -4,44 +4,55 @@ part of search
 // The part of a Search that says where the groups are.
 spec data State {
   groups: Groups,
-  bound: List<Size>,
+  restricted: List<Size>,
   class_of: List<Size?>,
-  room: List<Int>,
+  free_seats: List<Int>,
   rivals_in: List<List<Int>>,
-} where sizes_agree(groups, bound, class_of, room, rivals_in)
+} where sizes_agree(groups, restricted, class_of, free_seats, rivals_in)
 
 spec fn sizes_agree(
   groups: Groups,
-  bound: [Size],
+  restricted: [Size],
   class_of: [Size?],
-  room: [Int],
+  free_seats: [Int],
   rivals_in: [List<Int>],
 ) -> Bool {
   class_of.size == groups.members.size
     and rivals_in.size == class_of.size
-    and (every group in bound { group < class_of.size })
-    and every row in rivals_in { row.size == room.size }
+    and (every group in restricted { group < class_of.size })
+    and every row in rivals_in { row.size == free_seats.size }
 }
 
 spec fn Search.state(self) -> State {
-  State { groups: @groups, bound: @bound, class_of: @class_of, room: @room, rivals_in: @rivals_in }
+  State {
+    groups: @groups,
+    restricted: @restricted,
+    class_of: @class_of,
+    free_seats: @free_seats,
+    rivals_in: @rivals_in,
+  }
 }
 
-spec fn State.waiting(self) -> [Size] { @bound.filter(group => @class_of[group] is none) }
+spec fn State.class_count(self) -> Int { @free_seats.size }
+
+spec fn State.waiting(self) -> [Size] { @restricted.filter(group => @class_of[group] is none) }
 
 spec fn State.bars(self, group: Int, class: Int) -> Bool {
-  0 <= group < @rivals_in.size and 0 <= class < @room.size and @rivals_in[group][class] > 0
+  0 <= group < @rivals_in.size and 0 <= class < @class_count() and @rivals_in[group][class] > 0
 }
 
 spec fn State.fits(self, group: Int, class: Int) -> Bool {
-  not @bars(group, class) and group_size(@groups, group) <= (@room.get(class) else 0)
+  not @bars(group, class) and group_size(@groups, group) <= (@free_seats.get(class) else 0)
 }
 
 spec fn State.offer(self, class: Int) -> Offer {
-  Offer { room: @room.get(class) else 0, barred: @waiting().filter(group => @bars(group, class)) }
+  Offer {
+    free_seats: @free_seats.get(class) else 0,
+    barred: @waiting().filter(group => @bars(group, class)),
+  }
 }
 
-spec fn State.offers(self) -> [Offer] { range_list(0, @room.size).map(class => @offer(class)) }
+spec fn State.offers(self) -> [Offer] { range_list(0, @class_count()).map(class => @offer(class)) }
 
 spec fn State.is_seating(self, seating: Seating) -> Bool {
   is_seating(@groups, @waiting(), @offers(), seating)
@@ -53,7 +64,7 @@ spec fn State.is_open(self) -> Bool { can_seat(@groups, @waiting(), @offers()) }
 // The start
 
 spec fn State.is_start(self) -> Bool {
-  is_ascending_below(@bound, @groups.members.size)
+  is_ascending_below(@restricted, @groups.members.size)
     and (every class in @class_of { class is none })
     and every group, row in @rivals_in {
       every class, count in row { count == 0 or is_ruled_out(@groups, group, class) }
@@ -62,15 +73,21 @@ spec fn State.is_start(self) -> Bool {
 
 proof fn placement_opens_start(grade: Grade, start: State, class_of: [Size]) {
   require start.is_start(), seats_everyone(grade, class_of), start.groups.are_respected_by(class_of)
-  require start.room == grade.classes.map(class => min(class.limit, grade.children.size))
+  require start.free_seats == grade.classes.map(class => min(class.limit, grade.children.size))
   claim start.is_open()
 
-  seating.placement_gives_seating(grade, start.groups, start.bound, start.offers(), class_of)
+  seating_proof.placement_gives_seating(
+    grade,
+    start.groups,
+    start.restricted,
+    start.offers(),
+    class_of,
+  )
 }
 
 // Dead ends
 
-spec fn Outlook.offer(self) -> Offer { Offer { room: @room, barred: @barred } }
+spec fn Outlook.offer(self) -> Offer { Offer { free_seats: @free_seats, barred: @barred } }
 
 spec fn Position.is_open(self, groups: Groups) -> Bool {
   can_seat(groups, @waiting, @outlooks.map(outlook => outlook.offer()))
@@ -82,49 +99,49 @@ spec fn Position.describes(self, state: State) -> Bool {
 
 proof fn sorted_outlooks_describe(state: State, by_class: [Outlook], position: Position) {
   require position.waiting == state.waiting(), is_permutation(position.outlooks, by_class)
-  require by_class.size == state.room.size
+  require by_class.size == state.class_count()
   require every class, outlook in by_class { outlook.offer() == state.offer(class) }
   claim position.describes(state)
 
   sorted = position.outlooks.map(outlook => outlook.offer())
   prove by_class.map(outlook => outlook.offer()) == state.offers()
   if state.is_open() {
-    seating.order_is_irrelevant(state.groups, state.waiting(), state.offers(), sorted, 0)
+    seating_proof.order_is_irrelevant(state.groups, state.waiting(), state.offers(), sorted, 0)
   } else if position.is_open(state.groups) {
-    seating.order_is_irrelevant(state.groups, state.waiting(), sorted, state.offers(), 0)
+    seating_proof.order_is_irrelevant(state.groups, state.waiting(), sorted, state.offers(), 0)
   }
 }
 
 // The quick count
 
 spec fn State.places_before(self, end: Int, large: [Size], size: Int) -> Int {
-  require size > 0, end <= @room.size
+  require size > 0, end <= @class_count()
 
   if end <= 0 { return 0 }
   @places_before(end - 1, large, size)
-    + min(@room[end - 1] / size, large.count(group => @fits(group, end - 1)))
+    + min(@free_seats[end - 1] / size, large.count(group => @fits(group, end - 1)))
 }
 
 proof fn too_few_places(state: State, large: [Size], size: Int) {
   require size > 0,
     large == state.waiting().filter(group => group_size(state.groups, group) >= size)
-  require state.places_before(state.room.size, large, size) < large.size
+  require state.places_before(state.class_count(), large, size) < large.size
   claim not state.is_open()
 
   prove every chosen: Seating { not state.is_seating(chosen) } by {
     if state.is_seating(chosen) {
-      places_are_limited(state, chosen, large, size, state.room.size)
+      places_are_limited(state, chosen, large, size, state.class_count())
     }
   }
 }
 
 proof fn seated_group_fits(state: State, chosen: Seating, group: Size) {
   require state.is_seating(chosen), state.waiting().has(group)
-  claim 0 <= chosen.class(group) < state.room.size and state.fits(group, chosen.class(group))
+  claim 0 <= chosen.class(group) < state.class_count() and state.fits(group, chosen.class(group))
 }
 
 proof fn places_are_limited(state: State, chosen: Seating, large: [Size], size: Int, end: Int) {
-  require state.is_seating(chosen), size > 0, 0 <= end <= state.room.size
+  require state.is_seating(chosen), size > 0, 0 <= end <= state.class_count()
   require large == state.waiting().filter(group => group_size(state.groups, group) >= size)
   claim large.count(group => chosen.class(group) < end) <= state.places_before(end, large, size)
 
@@ -135,9 +152,9 @@ proof fn places_are_limited(state: State, chosen: Seating, large: [Size], size: 
     prove large.count(group => chosen.class(group) < end)
       == large.count(group => chosen.class(group) < class) + here
 
-    seating.large_groups_need_room(state.groups, state.waiting(), chosen, class, size)
-    prove size * here <= state.room[class]
-    prove here <= state.room[class] / size
+    seating_proof.large_groups_need_seats(state.groups, state.waiting(), chosen, class, size)
+    prove size * here <= state.free_seats[class]
+    prove here <= state.free_seats[class] / size
     prove every group in large {
       if chosen.class(group) == class { state.fits(group, class) }
     } by {
@@ -149,7 +166,7 @@ proof fn places_are_limited(state: State, chosen: Seating, large: [Size], size: 
 // Class requests
 
 spec fn State.is_confined_to(self, classes: [Size], group: Size) -> Bool {
-  every class in 0..@room.size {
+  every class in 0..@class_count() {
     if @fits(group, class) { is_among(classes, class) }
   }
 }
@@ -174,10 +191,11 @@ proof fn few_choices_decide(state: State, group: Size, choices: [Size]) {
 }
 
 spec fn State.seats_before(self, end: Int, classes: [Size]) -> Int {
-  require end <= @room.size
+  require end <= @class_count()
 
   if end <= 0 { return 0 }
-  @seats_before(end - 1, classes) + if is_among(classes, end - 1) { @room[end - 1] } else { 0 }
+  @seats_before(end - 1, classes)
+    + if is_among(classes, end - 1) { @free_seats[end - 1] } else { 0 }
 }
 
 // How many children are in those of these groups that only fit in these classes.
@@ -185,22 +203,22 @@ spec fn State.confined_children(self, groups: [Size], classes: [Size]) -> Int {
   groups.sum(group => if @is_confined_to(classes, group) { group_size(@groups, group) } else { 0 })
 }
 
-proof fn confined_groups_need_room(state: State, classes: [Size]) {
+proof fn confined_groups_need_seats(state: State, classes: [Size]) {
   spec needed = state.confined_children(state.waiting(), classes)
-  claim if state.is_open() { needed <= state.seats_before(state.room.size, classes) }
+  claim if state.is_open() { needed <= state.seats_before(state.class_count(), classes) }
 
   prove every chosen: Seating {
-    if state.is_seating(chosen) { needed <= state.seats_before(state.room.size, classes) }
+    if state.is_seating(chosen) { needed <= state.seats_before(state.class_count(), classes) }
   } by {
     prove every group in state.waiting() {
       if state.is_confined_to(classes, group) {
-        0 <= chosen.class(group) < state.room.size and is_among(classes, chosen.class(group))
+        0 <= chosen.class(group) < state.class_count() and is_among(classes, chosen.class(group))
       }
     } by {
       seated_group_fits(state, chosen, group)
     }
 
-    loads_are_limited(state, chosen, classes, state.room.size)
+    loads_are_limited(state, chosen, classes, state.class_count())
   }
 }
 
@@ -213,13 +231,13 @@ spec fn load_before(state: State, chosen: Seating, classes: [Size], end: Int) ->
 }
 
 proof fn loads_are_limited(state: State, chosen: Seating, classes: [Size], end: Int) {
-  require state.is_seating(chosen), 0 <= end <= state.room.size
+  require state.is_seating(chosen), 0 <= end <= state.class_count()
   claim load_before(state, chosen, classes, end) <= state.seats_before(end, classes)
 
   if end > 0 {
     loads_are_limited(state, chosen, classes, end - 1)
-    here = seating.load(state.groups, state.waiting(), chosen, end - 1)
-    prove here <= state.room[end - 1]
+    here = seating_proof.load(state.groups, state.waiting(), chosen, end - 1)
+    prove here <= state.free_seats[end - 1]
   }
 }
 
@@ -242,7 +260,7 @@ spec fn State.moved(self, group: Size, class: Size, change: Int) -> State {
   State {
     ..self,
     class_of: @class_of.with_item_at(group, if change > 0 { some(class) } else { none }),
-    room: added(@room, class, -change * group_size(@groups, group)),
+    free_seats: added(@free_seats, class, -change * group_size(@groups, group)),
     rivals_in: recounted(@rivals_in, @groups.rivals[group], class, change),
   }
 }
@@ -263,14 +281,14 @@ proof fn seating_survives_placing(state: State, chosen: Seating, group: Size, cl
   claim state.placed(group, class).is_open()
 
   after = state.placed(group, class)
-  waiting_without(state.bound, state.class_of, group, class)
+  waiting_without(state.restricted, state.class_of, group, class)
   prove after.waiting() == state.waiting().filter(other => other != group)
   prove every other in after.waiting() { not after.bars(other, chosen.class(other)) } by {
     seated_group_fits(state, chosen, other)
   }
 
-  prove every other in 0..state.room.size {
-    seating.load(state.groups, after.waiting(), chosen, other) <= after.room[other]
+  prove every other in 0..state.class_count() {
+    seating_proof.load(state.groups, after.waiting(), chosen, other) <= after.free_seats[other]
   } by {
     load_without(state.groups, state.waiting(), chosen, group, other)
   }
@@ -278,24 +296,24 @@ proof fn seating_survives_placing(state: State, chosen: Seating, group: Size, cl
   prove after.is_seating(chosen)
 }
 
-proof fn waiting_without(bound: [Size], class_of: [Size?], group: Size, class: Size) {
-  require group < class_of.size, every other in bound { other < class_of.size }
-  claim bound.filter(other => class_of.with_item_at(group, some(class))[other] is none)
-    == bound.filter(other => class_of[other] is none).filter(other => other != group)
+proof fn waiting_without(restricted: [Size], class_of: [Size?], group: Size, class: Size) {
+  require group < class_of.size, every other in restricted { other < class_of.size }
+  claim restricted.filter(other => class_of.with_item_at(group, some(class))[other] is none)
+    == restricted.filter(other => class_of[other] is none).filter(other => other != group)
 
-  if bound.size > 0 {
-    waiting_without(bound[..bound.size - 1], class_of, group, class)
+  if restricted.size > 0 {
+    waiting_without(restricted[..restricted.size - 1], class_of, group, class)
   }
 }
 
 proof fn load_without(groups: Groups, waiting: [Size], chosen: Seating, group: Size, class: Int) {
-  claim seating.load(groups, waiting.filter(other => other != group), chosen, class)
+  claim seating_proof.load(groups, waiting.filter(other => other != group), chosen, class)
       + (if waiting.has(group) and chosen.class(group) == class {
         group_size(groups, group)
       } else {
         0
       })
-    <= seating.load(groups, waiting, chosen, class)
+    <= seating_proof.load(groups, waiting, chosen, class)
 }
 
 // Steps
@@ -313,8 +331,9 @@ spec fn State.has_class_like(self, classes: [Size], class: Int) -> Bool {
 }
 
 proof fn like_classes_cover(state: State, step: Step) {
-  require state.waiting().has(step.group), every class in step.untried { class < state.room.size }
-  require every class in 0..state.room.size {
+  require state.waiting().has(step.group),
+    every class in step.untried { class < state.class_count() }
+  require every class in 0..state.class_count() {
     if state.fits(step.group, class) { state.has_class_like(step.untried, class) }
   }
 
@@ -328,7 +347,14 @@ proof fn like_classes_cover(state: State, step: Step) {
     seated_group_fits(state, chosen, step.group)
     class = chosen.class(step.group)
     if step.untried.first_where(other => state.offer(other) == state.offer(class)) is some(like) {
-      seating.classes_can_swap(state.groups, state.waiting(), state.offers(), chosen, class, like)
+      seating_proof.classes_can_swap(
+        state.groups,
+        state.waiting(),
+        state.offers(),
+        chosen,
+        class,
+        like,
+      )
       prove state.offers().swapped(class, like) == state.offers()
       seating_survives_placing(state, chosen.swapped(class, like), step.group, like)
     }

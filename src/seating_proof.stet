@@ -5,7 +5,7 @@ import ./groups { Groups, class_of_group }
 import ./placement { is_possible, meets, seats_everyone }
 
 // What a class has to offer: its free seats, and the groups that can't join it.
-pub spec data Offer { room: Int, barred: List<Size> }
+pub spec data Offer { free_seats: Int, barred: List<Size> }
 
 // A class for each group. Only those of the waiting groups matter.
 pub spec data Seating { class_of: List<Int> }
@@ -42,7 +42,7 @@ pub spec fn is_seating(groups: Groups, waiting: [Size], offers: [Offer], seating
         if are_rivals(groups, group, other) { seating.class(group) != seating.class(other) }
       }
     })
-    and every class, offer in offers { load(groups, waiting, seating, class) <= offer.room }
+    and every class, offer in offers { load(groups, waiting, seating, class) <= offer.free_seats }
 }
 
 pub spec fn can_seat(groups: Groups, waiting: [Size], offers: [Offer]) -> Bool {
@@ -115,7 +115,7 @@ pub proof fn order_is_irrelevant(
 }
 
 // A class has places for only so many groups of at least this size.
-pub proof fn large_groups_need_room(
+pub proof fn large_groups_need_seats(
   groups: Groups,
   waiting: [Size],
   seating: Seating,
@@ -129,7 +129,7 @@ pub proof fn large_groups_need_room(
     <= load(groups, waiting, seating, class)
 
   if waiting.size > 0 {
-    large_groups_need_room(groups, waiting[..waiting.size - 1], seating, class, size)
+    large_groups_need_seats(groups, waiting[..waiting.size - 1], seating, class, size)
   }
 }
 
@@ -145,7 +145,7 @@ pub proof fn placement_gives_seating(
   require is_ascending_below(waiting, groups.members.size)
   require offers.size == grade.classes.size
   require every class, offer in offers {
-    offer.room >= min(grade.classes[class].limit, grade.children.size)
+    offer.free_seats >= min(grade.classes[class].limit, grade.children.size)
       and every group in offer.barred { is_ruled_out(groups, group, class) }
   }
 
@@ -156,7 +156,9 @@ pub proof fn placement_gives_seating(
       .map(group => Int(class_of_group(groups.members, class_of, group) else 0)),
   }
 
-  prove every class, offer in offers { load(groups, waiting, seating, class) <= offer.room } by {
+  prove every class, offer in offers {
+    load(groups, waiting, seating, class) <= offer.free_seats
+  } by {
     load_counts_children(groups, waiting, seating, class, groups.members.size)
   }
 }
