@@ -1,9 +1,10 @@
 import random
 import ./placement { Placement }
 import ./samples {
-  every_placement, plain_grade, small_grade, with_spread_column, with_class_requests,
-  with_earlier_lists, with_mix,
+  plain_grade, small_mixed_grade, with_class_requests, with_earlier_lists, with_mix,
+  with_spread_column,
 }
+import ./slow_models { every_placement }
 
 test "a perfect split scores nothing, and a worse one scores each child that's out" {
   grade = with_mix(plain_grade(4, [4, 4]), "1 1 2 2", "")
@@ -25,7 +26,7 @@ test "each child outside a range counts, in every row and class" {
 }
 
 test "after any moves, the running counts match a fresh look" (seed: u32) {
-  mixed = with_mix(small_grade(seed), "1 2 2 - 3 1 1", "IEP - ELL IEP - - -")
+  mixed = small_mixed_grade(seed)
   grade = each(
     mixed,
     with_spread_column(mixed, "Bus", "1 - 2"),

@@ -1,8 +1,8 @@
 import random
 import ./samples {
-  all_apart, apart, every_placement, plain_grade, small_grade, together, two_children,
-  with_class_requests,
+  all_apart, apart, plain_grade, small_grade, together, two_children, with_class_requests,
 }
+import ./slow_models { every_placement }
 
 fn conflict_in(grade: Grade, patience: Int = 10_000_000, work: Int = 2_000_000_000) -> Conflict {
   find_conflict(grade, Allowance(patience, work))
@@ -12,7 +12,7 @@ fn has_placement(grade: Grade, requests: [Request]) -> Bool {
   not every_placement(Grade { ..grade, requests: copy requests }).is_empty()
 }
 
-test "the requests really conflict, and each of them is needed" (seed: u32) {
+test "a conflict's requests really conflict, and each of them is needed" (seed: u32) {
   for offset in 0..10 {
     grade = small_grade(Int(seed) * 10 + offset)
     expect_sound_conflict(grade)

@@ -1,5 +1,5 @@
 import ./roster
-import ./samples { plain_grade, with_spread_column, with_mix }
+import ./samples { plain_grade, with_mix, with_spread_column }
 
 fn rows_for(grade: Grade) -> List<Text> {
   categories(grade).map(each => "{each.label} {each.children}")

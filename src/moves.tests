@@ -1,9 +1,10 @@
 import random
 import ./placement { Placement }
 import ./samples {
-  apart, can_be_placed, every_placement, keep_out, moves_in, place_in, plain_grade, revising,
-  small_grade, tight_grade, together, two_children, with_class_requests, with_earlier_lists,
+  apart, keep_out, place_in, plain_grade, revising, small_grade, tight_grade, together,
+  two_children, with_class_requests, with_earlier_lists,
 }
+import ./slow_models { can_be_placed, every_placement, moves_in }
 import ./grade { Request }
 
 // The lists that are found also have to keep the rules.

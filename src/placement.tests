@@ -16,7 +16,7 @@ test "a proposal that breaks any one rule is refused" {
   expect Placement.checked(grade, [0, 1, 1, 0]) is none  // 0 and 2 aren't together.
 }
 
-test "so is one that puts a child in a class that's ruled out" {
+test "a proposal that puts a child in a class that's ruled out is refused" {
   grade = plain_grade(2, [2, 2, 2], [place_in(0, [0, 2]), keep_out(1, 0)])
   (first, second) = (each(0..3), each(0..3))
   expect (Placement.checked(grade, [first, second]) is none) == (first == 1 or second == 0)

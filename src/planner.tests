@@ -1,12 +1,10 @@
 import random
 import ./grade { Request }
-import ./chains
-import ./mix
 import ./samples {
-  all_apart, apart, every_placement, plain_grade, small_grade, together, two_children, with_choices,
-  keep_out, place_in, moves_in, revising, with_spread_column, with_class_requests,
-  with_earlier_lists, with_mix,
+  all_apart, apart, keep_out, plain_grade, revising, small_mixed_grade, together, two_children,
+  with_choices, with_class_requests, with_earlier_lists, with_mix, with_spread_column,
 }
+import ./slow_models { every_placement, rank }
 
 // No trades are made, so that they can't hide a placement that's never tried.
 fn lists_for(grade: Grade, budget: Budget = Budget { trades_per_child: 0 }) -> Placement {
@@ -18,6 +16,8 @@ fn sizes_of(placement: Placement) -> List<Int> {
   List.filled_by(placement.grade.classes.size, class => placement.members(class).size)
 }
 
+// New lists
+
 test "the best lists are found even if every trade toward them is a bad one" {
   requests = [together(0, 1), together(2, 4), apart(3, 0), apart(3, 4)]
   choices: List<(Size, Size)> = [(2, 1), (2, 3), (2, 4), (3, 0), (3, 1), (3, 4)]
@@ -26,40 +26,8 @@ test "the best lists are found even if every trade toward them is a bad one" {
   expect lists.without_friend() == [3]
 }
 
-// The ranking in NOTES.md, worked out afresh and not by the Board. Lower is better.
-fn rank(grade: Grade, class_of: [Size]) -> (Int, Int, Int, Int, Int) {
-  var lopsided = 0, out_of_range = 0, without_friend = 0, imbalance = 0
-  for class, even in mix.even_sizes(grade) {
-    size = class_of.count(placed => placed == class)
-    even_size = F64(even.children) / F64(even.split_by)
-    lopsided += outside_range(size, even_size)
-    imbalance += 3 * (100 * size - whole(100.0 * even_size)).pow(2)
-    for category in mix.categories(grade) {
-      count = category.children.count(child => class_of[child] == class)
-
-      // With just one division, a share that's whole comes out whole.
-      share = F64(category.children.size * even.children) / F64(even.split_by * class_of.size)
-      out_of_range += outside_range(count, share)
-      imbalance += (100 * count - whole(100.0 * share)).pow(2)
-    }
-  }
-
-  for at, child in grade.children {
-    is_alone = child.friends.all(friend => class_of[friend] != class_of[at])
-    without_friend += Int(is_alone and not child.friends.is_empty())
-  }
-
-  (moves_in(grade, class_of), lopsided, out_of_range, without_friend, imbalance)
-}
-
-fn outside_range(count: Int, share: F64) -> Int {
-  max(whole(share.floor()) - 1 - count, 0) + max(count - whole(share.ceil()) - 1, 0)
-}
-
-fn whole(number: F64) -> Int { number.round().to_int() else panic("it's small") }
-
 test "any small grade gets the best lists that there are" (seed: u32) {
-  mixed = with_mix(small_grade(seed), "1 2 2 - 3 1 1", "IEP - ELL IEP")
+  mixed = small_mixed_grade(seed)
   grade = each(mixed, with_class_requests(mixed, seed))
   best = every_placement(grade).map(class_of => rank(grade, class_of)).min() else return
   expect rank(grade, lists_for(grade).class_of) == best
@@ -81,27 +49,20 @@ fn cliquish_grade(seed: Int) -> Grade {
   with_mix(with_choices(grade, choices), "1 1 1 1 1 2 2 2 2 -", "IEP IEP IEP ELL IEP")
 }
 
-test "so does one whose friends or requests pull a count out of range" (seed: u32) {
+test "a small grade gets the best lists when friends or requests pull a count out of range" (
+  seed: u32,
+) {
   cliques = cliquish_grade(seed)
   grade = each(cliques, with_spread_column(cliques, "Gender", "F F F - M M M M M M"))
   best = every_placement(grade).map(class_of => rank(grade, class_of)).min() else return
   expect rank(grade, lists_for(grade).class_of) == best
 }
 
-test "every placement is tried up to the budget, and none past it" {
-  grade = with_choices(plain_grade(4, [2, 2]), [(0, 1), (2, 3)])
-  start = Placement.checked(grade, [0, 1, 0, 1]) else panic("it keeps the rules")
-  expect exhaustive.improve(start, 16).without_friend().is_empty()
-  expect exhaustive.improve(start, 15).class_of == start.class_of
+test "a grade with more placements than an Int can count is still placed" {
+  expect sizes_of(lists_for(plain_grade(64, [32, 32]))) == [32, 32]
 }
 
-test "only the classes that a child may be in count toward that budget" {
-  requests = [place_in(0, [0]), place_in(2, [1]), keep_out(1, 2)]
-  grade = with_choices(plain_grade(4, [2, 2, 2], requests), [(0, 1), (2, 3)])
-  start = Placement.checked(grade, [0, 1, 1, 0]) else panic("it keeps the rules")
-  expect exhaustive.improve(start, 6).class_of == [0, 0, 1, 1]
-  expect exhaustive.improve(start, 5).class_of == start.class_of
-}
+// Grades that are hard to decide
 
 test "running out of patience gives neither lists nor a conflict" {
   grade = plain_grade(5, [2, 3, 4, 5], all_apart(0, 5))
@@ -129,14 +90,14 @@ test "a knot that's found by itself isn't hidden by the rest of the grade" (seed
   expect_knot_is_found(seed)
 }
 
-test "nor by other requests about the knot's own children" { expect_knot_is_found(2112866779) }
-
-test "a grade with more placements than an Int can count is still placed" {
-  expect sizes_of(lists_for(plain_grade(64, [32, 32]))) == [32, 32]
+test "a knot isn't hidden by other requests about its own children" {
+  expect_knot_is_found(2112866779)
 }
 
+// Revisions
+
 test "a small revision gets the best lists, or the conflict that it has anyway" (seed: u32) {
-  mixed = with_mix(small_grade(seed), "1 2 2 - 3 1 1", "IEP - ELL IEP")
+  mixed = small_mixed_grade(seed)
   afresh = each(mixed, with_class_requests(mixed, seed), cliquish_grade(seed))
   grade = with_earlier_lists(afresh, seed)
   if every_placement(grade).map(class_of => rank(grade, class_of)).min() is some(best) {
@@ -166,19 +127,6 @@ test "if it can't tell whether anyone has to move, it gives up" {
   revision = revising(grade, [none, none, none, none, none, 4, 4])
   expect plan(revision, Budget { patience: 1 }, 1) is :unsure_of_moves
   expect lists_for(revision).moved().size == 1
-}
-
-test "chains keep the rules, and never end worse than they began" (seed: u32, chain_count: u8) {
-  mixed = with_mix(small_grade(seed), "1 2 2 - 3 1 1", "IEP - ELL IEP")
-  grade = with_earlier_lists(each(mixed, with_class_requests(mixed, seed)), seed)
-  class_of = every_placement(grade).last() else return
-  start = Placement.checked(grade, class_of) else panic("it keeps the rules")
-  expect rank(grade, chains.improve(start, chain_count, 1).class_of) <= rank(grade, class_of)
-}
-
-test "a single class leaves a chain nowhere to go" {
-  start = Placement.checked(revising(plain_grade(1, [1]), [none]), [0]) else panic("it has a seat")
-  expect chains.improve(start, 1, 1) == start
 }
 
 // The best rank of any lists that are one swap from these.

@@ -77,6 +77,11 @@ pub fn with_mix(grade: Grade, levels: Str, needs: Str) -> Grade {
   Grade { ..grade, children }
 }
 
+// A small grade whose children have reading levels and needs too.
+pub fn small_mixed_grade(seed: Int) -> Grade {
+  with_mix(small_grade(seed), "1 2 2 - 3 1 1", "IEP - ELL IEP")
+}
+
 // The same grade with one more column, whose cells are these words over and over. "-" is blank.
 pub fn with_spread_column(grade: Grade, heading: Str, cells: Str) -> Grade {
   values = cells.words().map(word => if word == "-" { none } else { some("{word}") })
@@ -118,44 +123,9 @@ pub fn with_earlier_lists(grade: Grade, seed: Int) -> Grade {
   }))
 }
 
-// The slow model's count of the children who were moved.
-pub fn moves_in(grade: Grade, class_of: [Size]) -> Int {
-  earlier = grade.earlier else return 0
-  var moves = 0
-  for child, class in class_of { moves += Int((earlier.class_of[child] else class) != class) }
-  moves
-}
-
 pub fn two_children(child_count: Size, edit rng: random.Rng) -> (Size, Size) {
   first = rng.below(child_count)
   (first, (first + 1 + rng.below(child_count - 1)) % child_count)
-}
-
-// The slow model: tries each class for each child, and keeps the placements that obey the spec.
-pub fn every_placement(grade: Grade) -> List<List<Size>> {
-  var partial: List<List<Size>> = [[]]
-  for _ in grade.children {
-    var longer = List<List<Size>>()
-    for start in partial {
-      for class, each in grade.classes {
-        if start.count(other => other == class) < each.limit { longer.push(start + [class]) }
-      }
-    }
-
-    partial = longer
-  }
-
-  partial.filter(class_of => grade.requests.all(request => match request {
-    :pair(pair) => (class_of[pair.first] == class_of[pair.second]) == (pair.need == :together)
-    :class(asked) => is_allowed_in(asked, class_of[asked.child])
-  }))
-}
-
-fn is_allowed_in(asked: ClassRequest, class: Size) -> Bool {
-  match asked.need {
-    :place_in => asked.classes.any(named => named == class)
-    :keep_out_of => asked.classes.all(named => named != class)
-  }
 }
 
 // A grade of up to 14 children in up to five classes, with few seats to spare. It has enough
@@ -176,40 +146,4 @@ pub fn tight_grade(seed: Int) -> Grade {
   }
 
   plain_grade(child_count, limits, requests)
-}
-
-// A slow model for grades that have too many placements to list. It fills one class after
-// another, and keeps each set of children, as bits, that the classes so far can hold.
-pub fn can_be_placed(grade: Grade) -> Bool {
-  everyone = (1 << grade.children.size) - 1
-  var lists = List<(Int, Int)>()
-  for list in 0..=everyone {
-    is_allowed = grade.requests.all(request => {
-      :pair(pair) = request else return true
-      (first, second) = (list >> pair.first & 1, list >> pair.second & 1)
-      if pair.need == :together { first == second } else { first + second < 2 }
-    })
-
-    if is_allowed { lists.push((list, Int(u64(list).count_ones()))) }
-  }
-
-  var placed = Set.of([0])
-  for at, class in grade.classes {
-    var unwanted = 0
-    for request in grade.requests {
-      if request is :class(asked) and not is_allowed_in(asked, at) { unwanted |= 1 << asked.child }
-    }
-
-    fitting = lists.filter(((list, size)) => size <= class.limit and list & unwanted == 0)
-    var more = Set<Int>()
-    for earlier in placed {
-      for (list, _) in fitting {
-        if earlier & list == 0 { more.add(earlier | list) }
-      }
-    }
-
-    placed = more
-  }
-
-  placed.has(everyone)
 }

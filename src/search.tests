@@ -2,9 +2,10 @@ import random
 import ./grade { Grade }
 import ./placement { Placement }
 import ./samples {
-  all_apart, apart, can_be_placed, every_placement, plain_grade, small_grade, tight_grade, together,
-  two_children, keep_out, place_in, with_class_requests,
+  all_apart, apart, keep_out, place_in, plain_grade, small_grade, tight_grade, together,
+  two_children, with_class_requests,
 }
+import ./slow_models { can_be_placed, every_placement }
 
 type Verdict = possible | impossible | undecided
 
@@ -34,7 +35,13 @@ test "agrees with a plain model on larger grades that are nearly full" (seed: u3
   expect verdict(grade) == if can_be_placed(grade) { :possible } else { :impossible }
 }
 
-test "agrees with both models where classes are asked for" (seed: u32) {
+test "about half of the grades that are nearly full are possible" {
+  expect 60
+    < List.filled_by(200, seed => verdict(tight_grade(seed))).count(found => found == :possible)
+    < 140
+}
+
+test "agrees with every placement and the plain model where classes are asked for" (seed: u32) {
   set_time_limit(120s)
   for offset in 0..20 {
     grade = with_class_requests(small_grade(Int(seed) * 20 + offset), Int(seed) + offset)
@@ -50,12 +57,6 @@ test "two classes of one size aren't alike once a child is kept out of one" {
   expect verdict(plain_grade(4, [3, 3], requests)) == :possible
   expect verdict(plain_grade(4, [3, 3], requests + [place_in(2, [0]), place_in(3, [1])]))
     == :impossible
-}
-
-test "about half of those grades are possible" {
-  expect 60
-    < List.filled_by(200, seed => verdict(tight_grade(seed))).count(found => found == :possible)
-    < 140
 }
 
 // Every seat is needed, and the requests are drawn to fit a placement that the search isn't told.

@@ -1,9 +1,10 @@
 import random
 import ./grade { Grade, Request }
 import ./samples {
-  apart, every_placement, plain_grade, small_grade, together, with_choices, with_mix, place_in,
-  keep_out, with_spread_column, with_class_requests,
+  apart, keep_out, place_in, plain_grade, small_mixed_grade, together, with_choices,
+  with_class_requests, with_mix, with_spread_column,
 }
+import ./slow_models { every_placement }
 
 fn improved(grade: Grade, start: [Size], trade_count: Int = 1000) -> Placement {
   improve(Placement.checked(grade, start) else panic("the start keeps the rules"), trade_count, 1)
@@ -43,7 +44,7 @@ test "a child whom everyone chose doesn't empty a class" {
 }
 
 test "trading keeps the rules, and never ends worse than it began" (seed: u32, trade_count: u8) {
-  mixed = with_mix(small_grade(seed), "1 2 2 - 3 1 1", "IEP - ELL IEP")
+  mixed = small_mixed_grade(seed)
   grade = each(mixed, with_class_requests(mixed, seed))
   start = every_placement(grade).last() else return
   expect score_of(grade, improved(grade, start, trade_count).class_of) <= score_of(grade, start)
@@ -51,7 +52,7 @@ test "trading keeps the rules, and never ends worse than it began" (seed: u32, t
 
 test "the trades alone find the best lists for these hundred small grades" {
   for seed in 0..100 {
-    grade = with_mix(small_grade(seed), "1 2 2 - 3 1 1", "IEP - ELL IEP")
+    grade = small_mixed_grade(seed)
     all = every_placement(grade)
     best = all.map(class_of => score_of(grade, class_of)).min() else continue
     expect score_of(grade, improved(grade, all[0]).class_of) == best
@@ -79,7 +80,7 @@ fn three_levels_of_24(limit: Int, requests: [Request] = []) -> Grade {
 
 fn by_level() -> List<Size> { List.filled_by(72, child => Size(child / 24)) }
 
-test "the rest are evened out around clusters that can't be" {
+test "the mix is evened out around clusters that can't be split evenly" {
   // The weakest readers form rings of 7, 8 and 9. That's in range, and evening it costs friends.
   choices = List.filled_by(24, child => {
     next = match child {
