@@ -3,12 +3,7 @@ import random
 import server/scenarios {
   CommandResult, check_all_or_nothing, read_file, run_command, start_command, write_file,
 }
-
-fn with_file(text: Str, scene: fn()) {
-  scenarios.run(main, autostart: false, files: [("grade.csv", text)], scene)
-}
-
-fn refusal(message: Str) -> CommandResult { CommandResult { exit_code: 2, stderr: "{message}\n" } }
+import ./scenes { expect_report, printed, refusal, with_file }
 
 // With limits of 3 and 2, the requests leave only one way to place these children.
 const five = """
@@ -49,9 +44,7 @@ test "prints the lists and their balance, and names the child who has no friend"
     Chose no friends: 1
       Di
     """
-  with_file(five, () => {
-    expect run_command("grade.csv 'Ms Ito=3' 2") == CommandResult { stdout: expected + "\n" }
-  })
+  expect_report(five, "grade.csv 'Ms Ito=3' 2", expected)
 }
 
 test "friends give way to a range, and those who lose theirs are named" with scenarios {
@@ -101,9 +94,7 @@ test "friends give way to a range, and those who lose theirs are named" with sce
       Cal (Class 2) chose Ben (Class 1)
       Ivy (Class 1) chose Hal (Class 2)
     """
-  with_file(text, () => {
-    expect run_command("grade.csv 7 6") == CommandResult { stdout: expected + "\n" }
-  })
+  expect_report(text, "grade.csv 7 6", expected)
 }
 
 test "a count that's in range isn't evened out at a friend's cost" with scenarios {
@@ -144,9 +135,7 @@ test "a count that's in range isn't evened out at a friend's cost" with scenario
 
     Placed without a chosen friend: 0 of the 10 who chose
     """
-  with_file(text, () => {
-    expect run_command("grade.csv 6 4") == CommandResult { stdout: expected + "\n" }
-  })
+  expect_report(text, "grade.csv 6 4", expected)
 }
 
 test "a smaller class has a lower range" with scenarios {
@@ -189,9 +178,7 @@ test "a smaller class has a lower range" with scenarios {
       Cal (Class 2) chose Ava (Class 1)
       Jon (Class 2) chose Ivy (Class 1)
     """
-  with_file(text, () => {
-    expect run_command("grade.csv 6 4") == CommandResult { stdout: expected + "\n" }
-  })
+  expect_report(text, "grade.csv 6 4", expected)
 }
 
 test "a count that requests force out of range comes as near as it can" with scenarios {
@@ -239,9 +226,7 @@ test "a count that requests force out of range comes as near as it can" with sce
     Placed without a chosen friend: 1 of the 13 who chose
       Gus (Class 1) chose Dee (Class 2)
     """
-  with_file(text, () => {
-    expect run_command("grade.csv 7 6") == CommandResult { stdout: expected + "\n" }
-  })
+  expect_report(text, "grade.csv 7 6", expected)
 }
 
 test "a box that isn't ticked isn't a need" with scenarios {
@@ -274,9 +259,7 @@ test "a box that isn't ticked isn't a need" with scenarios {
 
     Placed without a chosen friend: 0 of the 5 who chose
     """
-  with_file(text, () => {
-    expect run_command("grade.csv 3 2") == CommandResult { stdout: expected + "\n" }
-  })
+  expect_report(text, "grade.csv 3 2", expected)
 }
 
 test "N and 0 are no need under support, though N is a level under reading" with scenarios {
@@ -311,9 +294,7 @@ test "N and 0 are no need under support, though N is a level under reading" with
 
     Placed without a chosen friend: 0 of the 5 who chose
     """
-  with_file(text, () => {
-    expect run_command("grade.csv 3 2") == CommandResult { stdout: expected + "\n" }
-  })
+  expect_report(text, "grade.csv 3 2", expected)
 }
 
 test "prints the requests that conflict, and no lists" with scenarios {
@@ -323,9 +304,7 @@ test "prints the requests that conflict, and no lists" with scenarios {
       Bo and Cy must be together
     Dropping any one of them ends this conflict, though there may be others.
     """
-  with_file(five, () => {
-    expect run_command("grade.csv 2 2 2") == CommandResult { exit_code: 1, stdout: expected + "\n" }
-  })
+  expect_report(five, "grade.csv 2 2 2", expected, exit_code: 1)
 }
 
 test "says when there are too few seats" with scenarios {
@@ -333,9 +312,7 @@ test "says when there are too few seats" with scenarios {
     No lists are possible. There are 5 children, but the classes can only hold 4.
     Raise a limit or add a class.
     """
-  with_file(five, () => {
-    expect run_command("grade.csv 3 1") == CommandResult { exit_code: 1, stdout: expected + "\n" }
-  })
+  expect_report(five, "grade.csv 3 1", expected, exit_code: 1)
 }
 
 test "bad input exits with 2, and prints no lists" with scenarios {
@@ -429,10 +406,7 @@ test "a class request is kept, though it costs a friend" with scenarios {
     Placed without a chosen friend: 1 of the 6 who chose
       Ava (Mr Ray) chose Ben (Ms Ito)
     """
-  with_file(text, () => {
-    expect run_command("grade.csv 'Ms Ito=3' 'Mr Ray=3'")
-      == CommandResult { stdout: expected + "\n" }
-  })
+  expect_report(text, "grade.csv 'Ms Ito=3' 'Mr Ray=3'", expected)
 }
 
 test "a conflict shows class requests after its pairs" with scenarios {
@@ -451,10 +425,7 @@ test "a conflict shows class requests after its pairs" with scenarios {
       Ben must not be in Mr Ray
     Dropping any one of them ends this conflict, though there may be others.
     """
-  with_file(text, () => {
-    expect run_command("grade.csv 'Ms Ito=3' 'Mr Ray=3' 3")
-      == CommandResult { exit_code: 1, stdout: expected + "\n" }
-  })
+  expect_report(text, "grade.csv 'Ms Ito=3' 'Mr Ray=3' 3", expected, exit_code: 1)
 }
 
 test "an unknown class stops the run" with scenarios {
@@ -505,7 +476,7 @@ test "saves the lists that it prints" with scenarios {
     Placed without a chosen friend: 0 of the 7 who chose
     """
   with_file(spring, () => {
-    expect run_command(save_spring) == CommandResult { stdout: expected + "\n" }
+    expect run_command(save_spring) == printed(expected)
     expect read_file("lists.csv") == spring_lists
   })
 }
@@ -524,7 +495,7 @@ test "earlier lists are replaced, however a spreadsheet left them" with scenario
   })
 }
 
-test "any other file is refused by name, and left as it is" with scenarios {
+test "a file that isn't saved lists is refused by name, and left as it is" with scenarios {
   other = each(
     "",
     "Dear parents,\n",
@@ -553,7 +524,8 @@ test "the grade's own file is never saved over" with scenarios {
   })
 }
 
-test "not even one with just the headings of saved lists" with scenarios {
+test "the grade's own file isn't saved over even if it has just the headings of saved lists"
+    with scenarios {
   with_file(spring_lists, () => {
     expect run_command("grade.csv 4 3 --spread class --save grade.csv")
       == refusal("classlists: grade.csv is the grade's own file; give --save another name")
@@ -634,8 +606,7 @@ test "revises saved lists in place, and names who came and who left" with scenar
     """
   with_file(august, () => {
     write_file("lists.csv", spring_lists)
-    expect run_command("{save_spring} --from lists.csv")
-      == CommandResult { stdout: expected + "\n" }
+    expect run_command("{save_spring} --from lists.csv") == printed(expected)
     expect read_file("lists.csv") == spring_lists.replace("Bob,Ms Ito\n", "") + "Zed,Ms Ito\n"
   })
 }
@@ -688,8 +659,7 @@ test "a new request moves the fewest children, and names them" with scenarios {
     """
   with_file(text, () => {
     write_file("lists.csv", lists)
-    expect run_command("grade.csv 'Ms Ito=3' 'Mr Ray=3' --from lists.csv")
-      == CommandResult { stdout: expected + "\n" }
+    expect run_command("grade.csv 'Ms Ito=3' 'Mr Ray=3' --from lists.csv") == printed(expected)
   })
 }
 
@@ -735,10 +705,7 @@ test "another column is spread, and shown only in the balance table" with scenar
 
     Placed without a chosen friend: 0 of the 6 who chose
     """
-  with_file(text, () => {
-    expect run_command("grade.csv 'Ms Ito=4' 'Mr Ray=2' --spread Gender")
-      == CommandResult { stdout: expected + "\n" }
-  })
+  expect_report(text, "grade.csv 'Ms Ito=4' 'Mr Ray=2' --spread Gender", expected)
 }
 
 test "friends give way to another column's range" with scenarios {
@@ -788,10 +755,7 @@ test "friends give way to another column's range" with scenarios {
       Cat (Mr Ray) chose Bea (Ms Ito)
       Ian (Ms Ito) chose Hal (Mr Ray)
     """
-  with_file(text, () => {
-    expect run_command("grade.csv 'Ms Ito=7' 'Mr Ray=6' --spread gender")
-      == CommandResult { stdout: expected + "\n" }
-  })
+  expect_report(text, "grade.csv 'Ms Ito=7' 'Mr Ray=6' --spread gender", expected)
 }
 
 test "other columns' rows follow the rest, in the file's order" with scenarios {
@@ -836,11 +800,8 @@ test "other columns' rows follow the rest, in the file's order" with scenarios {
 
     Placed without a chosen friend: 0 of the 7 who chose
     """
-  with_file(text, () => {
-    spread = "--spread 'This year' --spread Bus --spread Lunch"
-    expect run_command("grade.csv 'Ms Ito=4' 'Mr Ray=3' {spread}")
-      == CommandResult { stdout: expected + "\n" }
-  })
+  spread = "--spread 'This year' --spread Bus --spread Lunch"
+  expect_report(text, "grade.csv 'Ms Ito=4' 'Mr Ray=3' {spread}", expected)
 }
 
 test "newcomers even out another column, but nobody is moved for it" with scenarios {
@@ -924,7 +885,7 @@ test "newcomers even out another column, but nobody is moved for it" with scenar
   with_file(text, () => {
     write_file("lists.csv", lists)
     expect run_command("grade.csv 'Ms Ito=6' 'Mr Ray=6' --from lists.csv --spread Gender")
-      == CommandResult { stdout: expected + "\n" }
+      == printed(expected)
   })
 }
 
@@ -951,8 +912,7 @@ test "20 values and a blank are spread, but 21 values stop the run" with scenari
     """
   problem = `the "locker" column has 21 different values, but at most 20 can be spread`
   with_file(text + "\n", () => {
-    expect run_command("grade.csv 'Ms Ito=21' --spread locker")
-      == CommandResult { stdout: expected + "\n" }
+    expect run_command("grade.csv 'Ms Ito=21' --spread locker") == printed(expected)
 
     write_file("grade.csv", text + "121\n")
     expect run_command("grade.csv 11 11 --spread locker") == refusal("classlists: row 1: {problem}")
@@ -992,7 +952,8 @@ test "a request under the wrong heading stops the run" with scenarios {
   })
 }
 
-test "so it does when another column is named" with scenarios {
+test "a request under the wrong heading stops the run, though another column is spread"
+    with scenarios {
   text = "name,Gender,friends,Keep apart\nAva,F,Ben,Ben and Cal\nBen,M,Ava,\nCal,M,,\nDee,F,,\n"
   with_file(text, () => {
     ended = run_command("grade.csv 2 2 --spread Gender")
@@ -1035,10 +996,7 @@ test "columns are named in any case and order, and may hold children's names" wi
     Placed without a chosen friend: 0 of the 5 who chose
     """
   spread = "--spread gender --spread TEACHER --spread Gender"
-  with_file(text, () => {
-    expect run_command("grade.csv 'Ms Ito=3' 'Mr Ray=2' {spread}")
-      == CommandResult { stdout: expected + "\n" }
-  })
+  expect_report(text, "grade.csv 'Ms Ito=3' 'Mr Ray=2' {spread}", expected)
 }
 
 test "a heading that ends in \", name\" doesn't make its teachers the children" with scenarios {
@@ -1072,7 +1030,7 @@ test "a heading that ends in \", name\" doesn't make its teachers the children" 
     """
   with_file(text, () => {
     expect run_command("grade.csv 'Ms Ito=2' 'Mr Ray=1' --spread 'Teacher, name'")
-      == CommandResult { stdout: expected + "\n" }
+      == printed(expected)
     expect run_command("grade.csv 2 1").stderr
       .starts_with(`classlists: row 1: "Teacher, name" isn't one of the headings`)
   })
@@ -1113,17 +1071,15 @@ test "six reading levels make the five evenest bands" with scenarios {
     Chose no friends: 14
     {names.map(name => "  {name}").join("\n")}
     """
-  with_file(text, () => {
-    expect run_command("grade.csv 'Ms Ito=14'") == CommandResult { stdout: expected + "\n" }
-  })
+  expect_report(text, "grade.csv 'Ms Ito=14'", expected)
 }
 
 fn shortage(children: Int, classes: Str, seats: Int) -> CommandResult {
-  stdout = """
+  report = """
     No lists are possible. {children} children can only be in {classes}, which can only hold {seats}.
     Raise a limit or drop a class request.
     """
-  CommandResult { exit_code: 1, stdout: stdout + "\n" }
+  printed(report, exit_code: 1)
 }
 
 // Mr Ray is just full, and Ola is allowed no class.
@@ -1168,7 +1124,7 @@ test "ten children who are short of seats are still a conflict, but eleven aren'
     """
   command = "grade.csv 'Ms Ito=9' 'Mr Ray=9'"
   with_file(text + "\n", () => {
-    expect run_command(command) == CommandResult { exit_code: 1, stdout: expected + "\n" }
+    expect run_command(command) == printed(expected, exit_code: 1)
 
     write_file("grade.csv", text + "Ms Ito\n")
     expect run_command(command) == shortage(11, "Ms Ito", 9)
