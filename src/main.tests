@@ -1,19 +1,7 @@
-// These tests run the real main on a simulated machine.
-import random
-import server/scenarios {
-  CommandResult, check_all_or_nothing, read_file, run_command, start_command, write_file,
-}
-import ./scenes { expect_report, printed, refusal, with_file }
-
-// With limits of 3 and 2, the requests leave only one way to place these children.
-const five = """
-  name,reading,support,friends,together,apart
-  Ann,high,,Bo; Eve,Bo,Di
-  Bo,low,IEP; ELL,Cy; Ann,Cy,
-  Cy,high,,Di; Eve,,
-  Di,low,ELL,,,
-  Eve,,,Di,,
-  """
+// These tests run the real main on a simulated machine. So do those in saving.tests and
+// shortage.tests.
+import server/scenarios { read_file, run_command, start_command, write_file }
+import ./scenes { expect_report, five, printed, refusal, save_spring, spring_lists, with_file }
 
 test "prints the lists and their balance, and names the child who has no friend" with scenarios {
   expected = """
@@ -436,131 +424,6 @@ test "an unknown class stops the run" with scenarios {
   })
 }
 
-const spring = """
-  name,reading,friends
-  Ava,low,Ben
-  Ben,high,Ava
-  Bob,low,Ava
-  Cal,high,Bob
-  Dee,low,Eve
-  Eve,high,Dee
-  Fay,low,Eve
-  """
-
-const spring_lists = "name,class\nAva,Ms Ito\nBen,Ms Ito\nBob,Ms Ito\nCal,Ms Ito\n"
-  + "Dee,Mr Ray\nEve,Mr Ray\nFay,Mr Ray\n"
-
-const save_spring = "grade.csv 'Ms Ito=4' 'Mr Ray=3' --save lists.csv"
-
-test "saves the lists that it prints" with scenarios {
-  expected = """
-    Ms Ito: 4 children, limit 4
-      Name  Reading  Support  Chosen friends here
-      Ava   low               Ben
-      Ben   high              Ava
-      Bob   low               Ava
-      Cal   high              Bob
-
-    Mr Ray: 3 children, limit 3
-      Name  Reading  Support  Chosen friends here
-      Dee   low               Eve
-      Eve   high              Dee
-      Fay   low               Eve
-
-    Balance
-                    Ms Ito  Mr Ray  Total
-      Children           4       3      7
-      Reading low        2       2      4
-      Reading high       2       1      3
-
-    Placed without a chosen friend: 0 of the 7 who chose
-    """
-  with_file(spring, () => {
-    expect run_command(save_spring) == printed(expected)
-    expect read_file("lists.csv") == spring_lists
-  })
-}
-
-test "earlier lists are replaced, however a spreadsheet left them" with scenarios {
-  earlier = each(
-    concat(["name,class\n"]),
-    concat(["name,class\nOld,Gone\nOld\n"]),
-    concat(["\u{feff}\r\nClass;NAME;\r\nGone;Old;\r\n"]),
-    concat(["name,class\nZo", [u8(0xeb)], ",Gone\n"]),
-  )
-  with_file(spring, () => {
-    write_file("lists.csv", earlier)
-    expect run_command(save_spring).exit_code == 0
-    expect read_file("lists.csv") == spring_lists
-  })
-}
-
-test "a file that isn't saved lists is refused by name, and left as it is" with scenarios {
-  other = each(
-    "",
-    "Dear parents,\n",
-    "name\nAva\n",
-    "class\nMs Ito\n",
-    "name,class,notes\nAva,Ms Ito,\n",
-    "name,class,class\n",
-    "name,class,\nAva,Ms Ito,call home\n",
-    "name,class\nAva,Ms Ito,call home\n",
-    "name,class\nAva,\"Ms Ito,call home\n",
-  )
-  with_file(spring, () => {
-    write_file("lists.csv", other)
-    ended = run_command("grade.csv {each("4 3", "1 1")} --save lists.csv")
-    expect ended.exit_code == 2 and ended.stdout == "" and ended.stderr.contains("lists.csv")
-    expect read_file("lists.csv") == other
-  })
-}
-
-test "the grade's own file is never saved over" with scenarios {
-  advice = "--save only replaces a file with just the headings name and class"
-  with_file(spring, () => {
-    expect run_command("grade.csv 'Ms Ito=4' 'Mr Ray=3' --save grade.csv")
-      == refusal("classlists: grade.csv holds something other than saved lists; {advice}")
-    expect read_file("grade.csv") == spring
-  })
-}
-
-test "the grade's own file isn't saved over even if it has just the headings of saved lists"
-    with scenarios {
-  with_file(spring_lists, () => {
-    expect run_command("grade.csv 4 3 --spread class --save grade.csv")
-      == refusal("classlists: grade.csv is the grade's own file; give --save another name")
-    expect read_file("grade.csv") == spring_lists
-  })
-}
-
-test "a run without lists writes nothing" with scenarios {
-  (limits, code) = each(("3 1", 1), ("2 2 2", 1), ("0", 2))
-  with_file(five, () => {
-    write_file("old.csv", spring_lists)
-    for name in ["old.csv", "new.csv"] {
-      expect run_command("grade.csv {limits} --save {name}").exit_code == code
-    }
-
-    expect read_file("old.csv") == spring_lists and read_file("new.csv") is none
-  })
-}
-
-test "lists aren't saved if their report is lost" with scenarios {
-  with_file(spring, () => {
-    process = start_command(save_spring)
-    process.close_output()
-    expect process.wait_for_exit(1m) == 141
-    expect read_file("lists.csv") is none
-  })
-}
-
-test "a kill, a power loss or a failing disk leaves the old lists or the new" with scenarios {
-  with_file("name\nAva\n", () => {
-    write_file("lists.csv", spring_lists)
-    check_all_or_nothing("grade.csv 1 --save lists.csv")
-  })
-}
-
 test "revises saved lists in place, and names who came and who left" with scenarios {
   august = """
     name,reading,friends
@@ -926,17 +789,6 @@ test "two columns with the same heading stop the run" with scenarios {
   })
 }
 
-test "another column isn't saved, and saved lists can't have one" with scenarios {
-  with_file("name,class,Gender\nAva,Class 1,F\n", () => {
-    spread = "--spread class --spread Gender"
-    expect run_command("grade.csv Oak=1 {spread} --save lists.csv").exit_code == 0
-    expect read_file("lists.csv") == "name,class\nAva,Oak\n"
-    expect run_command("grade.csv 1 {spread} --from grade.csv")
-      == refusal(`classlists: grade.csv: row 1: "Gender" isn't one of the headings: name, class`)
-    expect run_command("lists.csv 1 --spread class --save grade.csv").exit_code == 2
-  })
-}
-
 test "a request under the wrong heading stops the run" with scenarios {
   (heading, request) = each(
     ("Keep apart", "Ben and Cal"),
@@ -1072,105 +924,4 @@ test "six reading levels make the five evenest bands" with scenarios {
     {names.map(name => "  {name}").join("\n")}
     """
   expect_report(text, "grade.csv 'Ms Ito=14'", expected)
-}
-
-fn shortage(children: Int, classes: Str, seats: Int) -> CommandResult {
-  report = """
-    No lists are possible. {children} children can only be in {classes}, which can only hold {seats}.
-    Raise a limit or drop a class request.
-    """
-  printed(report, exit_code: 1)
-}
-
-// Mr Ray is just full, and Ola is allowed no class.
-test "says which classes are short of seats, unless the whole grade is" with scenarios {
-  text = """
-    name,place in,keep out of
-    Ava,Ms Diaz,
-    Ben,Ms Diaz,
-    Cal,Ms Diaz,
-    Dee,Ms Diaz,
-    Eve,Ms Diaz,
-    Fay,Ms Ito,
-    Gus,Ms Ito,
-    Hal,Ms Ito,
-    Ivy,Ms Ito,
-    Jon,Ms Ito,
-    Kit,,Mr Ray; Ms Diaz; Mr Fox
-    Leo,Mr Ray,
-    Mia,Mr Ray,
-    Ned,Mr Ray,
-    Ola,Ms Ito,Ms Ito
-    Pam,,
-    Quin,,
-    """
-  command = "grade.csv 'Ms Ito=5' 'Mr Ray=3' 'Ms Diaz=4'"
-  with_file(text, () => {
-    write_file("lists.csv", "name,class\nPam,Ms Ito\nAva,Mr Fox\n")
-    expect run_command("{command} 'Mr Fox=9' {each("", "--from lists.csv")}")
-      == shortage(11, "Ms Ito or Ms Diaz", 9)
-    expect run_command("{command} 'Mr Fox=4'").stdout
-      .starts_with("No lists are possible. There are 17 children")
-  })
-}
-
-test "ten children who are short of seats are still a conflict, but eleven aren't" with scenarios {
-  names = "Ava Ben Cal Dee Eve Fay Gus Hal Ivy Jon".words().list()
-  text = "name,place in\n" + names.map(name => "{name},Ms Ito\n").join("") + "Kit,"
-  expected = """
-    No lists are possible. With 2 classes of at most 9, 9, these requests conflict:
-    {names.map(name => "  {name} must be in Ms Ito").join("\n")}
-    Dropping any one of them ends this conflict, though there may be others.
-    """
-  command = "grade.csv 'Ms Ito=9' 'Mr Ray=9'"
-  with_file(text + "\n", () => {
-    expect run_command(command) == printed(expected, exit_code: 1)
-
-    write_file("grade.csv", text + "Ms Ito\n")
-    expect run_command(command) == shortage(11, "Ms Ito", 9)
-  })
-}
-
-// The slow model tries every set of classes. `allowed` has the classes that each child may be in.
-fn worst_shortage(allowed: [List<Int>], limits: [Int]) -> CommandResult? {
-  var sets: List<List<Int>> = [[]]
-  for class in 0..limits.size { sets += sets.map(set => set + [class]) }
-
-  counted = sets.map(set => {
-    children = allowed.count(own => not own.is_empty() and own.all(class => set.has(class)))
-    (set, children, set.sum(class => limits[class]))
-  })
-
-  (set, children, seats) =
-    try counted.min_by(((set, children, seats)) => (seats - children, set.size))
-  if children <= seats or children <= 10 { return none }
-  shortage(children, class_names(set, " or "), seats)
-}
-
-fn class_names(classes: [Int], between: Str) -> Text {
-  classes.map(class => "Class {class + 1}").join(between)
-}
-
-test "the fewest classes that are short of the most seats are counted" (seed: u32) with scenarios {
-  var rng = random.new(seed), allowed = List<List<Int>>(), text = "name,place in,keep out of\n"
-  limits = List.filled_by(rng.between(3, 5), _ => rng.between(3, 7))
-  classes = List.filled_by(limits.size, class => class)
-  cells = List.filled_by(rng.between(2, 4), _ => rng.sample(classes, rng.between(1, 2)))
-  for child in 0..limits.sum() - rng.below(2) {
-    wanted: List<Int> = if rng.chance(0.85) { cells[rng.below(cells.size)] } else { [] }
-    unwanted = rng.sample(classes, Int(rng.chance(0.15)))
-    text += "k{child},{class_names(wanted, ";")},{class_names(unwanted, ";")}\n"
-    allowed.push(
-      classes.filter(class => (wanted.is_empty() or wanted.has(class)) and not unwanted.has(class))
-    )
-  }
-
-  with_file(text, () => {
-    ended = run_command("grade.csv " + limits.map(limit => "{limit}").join(" "))
-    if worst_shortage(allowed, limits) is some(expected) {
-      expect ended == expected
-    } else {
-      expect ended.exit_code is 0 | 1 and not ended.stdout.contains("can only")
-    }
-  })
 }
