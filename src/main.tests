@@ -3,6 +3,8 @@
 import server/scenarios { read_file, run_command, start_command, write_file }
 import ./scenes { expect_report, five, printed, refusal, save_spring, spring_lists, with_file }
 
+// The report
+
 test "prints the lists and their balance, and names the child who has no friend" with scenarios {
   expected = """
     Ms Ito: 3 children, limit 3
@@ -34,6 +36,125 @@ test "prints the lists and their balance, and names the child who has no friend"
     """
   expect_report(five, "grade.csv 'Ms Ito=3' 2", expected)
 }
+
+test "a box that isn't ticked isn't a need" with scenarios {
+  text = """
+    name,reading,support,friends
+    Ava,0,TRUE,Ben
+    Ben,1,FALSE,Ava
+    Cal,1,FALSE,Ava
+    Dee,0,False,Eve
+    Eve,1,TRUE,Dee
+    """
+  expected = """
+    Class 1: 3 children, limit 3
+      Name  Reading  Support  Chosen friends here
+      Ava   0        TRUE     Ben
+      Ben   1                 Ava
+      Cal   1                 Ava
+
+    Class 2: 2 children, limit 2
+      Name  Reading  Support  Chosen friends here
+      Dee   0                 Eve
+      Eve   1        TRUE     Dee
+
+    Balance
+                     Class 1  Class 2  Total
+      Children             3        2      5
+      Reading 0            1        1      2
+      Reading 1            2        1      3
+      Support: TRUE        1        1      2
+
+    Placed without a chosen friend: 0 of the 5 who chose
+    """
+  expect_report(text, "grade.csv 3 2", expected)
+}
+
+test "N and 0 are no need under support, though N is a level under reading" with scenarios {
+  text = """
+    name,reading,support,friends
+    Ava,N,IEP,Ben
+    Ben,M,N,Ava
+    Cal,N,0,Ava
+    Dee,M,ELL; n,Eve
+    Eve,N,FALSE,Dee
+    """
+  expected = """
+    Class 1: 3 children, limit 3
+      Name  Reading  Support  Chosen friends here
+      Ava   N        IEP      Ben
+      Ben   M                 Ava
+      Cal   N                 Ava
+
+    Class 2: 2 children, limit 2
+      Name  Reading  Support  Chosen friends here
+      Dee   M        ELL      Eve
+      Eve   N                 Dee
+
+    Balance
+                    Class 1  Class 2  Total
+      Children            3        2      5
+      Reading M           1        1      2
+      Reading N           2        1      3
+      Support: ELL        0        1      1
+      Support: IEP        1        0      1
+      Any support         1        1      2
+
+    Placed without a chosen friend: 0 of the 5 who chose
+    """
+  expect_report(text, "grade.csv 3 2", expected)
+}
+
+test "six reading levels make the five evenest bands" with scenarios {
+  names = "Ava Ben Cal Dee Eve Fay Gus Hal Ivy Jon Kit Leo Mia Ned".words().list()
+  levels = [3, 1, 4, 2, 6, 3, 5, 4, 3, 2, 4, 5, 3, 4]
+  text = "name,reading\n" + List.filled_by(14, at => "{names[at]},{levels[at]}\n").join("")
+  expected = """
+    Ms Ito: 14 children, limit 14
+      Name  Reading  Support  Chosen friends here
+    {List.filled_by(14, at => "  {names[at]}   {levels[at]}").join("\n")}
+
+    Balance
+                      Ms Ito  Total
+      Children            14     14
+      Reading 1            1      1
+      Reading 2            2      2
+      Reading 3            4      4
+      Reading 4            4      4
+      Reading 5 to 6       3      3
+
+    Placed without a chosen friend: 0 of the 0 who chose
+
+    Chose no friends: 14
+    {names.map(name => "  {name}").join("\n")}
+    """
+  expect_report(text, "grade.csv 'Ms Ito=14'", expected)
+}
+
+test "a name can't add a line to the report, or a column to its row" with scenarios {
+  with_file("name\n\"Ann \t Lee\"\n", () => {
+    expect run_command("grade.csv 2").stdout.lines()[2] == "  Ann Lee"
+
+    write_file("wrapped.csv", "name,notes\n\"Ann\nLee\",\n")
+    expect run_command("wrapped.csv 'Ms\nIto=2'").stdout
+        .lines()[..3]
+        .map(line => line.words().list()[..2].join(" "))
+      == ["Ms Ito:", "Name Reading", "Ann Lee"]
+
+    write_file("escape.csv", "name\nAnn\u{1b}[2K\n")
+    expect run_command("escape.csv 2").exit_code == 2
+  })
+}
+
+test "a reader that goes away ends the tool with 141" with scenarios {
+  with_file(five, () => {
+    process = start_command("grade.csv 3 2")
+    process.close_output()
+    expect process.wait_for_exit(1m) == 141
+  })
+}
+
+// Friends, ranges and requests
 
 test "friends give way to a range, and those who lose theirs are named" with scenarios {
   text = """
@@ -217,150 +338,6 @@ test "a count that requests force out of range comes as near as it can" with sce
   expect_report(text, "grade.csv 7 6", expected)
 }
 
-test "a box that isn't ticked isn't a need" with scenarios {
-  text = """
-    name,reading,support,friends
-    Ava,0,TRUE,Ben
-    Ben,1,FALSE,Ava
-    Cal,1,FALSE,Ava
-    Dee,0,False,Eve
-    Eve,1,TRUE,Dee
-    """
-  expected = """
-    Class 1: 3 children, limit 3
-      Name  Reading  Support  Chosen friends here
-      Ava   0        TRUE     Ben
-      Ben   1                 Ava
-      Cal   1                 Ava
-
-    Class 2: 2 children, limit 2
-      Name  Reading  Support  Chosen friends here
-      Dee   0                 Eve
-      Eve   1        TRUE     Dee
-
-    Balance
-                     Class 1  Class 2  Total
-      Children             3        2      5
-      Reading 0            1        1      2
-      Reading 1            2        1      3
-      Support: TRUE        1        1      2
-
-    Placed without a chosen friend: 0 of the 5 who chose
-    """
-  expect_report(text, "grade.csv 3 2", expected)
-}
-
-test "N and 0 are no need under support, though N is a level under reading" with scenarios {
-  text = """
-    name,reading,support,friends
-    Ava,N,IEP,Ben
-    Ben,M,N,Ava
-    Cal,N,0,Ava
-    Dee,M,ELL; n,Eve
-    Eve,N,FALSE,Dee
-    """
-  expected = """
-    Class 1: 3 children, limit 3
-      Name  Reading  Support  Chosen friends here
-      Ava   N        IEP      Ben
-      Ben   M                 Ava
-      Cal   N                 Ava
-
-    Class 2: 2 children, limit 2
-      Name  Reading  Support  Chosen friends here
-      Dee   M        ELL      Eve
-      Eve   N                 Dee
-
-    Balance
-                    Class 1  Class 2  Total
-      Children            3        2      5
-      Reading M           1        1      2
-      Reading N           2        1      3
-      Support: ELL        0        1      1
-      Support: IEP        1        0      1
-      Any support         1        1      2
-
-    Placed without a chosen friend: 0 of the 5 who chose
-    """
-  expect_report(text, "grade.csv 3 2", expected)
-}
-
-test "prints the requests that conflict, and no lists" with scenarios {
-  expected = """
-    No lists are possible. With 3 classes of at most 2, 2, 2, these requests conflict:
-      Ann and Bo must be together
-      Bo and Cy must be together
-    Dropping any one of them ends this conflict, though there may be others.
-    """
-  expect_report(five, "grade.csv 2 2 2", expected, exit_code: 1)
-}
-
-test "says when there are too few seats" with scenarios {
-  expected = """
-    No lists are possible. There are 5 children, but the classes can only hold 4.
-    Raise a limit or add a class.
-    """
-  expect_report(five, "grade.csv 3 1", expected, exit_code: 1)
-}
-
-test "bad input exits with 2, and prints no lists" with scenarios {
-  with_file("name,apart\nAnn,Bob\nBo,\n", () => {
-    expect run_command("grade.csv 2 2")
-      == refusal(`classlists: row 2: "Bob", under apart, isn't in the name column`)
-    expect run_command("grade.csv 0")
-      == refusal(`classlists: "0" needs a limit of 1 or more, as in 24 or "Room 9=24"`)
-    expect run_command("other.csv 2") == refusal("classlists: other.csv: no such file or folder")
-    expect run_command("grade.csv").exit_code == 2
-    expect run_command("grade.csv 2 --effort 0").exit_code == 2
-
-    write_file("latin.csv", concat(["name\nZo", [u8(0xeb)]]))
-    expect run_command("latin.csv 2").stderr.contains("CSV UTF-8")
-  })
-}
-
-test "ditto marks stop the run, and don't cost a child" with scenarios {
-  with_file("name,notes,apart\nAva,front seat,\nBen,\",Cy\nCy,\",\nDi,,\n", () => {
-    ended = run_command("grade.csv 2 2")
-    expect ended.exit_code == 2 and ended.stdout == ""
-    expect ended.stderr.starts_with("classlists: row 3: the cell under notes seems to run on")
-  })
-}
-
-test "a second row of headings stops the run, and isn't a child" with scenarios {
-  (text, row) = each(
-    ("name,support\nAva,IEP\nBen,\nName,Support\nCal,\nDee,IEP\n", 4),
-    ("name,notes\nAva,new\nBen,twin\n\nnotes,name\nquiet,Cal\nmoving,Dee\n", 5),
-  )
-  advice = "keep one row of them, with every child's cells in its order"
-  with_file(text, () => {
-    expect run_command("grade.csv 3 3")
-      == refusal("classlists: row {row}: it seems to repeat the headings; {advice}")
-  })
-}
-
-test "a name can't add a line to the report, or a column to its row" with scenarios {
-  with_file("name\n\"Ann \t Lee\"\n", () => {
-    expect run_command("grade.csv 2").stdout.lines()[2] == "  Ann Lee"
-
-    write_file("wrapped.csv", "name,notes\n\"Ann\nLee\",\n")
-    expect run_command("wrapped.csv 'Ms\nIto=2'").stdout
-        .lines()[..3]
-        .map(line => line.words().list()[..2].join(" "))
-      == ["Ms Ito:", "Name Reading", "Ann Lee"]
-
-    write_file("escape.csv", "name\nAnn\u{1b}[2K\n")
-    expect run_command("escape.csv 2").exit_code == 2
-  })
-}
-
-test "a reader that goes away ends the tool with 141" with scenarios {
-  with_file(five, () => {
-    process = start_command("grade.csv 3 2")
-    process.close_output()
-    expect process.wait_for_exit(1m) == 141
-  })
-}
-
 test "a class request is kept, though it costs a friend" with scenarios {
   text = """
     name,reading,support,friends,Place In,keep out of
@@ -397,6 +374,18 @@ test "a class request is kept, though it costs a friend" with scenarios {
   expect_report(text, "grade.csv 'Ms Ito=3' 'Mr Ray=3'", expected)
 }
 
+// Impossible grades
+
+test "prints the requests that conflict, and no lists" with scenarios {
+  expected = """
+    No lists are possible. With 3 classes of at most 2, 2, 2, these requests conflict:
+      Ann and Bo must be together
+      Bo and Cy must be together
+    Dropping any one of them ends this conflict, though there may be others.
+    """
+  expect_report(five, "grade.csv 2 2 2", expected, exit_code: 1)
+}
+
 test "a conflict shows class requests after its pairs" with scenarios {
   text = """
     name,together,place in,keep out of
@@ -416,6 +405,31 @@ test "a conflict shows class requests after its pairs" with scenarios {
   expect_report(text, "grade.csv 'Ms Ito=3' 'Mr Ray=3' 3", expected, exit_code: 1)
 }
 
+test "says when there are too few seats" with scenarios {
+  expected = """
+    No lists are possible. There are 5 children, but the classes can only hold 4.
+    Raise a limit or add a class.
+    """
+  expect_report(five, "grade.csv 3 1", expected, exit_code: 1)
+}
+
+// Mistakes in the input
+
+test "bad input exits with 2, and prints no lists" with scenarios {
+  with_file("name,apart\nAnn,Bob\nBo,\n", () => {
+    expect run_command("grade.csv 2 2")
+      == refusal(`classlists: row 2: "Bob", under apart, isn't in the name column`)
+    expect run_command("grade.csv 0")
+      == refusal(`classlists: "0" needs a limit of 1 or more, as in 24 or "Room 9=24"`)
+    expect run_command("other.csv 2") == refusal("classlists: other.csv: no such file or folder")
+    expect run_command("grade.csv").exit_code == 2
+    expect run_command("grade.csv 2 --effort 0").exit_code == 2
+
+    write_file("latin.csv", concat(["name\nZo", [u8(0xeb)]]))
+    expect run_command("latin.csv 2").stderr.contains("CSV UTF-8")
+  })
+}
+
 test "an unknown class stops the run" with scenarios {
   with_file("name,keep out of\nAva,\nBen,Ms Itto\nCal,\n", () => {
     expect run_command("grade.csv 'Ms Ito=2' 'Mr Ray=2'") == refusal(
@@ -423,6 +437,40 @@ test "an unknown class stops the run" with scenarios {
     )
   })
 }
+
+test "ditto marks stop the run, and don't cost a child" with scenarios {
+  with_file("name,notes,apart\nAva,front seat,\nBen,\",Cy\nCy,\",\nDi,,\n", () => {
+    ended = run_command("grade.csv 2 2")
+    expect ended.exit_code == 2 and ended.stdout == ""
+    expect ended.stderr.starts_with("classlists: row 3: the cell under notes seems to run on")
+  })
+}
+
+test "stray quotes around a comma stop the run, and don't cost a child" with scenarios {
+  (text, heading) = each(
+    ("name,notes,apart\nAva,\"shy, quiet,Cal\nBen,4 ft 2\",\nCal,,\nDee,,\n", "notes"),
+    ("name,support\nAva,\"IEP, ELL\nBen,ELL\"\nCal,\nDee,\n", "support"),
+  )
+  with_file(text, () => {
+    ended = run_command("grade.csv 2 2")
+    expect ended.exit_code == 2 and ended.stdout == ""
+    expect ended.stderr.starts_with("classlists: row 2: the cell under {heading} seems to run on")
+  })
+}
+
+test "a second row of headings stops the run, and isn't a child" with scenarios {
+  (text, row) = each(
+    ("name,support\nAva,IEP\nBen,\nName,Support\nCal,\nDee,IEP\n", 4),
+    ("name,notes\nAva,new\nBen,twin\n\nnotes,name\nquiet,Cal\nmoving,Dee\n", 5),
+  )
+  advice = "keep one row of them, with every child's cells in its order"
+  with_file(text, () => {
+    expect run_command("grade.csv 3 3")
+      == refusal("classlists: row {row}: it seems to repeat the headings; {advice}")
+  })
+}
+
+// Revising
 
 test "revises saved lists in place, and names who came and who left" with scenarios {
   august = """
@@ -535,42 +583,4 @@ test "a mistake in the saved lists is reported by their file and row" with scena
     write_file("lists.csv", "name,class\nAva,Ms Ito\nBen,Mr Roy\nCal,\n")
     expect run_command(command) == refusal("classlists: lists.csv: row 3: {problem}")
   })
-}
-
-test "stray quotes around a comma stop the run, and don't cost a child" with scenarios {
-  (text, heading) = each(
-    ("name,notes,apart\nAva,\"shy, quiet,Cal\nBen,4 ft 2\",\nCal,,\nDee,,\n", "notes"),
-    ("name,support\nAva,\"IEP, ELL\nBen,ELL\"\nCal,\nDee,\n", "support"),
-  )
-  with_file(text, () => {
-    ended = run_command("grade.csv 2 2")
-    expect ended.exit_code == 2 and ended.stdout == ""
-    expect ended.stderr.starts_with("classlists: row 2: the cell under {heading} seems to run on")
-  })
-}
-
-test "six reading levels make the five evenest bands" with scenarios {
-  names = "Ava Ben Cal Dee Eve Fay Gus Hal Ivy Jon Kit Leo Mia Ned".words().list()
-  levels = [3, 1, 4, 2, 6, 3, 5, 4, 3, 2, 4, 5, 3, 4]
-  text = "name,reading\n" + List.filled_by(14, at => "{names[at]},{levels[at]}\n").join("")
-  expected = """
-    Ms Ito: 14 children, limit 14
-      Name  Reading  Support  Chosen friends here
-    {List.filled_by(14, at => "  {names[at]}   {levels[at]}").join("\n")}
-
-    Balance
-                      Ms Ito  Total
-      Children            14     14
-      Reading 1            1      1
-      Reading 2            2      2
-      Reading 3            4      4
-      Reading 4            4      4
-      Reading 5 to 6       3      3
-
-    Placed without a chosen friend: 0 of the 0 who chose
-
-    Chose no friends: 14
-    {names.map(name => "  {name}").join("\n")}
-    """
-  expect_report(text, "grade.csv 'Ms Ito=14'", expected)
 }
