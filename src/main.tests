@@ -1,6 +1,6 @@
 // These tests run the real main on a simulated machine. So do those in saving.tests, shortage.tests
 // and spread_scenes.tests.
-import server/scenarios { read_file, run_command, start_command, write_file }
+import server/scenarios { CommandResult, read_file, run_command, start_command, write_file }
 import ./scenes { expect_report, five, printed, refusal, save_spring, spring_lists, with_file }
 
 // The report
@@ -152,6 +152,39 @@ test "a reader that goes away ends the tool with 141" with scenarios {
     process.close_output()
     expect process.wait_for_exit(1m) == 141
   })
+}
+
+test "a file with tabs, a blank row and names that are typed two ways is reported" with scenarios {
+  text = "\u{feff}Name\tReading\tSupport\tFriends\tApart\r\n"
+    + "Ava O'Neil\t2.50\tnone\tlee,  bo\t\r\n"
+    + "Lee, Bo\t10\tIEP\tava o’neil\t\r\n"
+    + "\t\t\t\t\r\n"
+    + "Cal\t2.5\t-\tDee\tEve\r\n"
+    + "Dee\t10.0\tiep\tCal\t\r\n"
+    + "Eve\tn/a\t\tAva O'Neil; Cal\t\r\n"
+  expected = """
+    Ms Ito: 3 children, limit 3
+      Name        Reading  Support  Chosen friends here
+      Ava O'Neil  2.5               Lee, Bo
+      Lee, Bo     10       IEP      Ava O'Neil
+      Eve                           Ava O'Neil
+
+    Mr Ray: 2 children, limit 2
+      Name  Reading  Support  Chosen friends here
+      Cal   2.5               Dee
+      Dee   10       IEP      Cal
+
+    Balance
+                         Ms Ito  Mr Ray  Total
+      Children                3       2      5
+      Reading 2.5             1       1      2
+      Reading 10              1       1      2
+      Reading not given       1       0      1
+      Support: IEP            1       1      2
+
+    Placed without a chosen friend: 0 of the 5 who chose
+    """
+  expect_report(text, "grade.csv 'Ms Ito=3' 'Mr Ray=2'", expected)
 }
 
 // Friends, ranges and requests
@@ -405,12 +438,14 @@ test "a conflict shows class requests after its pairs" with scenarios {
   expect_report(text, "grade.csv 'Ms Ito=3' 'Mr Ray=3' 3", expected, exit_code: 1)
 }
 
-test "says when there are too few seats" with scenarios {
+test "says when there are too few seats, even if requests conflict too" with scenarios {
+  (text, limits) =
+    each((five, "3 1"), ("name,apart\nAva,Ben\nBen,Cal\nCal,Ava\nDee,\nEve,\n", "2 2"))
   expected = """
     No lists are possible. There are 5 children, but the classes can only hold 4.
     Raise a limit or add a class.
     """
-  expect_report(five, "grade.csv 3 1", expected, exit_code: 1)
+  expect_report(text, "grade.csv {limits}", expected, exit_code: 1)
 }
 
 // Mistakes in the input
@@ -427,6 +462,14 @@ test "bad input exits with 2, and prints no lists" with scenarios {
 
     write_file("latin.csv", concat(["name\nZo", [u8(0xeb)]]))
     expect run_command("latin.csv 2").stderr.contains("CSV UTF-8")
+  })
+}
+
+test "two children with the same name stop the run" with scenarios {
+  advice = "add a surname to tell them apart"
+  with_file("name,friends\nAva Lee,Ben\nBen,\nava  lee,\n", () => {
+    expect run_command("grade.csv 2 2")
+      == refusal("classlists: row 4: \"ava lee\" is also in row 2; {advice}")
   })
 }
 
@@ -471,6 +514,13 @@ test "a second row of headings stops the run, and isn't a child" with scenarios 
 }
 
 // Revising
+
+fn expect_revision(grade: Str, lists: Str, classes: Str, expected: CommandResult) {
+  with_file(grade, () => {
+    write_file("lists.csv", lists)
+    expect run_command("grade.csv {classes} --from lists.csv") == expected
+  })
+}
 
 test "revises saved lists in place, and names who came and who left" with scenarios {
   august = """
@@ -568,10 +618,99 @@ test "a new request moves the fewest children, and names them" with scenarios {
 
     No longer in the grade: 0
     """
-  with_file(text, () => {
-    write_file("lists.csv", lists)
-    expect run_command("grade.csv 'Ms Ito=3' 'Mr Ray=3' --from lists.csv") == printed(expected)
-  })
+  expect_revision(text, lists, "'Ms Ito=3' 'Mr Ray=3'", printed(expected))
+}
+
+const six = """
+  name,reading,friends
+  Ava,low,Ben
+  Ben,high,Ava
+  Cal,low,Dee
+  Dee,high,Eve
+  Eve,low,Dee
+  Fay,high,Eve
+  """
+
+test "a class that's added stays empty if nobody has to move" with scenarios {
+  lists = "name,class\nAva,Ms Ito\nBen,Ms Ito\nCal,Ms Ito\nDee,Mr Ray\nEve,Mr Ray\nFay,Mr Ray\n"
+  expected = """
+    Ms Ito: 3 children, limit 3
+      Name  Reading  Support  Chosen friends here
+      Ava   low               Ben
+      Ben   high              Ava
+      Cal   low
+
+    Mr Ray: 3 children, limit 3
+      Name  Reading  Support  Chosen friends here
+      Dee   high              Eve
+      Eve   low               Dee
+      Fay   high              Eve
+
+    Ms Diaz: 0 children, limit 3
+
+    Balance
+                    Ms Ito  Mr Ray  Ms Diaz  Total
+      Children           3       3        0      6
+      Reading low        2       1        0      3
+      Reading high       1       2        0      3
+
+    Placed without a chosen friend: 1 of the 6 who chose
+      Cal (Ms Ito) chose Dee (Mr Ray)
+
+    Moved: 0
+
+    Newly placed: 0
+
+    No longer in the grade: 0
+    """
+  expect_revision(six, lists, "'Ms Ito=3' 'Mr Ray=3' 'Ms Diaz=3'", printed(expected))
+}
+
+test "a lower limit moves one child, and a blank class is placed afresh" with scenarios {
+  lists = "name,class\nAva,Ms Ito\nBen,Ms Ito\nCal,Ms Ito\nDee,Mr Ray\nEve,Mr Ray\nFay,\n"
+  expected = """
+    Ms Ito: 2 children, limit 2
+      Name  Reading  Support  Chosen friends here
+      Ava   low               Ben
+      Ben   high              Ava
+
+    Mr Ray: 4 children, limit 4
+      Name  Reading  Support  Chosen friends here
+      Cal   low               Dee
+      Dee   high              Eve
+      Eve   low               Dee
+      Fay   high              Eve
+
+    Balance
+                    Ms Ito  Mr Ray  Total
+      Children           2       4      6
+      Reading low        1       2      3
+      Reading high       1       2      3
+
+    Placed without a chosen friend: 0 of the 6 who chose
+
+    Moved: 1
+      Cal (Ms Ito to Mr Ray)
+
+    Newly placed: 1
+      Fay (Mr Ray)
+
+    No longer in the grade: 0
+    """
+  expect_revision(six, lists, "'Ms Ito=2' 'Mr Ray=4'", printed(expected))
+}
+
+test "earlier lists are no part of a conflict" with scenarios {
+  text = "name,together,apart\nAva,Ben,\nBen,Cal,\nCal,,Ava\nDee,,Eve\nEve,,\n"
+  lists = "name,class\nAva,Ms Ito\nBen,Ms Ito\nCal,Mr Ray\nDee,Mr Ray\nEve,Mr Ray\n"
+  expected = """
+    No lists are possible. With 2 classes of at most 4, 4, these requests conflict:
+      Ava and Ben must be together
+      Ben and Cal must be together
+      Ava and Cal must be apart
+    Dropping any one of them ends this conflict, though there may be others.
+    """
+  expect_revision(text, lists, "'Ms Ito=4' 'Mr Ray=4'", printed(expected, exit_code: 1))
 }
 
 test "a mistake in the saved lists is reported by their file and row" with scenarios {

@@ -87,12 +87,12 @@ test "the grade's own file is never saved over" with scenarios {
   })
 }
 
-test "the grade's own file isn't saved over even if it has just the headings of saved lists"
-    with scenarios {
-  with_file(spring_lists, () => {
-    expect run_command("grade.csv 4 3 --spread class --save grade.csv")
+test "the grade's own file is kept even if it has just the headings of saved lists" with scenarios {
+  (text, limits) = each((spring_lists, "4 3"), ("name,class\nAva,Oak\nBen,Elm\n", "2 2"))
+  with_file(text, () => {
+    expect run_command("grade.csv {limits} --spread class --save grade.csv")
       == refusal("classlists: grade.csv is the grade's own file; give --save another name")
-    expect read_file("grade.csv") == spring_lists
+    expect read_file("grade.csv") == text
   })
 }
 

@@ -356,3 +356,10 @@ test "a request under the wrong heading stops the run, though another column is 
     expect ended.stderr.starts_with(`classlists: row 1: "Keep apart" isn't one of the headings`)
   })
 }
+
+test "naming a known heading stops the run" with scenarios {
+  problem = `--spread can't name "Apart", since it's one of the known headings`
+  with_file("name,apart\nAva,Ben\nBen,\n", () => {
+    expect run_command("grade.csv 2 2 --spread Apart") == refusal("classlists: row 1: {problem}")
+  })
+}
