@@ -13,6 +13,9 @@ NEEDS = ["ELL", "IEP", "Speech"]
 OTHERS = ["Gender", "This year", "Bus"]
 
 
+# Making grades and running the program
+
+
 def run(children, limits, *options, seconds=None):
     others = [heading for heading in OTHERS if heading in next(iter(children.values()))]
     with open("grade.csv", "w") as file:
@@ -45,6 +48,26 @@ def made_up_grade(size, class_count):
     # This child can't have their only friend.
     children["kid0"].update(friends=["kid5"], apart=["kid5"])
     return children
+
+
+def class_names(numbers):
+    return [f"Class {number + 1}" for number in numbers]
+
+
+def immersion_grade(size):
+    """A quarter of the classes of 25 are for a program. It has one seat left, and the others none."""
+    program = class_names(range(size // 100))
+    return {f"k{at}": {"place in" if at < size // 4 - 1 else "keep out of": program} for at in range(size)}
+
+
+def keep_all_apart(children, knot):
+    """Adds the requests, and returns the lines that a conflict would show them in."""
+    for at, name in enumerate(knot):
+        children[name]["apart"] += knot[:at]
+    return [f"  {a} and {b} must be apart" for at, b in enumerate(knot) for a in knot[:at]]
+
+
+# Checking what it prints and saves
 
 
 def check_rules(children, limits, report):
@@ -92,99 +115,6 @@ def check_report(children, limits, report):
     assert all(max(counts) - min(counts) <= 2 for counts in table), table
 
 
-for size, class_count, limit in [(75, 3, 25), (150, 6, 27), (300, 12, 26)]:
-    children, limits = made_up_grade(size, class_count), [limit] * class_count
-    result = run(children, limits)
-    assert (result.returncode, result.stderr) == (0, ""), result
-    check_report(children, limits, result.stdout)
-
-# With one choice each, the ranges cost friends. The best lists known leave 6 children without one.
-with open(os.path.join(os.path.dirname(__file__), "one-choice.csv")) as file:
-    children = {row["name"]: row for row in csv.DictReader(file)}
-for child in children.values():
-    for key in ("support", "friends", "together", "apart"):
-        child[key] = child[key].replace(";", " ").split()
-without_friend, _ = check_rules(children, [27] * 4, run(children, [27] * 4).stdout)
-assert len(without_friend) <= 7, without_friend
-
-# Friends share a gender and this year's class, and every row of the other columns is still in range.
-for size, class_count in [(100, 4), (200, 8)]:
-    children, limits, rng = made_up_grade(size, class_count), [27] * class_count, random.Random(1)
-    for at, child in enumerate(children.values()):
-        child["Gender"] = "FM"[at // 5 % 2]
-        child["This year"] = f"Class {at // 25 + 1}"
-        child["Bus"] = str(rng.randrange(21) or "")
-    result = run(children, limits)
-    assert (result.returncode, result.stderr) == (0, ""), result
-    assert check_rules(children, limits, result.stdout)[0] == ["kid0"]
-
-# A run can be repeated, and another seed gives other lists that are as sound.
-children, limits = made_up_grade(75, 3), [25] * 3
-first, other = run(children, limits).stdout, run(children, limits, "--seed", "2").stdout
-assert first == run(children, limits).stdout != other
-check_report(children, limits, other)
-
-# Four children who must all be apart are picked out from among the other requests.
-knot = ["kid10", "kid30", "kid50", "kid70"]
-for at, name in enumerate(knot):
-    children[name]["apart"] += knot[:at]
-result = run(children, limits)
-assert result.returncode == 1, result
-pairs = [f"  {a} and {b} must be apart" for at, b in enumerate(knot) for a in knot[:at]]
-assert result.stdout.splitlines()[1:-1] == pairs, result.stdout
-
-# So are eleven, in ten classes whose limits differ, which are too many ways for the search to try.
-children, limits = made_up_grade(250, 10), [25 + at % 4 for at in range(10)]
-knot = [f"kid{at}" for at in range(10, 230, 20)]
-for at in range(240):
-    children[f"kid{at}"]["apart"].append(f"kid{at + 5}")
-for at, name in enumerate(knot):
-    children[name]["apart"] += knot[:at]
-result = run(children, limits)
-assert result.returncode == 1, result
-pairs = [f"  {a} and {b} must be apart" for at, b in enumerate(knot) for a in knot[:at]]
-assert sorted(result.stdout.splitlines()[1:-1]) == sorted(pairs), result.stdout
-
-# Mycielski's graphs are impossible for no local reason, so the search has to give up and say so.
-size, edges = 2, [(0, 1)]
-for _ in range(5):
-    edges += [(a, b + size) for a, b in edges] + [(b, a + size) for a, b in edges]
-    edges += [(at + size, 2 * size) for at in range(size)]
-    size = 2 * size + 1
-children = {f"kid{at}": {"apart": [f"kid{b}" for a, b in edges if a == at]} for at in range(size)}
-result = run(children, [size] * 6)
-assert (result.returncode, result.stdout) == (3, "") and "gave up" in result.stderr, result
-
-
-def class_names(numbers):
-    return [f"Class {number + 1}" for number in numbers]
-
-
-def immersion_grade(size):
-    """A quarter of the classes of 25 are for a program. It has one seat left, and the others none."""
-    program = class_names(range(size // 100))
-    return {f"k{at}": {"place in" if at < size // 4 - 1 else "keep out of": program} for at in range(size)}
-
-
-# The classes outside the program are one seat short, and that's said within seconds.
-for size in [400, 600, 2000]:
-    result = run(immersion_grade(size), [25] * (size // 25), seconds=15)
-    seats, classes = size * 3 // 4, " or ".join(class_names(range(size // 100, size // 25)))
-    assert (result.returncode, result.stdout.splitlines()) == (1, [
-        f"No lists are possible. {seats + 1} children can only be in {classes}, which can only hold {seats}.",
-        "Raise a limit or drop a class request.",
-    ]), result
-
-# If it takes a pair to make them short, it's a conflict of thousands of requests. That's too many to
-# narrow, so they're shown as they stand.
-children = immersion_grade(600)
-children["k149"] = {"together": ["k150"]}
-result = run(children, [25] * 24, seconds=90)
-lines = result.stdout.splitlines()
-assert result.returncode == 1 and "  k149 and k150 must be together" in lines, result
-assert lines[-1].startswith("Some of them may not be needed"), lines[-1]
-
-
 def saved_lists():
     with open("lists.csv", newline="") as file:
         return {row["name"]: row["class"] for row in csv.DictReader(file)}
@@ -218,9 +148,104 @@ def revise(children, limits):
     return moved
 
 
-# Every class is full, and ten children leave as ten arrive. Then come two new requests.
-for size, class_count in [(100, 4), (2000, 80)]:
+# The scenes. Each makes its own grade.
+
+
+def test_new_lists_are_even_and_give_friends():
+    for size, class_count, limit in [(75, 3, 25), (150, 6, 27), (300, 12, 26)]:
+        children, limits = made_up_grade(size, class_count), [limit] * class_count
+        result = run(children, limits)
+        assert (result.returncode, result.stderr) == (0, ""), result
+        check_report(children, limits, result.stdout)
+
+
+def test_ranges_cost_few_friends():
+    """With one choice each, the ranges cost friends. The best lists known leave 6 children without one."""
+    with open(os.path.join(os.path.dirname(__file__), "one-choice.csv")) as file:
+        children = {row["name"]: row for row in csv.DictReader(file)}
+    for child in children.values():
+        for key in ("support", "friends", "together", "apart"):
+            child[key] = child[key].replace(";", " ").split()
+    without_friend, _ = check_rules(children, [27] * 4, run(children, [27] * 4).stdout)
+    assert len(without_friend) <= 7, without_friend
+
+
+def test_spread_columns_are_in_range():
+    """Friends share a gender and this year's class, and every row of the other columns is still in range."""
+    for size, class_count in [(100, 4), (200, 8)]:
+        children, limits, rng = made_up_grade(size, class_count), [27] * class_count, random.Random(1)
+        for at, child in enumerate(children.values()):
+            child["Gender"] = "FM"[at // 5 % 2]
+            child["This year"] = f"Class {at // 25 + 1}"
+            child["Bus"] = str(rng.randrange(21) or "")
+        result = run(children, limits)
+        assert (result.returncode, result.stderr) == (0, ""), result
+        assert check_rules(children, limits, result.stdout)[0] == ["kid0"]
+
+
+def test_a_seed_repeats_its_lists_and_another_gives_others():
+    children, limits = made_up_grade(75, 3), [25] * 3
+    first, other = run(children, limits).stdout, run(children, limits, "--seed", "2").stdout
+    assert first == run(children, limits).stdout != other
+    check_report(children, limits, other)
+
+
+def test_a_knot_of_four_is_picked_out_from_other_requests():
+    children, limits = made_up_grade(75, 3), [25] * 3
+    pairs = keep_all_apart(children, ["kid10", "kid30", "kid50", "kid70"])
+    result = run(children, limits)
+    assert result.returncode == 1, result
+    assert result.stdout.splitlines()[1:-1] == pairs, result.stdout
+
+
+def test_a_knot_of_eleven_is_picked_out_of_a_hard_grade():
+    """Ten classes whose limits differ are too many ways for the search to try."""
+    children, limits = made_up_grade(250, 10), [25 + at % 4 for at in range(10)]
+    for at in range(240):
+        children[f"kid{at}"]["apart"].append(f"kid{at + 5}")
+    pairs = keep_all_apart(children, [f"kid{at}" for at in range(10, 230, 20)])
+    result = run(children, limits)
+    assert result.returncode == 1, result
+    assert sorted(result.stdout.splitlines()[1:-1]) == sorted(pairs), result.stdout
+
+
+def test_it_gives_up_on_a_grade_that_is_too_hard():
+    """Mycielski's graphs are impossible for no local reason, so the search has to give up."""
+    size, edges = 2, [(0, 1)]
+    for _ in range(5):
+        edges += [(a, b + size) for a, b in edges] + [(b, a + size) for a, b in edges]
+        edges += [(at + size, 2 * size) for at in range(size)]
+        size = 2 * size + 1
+    children = {f"kid{at}": {"apart": [f"kid{b}" for a, b in edges if a == at]} for at in range(size)}
+    result = run(children, [size] * 6)
+    assert (result.returncode, result.stdout) == (3, "") and "gave up" in result.stderr, result
+
+
+def test_classes_one_seat_short_are_named_within_seconds():
+    for size in [400, 600, 2000]:
+        result = run(immersion_grade(size), [25] * (size // 25), seconds=15)
+        seats, classes = size * 3 // 4, " or ".join(class_names(range(size // 100, size // 25)))
+        assert (result.returncode, result.stdout.splitlines()) == (1, [
+            f"No lists are possible. {seats + 1} children can only be in {classes}, which can only hold {seats}.",
+            "Raise a limit or drop a class request.",
+        ]), result
+
+
+def test_a_conflict_too_large_to_narrow_is_shown_as_it_stands():
+    """If it takes a pair to make the classes short, it's a conflict of thousands of requests."""
+    children = immersion_grade(600)
+    children["k149"] = {"together": ["k150"]}
+    result = run(children, [25] * 24, seconds=90)
+    lines = result.stdout.splitlines()
+    assert result.returncode == 1 and "  k149 and k150 must be together" in lines, result
+    assert lines[-1].startswith("Some of them may not be needed"), lines[-1]
+
+
+def revise_again_and_again(size, class_count):
+    """Each revision starts from the lists that the one before it saved."""
     children, limits = made_up_grade(size, class_count), [25] * class_count
+
+    # Every class is full, and ten children leave as ten arrive.
     with open("lists.csv", "w") as file:
         print("name,class", file=file)
         for at, name in enumerate(children):
@@ -228,7 +253,7 @@ for size, class_count in [(100, 4), (2000, 80)]:
     assert revise(children, limits) == []
     assert revise(children, limits) == []
 
-    # Swapping two children who have no other requests meets both, and nothing less does.
+    # Then come two new requests. It takes a swap of two children who have no others to meet both.
     lists = saved_lists()
     paired = {name for name, child in children.items() if child["apart"] or child["together"]}
     paired |= {name for child in children.values() for name in child["apart"] + child["together"]}
@@ -252,3 +277,13 @@ for size, class_count in [(100, 4), (2000, 80)]:
         f"  {second} must be in Class 2",
         f"  {second} must not be in Class 2",
     ]
+
+
+def test_revisions_move_the_fewest():
+    revise_again_and_again(100, 4)
+    revise_again_and_again(2000, 80)
+
+
+for title, scene in list(globals().items()):
+    if title.startswith("test_"):
+        scene()
