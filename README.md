@@ -1,75 +1,59 @@
 # Next Year's Class Lists
 
-`classlists` divides a school grade into balanced classes. It keeps the pairs who must be together
-or apart, tries to give each child a friend they chose, and evens out reading levels, support needs
-and any other column that you name, such as gender. It prints the lists, a balance table and the
-children who were left without a friend. A child can be placed in a class or kept out of one, and
-lists can be saved and revised without a reshuffle.
+`classlists` divides a school grade into next year's classes, a job that takes teachers days with
+index cards. You give it a spreadsheet of the children and a limit for each class. It keeps the
+children who must be together or apart, tries to give each child a friend they chose, and evens out
+reading levels, support needs and any other column that you name. Later, it can revise the lists
+without a reshuffle.
 
-## Running it
+## Making lists
+Build the program from this folder with `stet build -o tmp/classlists`. Then give it a CSV file that
+has a row for each child, and each class's limit, with a name if you like.
 
-    stet build -o tmp/classlists
-    tmp/classlists examples/grade.csv "Ms Ito=18" "Mr Ray=18" "Ms Diaz=16"
+    $ cat examples/spring.csv
+    name,reading,support,friends,apart
+    Ava,low,IEP,Ben,Eve
+    Ben,high,,Ava; Cal,
+    Cal,low,,Dee,
+    Dee,high,,Cal,
+    Eve,low,IEP,Fay,
+    Fay,high,,Eve; Gus,
+    Gus,low,,Fay,
+    Hal,high,,Ava,Ava
 
-After the file comes each class's limit, with a name if you like. If the requests are impossible,
-it prints a few that conflict:
+    $ tmp/classlists examples/spring.csv "Ms Ito=4" "Mr Ray=4"
+    Ms Ito: 4 children, limit 4
+      Name  Reading  Support  Chosen friends here
+      Eve   low      IEP      Fay
+      Fay   high              Eve; Gus
+      Gus   low               Fay
+      Hal   high
 
-    $ tmp/classlists examples/grade.csv 25 25
-    No lists are possible. With 2 classes of at most 25, 25, these requests conflict:
-      Ben and Jack must be apart
-      Ben and Omar must be apart
-      Jack and Omar must be apart
-    Dropping any one of them ends this conflict, though there may be others.
+    Mr Ray: 4 children, limit 4
+      Name  Reading  Support  Chosen friends here
+      Ava   low      IEP      Ben
+      Ben   high              Ava; Cal
+      Cal   low               Dee
+      Dee   high              Cal
 
-If class requests confine more than ten children to classes that can't hold them, it says that instead:
+    Balance
+                    Ms Ito  Mr Ray  Total
+      Children           4       4      8
+      Reading low        2       2      4
+      Reading high       2       2      4
+      Support: IEP       1       1      2
 
-    No lists are possible. 31 children can only be in Ms Ito or Mr Ray, which can only hold 30.
-    Raise a limit or drop a class request.
+    Placed without a chosen friend: 1 of the 8 who chose
+      Hal (Ms Ito) chose Ava (Mr Ray)
 
-The same input gives the same lists. `--seed 2` gives others to compare, and `--effort 10` works ten
-times as long. A grade of 100 takes 1 to 3 seconds, and one of 2,000 up to a minute and a half. A
-conflict comes within those times too, so a very large one may not be narrowed. Its last line says so.
+Hal chose Ava but must be apart from her, so the report names him as having no friend.
 
-It exits with 0 for lists, 1 if none are possible, 2 for a mistake in the input or a file that it
-won't save over, 3 if it gave up, and 4 if the report couldn't be written or the lists couldn't be
-saved, or 141 if that's because a pipe was closed.
-
-## Saving and revising
-    tmp/classlists spring.csv "Ms Ito=24" "Mr Ray=24" --save lists.csv
-    tmp/classlists august.csv "Ms Ito=24" "Mr Ray=24" --from lists.csv --save lists.csv
-
-`--save` writes a CSV with each child's `name` and `class`. It only replaces a file that has just
-those two headings and isn't the grade's own, and only once the whole report is out. If anything
-fails, the old file stays.
-
-`--from` starts from such a file, which you may edit in a spreadsheet. Blank a child's class to have
-them placed afresh. Only a limit or a request ever moves a child, so a class that you add only gets
-newcomers until you lower the other limits. The report ends with who was moved, who was newly placed
-and who is no longer in the grade.
-
-How far the count of moves can be relied on:
-- **If nobody need move, nobody does,** at any size. If it can't tell, it gives up.
-- **A small grade gets the fewest moves,** and the best lists with that many.
-- **In a large grade, the fewest is an aim.** The search finds the fewest unless its time runs out,
-  and the report doesn't say if it did. In trials with 75 to 200 children, every seat taken and about
-  one separation a child or fewer, two new requests usually moved up to 4, and never more than 8.
-  Ten times the effort never moved fewer, even with 10 new requests and 20 newcomers at once. Grades
-  of 2,000 had just a few trials, with like counts. With three separations a child, two requests
-  could move 20 or more, which may not be the fewest. If the count looks high, try `--effort 10`.
-
-## Friends and the mix
-Each class has a range for each row of the balance table: its share, rounded either way, and one
-child more or less. A share of 5 allows 4 to 6, and one of 7.75 allows 6 to 9. Within the limits and
-requests, the fewest moves come first, then near-even sizes, then getting the counts into range, then
-friends, and last, evening out counts that are already in range. So a range can cost a child their
-friend, and the report names them. If requests force a count out of range, there are still lists.
-
-More than five different reading levels are cut into five bands of neighboring levels, as near to
-equal in size as the levels allow, and each band is a row. **Levels within a band aren't evened out,**
-so under `Reading 1 to 2`, one class may get all the children at level 1.
+The same input always gives the same lists. `--seed 2` gives others to compare, and `--effort 10`
+works ten times as long. A grade of 100 takes 1 to 3 seconds, and one of 2,000 takes up to a minute
+and a half.
 
 ## The file
-Save a spreadsheet as CSV in UTF-8, with a row for each child. Only `name` is required.
+Save the spreadsheet as CSV in UTF-8. Only the `name` column is required.
 
 | Heading | What goes under it |
 |-|-|
@@ -84,122 +68,195 @@ Save a spreadsheet as CSV in UTF-8, with a row for each child. Only `name` is re
 | notes | Anything. It's ignored |
 | one that `--spread` names | One value to spread over the classes, such as a gender or this year's class |
 
-An unknown class, or a name that isn't in the name column, stops the run with its row's number. So
-does a heading that's there twice, or a second row of headings, so take those out when you paste
-sheets together. So do ditto marks (`"`), so write out what they stand for. Under notes, they only
-do if CSV would read them as one long cell that hides the rows between them.
+What's under together, apart, place in and keep out of is a *request*, and is always kept. The last
+two are *class requests*.
 
-Two stray quotes can hide rows in that way too. So a cell of several lines stops the run if, with its
-quotes taken as plain text, the lines where it starts and ends would each have at least as many cells
-as the headings. That can refuse a real note with commas in it, so put such a note on one line. **It
-can miss stray quotes if one of their rows also has too few cells,** and then a child is lost. If you
-edit the file as text, check the total in the balance table.
+A mistake in the file stops the run, and the message gives its row.
+- Any class that it names has to be on the command line, and any child has to be in the name column.
+- No heading may be there twice, and there may be no second row of headings, so take those out when
+  you paste sheets together. **Some second rows are missed,** so `Student,Gender` is taken for a
+  child. NOTES.md says just which ones are caught.
+- Ditto marks (`"`) are refused, so write out what they stand for. Under notes, they're only refused
+  if CSV would read them as one long cell that hides the rows between them.
+- Two stray quotes can hide rows in that way too. So a cell of several lines is refused if, with its
+  quotes taken as plain text, the lines where it starts and ends would each have at least as many
+  cells as the headings. That can refuse a real note with commas in it, so put such a note on one
+  line.
+- **Stray quotes can be missed if one of their rows also has too few cells,** and then a child is
+  lost. If you edit the file as text, check the total in the balance table.
+
+## When no lists are possible
+If the requests can't all be met, the program prints a few that conflict. This grade of 50 fits in
+three classes, but not in two.
+
+    $ tmp/classlists examples/grade.csv 25 25
+    No lists are possible. With 2 classes of at most 25, 25, these requests conflict:
+      Ben and Jack must be apart
+      Ben and Omar must be apart
+      Jack and Omar must be apart
+    Dropping any one of them ends this conflict, though there may be others.
+
+A conflict isn't always the smallest one. It comes within the times above, so a very large one may
+not be narrowed, and then its last line says so. On a very hard grade the program gives up, and says
+that it did.
+
+If class requests confine more than ten children to classes that can't hold them, it says that
+instead. It names the fewest classes that are short of the most seats.
+
+    $ tmp/classlists examples/crowded.csv "Ms Ito=10" "Mr Ray=10"
+    No lists are possible. 11 children can only be in Ms Ito, which can only hold 10.
+    Raise a limit or drop a class request.
+
+## Saving and revising
+`--save` writes the lists to a CSV file with each child's `name` and `class`. `--from` starts from
+such a file, and ends the report with what changed. Here, Gus has left by August and Ivy has come.
+
+    $ tmp/classlists examples/spring.csv "Ms Ito=4" "Mr Ray=4" --save tmp/lists.csv > tmp/spring.txt
+
+    $ tmp/classlists examples/august.csv "Ms Ito=4" "Mr Ray=4" --from tmp/lists.csv --save tmp/lists.csv | tail -n 7
+    Moved: 0
+
+    Newly placed: 1
+      Ivy (Ms Ito)
+
+    No longer in the grade: 1
+      Gus
+
+`--save` only replaces a file that has just those two headings and isn't the grade's own, and only
+once the whole report is out. If anything fails, the old file stays.
+
+You may edit the saved lists in a spreadsheet, and blank a child's class to have them placed afresh.
+Only a limit or a request ever moves a child, so a class that you add only gets newcomers until you
+lower the other limits. If nobody need move, nobody does. If the program can't tell, it gives up.
 
 ## Gender and other columns
-    tmp/classlists grade.csv 24 24 --spread Gender --spread "This year"
+To spread a column of your own over the classes, name it with `--spread`.
 
-A column is only spread if you name it. Any other unknown heading stops the run, even over a blank
-column, since it could be a misspelled `apart`. So does naming a known heading, or a column that isn't
-there. A named column is spread whatever it holds, so don't name one that has requests in it.
+    $ head -n 3 examples/gender.csv
+    name,Gender,This year,friends
+    Ava,F,Oak,Ben
+    Ben,M,Oak,Ava
 
-Each value in such a column gets a row of the balance table, as in `Gender: F`, and blank cells get
-`Gender not given`. A whole cell is one value, even `no` or `0`, and a column may have up to 20
+    $ tmp/classlists examples/gender.csv 4 4 --spread Gender --spread "This year" | tail -n 9
+    Balance
+                      Class 1  Class 2  Total
+      Children              4        4      8
+      Gender: F             2        2      4
+      Gender: M             2        2      4
+      This year: Oak        2        2      4
+      This year: Elm        2        2      4
+
+    Placed without a chosen friend: 0 of the 8 who chose
+
+Each value gets a row of the balance table, and blank cells get one such as `Gender not given`, unless
+the whole column is blank. A whole cell is one value, even `no` or `0`, and a column may have up to 20
 different ones. The values aren't shown in the class lists, and aren't saved.
 
-These rows have ranges like any other, so **each column can cost friends.** Delete those that you
-don't need spread. In a trial with 100 children who chose within their own gender and class,
-spreading both left nobody without a friend when they had three choices each. With one choice each,
-it left 13 where there had been 5. In a grade of 500 with three choices each, it left 28.
+Any unknown heading that you don't name stops the run, even over a blank column, since it could be a
+misspelled `apart`. So does naming a known heading, or a column that isn't there. **A named column is
+spread whatever it holds,** so don't name one that has requests in it.
 
-## What's proved, and what isn't
+**Each column can cost friends,** so delete those that you don't need. In a trial with 100 children
+who chose within their own gender and class, spreading both left nobody without a friend when they
+had three choices each. With one choice each, it left 13 where there had been 5. In a grade of 500
+with three choices each, it left 28.
+
+## How the lists are chosen
+Each class has a *range* for each row of the balance table. That's its share of the row, rounded
+either way, and one child more or less. A share of 5 allows 4 to 6, and one of 7.75 allows 6 to 9.
+Within the limits and requests, the program works toward these aims, and an earlier one always wins.
+1. It moves the fewest children, if it's revising.
+2. It makes the classes nearly even in size.
+3. It gets the counts into their ranges. If requests force one out, there are still lists.
+4. It gives children a friend. So **a range can cost a child their friend,** and the report names them.
+5. It evens out the counts that are already in range.
+
+More than five different reading levels are cut into five bands of neighboring levels, as near to
+equal in size as the levels allow, and each band is a row. **Levels within a band aren't evened out,**
+so under `Reading 1 to 2`, one class may get all the children at level 1.
+
+A small grade has every placement tried, and gets the best lists there are. That's up to 19 children
+in two classes, 12 in three or 9 in four. When nobody need move, only the newly placed count.
+
+### What a large grade may miss
+A larger grade is improved by trading children, so it may fall short of any of those aims, and **the
+report doesn't say when it has.** A higher `--effort` or another `--seed` can help.
+- **More children may be moved than need be,** if the search runs out of time. In trials with 75 to
+  200 children, every seat taken and up to about one separation each, two new requests usually moved
+  up to 4, and never more than 8. Ten times the effort never moved fewer, even with 10 new requests
+  and 20 newcomers. A few trials with 2,000 were alike. With three separations each, two requests
+  could move 20 or more, which may not be the fewest.
+- **The sizes may not be even,** especially if most children are in large groups that must be
+  together. One such grade of 143 got classes of 15 to 28, though 23 and 24 were possible.
+- **A count may be out of range,** and isn't marked. In trials, that only happened when many children
+  had to be together, or dozens of columns were spread.
+- **A child may lack a friend that they could have had.** Where ranges and friends pull against each
+  other, a grade of 100 often had a child or two more without one than the best lists found, and a
+  grade of 500 had up to ten more.
+- **The mix may be less even** than it could be.
+
+Two things hold at any size, unless somebody has to be moved. Sizes are never further from near-even
+than they'd be with no reading levels, needs or other columns. And for sizes, ranges and friends, the
+lists never rank below those from a round of trades that gives no weight to evening out the mix.
+
+## Exit codes
+| Code | What it means |
+|-|-|
+| 0 | It printed lists |
+| 1 | No lists are possible |
+| 2 | There's a mistake in the input, or a file that it won't save over |
+| 3 | It gave up |
+| 4 | The report couldn't be written, or the lists couldn't be saved |
+| 141 | The report couldn't be written because a pipe was closed |
+
+## What's proved, and what's only tested
 The proofs cover runs that finish. They don't rule out a crash, or say how long a run takes.
 
-**Checked on every run,** by a check that's proved to accept exactly the placements that keep these
-rules. No lists can be printed without passing it.
-- Every child is in exactly one class.
-- No class is over its limit.
-- Children who must be apart share no class, and children who must be together share one.
-- No child is in a class that their requests rule out.
+**These rules are checked on every run,** by a check that's proved to accept just the lists that keep
+them. No lists can be printed without passing it.
+- Every child is in exactly one class, and no class is over its limit.
+- Every request is kept.
 - When lists have been found that move nobody, the ones that are printed move nobody either.
 
-**Proved:**
-- **The printed lists show that placement.** Each class has a heading with its name and size, and
-  then one row for each of its children, which begins with their name, and no other rows. The proof
-  runs from the grade that was read to the bytes that are printed.
-- **The children without a friend are named, and nobody else is named as one.** Each has one line
-  under that heading, with their name and class, and the heading's two counts are right.
-- **Somebody is only moved if no lists that move nobody keep the limits and requests.**
-- **Every child who is moved is named, and nobody else is named as one,** with their old class and
-  their new. The same goes for the newly placed and those no longer in the grade, and the counts.
-- **"No lists are possible" is true.** If a run exits with 1 after saying so, no placement keeps the
-  limits and requests, whatever the size of the grade. That covers all of the search's shortcuts,
-  and the earlier lists play no part in it, or in a conflict.
-- **A conflict is real.** The requests that are printed are among those that were read, and can't
-  all be met within the limits. If the report says that dropping any one of them ends the conflict,
-  it does. For that, a placement without each one is found and checked on the run.
-- **When classes are said to be short of seats, both numbers are true.** The seats are their limits
-  added up. The children are the whole grade, or else just those whose own class requests allow some
-  of those classes and no other. That every shortage is found, and that it's the fewest classes short
-  of the most seats, is only tested, against every set of up to five classes.
-- **Every child is counted in exactly one row of a column such as gender,** the row for their value
-  or for blanks. A column that's all blank has no rows. Spreading those rows over the classes, and
-  printing their counts, are only tested.
-- **Nothing is written but the saved lists.** A save is only begun once there are lists, and its file
-  is missing or was judged to hold earlier lists. That judging is only tested, and so is the check
-  that it isn't the grade's own file.
-- **A range allows just the counts that are less than two children from the share.** Working out the
-  shares, and keeping to the ranges, are only tested.
-- **The limits are the ones that were typed.** There's a class for each CLASS on the command line,
-  in order, and its limit is the number that it ends in.
+**These are proved about the report:**
+- The printed lists show the placement that was checked, with each class's name, size and children.
+- The children without a friend are all named as such, and nobody else is. The same goes for those
+  who were moved, are newly placed or have left, and their counts and classes are right.
+- Somebody is only moved if no lists that move nobody keep the limits and requests.
+- "No lists are possible" is true, at any size, and earlier lists play no part in it.
+- A conflict's requests are among those that were read, and can't all be met. If the report says that
+  dropping any one ends the conflict, a placement without each was found and checked on that run.
+- When classes are said to be short of seats, both numbers are true.
+- Every child is counted in just the row for their own value in a spread column, unless it's all blank.
+- A range allows just the counts that are less than two children from the share.
+- The limits are the ones that were typed, in order.
+- Nothing is written but the saved lists. A save only begins once there are lists, and its file is
+  missing or was judged to hold earlier lists.
 
-**Proved about reading a file that's accepted.** These proofs start once the text has been split into
-rows and cells, with the blank rows skipped. They rely on code that's only tested, which splits a
-cell into names, and decides what looks the same and what looks blank.
-- **Each row below the grade's headings is one child,** with a name of their own. There are no others.
-- **No request under a known heading is dropped, and none is made up.** Each name under friends,
-  together or apart is read as that choice or request. So is each class under place in or keep out
-  of.
-- **Every other heading was named by `--spread`,** and just the columns that it named are spread.
-- **No child's name is one of the nine known headings.** A second row of headings can still be taken
-  for a child, as `Student,Gender` is.
-- **Every cell that isn't blank has a heading.** In a column such as gender, it's read as that
-  child's value.
-- **Earlier lists are read as they stand.** Each child has the class on their row, or none if it's
-  blank or they have no row. The other rows are those no longer in the grade.
+**These are proved about a file that's accepted,** once it's been split into rows and cells:
+- Each row below the headings is one child, unless it's blank, and there are no other children. Each
+  has a name of their own, which isn't a known heading.
+- No friend or request is dropped, and none is made up.
+- Every cell that isn't blank has a heading. Every heading is known or was named by `--spread`, and
+  just the named columns are spread, each with its children's own values.
+- Earlier lists are read as they stand.
 
-**Only tested:**
-- Choosing the file's separator, splitting it into rows, cells and names, and noticing stray quotes.
-  A sample file is tried with each character left out, with stray ones put in, and with two quotes at
-  every two places.
-- That a sound file is accepted, that ditto marks are noticed, and that names which look the same
-  match. That a second row of headings is reported as one, by the rules in NOTES.md. Reading the
-  classes' names, the reading levels and the support needs.
-- The reading bands. They're compared with every way of cutting up to 12 levels.
-- That values which look the same share a row, the order of those rows, and the limit of 20.
-- The rest of the report: the balance table, the limits that it shows, what follows the name and
-  class on a child's line, the order of a conflict, and the classes' names in a conflict or a
-  shortage of seats. That no name holds a line break.
-- What's in the saved file, and that it reads back, whatever the names. That a kill, a power loss or
-  a failing disk leaves the old lists or the new. Which slips in earlier lists are refused.
-- That the fewest are moved when somebody has to be. This is compared with trying every placement
-  on grades of up to 10 children, and with known answers on grades of up to 2,000.
-- That lists are found when there are any. This is compared with plain, slow methods on grades of up
-  to 14 children. On a very hard grade the search gives up, and says so. A conflict isn't always the
-  smallest one.
-- How long a conflict takes. slow/large_conflicts.py times nine kinds in grades of 100 and 2,000. In
-  trials, a grade of 100 where every child had a class request and about ten separations could take a
-  little over 3 seconds.
-- How good the lists are. A small grade has every placement tried, and gets the best lists there
-  are: that's up to 19 children in two classes, 12 in three or 9 in four. When nobody need move,
-  only the newly placed count.
-- A larger grade depends on the trades, so the ranking is an aim there, and not a promise. A count
-  may be out of range, a child without a friend, or the mix uneven, where a longer search would have
-  done better. The report doesn't mark a count that's out of range. In trials, counts were in range
-  unless many children had to be together, or dozens of columns were spread. But where ranges and
-  friends pull against each other, a grade of 100 often had a child or two more without a friend
-  than the best lists found, and one of 500 up to ten more. A higher `--effort` or another `--seed`
-  can help.
-- Two things hold at any size, unless somebody has to be moved. Sizes are never further from
-  near-even than they'd be with no reading levels, needs or other columns. And for sizes, ranges and
-  friends, the lists never rank below those from a round of trades that gives no weight to evening
-  out the mix.
+**The rest is only tested,** and the proofs about files rely on the first of these:
+- Tests cover choosing the separator, splitting the text into rows, cells and names, and deciding what
+  looks the same or blank. They also cover accepting sound files, reading classes' names, levels and
+  needs, the limit of 20 values, and noticing stray quotes, ditto marks and second rows of headings.
+- Finding lists when there are any is compared with slow methods, on grades of up to 14 children.
+- Moving the fewest is compared with every placement of up to 10 children, and with known answers for
+  up to 2,000.
+- How good the lists are is only tested. That includes working out the shares, keeping to the ranges
+  and all that "How the lists are chosen" says. Bands are compared with every cut of up to 12 levels.
+- Finding every shortage of seats, and the fewest classes for it, is compared with every set of up to
+  five classes.
+- Tests cover the rest of the report: the balance table, the limits, the details beside each name,
+  the order of a conflict, the classes' names in a conflict or a shortage, and that no name holds a
+  line break.
+- Tests cover which files may be saved over, what's saved, that it reads back, and which slips in it
+  are refused. They also show that a kill, a power loss or a failing disk leaves the old lists or the
+  new.
+- slow/large_conflicts.py times nine kinds of conflict, in grades of 100 and 2,000. A grade of 100
+  where each child has a class request and about ten separations can take a little over 3 seconds.
