@@ -67,11 +67,13 @@ fn shrink(grade: Grade, impossible: [Request], edit allowance: Allowance) -> Con
 
   var requests = copy impossible, run = max(impossible.size, 1)
   loop {
+    // What's left is always a conflict, so it's safe to stop at any point.
     invariant not is_possible(grade, requests)
       and every request in requests { impossible.has(request) }
 
     var at = 0, is_decided = true
     while at < requests.size {
+      // On the last pass, each request that's been kept was shown to be needed.
       invariant if run == 1 and is_decided { are_needed(grade, requests, at) }
 
       if allowance.work.has_run_out() { return Conflict { requests, is_minimal: false } }
